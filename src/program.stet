@@ -1,0 +1,113 @@
+// A technician's program for one rig, and the file that it's written in.
+import json { Json }
+import settings
+import system
+import time { NanoDuration }
+
+pub type Celsius = Decimal(3)
+pub type Newtons = Decimal(3)
+
+// A rig's name is used in file names, so it's kept to characters that are safe there.
+pub type Name = Text where is_name(it), "must be 1 to 64 letters, digits, dashes or underscores"
+
+fn is_name(text: Str) -> Bool {
+  1 <= text.size <= 64 and text.bytes.all(c => c.is_letter() or c.is_digit() or c is '-' | '_')
+}
+
+// README.md says what each field means.
+pub data Program {
+  target: Celsius,
+  band_low: Celsius,
+  band_high: Celsius,
+  soak: Duration,
+  load: Newtons,
+  load_low: Newtons,
+  load_high: Newtons,
+  unloaded_within: Newtons,
+  hold: Duration,
+  steady_for: Duration,
+  quiet_after: Duration,
+  alarm_after: Duration,
+  poll_every: Duration,
+  reply_within: Duration,
+  log_every: Duration,
+}
+
+// A program, and the rig to run it on.
+pub data Assignment { name: Name, address: Text, controller: settings.Peer, program: Program }
+
+type Temperature = Celsius where -273 <= it <= 10_000
+type Force = Newtons where 0 < it <= 1_000_000_000
+type Period = NanoDuration where it.ns >= 1_000_000, "must be at least 1ms"
+
+const second: Period = NanoDuration.of(1s)
+const minute: Period = NanoDuration.of(1m)
+
+data ProgramFile is Json {
+  name: Name,
+  controller: system.Setting,
+  target_c: Temperature,
+  band_low_c: Temperature,
+  band_high_c: Temperature,
+  soak: Period,
+  load_n: Force,
+  load_tolerance_n: Force,
+  unloaded_within_n: Force,
+  hold: Period,
+  steady_for: Period = minute,
+  quiet_after: Period = NanoDuration.of(5s),
+  alarm_after: Period = minute,
+  poll_every: Period = second,
+  reply_within: Period = NanoDuration.of(2s),
+  log_every: Period = minute,
+}
+  where band_low_c <= target_c <= band_high_c, "target_c must be inside the band",
+    // Otherwise one reading could show both that the load is on and that it's off.
+    unloaded_within_n < load_n - load_tolerance_n,
+    "unloaded_within_n must be less than load_n minus load_tolerance_n",
+    // Otherwise no reading would ever be fresh, and no unloading could be confirmed.
+    quiet_after.ns / 2 >= poll_every.ns, "quiet_after must be at least twice poll_every"
+
+fn ProgramFile.program(self) -> Program {
+  Program {
+    target: @target_c,
+    band_low: @band_low_c,
+    band_high: @band_high_c,
+    soak: @soak.duration(),
+    load: @load_n,
+    load_low: @load_n - @load_tolerance_n,
+    load_high: @load_n + @load_tolerance_n,
+    unloaded_within: @unloaded_within_n,
+    hold: @hold.duration(),
+    steady_for: @steady_for.duration(),
+    quiet_after: @quiet_after.duration(),
+    alarm_after: @alarm_after.duration(),
+    poll_every: @poll_every.duration(),
+    reply_within: @reply_within.duration(),
+    log_every: @log_every.duration(),
+  }
+}
+
+// Reads one program from each file. Call it inside `settings.load`, since the files name hosts.
+pub fn read_all(paths: [Path]) -> List<Assignment> {
+  var assignments = List<Assignment>()
+  for path in paths {
+    file = settings.read_json<ProgramFile>(path)
+    controller = settings.parse_peer(file.controller)
+      else fail settings.invalid("controller", "must be HOST:PORT, in {path.display()}")
+    address = "{file.controller}".lower_ascii()
+
+    // Some disks ignore case, and there two such names would share their files.
+    if assignments.any(other => other.name.equals_no_case_ascii(file.name)) {
+      fail settings.invalid("name", "two programs are for {file.name}")
+    }
+
+    if assignments.any(other => other.address == address) {
+      fail settings.invalid("controller", "two programs are for {address}")
+    }
+
+    assignments.push(Assignment { name: file.name, address, controller, program: file.program() })
+  }
+
+  assignments
+}

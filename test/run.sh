@@ -1,0 +1,10 @@
+#!/bin/sh
+# Tests the built program's command line. It runs in an empty folder.
+set -eu
+
+"$PROGRAM" --help | grep -q usage
+
+code=0
+"$PROGRAM" missing.json 2> err || code=$?
+[ "$code" = 2 ]
+grep -q 'missing.json' err
