@@ -1,0 +1,46 @@
+// What the supervisor and a rig's controller say to each other: one line of JSON each way.
+// README.md describes it for someone who is writing a controller.
+import format
+import json { Json }
+import ./program { Celsius, Newtons }
+
+pub type Millimeters = Decimal(6)
+
+// A request that timed out may still arrive, and a load that arrived after the furnace had been
+// switched off would ruin the specimen. So a controller counts the commands that it gets, as its
+// revision, and ignores one that quotes any other revision. Unloading is always safe, so it needs
+// none.
+pub type Request = read | heat(Heat) | load(Load) | unload | cool(Cool)
+
+pub data Heat { setpoint_c: Celsius, revision: Int }
+pub data Load { demand_n: Newtons, revision: Int }
+pub data Cool { revision: Int }
+
+pub Request is Json { tag = :member("do") }
+
+// The reply to every request. The readings have no range, since a wild value from one broken sensor
+// mustn't hide what the others say.
+pub data Status is Json {
+  revision: Int,
+  setpoint_c: Celsius?,  // none if the furnace is off
+  demand_n: Newtons,     // the load that the controller is trying to apply
+  sample: Int,           // changes each time that the sensors are read
+  temperature_c: Celsius?,
+  load_n: Newtons?,
+  stretch_mm: Millimeters?,
+}
+
+// A reply repeats its request's id, so that an old one can't pass for the answer.
+data Numbered<T> { id: Int, body: format.Flat<T> }
+
+Numbered<T: Json> is Json
+
+pub fn request_line(id: Int, request: Request) -> Text {
+  json.encode(Numbered { id, body: format.Flat(request) }) + "\n"
+}
+
+// Returns none unless the line is a status, in reply to that request.
+pub fn parse_reply(id: Int, line: [u8]) -> Status? {
+  reply = json.try_decode<Numbered<Status>>(try line.utf8()) else return none
+  if reply.id == id { reply.body.value } else { none }
+}
