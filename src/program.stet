@@ -23,7 +23,7 @@ pub data Program {
   load: Newtons,
   load_low: Newtons,
   load_high: Newtons,
-  unloaded_within: Newtons,
+  unloaded_within: Force,
   hold: Duration,
   steady_for: Duration,
   quiet_after: Duration,
@@ -37,7 +37,7 @@ pub data Program {
 pub data Assignment { name: Name, address: Text, controller: settings.Peer, program: Program }
 
 type Temperature = Celsius where -273 <= it <= 10_000
-type Force = Newtons where 0 < it <= 1_000_000_000
+pub type Force = Newtons where 0 < it <= 1_000_000_000
 type Period = NanoDuration where it.ns >= 1_000_000, "must be at least 1ms"
 
 const second: Period = NanoDuration.of(1s)
