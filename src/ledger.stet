@@ -1,0 +1,88 @@
+// The qualified clock. It divides the time since the load was asked for into qualified time and
+// gaps.
+import ./program { Program }
+import ./readings { Cause, Verdict }
+import ./steadiness { Steadiness }
+
+// A gap runs from the last good reading until the readings have been steady again for long enough.
+// `causes` has each thing that went wrong in it, in the order that they first did.
+pub data Gap { from: Moment, to: Moment, causes: List<Cause> }
+
+pub fn Gap.length(self) -> Duration { @to - @from }
+
+// `pause` is the gap that's still open, and is none while the clock runs. `through` is as far as
+// the time has been accounted for, since the time after a good reading depends on what comes next.
+pub type Ledger {
+  pub readonly began: Moment,
+  pub readonly through: Moment,
+  pub readonly qualified: Duration = 0s,
+  pub readonly closed_gaps: List<Gap> = [],
+  pub readonly pause: Gap?,
+  pub readonly steadiness: Steadiness = Steadiness.new(),
+}
+  // Every moment is either qualified or in a gap.
+  claim @qualified.micros() + total_micros(@closed_gaps) + (@pause?.length() else 0s).micros()
+    == (@through - @began).micros()
+  claim @qualified >= 0s and total_micros(@closed_gaps) >= 0
+  claim if @pause is some(gap) {
+    gap.from <= gap.to and gap.to == @through and gap.causes.size > 0
+  } else {
+    @steadiness.streak is some(streak) and streak.last == @through
+  }
+
+  // Every gap has a cause.
+  claim every gap in @closed_gaps { gap.causes.size > 0 }
+
+spec fn total_micros(gaps: [Gap]) -> Int { gaps.sum(gap => (gap.to - gap.from).micros()) }
+
+pub fn Ledger.new(now: Moment) -> Ledger {
+  Ledger { began: now, through: now, pause: Gap { from: now, to: now, causes: [:applying_load] } }
+}
+
+pub fn Ledger.gaps(self) -> List<Gap> {
+  if @pause is some(gap) { @closed_gaps + [gap] } else { @closed_gaps }
+}
+
+pub fn Ledger.note(edit self, now: Moment, verdict: Verdict, program: Program) {
+  require now >= @through
+
+  // Time counts exactly when it lies between two good readings that are close together, and the
+  // clock was running at the first.
+  claim if old @pause is none and verdict is :good and now - old @through <= program.quiet_after {
+    @qualified == old @qualified + (now - old @through) and @pause is none
+  } else {
+    @qualified == old @qualified
+  }
+
+  // A bad reading or a silence pauses the clock, and only steady readings start it again.
+  claim if verdict is :bad(_) or (old @pause is none and now - old @through > program.quiet_after) {
+    @pause is not none
+  }
+
+  claim if old @pause is not none {
+    (@pause is none) == (verdict is :good and @steadiness.has_lasted(program.steady_for))
+  }
+
+  claim @began == old @began and now - max(program.quiet_after, 0s) <= @through <= now
+
+  problem = @steadiness.note(now, verdict, program.quiet_after)
+  if @pause is none and problem is none {
+    if verdict is :good {
+      @qualified += now - @through
+      @through = now
+    }
+
+    return
+  }
+
+  was_paused = @pause is not none
+  var gap = @pause.take() else Gap { from: @through, to: now, causes: [] }
+  if problem is some(cause) { gap.causes.push_unique(cause) }
+  gap.to = now
+  @through = now
+  if was_paused and verdict is :good and @steadiness.has_lasted(program.steady_for) {
+    @closed_gaps.push(gap)
+  } else {
+    @pause = gap
+  }
+}
