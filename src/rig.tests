@@ -1,0 +1,197 @@
+import ./lab { FakeRig, Fault }
+import ./samples { at, usual }
+
+// A Rig that's wired straight to a fake, with one request each second.
+data Bench { rig: Rig = Rig.new(usual, at(0)), fake: FakeRig = FakeRig {}, seconds: Int = 0 }
+
+fn Bench.deliver(edit self, request: Request) -> Status? {
+  reply = @fake.answer(protocol.request_line(1, request)) catch _ { panic("it's well formed") }
+  protocol.parse_reply(1, try reply)
+}
+
+fn Bench.run(edit self, seconds: Int) {
+  for _ in 0..seconds {
+    if @rig.is_over() { return }
+    @seconds += 1
+    request = @rig.next_request(at(@seconds))
+    status = @deliver(request)
+    @rig.observe(request, at(@seconds), at(@seconds), status)
+  }
+}
+
+fn Bench.run_until(edit self, is_there: fn(Rig) -> Bool) {
+  for _ in 0..200 {
+    if is_there(@rig) { return }
+    @run(1)
+  }
+
+  expect is_there(@rig)
+}
+
+fn Bench.interrupt(edit self) { @rig.interrupt(at(@seconds)) }
+
+fn Bench.finish(edit self) -> Reason? {
+  @run_until(rig => rig.is_over())
+  @rig.phase.stop()?.reason
+}
+
+fn counting() -> Bench {
+  var bench = Bench {}
+  bench.run_until(rig => rig.ledger is some(book) and book.qualified > 0s)
+  bench
+}
+
+test "a test heats, soaks, loads, holds, unloads and then cools" {
+  var bench = Bench {}
+  expect bench.finish() == :completed
+
+  // The load takes two seconds to come off, and the command is repeated until it has.
+  expect bench.fake.commands == ["heat", "load", "unload", "unload", "cool"]
+
+  // The fake is in band from its seventh second.
+  expect bench.rig.ledger is some(book) and book.began == at(17) and book.qualified == 30s
+}
+
+test "the soak starts again when the temperature leaves the band" {
+  var bench = Bench {}
+  bench.run(16)
+  bench.fake.faults = [:too_hot]
+  bench.run(1)
+  bench.fake.faults = []
+  bench.run(11)
+  expect bench.fake.demand == 0
+  bench.run(1)
+  expect bench.fake.demand == 12000
+}
+
+table Trouble | fault: Fault     | cause: readings.Cause {
+  hot         | :too_hot         | :too_hot
+  cold        | :too_cold        | :too_cold
+  broken      | :broken_specimen | :wrong_load
+  temperature | :no_thermocouple | :no_temperature
+  load        | :no_load_cell    | :no_load
+  stretch     | :no_extensometer | :no_stretch
+  frozen      | :frozen          | :frozen
+  silent      | :hangs           | :controller_silent
+}
+
+test "trouble pauses the clock, and the test makes the time up" {
+  trouble = each(Trouble.all)
+  var bench = counting()
+  began = bench.seconds
+  bench.fake.faults = [trouble.fault]
+  bench.run(60)
+  expect bench.rig.ledger?.qualified == 1s
+
+  bench.fake.faults = []
+  expect bench.finish() == :completed
+  expect bench.rig.ledger is some(book)
+    and book.qualified == 30s
+    and book.gaps() is [_, gap]
+    and gap.from == at(began)
+    and 66s <= gap.length() <= 67s
+    and gap.causes == [trouble.cause]
+}
+
+test "a stop at any moment leaves the rig unloaded and off" {
+  var bench = Bench {}
+  bench.run(each(0..60))
+  bench.interrupt()
+  expect bench.finish() is some(:interrupted | :completed)
+  expect bench.fake.setpoint is none and bench.fake.load == 0
+}
+
+test "the furnace stays on until the unloading is confirmed" {
+  var bench = counting()
+  bench.fake.faults = [each(Fault.jammed, :frozen, :no_load_cell, :hangs, :mute, :babbles)]
+  bench.interrupt()
+  bench.run(300)
+  expect bench.rig.phase is :unloading(_) and bench.fake.setpoint == 650
+
+  bench.fake.faults = []
+  expect bench.finish() == :interrupted and bench.fake.setpoint is none
+}
+
+test "a furnace that goes off under load is switched on again, and one that's up is left up" {
+  var bench = counting()
+  bench.fake.faults = [:jammed]
+  if each(true, false) { bench.interrupt() }
+  bench.fake.setpoint = none
+  bench.run(3)
+  expect bench.fake.setpoint == 650
+  bench.fake.setpoint = 700
+  bench.run(10)
+  expect bench.fake.setpoint == 700
+}
+
+test "heating and loading are tried five times" {
+  (fault, command, reason) =
+    each((Fault.ignores_heat, "heat", Reason.heat_refused), (:ignores_load, "load", :load_refused))
+  var bench = Bench { fake: FakeRig { faults: [fault] } }
+  expect bench.finish() == reason and bench.fake.setpoint is none
+  expect bench.fake.commands.count(sent => sent == command) == 5
+}
+
+test "a load that's changed at the rig ends the test" {
+  var bench = counting()
+  bench.fake.demand = each(0, 9000)
+  expect bench.finish() == :load_changed
+  expect bench.fake.commands.count(sent => sent == "load") == 1
+}
+
+test "a rig that may be under load at the start is left alone" {
+  (fake, reason) = each(
+    (FakeRig { setpoint: 800, demand: 500, load: 500 }, Reason.found_loaded),
+    (FakeRig { setpoint: 800, load: 500, faults: [:jammed] }, Reason.found_loaded),
+    (FakeRig { faults: [:no_load_cell] }, Reason.no_readings),
+    (FakeRig { faults: [:hangs] }, Reason.no_readings),
+  )
+  var bench = Bench { fake }
+  expect bench.finish() == reason and bench.fake.commands == []
+}
+
+// Returns the request, which hasn't arrived.
+fn Bench.time_out(edit self) -> Request {
+  request = @rig.next_request(at(@seconds + 1))
+  @seconds += 3
+  @rig.observe(request, at(@seconds - 2), at(@seconds), none)
+  request
+}
+
+test "a command that arrives late does no harm, whenever it comes" {
+  var bench = Bench {}
+  bench.run(each(2, 17))
+  late = bench.time_out()
+  expect late is :heat(_) | :load(_)
+  bench.interrupt()
+  bench.run(each(0..8))
+  _ = bench.deliver(late)
+  expect bench.finish() == :interrupted
+  expect bench.fake.setpoint is none and bench.fake.demand == 0
+}
+
+type Happening = run(Seconds) | break_down(Fault) | mend | time_out | arrive | trip | interrupt
+type Seconds = Int where 1 <= it <= 20
+
+// The fake itself fails the test if it's cooled under load.
+test "whatever happens, a mended rig ends unloaded and off" (lead: u8, story: List<Happening>) {
+  var bench = Bench {}, in_flight = List<Request>()
+  bench.run(lead % 60)
+  for happening in story {
+    match happening {
+      :run(seconds) => bench.run(seconds)
+      :break_down(fault) => bench.fake.faults.push(fault)
+      :mend => bench.fake.faults = []
+      :time_out => in_flight.push(bench.time_out())
+      :arrive => if in_flight.pop() is some(request) { _ = bench.deliver(request) }
+      :trip => bench.fake.setpoint = none
+      :interrupt => bench.interrupt()
+    }
+  }
+
+  bench.fake.faults = []
+  reason = bench.finish()
+  for request in in_flight { _ = bench.deliver(request) }
+  expect bench.fake.setpoint is none and bench.fake.demand == 0
+  expect (reason == :completed) == ((bench.rig.ledger?.qualified else 0s) >= 30s)
+}
