@@ -48,6 +48,40 @@ pub type Rig {
   was_answered: Bool = false,
   tries: u8 = 0,
 }
+  // A test is only called complete once it has all of its qualified time.
+  claim if @phase.stop() is some(stop) and stop.reason is :completed {
+    @ledger is some(book) and book.qualified >= @program.hold
+  }
+
+  claim if @phase is :checking | :heating { @ledger is none }
+
+// The claims spell these out from the replies, so that a slip in src/readings.stet can't hide.
+spec fn is_new_and_recent(earlier: Reading?, later: Reading, program: Program) -> Bool {
+  earlier is some(first)
+    and later.status.sample != first.status.sample
+    and later.at - first.asked_at <= program.quiet_after
+}
+
+spec fn load_is_off(earlier: Reading?, later: Reading?, program: Program) -> Bool {
+  earlier is some(first)
+    and later is some(second)
+    and is_new_and_recent(earlier, second, program)
+    and first.status.demand_n == 0
+    and second.status.demand_n == 0
+    and second.status.load_n is some(load)
+    and load.units.abs() <= program.unloaded_within.units
+}
+
+spec fn is_in_band(earlier: Reading?, later: Reading?, program: Program) -> Bool {
+  later is some(reading)
+    and is_new_and_recent(earlier, reading, program)
+    and reading.status.temperature_c is some(temperature)
+    and program.band_low <= temperature <= program.band_high
+    and reading.status.load_n is not none
+    and reading.status.stretch_mm is not none
+}
+
+spec fn qualified_in(book: Ledger?) -> Duration { book?.qualified else 0s }
 
 pub fn Rig.new(program: Program, now: Moment) -> Rig { Rig { program, began: now } }
 
@@ -72,6 +106,30 @@ fn Rig.current_status(self, now: Moment) -> Status? {
 
 // No command is sent twice in a row, so one that the controller hangs on can't starve the rest.
 pub fn Rig.next_request(self, now: Moment) -> Request {
+  // The furnace is never switched off or turned down unless the last two replies, just now, showed
+  // that the load is off. The command quotes the revision that they ended at.
+  claim if @latest is some(reading) {
+    spec is_safe_to_cool =
+      load_is_off(@previous, reading, @program) and now - reading.at <= @program.quiet_after
+    match result {
+      :cool(cool) => is_safe_to_cool and cool.revision == reading.status.revision
+      :heat(heat) => heat.setpoint_c == @program.target
+        and heat.revision == reading.status.revision
+        and if reading.status.setpoint_c is some(was) and was > heat.setpoint_c { is_safe_to_cool }
+      else => true
+    }
+  } else {
+    result is :read | :unload
+  }
+
+  // The load only goes on after a whole soak, and never once the rig is shutting down.
+  claim if result is :load(load) {
+    @phase is :loading
+      and load.demand_n == @program.load
+      and @soak.streak is some(streak)
+      and streak.last - streak.first >= @program.soak
+  }
+
   unload_or_read: Request = if @last_request is :unload { :read } else { :unload }
   status = @current_status(now) else {
     return if @phase is :unloading(_) { unload_or_read } else { :read }
@@ -106,6 +164,38 @@ fn Rig.needs_heat(self, status: Status) -> Bool {
 
 // Takes in how a request ended. `status` is none if there was no reply.
 pub fn Rig.observe(edit self, request: Request, asked_at: Moment, now: Moment, status: Status?) {
+  // The replies that the other claims go by are the ones that were heard.
+  claim if status is some(heard) and not (old self).is_over() {
+    @latest == Reading { asked_at, at: now, status: heard } and @previous == old @latest
+  } else {
+    @latest == old @latest and @previous == old @previous
+  }
+
+  // The soak only grows by a fresh reading that's in the band.
+  claim if @soak.streak is not none and @soak.streak != old @soak.streak {
+    status is not none and is_in_band(@previous, @latest, @program)
+  }
+
+  // So does the qualified time, which also needs the load, and never spans a silence.
+  claim if qualified_in(@ledger) != qualified_in(old @ledger) {
+    is_in_band(@previous, @latest, @program)
+      and status?.load_n is some(load)
+      and @program.load_low <= load <= @program.load_high
+      and qualified_in(@ledger) - qualified_in(old @ledger) <= @program.quiet_after
+  }
+
+  // A reading outside the band starts the soak again, and pauses the clock.
+  claim if old @phase is :heating | :loading | :holding
+      and status?.temperature_c is some(temperature)
+      and (temperature < @program.band_low or temperature > @program.band_high) {
+    @soak.streak is none and if @ledger is some(book) { book.pause is not none }
+  }
+
+  // A shutdown only gets past unloading once the load is off.
+  claim if old @phase is :unloading(_) and @phase is not :unloading(_) {
+    @phase is :cooling(_, _) and load_is_off(@previous, @latest, @program)
+  }
+
   if @is_over() { return }
   @last_request = request
   @was_answered = status is not none
@@ -171,9 +261,18 @@ fn Rig.advance(edit self, now: Moment, status: Status) {
 }
 
 // Begins to shut the rig down, unless that has begun already.
-pub fn Rig.interrupt(edit self, now: Moment) { @stop(now, :interrupted) }
+pub fn Rig.interrupt(edit self, now: Moment) {
+  claim if old @phase is :heating | :loading | :holding { @phase is :unloading(_) }
+  claim @ledger == old @ledger
+
+  @stop(now, :interrupted)
+}
 
 fn Rig.stop(edit self, now: Moment, reason: Reason) {
+  proved require if reason is :completed {
+    @ledger is some(book) and book.qualified >= @program.hold
+  }
+
   if @phase.stop() is not none { return }
   stop = Stop { at: now, reason }
   @phase = if @phase is :checking { :left_alone(stop) } else { :unloading(stop) }
