@@ -1,7 +1,12 @@
 // creep PROGRAM...
 import cli
 import settings
-import ./program
+import tasks
+import ./program { Assignment }
+import ./rig { Rig }
+import ./screen { Backlog, Screen }
+import ./shutdown { Requests, Shutdown }
+import ./supervisor
 
 // Runs a creep test on each of several rigs at once.
 data Options {
@@ -11,6 +16,26 @@ data Options {
 type Programs = List<cli.File> where it.size > 0
 
 Options is cli.Cli { programs as "PROGRAM" }
+
+// 0 is for a test that's complete, 1 for one that ended early but safely, and 4 for a rig that
+// someone has to look at.
+fn exit_code(rig: Rig) -> u8 {
+  match rig.phase {
+    :ended(stop, _) => if stop.reason is :completed { 0 } else { 1 }
+    :left_alone(stop) if stop.reason is :interrupted => 1
+    else => 4
+  }
+}
+
+fn run_all(assignments: [Assignment]) -> u8 {
+  with Screen = Backlog.new(), Shutdown = Requests.new() {
+    codes = shutdown.listen_during(() => screen.print_during(() => {
+      tasks.map(assignments, assignment => exit_code(supervisor.supervise(assignment)))
+    }))
+
+    codes.max() else 0
+  }
+}
 
 fn main() -> u8 {
   _ = cli.read<Options>("creep") catch e { return cli.report(e) }
@@ -23,9 +48,5 @@ fn main() -> u8 {
     }
   }
 
-  for assignment in assignments {
-    Console.print("{assignment.name} is at {assignment.address}")
-  }
-
-  0
+  run_all(assignments)
 }

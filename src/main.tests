@@ -1,5 +1,11 @@
 // These tests run the real main on a simulated machine.
-import server/scenarios { CommandResult, run_command, write_file }
+import unix
+import server/scenarios {
+  HostProcess, becomes_true, move_clock, run_command, start_command, wait, write_file,
+}
+import ./lab { FakeLab, Fault, Lab }
+
+with Lab = FakeLab {}
 
 // Rig a's controller is at port 7000, rig b's at 7001, and so on.
 fn program_text(rig: Int) -> Text {
@@ -14,16 +20,113 @@ fn program_text(rig: Int) -> Text {
 fn name_of(rig: Int) -> Str { ["a", "b", "c"][rig] }
 
 fn with_lab(scene: fn()) {
-  scenarios.run(main, autostart: false, () => {
+  scenarios.run(main, autostart: false, beside: lab.serve, () => {
     for rig in 0..3 { write_file("{name_of(rig)}.json", program_text(rig)) }
     scene()
   })
 }
 
-test "each program is read" with scenarios {
+fn start_creep(programs: Str) -> HostProcess { start_command(programs) }
+
+fn wait_to_see(creep: HostProcess, text: Str) {
+  expect becomes_true(2m, () => creep.stdout().contains(text))
+}
+
+// Returns what was printed about a rig as it ran, without the times.
+fn messages(creep: HostProcess, name: Str) -> List<Text> {
+  creep.stdout().lines().filter_map(line => copy (try line.cut_text("Z {name}: ").1))
+}
+
+fn is_safely_off(rig: Int) -> Bool {
+  fake = Lab.rig(rig)
+  fake.setpoint is none and fake.demand == 0 and fake.load == 0
+}
+
+test "three rigs run their tests at the same time" with scenarios {
   with_lab(() => {
-    expect run_command("a.json b.json")
-      == CommandResult { stdout: "a is at 127.0.0.1:7000\nb is at 127.0.0.1:7001\n" }
+    creep = start_creep("a.json b.json c.json")
+    expect creep.wait_for_exit(70s) == 0 and creep.stderr() == ""
+    for rig in 0..3 {
+      expect is_safely_off(rig)
+      expect messages(creep, name_of(rig)) == [
+        "checking that the rig is unloaded",
+        "heating",
+        "soaking",
+        "applying the load",
+        "clock paused: applying the load, load out of tolerance",
+        "counting qualified time",
+        "complete; unloading",
+        "complete; unloaded, switching the furnace off",
+        "complete; unloaded, furnace off",
+      ]
+    }
+  })
+}
+
+test "a stuck rig doesn't delay the others, and carries on once it's mended" with scenarios {
+  fault = each(Fault.hangs, :hangs_up, :babbles, :frozen)
+  with_lab(() => {
+    creep = start_creep("a.json b.json")
+    wait(30s)
+    Lab.set_faults(0, [fault])
+    wait(40s)
+    expect is_safely_off(1) and creep.stdout().contains("b: complete; unloaded, furnace off")
+    expect Lab.rig(0).load == 12000
+
+    Lab.set_faults(0, [])
+    expect creep.wait_for_exit(45s) == 0 and is_safely_off(0)
+  })
+}
+
+test "a signal unloads and then cools every rig, however often it's sent" with scenarios {
+  signal = each(unix.SignalKind.int, :term, :hup, :quit)
+  with_lab(() => {
+    creep = start_creep("a.json b.json")
+    wait(30s)
+    for _ in 0..3 {
+      creep.signal(signal)
+      wait(500ms)
+    }
+
+    expect creep.wait_for_exit(10s) == 1 and is_safely_off(0) and is_safely_off(1)
+    expect creep.stdout().contains("a: stopped by a signal; unloaded, furnace off")
+  })
+}
+
+test "a rig that won't unload stays hot, and the others shut down" with scenarios {
+  fault = each(Fault.jammed, :hangs, :no_load_cell)
+  with_lab(() => {
+    creep = start_creep("a.json b.json")
+    wait(30s)
+    Lab.set_faults(0, [fault])
+    creep.signal(:term)
+    expect becomes_true(10s, () => is_safely_off(1))
+    expect creep.wait_for_exit(1m) is none and Lab.rig(0).setpoint == 650
+
+    Lab.set_faults(0, [])
+    expect creep.wait_for_exit(10s) == 1 and is_safely_off(0)
+  })
+}
+
+test "a change of date adds no qualified time, and a leap ahead is a gap" with scenarios {
+  leap = each(-24h, 24h)
+  with_lab(() => {
+    creep = start_creep("a.json")
+    wait(30s)
+    move_clock(leap)
+    expect creep.wait_for_exit(20s) is none and Lab.rig(0).load == 12000
+    expect creep.wait_for_exit(20s) == 0
+    expect creep.stdout().contains("clock paused: readings too far apart") == (leap > 0s)
+  })
+}
+
+test "the test goes on if its output is closed" with scenarios {
+  with_lab(() => {
+    creep = start_creep("a.json")
+    wait_to_see(creep, "counting")
+    creep.close_output()
+    expect creep.wait_for_exit(1m) == 0 and is_safely_off(0)
+    expect creep.stderr().contains("a: complete; unloaded, furnace off")
   })
 }
 

@@ -1,0 +1,76 @@
+// What the technician sees. An ordinary print would stop every rig while nobody was reading it, as
+// after Ctrl-S, so lines wait here for a task of their own.
+import io
+import system
+import tasks
+
+const max_waiting = 10_000
+const changed = tasks.Notify.new()
+
+// How long a slow reader may hold up the exit.
+const last_lines_limit = 5s
+
+pub shared port Screen = Backlog { show, take_text, close, is_closed }
+
+pub type Backlog { lines: Deque<Text> = Deque(), dropped: Int = 0, is_finished: Bool = false }
+
+// The newest lines are the ones to keep, since they say how things stand.
+pub fn Backlog.show(edit self, take line: Text) {
+  if @lines.size >= max_waiting {
+    _ = @lines.pop_front()
+    @dropped += 1
+  }
+
+  @lines.push_back(line)
+  changed.wake_all()
+}
+
+pub fn Backlog.take_text(edit self) -> Text {
+  var text = if @dropped > 0 { "({@dropped} lines were dropped while nobody read)\n" } else { "" }
+  @dropped = 0
+  while @lines.pop_front() is some(line) { text.add("{line}\n") }
+  text
+}
+
+pub fn Backlog.close(edit self) {
+  @is_finished = true
+  changed.wake_all()
+}
+
+pub fn Backlog.is_closed(self) -> Bool { @is_finished }
+
+pub fn Backlog.new() -> Backlog { Backlog {} }
+
+// Runs `work`, and prints the lines that it shows.
+pub fn print_during<R: Owned>(work: fn() -> R) -> R {
+  (outcome, _) = tasks.all(
+    () => {
+      finished = work()
+      Screen.close()
+      finished
+    },
+    () => tasks.cancel_when(print_until_closed, () => {
+      if changed.wait_until(forever, () => Screen.is_closed()) { _ = tasks.sleep(last_lines_limit) }
+    }),
+  )
+  outcome
+}
+
+fn print_until_closed() {
+  loop {
+    text = Screen.take_text()
+    if not text.is_empty() {
+      print(text)
+    } else if Screen.is_closed() or changed.wait() is not :woke {
+      return
+    }
+  }
+}
+
+// If standard output has gone, an alarm may still get through on standard error.
+fn print(text: Str) {
+  io.write_stdout(text) catch e {
+    if e.reason is :canceled { return }
+    for line in text.lines() { Log.line(system.unquoted_line(line)) }
+  }
+}

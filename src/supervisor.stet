@@ -1,0 +1,85 @@
+// Runs one rig's test against its controller. Each rig has its own task, and a time limit on every
+// wait, so that one can't hold up another.
+import time
+import ./controller { Controller }
+import ./program { Assignment }
+import ./rig { Rig }
+import ./screen { Screen }
+import ./shutdown { Shutdown }
+import ./timeline { Timeline }
+import ./wording
+
+// A program with slow polls still starts and shuts down promptly.
+const brisk_poll = 1s
+
+type Supervisor {
+  name: Text,
+  rig: Rig,
+  controller: Controller,
+  timeline: Timeline,
+  signals_seen: Int = 0,
+  activity_shown: Text = "",
+  is_silent: Bool = false,
+}
+
+// Returns once the rig's test is over.
+pub fn supervise(assignment: Assignment) -> Rig {
+  var timeline = Timeline.new(assignment.program.quiet_after)
+  var supervisor = Supervisor {
+    name: assignment.name,
+    rig: Rig.new(assignment.program, timeline.now()),
+    controller: Controller.new(assignment.controller),
+    timeline,
+  }
+
+  supervisor.run()
+  supervisor.rig
+}
+
+fn Supervisor.run(edit self) {
+  loop {
+    began = @timeline.now()
+    @heed_signals(began)
+    if not @rig.is_over() { @poll() }
+    @show_activity()
+    if @rig.is_over() { return }
+    shutdown.sleep(began + @poll_interval() - @timeline.now(), @signals_seen)
+  }
+}
+
+fn Supervisor.heed_signals(edit self, now: Moment) {
+  @signals_seen = Shutdown.count()
+  if @signals_seen > 0 { @rig.interrupt(now) }
+}
+
+fn Supervisor.poll_interval(self) -> Duration {
+  usual = @rig.program.poll_every
+  if @rig.phase is :heating | :loading | :holding { usual } else { min(usual, brisk_poll) }
+}
+
+fn Supervisor.poll(edit self) {
+  asked_at = @timeline.now()
+  request = @rig.next_request(asked_at)
+  match @controller.ask(request, @rig.program.reply_within) {
+    :status(status) => {
+      @rig.observe(request, asked_at, @timeline.now(), status)
+      if @is_silent { @show("the controller is answering again") }
+      @is_silent = false
+    }
+    :missed(why) => {
+      @rig.observe(request, asked_at, @timeline.now(), none)
+      if not @is_silent { @show("no reply from the controller: {why}") }
+      @is_silent = true
+    }
+  }
+}
+
+fn Supervisor.show_activity(edit self) {
+  activity = wording.activity(@rig)
+  if activity != @activity_shown { @show(activity) }
+  @activity_shown = activity
+}
+
+fn Supervisor.show(edit self, message: Str) {
+  Screen.show("{time.format(@timeline.now())} {@name}: {message}")
+}

@@ -1,0 +1,21 @@
+// A rig's time. It starts from the date, and then follows the monotonic clock, so setting the date
+// can't add qualified time or make time run backward.
+
+pub type Timeline { time: Moment, wall: Moment, monotonic: MonotonicTime, longest_leap: Duration }
+
+// The monotonic clock stops while the computer sleeps, and only the date shows that it did. So if
+// the date leaps ahead by more than `longest_leap`, that's taken as time that has passed unseen.
+pub fn Timeline.new(longest_leap: Duration) -> Timeline {
+  wall = Clock.now()
+  Timeline { time: wall, wall, monotonic: Clock.monotonic(), longest_leap }
+}
+
+pub fn Timeline.now(edit self) -> Moment {
+  wall = Clock.now()
+  monotonic = Clock.monotonic()
+  measured = monotonic - @monotonic
+  by_date = wall - @wall
+  @time += if by_date - measured > @longest_leap { by_date } else { measured }
+  (@wall, @monotonic) = (wall, monotonic)
+  @time
+}
