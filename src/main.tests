@@ -101,10 +101,30 @@ test "a rig that won't unload stays hot, and the others shut down" with scenario
     Lab.set_faults(0, [fault])
     creep.signal(:term)
     expect becomes_true(10s, () => is_safely_off(1))
-    expect creep.wait_for_exit(1m) is none and Lab.rig(0).setpoint == 650
+    expect creep.wait_for_exit(90s) is none and Lab.rig(0).setpoint == 650
+    expect messages(creep, "a").count(line => line.starts_with("ALARM: unloading")) == 2
 
     Lab.set_faults(0, [])
     expect creep.wait_for_exit(10s) == 1 and is_safely_off(0)
+  })
+}
+
+test "only a signal after the alarm gives up on a rig, and leaves it hot" with scenarios {
+  fault = each(Fault.jammed, :hangs)
+  with_lab(() => {
+    creep = start_creep("a.json")
+    wait(30s)
+    Lab.set_faults(0, [fault])
+    for _ in 0..2 {
+      creep.signal(:int)
+      wait(5s)
+    }
+
+    wait_to_see(creep, "ALARM")
+    creep.signal(:hup)
+    expect creep.wait_for_exit(10s) is none
+    creep.signal(:int)
+    expect creep.wait_for_exit(5s) == 4 and Lab.rig(0).setpoint == 650
   })
 }
 
@@ -137,6 +157,7 @@ table Mistake     | right: Str   | wrong: Str                   | complaint: Str
   no_hold         | `"30s"`      | `"0s"`                       | "at least 1ms"
   no_unit         | `"30s"`      | `"30"`                       | "hold"
   slow_polls      | `"soak"`     | `"poll_every": "3s", "soak"` | "twice poll_every"
+  hasty_alarm     | `"20s"`      | `"4s"`                       | "at least quiet_after"
   misspelled      | "steady_for" | "steady_fro"                 | "steady_fro"
   name_is_a_path  | `"b"`        | `"../b"`                     | "letters, digits"
   no_port         | ":7001"      | ""                           | "HOST:PORT"

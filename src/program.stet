@@ -66,7 +66,8 @@ data ProgramFile is Json {
     unloaded_within_n < load_n - load_tolerance_n,
     "unloaded_within_n must be less than load_n minus load_tolerance_n",
     // Otherwise no reading would ever be fresh, and no unloading could be confirmed.
-    quiet_after.ns / 2 >= poll_every.ns, "quiet_after must be at least twice poll_every"
+    quiet_after.ns / 2 >= poll_every.ns, "quiet_after must be at least twice poll_every",
+    alarm_after.ns >= quiet_after.ns, "alarm_after must be at least quiet_after"
 
 fn ProgramFile.program(self) -> Program {
   Program {

@@ -59,12 +59,23 @@ pub fn judge(earlier: Reading?, later: Reading, program: Program, needs_load: Bo
   :nothing_new(if is_repeat { :frozen } else { none })
 }
 
+pub fn quiet_sensor(status: Status) -> Cause? {
+  if status.temperature_c is none { return :no_temperature }
+  if status.load_n is none { return :no_load }
+  if status.stretch_mm is none { :no_stretch } else { none }
+}
+
 fn fault_in(status: Status, program: Program, needs_load: Bool) -> Cause? {
-  temperature = status.temperature_c else return :no_temperature
-  if temperature > program.band_high { return :too_hot }
-  if temperature < program.band_low { return :too_cold }
-  load = status.load_n else return :no_load
-  if status.stretch_mm is none { return :no_stretch }
-  if needs_load and not (program.load_low <= load <= program.load_high) { return :wrong_load }
-  none
+  if status.temperature_c is some(temperature) {
+    if temperature > program.band_high { return :too_hot }
+    if temperature < program.band_low { return :too_cold }
+  }
+
+  if needs_load
+      and status.load_n is some(load)
+      and not (program.load_low <= load <= program.load_high) {
+    return :wrong_load
+  }
+
+  quiet_sensor(status)
 }

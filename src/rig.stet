@@ -24,6 +24,16 @@ pub table Reason | description: Str {
 
 pub data Stop { at: Moment, reason: Reason }
 
+pub table Alarm | description: Str {
+  not_unloaded  | "unloading is not confirmed, so the furnace is being kept on"
+  not_cooled    | "the furnace is not confirmed off"
+  no_readings   | "a sensor or the controller has gone quiet"
+  not_counting  | "conditions are bad, and no time is being counted"
+  maybe_loaded  | "the rig may be under load, and has been left as it is"
+}
+
+pub data Raised { at: Moment, alarm: Alarm }
+
 // `heating` includes the soak. A rig that's `left_alone` was never sent a command.
 pub type Phase =
   | checking
@@ -44,6 +54,9 @@ pub type Rig {
   pub readonly ledger: Ledger? = none,
   pub readonly previous: Reading? = none,
   pub readonly latest: Reading? = none,
+  pub readonly alarm: Alarm? = none,
+  pub readonly alarms_raised: List<Raised> = [],
+  last_healthy: Moment,
   last_request: Request = :read,
   was_answered: Bool = false,
   tries: u8 = 0,
@@ -83,7 +96,9 @@ spec fn is_in_band(earlier: Reading?, later: Reading?, program: Program) -> Bool
 
 spec fn qualified_in(book: Ledger?) -> Duration { book?.qualified else 0s }
 
-pub fn Rig.new(program: Program, now: Moment) -> Rig { Rig { program, began: now } }
+pub fn Rig.new(program: Program, now: Moment) -> Rig {
+  Rig { program, began: now, last_healthy: now }
+}
 
 pub fn Phase.stop(self) -> Stop? {
   match self {
@@ -196,6 +211,11 @@ pub fn Rig.observe(edit self, request: Request, asked_at: Moment, now: Moment, s
     @phase is :cooling(_, _) and load_is_off(@previous, @latest, @program)
   }
 
+  // If that takes too long, there's an alarm.
+  claim if @phase is :unloading(stop) and now - stop.at >= @program.alarm_after {
+    @alarm == :not_unloaded
+  }
+
   if @is_over() { return }
   @last_request = request
   @was_answered = status is not none
@@ -215,8 +235,35 @@ pub fn Rig.observe(edit self, request: Request, asked_at: Moment, now: Moment, s
     if book.qualified >= @program.hold { @stop(now, :completed) }
   }
 
+  if @is_healthy(verdict) { @last_healthy = now }
   if status is some(heard) { @advance(now, heard) }
   if @phase is :checking and now - @began >= @program.alarm_after { @stop(now, :no_readings) }
+
+  alarm = @alarm_due(now)
+  if alarm is some(due) and alarm != @alarm { @alarms_raised.push(Raised { at: now, alarm: due }) }
+  @alarm = alarm
+}
+
+// Until the load is asked for, it's normal to be outside the band and unloaded.
+fn Rig.is_healthy(self, verdict: Verdict) -> Bool {
+  if @ledger is not none { return verdict is :good }
+  @was_answered
+    and @latest is some(reading)
+    and readings.is_fresh(@previous, reading, @program)
+    and readings.quiet_sensor(reading.status) is none
+}
+
+fn Rig.alarm_due(self, now: Moment) -> Alarm? {
+  (alarm, since): (Alarm, Moment) = match @phase {
+    :heating => (:no_readings, @last_healthy)
+    :loading | :holding => (:not_counting, @last_healthy)
+    :unloading(stop) => (:not_unloaded, stop.at)
+    :cooling(_, unloaded_at) => (:not_cooled, unloaded_at)
+    :left_alone(_) => return :maybe_loaded
+    :checking | :ended(_, _) => return none
+  }
+
+  if now - since >= @program.alarm_after { alarm } else { none }
 }
 
 fn Rig.verdict(self, needs_load: Bool) -> Verdict {

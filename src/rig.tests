@@ -50,6 +50,7 @@ test "a test heats, soaks, loads, holds, unloads and then cools" {
 
   // The fake is in band from its seventh second.
   expect bench.rig.ledger is some(book) and book.began == at(17) and book.qualified == 30s
+  expect bench.rig.alarms_raised == []
 }
 
 test "the soak starts again when the temperature leaves the band" {
@@ -82,6 +83,7 @@ test "trouble pauses the clock, and the test makes the time up" {
   bench.fake.faults = [trouble.fault]
   bench.run(60)
   expect bench.rig.ledger?.qualified == 1s
+  expect bench.rig.alarms_raised == [Raised { at: at(began + 20), alarm: :not_counting }]
 
   bench.fake.faults = []
   expect bench.finish() == :completed
@@ -107,9 +109,26 @@ test "the furnace stays on until the unloading is confirmed" {
   bench.interrupt()
   bench.run(300)
   expect bench.rig.phase is :unloading(_) and bench.fake.setpoint == 650
+  expect bench.rig.alarm == :not_unloaded
 
   bench.fake.faults = []
   expect bench.finish() == :interrupted and bench.fake.setpoint is none
+  expect bench.rig.alarm is none and bench.rig.alarms_raised.size == 1
+}
+
+test "a furnace that won't go off raises an alarm" {
+  var bench = Bench { fake: FakeRig { faults: [:ignores_cool] } }
+  bench.run(100)
+  expect bench.rig.phase is :cooling(_, _) and bench.rig.alarm == :not_cooled
+}
+
+test "while heating, a quiet sensor raises an alarm and a slow furnace doesn't" {
+  fault = each(Fault.too_cold, :frozen, :hangs, :no_thermocouple, :no_load_cell, :no_extensometer)
+  var bench = Bench { fake: FakeRig { faults: [:too_cold] } }
+  bench.run(5)
+  bench.fake.faults.push(fault)
+  bench.run(30)
+  expect bench.rig.alarm == if fault is :too_cold { none } else { Alarm.no_readings }
 }
 
 test "a furnace that goes off under load is switched on again, and one that's up is left up" {
@@ -148,6 +167,7 @@ test "a rig that may be under load at the start is left alone" {
   )
   var bench = Bench { fake }
   expect bench.finish() == reason and bench.fake.commands == []
+  expect bench.rig.alarm == :maybe_loaded
 }
 
 // Returns the request, which hasn't arrived.

@@ -3,7 +3,7 @@
 import time
 import ./controller { Controller }
 import ./program { Assignment }
-import ./rig { Rig }
+import ./rig { Alarm, Rig }
 import ./screen { Screen }
 import ./shutdown { Shutdown }
 import ./timeline { Timeline }
@@ -12,6 +12,8 @@ import ./wording
 // A program with slow polls still starts and shuts down promptly.
 const brisk_poll = 1s
 
+const alarm_repeat = 1m
+
 type Supervisor {
   name: Text,
   rig: Rig,
@@ -19,10 +21,11 @@ type Supervisor {
   timeline: Timeline,
   signals_seen: Int = 0,
   activity_shown: Text = "",
+  alarm_shown: (Alarm, Moment)? = none,
   is_silent: Bool = false,
 }
 
-// Returns once the rig's test is over.
+// Returns once the rig's test is over, or the technician has given up on its shutdown.
 pub fn supervise(assignment: Assignment) -> Rig {
   var timeline = Timeline.new(assignment.program.quiet_after)
   var supervisor = Supervisor {
@@ -39,12 +42,22 @@ pub fn supervise(assignment: Assignment) -> Rig {
 fn Supervisor.run(edit self) {
   loop {
     began = @timeline.now()
+    if @is_abandoned() {
+      return @show("given up on; the rig needs to be made safe by hand")
+    }
+
     @heed_signals(began)
     if not @rig.is_over() { @poll() }
     @show_activity()
+    @show_alarm()
     if @rig.is_over() { return }
     shutdown.sleep(began + @poll_interval() - @timeline.now(), @signals_seen)
   }
+}
+
+// It takes a further signal after the alarm has been raised, so an impatient one doesn't count.
+fn Supervisor.is_abandoned(self) -> Bool {
+  0 < @signals_seen < Shutdown.count() and @alarm_shown is some((:not_unloaded | :not_cooled, _))
 }
 
 fn Supervisor.heed_signals(edit self, now: Moment) {
@@ -78,6 +91,18 @@ fn Supervisor.show_activity(edit self) {
   activity = wording.activity(@rig)
   if activity != @activity_shown { @show(activity) }
   @activity_shown = activity
+}
+
+fn Supervisor.show_alarm(edit self) {
+  now = @timeline.now()
+  alarm = @rig.alarm else {
+    if @alarm_shown.take() is not none { @show("the alarm has cleared") }
+    return
+  }
+
+  if @alarm_shown is some((shown, at)) and shown == alarm and now - at < alarm_repeat { return }
+  @show("ALARM: {alarm.description}")
+  @alarm_shown = (alarm, now)
 }
 
 fn Supervisor.show(edit self, message: Str) {
