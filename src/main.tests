@@ -75,6 +75,7 @@ test "a stuck rig doesn't delay the others, and carries on once it's mended" wit
 
     Lab.set_faults(0, [])
     expect creep.wait_for_exit(45s) == 0 and is_safely_off(0)
+    expect creep.stdout().count(" in 2 gaps\n") == 1 and creep.stdout().count(" in 1 gap\n") == 1
   })
 }
 

@@ -3,6 +3,7 @@
 import time
 import ./controller { Controller }
 import ./program { Assignment }
+import ./report
 import ./rig { Alarm, Rig }
 import ./screen { Screen }
 import ./shutdown { Shutdown }
@@ -36,6 +37,7 @@ pub fn supervise(assignment: Assignment) -> Rig {
   }
 
   supervisor.run()
+  Screen.show("\n{report.write(assignment.name, supervisor.rig)}")
   supervisor.rig
 }
 

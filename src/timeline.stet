@@ -10,6 +10,7 @@ pub fn Timeline.new(longest_leap: Duration) -> Timeline {
   Timeline { time: wall, wall, monotonic: Clock.monotonic(), longest_leap }
 }
 
+// The time is in whole milliseconds, so that the lengths in a report add up exactly as printed.
 pub fn Timeline.now(edit self) -> Moment {
   wall = Clock.now()
   monotonic = Clock.monotonic()
@@ -17,5 +18,5 @@ pub fn Timeline.now(edit self) -> Moment {
   by_date = wall - @wall
   @time += if by_date - measured > @longest_leap { by_date } else { measured }
   (@wall, @monotonic) = (wall, monotonic)
-  @time
+  @time.round_down(1ms)
 }

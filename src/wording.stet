@@ -19,4 +19,4 @@ pub fn activity(rig: Rig) -> Text {
   }
 }
 
-fn causes(gap: Gap) -> Text { gap.causes.map(cause => cause.description).join(", ") }
+pub fn causes(gap: Gap) -> Text { gap.causes.map(cause => cause.description).join(", ") }

@@ -1,0 +1,52 @@
+import ./lab { FakeRig }
+import ./protocol { Request, Status }
+import ./rig { Reason, Rig }
+import ./samples { at, usual }
+
+// A Rig that's wired straight to a fake, with one request each second.
+pub data Bench { rig: Rig = Rig.new(usual, at(0)), fake: FakeRig = FakeRig {}, seconds: Int = 0 }
+
+pub fn Bench.deliver(edit self, request: Request) -> Status? {
+  reply = @fake.answer(protocol.request_line(1, request)) catch _ { panic("it's well formed") }
+  protocol.parse_reply(1, try reply)
+}
+
+pub fn Bench.run(edit self, seconds: Int) {
+  for _ in 0..seconds {
+    if @rig.is_over() { return }
+    @seconds += 1
+    request = @rig.next_request(at(@seconds))
+    status = @deliver(request)
+    @rig.observe(request, at(@seconds), at(@seconds), status)
+  }
+}
+
+pub fn Bench.run_until(edit self, is_there: fn(Rig) -> Bool) {
+  for _ in 0..200 {
+    if is_there(@rig) { return }
+    @run(1)
+  }
+
+  expect is_there(@rig)
+}
+
+pub fn Bench.interrupt(edit self) { @rig.interrupt(at(@seconds)) }
+
+pub fn Bench.finish(edit self) -> Reason? {
+  @run_until(rig => rig.is_over())
+  @rig.phase.stop()?.reason
+}
+
+pub fn counting() -> Bench {
+  var bench = Bench {}
+  bench.run_until(rig => rig.ledger is some(book) and book.qualified > 0s)
+  bench
+}
+
+// Returns the request, which hasn't arrived.
+pub fn Bench.time_out(edit self) -> Request {
+  request = @rig.next_request(at(@seconds + 1))
+  @seconds += 3
+  @rig.observe(request, at(@seconds - 2), at(@seconds), none)
+  request
+}

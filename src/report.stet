@@ -1,0 +1,63 @@
+// The report on one rig's test.
+import time { format_duration }
+import unicode
+import ./ledger { Ledger }
+import ./program { Program }
+import ./rig { Rig }
+import ./wording
+
+pub fn write(name: Str, rig: Rig) -> Text {
+  var facts: List<List<Text>> = [
+    ["Result", (if rig.is_over() { "" } else { "NOT FINISHED: " }) + wording.activity(rig)],
+    ["Temperature", temperature(rig.program)],
+    ["Load", load(rig.program)],
+    ["Started", "{rig.began}"],
+  ]
+
+  if rig.ledger is some(book) { facts.append(hold_facts(book, rig.program)) }
+  if rig.phase is :cooling(_, unloaded_at) | :ended(_, unloaded_at) {
+    facts.push(["Unloaded", "confirmed at {unloaded_at}"])
+  }
+
+  var text = "Creep test on rig {name}\n{unicode.format_table(facts, [])}"
+  if rig.ledger is some(book) { text.add("\nGaps\n{gap_table(book)}") }
+  if not rig.alarms_raised.is_empty() {
+    text.add("\nAlarms\n")
+    for raised in rig.alarms_raised { text.add("{raised.at}  {raised.alarm.description}\n") }
+  }
+
+  text
+}
+
+fn temperature(program: Program) -> Text {
+  "{short(program.target)} C ({short(program.band_low)} to {short(program.band_high)}), "
+    + "with a soak of {format_duration(program.soak)}"
+}
+
+fn load(program: Program) -> Text {
+  "{short(program.load)} N ({short(program.load_low)} to {short(program.load_high)})"
+}
+
+fn short<D: Decimal>(number: D) -> Text { number.text().without_trailing_zeros() }
+
+// The total of the gaps is added up from the list, so a reader can see that nothing is missing.
+fn hold_facts(book: Ledger, program: Program) -> List<List<Text>> {
+  gaps = book.gaps()
+  var lost = 0s
+  for gap in gaps { lost += gap.length() }
+
+  [
+    ["Hold", "{format_duration(book.through - book.began)}, from {book.began} to {book.through}"],
+    ["Qualified", "{format_duration(book.qualified)} of {format_duration(program.hold)} required"],
+    ["Not counted", "{format_duration(lost)} in {gaps.size.with_noun("gap", "gaps")}"],
+  ]
+}
+
+fn gap_table(book: Ledger) -> Text {
+  rows = book.gaps().map(gap => {
+    row: List<Text> = ["{gap.from} to {gap.to}", format_duration(gap.length()), wording.causes(gap)]
+    row
+  })
+
+  unicode.format_table(rows, [:left, :right, :left])
+}
