@@ -1,44 +1,57 @@
-// creep PROGRAM...
+// creep --out FOLDER PROGRAM...
 import cli
+import io
 import settings
 import tasks
 import ./program { Assignment }
-import ./rig { Rig }
 import ./screen { Backlog, Screen }
 import ./shutdown { Requests, Shutdown }
 import ./supervisor
 
 // Runs a creep test on each of several rigs at once.
 data Options {
+  out: cli.File,       // where to keep each rig's log and report
   programs: Programs,  // a program file for each rig
 }
 
 type Programs = List<cli.File> where it.size > 0
 
-Options is cli.Cli { programs as "PROGRAM" }
+Options is cli.Cli { out as "--out FOLDER", programs as "PROGRAM" }
 
-// 0 is for a test that's complete, 1 for one that ended early but safely, and 4 for a rig that
-// someone has to look at.
-fn exit_code(rig: Rig) -> u8 {
-  match rig.phase {
-    :ended(stop, _) => if stop.reason is :completed { 0 } else { 1 }
-    :left_alone(stop) if stop.reason is :interrupted => 1
-    else => 4
+// The program exits with the highest code of any rig.
+const complete: u8 = 0
+const ended_early: u8 = 1
+const cannot_start: u8 = 2
+const records_lost: u8 = 3
+const needs_attention: u8 = 4
+
+fn exit_code(outcome: supervisor.Outcome) -> u8 {
+  code = match outcome.phase {
+    :ended(stop, _) => if stop.reason is :completed { complete } else { ended_early }
+    :left_alone(stop) if stop.reason is :interrupted => ended_early
+    else => needs_attention
   }
+
+  if outcome.is_saved { code } else { max(code, records_lost) }
 }
 
-fn run_all(assignments: [Assignment]) -> u8 {
-  with Screen = Backlog.new(), Shutdown = Requests.new() {
-    codes = shutdown.listen_during(() => screen.print_during(() => {
-      tasks.map(assignments, assignment => exit_code(supervisor.supervise(assignment)))
-    }))
-
-    codes.max() else 0
+fn run_all(assignments: [Assignment], folder: Path) -> u8 {
+  io.make_folders(folder)
+  _lock = io.lock("{folder}/", 0s) catch io.Error { reason: :busy, .. } {
+    return io.report(cannot_start, "creep: another supervisor is using {folder.display()}")
   }
+
+  outcomes = with Screen = Backlog.new(), Shutdown = Requests.new() {
+    shutdown.listen_during(() => screen.print_during(() => {
+      tasks.map(assignments, assignment => supervisor.supervise(assignment, folder))
+    }))
+  }
+
+  outcomes.map(exit_code).max() else complete
 }
 
 fn main() -> u8 {
-  _ = cli.read<Options>("creep") catch e { return cli.report(e) }
+  options = cli.read<Options>("creep") catch e { return cli.report(e) }
   assignments = settings.load(() => {
     program.read_all(cli.given<Options>().programs.map(file => file.path()))
   }) catch e {
@@ -48,5 +61,5 @@ fn main() -> u8 {
     }
   }
 
-  run_all(assignments)
+  run_all(assignments, options.out.path()) catch e { io.report(cannot_start, "creep: {e}") }
 }

@@ -1,7 +1,8 @@
 // These tests run the real main on a simulated machine.
 import unix
 import server/scenarios {
-  HostProcess, becomes_true, move_clock, run_command, start_command, wait, write_file,
+  DiskFault, HostProcess, becomes_true, move_clock, read_file, run_command, set_disk_fault,
+  start_command, wait, write_file,
 }
 import ./lab { FakeLab, Fault, Lab }
 
@@ -26,7 +27,7 @@ fn with_lab(scene: fn()) {
   })
 }
 
-fn start_creep(programs: Str) -> HostProcess { start_command(programs) }
+fn start_creep(programs: Str) -> HostProcess { start_command("--out out {programs}") }
 
 fn wait_to_see(creep: HostProcess, text: Str) {
   expect becomes_true(2m, () => creep.stdout().contains(text))
@@ -151,6 +152,68 @@ test "the test goes on if its output is closed" with scenarios {
   })
 }
 
+fn saved(name: Str) -> Text { read_file("out/{name}") else panic("it hasn't been saved") }
+
+fn logged_phases() -> List<Text> {
+  saved("a.csv").lines().map(row => copy (row.split(',').get(1) else ""))
+}
+
+// There's a row at each change, and one every 10 s.
+fn expect_whole_records(creep: HostProcess) {
+  expect saved("a.txt").contains("complete; unloaded, furnace off")
+  expect creep.stdout().contains(saved("a.txt"))
+  var phases = logged_phases()
+  expect 5 <= phases.count(phase => phase == "holding") <= 6
+  phases.dedup()
+  expect phases
+    == ["phase", "heating", "soaking", "loading", "holding", "unloading", "cooling", "ended"]
+}
+
+test "the stretch log and the report are saved as the test goes" with scenarios {
+  with_lab(() => {
+    creep = start_creep("a.json")
+    wait(45s)
+    expect saved("a.txt").contains("NOT FINISHED: counting") and logged_phases().has("holding")
+    expect creep.wait_for_exit(25s) == 0
+    expect_whole_records(creep)
+  })
+}
+
+test "a bad disk raises an alarm, and loses nothing if it recovers" with scenarios {
+  fault = each(DiskFault.full, :error, :stalled("out"))
+  with_lab(() => {
+    creep = start_creep("a.json")
+    wait(19s)
+    set_disk_fault(fault)
+    wait(33s)
+    expect creep.stdout().contains("a: ALARM")
+    set_disk_fault(:ok)
+    expect creep.wait_for_exit(20s) == 0 and saved("a.txt").contains(" in 1 gap\n")
+    expect_whole_records(creep)
+  })
+}
+
+test "a disk that stays bad doesn't hold up a shutdown" with scenarios {
+  fault = each(DiskFault.full, :stalled("out"))
+  with_lab(() => {
+    creep = start_creep("a.json")
+    wait(30s)
+    set_disk_fault(fault)
+    creep.signal(:term)
+    expect becomes_true(6s, () => is_safely_off(0))
+    expect creep.wait_for_exit(35s) == 3 and creep.stdout().contains("Creep test on rig a")
+  })
+}
+
+test "two supervisors can't share a folder" with scenarios {
+  with_lab(() => {
+    first = start_creep("a.json")
+    wait(5s)
+    expect start_creep("a.json").wait_for_exit(1s) == 2
+    expect first.wait_for_exit(70s) == 0
+  })
+}
+
 table Mistake     | right: Str   | wrong: Str                   | complaint: Str {
   target_off_band | "650"        | "660"                        | "inside the band"
   negative_load   | "12000"      | "-12000"                     | "load_n"
@@ -170,7 +233,7 @@ test "a mistake in any program is refused before a rig is touched" with scenario
   mistake = each(Mistake.all)
   with_lab(() => {
     write_file("b.json", program_text(1).replace(mistake.right, mistake.wrong))
-    outcome = run_command("a.json b.json")
+    outcome = run_command("--out out a.json b.json")
     expect outcome.exit_code == 2 and outcome.stdout == ""
     expect outcome.stderr.contains(mistake.complaint)
   })
@@ -178,7 +241,7 @@ test "a mistake in any program is refused before a rig is touched" with scenario
 
 test "a missing program is refused" with scenarios {
   with_lab(() => {
-    expect run_command("").exit_code == 2
-    expect run_command("x.json").exit_code == 2
+    expect run_command("--out out").exit_code == 2
+    expect run_command("--out out x.json").exit_code == 2
   })
 }

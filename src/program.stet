@@ -14,6 +14,8 @@ fn is_name(text: Str) -> Bool {
   1 <= text.size <= 64 and text.bytes.all(c => c.is_letter() or c.is_digit() or c is '-' | '_')
 }
 
+pub type Interval = Duration where it > 0s
+
 // README.md says what each field means.
 pub data Program {
   target: Celsius,
@@ -30,7 +32,7 @@ pub data Program {
   alarm_after: Duration,
   poll_every: Duration,
   reply_within: Duration,
-  log_every: Duration,
+  log_every: Interval,
 }
 
 // A program, and the rig to run it on.

@@ -109,6 +109,16 @@ pub fn Phase.stop(self) -> Stop? {
 
 pub fn Rig.is_over(self) -> Bool { @phase is :ended(_, _) | :left_alone(_) }
 
+pub fn Rig.is_counting(self) -> Bool {
+  @phase is :loading | :holding and @ledger is some(book) and book.pause is none
+}
+
+// Returns the reply to the last request, if there was one and it had a fresh sample.
+pub fn Rig.fresh_reading(self) -> Reading? {
+  reading = try @latest
+  if @was_answered and readings.is_fresh(@previous, reading, @program) { reading } else { none }
+}
+
 fn Rig.is_unloaded(self) -> Bool {
   @latest is some(reading) and confirms_unloading(@previous, reading, @program)
 }
@@ -247,10 +257,7 @@ pub fn Rig.observe(edit self, request: Request, asked_at: Moment, now: Moment, s
 // Until the load is asked for, it's normal to be outside the band and unloaded.
 fn Rig.is_healthy(self, verdict: Verdict) -> Bool {
   if @ledger is not none { return verdict is :good }
-  @was_answered
-    and @latest is some(reading)
-    and readings.is_fresh(@previous, reading, @program)
-    and readings.quiet_sensor(reading.status) is none
+  @fresh_reading() is some(reading) and readings.quiet_sensor(reading.status) is none
 }
 
 fn Rig.alarm_due(self, now: Moment) -> Alarm? {

@@ -3,6 +3,7 @@
 import io
 import system
 import tasks
+import time
 
 const max_waiting = 10_000
 const changed = tasks.Notify.new()
@@ -40,6 +41,10 @@ pub fn Backlog.close(edit self) {
 pub fn Backlog.is_closed(self) -> Bool { @is_finished }
 
 pub fn Backlog.new() -> Backlog { Backlog {} }
+
+pub fn tell(rig_name: Str, message: Str) {
+  Screen.show("{time.format(Clock.now().round_down(1s))} {rig_name}: {message}")
+}
 
 // Runs `work`, and prints the lines that it shows.
 pub fn print_during<R: Owned>(work: fn() -> R) -> R {

@@ -1,12 +1,14 @@
 // Runs one rig's test against its controller. Each rig has its own task, and a time limit on every
 // wait, so that one can't hold up another.
-import time
+import tasks
 import ./controller { Controller }
 import ./program { Assignment }
+import ./records { Records }
 import ./report
 import ./rig { Alarm, Rig }
 import ./screen { Screen }
 import ./shutdown { Shutdown }
+import ./stretch_log
 import ./timeline { Timeline }
 import ./wording
 
@@ -24,10 +26,14 @@ type Supervisor {
   activity_shown: Text = "",
   alarm_shown: (Alarm, Moment)? = none,
   is_silent: Bool = false,
+  period_recorded: Moment? = none,
+  owes_row: Bool = false,
 }
 
+pub data Outcome { phase: rig.Phase, is_saved: Bool }
+
 // Returns once the rig's test is over, or the technician has given up on its shutdown.
-pub fn supervise(assignment: Assignment) -> Rig {
+pub fn supervise(assignment: Assignment, folder: Path) -> Outcome {
   var timeline = Timeline.new(assignment.program.quiet_after)
   var supervisor = Supervisor {
     name: assignment.name,
@@ -36,9 +42,18 @@ pub fn supervise(assignment: Assignment) -> Rig {
     timeline,
   }
 
-  supervisor.run()
-  Screen.show("\n{report.write(assignment.name, supervisor.rig)}")
-  supervisor.rig
+  (_, is_saved) = with Records = records.Outbox.new() {
+    tasks.all(
+      () => {
+        supervisor.run()
+        Screen.show("\n{report.write(assignment.name, supervisor.rig)}")
+        Records.close()
+      },
+      () => records.keep(folder, assignment.name),
+    )
+  }
+
+  Outcome { phase: supervisor.rig.phase, is_saved }
 }
 
 fn Supervisor.run(edit self) {
@@ -49,9 +64,11 @@ fn Supervisor.run(edit self) {
     }
 
     @heed_signals(began)
+    alarm = @rig.alarm
     if not @rig.is_over() { @poll() }
-    @show_activity()
+    is_new_activity = @show_activity()
     @show_alarm()
+    @record(has_changed: is_new_activity or @rig.alarm != alarm)
     if @rig.is_over() { return }
     shutdown.sleep(began + @poll_interval() - @timeline.now(), @signals_seen)
   }
@@ -89,10 +106,13 @@ fn Supervisor.poll(edit self) {
   }
 }
 
-fn Supervisor.show_activity(edit self) {
+// Returns whether it has changed.
+fn Supervisor.show_activity(edit self) -> Bool {
   activity = wording.activity(@rig)
-  if activity != @activity_shown { @show(activity) }
+  if activity == @activity_shown { return false }
+  @show(activity)
   @activity_shown = activity
+  true
 }
 
 fn Supervisor.show_alarm(edit self) {
@@ -107,6 +127,16 @@ fn Supervisor.show_alarm(edit self) {
   @alarm_shown = (alarm, now)
 }
 
-fn Supervisor.show(edit self, message: Str) {
-  Screen.show("{time.format(@timeline.now())} {@name}: {message}")
+fn Supervisor.show(self, message: Str) { screen.tell(@name, message) }
+
+// Saves the records at each change, and at each multiple of `log_every`. A row waits for the next
+// fresh reading.
+fn Supervisor.record(edit self, has_changed: Bool) {
+  period = @timeline.now().round_down(@rig.program.log_every)
+  is_due = has_changed or period != @period_recorded
+  @period_recorded = period
+
+  row = if is_due or @owes_row { stretch_log.row(@rig) } else { none }
+  @owes_row = (is_due or @owes_row) and row is none
+  if is_due or row is not none { Records.post(records.Batch { rig: @rig, rows: row else "" }) }
 }
