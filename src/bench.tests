@@ -15,7 +15,7 @@ pub fn Bench.run(edit self, seconds: Int) {
   for _ in 0..seconds {
     if @rig.is_over() { return }
     @seconds += 1
-    request = @rig.next_request(at(@seconds))
+    request = @rig.next_request(at(@seconds), is_hold_saved: true)
     status = @deliver(request)
     @rig.observe(request, at(@seconds), at(@seconds), status)
   }
@@ -45,7 +45,7 @@ pub fn counting() -> Bench {
 
 // Returns the request, which hasn't arrived.
 pub fn Bench.time_out(edit self) -> Request {
-  request = @rig.next_request(at(@seconds + 1))
+  request = @rig.next_request(at(@seconds + 1), is_hold_saved: true)
   @seconds += 3
   @rig.observe(request, at(@seconds - 2), at(@seconds), none)
   request

@@ -1,5 +1,6 @@
 // The qualified clock. It divides the time since the load was asked for into qualified time and
 // gaps.
+import bytes { Bytes }
 import ./program { Program }
 import ./readings { Cause, Verdict }
 import ./steadiness { Steadiness }
@@ -32,6 +33,8 @@ pub type Ledger {
 
   // Every gap has a cause.
   claim every gap in @closed_gaps { gap.causes.size > 0 }
+
+pub Ledger is Bytes
 
 spec fn total_micros(gaps: [Gap]) -> Int { gaps.sum(gap => (gap.to - gap.from).micros()) }
 

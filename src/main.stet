@@ -4,6 +4,7 @@ import io
 import settings
 import tasks
 import ./program { Assignment }
+import ./progress
 import ./screen { Backlog, Screen }
 import ./shutdown { Requests, Shutdown }
 import ./supervisor
@@ -41,9 +42,10 @@ fn run_all(assignments: [Assignment], folder: Path) -> u8 {
     return io.report(cannot_start, "creep: another supervisor is using {folder.display()}")
   }
 
+  saved = assignments.map(assignment => progress.load(folder, assignment))
   outcomes = with Screen = Backlog.new(), Shutdown = Requests.new() {
     shutdown.listen_during(() => screen.print_during(() => {
-      tasks.map(assignments, assignment => supervisor.supervise(assignment, folder))
+      tasks.map_index(assignments.size, i => supervisor.supervise(assignments[i], folder, saved[i]))
     }))
   }
 

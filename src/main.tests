@@ -1,8 +1,8 @@
 // These tests run the real main on a simulated machine.
 import unix
 import server/scenarios {
-  DiskFault, HostProcess, becomes_true, move_clock, read_file, run_command, set_disk_fault,
-  start_command, wait, write_file,
+  DiskFault, HostProcess, becomes_true, kill, move_clock, power_loss, read_file, run_command,
+  set_disk_fault, start_command, wait, write_file,
 }
 import ./lab { FakeLab, Fault, Lab }
 
@@ -211,6 +211,72 @@ test "two supervisors can't share a folder" with scenarios {
     wait(5s)
     expect start_creep("a.json").wait_for_exit(1s) == 2
     expect first.wait_for_exit(70s) == 0
+  })
+}
+
+test "a test resumes after a power cut, with the outage as a gap" with scenarios {
+  with_lab(() => {
+    _ = start_creep("a.json")
+    wait(45s)
+    power_loss()
+    wait(2m)
+    expect Lab.rig(0).setpoint == 650 and Lab.rig(0).load == 12000
+    move_clock(each(0s, -24h))
+
+    // It had saved 15 s at most, so it needs another 15 s after the 5 s of steady readings.
+    creep = start_creep("a.json")
+    expect creep.wait_for_exit(20s) is none and Lab.rig(0).load == 12000
+    expect creep.wait_for_exit(15s) == 0 and is_safely_off(0)
+    expect saved("a.txt").contains(" in 2 gaps\n") and saved("a.txt").contains("supervisor down")
+    expect Lab.rig(0).commands.count(command => command == "load") == 1
+  })
+}
+
+test "a shutdown that was killed is finished by the next run" with scenarios {
+  with_lab(() => {
+    creep = start_creep("a.json")
+    wait(30s)
+    Lab.set_faults(0, [:jammed])
+    creep.signal(:term)
+    wait(30s)
+    kill()
+    Lab.set_faults(0, [])
+    expect start_creep("a.json").wait_for_exit(10s) == 1 and is_safely_off(0)
+  })
+}
+
+test "a test that has ended isn't run again" with scenarios {
+  with_lab(() => {
+    expect start_creep("a.json").wait_for_exit(70s) == 0
+    (report, log, commands) = (saved("a.txt"), saved("a.csv"), Lab.rig(0).commands)
+    expect start_creep("a.json").wait_for_exit(1s) == 0
+    expect (saved("a.txt"), saved("a.csv"), Lab.rig(0).commands) == (report, log, commands)
+  })
+}
+
+test "a loaded rig isn't touched without its own program and progress" with scenarios {
+  with_lab(() => {
+    _ = start_creep("a.json")
+    wait(30s)
+    kill()
+    expect run_command("--out elsewhere a.json").exit_code == 4
+    write_file("b.json", program_text(0).replace("650", "649"))
+    expect run_command("--out out b.json").stderr.contains("different program")
+    write_file("out/a.state", "junk")
+    expect run_command("--out out a.json").stderr.contains("damaged")
+    expect Lab.rig(0).commands == ["heat", "load"]
+  })
+}
+
+test "the load waits until a restart would know about it" with scenarios {
+  with_lab(() => {
+    creep = start_creep("a.json")
+    wait(10s)
+    set_disk_fault(:full)
+    wait(1m)
+    expect Lab.rig(0).commands == ["heat"]
+    set_disk_fault(:ok)
+    expect creep.wait_for_exit(2m) == 0
   })
 }
 

@@ -18,6 +18,7 @@ pub table Cause     | description: Str {
   frozen            | "no new samples"
   late              | "readings too far apart"
   controller_silent | "controller silent"
+  supervisor_down   | "supervisor down, counted from its last save"
 }
 
 // What one request showed. `nothing_new` is neither for nor against: it only ends a run of good

@@ -1,8 +1,10 @@
-// Keeps a rig's stretch log and report in the results folder. That's done in a task of its own, so
-// a slow or failing disk never delays a poll or a shutdown.
+// Keeps a rig's progress, stretch log and report in the results folder. That's done in a task of
+// its own, so a slow or failing disk never delays a poll or a shutdown.
 import cores
 import io
 import tasks
+import ./program { Assignment }
+import ./progress
 import ./report
 import ./rig { Rig }
 import ./screen
@@ -14,16 +16,31 @@ const retry_after = 30s
 const patience = 30s
 
 // Each rig has its own.
-pub shared port Records = Outbox { post, take_batch, close, is_closed, changed }
+pub shared port Records = Outbox {
+  post,
+  take_batch,
+  close,
+  is_closed,
+  changed,
+  note_hold_saved,
+  is_hold_saved,
+}
 
 // A rig as it last stood, and the rows of its log that haven't been written yet.
 pub data Batch { rig: Rig, rows: Text }
 
-pub type Outbox { waiting: Batch? = none, is_finished: Bool = false, notify: tasks.Notify }
+pub type Outbox {
+  waiting: Batch? = none,
+  is_finished: Bool = false,
+  has_saved_hold: Bool = false,
+  notify: tasks.Notify,
+}
 
 pub fn Outbox.new() -> Outbox { Outbox { notify: tasks.Notify.new() } }
 pub fn Outbox.take_batch(edit self) -> Batch? { @waiting.take() }
 pub fn Outbox.is_closed(self) -> Bool { @is_finished }
+pub fn Outbox.note_hold_saved(edit self) { @has_saved_hold = true }
+pub fn Outbox.is_hold_saved(self) -> Bool { @has_saved_hold }
 pub fn Outbox.changed(self) -> tasks.Notify { @notify }
 
 pub fn Outbox.post(edit self, take batch: Batch) {
@@ -42,9 +59,9 @@ fn merge(take older: Batch?, take newer: Batch) -> Batch {
 }
 
 // Writes what's posted until the outbox is closed. Returns whether all of it was saved.
-pub fn keep(folder: Path, name: Str) -> Bool {
+pub fn keep(folder: Path, assignment: Assignment) -> Bool {
   tasks.cancel_when(
-    () => write_until_closed(folder, name),
+    () => write_until_closed(folder, assignment),
     () => {
       if wait_for_close(forever) { _ = tasks.sleep(patience) }
     },
@@ -55,13 +72,13 @@ fn wait_for_close(limit: Duration) -> Bool {
   Records.changed().wait_until(limit, () => Records.is_closed())
 }
 
-fn write_until_closed(folder: Path, name: Str) -> Bool {
+fn write_until_closed(folder: Path, assignment: Assignment) -> Bool {
   var unsaved: Batch? = none
   while not tasks.is_canceled() {
     is_last_try = Records.is_closed()
     if Records.take_batch() is some(batch) { unsaved = merge(unsaved.take(), batch) }
     if edit unsaved is some(batch) {
-      if try_to_write(folder, name, edit batch) {
+      if try_to_write(folder, assignment, edit batch) {
         unsaved = none
       } else if is_last_try {
         return false
@@ -78,14 +95,16 @@ fn write_until_closed(folder: Path, name: Str) -> Bool {
   false
 }
 
-fn try_to_write(folder: Path, name: Str, edit batch: Batch) -> Bool {
+fn try_to_write(folder: Path, assignment: Assignment, edit batch: Batch) -> Bool {
   tasks.cancel_when(
-    () => write(folder, name, edit batch),
+    () => write(folder, assignment, edit batch),
     () => {
-      while tasks.sleep(patience) is :woke { screen.tell(name, "ALARM: the disk isn't answering") }
+      while tasks.sleep(patience) is :woke {
+        screen.tell(assignment.name, "ALARM: the disk isn't answering")
+      }
     },
   ) catch e {
-    screen.tell(name, "ALARM: the records can't be saved: {e}")
+    screen.tell(assignment.name, "ALARM: the records can't be saved: {e}")
     return false
   }
 
@@ -93,7 +112,11 @@ fn try_to_write(folder: Path, name: Str, edit batch: Batch) -> Bool {
 }
 
 // The rows leave the batch once they're saved, so that a retry doesn't repeat them.
-fn write(folder: Path, name: Str, edit batch: Batch) {
+fn write(folder: Path, assignment: Assignment, edit batch: Batch) {
+  cores.without_blocking(() => progress.save(folder, assignment, batch.rig))
+  if batch.rig.ledger is not none { Records.note_hold_saved() }
+
+  name = assignment.name
   cores.without_blocking(() => {
     io.append_lines("{folder}/{name}.csv", batch.rows, header: stretch_log.header)
   })

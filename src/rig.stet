@@ -3,6 +3,7 @@
 //
 // Each request is chosen from what the controller last reported, and not from what was sent. So a
 // command that was lost, refused or forgotten in a restart is simply chosen again.
+import bytes { Bytes }
 import ./ledger { Ledger }
 import ./program { Program }
 import ./protocol { Cool, Heat, Load, Request, Status }
@@ -49,6 +50,7 @@ pub type Phase =
 pub type Rig {
   pub readonly program: Program,
   pub readonly began: Moment,
+  pub readonly updated: Moment,
   pub readonly phase: Phase = :checking,
   pub readonly soak: Steadiness = Steadiness.new(),
   pub readonly ledger: Ledger? = none,
@@ -67,6 +69,16 @@ pub type Rig {
   }
 
   claim if @phase is :checking | :heating { @ledger is none }
+
+// What was heard before a restart shows nothing about the rig afterward, so it isn't saved.
+pub Rig is Bytes {
+  skip soak
+  skip previous
+  skip latest
+  skip last_request
+  skip was_answered
+  skip tries
+}
 
 // The claims spell these out from the replies, so that a slip in src/readings.stet can't hide.
 spec fn is_new_and_recent(earlier: Reading?, later: Reading, program: Program) -> Bool {
@@ -97,7 +109,19 @@ spec fn is_in_band(earlier: Reading?, later: Reading?, program: Program) -> Bool
 spec fn qualified_in(book: Ledger?) -> Duration { book?.qualified else 0s }
 
 pub fn Rig.new(program: Program, now: Moment) -> Rig {
-  Rig { program, began: now, last_healthy: now }
+  Rig { program, began: now, updated: now, last_healthy: now }
+}
+
+// Takes up a saved test again. Nobody was watching since it was saved, so that time is a gap.
+pub fn Rig.resume(edit self, now: Moment) {
+  claim qualified_in(@ledger) == qualified_in(old @ledger) and not @is_counting()
+
+  if @phase is :loading | :holding and edit @ledger is some(book) {
+    book.note(now, :bad(:supervisor_down), @program)
+  }
+
+  @updated = now
+  @last_healthy = now
 }
 
 pub fn Phase.stop(self) -> Stop? {
@@ -130,7 +154,8 @@ fn Rig.current_status(self, now: Moment) -> Status? {
 }
 
 // No command is sent twice in a row, so one that the controller hangs on can't starve the rest.
-pub fn Rig.next_request(self, now: Moment) -> Request {
+// `is_hold_saved` says that a restart would know that a load on this rig is its own.
+pub fn Rig.next_request(self, now: Moment, is_hold_saved: Bool) -> Request {
   // The furnace is never switched off or turned down unless the last two replies, just now, showed
   // that the load is off. The command quotes the revision that they ended at.
   claim if @latest is some(reading) {
@@ -165,7 +190,8 @@ pub fn Rig.next_request(self, now: Moment) -> Request {
     return :heat(Heat { setpoint_c: @program.target, revision })
   }
 
-  is_ready_to_load = status.setpoint_c == @program.target and @soak.has_lasted(@program.soak)
+  is_ready_to_load =
+    is_hold_saved and status.setpoint_c == @program.target and @soak.has_lasted(@program.soak)
   match @phase {
     :loading if is_ready_to_load and @last_request is not :load(_) =>
       :load(Load { demand_n: @program.load, revision })
@@ -227,6 +253,7 @@ pub fn Rig.observe(edit self, request: Request, asked_at: Moment, now: Moment, s
   }
 
   if @is_over() { return }
+  @updated = now
   @last_request = request
   @was_answered = status is not none
   if status is some(heard) {

@@ -1,10 +1,13 @@
 // Measures how long a rig's readings have been good without a break.
+import bytes { Bytes }
 import ./readings { Cause, Verdict }
 
 // The times of the first and the latest reading in an unbroken run of good ones.
 pub data Streak { first: Moment, last: Moment }
 
 pub type Steadiness { pub readonly streak: Streak? = none }
+
+pub Steadiness is Bytes
 
 pub fn Steadiness.new() -> Steadiness { Steadiness {} }
 

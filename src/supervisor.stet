@@ -33,11 +33,23 @@ type Supervisor {
 pub data Outcome { phase: rig.Phase, is_saved: Bool }
 
 // Returns once the rig's test is over, or the technician has given up on its shutdown.
-pub fn supervise(assignment: Assignment, folder: Path) -> Outcome {
-  var timeline = Timeline.new(assignment.program.quiet_after)
+pub fn supervise(assignment: Assignment, folder: Path, take saved: Rig?) -> Outcome {
+  var timeline = Timeline.new(assignment.program.quiet_after, not_before: saved?.updated)
+  if edit saved is some(earlier) {
+    earlier.resume(timeline.now())
+    screen.tell(
+      assignment.name,
+      if earlier.is_over() {
+        "its test in this folder has already ended"
+      } else {
+        "resuming its test"
+      },
+    )
+  }
+
   var supervisor = Supervisor {
     name: assignment.name,
-    rig: Rig.new(assignment.program, timeline.now()),
+    rig: saved else Rig.new(assignment.program, timeline.now()),
     controller: Controller.new(assignment.controller),
     timeline,
   }
@@ -49,7 +61,7 @@ pub fn supervise(assignment: Assignment, folder: Path) -> Outcome {
         Screen.show("\n{report.write(assignment.name, supervisor.rig)}")
         Records.close()
       },
-      () => records.keep(folder, assignment.name),
+      () => records.keep(folder, assignment),
     )
   }
 
@@ -91,7 +103,7 @@ fn Supervisor.poll_interval(self) -> Duration {
 
 fn Supervisor.poll(edit self) {
   asked_at = @timeline.now()
-  request = @rig.next_request(asked_at)
+  request = @rig.next_request(asked_at, Records.is_hold_saved())
   match @controller.ask(request, @rig.program.reply_within) {
     :status(status) => {
       @rig.observe(request, asked_at, @timeline.now(), status)

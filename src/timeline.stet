@@ -5,9 +5,16 @@ pub type Timeline { time: Moment, wall: Moment, monotonic: MonotonicTime, longes
 
 // The monotonic clock stops while the computer sleeps, and only the date shows that it did. So if
 // the date leaps ahead by more than `longest_leap`, that's taken as time that has passed unseen.
-pub fn Timeline.new(longest_leap: Duration) -> Timeline {
+// `not_before` is the time that an earlier run had got to, in case the date has been set back
+// since.
+pub fn Timeline.new(longest_leap: Duration, not_before: Moment?) -> Timeline {
   wall = Clock.now()
-  Timeline { time: wall, wall, monotonic: Clock.monotonic(), longest_leap }
+  Timeline {
+    time: max(wall, not_before else wall),
+    wall,
+    monotonic: Clock.monotonic(),
+    longest_leap,
+  }
 }
 
 // The time is in whole milliseconds, so that the lengths in a report add up exactly as printed.
