@@ -245,6 +245,20 @@ test "a shutdown that was killed is finished by the next run" with scenarios {
   })
 }
 
+test "an unloading that wasn't saved isn't blamed on the rig, or undone" with scenarios {
+  with_lab(() => {
+    creep = start_creep("a.json")
+    wait(30s)
+    set_disk_fault(:full)
+    creep.signal(:term)
+    expect creep.wait_for_exit(10s) == 3
+    set_disk_fault(:ok)
+    expect start_creep("a.json").wait_for_exit(10s) == 1 and is_safely_off(0)
+    expect saved("a.txt").contains("the load had changed when the test was resumed")
+    expect Lab.rig(0).commands.count(command => command is "heat" | "load") == 2
+  })
+}
+
 test "a test that has ended isn't run again" with scenarios {
   with_lab(() => {
     expect start_creep("a.json").wait_for_exit(70s) == 0
@@ -277,6 +291,36 @@ test "the load waits until a restart would know about it" with scenarios {
     expect Lab.rig(0).commands == ["heat"]
     set_disk_fault(:ok)
     expect creep.wait_for_exit(2m) == 0
+  })
+}
+
+// The fakes fail the test if a specimen is ever cooled under load.
+test "whatever fails, the rigs end unloaded and off, and the reports are honest" with scenarios {
+  is_stopped = each(false, true)
+  with_lab(() => {
+    for rig in 0..2 {
+      brief = program_text(rig).replace(`"soak": "10s"`, `"soak": "1s"`).replace(`"30s"`, `"3s"`)
+      write_file("{name_of(rig)}.json", brief)
+    }
+
+    simulate(() => {
+      creep = start_creep("a.json b.json")
+      if creep.wait_for_exit(if is_stopped { 13s } else { 30s }) is none { creep.signal(:term) }
+      _ = creep.wait_for_exit(10s)
+    })
+
+    // This is what the technician does next, whether or not the first run is still there.
+    kill()
+    code = start_creep("a.json b.json").wait_for_exit(2m)
+    expect code is some(0 | 1) and is_safely_off(0) and is_safely_off(1)
+    reports = [saved("a.txt"), saved("b.txt")]
+    expect (code == 0) == reports.all(report => report.contains("complete; unloaded, furnace off"))
+    for report in reports {
+      expect not report.contains("NOT FINISHED")
+      expect report.contains("complete;")
+        or report.contains("stopped by a signal;")
+        or (report.contains("when the test was resumed;") and report.contains("supervisor down"))
+    }
   })
 }
 

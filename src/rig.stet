@@ -21,6 +21,7 @@ pub table Reason | description: Str {
   heat_refused   | "the controller didn't take the temperature"
   load_refused   | "the controller didn't take the load"
   load_changed   | "the load was changed at the rig"
+  load_lost      | "the load had changed when the test was resumed"
 }
 
 pub data Stop { at: Moment, reason: Reason }
@@ -327,6 +328,10 @@ fn Rig.advance(edit self, now: Moment, status: Status) {
     :loading if status.demand_n == @program.load => @phase = :holding
     :loading if status.demand_n != 0 => @stop(now, :load_changed)
     :loading if is_out_of_tries => @stop(now, :load_refused)
+
+    // This is the first reply since a restart. The last run may have unloaded the rig itself, since
+    // an unloading never waits to be saved.
+    :holding if status.demand_n != @program.load and @previous is none => @stop(now, :load_lost)
 
     // Someone may have released the load in order to open the rig, so it's never put back.
     :holding if status.demand_n != @program.load => @stop(now, :load_changed)
