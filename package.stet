@@ -5,3 +5,5 @@ limits src/main.stet
   may read args
   may edit $--out
   may connect to config
+  only src/controller may use network
+  only src/supervisor may use src/controller.Controller.ask

@@ -47,8 +47,6 @@ pub fn Ledger.gaps(self) -> List<Gap> {
 }
 
 pub fn Ledger.note(edit self, now: Moment, verdict: Verdict, program: Program) {
-  require now >= @through
-
   // Time counts exactly when it lies between two good readings that are close together, and the
   // clock was running at the first.
   claim if old @pause is none and verdict is :good and now - old @through <= program.quiet_after {
@@ -68,6 +66,7 @@ pub fn Ledger.note(edit self, now: Moment, verdict: Verdict, program: Program) {
 
   claim @began == old @began and now - max(program.quiet_after, 0s) <= @through <= now
 
+  if now < @through { panic("a Timeline never runs backward") }
   problem = @steadiness.note(now, verdict, program.quiet_after)
   if @pause is none and problem is none {
     if verdict is :good {

@@ -1,4 +1,6 @@
 // creep --out FOLDER PROGRAM...
+must only panic explicitly
+
 import cli
 import io
 import settings

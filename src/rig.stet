@@ -62,7 +62,7 @@ pub type Rig {
   last_healthy: Moment,
   last_request: Request = :read,
   was_answered: Bool = false,
-  tries: u8 = 0,
+  tries: Size = 0,
 }
   // A test is only called complete once it has all of its qualified time.
   claim if @phase.stop() is some(stop) and stop.reason is :completed {
