@@ -1,6 +1,7 @@
 import ./bench { Bench, counting }
 import ./lab { FakeRig, Fault }
-import ./samples { at }
+import ./program { Newtons }
+import ./samples { at, hot_and_loaded, usual }
 
 test "a test heats, soaks, loads, holds, unloads and then cools" {
   var bench = Bench {}
@@ -167,4 +168,30 @@ test "whatever happens, a mended rig ends unloaded and off" (lead: u8, story: Li
   for request in in_flight { _ = bench.deliver(request) }
   expect bench.fake.setpoint is none and bench.fake.demand == 0
   expect (reason == :completed) == ((bench.rig.ledger?.qualified else 0s) >= 30s)
+}
+
+test "a test of 1,000 hours makes up for an excursion each day" {
+  set_time_limit(120s)
+  program = Program { ..usual, hold: 1000h, steady_for: 10m, quiet_after: 5m, alarm_after: 1h }
+  var rig = Rig.new(program, at(0)), minute = 0
+  while rig.phase.stop() is none {
+    minute += 1
+    demand: Newtons = if rig.ledger is none { 0 } else { 12000 }
+    status = Status {
+      ..hot_and_loaded,
+      sample: minute,
+      demand_n: demand,
+      load_n: demand,
+      temperature_c: if minute % (24 * 60) == 0 { 660 } else { 650 },
+    }
+
+    rig.observe(:read, at(60 * minute), at(60 * minute), status)
+  }
+
+  // Each excursion costs the minute before it, the one after it, and ten more to be steady.
+  expect rig.phase.stop()?.reason == :completed
+  expect rig.ledger is some(book)
+    and book.qualified == 1000h
+    and book.gaps().size == 1 + 42
+    and book.through - book.began == 1000h + 11m + 42 * 12m
 }
