@@ -61,7 +61,10 @@ pub fn Ledger.note(edit self, now: Moment, verdict: Verdict, program: Program) {
   }
 
   claim if old @pause is not none {
-    (@pause is none) == (verdict is :good and @steadiness.has_lasted(program.steady_for))
+    (@pause is none)
+      == (verdict is :good
+        and @steadiness.streak is some(streak)
+        and now - streak.first >= program.steady_for)
   }
 
   claim @began == old @began and now - max(program.quiet_after, 0s) <= @through <= now

@@ -28,6 +28,7 @@ test "a quiet sensor doesn't hide the others" {
 
 test "only a whole status for this request is a reply" {
   expect parse_reply(5, reply) is none
+  expect parse_reply(4, reply.replace(`"ignored"`, "[".repeat(60_000))) is none
   expect parse_reply(4, reply.replace(`"demand_n": 12000,`, "")) is none
   expect parse_reply(4, reply.replace("11998.5", `"NaN"`)) is none
   expect parse_reply(4, reply[..each(0..reply.size)]) is none

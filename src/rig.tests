@@ -27,6 +27,18 @@ test "the soak starts again when the temperature leaves the band" {
   expect bench.fake.demand == 12000
 }
 
+test "the soak starts again after a silence" {
+  var bench = Bench {}
+  bench.run(16)
+  bench.fake.faults = [each(Fault.hangs, :frozen)]
+  bench.run(6)
+  bench.fake.faults = []
+  bench.run(11)
+  expect bench.fake.demand == 0
+  bench.run(2)
+  expect bench.fake.demand == 12000
+}
+
 table Trouble | fault: Fault     | cause: readings.Cause {
   hot         | :too_hot         | :too_hot
   cold        | :too_cold        | :too_cold

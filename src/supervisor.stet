@@ -69,6 +69,11 @@ pub fn supervise(assignment: Assignment, folder: Path, take saved: Rig?) -> Outc
 }
 
 fn Supervisor.run(edit self) {
+  // The only thing that's sent is what the rig's rules have just chosen.
+  claim before Controller.ask(_, sent, _) {
+    last Rig.next_request returned chosen and chosen == sent
+  }
+
   loop {
     began = @timeline.now()
     if @is_abandoned() {
@@ -102,11 +107,6 @@ fn Supervisor.poll_interval(self) -> Duration {
 }
 
 fn Supervisor.poll(edit self) {
-  // The only thing that's sent is what the rig's rules have just chosen.
-  claim before Controller.ask(_, sent, _) {
-    last Rig.next_request returned chosen and chosen == sent
-  }
-
   asked_at = @timeline.now()
   request = @rig.next_request(asked_at, Records.is_hold_saved())
   match @controller.ask(request, @rig.program.reply_within) {
