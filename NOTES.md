@@ -17,3 +17,34 @@
 4. Every moment of the hold is either qualified or in a gap that the report lists.
 5. The load isn't applied until the temperature has been steady for the whole soak.
 6. One stuck rig never holds up the others, while they run or while they shut down.
+
+## Other rules
+- Each reading has to have all three sensors to count, in the soak too. An unloading only needs the
+  load sensor.
+- A measured load outside its tolerance is a gap, as a temperature outside the band is.
+- Every hold begins with a gap, while the load goes on and the readings become steady.
+- A gap runs from the last good reading to the end of `steady_for`, so that wait isn't counted. Its
+  causes are the first thing that was wrong with each reading: temperature, load, then quiet sensors.
+- A hold that's stopped while the clock is running ends at its last good reading.
+- Heating and loading are each tried five times, and then the test stops. Unloading, cooling and
+  restoring the heat under load are tried without limit, and so is reaching a silent controller.
+- A rig that gives no fresh reading of its load within `alarm_after` of the start is left alone.
+  Running the command again retries it.
+- A furnace that's slow to reach its band has no time limit, and raises no alarm. During the hold,
+  there's an alarm when there has been no good reading for `alarm_after`.
+- A load that's changed at the rig ends the test, and is never put back.
+- A furnace that's turned up at the rig isn't turned down while the specimen is loaded.
+- The program exits once the furnaces are switched off, and doesn't wait for them to get cold.
+- A rig's alarm is printed again each minute until it clears. If standard output is closed, lines go
+  to standard error. If nobody reads it, the newest 10,000 are kept, and they delay the exit by 5 s.
+- The log has a row at each change and each `log_every`, but only for a fresh reading.
+- A disk that fails raises an alarm and is retried every 30 s, and the test goes on. But the load
+  isn't applied until the progress has been saved.
+- A resumed test loses the qualified time since its last save, which becomes part of the gap. One
+  that hadn't finished its soak starts again, and one that has ended is only reported again.
+- A test is only resumed with the same program and address. Otherwise, or if its saved progress is
+  damaged, no rig is started.
+- Two programs can't share a name or an address, and two supervisors can't share a folder. Program
+  files have to be outside that folder.
+- Times are in UTC. Setting the date back changes nothing, even in a report's times. A leap ahead of
+  over `quiet_after` is a gap, since the computer may have been asleep.

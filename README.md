@@ -1,3 +1,97 @@
 # creep
 
-Supervises long creep tests on several rigs at once. SPEC.md describes it.
+Supervises long creep tests on several rigs at once. For each rig it heats, soaks, applies the load,
+and holds until there's enough qualified time. Then it unloads, and switches the furnace off only
+once the load sensor confirms that. Without confirmation it keeps the furnace on, raises an alarm
+and keeps trying.
+
+    creep --out FOLDER PROGRAM...
+
+To build it and try it on two simulated rigs, which takes half a minute:
+
+    stet build
+    python3 demo/rigs.py &
+    sleep 1; tmp/main --out tmp/demo demo/a.json demo/b.json
+
+It prints what each rig is doing, any `ALARM`, and each rig's report. In FOLDER it keeps NAME.csv
+(the stretch log), NAME.txt (the report so far) and NAME.state. Use a new folder for each new test.
+
+- **To stop every rig,** press Ctrl-C, or send SIGTERM, SIGHUP or SIGQUIT. Closing the terminal does
+  that too, so start a long test under `nohup` or `tmux`.
+- **To stop one rig,** release its load at the rig.
+- **If a rig won't shut down,** the program stays running. Another Ctrl-C after the alarm gives up
+  on that rig, and leaves its furnace on.
+- **After a crash or a power cut,** run the same command again. The outage becomes a gap.
+
+| Exit code | Meaning (the highest of any rig) |
+|-|-|
+| 0 | Every test is complete |
+| 1 | A test ended early |
+| 2 | An option, a program or the folder is wrong, and no rig was touched |
+| 3 | Some records couldn't be saved |
+| 4 | A rig may still be hot or under load, and someone has to look at it |
+
+## A program
+A JSON file for each rig, such as [demo/a.json](demo/a.json). Times look like `"90s"` or `"1000h"`.
+
+| Field | Default | Meaning |
+|-|-|-|
+| `name` | | The rig's name: letters, digits, `-` and `_` |
+| `controller` | | Its controller's HOST:PORT |
+| `target_c`, `band_low_c`, `band_high_c` | | The temperature, and the band that includes it |
+| `soak` | | How long it has to stay in the band before the load goes on |
+| `load_n`, `load_tolerance_n` | | The load, and how far the measured one may be from it |
+| `unloaded_within_n` | | A measured load this close to zero is off |
+| `hold` | | The qualified time that's required |
+| `steady_for` | 1m | How long readings have to be good before the clock starts or restarts |
+| `quiet_after` | 5s | The longest wait for a fresh reading that isn't a gap. At least twice `poll_every` |
+| `alarm_after` | 1m | How long trouble or an unloading may last before an alarm. At least `quiet_after` |
+| `poll_every`, `reply_within` | 1s, 2s | How often to ask the controller, and how long to wait for it |
+| `log_every` | 1m | How often to log the stretch and save the progress |
+
+## A controller
+It listens on TCP, and answers each line of JSON with one line. [demo/rigs.py](demo/rigs.py) is one.
+There's no authentication, so keep controllers on a trusted network. These are the requests:
+
+    {"do":"read","id":1}
+    {"do":"heat","id":2,"setpoint_c":650.000,"revision":0}
+    {"do":"load","id":3,"demand_n":12000.000,"revision":1}
+    {"do":"unload","id":4}
+    {"do":"cool","id":5,"revision":3}
+
+Each gets the rig's status, as it is after the request, with the request's `id`:
+
+    {"id":3,"revision":2,"setpoint_c":650,"demand_n":12000,"sample":81,"temperature_c":649.8,"load_n":11998.5,"stretch_mm":0.0412}
+
+- `setpoint_c` is null while the furnace is off, and `demand_n` is 0 after `unload`. To refuse a
+  command, leave them as they were.
+- `sample` changes each time that the sensors are read, and a sensor that's quiet is null. Numbers
+  have at most three decimal places, or six for `stretch_mm`.
+- `revision` goes up with every request but `read`, obeyed or not, and with any change that's made
+  at the rig. **A command that quotes another revision must be ignored.** That's what stops a delayed
+  `load` from arriving after `cool`.
+- A controller must keep its temperature and load when its connection drops.
+
+## What's proved
+- The furnace is never told to go off or down, unless the last two replies show that no load is
+  demanded, and the later one has a fresh sample that measures none. An unloading that's still
+  unconfirmed after `alarm_after` sets the alarm.
+- Qualified time only grows at a fresh reading that has every sensor, is inside the band and shows
+  the load, and never by more than `quiet_after`. A bad reading or a longer silence pauses the
+  clock, until readings have been good for `steady_for`.
+- The qualified time and the gaps add up to exactly the length of the hold, and each gap has a cause.
+- A test is never marked complete with less qualified time than its program asks for.
+- The load is only requested after a whole soak of fresh readings in the band, and never during a
+  shutdown.
+- The supervising loop only sends the requests that those rules choose.
+- No number or index in this program's own code can overflow or go out of range, apart from counters
+  that would take centuries. That a rig's time never runs backward is checked at each use.
+
+## What's only tested
+- That a test does finish, and that a shutdown does unload and cool, with retries and late commands.
+- That the rules are given the real replies and times, and that alarms, logs and reports show what
+  the rules worked out. So are all the other alarms, and restoring a furnace that went off.
+- That a stuck rig, a bad disk or unread output holds up no other rig. test/real_rigs.py runs 200.
+- Signals, and resuming after kills, power cuts and disk faults, which a simulation injects.
+
+It has only met simulated controllers.
