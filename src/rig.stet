@@ -243,6 +243,32 @@ pub fn Rig.observe(edit self, request: Request, asked_at: Moment, now: Moment, s
     @soak.streak is none and if @ledger is some(book) { book.pause is not none }
   }
 
+  // A quiet sensor or a wrong load pauses the clock too.
+  claim if old @phase is :loading | :holding
+      and status is some(heard)
+      and not (heard.temperature_c is not none
+        and heard.stretch_mm is not none
+        and heard.load_n is some(load)
+        and @program.load_low <= load <= @program.load_high) {
+    if @ledger is some(book) { book.pause is not none }
+  }
+
+  // Neither the soak nor the clock outlasts a silence.
+  claim if not (old self).is_over()
+      and old @soak.streak is some(was)
+      and now - was.last > @program.quiet_after {
+    if @soak.streak is some(streak) { streak.first == now }
+  }
+
+  claim if (old self).is_counting()
+      and old @ledger is some(was)
+      and now - was.through > @program.quiet_after {
+    @ledger is some(book) and book.pause is not none
+  }
+
+  // A shutdown is never called off.
+  claim if (old @phase).stop() is some(stop) { @phase.stop() == stop }
+
   // A shutdown only gets past unloading once the load is off.
   claim if old @phase is :unloading(_) and @phase is not :unloading(_) {
     @phase is :cooling(_, _) and load_is_off(@previous, @latest, @program)
