@@ -9,6 +9,7 @@ pub const rig_count = 3
 
 // What can go wrong with a rig. `hangs` takes requests and never answers, and `mute` also carries
 // them out. `jammed` accepts an unload, but the load stays on. `frozen` repeats its last sample.
+// `open_thermocouple` and `open_load_cell` send what instruments do for a broken wire.
 pub table Fault {
   hangs
   hangs_up
@@ -18,6 +19,8 @@ pub table Fault {
   no_thermocouple
   no_load_cell
   no_extensometer
+  open_thermocouple
+  open_load_cell
   too_hot
   too_cold
   broken_specimen
@@ -50,13 +53,17 @@ pub fn FakeRig.answer(edit self, line: [u8]) -> Text? {
   @obey(request)
   if @faults.has(:mute) { return none }
 
-  temperature = if @faults.has(:no_thermocouple) { "null" } else { "{@sample.temperature}" }
-  load = if @faults.has(:no_load_cell) { "null" } else { "{@sample.load}" }
+  temperature = @sensor(@sample.temperature, quiet: :no_thermocouple, open: :open_thermocouple)
+  load = @sensor(@sample.load, quiet: :no_load_cell, open: :open_load_cell)
   stretch = if @faults.has(:no_extensometer) { "null" } else { "0.{@sample.stretch.zero_pad(6)}" }
   setpoint = if @setpoint is some(degrees) { "{degrees}" } else { "null" }
   "\{\"id\":{request.at("id").int()},\"revision\":{@revision},\"setpoint_c\":{setpoint},"
     + "\"demand_n\":{@demand},\"sample\":{@sample.number},\"temperature_c\":{temperature},"
     + "\"load_n\":{load},\"stretch_mm\":{stretch}}\n"
+}
+
+fn FakeRig.sensor(self, value: Int, quiet: Fault, open: Fault) -> Text {
+  if @faults.has(quiet) { "null" } else if @faults.has(open) { "9.9e37" } else { "{value}" }
 }
 
 fn FakeRig.obey(edit self, request: json.Doc) {

@@ -111,6 +111,23 @@ test "a rig that won't unload stays hot, and the others shut down" with scenario
   })
 }
 
+test "a broken sensor is named in the report, and the load cell alone unloads" with scenarios {
+  (fault, cause) = each(
+    (Fault.open_thermocouple, "temperature sensor quiet"),
+    (:no_thermocouple, "temperature sensor quiet"),
+    (:no_extensometer, "stretch sensor quiet"),
+  )
+  with_lab(() => {
+    creep = start_creep("a.json")
+    wait(30s)
+    Lab.set_faults(0, [fault])
+    wait(10s)
+    creep.signal(:term)
+    expect creep.wait_for_exit(10s) == 1 and is_safely_off(0)
+    expect saved("a.txt").ends_with("s  {cause}\n")
+  })
+}
+
 test "only a signal after the alarm gives up on a rig, and leaves it hot" with scenarios {
   fault = each(Fault.jammed, :hangs)
   with_lab(() => {

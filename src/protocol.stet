@@ -1,7 +1,7 @@
 // What the supervisor and a rig's controller say to each other: one line of JSON each way.
 // README.md describes it for someone who is writing a controller.
 import format
-import json { Json }
+import json { Json, RawJson }
 import ./program { Celsius, Newtons }
 
 pub type Millimeters = Decimal(6)
@@ -18,9 +18,8 @@ pub data Cool { revision: Int }
 
 pub Request is Json { tag = :member("do") }
 
-// The reply to every request. The readings have no range, since a wild value from one broken sensor
-// mustn't hide what the others say.
-pub data Status is Json {
+// The reply to every request. A sensor that's quiet is none.
+pub data Status {
   revision: Int,
   setpoint_c: Celsius?,  // none if the furnace is off
   demand_n: Newtons,     // the load that the controller is trying to apply
@@ -28,6 +27,18 @@ pub data Status is Json {
   temperature_c: Celsius?,
   load_n: Newtons?,
   stretch_mm: Millimeters?,
+}
+
+// A status as it's sent. Each sensor's value is read by itself, since a wild one from a broken
+// sensor mustn't hide what the others say.
+data RawStatus is Json {
+  revision: Int,
+  setpoint_c: Celsius?,
+  demand_n: Newtons,
+  sample: Int,
+  temperature_c: RawJson?,
+  load_n: RawJson?,
+  stretch_mm: RawJson?,
 }
 
 // A reply repeats its request's id, so that an old one can't pass for the answer.
@@ -41,6 +52,22 @@ pub fn request_line(id: Int, request: Request) -> Text {
 
 // Returns none unless the line is a status, in reply to that request.
 pub fn parse_reply(id: Int, line: [u8]) -> Status? {
-  reply = json.try_decode<Numbered<Status>>(try line.utf8()) else return none
-  if reply.id == id { reply.body.value } else { none }
+  // A bare NaN isn't JSON, but it's what Python writes. As a null, it could pass for a furnace
+  // that's off.
+  strict = json.make_strict(line, :text)
+  reply = json.try_decode<Numbered<RawStatus>>(try strict.utf8()) else return none
+  if reply.id != id { return none }
+  raw = reply.body.value
+  Status {
+    revision: raw.revision,
+    setpoint_c: raw.setpoint_c,
+    demand_n: raw.demand_n,
+    sample: raw.sample,
+    temperature_c: measurement<Celsius>(raw.temperature_c),
+    load_n: measurement<Newtons>(raw.load_n),
+    stretch_mm: measurement<Millimeters>(raw.stretch_mm),
+  }
 }
+
+// Returns none for a value that doesn't fit, such as the 9.9e37 that stands for a broken wire.
+fn measurement<D: Json>(raw: RawJson?) -> D? { json.try_decode<D>((try raw).text()) }

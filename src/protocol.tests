@@ -26,10 +26,48 @@ test "a quiet sensor doesn't hide the others" {
   }
 }
 
+const wild_values: List<Text> = [
+  "9.9e37",
+  "-9.9E+37",
+  "1e999",
+  "99999999999999999999",
+  "0.12345678",
+  "NaN",
+  "Infinity",
+  "-Infinity",
+  `"NaN"`,
+  `"OVER"`,
+  "true",
+  "[]",
+  `{"error": 3}`,
+]
+
+test "a value that can't be read only silences its own sensor" {
+  wild = each(wild_values)
+  whole = reply.replace("null", "649.8")
+  status = parse_reply(4, whole) else panic("it's a status")
+  expect status.temperature_c == 649.8
+  expect parse_reply(4, whole.replace("649.8", wild)) == Status { ..status, temperature_c: none }
+  expect parse_reply(4, whole.replace("11998.5", wild)) == Status { ..status, load_n: none }
+  expect parse_reply(4, whole.replace("0.0412", wild)) == Status { ..status, stretch_mm: none }
+}
+
+test "no number from another sensor hides the load" (
+  temperature: F64,
+  stretch: F64,
+  load: Newtons,
+) {
+  line = reply
+    .replace("null", json.encode(temperature))
+    .replace("0.0412", json.encode(stretch))
+    .replace(`"load_n": 11998.5`, "\"load_n\": {load.text()}")
+  expect parse_reply(4, line)?.load_n == load
+}
+
 test "only a whole status for this request is a reply" {
   expect parse_reply(5, reply) is none
   expect parse_reply(4, reply.replace(`"ignored"`, "[".repeat(60_000))) is none
   expect parse_reply(4, reply.replace(`"demand_n": 12000,`, "")) is none
-  expect parse_reply(4, reply.replace("11998.5", `"NaN"`)) is none
+  expect parse_reply(4, reply.replace(each("650", "12000"), each("9.9e37", "NaN", `"NaN"`))) is none
   expect parse_reply(4, reply[..each(0..reply.size)]) is none
 }

@@ -39,15 +39,17 @@ test "the soak starts again after a silence" {
   expect bench.fake.demand == 12000
 }
 
-table Trouble | fault: Fault     | cause: readings.Cause {
-  hot         | :too_hot         | :too_hot
-  cold        | :too_cold        | :too_cold
-  broken      | :broken_specimen | :wrong_load
-  temperature | :no_thermocouple | :no_temperature
-  load        | :no_load_cell    | :no_load
-  stretch     | :no_extensometer | :no_stretch
-  frozen      | :frozen          | :frozen
-  silent      | :hangs           | :controller_silent
+table Trouble      | fault: Fault       | cause: readings.Cause {
+  hot              | :too_hot           | :too_hot
+  cold             | :too_cold          | :too_cold
+  broken           | :broken_specimen   | :wrong_load
+  temperature      | :no_thermocouple   | :no_temperature
+  load             | :no_load_cell      | :no_load
+  stretch          | :no_extensometer   | :no_stretch
+  open_temperature | :open_thermocouple | :no_temperature
+  open_load        | :open_load_cell    | :no_load
+  frozen           | :frozen            | :frozen
+  silent           | :hangs             | :controller_silent
 }
 
 test "trouble pauses the clock, and the test makes the time up" {
@@ -79,7 +81,9 @@ test "a stop at any moment leaves the rig unloaded and off" {
 
 test "the furnace stays on until the unloading is confirmed" {
   var bench = counting()
-  bench.fake.faults = [each(Fault.jammed, :frozen, :no_load_cell, :hangs, :mute, :babbles)]
+  bench.fake.faults = [
+    each(Fault.jammed, :frozen, :no_load_cell, :open_load_cell, :hangs, :mute, :babbles),
+  ]
   bench.interrupt()
   bench.run(300)
   expect bench.rig.phase is :unloading(_) and bench.fake.setpoint == 650
