@@ -17,6 +17,8 @@
 4. Every moment of the hold is either qualified or in a gap that the report lists.
 5. The load isn't applied until the temperature has been steady for the whole soak.
 6. One stuck rig never holds up the others, while they run or while they shut down.
+7. If the command exits with 0, 1 or 3, every rig was unloaded and its furnace off when its test
+   ended.
 
 ## Other rules
 - Each reading has to have all three sensors to count, in the soak too. An unloading only needs the
@@ -28,8 +30,10 @@
 - A hold that's stopped while the clock is running ends at its last good reading.
 - Heating and loading are each tried five times, and then the test stops. Unloading, cooling and
   restoring the heat under load are tried without limit, and so is reaching a silent controller.
-- A rig that gives no fresh reading of its load within `alarm_after` of the start is left alone.
-  Running the command again retries it.
+- A rig that gives no fresh reading of its load within `alarm_after` of the start is left alone,
+  with an alarm. Running the command again retries it.
+- A rig that's stopped during that first check gets `quiet_after` to pass it, and then its furnace is
+  switched off, since an earlier run may have left it on. Otherwise it's left alone, with an alarm.
 - A furnace that's slow to reach its band has no time limit, and raises no alarm. During the hold,
   there's an alarm when there has been no good reading for `alarm_after`.
 - A load that's changed at the rig ends the test, and is never put back.

@@ -27,9 +27,11 @@ It prints what each rig is doing, any `ALARM`, and each rig's report. In FOLDER 
 |-|-|
 | 0 | Every test is complete |
 | 1 | A test ended early |
-| 2 | An option, a program or the folder is wrong, and no rig was touched |
+| 2 | An option, a program or the folder is wrong. No rig was touched, so one that was hot still is |
 | 3 | Some records couldn't be saved |
 | 4 | A rig may still be hot or under load, and someone has to look at it |
+
+With 0, 1 or 3, every rig was unloaded and its furnace off when its test ended.
 
 ## A program
 A JSON file for each rig, such as [demo/a.json](demo/a.json). Times look like `"90s"` or `"1000h"`.

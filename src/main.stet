@@ -31,11 +31,24 @@ const needs_attention: u8 = 4
 fn exit_code(outcome: supervisor.Outcome) -> u8 {
   code = match outcome.phase {
     :ended(stop, _) => if stop.reason is :completed { complete } else { ended_early }
-    :left_alone(stop) if stop.reason is :interrupted => ended_early
     else => needs_attention
   }
 
   if outcome.is_saved { code } else { max(code, records_lost) }
+}
+
+fn highest_exit_code(outcomes: [supervisor.Outcome]) -> u8 {
+  // The code is below 4 exactly when every rig's furnace has been seen to be off.
+  claim (result < 4) == outcomes.all(outcome => outcome.phase is :ended(_, _))
+
+  // It's 0 exactly when every test is also complete and saved.
+  claim (result == 0) == outcomes.all(outcome => {
+    outcome.is_saved and outcome.phase is :ended(stop, _) and stop.reason is :completed
+  })
+
+  claim result != 2
+
+  outcomes.map(exit_code).max() else complete
 }
 
 fn run_all(assignments: [Assignment], folder: Path) -> u8 {
@@ -51,7 +64,7 @@ fn run_all(assignments: [Assignment], folder: Path) -> u8 {
     }))
   }
 
-  outcomes.map(exit_code).max() else complete
+  highest_exit_code(outcomes)
 }
 
 fn main() -> u8 {

@@ -262,6 +262,42 @@ test "a shutdown that was killed is finished by the next run" with scenarios {
   })
 }
 
+// Leaves rig a hot and unloaded, with nobody supervising it.
+fn kill_during_the_soak() {
+  wait_to_see(start_creep("a.json"), "soaking")
+  kill()
+  expect Lab.rig(0).setpoint == 650
+}
+
+test "a stop soon after a restart switches off the furnace that was left on" with scenarios {
+  delay = each(200ms, 900ms, 1500ms)
+  with_lab(() => {
+    kill_during_the_soak()
+    creep = start_creep("a.json")
+    wait(delay)
+    creep.signal(:term)
+    expect creep.wait_for_exit(5s) == 1 and is_safely_off(0)
+    expect Lab.rig(0).commands == ["heat", "cool"]
+  })
+}
+
+test "a rig that's stopped before it can be checked needs attention" with scenarios {
+  fault = each(Fault.hangs, :frozen, :no_load_cell)
+  with_lab(() => {
+    kill_during_the_soak()
+    Lab.set_faults(0, [fault])
+    creep = start_creep("a.json")
+    wait(3s)
+    creep.signal(:term)
+    expect creep.wait_for_exit(9s) == 4 and Lab.rig(0).commands == ["heat"]
+    expect creep.stdout().contains("a: ALARM: the rig may be hot or under load")
+    expect saved("a.txt").contains("the rig may be hot or under load")
+
+    Lab.set_faults(0, [])
+    expect start_creep("a.json").wait_for_exit(70s) == 0 and is_safely_off(0)
+  })
+}
+
 test "an unloading that wasn't saved isn't blamed on the rig, or undone" with scenarios {
   with_lab(() => {
     creep = start_creep("a.json")
@@ -323,7 +359,9 @@ test "whatever fails, the rigs end unloaded and off, and the reports are honest"
     simulate(() => {
       creep = start_creep("a.json b.json")
       if creep.wait_for_exit(if is_stopped { 13s } else { 30s }) is none { creep.signal(:term) }
-      _ = creep.wait_for_exit(10s)
+      if creep.wait_for_exit(10s) is some(0 | 1 | 3) {
+        expect is_safely_off(0) and is_safely_off(1)
+      }
     })
 
     // This is what the technician does next, whether or not the first run is still there.

@@ -24,7 +24,7 @@ pub fn load(folder: Path, assignment: Assignment) -> Rig? {
   saved = bytes.try_decode<Progress>(contents) else fail error.other("{path.display()} is damaged")
 
   // Up to here no load has been asked for, and the soak would have to start again anyway.
-  if saved.rig.phase is :checking | :heating | :left_alone(_) { return none }
+  if saved.rig.phase is :checking | :checking_to_stop(_) | :heating | :left_alone(_) { return none }
   if saved.rig.program != assignment.program or saved.address != assignment.address {
     fail error.other("{path.display()} is for a different program, so use that one or a new folder")
   }

@@ -31,12 +31,14 @@ pub table Alarm | description: Str {
   not_cooled    | "the furnace is not confirmed off"
   no_readings   | "a sensor or the controller has gone quiet"
   not_counting  | "conditions are bad, and no time is being counted"
-  maybe_loaded  | "the rig may be under load, and has been left as it is"
+  maybe_loaded  | "the rig may be hot or under load, and has been left as it is"
 }
 
 pub data Raised { at: Moment, alarm: Alarm }
 
-// `heating` includes the soak. A rig that's `left_alone` was never sent a command.
+// `heating` includes the soak. A rig that's `left_alone` was never sent a command. One that's
+// stopped while it's being checked is `checking_to_stop`, since an earlier run may have left it
+// hot.
 pub type Phase =
   | checking
   | heating
@@ -46,6 +48,7 @@ pub type Phase =
   | cooling(Stop, unloaded_at: Moment)
   | ended(Stop, unloaded_at: Moment)
   | left_alone(Stop)
+  | checking_to_stop(Stop)
 
 // `previous` and `latest` are the last two replies, and `ledger` is none until the soak is over.
 pub type Rig {
@@ -128,7 +131,8 @@ pub fn Rig.resume(edit self, now: Moment) {
 pub fn Phase.stop(self) -> Stop? {
   match self {
     :checking | :heating | :loading | :holding => none
-    :unloading(stop) | :cooling(stop, _) | :ended(stop, _) | :left_alone(stop) => stop
+    :checking_to_stop(stop) | :left_alone(stop) => stop
+    :unloading(stop) | :cooling(stop, _) | :ended(stop, _) => stop
   }
 }
 
@@ -181,6 +185,9 @@ pub fn Rig.next_request(self, now: Moment, is_hold_saved: Bool) -> Request {
       and streak.last - streak.first >= @program.soak
   }
 
+  // A rig isn't touched until it has been checked.
+  claim if @phase is :checking | :checking_to_stop(_) | :left_alone(_) { result is :read }
+
   unload_or_read: Request = if @last_request is :unload { :read } else { :unload }
   status = @current_status(now) else {
     return if @phase is :unloading(_) { unload_or_read } else { :read }
@@ -206,7 +213,7 @@ fn Rig.needs_heat(self, status: Status) -> Bool {
   wants_target = match @phase {
     :heating | :loading | :holding => true
     :unloading(_) => @ledger is not none and not looks_unloaded(status, @program)
-    :checking | :cooling(_, _) | :ended(_, _) | :left_alone(_) => false
+    :checking | :checking_to_stop(_) | :cooling(_, _) | :ended(_, _) | :left_alone(_) => false
   }
 
   // Turning a furnace down to the target is cooling too.
@@ -279,6 +286,27 @@ pub fn Rig.observe(edit self, request: Request, asked_at: Moment, now: Moment, s
     @alarm == :not_unloaded
   }
 
+  // A test only ends when the reply to a `cool` shows the furnace off, and no load. The only other
+  // way out raises an alarm.
+  claim if not (old self).is_over() and @is_over() {
+    if @phase is :ended(_, _) {
+      old @phase is :cooling(_, _)
+        and request is :cool(_)
+        and status is some(heard)
+        and heard.setpoint_c is none
+        and heard.demand_n == 0
+        and if heard.load_n is some(load) { load.units.abs() <= @program.unloaded_within.units }
+    } else {
+      old @phase is :checking | :checking_to_stop(_) and @alarm == :maybe_loaded
+    }
+  }
+
+  // The check is only passed by a rig whose load is off.
+  claim if old @phase is :checking | :checking_to_stop(_)
+      and @phase is not :checking | :checking_to_stop(_) | :left_alone(_) {
+    load_is_off(@previous, @latest, @program)
+  }
+
   if @is_over() { return }
   @updated = now
   @last_request = request
@@ -302,6 +330,9 @@ pub fn Rig.observe(edit self, request: Request, asked_at: Moment, now: Moment, s
   if @is_healthy(verdict) { @last_healthy = now }
   if status is some(heard) { @advance(now, heard) }
   if @phase is :checking and now - @began >= @program.alarm_after { @stop(now, :no_readings) }
+  if @phase is :checking_to_stop(stop) and now - stop.at >= @program.quiet_after {
+    @phase = :left_alone(stop)
+  }
 
   alarm = @alarm_due(now)
   if alarm is some(due) and alarm != @alarm { @alarms_raised.push(Raised { at: now, alarm: due }) }
@@ -321,7 +352,7 @@ fn Rig.alarm_due(self, now: Moment) -> Alarm? {
     :unloading(stop) => (:not_unloaded, stop.at)
     :cooling(_, unloaded_at) => (:not_cooled, unloaded_at)
     :left_alone(_) => return :maybe_loaded
-    :checking | :ended(_, _) => return none
+    :checking | :checking_to_stop(_) | :ended(_, _) => return none
   }
 
   if now - since >= @program.alarm_after { alarm } else { none }
@@ -340,6 +371,8 @@ fn Rig.advance(edit self, now: Moment, status: Status) {
   match @phase {
     :checking if looks_loaded(status, @program) => @stop(now, :found_loaded)
     :checking if @is_unloaded() => @phase = :heating
+    :checking_to_stop(stop) if looks_loaded(status, @program) => @phase = :left_alone(stop)
+    :checking_to_stop(stop) if @is_unloaded() => @phase = :cooling(stop, now)
 
     :heating if status.demand_n != 0 => @stop(now, :load_changed)
     :heating if status.setpoint_c == @program.target => {
@@ -375,9 +408,15 @@ fn Rig.advance(edit self, now: Moment, status: Status) {
 // Begins to shut the rig down, unless that has begun already.
 pub fn Rig.interrupt(edit self, now: Moment) {
   claim if old @phase is :heating | :loading | :holding { @phase is :unloading(_) }
+  claim if old @phase is :checking { @phase is :checking_to_stop(_) }
+  claim if (old @phase).stop() is not none { @phase == old @phase }
   claim @ledger == old @ledger
 
-  @stop(now, :interrupted)
+  if @phase is :checking {
+    @phase = :checking_to_stop(Stop { at: now, reason: :interrupted })
+  } else {
+    @stop(now, :interrupted)
+  }
 }
 
 fn Rig.stop(edit self, now: Moment, reason: Reason) {

@@ -72,7 +72,7 @@ test "trouble pauses the clock, and the test makes the time up" {
 }
 
 test "a stop at any moment leaves the rig unloaded and off" {
-  var bench = Bench {}
+  var bench = Bench { fake: each(FakeRig {}, FakeRig { setpoint: 650, temperature: 650 }) }
   bench.run(each(0..60))
   bench.interrupt()
   expect bench.finish() is some(:interrupted | :completed)
@@ -144,8 +144,10 @@ test "a rig that may be under load at the start is left alone" {
     (FakeRig { faults: [:hangs] }, Reason.no_readings),
   )
   var bench = Bench { fake }
-  expect bench.finish() == reason and bench.fake.commands == []
-  expect bench.rig.alarm == :maybe_loaded
+  is_stopped = each(false, true)
+  if is_stopped { bench.interrupt() }
+  expect bench.finish() == if is_stopped { Reason.interrupted } else { reason }
+  expect bench.fake.commands == [] and bench.rig.alarm == :maybe_loaded
 }
 
 test "a command that arrives late does no harm, whenever it comes" {

@@ -21,7 +21,7 @@ fn cell<D: Decimal>(value: D?) -> Text {
 
 fn phase_name(rig: Rig) -> Str {
   match rig.phase {
-    :checking => "checking"
+    :checking | :checking_to_stop(_) => "checking"
     :heating => if rig.soak.streak is none { "heating" } else { "soaking" }
     :loading => "loading"
     :holding => "holding"

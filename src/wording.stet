@@ -5,6 +5,7 @@ import ./rig { Rig }
 pub fn activity(rig: Rig) -> Text {
   match rig.phase {
     :checking => "checking that the rig is unloaded"
+    :checking_to_stop(stop) => "{stop.reason.description}; checking that the rig is unloaded"
     :heating => if rig.soak.streak is none { "heating" } else { "soaking" }
     :loading => "applying the load"
     :holding => if rig.ledger?.pause is some(gap) {
