@@ -13,15 +13,18 @@ pub type Controller { peer: settings.Peer, connection: Connection? = none, last_
 
 type Connection { socket: net.Conn, lines: streams.LineReader }
 
-pub type Reply = status(Status) | missed(why: Text)
+// `canceled` says nothing about the controller: the caller stopped waiting.
+pub type Reply = status(Status) | missed(why: Text) | canceled
 
 pub fn Controller.new(peer: settings.Peer) -> Controller { Controller { peer } }
 
-// Sends one request, and connects first if it has to. If the reply is missed, the request may or
+// Sends one request, and connects first if it has to. Without a reply, the request may or
 // may not have taken effect.
 pub fn Controller.ask(edit self, request: Request, time_limit: Duration) -> Reply {
   @last_id = @last_id +% 1
-  status = tasks.limit_waits(time_limit, () => @exchange(request)) catch e { return :missed("{e}") }
+  status = tasks.limit_waits(time_limit, () => @exchange(request)) catch e {
+    return if tasks.is_canceled() { :canceled } else { :missed("{e}") }
+  }
 
   :status(status)
 }

@@ -28,6 +28,7 @@ pub table Fault {
   ignores_heat
   ignores_load
   ignores_cool
+  slow_to_cool
 }
 
 pub data Sample { number: Int = 0, temperature: Int = 20, load: Int = 0, stretch: Int = 0 }
@@ -41,6 +42,7 @@ pub data FakeRig {
   temperature: Int = 20,
   load: Int = 0,
   sample: Sample = Sample {},
+  to_lose: List<Text> = [],   // for each of these, the next request of that kind is lost
   commands: List<Text> = [],  // all that have arrived, apart from reads
 }
 
@@ -49,6 +51,11 @@ pub fn FakeRig.answer(edit self, line: [u8]) -> Text? {
   if @faults.has(:hangs) { return none }
   if @faults.has(:babbles) { return "ERR 17\n" }
   request = json.parse(line)
+  if @to_lose.find(request.at("do").text()) is some(index) {
+    @to_lose.remove(index)
+    return none
+  }
+
   @move()
   @obey(request)
   if @faults.has(:mute) { return none }
@@ -108,7 +115,7 @@ fn FakeRig.move(edit self) {
   }
 }
 
-pub shared port Lab = FakeLab { rig, put, set_faults, answer }
+pub shared port Lab = FakeLab { rig, put, set_faults, lose_next, answer }
 
 pub type FakeLab { pub rigs: List<FakeRig> = List.filled(rig_count, FakeRig {}) }
 
@@ -118,6 +125,8 @@ pub fn FakeLab.put(edit self, index: Int, take rig: FakeRig) { @rigs[index] = ri
 pub fn FakeLab.set_faults(edit self, index: Int, take faults: List<Fault>) {
   @rigs[index].faults = faults
 }
+
+pub fn FakeLab.lose_next(edit self, index: Int, take kind: Text) { @rigs[index].to_lose.push(kind) }
 
 pub fn FakeLab.answer(edit self, index: Int, take line: List<u8>) -> Text? {
   @rigs[index].answer(line) catch _ { panic("the request is malformed") }
@@ -135,6 +144,11 @@ pub fn serve() {
 fn talk(index: Int, client: net.Conn) {
   var lines = streams.LineReader.new(1024)
   while client.next_line(edit lines) and not Lab.rig(index).faults.has(:hangs_up) {
-    if Lab.answer(index, copy lines.line()) is some(reply) { client.add(reply) }
+    reply = Lab.answer(index, copy lines.line()) else continue
+    if Lab.rig(index).faults.has(:slow_to_cool) and lines.line().contains("cool") {
+      _ = tasks.sleep(10s)
+    }
+
+    client.add(reply)
   }
 }

@@ -111,6 +111,46 @@ test "a rig that won't unload stays hot, and the others shut down" with scenario
   })
 }
 
+// Gives rig a other times, as in `"reply_within": "60s"`.
+fn set_times(times: Str) {
+  write_file("a.json", program_text(0).replace(`"alarm_after": "20s"`, times))
+}
+
+test "a signal doesn't wait for a lost request" with scenarios {
+  with_lab(() => {
+    set_times(`"reply_within": "60s", "quiet_after": "60s"`)
+    creep = start_creep("a.json")
+    wait(30s)
+    Lab.lose_next(0, "read")
+    wait(2s)
+    creep.signal(:term)
+    wait(500ms)
+    expect Lab.rig(0).demand == 0 and saved("a.txt").contains("stopped by a signal; unloading")
+    expect creep.wait_for_exit(5s) == 1 and is_safely_off(0)
+    expect not creep.stdout().contains("no reply")
+  })
+}
+
+test "a lost request costs no more than quiet_after, whatever reply_within is" with scenarios {
+  // The silence after a lost load is long enough for the 10 s soak to start again.
+  (kind, limit) = each(("read", 70s), ("heat", 70s), ("load", 80s), ("unload", 70s))
+  with_lab(() => {
+    set_times(`"reply_within": "10m"`)
+    Lab.lose_next(0, kind)
+    creep = start_creep("a.json")
+    expect creep.wait_for_exit(limit) == 0 and is_safely_off(0) and Lab.rig(0).to_lose == []
+  })
+}
+
+test "a controller that's slow to switch its furnace off gets all of reply_within" with scenarios {
+  with_lab(() => {
+    set_times(`"reply_within": "15s"`)
+    Lab.set_faults(0, [:slow_to_cool])
+    creep = start_creep("a.json")
+    expect creep.wait_for_exit(80s) == 0 and Lab.rig(0).commands.count(sent => sent == "cool") == 1
+  })
+}
+
 test "a broken sensor is named in the report, and the load cell alone unloads" with scenarios {
   (fault, cause) = each(
     (Fault.open_thermocouple, "temperature sensor quiet"),

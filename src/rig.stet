@@ -209,6 +209,19 @@ pub fn Rig.next_request(self, now: Moment, is_hold_saved: Bool) -> Request {
   }
 }
 
+// A reply that takes longer than `quiet_after` can't be fresh, so it's better to ask again. But
+// only its own reply can confirm a `cool`.
+pub fn Rig.time_limit(self, request: Request) -> Duration {
+  claim result <= @program.reply_within
+  claim request is :cool(_) or result <= @program.quiet_after
+
+  if request is :cool(_) {
+    @program.reply_within
+  } else {
+    min(@program.reply_within, @program.quiet_after)
+  }
+}
+
 fn Rig.needs_heat(self, status: Status) -> Bool {
   wants_target = match @phase {
     :heating | :loading | :holding => true

@@ -81,11 +81,11 @@ fn Supervisor.run(edit self) {
     }
 
     @heed_signals(began)
-    alarm = @rig.alarm
-    if not @rig.is_over() { @poll() }
-    is_new_activity = @show_activity()
-    @show_alarm()
-    @record(has_changed: is_new_activity or @rig.alarm != alarm)
+    @publish()
+    if @rig.is_over() { return }
+    if not @poll() { continue }
+    @publish()
+    @log_reading()
     if @rig.is_over() { return }
     shutdown.sleep(began + @poll_interval() - @timeline.now(), @signals_seen)
   }
@@ -106,10 +106,19 @@ fn Supervisor.poll_interval(self) -> Duration {
   if @rig.phase is :heating | :loading | :holding { usual } else { min(usual, brisk_poll) }
 }
 
-fn Supervisor.poll(edit self) {
+// Returns false if it stopped waiting for the reply, because there's a signal to heed. The request
+// is then just chosen again, if it's still wanted.
+fn Supervisor.poll(edit self) -> Bool {
   asked_at = @timeline.now()
   request = @rig.next_request(asked_at, Records.is_hold_saved())
-  match @controller.ask(request, @rig.program.reply_within) {
+  (time_limit, signals_seen) = (@rig.time_limit(request), @signals_seen)
+  reply = tasks.cancel_when(
+    () => @controller.ask(request, time_limit),
+    () => shutdown.sleep(forever, signals_seen),
+  )
+
+  match reply {
+    :canceled => return false
     :status(status) => {
       @rig.observe(request, asked_at, @timeline.now(), status)
       if @is_silent { @show("the controller is answering again") }
@@ -120,6 +129,19 @@ fn Supervisor.poll(edit self) {
       if not @is_silent { @show("no reply from the controller: {why}") }
       @is_silent = true
     }
+  }
+
+  true
+}
+
+// Shows and saves any change. Its row in the log waits for the next fresh reading.
+fn Supervisor.publish(edit self) {
+  is_new_alarm = @rig.alarm != @alarm_shown?.0
+  is_new_activity = @show_activity()
+  @show_alarm()
+  if is_new_activity or is_new_alarm {
+    Records.post(records.Batch { rig: @rig, rows: "" })
+    @owes_row = true
   }
 }
 
@@ -146,11 +168,10 @@ fn Supervisor.show_alarm(edit self) {
 
 fn Supervisor.show(self, message: Str) { screen.tell(@name, message) }
 
-// Saves the records at each change, and at each multiple of `log_every`. A row waits for the next
-// fresh reading.
-fn Supervisor.record(edit self, has_changed: Bool) {
+// Saves the records at each multiple of `log_every`, and logs the reading if a row is owed.
+fn Supervisor.log_reading(edit self) {
   period = @timeline.now().round_down(@rig.program.log_every)
-  is_due = has_changed or period != @period_recorded
+  is_due = period != @period_recorded
   @period_recorded = period
 
   row = if is_due or @owes_row { stretch_log.row(@rig) } else { none }
