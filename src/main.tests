@@ -131,6 +131,53 @@ test "a signal doesn't wait for a lost request" with scenarios {
   })
 }
 
+test "the alarm doesn't wait for a request to end" with scenarios {
+  // The cooling begins after the two seconds that the load takes to come off.
+  (fault, due, alarm) = each(
+    (Fault.hangs, 3500ms, "unloading is not confirmed"),
+    (Fault.jammed, 3500ms, "unloading is not confirmed"),
+    (Fault.slow_to_cool, 2s + 3500ms, "the furnace is not confirmed off"),
+  )
+  with_lab(() => {
+    set_times(`"reply_within": "60s", "quiet_after": "2500ms", "alarm_after": "3500ms"`)
+    creep = start_creep("a.json")
+    wait(30s)
+    Lab.set_faults(0, [fault])
+    creep.signal(:term)
+    wait(due - 200ms)
+    expect not creep.stdout().contains("ALARM")
+    wait(400ms)
+    expect creep.stdout().contains("a: ALARM: {alarm}") and saved("a.txt").contains(alarm)
+    expect creep.stdout().contains("no reply") == (fault is :hangs)
+  })
+}
+
+test "an alarm is on time and is repeated each minute, however slow the polls" with scenarios {
+  with_lab(() => {
+    set_times(`"poll_every": "10m", "quiet_after": "20m", "alarm_after": "25m"`)
+    creep = start_creep("a.json")
+    wait_to_see(creep, "heating")
+    Lab.set_faults(0, [:no_thermocouple])
+    wait(24m + 50s)
+    expect not creep.stdout().contains("ALARM")
+    wait(3m)
+    expect creep.stdout().count("ALARM") == 3
+  })
+}
+
+test "a signal from before the alarm doesn't give up, even during a long request" with scenarios {
+  with_lab(() => {
+    set_times(`"reply_within": "60s", "quiet_after": "20s", "alarm_after": "20s"`)
+    creep = start_creep("a.json")
+    wait(30s)
+    Lab.set_faults(0, [:hangs])
+    creep.signal(:int)
+    wait(19s)
+    creep.signal(:int)
+    expect creep.wait_for_exit(2m) is none and creep.stdout().contains("ALARM")
+  })
+}
+
 test "a lost request costs no more than quiet_after, whatever reply_within is" with scenarios {
   // The silence after a lost load is long enough for the 10 s soak to start again.
   (kind, limit) = each(("read", 70s), ("heat", 70s), ("load", 80s), ("unload", 70s))

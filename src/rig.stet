@@ -321,7 +321,6 @@ pub fn Rig.observe(edit self, request: Request, asked_at: Moment, now: Moment, s
   }
 
   if @is_over() { return }
-  @updated = now
   @last_request = request
   @was_answered = status is not none
   if status is some(heard) {
@@ -342,14 +341,58 @@ pub fn Rig.observe(edit self, request: Request, asked_at: Moment, now: Moment, s
 
   if @is_healthy(verdict) { @last_healthy = now }
   if status is some(heard) { @advance(now, heard) }
-  if @phase is :checking and now - @began >= @program.alarm_after { @stop(now, :no_readings) }
-  if @phase is :checking_to_stop(stop) and now - stop.at >= @program.quiet_after {
-    @phase = :left_alone(stop)
+  @note_time(now)
+}
+
+// Raises or clears the alarm, whether or not a request has ended.
+pub fn Rig.note_time(edit self, now: Moment) {
+  claim if @phase is :unloading(stop) and now - stop.at >= @program.alarm_after {
+    @alarm == :not_unloaded
   }
 
-  alarm = @alarm_due(now)
-  if alarm is some(due) and alarm != @alarm { @alarms_raised.push(Raised { at: now, alarm: due }) }
+  claim if @phase is :cooling(_, unloaded_at) and now - unloaded_at >= @program.alarm_after {
+    @alarm == :not_cooled
+  }
+
+  // Nothing is left overdue, so there's always time for the next request.
+  claim @time_to_alarm(now) > 0s
+
+  // A new alarm is listed for the report.
+  claim @alarms_raised
+    == if @alarm is some(alarm) and @alarm != old @alarm {
+      old @alarms_raised + [Raised { at: now, alarm }]
+    } else {
+      old @alarms_raised
+    }
+
+  // Time alone can only end the first check, and then there's an alarm.
+  claim @phase == old @phase
+    or (old @phase is :checking | :checking_to_stop(_)
+      and @phase is :left_alone(_)
+      and @alarm == :maybe_loaded)
+  claim @ledger == old @ledger and @soak == old @soak
+  claim @latest == old @latest and @previous == old @previous
+
+  @updated = now
+  is_due = @phase is :left_alone(_) or (@coming_alarm() is some(due) and now >= due.at)
+  if is_due and @phase is :checking { @stop(now, :no_readings) }
+  if is_due and @phase is :checking_to_stop(stop) { @phase = :left_alone(stop) }
+
+  alarm: Alarm? = if is_due { @coming_alarm()?.alarm } else { none }
+  if alarm is some(raised) and alarm != @alarm {
+    @alarms_raised.push(Raised { at: now, alarm: raised })
+  }
+
   @alarm = alarm
+}
+
+// How long the caller may wait before it has to call `note_time`.
+pub fn Rig.time_to_alarm(self, now: Moment) -> Duration {
+  claim if @phase is :unloading(stop) and @alarm != :not_unloaded {
+    result.micros() <= (stop.at - now).micros() + max(@program.alarm_after, 0s).micros()
+  }
+
+  if @coming_alarm() is some(due) and @alarm != due.alarm { due.at - now } else { forever }
 }
 
 // Until the load is asked for, it's normal to be outside the band and unloaded.
@@ -358,17 +401,20 @@ fn Rig.is_healthy(self, verdict: Verdict) -> Bool {
   @fresh_reading() is some(reading) and readings.quiet_sensor(reading.status) is none
 }
 
-fn Rig.alarm_due(self, now: Moment) -> Alarm? {
-  (alarm, since): (Alarm, Moment) = match @phase {
-    :heating => (:no_readings, @last_healthy)
-    :loading | :holding => (:not_counting, @last_healthy)
-    :unloading(stop) => (:not_unloaded, stop.at)
-    :cooling(_, unloaded_at) => (:not_cooled, unloaded_at)
-    :left_alone(_) => return :maybe_loaded
-    :checking | :checking_to_stop(_) | :ended(_, _) => return none
+// The alarm that's due unless things change, and when.
+fn Rig.coming_alarm(self) -> Raised? {
+  (alarm, at): (Alarm, Moment) = match @phase {
+    :checking => (:maybe_loaded, @began + @program.alarm_after)
+    :checking_to_stop(stop) => (:maybe_loaded, stop.at + @program.quiet_after)
+    :heating => (:no_readings, @last_healthy + @program.alarm_after)
+    :loading | :holding => (:not_counting, @last_healthy + @program.alarm_after)
+    :unloading(stop) => (:not_unloaded, stop.at + @program.alarm_after)
+    :cooling(_, unloaded_at) => (:not_cooled, unloaded_at + @program.alarm_after)
+    :left_alone(stop) => (:maybe_loaded, stop.at)
+    :ended(_, _) => return none
   }
 
-  if now - since >= @program.alarm_after { alarm } else { none }
+  Raised { at, alarm }
 }
 
 fn Rig.verdict(self, needs_load: Bool) -> Verdict {

@@ -74,6 +74,13 @@ fn Supervisor.run(edit self) {
     last Rig.next_request returned chosen and chosen == sent
   }
 
+  // No request or sleep is allowed to last past the time when the rig's next alarm is due.
+  claim before Controller.ask(_, _, limit) {
+    last Rig.time_to_alarm returned left and limit <= left
+  }
+
+  claim before shutdown.sleep(time, _) { last Rig.time_to_alarm returned left and time <= left }
+
   loop {
     began = @timeline.now()
     if @is_abandoned() {
@@ -81,14 +88,27 @@ fn Supervisor.run(edit self) {
     }
 
     @heed_signals(began)
+    @rig.note_time(began)
     @publish()
     if @rig.is_over() { return }
-    if not @poll() { continue }
+    if not @poll(began) { continue }
     @publish()
     @log_reading()
     if @rig.is_over() { return }
-    shutdown.sleep(began + @poll_interval() - @timeline.now(), @signals_seen)
+    @sleep_until(began + @poll_interval())
   }
+}
+
+// Wakes early for a signal, or to raise or repeat an alarm.
+fn Supervisor.sleep_until(edit self, next_poll: Moment) {
+  now = @timeline.now()
+  wake_at = if @alarm_shown is some((_, at)) {
+    min(next_poll, at + alarm_repeat)
+  } else {
+    next_poll
+  }
+
+  shutdown.sleep(min(wake_at - now, @rig.time_to_alarm(now)), @signals_seen)
 }
 
 // It takes a further signal after the alarm has been raised, so an impatient one doesn't count.
@@ -106,26 +126,27 @@ fn Supervisor.poll_interval(self) -> Duration {
   if @rig.phase is :heating | :loading | :holding { usual } else { min(usual, brisk_poll) }
 }
 
-// Returns false if it stopped waiting for the reply, because there's a signal to heed. The request
-// is then just chosen again, if it's still wanted.
-fn Supervisor.poll(edit self) -> Bool {
-  asked_at = @timeline.now()
+// Returns false if it stopped waiting for the reply, to heed a signal or raise an alarm. That isn't
+// held against the controller, and the request is just chosen again if it's still wanted.
+fn Supervisor.poll(edit self, asked_at: Moment) -> Bool {
   request = @rig.next_request(asked_at, Records.is_hold_saved())
-  (time_limit, signals_seen) = (@rig.time_limit(request), @signals_seen)
+  (time_limit, time_to_alarm) = (@rig.time_limit(request), @rig.time_to_alarm(asked_at))
   reply = tasks.cancel_when(
-    () => @controller.ask(request, time_limit),
-    () => shutdown.sleep(forever, signals_seen),
+    () => @controller.ask(request, min(time_limit, time_to_alarm)),
+    () => shutdown.sleep(time_to_alarm, @signals_seen),
   )
 
+  now = @timeline.now()
   match reply {
     :canceled => return false
+    :missed(_) if now - asked_at >= time_to_alarm => return false
     :status(status) => {
-      @rig.observe(request, asked_at, @timeline.now(), status)
+      @rig.observe(request, asked_at, now, status)
       if @is_silent { @show("the controller is answering again") }
       @is_silent = false
     }
     :missed(why) => {
-      @rig.observe(request, asked_at, @timeline.now(), none)
+      @rig.observe(request, asked_at, now, none)
       if not @is_silent { @show("no reply from the controller: {why}") }
       @is_silent = true
     }
