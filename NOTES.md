@@ -37,6 +37,7 @@
 - A furnace that's slow to reach its band has no time limit, and raises no alarm. During the hold,
   there's an alarm when there has been no good reading for `alarm_after`.
 - A load that's changed at the rig ends the test, and is never put back.
+- If the furnace goes off under such a load, it's only switched on again if this test had heated it.
 - A furnace that's turned up at the rig isn't turned down while the specimen is loaded.
 - The program exits once the furnaces are switched off, and doesn't wait for them to get cold.
 - A rig's alarm is printed again each minute until it clears. If standard output is closed, lines go

@@ -69,6 +69,12 @@ pub fn FakeRig.answer(edit self, line: [u8]) -> Text? {
     + "\"load_n\":{load},\"stretch_mm\":{stretch}}\n"
 }
 
+// Someone at the rig sets its load.
+pub fn FakeRig.load_by_hand(edit self, demand: Int) {
+  @demand = demand
+  @revision += 1
+}
+
 fn FakeRig.sensor(self, value: Int, quiet: Fault, open: Fault) -> Text {
   if @faults.has(quiet) { "null" } else if @faults.has(open) { "9.9e37" } else { "{value}" }
 }

@@ -63,6 +63,7 @@ pub type Rig {
   pub readonly alarm: Alarm? = none,
   pub readonly alarms_raised: List<Raised> = [],
   last_healthy: Moment,
+  has_been_heated: Bool = false,
   last_request: Request = :read,
   was_answered: Bool = false,
   tries: Size = 0,
@@ -108,6 +109,26 @@ spec fn is_in_band(earlier: Reading?, later: Reading?, program: Program) -> Bool
     and program.band_low <= temperature <= program.band_high
     and reading.status.load_n is not none
     and reading.status.stretch_mm is not none
+}
+
+spec fn shows_load(status: Status, program: Program) -> Bool {
+  status.demand_n != 0
+    or (status.load_n is some(load) and load.units.abs() > program.unloaded_within.units)
+}
+
+spec fn shows_no_load(status: Status, program: Program) -> Bool {
+  status.load_n is not none and not shows_load(status, program)
+}
+
+// The reply to the last request, if there was one and it's recent.
+spec fn just_heard(rig: Rig, now: Moment) -> Status? {
+  if rig.was_answered
+      and rig.latest is some(reading)
+      and now - reading.at <= rig.program.quiet_after {
+    reading.status
+  } else {
+    none
+  }
 }
 
 spec fn qualified_in(book: Ledger?) -> Duration { book?.qualified else 0s }
@@ -185,6 +206,31 @@ pub fn Rig.next_request(self, now: Moment, is_hold_saved: Bool) -> Request {
       and streak.last - streak.first >= @program.soak
   }
 
+  // A shutdown asks for the unload until a reply shows no load. Only a `heat` comes before it, and
+  // that not twice running, so at least one request in three is an unload.
+  claim if @phase is :unloading(_)
+      and not (just_heard(self, now) is some(heard) and shows_no_load(heard, @program))
+      and @last_request is not :unload {
+    result is :unload or (result is :heat(_) and @last_request is not :heat(_))
+  }
+
+  // Once the load is off, at least every other request switches the furnace off.
+  claim if @phase is :cooling(_, _)
+      and just_heard(self, now) is not none
+      and load_is_off(@previous, @latest, @program) {
+    result is :cool(_) or @last_request is :cool(_)
+  }
+
+  // A furnace that has gone off or down under load is set to the target again, at once unless that
+  // was just tried. But a specimen that this test never heated isn't heated in order to unload it.
+  claim if @phase is :heating | :loading | :holding | :unloading(_)
+      and (@ledger is not none or @has_been_heated)
+      and just_heard(self, now) is some(heard)
+      and (heard.setpoint_c is none or (heard.setpoint_c is some(was) and was < @program.target))
+      and (shows_load(heard, @program) or (@ledger is not none and heard.load_n is none)) {
+    result is :heat(_) or @last_request is :heat(_)
+  }
+
   // A rig isn't touched until it has been checked.
   claim if @phase is :checking | :checking_to_stop(_) | :left_alone(_) { result is :read }
 
@@ -225,7 +271,10 @@ pub fn Rig.time_limit(self, request: Request) -> Duration {
 fn Rig.needs_heat(self, status: Status) -> Bool {
   wants_target = match @phase {
     :heating | :loading | :holding => true
-    :unloading(_) => @ledger is not none and not looks_unloaded(status, @program)
+    :unloading(_) if @ledger is not none => not looks_unloaded(status, @program)
+
+    // No load was asked for, so it takes more than a quiet sensor to suppose that there is one.
+    :unloading(_) => @has_been_heated and looks_loaded(status, @program)
     :checking | :checking_to_stop(_) | :cooling(_, _) | :ended(_, _) | :left_alone(_) => false
   }
 
@@ -241,6 +290,12 @@ pub fn Rig.observe(edit self, request: Request, asked_at: Moment, now: Moment, s
     @latest == Reading { asked_at, at: now, status: heard } and @previous == old @latest
   } else {
     @latest == old @latest and @previous == old @previous
+  }
+
+  claim if not (old self).is_over() {
+    @last_request == request
+      and @was_answered == (status is not none)
+      and @has_been_heated == (old @has_been_heated or status?.setpoint_c == @program.target)
   }
 
   // The soak only grows by a fresh reading that's in the band.
@@ -294,7 +349,19 @@ pub fn Rig.observe(edit self, request: Request, asked_at: Moment, now: Moment, s
     @phase is :cooling(_, _) and load_is_off(@previous, @latest, @program)
   }
 
-  // If that takes too long, there's an alarm.
+  // It needs nothing more than that, so it doesn't matter what the other sensors say.
+  claim if old @phase is :unloading(_)
+      and status is not none
+      and load_is_off(@previous, @latest, @program) {
+    @phase is :cooling(_, _)
+  }
+
+  // A load that comes back before the end has to be unloaded again.
+  claim if old @phase is :cooling(_, _) and status is some(heard) and shows_load(heard, @program) {
+    @phase is :unloading(_)
+  }
+
+  // If an unloading takes too long, there's an alarm.
   claim if @phase is :unloading(stop) and now - stop.at >= @program.alarm_after {
     @alarm == :not_unloaded
   }
@@ -326,6 +393,7 @@ pub fn Rig.observe(edit self, request: Request, asked_at: Moment, now: Moment, s
   if status is some(heard) {
     @previous = @latest
     @latest = Reading { asked_at, at: now, status: heard }
+    if heard.setpoint_c == @program.target { @has_been_heated = true }
   }
 
   if @phase is :heating and request is :heat(_) or @phase is :loading and request is :load(_) {
@@ -372,6 +440,8 @@ pub fn Rig.note_time(edit self, now: Moment) {
       and @alarm == :maybe_loaded)
   claim @ledger == old @ledger and @soak == old @soak
   claim @latest == old @latest and @previous == old @previous
+  claim @last_request == old @last_request and @was_answered == old @was_answered
+  claim @has_been_heated == old @has_been_heated
 
   @updated = now
   is_due = @phase is :left_alone(_) or (@coming_alarm() is some(due) and now >= due.at)

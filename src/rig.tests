@@ -121,6 +121,29 @@ test "a furnace that goes off under load is switched on again, and one that's up
   expect bench.fake.setpoint == 700
 }
 
+test "a load that's put on by hand is kept hot too, if the specimen had been heated" {
+  (seconds, setpoint) = each<(Int, Int?)>((2, none), (10, 650))
+  var bench = Bench { fake: FakeRig { faults: [:jammed] } }
+  bench.run(seconds)
+  bench.fake.load_by_hand(500)
+  bench.run(3)
+  bench.fake.setpoint = none
+  bench.run(30)
+  expect bench.fake.setpoint == setpoint and bench.rig.alarm == :not_unloaded
+
+  bench.fake.faults = []
+  expect bench.finish() == :load_changed and bench.fake.setpoint is none
+}
+
+test "a load that's put on by hand at any moment comes off before the furnace goes off" {
+  var bench = Bench {}
+  bench.run(each(2..60))
+  is_too_late = bench.rig.is_over()
+  bench.fake.load_by_hand(500)
+  expect bench.finish() is some(:load_changed | :completed)
+  expect bench.fake.setpoint is none and (bench.fake.demand == 0 or is_too_late)
+}
+
 test "heating and loading are tried five times" {
   (fault, command, reason) =
     each((Fault.ignores_heat, "heat", Reason.heat_refused), (:ignores_load, "load", :load_refused))
