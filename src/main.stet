@@ -5,11 +5,15 @@ import cli
 import io
 import settings
 import tasks
+import ./controller
 import ./program { Assignment }
 import ./progress
 import ./screen { Backlog, Screen }
 import ./shutdown { Requests, Shutdown }
 import ./supervisor
+
+// Every request goes through the loop that has the claims on them.
+claim never uses controller.Controller.ask except [supervisor.Supervisor.run]
 
 // Runs a creep test on each of several rigs at once.
 data Options {
@@ -52,6 +56,9 @@ fn highest_exit_code(outcomes: [supervisor.Outcome]) -> u8 {
 }
 
 fn run_all(assignments: [Assignment], folder: Path) -> u8 {
+  // If it can't start, no rig is touched.
+  claim if fails or result == 2 { supervisor.supervise never called }
+
   io.make_folders(folder)
   _lock = io.lock("{folder}/", 0s) catch io.Error { reason: :busy, .. } {
     return io.report(cannot_start, "creep: another supervisor is using {folder.display()}")

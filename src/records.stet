@@ -113,6 +113,11 @@ fn try_to_write(folder: Path, assignment: Assignment, edit batch: Batch) -> Bool
 
 // The rows leave the batch once they're saved, so that a retry doesn't repeat them.
 fn write(folder: Path, assignment: Assignment, edit batch: Batch) {
+  // The load is only let on once a hold has been saved.
+  claim before Records.note_hold_saved() {
+    any progress.save(_, _, saved) returned _ { saved.ledger is not none }
+  }
+
   cores.without_blocking(() => progress.save(folder, assignment, batch.rig))
   if batch.rig.ledger is not none { Records.note_hold_saved() }
 

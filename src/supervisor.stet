@@ -74,12 +74,28 @@ fn Supervisor.run(edit self) {
     last Rig.next_request returned chosen and chosen == sent
   }
 
+  // Once a signal has been counted, every request is chosen for a rig that's shutting down.
+  claim before Rig.next_request(asking, _, _) {
+    last Shutdown.count returned signals and (signals <= 0 or asking.phase.stop() is not none)
+  }
+
+  // It never waits for the disk or for a reader, and a controller only gets its time limit.
+  claim never uses files
+  claim never uses Stdout
+  claim never uses Console
+  claim never uses Log
+  claim before Controller.ask(_, _, limit) { last Rig.time_limit returned most and limit <= most }
+
   // No request or sleep is allowed to last past the time when the rig's next alarm is due.
   claim before Controller.ask(_, _, limit) {
     last Rig.time_to_alarm returned left and limit <= left
   }
 
   claim before shutdown.sleep(time, _) { last Rig.time_to_alarm returned left and time <= left }
+
+  // The alarm has been published before each request.
+  claim before Supervisor.poll(polling, _) { polling.alarm_shown?.0 == polling.rig.alarm }
+  claim before Supervisor.sleep_until(idle, _) { idle.alarm_shown?.0 == idle.rig.alarm }
 
   loop {
     began = @timeline.now()
@@ -129,6 +145,23 @@ fn Supervisor.poll_interval(self) -> Duration {
 // Returns false if it stopped waiting for the reply, to heed a signal or raise an alarm. That isn't
 // held against the controller, and the request is just chosen again if it's still wanted.
 fn Supervisor.poll(edit self, asked_at: Moment) -> Bool {
+  // The rules are given every reply that comes, and no other, with the time when it came.
+  claim if Controller.ask returned :status(_) { result and Rig.observe.calls.size == 1 }
+  claim before Rig.observe(_, observed, since, until, heard) {
+    last Controller.ask(_, sent, _) returned answer
+      and observed == sent
+      and (if answer is :status(status) { heard == status } else { heard is none })
+      and since == asked_at
+      and last Timeline.now returned time
+      and until == time
+  }
+
+  claim before Rig.observe(_, _, _, _, _) {
+    after Controller.ask returned _ { Timeline.now called }
+  }
+
+  claim before Rig.next_request(_, _, is_saved) { last Records.is_hold_saved returned is_saved }
+
   request = @rig.next_request(asked_at, Records.is_hold_saved())
   (time_limit, time_to_alarm) = (@rig.time_limit(request), @rig.time_to_alarm(asked_at))
   reply = tasks.cancel_when(
@@ -157,6 +190,13 @@ fn Supervisor.poll(edit self, asked_at: Moment) -> Bool {
 
 // Shows and saves any change. Its row in the log waits for the next fresh reading.
 fn Supervisor.publish(edit self) {
+  // A new alarm goes to the screen and to the records.
+  claim @alarm_shown?.0 == @rig.alarm
+  claim if @rig.alarm is some(alarm) and @rig.alarm != (old @alarm_shown)?.0 {
+    (any screen.tell(_, message) returned _ { message == "ALARM: {alarm.description}" })
+      and any Records.post(batch) returned _ { batch.rig.alarm == alarm }
+  }
+
   is_new_alarm = @rig.alarm != @alarm_shown?.0
   is_new_activity = @show_activity()
   @show_alarm()
