@@ -43,6 +43,10 @@ pub fn Ledger.new(now: Moment) -> Ledger {
 }
 
 pub fn Ledger.gaps(self) -> List<Gap> {
+  // This is the list that the report prints, so it mustn't leave out the open gap.
+  claim @qualified.micros() + total_micros(result) == (@through - @began).micros()
+  claim every gap in result { gap.causes.size > 0 }
+
   if @pause is some(gap) { @closed_gaps + [gap] } else { @closed_gaps }
 }
 
@@ -65,6 +69,21 @@ pub fn Ledger.note(edit self, now: Moment, verdict: Verdict, program: Program) {
       == (verdict is :good
         and @steadiness.streak is some(streak)
         and now - streak.first >= program.steady_for)
+  }
+
+  // That steady time is never backdated, and doesn't reach across a bad reading or a silence.
+  claim if @steadiness.streak is some(streak) {
+    verdict is not :bad(_)
+      and ((verdict is :good and streak.first == now)
+        or (old @steadiness.streak is some(was)
+          and streak.first == was.first
+          and now - was.last <= program.quiet_after))
+  }
+
+  // A gap names everything that was bad in it.
+  claim if verdict is :bad(cause) { @pause is some(gap) and gap.causes.has(cause) }
+  claim if old @pause is some(was) and @pause is some(gap) {
+    gap.from == was.from and every cause in was.causes { gap.causes.has(cause) }
   }
 
   claim @began == old @began and now - max(program.quiet_after, 0s) <= @through <= now

@@ -198,10 +198,15 @@ pub fn Rig.next_request(self, now: Moment, is_hold_saved: Bool) -> Request {
     result is :read | :unload
   }
 
-  // The load only goes on after a whole soak, and never once the rig is shutting down.
+  // The load only goes on after a whole soak, with the furnace still on, and never once the rig is
+  // shutting down.
   claim if result is :load(load) {
     @phase is :loading
+      and is_hold_saved
       and load.demand_n == @program.load
+      and just_heard(self, now) is some(heard)
+      and heard.setpoint_c == @program.target
+      and load.revision == heard.revision
       and @soak.streak is some(streak)
       and streak.last - streak.first >= @program.soak
   }
@@ -300,7 +305,11 @@ pub fn Rig.observe(edit self, request: Request, asked_at: Moment, now: Moment, s
 
   // The soak only grows by a fresh reading that's in the band.
   claim if @soak.streak is not none and @soak.streak != old @soak.streak {
-    status is not none and is_in_band(@previous, @latest, @program)
+    status is not none
+      and is_in_band(@previous, @latest, @program)
+      and @soak.streak is some(streak)
+      and streak.last == now
+      and (streak.first == now or streak.first == (old @soak.streak)?.first)
   }
 
   // So does the qualified time, which also needs the load, and never spans a silence.
@@ -311,11 +320,46 @@ pub fn Rig.observe(edit self, request: Request, asked_at: Moment, now: Moment, s
       and qualified_in(@ledger) - qualified_in(old @ledger) <= @program.quiet_after
   }
 
+  // While the clock runs, such a reading does count, for exactly the time since the one before.
+  claim if (old self).is_counting()
+      and old @ledger is some(was)
+      and now - was.through <= @program.quiet_after
+      and status?.load_n is some(load)
+      and @program.load_low <= load <= @program.load_high
+      and is_in_band(@previous, @latest, @program) {
+    @ledger is some(book) and book.qualified == was.qualified + (now - was.through)
+  }
+
+  // A paused clock counts nothing, and only such readings bring it closer to starting again.
+  claim if old @ledger is some(was) and was.pause is not none {
+    @ledger is some(book)
+      and book.qualified == was.qualified
+      and if book.steadiness.streak is not none and book.steadiness != was.steadiness {
+        is_in_band(@previous, @latest, @program)
+          and status?.load_n is some(load)
+          and @program.load_low <= load <= @program.load_high
+      }
+  }
+
+  // The hold doesn't go on once it has its time.
+  claim if old @phase is :loading | :holding
+      and @ledger is some(book)
+      and book.qualified >= @program.hold {
+    @phase.stop()?.reason == :completed
+  }
+
   // A reading outside the band starts the soak again, and pauses the clock.
   claim if old @phase is :heating | :loading | :holding
       and status?.temperature_c is some(temperature)
       and (temperature < @program.band_low or temperature > @program.band_high) {
     @soak.streak is none and if @ledger is some(book) { book.pause is not none }
+  }
+
+  // A quiet sensor starts the soak again too.
+  claim if old @phase is :heating | :loading
+      and status is some(heard)
+      and (heard.temperature_c is none or heard.load_n is none or heard.stretch_mm is none) {
+    @soak.streak is none
   }
 
   // A quiet sensor or a wrong load pauses the clock too.
@@ -341,7 +385,8 @@ pub fn Rig.observe(edit self, request: Request, asked_at: Moment, now: Moment, s
     @ledger is some(book) and book.pause is not none
   }
 
-  // A shutdown is never called off.
+  // A shutdown is dated from when it began, and is never called off.
+  claim if (old @phase).stop() is none and @phase.stop() is some(stop) { stop.at == now }
   claim if (old @phase).stop() is some(stop) { @phase.stop() == stop }
 
   // A shutdown only gets past unloading once the load is off.
@@ -536,10 +581,13 @@ fn Rig.advance(edit self, now: Moment, status: Status) {
 
 // Begins to shut the rig down, unless that has begun already.
 pub fn Rig.interrupt(edit self, now: Moment) {
-  claim if old @phase is :heating | :loading | :holding { @phase is :unloading(_) }
+  claim if old @phase is :heating | :loading | :holding {
+    @phase == :unloading(Stop { at: now, reason: :interrupted })
+  }
+
   claim if old @phase is :checking { @phase is :checking_to_stop(_) }
   claim if (old @phase).stop() is not none { @phase == old @phase }
-  claim @ledger == old @ledger
+  claim @ledger == old @ledger and @last_request == old @last_request
 
   if @phase is :checking {
     @phase = :checking_to_stop(Stop { at: now, reason: :interrupted })
