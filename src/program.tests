@@ -1,0 +1,52 @@
+// No two values are alike, so a field that's read into the wrong place shows.
+const required_fields: Str = """
+  "name": "a", "controller": "127.0.0.1:7000", "target_c": 650, "band_low_c": 646.5,
+  "band_high_c": 653, "soak": "90m", "load_n": 12000, "load_tolerance_n": 120,
+  "unloaded_within_n": 50, "hold": "1000h"
+  """
+
+const with_defaults = Program {
+  target: 650,
+  band_low: 646.5,
+  band_high: 653,
+  soak: 90m,
+  load: 12000,
+  load_low: 11880,
+  load_high: 12120,
+  unloaded_within: 50,
+  hold: 1000h,
+  steady_for: 1m,
+  quiet_after: 5s,
+  alarm_after: 1m,
+  poll_every: 1s,
+  reply_within: 2s,
+  log_every: 1m,
+}
+
+fn program_from(fields: Str) -> Program {
+  var disk = system.FakeDisk.new()
+  disk.files["a.json"] = copy "\{{fields}}".bytes
+  with Fs, Disk, FileInfo, FileControl = edit disk {
+    settings.load(() => read_all(["a.json"]))[0].program
+  }
+}
+
+test "the rules get the technician's numbers, and the defaults in README.md" {
+  expect program_from(required_fields) == with_defaults
+}
+
+test "each optional time sets its own limit" {
+  times = """
+    "steady_for": "7m", "quiet_after": "11s", "alarm_after": "13m", "poll_every": "3s",
+    "reply_within": "4s", "log_every": "17m"
+    """
+  expect program_from("{required_fields}, {times}") == Program {
+    ..with_defaults,
+    steady_for: 7m,
+    quiet_after: 11s,
+    alarm_after: 13m,
+    poll_every: 3s,
+    reply_within: 4s,
+    log_every: 17m,
+  }
+}
