@@ -34,6 +34,14 @@ test "a bad controller costs one time limit at most, and is tried again" {
   })
 }
 
+test "an old reply doesn't pass for the answer to the next request" {
+  with_controller((edit controller) => {
+    Lab.set_faults(0, [:repeats])
+    expect controller.ask(:read, 2s) is :status(_)
+    expect controller.ask(:read, 2s) is :missed(_)
+  })
+}
+
 test "a controller that isn't there is missed" {
   var controller = Controller.new(settings.parse_peer("127.0.0.1:7999") else panic("it's valid"))
   expect controller.ask(:read, 2s) is :missed(_)

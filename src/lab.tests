@@ -9,7 +9,8 @@ pub const rig_count = 3
 
 // What can go wrong with a rig. `hangs` takes requests and never answers, and `mute` also carries
 // them out. `jammed` accepts an unload, but the load stays on. `frozen` repeats its last sample.
-// `open_thermocouple` and `open_load_cell` send what instruments do for a broken wire.
+// `open_thermocouple` and `open_load_cell` send what instruments do for a broken wire. `slow`
+// takes 400 ms to reply, `slow_to_cool` takes 10 s over a `cool`, and `repeats` replies twice.
 pub table Fault {
   hangs
   hangs_up
@@ -28,7 +29,9 @@ pub table Fault {
   ignores_heat
   ignores_load
   ignores_cool
+  slow
   slow_to_cool
+  repeats
 }
 
 pub data Sample { number: Int = 0, temperature: Int = 20, load: Int = 0, stretch: Int = 0 }
@@ -151,10 +154,9 @@ fn talk(index: Int, client: net.Conn) {
   var lines = streams.LineReader.new(1024)
   while client.next_line(edit lines) and not Lab.rig(index).faults.has(:hangs_up) {
     reply = Lab.answer(index, copy lines.line()) else continue
-    if Lab.rig(index).faults.has(:slow_to_cool) and lines.line().contains("cool") {
-      _ = tasks.sleep(10s)
-    }
-
-    client.add(reply)
+    faults = Lab.rig(index).faults
+    if faults.has(:slow) { _ = tasks.sleep(400ms) }
+    if faults.has(:slow_to_cool) and lines.line().contains("cool") { _ = tasks.sleep(10s) }
+    client.add(if faults.has(:repeats) { reply + reply } else { reply })
   }
 }

@@ -4,7 +4,7 @@ import server/scenarios {
   DiskFault, HostProcess, becomes_true, kill, move_clock, power_loss, read_file, run_command,
   set_disk_fault, start_command, wait, write_file,
 }
-import ./lab { FakeLab, Fault, Lab }
+import ./lab { FakeLab, FakeRig, Fault, Lab }
 
 with Lab = FakeLab {}
 
@@ -215,8 +215,43 @@ test "a broken sensor is named in the report, and the load cell alone unloads" w
   })
 }
 
+test "an alarm that falls due during a request isn't blamed on the controller" with scenarios {
+  with_lab(() => {
+    set_times(`"alarm_after": "9800ms"`)
+    Lab.set_faults(0, [:slow])
+    creep = start_creep("a.json")
+    wait(30s)
+    Lab.set_faults(0, [:slow, :too_hot])
+    wait(15s)
+    Lab.set_faults(0, [])
+    expect creep.wait_for_exit(1m) == 0 and saved("a.txt").contains("s  above the band\n")
+    expect messages(creep, "a")[6..10] == [
+      "clock paused: above the band",
+      "ALARM: conditions are bad, and no time is being counted",
+      "the alarm has cleared",
+      "counting qualified time",
+    ]
+  })
+}
+
+test "an alarm from the hold doesn't let two quick signals give up on the unloading"
+    with scenarios {
+  with_lab(() => {
+    creep = start_creep("a.json")
+    wait(30s)
+    Lab.set_faults(0, [:too_hot])
+    wait_to_see(creep, "ALARM")
+    for _ in 0..2 {
+      creep.signal(:int)
+      wait(200ms)
+    }
+
+    expect creep.wait_for_exit(5s) == 1 and is_safely_off(0)
+  })
+}
+
 test "only a signal after the alarm gives up on a rig, and leaves it hot" with scenarios {
-  fault = each(Fault.jammed, :hangs)
+  fault = each(Fault.jammed, :hangs, :ignores_cool)
   with_lab(() => {
     creep = start_creep("a.json")
     wait(30s)
@@ -235,7 +270,7 @@ test "only a signal after the alarm gives up on a rig, and leaves it hot" with s
 }
 
 test "a change of date adds no qualified time, and a leap ahead is a gap" with scenarios {
-  leap = each(-24h, 24h)
+  leap = each(-24h, 6s, 24h)
   with_lab(() => {
     creep = start_creep("a.json")
     wait(30s)
@@ -333,6 +368,7 @@ test "a test resumes after a power cut, with the outage as a gap" with scenarios
     expect creep.wait_for_exit(15s) == 0 and is_safely_off(0)
     expect saved("a.txt").contains(" in 2 gaps\n") and saved("a.txt").contains("supervisor down")
     expect Lab.rig(0).commands.count(command => command == "load") == 1
+    expect not creep.stdout().contains("ALARM")
   })
 }
 
@@ -385,6 +421,34 @@ test "a rig that's stopped before it can be checked needs attention" with scenar
   })
 }
 
+test "a test that was killed before its rig had been checked starts again" with scenarios {
+  with_lab(() => {
+    Lab.set_faults(0, [:hangs])
+    creep = start_creep("a.json")
+    wait(1s)
+    creep.signal(:term)
+    wait(1s)
+    kill()
+    Lab.set_faults(0, [])
+    expect start_creep("a.json").wait_for_exit(70s) == 0
+  })
+}
+
+test "a restart keeps a specimen hot that was loaded by hand during the soak" with scenarios {
+  with_lab(() => {
+    wait_to_see(start_creep("a.json"), "soaking")
+    Lab.put(0, FakeRig { ..Lab.rig(0), demand: 500, faults: [:jammed] })
+    wait(5s)
+    power_loss()
+    Lab.put(0, FakeRig { ..Lab.rig(0), setpoint: none })
+    creep = start_creep("a.json")
+    wait(5s)
+    expect Lab.rig(0).setpoint == 650
+    Lab.set_faults(0, [])
+    expect creep.wait_for_exit(5s) == 1 and is_safely_off(0)
+  })
+}
+
 test "an unloading that wasn't saved isn't blamed on the rig, or undone" with scenarios {
   with_lab(() => {
     creep = start_creep("a.json")
@@ -415,6 +479,8 @@ test "a loaded rig isn't touched without its own program and progress" with scen
     kill()
     expect run_command("--out elsewhere a.json").exit_code == 4
     write_file("b.json", program_text(0).replace("650", "649"))
+    expect run_command("--out out b.json").stderr.contains("different program")
+    write_file("b.json", program_text(0).replace("7000", "7001"))
     expect run_command("--out out b.json").stderr.contains("different program")
     write_file("out/a.state", "junk")
     expect run_command("--out out a.json").stderr.contains("damaged")

@@ -121,6 +121,11 @@ test "a furnace that goes off under load is switched on again, and one that's up
   expect bench.fake.setpoint == 700
 }
 
+test "a furnace that's above the target is turned down while the specimen is unloaded" {
+  var bench = Bench { fake: FakeRig { setpoint: 800, temperature: 800 } }
+  expect bench.finish() == :completed and bench.fake.commands[0] == "heat"
+}
+
 test "a load that's put on by hand is kept hot too, if the specimen had been heated" {
   (seconds, setpoint) = each<(Int, Int?)>((2, none), (10, 650))
   var bench = Bench { fake: FakeRig { faults: [:jammed] } }
@@ -138,10 +143,11 @@ test "a load that's put on by hand is kept hot too, if the specimen had been hea
 test "a load that's put on by hand at any moment comes off before the furnace goes off" {
   var bench = Bench {}
   bench.run(each(2..60))
-  is_too_late = bench.rig.is_over()
+  if bench.rig.is_over() { return }
+  reason = bench.rig.phase.stop()?.reason else Reason.load_changed
   bench.fake.load_by_hand(500)
-  expect bench.finish() is some(:load_changed | :completed)
-  expect bench.fake.setpoint is none and (bench.fake.demand == 0 or is_too_late)
+  expect bench.finish() == reason
+  expect bench.fake.setpoint is none and bench.fake.demand == 0
 }
 
 test "heating and loading are tried five times" {
@@ -150,6 +156,14 @@ test "heating and loading are tried five times" {
   var bench = Bench { fake: FakeRig { faults: [fault] } }
   expect bench.finish() == reason and bench.fake.setpoint is none
   expect bench.fake.commands.count(sent => sent == command) == 5
+}
+
+test "another load isn't overruled while the test's own is being asked for" {
+  var bench = Bench {}
+  bench.run_until(rig => rig.phase is :loading)
+  bench.fake.load_by_hand(500)
+  bench.run(1)
+  expect bench.rig.phase.stop()?.reason == :load_changed
 }
 
 test "a load that's changed at the rig ends the test" {
