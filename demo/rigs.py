@@ -18,6 +18,8 @@ class Rig:
         self.moved_at = time.monotonic()
         self.drift = 0          # degrees that the furnace is off by
         self.is_silent = False
+        self.requests_to_lose = 0
+        self.has_open_thermocouple = False
         self.is_jammed = False  # the load won't come off
         self.is_ruined = False  # it was cooled under load
 
@@ -50,13 +52,14 @@ class Rig:
         self.move()
         if request["do"] != "read":
             self.obey(request)
+        temperature = 9.9e37 if self.has_open_thermocouple else round(self.temperature, 3)
         return {
             "id": request["id"],
             "revision": self.revision,
             "setpoint_c": self.setpoint,
             "demand_n": self.demand,
             "sample": self.sample,
-            "temperature_c": round(self.temperature, 3),
+            "temperature_c": temperature,
             "load_n": round(self.load, 3),
             "stretch_mm": round(self.load * 4e-6 + 0.01 * self.seconds_loaded ** (1 / 3), 6),
         }
@@ -64,7 +67,9 @@ class Rig:
     async def talk(self, reader, writer):
         try:
             async for line in reader:
-                if not self.is_silent:
+                if self.requests_to_lose > 0:
+                    self.requests_to_lose -= 1
+                elif not self.is_silent:
                     writer.write(json.dumps(self.answer(json.loads(line))).encode() + b"\n")
         except ConnectionError:
             pass

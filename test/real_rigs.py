@@ -15,7 +15,7 @@ from rigs import start_rig
 started = []
 
 
-def start(folder, rigs, hold, **streams):
+def start(folder, rigs, hold, times={}, **streams):
     files = []
     for number, rig in enumerate(rigs):
         files.append(f"{folder}-{number}.json")
@@ -24,6 +24,7 @@ def start(folder, rigs, hold, **streams):
             "target_c": 650, "band_low_c": 647, "band_high_c": 653, "soak": "300ms",
             "load_n": 12000, "load_tolerance_n": 120, "unloaded_within_n": 50, "hold": hold,
             "steady_for": "300ms", "poll_every": "100ms", "quiet_after": "3s", "alarm_after": "5s",
+            **times,
         }))
     streams.setdefault("stdout", subprocess.DEVNULL)
     started.append(subprocess.Popen([os.environ["PROGRAM"], "--out", folder, *files], **streams))
@@ -87,9 +88,23 @@ def a_kill_and_then_a_shutdown_with_a_jammed_rig():
     assert jammed.setpoint == 650 and not jammed.is_ruined
 
 
+def a_shutdown_during_a_lost_request_with_an_open_thermocouple():
+    rig = start_rig()
+    times = {"reply_within": "1h", "quiet_after": "1h", "alarm_after": "1h"}
+    creep = start("lost", [rig], "1000h", times)
+    wait_until(lambda: "counting" in report("lost", 0))
+    rig.has_open_thermocouple = True
+    wait_until(lambda: "temperature sensor quiet" in report("lost", 0))
+    rig.requests_to_lose = 1
+    wait_until(lambda: rig.requests_to_lose == 0)
+    creep.send_signal(signal.SIGTERM)
+    assert creep.wait(timeout=90) == 1 and is_safely_off(rig)
+
+
 try:
     a_full_lab_with_stuck_rigs_and_nobody_reading()
     a_kill_and_then_a_shutdown_with_a_jammed_rig()
+    a_shutdown_during_a_lost_request_with_an_open_thermocouple()
 finally:
     for process in started:
         process.kill()
