@@ -318,6 +318,21 @@ test "the stretch log and the report are saved as the test goes" with scenarios 
   })
 }
 
+test "a change during a silence is logged at the next fresh reading" with scenarios {
+  with_lab(() => {
+    write_file("a.json", program_text(0).replace(`"log_every": "10s"`, `"log_every": "24h"`))
+    _ = start_creep("a.json")
+    wait(30s)
+    rows = logged_phases().size
+    Lab.set_faults(0, [:frozen])
+    wait(10s)
+    expect logged_phases().size == rows
+    Lab.set_faults(0, [])
+    wait(3s)
+    expect logged_phases().size == rows + 1
+  })
+}
+
 test "a bad disk raises an alarm, and loses nothing if it recovers" with scenarios {
   fault = each(DiskFault.full, :error, :stalled("out"))
   with_lab(() => {

@@ -93,7 +93,13 @@ fn Supervisor.run(edit self) {
 
   claim before shutdown.sleep(time, _) { last Rig.time_to_alarm returned left and time <= left }
 
-  // The alarm has been published before each request.
+  // The alarm has been published before each wait, even if no request has ever ended.
+  claim before Supervisor.poll(polling, now) {
+    if polling.rig.phase is :unloading(stop) and now - stop.at >= polling.rig.program.alarm_after {
+      polling.alarm_shown is some((:not_unloaded, _))
+    }
+  }
+
   claim before Supervisor.poll(polling, _) { polling.alarm_shown?.0 == polling.rig.alarm }
   claim before Supervisor.sleep_until(idle, _) { idle.alarm_shown?.0 == idle.rig.alarm }
 
