@@ -26,22 +26,27 @@
 - A measured load outside its tolerance is a gap, as a temperature outside the band is.
 - Every hold begins with a gap, while the load goes on and the readings become steady.
 - A gap runs from the last good reading to the end of `steady_for`, so that wait isn't counted. Its
-  causes are the first thing that was wrong with each reading: temperature, load, then quiet sensors.
+  causes are the first thing that was wrong with each reading: temperature, load, then quiet
+  sensors.
 - A hold that's stopped while the clock is running ends at its last good reading.
 - Heating and loading are each tried five times, and then the test stops. Unloading, cooling and
   restoring the heat under load are tried without limit, and so is reaching a silent controller.
 - A rig that gives no fresh reading of its load within `alarm_after` of the start is left alone,
   with an alarm. Running the command again retries it.
-- A rig that's stopped during that first check gets `quiet_after` to pass it, and then its furnace is
-  switched off, since an earlier run may have left it on. Otherwise it's left alone, with an alarm.
+- A rig that's stopped during that first check gets `quiet_after` to pass it, and then its furnace
+  is switched off, since an earlier run may have left it on. Otherwise it's left alone, with an
+  alarm.
 - A furnace that's slow to reach its band has no time limit, and raises no alarm. During the hold,
   there's an alarm when there has been no good reading for `alarm_after`.
 - A load that's changed at the rig ends the test, and is never put back.
 - If the furnace goes off under such a load, it's only switched on again if this test had heated it.
 - A furnace that's turned up at the rig isn't turned down while the specimen is loaded.
 - The program exits once the furnaces are switched off, and doesn't wait for them to get cold.
-- A rig's alarm is printed again each minute until it clears. If standard output is closed, lines go
-  to standard error. If nobody reads it, the newest 10,000 are kept, and they delay the exit by 5 s.
+- A signal, or an alarm that falls due, cuts short the request that's in flight. That isn't counted
+  as a silence.
+- A rig's alarm is printed again each minute until it clears, or after that if a request is in
+  flight. If standard output is closed, lines go to standard error. If nobody reads it, the newest
+  10,000 are kept, and they delay the exit by 5 s.
 - The log has a row at each change and each `log_every`, but only for a fresh reading.
 - A disk that fails raises an alarm and is retried every 30 s, and the test goes on. But the load
   isn't applied until the progress has been saved.

@@ -65,35 +65,71 @@ Each gets the rig's status, as it is after the request, with the request's `id`:
 
     {"id":3,"revision":2,"setpoint_c":650,"demand_n":12000,"sample":81,"temperature_c":649.8,"load_n":11998.5,"stretch_mm":0.0412}
 
-- `setpoint_c` is null while the furnace is off, and `demand_n` is 0 after `unload`. To refuse a
-  command, leave them as they were.
+- `setpoint_c` is null or left out while the furnace is off, and `demand_n` is 0 after `unload`. To
+  refuse a command, leave them as they were.
 - `sample` changes each time that the sensors are read, and a sensor that's quiet is null. Numbers
   have at most three decimal places, or six for `stretch_mm`. A sensor that sends anything else, or
   a number as wild as `9.9e37`, counts as quiet, and the rest of the reply is still used.
 - `revision` goes up with every request but `read`, obeyed or not, and with any change that's made
-  at the rig. **A command that quotes another revision must be ignored.** That's what stops a delayed
-  `load` from arriving after `cool`.
+  at the rig. **A command that quotes another revision must be ignored.** That's what stops a
+  delayed `load` from arriving after `cool`.
 - A controller must keep its temperature and load when its connection drops.
 
 ## What's proved
+The proofs start from a program's numbers, replies that have been parsed, and times that have been
+read. They end at the request that's handed to the connection, and at what's queued to be printed or
+saved.
+
+**Shutting down**
 - The furnace is never told to go off or down, unless the last two replies show that no load is
-  demanded, and the later one has a fresh sample that measures none. An unloading that's still
-  unconfirmed after `alarm_after` sets the alarm.
+  demanded, and the later one has a fresh sample that measures none. That's all that it takes to
+  confirm an unloading, whatever the other sensors say.
+- Once a signal has been counted, the rig is shutting down, and that's never called off.
+- Until a reply shows no load, a shutdown asks for the unload in at least one request of every
+  three. While the unloading is confirmed, at least every other request is a `cool`. One that's cut
+  short by a signal or an alarm isn't counted, and is chosen again.
+- An unloading that's unconfirmed after `alarm_after` raises the alarm, whether or not any request
+  has ended. No request or sleep is given a time limit that runs past that moment.
+- If a recent reply shows that the furnace has gone off or down under load, the next request sets it
+  to the target again, unless the last one did. That leaves out a specimen that this test never
+  heated, and a rig that hasn't passed its first check.
+- Unless you give up on it, a test only ends when the reply to a `cool` shows the furnace off and no
+  load, or else with an alarm because the rig didn't pass its first check. Such a rig is sent no
+  command.
+- The code that's worked out from the rigs is 0, 1 or 3 exactly when all of them ended the first
+  way, and 0 exactly when they were also complete and saved. If the folder is refused, no rig is
+  touched.
+
+**Counting**
 - Qualified time only grows at a fresh reading that has every sensor, is inside the band and shows
-  the load, and never by more than `quiet_after`. A bad reading or a longer silence pauses the
-  clock, until readings have been good for `steady_for`.
-- The qualified time and the gaps add up to exactly the length of the hold, and each gap has a cause.
-- A test is never marked complete with less qualified time than its program asks for.
-- The load is only requested after a whole soak of fresh readings in the band, and never during a
-  shutdown.
-- The supervising loop only sends the requests that those rules choose.
+  the load, and never by more than `quiet_after`. While the clock runs, each such reading does
+  count.
+- A bad reading or a longer silence pauses the clock, until readings have been good for
+  `steady_for`.
+- The qualified time and the list of gaps add up to exactly the length of the hold, and each gap has
+  a cause.
+- A test is marked complete when it has the qualified time that its program asks for, and never with
+  less.
+- The load is only requested after a whole soak of fresh readings in the band, with the furnace
+  still on, and never during a shutdown.
+
+**The loop that runs a rig**
+- It only sends the requests that those rules choose, and it gives the rules every reply.
+- It queues each new alarm for the screen and the report before it waits again.
+- It never uses the disk or prints by itself, and it gives a request `reply_within` at most.
 - No number or index in this program's own code can overflow or go out of range, apart from counters
-  that would take centuries. That a rig's time never runs backward is checked at each use.
+  that would take centuries.
+
+That a rig's time never runs backward is checked as the program runs.
 
 ## What's only tested
-- That a test does finish, and that a shutdown does unload and cool, with retries and late commands.
-- That the rules are given the real replies and times, and that alarms, logs and reports show what
-  the rules worked out. So are all the other alarms, and restoring a furnace that went off.
+- That a test does finish, and that a shutdown does end unloaded and off, with retries and late
+  commands. That depends on the controller too.
+- Reading program files and replies, including a wild value from one sensor, and writing requests.
+- That the rules are given the real time, that a wait does end at its limit or at a signal, and that
+  the program exits with the code that was worked out.
+- That what's queued is printed and saved, and that logs and reports show what the rules worked out.
+- When the other alarms are raised, and giving up on a rig.
 - That a stuck rig, a bad disk or unread output holds up no other rig. test/real_rigs.py runs 200.
 - Signals, and resuming after kills, power cuts and disk faults, which a simulation injects.
 
