@@ -52,16 +52,23 @@ test "a value that can't be read only silences its own sensor" {
   expect parse_reply(4, whole.replace("0.0412", wild)) == Status { ..status, stretch_mm: none }
 }
 
+fn load_beside(temperature: F64, stretch: F64, load: Newtons) -> Newtons? {
+  line = """
+    \{"id": 4, "revision": 2, "setpoint_c": 650, "demand_n": 0, "sample": 81,
+     "temperature_c": {json.encode(temperature)}, "load_n": {load.text()},
+     "stretch_mm": {json.encode(stretch)}}
+    """
+  parse_reply(4, line)?.load_n
+}
+
+expect load_beside(0.04125405415106209, F64.infinity() - F64.infinity(), 0) == 0
+
 test "no number from another sensor hides the load" (
   temperature: F64,
   stretch: F64,
   load: Newtons,
 ) {
-  line = reply
-    .replace("null", json.encode(temperature))
-    .replace("0.0412", json.encode(stretch))
-    .replace(`"load_n": 11998.5`, "\"load_n\": {load.text()}")
-  expect parse_reply(4, line)?.load_n == load
+  expect load_beside(temperature, stretch, load) == load
 }
 
 test "only a whole status for this request is a reply" {
