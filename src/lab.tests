@@ -11,6 +11,7 @@ pub const rig_count = 3
 // them out. `jammed` accepts an unload, but the load stays on. `frozen` repeats its last sample.
 // `open_thermocouple` and `open_load_cell` send what instruments do for a broken wire. `slow`
 // takes 400 ms to reply, `slow_to_cool` takes 10 s over a `cool`, and `repeats` replies twice.
+// `closes_when_idle` hangs up on a connection that hasn't been used for 3 s.
 pub table Fault {
   hangs
   hangs_up
@@ -32,6 +33,7 @@ pub table Fault {
   slow
   slow_to_cool
   repeats
+  closes_when_idle
 }
 
 pub data Sample { number: Int = 0, temperature: Int = 20, load: Int = 0, stretch: Int = 0 }
@@ -152,9 +154,12 @@ pub fn serve() {
 
 fn talk(index: Int, client: net.Conn) {
   var lines = streams.LineReader.new(1024)
-  while client.next_line(edit lines) and not Lab.rig(index).faults.has(:hangs_up) {
-    reply = Lab.answer(index, copy lines.line()) else continue
+  loop {
+    patience = if Lab.rig(index).faults.has(:closes_when_idle) { 3s } else { forever }
+    if not tasks.limit_waits(patience, () => client.next_line(edit lines)) { return }
     faults = Lab.rig(index).faults
+    if faults.has(:hangs_up) { return }
+    reply = Lab.answer(index, copy lines.line()) else continue
     if faults.has(:slow) { _ = tasks.sleep(400ms) }
     if faults.has(:slow_to_cool) and lines.line().contains("cool") { _ = tasks.sleep(10s) }
     client.add(if faults.has(:repeats) { reply + reply } else { reply })

@@ -198,6 +198,14 @@ test "a controller that's slow to switch its furnace off gets all of reply_withi
   })
 }
 
+test "a controller that closes idle connections still gets its commands" with scenarios {
+  with_lab(() => {
+    set_times(`"poll_every": "4s", "quiet_after": "10s"`)
+    Lab.set_faults(0, [:closes_when_idle])
+    expect start_creep("a.json").wait_for_exit(3m) == 0 and is_safely_off(0)
+  })
+}
+
 test "a broken sensor is named in the report, and the load cell alone unloads" with scenarios {
   (fault, cause) = each(
     (Fault.open_thermocouple, "temperature sensor quiet"),
