@@ -11,7 +11,9 @@ pub const rig_count = 3
 // them out. `jammed` accepts an unload, but the load stays on. `frozen` repeats its last sample.
 // `open_thermocouple` and `open_load_cell` send what instruments do for a broken wire. `slow`
 // takes 400 ms to reply, `slow_to_cool` takes 10 s over a `cool`, and `repeats` replies twice.
-// `closes_when_idle` hangs up on a connection that hasn't been used for 3 s.
+// `closes_when_idle` hangs up on a connection that hasn't been used for 3 s, and
+// `forgets_when_idle` ignores one after 30 s, as a firewall does. The last two answer once on each
+// connection.
 pub table Fault {
   hangs
   hangs_up
@@ -34,6 +36,9 @@ pub table Fault {
   slow_to_cool
   repeats
   closes_when_idle
+  forgets_when_idle
+  closes_after_reply
+  resets_after_reply
 }
 
 pub data Sample { number: Int = 0, temperature: Int = 20, load: Int = 0, stretch: Int = 0 }
@@ -156,12 +161,20 @@ fn talk(index: Int, client: net.Conn) {
   var lines = streams.LineReader.new(1024)
   loop {
     patience = if Lab.rig(index).faults.has(:closes_when_idle) { 3s } else { forever }
+    idle_since = Clock.monotonic()
     if not tasks.limit_waits(patience, () => client.next_line(edit lines)) { return }
     faults = Lab.rig(index).faults
     if faults.has(:hangs_up) { return }
+    if faults.has(:forgets_when_idle) and Clock.monotonic() - idle_since > 30s { continue }
     reply = Lab.answer(index, copy lines.line()) else continue
     if faults.has(:slow) { _ = tasks.sleep(400ms) }
     if faults.has(:slow_to_cool) and lines.line().contains("cool") { _ = tasks.sleep(10s) }
     client.add(if faults.has(:repeats) { reply + reply } else { reply })
+    if faults.has(:resets_after_reply) {
+      _ = client.next_line(edit lines)
+      return net.reset(client)
+    }
+
+    if faults.has(:closes_after_reply) { return }
   }
 }

@@ -206,6 +206,18 @@ test "a controller that closes idle connections still gets its commands" with sc
   })
 }
 
+test "however a connection ends between polls, no request is lost or repeated" with scenarios {
+  fault = each(Fault.closes_when_idle, :forgets_when_idle, :closes_after_reply, :resets_after_reply)
+  seconds = each(1, 4, 20, 60)
+  with_lab(() => {
+    set_times(`"poll_every": "` + "{seconds}s" + `", "quiet_after": "2m", "alarm_after": "10m"`)
+    Lab.set_faults(0, [fault])
+    creep = start_creep("a.json")
+    expect creep.wait_for_exit(20m) == 0 and not creep.stdout().contains("no reply")
+    expect Lab.rig(0).commands == ["heat", "load", "unload", "unload", "cool"]
+  })
+}
+
 test "a broken sensor is named in the report, and the load cell alone unloads" with scenarios {
   (fault, cause) = each(
     (Fault.open_thermocouple, "temperature sensor quiet"),
