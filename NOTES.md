@@ -31,6 +31,8 @@
 - A hold that's stopped while the clock is running ends at its last good reading.
 - Heating and loading are each tried five times, and then the test stops. Unloading, cooling and
   restoring the heat under load are tried without limit, and so is reaching a silent controller.
+- If a controller hangs up on a connection that had worked, the request is sent once more on a new
+  one, as part of the same try. A connection that has been idle for over 10 s isn't used again.
 - A rig that gives no fresh reading of its load within `alarm_after` of the start is left alone,
   with an alarm. Running the command again retries it.
 - A rig that's stopped during that first check gets `quiet_after` to pass it, and then its furnace

@@ -73,7 +73,8 @@ Each gets the rig's status, as it is after the request, with the request's `id`:
 - `revision` goes up with every request but `read`, obeyed or not, and with any change that's made
   at the rig. **A command that quotes another revision must be ignored.** That's what stops a
   delayed `load` from arriving after `cool`.
-- A controller must keep its temperature and load when its connection drops.
+- A controller must keep its temperature and load when its connection drops. It may hang up
+  between requests.
 
 ## What's proved
 The proofs start from a program's numbers, replies that have been parsed, and times that have been
