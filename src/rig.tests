@@ -173,6 +173,18 @@ test "a load that's changed at the rig ends the test" {
   expect bench.fake.commands.count(sent => sent == "load") == 1
 }
 
+test "a load that's released isn't put back, even if its reply was lost" {
+  var bench = Bench {}
+  bench.run_until(rig => rig.phase is :loading)
+  bench.fake.faults = [:mute]
+  bench.run(60)
+  expect bench.fake.load == 12000
+  bench.fake.load_by_hand(0)
+  bench.fake.faults = []
+  expect bench.finish() != :completed
+  expect bench.fake.commands.count(sent => sent == "load") == 1
+}
+
 test "a rig that may be under load at the start is left alone" {
   (fake, reason) = each(
     (FakeRig { setpoint: 800, demand: 500, load: 500 }, Reason.found_loaded),
