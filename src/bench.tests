@@ -1,3 +1,4 @@
+import bytes
 import ./lab { FakeRig }
 import ./protocol { Request, Status }
 import ./rig { Reason, Rig }
@@ -31,6 +32,12 @@ pub fn Bench.run_until(edit self, is_there: fn(Rig) -> Bool) {
 }
 
 pub fn Bench.interrupt(edit self) { @rig.interrupt(at(@seconds)) }
+
+// Replaces the Rig with one that was saved, as the run after a crash does.
+pub fn Bench.restart_from(edit self, saved: Rig) {
+  @rig = bytes.try_decode<Rig>(bytes.encode(saved)) else panic("it was just encoded")
+  @rig.resume(at(@seconds))
+}
 
 pub fn Bench.finish(edit self) -> Reason? {
   @run_until(rig => rig.is_over())

@@ -1,5 +1,5 @@
 // Fake rigs for the tests. They read and write the protocol by themselves, from README.md's words,
-// and they fail the test as soon as a specimen is cooled under load.
+// and they fail the test as soon as a specimen is cooled under load, or loaded a second time.
 import json
 import net
 import streams
@@ -52,6 +52,7 @@ pub data FakeRig {
   temperature: Int = 20,
   load: Int = 0,
   sample: Sample = Sample {},
+  has_been_loaded: Bool = false,
   to_lose: List<Text> = [],   // for each of these, the next request of that kind is lost
   commands: List<Text> = [],  // all that have arrived, apart from reads
 }
@@ -101,12 +102,18 @@ fn FakeRig.obey(edit self, request: json.Doc) {
     "heat" => @set_furnace(whole(request.at("setpoint_c").float()))
     "cool" => @set_furnace(none)
     "unload" => @demand = 0
-    "load" => @demand = whole(request.at("demand_n").float())
+    "load" => @apply_load(whole(request.at("demand_n").float()))
     else => panic("there's no such command")
   }
 }
 
 fn whole(number: F64) -> Int { number.to_int() else panic("the tests use small numbers") }
+
+fn FakeRig.apply_load(edit self, demand: Int) {
+  expect not @has_been_loaded
+  @has_been_loaded = true
+  @demand = demand
+}
 
 fn FakeRig.set_furnace(edit self, setpoint: Int?) {
   if (setpoint else 0) < (@setpoint else 0) { expect @demand == 0 and @load == 0 }

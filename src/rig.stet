@@ -385,6 +385,26 @@ pub fn Rig.observe(edit self, request: Request, asked_at: Moment, now: Moment, s
     @ledger is some(book) and book.pause is not none
   }
 
+  // A load that has been seen to go on is never asked for again, and a change to it ends the test.
+  claim if old @phase is :loading | :holding and status is some(heard) {
+    if heard.demand_n == @program.load {
+      @phase is :holding | :unloading(_) | :cooling(_, _)
+    } else if old @phase is :holding {
+      @phase.stop() is not none
+    }
+  }
+
+  claim if old @phase is :holding { @phase is :holding or @phase.stop() is not none }
+
+  // Nor is one that could have gone on and off again between two replies.
+  claim if old @phase is :loading
+      and request is :read
+      and status is some(heard)
+      and old @latest is some(was)
+      and heard.revision != was.status.revision {
+    @phase is :holding or @phase.stop() is not none
+  }
+
   // A shutdown is dated from when it began, and is never called off.
   claim if (old @phase).stop() is none and @phase.stop() is some(stop) { stop.at == now }
   claim if (old @phase).stop() is some(stop) { @phase.stop() == stop }

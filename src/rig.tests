@@ -185,6 +185,30 @@ test "a load that's released isn't put back, even if its reply was lost" {
   expect bench.fake.commands.count(sent => sent == "load") == 1
 }
 
+// The fake itself fails the test if it's loaded twice.
+test "a released load ends the test, however much of the hold went unseen or unsaved" {
+  var bench = Bench {}
+  bench.run_until(rig => rig.phase is :loading)
+  bench.run(each(0..3))
+  saved = bench.rig
+  bench.fake.faults = each<List<Fault>>([], [:mute], [:frozen], [:no_load_cell])
+  bench.run(each(1, 2, 10))
+  bench.fake.load_by_hand(0)
+  bench.run(each(0, 1, 10))
+  if each(false, true) { bench.restart_from(saved) }
+  bench.fake.faults = []
+  expect bench.finish() != :completed
+  expect bench.fake.setpoint is none and bench.fake.demand == 0
+}
+
+test "a load that never reached the rig is still applied, even after a restart" {
+  var bench = Bench {}
+  bench.run_until(rig => rig.phase is :loading)
+  for _ in 0..each(0..4) { _ = bench.time_out() }
+  if each(false, true) { bench.restart_from(bench.rig) }
+  expect bench.finish() == :completed
+}
+
 test "a rig that may be under load at the start is left alone" {
   (fake, reason) = each(
     (FakeRig { setpoint: 800, demand: 500, load: 500 }, Reason.found_loaded),
