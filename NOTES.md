@@ -41,6 +41,8 @@
 - A furnace that's slow to reach its band has no time limit, and raises no alarm. During the hold,
   there's an alarm when there has been no good reading for `alarm_after`.
 - A load that's changed at the rig ends the test, and is never put back.
+- While the load is being applied, a rig that shows no load but whose revision has moved unseen, as
+  behind a lost reply or a restart, may have been released. So that ends the test too.
 - If the furnace goes off under such a load, it's only switched on again if this test had heated it.
 - A furnace that's turned up at the rig isn't turned down while the specimen is loaded.
 - The program exits once the furnaces are switched off, and doesn't wait for them to get cold.

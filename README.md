@@ -113,6 +113,8 @@ saved.
   less.
 - The load is only requested after a whole soak of fresh readings in the band, with the furnace
   still on, and never during a shutdown.
+- Once a reply has shown the load, it's never requested again, and a reply that shows another demand
+  ends the test. So does a `read` that shows a new revision and no load, while it's being applied.
 
 **The loop that runs a rig**
 - It only sends the requests that those rules choose, and it gives the rules every reply.

@@ -560,9 +560,11 @@ test "whatever fails, the rigs end unloaded and off, and the reports are honest"
     expect (code == 0) == reports.all(report => report.contains("complete; unloaded, furnace off"))
     for report in reports {
       expect not report.contains("NOT FINISHED")
+      is_load_gone =
+        report.contains("when the test was resumed;") or report.contains("released unseen;")
       expect report.contains("complete;")
         or report.contains("stopped by a signal;")
-        or (report.contains("when the test was resumed;") and report.contains("supervisor down"))
+        or (is_load_gone and report.contains("supervisor down"))
     }
   })
 }

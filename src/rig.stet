@@ -22,6 +22,7 @@ pub table Reason | description: Str {
   load_refused   | "the controller didn't take the load"
   load_changed   | "the load was changed at the rig"
   load_lost      | "the load had changed when the test was resumed"
+  load_in_doubt  | "the load may have gone on and been released unseen"
 }
 
 pub data Stop { at: Moment, reason: Reason }
@@ -64,6 +65,7 @@ pub type Rig {
   pub readonly alarms_raised: List<Raised> = [],
   last_healthy: Moment,
   has_been_heated: Bool = false,
+  last_revision: Int? = none,
   last_request: Request = :read,
   was_answered: Bool = false,
   tries: Size = 0,
@@ -74,6 +76,7 @@ pub type Rig {
   }
 
   claim if @phase is :checking | :heating { @ledger is none }
+  claim if @latest is some(reading) { @last_revision == reading.status.revision }
 
 // What was heard before a restart shows nothing about the rig afterward, so it isn't saved.
 pub Rig is Bytes {
@@ -455,9 +458,11 @@ pub fn Rig.observe(edit self, request: Request, asked_at: Moment, now: Moment, s
   if @is_over() { return }
   @last_request = request
   @was_answered = status is not none
+  has_changed_unseen = request is :read and status?.revision != @last_revision
   if status is some(heard) {
     @previous = @latest
     @latest = Reading { asked_at, at: now, status: heard }
+    @last_revision = heard.revision
     if heard.setpoint_c == @program.target { @has_been_heated = true }
   }
 
@@ -473,7 +478,7 @@ pub fn Rig.observe(edit self, request: Request, asked_at: Moment, now: Moment, s
   }
 
   if @is_healthy(verdict) { @last_healthy = now }
-  if status is some(heard) { @advance(now, heard) }
+  if status is some(heard) { @advance(now, heard, has_changed_unseen) }
   @note_time(now)
 }
 
@@ -560,7 +565,7 @@ fn Rig.verdict(self, needs_load: Bool) -> Verdict {
   }
 }
 
-fn Rig.advance(edit self, now: Moment, status: Status) {
+fn Rig.advance(edit self, now: Moment, status: Status, has_changed_unseen: Bool) {
   is_out_of_tries = @tries >= max_tries and @last_request is :read
   match @phase {
     :checking if looks_loaded(status, @program) => @stop(now, :found_loaded)
@@ -580,6 +585,10 @@ fn Rig.advance(edit self, now: Moment, status: Status) {
 
     :loading if status.demand_n == @program.load => @phase = :holding
     :loading if status.demand_n != 0 => @stop(now, :load_changed)
+
+    // If a reply was lost, or the last run was killed, only the revision shows that the load never
+    // went on.
+    :loading if has_changed_unseen => @stop(now, :load_in_doubt)
     :loading if is_out_of_tries => @stop(now, :load_refused)
 
     // This is the first reply since a restart. The last run may have unloaded the rig itself, since
