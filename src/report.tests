@@ -44,6 +44,14 @@ test "a test that's stuck in a gap doesn't pass for a finished one" {
   expect text.contains("10s  controller silent\n") and not text.contains("confirmed at")
 }
 
+test "an hour that nobody watched is a gap, even if a signal comes before the next reading" {
+  var bench = counting()
+  bench.seconds += 3600
+  bench.interrupt()
+  expect bench.finish() == :interrupted
+  expect write("a", bench.rig).contains("1h0m0s  readings too far apart\n")
+}
+
 test "a rig that was never loaded has no hold" {
   var bench = Bench { fake: FakeRig { faults: [:ignores_heat] } }
   expect bench.finish() == :heat_refused
