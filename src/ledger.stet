@@ -87,6 +87,7 @@ pub fn Ledger.note(edit self, now: Moment, verdict: Verdict, program: Program) {
   }
 
   claim @began == old @began and now - max(program.quiet_after, 0s) <= @through <= now
+  claim if @pause is not none { @through == now }
 
   if now < @through { panic("a Timeline never runs backward") }
   problem = @steadiness.note(now, verdict, program.quiet_after)

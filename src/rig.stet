@@ -78,6 +78,16 @@ pub type Rig {
   claim if @phase is :checking | :heating { @ledger is none }
   claim if @latest is some(reading) { @last_revision == reading.status.revision }
 
+  // However a hold is stopped, its time is accounted for up to that moment. Only a running clock
+  // ends sooner, at a reading that's still recent. The two private helpers are covered by their
+  // callers.
+  claim every method except [advance, stop] {
+    if old @phase is :loading | :holding and @phase.stop() is some(stop) and @ledger is some(book) {
+      book.through == stop.at
+        or (book.pause is none and stop.at - book.through <= @program.quiet_after)
+    }
+  }
+
 // What was heard before a restart shows nothing about the rig afterward, so it isn't saved.
 pub Rig is Bytes {
   skip soak
