@@ -28,7 +28,8 @@
 - A gap runs from the last good reading to the end of `steady_for`, so that wait isn't counted. Its
   causes are the first thing that was wrong with each reading: temperature, load, then quiet
   sensors.
-- A hold that's stopped while the clock is running ends at its last good reading.
+- A hold ends when it's stopped. If the clock is running, it ends at its last good reading, unless
+  that's older than `quiet_after`. The time that the unloading takes isn't part of it.
 - Heating and loading are each tried five times, and then the test stops. Unloading, cooling and
   restoring the heat under load are tried without limit, and so is reaching a silent controller.
 - If a controller hangs up on a connection that had worked, the request is sent once more on a new

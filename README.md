@@ -108,7 +108,7 @@ saved.
 - A bad reading or a longer silence pauses the clock, until readings have been good for
   `steady_for`.
 - The qualified time and the list of gaps add up to exactly the length of the hold, and each gap has
-  a cause.
+  a cause. The hold lasts until it's stopped, or until a good reading within `quiet_after` of that.
 - A test is marked complete when it has the qualified time that its program asks for, and never with
   less.
 - The load is only requested after a whole soak of fresh readings in the band, with the furnace

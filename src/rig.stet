@@ -626,7 +626,13 @@ pub fn Rig.interrupt(edit self, now: Moment) {
 
   claim if old @phase is :checking { @phase is :checking_to_stop(_) }
   claim if (old @phase).stop() is not none { @phase == old @phase }
-  claim @ledger == old @ledger and @last_request == old @last_request
+  claim qualified_in(@ledger) == qualified_in(old @ledger) and @last_request == old @last_request
+  claim @ledger?.closed_gaps == (old @ledger)?.closed_gaps
+  claim old @phase is :loading | :holding or @ledger == old @ledger
+
+  if @phase is :loading | :holding and edit @ledger is some(book) {
+    book.note(now, :nothing_new(none), @program)
+  }
 
   if @phase is :checking {
     @phase = :checking_to_stop(Stop { at: now, reason: :interrupted })
