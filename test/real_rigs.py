@@ -3,9 +3,11 @@
 import json
 import os
 import pathlib
+import pty
 import signal
 import subprocess
 import sys
+import termios
 import time
 
 sys.dont_write_bytecode = True
@@ -101,10 +103,39 @@ def a_shutdown_during_a_lost_request_with_an_open_thermocouple():
     assert creep.wait(timeout=90) == 1 and is_safely_off(rig)
 
 
+def paused_terminal():
+    """Returns a terminal where Ctrl-S has been pressed."""
+    _, terminal = pty.openpty()
+    termios.tcflow(terminal, termios.TCOOFF)
+    return terminal
+
+
+def closed_pipe():
+    reader, writer = os.pipe()
+    os.close(reader)
+    return writer
+
+
+def a_closed_pipe_and_a_paused_terminal():
+    rig = start_rig()
+    creep = start("paused", [rig], "1s", stdout=closed_pipe(), stderr=paused_terminal())
+    assert creep.wait(timeout=60) == 0 and is_safely_off(rig)
+
+
+def a_pager_that_reads_one_page():
+    rigs = [start_rig() for _ in range(100)]
+    creep = start("pager", rigs, "1s", stdout=subprocess.PIPE)
+    wait_until(lambda: all(rig.seconds_loaded > 1 and is_safely_off(rig) for rig in rigs))
+    os.read(creep.stdout.fileno(), 8192)
+    assert creep.wait(timeout=60) == 0, f"it exited with {creep.returncode}"
+
+
 try:
     a_full_lab_with_stuck_rigs_and_nobody_reading()
     a_kill_and_then_a_shutdown_with_a_jammed_rig()
     a_shutdown_during_a_lost_request_with_an_open_thermocouple()
+    a_pager_that_reads_one_page()
+    a_closed_pipe_and_a_paused_terminal()
 finally:
     for process in started:
         process.kill()
