@@ -51,7 +51,8 @@
   as a silence.
 - A rig's alarm is printed again each minute until it clears, or after that if a request is in
   flight. If standard output is closed, lines go to standard error. If nobody reads it, the newest
-  10,000 are kept, and they delay the exit by 5 s.
+  10,000 are kept, and they delay the exit by 5 s. If a paused terminal is then left with half a
+  line, an exit code of 0 becomes 101.
 - The log has a row at each change and each `log_every`, but only for a fresh reading.
 - A disk that fails raises an alarm and is retried every 30 s, and the test goes on. But the load
   isn't applied until the progress has been saved.

@@ -1,7 +1,8 @@
 // What the technician sees. An ordinary print would stop every rig while nobody was reading it, as
 // after Ctrl-S, so lines wait here for a task of their own.
+import exec
 import io
-import system
+import net
 import tasks
 import time
 
@@ -62,20 +63,26 @@ pub fn print_during<R: Owned>(work: fn() -> R) -> R {
 }
 
 fn print_until_closed() {
+  var standard_error: net.ConnId? = none
   loop {
     text = Screen.take_text()
-    if not text.is_empty() {
-      print(text)
-    } else if Screen.is_closed() or changed.wait() is not :woke {
-      return
+    if text.is_empty() and (Screen.is_closed() or changed.wait() is not :woke) { return }
+
+    // A pipe takes a line whole or not at all. A write that's cut off would change the exit code.
+    for line in text.lines() {
+      io.write_stdout("{line}\n") catch e {
+        if e.reason is :canceled { return }
+        print_error(edit standard_error, "{line}\n")
+      }
     }
   }
 }
 
-// If standard output has gone, an alarm may still get through on standard error.
-fn print(text: Str) {
-  io.write_stdout(text) catch e {
-    if e.reason is :canceled { return }
-    for line in text.lines() { Log.line(system.unquoted_line(line)) }
+// If standard output has gone, an alarm may still get through on standard error. It's written as a
+// connection, which is opened on first use, since that only makes this task wait.
+fn print_error(edit stream: net.ConnId?, line: Str) {
+  if stream is none and Exec.standard_stream(:error) is :ok(opened) { stream = opened }
+  if stream is some(connection) {
+    connection.add(line) catch _ {}
   }
 }

@@ -5,6 +5,7 @@ import os
 import pathlib
 import pty
 import signal
+import socket
 import subprocess
 import sys
 import termios
@@ -122,6 +123,19 @@ def a_closed_pipe_and_a_paused_terminal():
     assert creep.wait(timeout=60) == 0 and is_safely_off(rig)
 
 
+def a_closed_pipe_and_each_kind_of_standard_error():
+    file = os.open("errors.txt", os.O_WRONLY | os.O_CREAT)
+    sockets = [end.detach() for end in socket.socketpair()]
+    streams = [os.pipe(), pty.openpty(), sockets, (os.open("errors.txt", os.O_RDONLY), file)]
+    for number, (reader, writer) in enumerate(streams):
+        os.write(writer, b"earlier ")
+        creep = start(f"closed{number}", [start_rig()], "1s", stdout=closed_pipe(), stderr=writer)
+        assert creep.wait(timeout=60) == 0
+        printed = os.read(reader, 65536)
+        assert printed.startswith(b"earlier "), printed
+        assert b"r0: complete; unloaded, furnace off" in printed, printed
+
+
 def a_pager_that_reads_one_page():
     rigs = [start_rig() for _ in range(100)]
     creep = start("pager", rigs, "1s", stdout=subprocess.PIPE)
@@ -136,6 +150,7 @@ try:
     a_shutdown_during_a_lost_request_with_an_open_thermocouple()
     a_pager_that_reads_one_page()
     a_closed_pipe_and_a_paused_terminal()
+    a_closed_pipe_and_each_kind_of_standard_error()
 finally:
     for process in started:
         process.kill()
