@@ -301,7 +301,7 @@ test "a change of date adds no qualified time, and a leap ahead is a gap" with s
   })
 }
 
-// The lines then go to standard error, in a way that only test/real_rigs.py can see.
+// The lines then go to standard error, in a way that only test/real_output.py can see.
 test "the test goes on if its output is closed" with scenarios {
   with_lab(() => {
     creep = start_creep("a.json")
