@@ -52,6 +52,14 @@ test "a value that can't be read only silences its own sensor" {
   expect parse_reply(4, whole.replace("0.0412", wild)) == Status { ..status, stretch_mm: none }
 }
 
+test "a load cell that sends a fourth decimal place isn't quiet" {
+  expect parse_reply(4, reply.replace("11998.5", "0.0004"))?.load_n == 0
+}
+
+test "a setpoint that has been through a 32-bit float doesn't spoil the reply" {
+  expect parse_reply(4, reply.replace("650", "650.0999755859375"))?.setpoint_c == 650.1
+}
+
 fn load_beside(temperature: F64, stretch: F64, load: Newtons) -> Newtons? {
   line = """
     \{"id": 4, "revision": 2, "setpoint_c": 650, "demand_n": 0, "sample": 81,
