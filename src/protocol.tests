@@ -60,6 +60,33 @@ test "a setpoint that has been through a 32-bit float doesn't spoil the reply" {
   expect parse_reply(4, reply.replace("650", "650.0999755859375"))?.setpoint_c == 650.1
 }
 
+type NinePlaces = Decimal(9)
+type Billionths = Int where -1_000_000_000_000_000 < it < 1_000_000_000_000_000
+
+fn is_nearest<D: Decimal>(field: D?, exact: Billionths) -> Bool {
+  step = 10.pow(9 - D.places)
+  field is some(value) and (value.units * step - exact).abs() <= step / 2
+}
+
+test "every number is read as the nearest that its field can hold" (exact: Billionths) {
+  number = each(NinePlaces.units(exact).text(), "{exact}e-9")
+  line = """
+    \{"id": 4, "revision": 2, "setpoint_c": {number}, "demand_n": {number}, "sample": 81,
+     "temperature_c": {number}, "load_n": {number}, "stretch_mm": {number}}
+    """
+  expect parse_reply(4, line) is some(status)
+    and is_nearest(status.setpoint_c, exact)
+    and is_nearest(some(status.demand_n), exact)
+    and is_nearest(status.temperature_c, exact)
+    and is_nearest(status.load_n, exact)
+    and is_nearest(status.stretch_mm, exact)
+}
+
+test "a furnace is off if its setpoint is null or left out" {
+  line = reply.replace(`"setpoint_c": 650,`, each("", `"setpoint_c": null ,`))
+  expect parse_reply(4, line) is some(Status { setpoint_c: none, .. })
+}
+
 fn load_beside(temperature: F64, stretch: F64, load: Newtons) -> Newtons? {
   line = """
     \{"id": 4, "revision": 2, "setpoint_c": 650, "demand_n": 0, "sample": 81,
