@@ -68,8 +68,8 @@ Each gets the rig's status, as it is after the request, with the request's `id`:
 - `setpoint_c` is null or left out while the furnace is off, and `demand_n` is 0 after `unload`. To
   refuse a command, leave them as they were.
 - `sample` changes each time that the sensors are read, and a sensor that's quiet is null. Numbers
-  have at most three decimal places, or six for `stretch_mm`. A sensor that sends anything else, or
-  a number as wild as `9.9e37`, counts as quiet, and the rest of the reply is still used.
+  are rounded to three decimal places, or six for `stretch_mm`. A sensor that sends anything else,
+  or a number as wild as `9.9e37`, counts as quiet, and the rest of the reply is still used.
 - `revision` goes up with every request but `read`, obeyed or not, and with any change that's made
   at the rig. **A command that quotes another revision must be ignored.** That's what stops a
   delayed `load` from arriving after `cool`.

@@ -29,12 +29,12 @@ pub data Status {
   stretch_mm: Millimeters?,
 }
 
-// A status as it's sent. Each sensor's value is read by itself, since a wild one from a broken
+// A status as it's sent. Each value is read by itself, since a wild one from a broken
 // sensor mustn't hide what the others say.
 data RawStatus is Json {
   revision: Int,
-  setpoint_c: Celsius?,
-  demand_n: Newtons,
+  setpoint_c: RawJson?,
+  demand_n: RawJson,
   sample: Int,
   temperature_c: RawJson?,
   load_n: RawJson?,
@@ -58,16 +58,21 @@ pub fn parse_reply(id: Int, line: [u8]) -> Status? {
   reply = json.try_decode<Numbered<RawStatus>>(try strict.utf8()) else return none
   if reply.id != id { return none }
   raw = reply.body.value
+  is_off = (raw.setpoint_c?.text() else "null") == "null"
   Status {
     revision: raw.revision,
-    setpoint_c: raw.setpoint_c,
-    demand_n: raw.demand_n,
+    setpoint_c: if is_off { none } else { try number<Celsius>(raw.setpoint_c) },
+    demand_n: try number<Newtons>(raw.demand_n),
     sample: raw.sample,
-    temperature_c: measurement<Celsius>(raw.temperature_c),
-    load_n: measurement<Newtons>(raw.load_n),
-    stretch_mm: measurement<Millimeters>(raw.stretch_mm),
+    temperature_c: number<Celsius>(raw.temperature_c),
+    load_n: number<Newtons>(raw.load_n),
+    stretch_mm: number<Millimeters>(raw.stretch_mm),
   }
 }
 
-// Returns none for a value that doesn't fit, such as the 9.9e37 that stands for a broken wire.
-fn measurement<D: Json>(raw: RawJson?) -> D? { json.try_decode<D>((try raw).text()) }
+// Rounds off any extra decimal places. Returns none for a value that doesn't fit, such as the
+// 9.9e37 that stands for a broken wire.
+fn number<D: Decimal + Json>(raw: RawJson?) -> D? {
+  text = (try raw).text()
+  json.try_decode<D>(text) else D.from_float(try text.to_float(), :half_even)
+}

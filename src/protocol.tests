@@ -31,7 +31,6 @@ const wild_values: List<Text> = [
   "-9.9E+37",
   "1e999",
   "99999999999999999999",
-  "0.12345678",
   "NaN",
   "Infinity",
   "-Infinity",
