@@ -594,6 +594,13 @@ test "a mistake in any program is refused before a rig is touched" with scenario
   })
 }
 
+test "two names for one controller are refused" with scenarios {
+  with_lab(() => {
+    write_file("b.json", program_text(1).replace("127.0.0.1:7001", "localhost:7000"))
+    expect start_creep("a.json b.json").wait_for_exit(2m) == 2 and Lab.rig(0).commands == []
+  })
+}
+
 test "a missing program is refused" with scenarios {
   with_lab(() => {
     expect run_command("--out out").exit_code == 2
