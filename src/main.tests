@@ -594,10 +594,24 @@ test "a mistake in any program is refused before a rig is touched" with scenario
   })
 }
 
-test "two names for one controller are refused" with scenarios {
+const names_of_this_host: List<Text> = [
+  "127.0.0.1", "localhost", "LocalHost", "[::ffff:127.0.0.1]", "[0:0:0:0:0:ffff:7f00:1]",
+]
+
+test "two programs are refused exactly when they lead to one controller" with scenarios {
+  (first, second) = (each(names_of_this_host), each(names_of_this_host))
+  is_same_port = each(true, false)
   with_lab(() => {
-    write_file("b.json", program_text(1).replace("127.0.0.1:7001", "localhost:7000"))
-    expect start_creep("a.json b.json").wait_for_exit(2m) == 2 and Lab.rig(0).commands == []
+    address = "{second}:{if is_same_port { 7000 } else { 7002 }}"
+    write_file("a.json", program_text(0).replace("127.0.0.1", first))
+    write_file("c.json", program_text(2).replace("127.0.0.1:7002", address))
+    creep = start_creep("a.json b.json c.json")
+    if is_same_port {
+      expect creep.wait_for_exit(5s) == 2 and creep.stderr().contains("two programs are for")
+      expect Lab.rig(0).commands == []
+    } else {
+      expect creep.wait_for_exit(5s) is none and Lab.rig(1).commands == ["heat"]
+    }
   })
 }
 
