@@ -62,5 +62,7 @@
   damaged, no rig is started.
 - Two programs can't share a name or an address, and two supervisors can't share a folder. Program
   files have to be outside that folder.
+- Host names are looked up at the start, for 2 s at most, to see whether two lead to one address.
+  One that can't be looked up is only compared by its spelling.
 - Times are in UTC. Setting the date back changes nothing, even in a report's times. A leap ahead of
   over `quiet_after` is a gap, since the computer may have been asleep.

@@ -1,4 +1,5 @@
 // The connection to one rig's controller.
+import addr
 import error
 import net
 import settings
@@ -12,12 +13,21 @@ const max_reply_bytes = 64 * 1024
 // A firewall may forget an idle connection without telling either end.
 const max_idle = 10s
 
+// Every rig's start waits for the slowest lookup.
+const max_lookup = 2s
+
 pub type Controller { peer: settings.Peer, connection: Connection? = none, last_id: Int = 0 }
 
 type Connection { socket: net.Conn, lines: streams.LineReader, used_at: MonotonicTime }
 
 // `canceled` says nothing about the controller: the caller stopped waiting.
 pub type Reply = status(Status) | missed(why: Text) | canceled
+
+// Returns where a connection to `peer` may lead, or nothing if its name can't be looked up now.
+pub fn endpoints(peer: settings.Peer) -> List<addr.Endpoint> {
+  :ok(addresses) = tasks.limit_waits(max_lookup, () => Dns.lookup(peer.host)) else return []
+  addresses.map(address => addr.Endpoint { address, port: u16(peer.port.number()) })
+}
 
 pub fn Controller.new(peer: settings.Peer) -> Controller { Controller { peer } }
 

@@ -2,6 +2,7 @@
 must only panic explicitly
 
 import cli
+import error
 import io
 import settings
 import tasks
@@ -55,6 +56,18 @@ fn highest_exit_code(outcomes: [supervisor.Outcome]) -> u8 {
   outcomes.map(exit_code).max() else complete
 }
 
+// Different addresses can lead to one controller, as localhost and 127.0.0.1 do.
+fn check_controllers_differ(assignments: [Assignment]) {
+  found = tasks.map(assignments, assignment => controller.endpoints(assignment.controller))
+  for index, endpoints in found {
+    for endpoint in endpoints {
+      other = found[..index].find_where(earlier => earlier.has(endpoint)) else continue
+      (first, second) = (assignments[other].name, assignments[index].name)
+      fail error.other("two programs are for {endpoint}: {first} and {second}")
+    }
+  }
+}
+
 fn run_all(assignments: [Assignment], folder: Path) -> u8 {
   // If it can't start, no rig is touched.
   claim if fails or result == 2 { supervisor.supervise never called }
@@ -65,6 +78,7 @@ fn run_all(assignments: [Assignment], folder: Path) -> u8 {
   claim never uses Stderr
   claim never uses Log except [io.report, io.lock, io.append_lines]
 
+  check_controllers_differ(assignments)
   io.make_folders(folder)
   _lock = io.lock("{folder}/", 0s) catch io.Error { reason: :busy, .. } {
     return io.report(cannot_start, "creep: another supervisor is using {folder.display()}")
