@@ -71,6 +71,19 @@ test "trouble pauses the clock, and the test makes the time up" {
     and gap.causes == [trouble.cause]
 }
 
+test "a furnace that swings out of its band too often for the clock to restart raises an alarm" {
+  var bench = counting()
+  for _ in 0..900 {
+    bench.fake.faults = [:too_hot]
+    bench.run(1)
+    bench.fake.faults = []
+    bench.run(3)
+  }
+
+  expect bench.rig.ledger?.qualified == 1s
+  expect bench.rig.alarms_raised.size == 1
+}
+
 test "a stop at any moment leaves the rig unloaded and off" {
   var bench = Bench { fake: each(FakeRig {}, FakeRig { setpoint: 650, temperature: 650 }) }
   bench.run(each(0..60))
