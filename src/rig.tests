@@ -84,6 +84,32 @@ test "a furnace that swings out of its band too often for the clock to restart r
   expect bench.rig.alarms_raised.size == 1
 }
 
+data Spell { trouble: Trouble, bad_for: Seconds, good_for: Seconds }
+
+test "trouble that comes and goes raises one alarm for each gap that it makes too long" (
+  spells: List<Spell>,
+) {
+  var bench = counting()
+  for spell in spells {
+    bench.fake.faults = [spell.trouble.fault]
+    bench.run(spell.bad_for)
+    if bench.rig.phase is not :holding { return }
+    if bench.rig.ledger is some(book)
+        and book.pause is some(gap)
+        and book.steadiness.streak is none {
+      expect (bench.rig.alarm == :not_counting) == (gap.length() >= usual.alarm_after)
+    }
+
+    // Good readings never raise it, and they clear it once they count.
+    bench.fake.faults = []
+    bench.run(1)
+    alarm = bench.rig.alarm
+    bench.run(spell.good_for - 1)
+    if bench.rig.phase is not :holding { return }
+    expect bench.rig.alarm == if bench.rig.is_counting() { none } else { alarm }
+  }
+}
+
 test "a stop at any moment leaves the rig unloaded and off" {
   var bench = Bench { fake: each(FakeRig {}, FakeRig { setpoint: 650, temperature: 650 }) }
   bench.run(each(0..60))
