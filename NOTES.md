@@ -39,8 +39,9 @@
 - A rig that's stopped during that first check gets `quiet_after` to pass it, and then its furnace
   is switched off, since an earlier run may have left it on. Otherwise it's left alone, with an
   alarm.
-- A furnace that's slow to reach its band has no time limit, and raises no alarm. During the hold,
-  there's an alarm when there has been no good reading for `alarm_after`.
+- A furnace that's slow to reach its band has no time limit, and raises no alarm.
+- During the hold, there's an alarm when the clock has been paused for `alarm_after` of this run,
+  unless the readings are good and only waiting to be steady. It clears when the clock runs again.
 - A load that's changed at the rig ends the test, and is never put back.
 - While the load is being applied, a rig that shows no load but whose revision has moved unseen, as
   behind a lost reply or a restart, may have been released. So that ends the test too.

@@ -248,8 +248,8 @@ test "an alarm that falls due during a request isn't blamed on the controller" w
     expect messages(creep, "a")[6..10] == [
       "clock paused: above the band",
       "ALARM: conditions are bad, and no time is being counted",
-      "the alarm has cleared",
       "counting qualified time",
+      "the alarm has cleared",
     ]
   })
 }

@@ -547,8 +547,15 @@ pub fn Rig.time_to_alarm(self, now: Moment) -> Duration {
 
 // Until the load is asked for, it's normal to be outside the band and unloaded.
 fn Rig.is_healthy(self, verdict: Verdict) -> Bool {
-  if @ledger is not none { return verdict is :good }
+  if @ledger is not none { return verdict is :good and @is_counting() }
   @fresh_reading() is some(reading) and readings.quiet_sensor(reading.status) is none
+}
+
+// A hold's trouble lasts until the clock runs again. But readings that are on their way to being
+// steady put off an alarm that hasn't been raised yet.
+fn Rig.trouble_since(self) -> Moment {
+  streak = @ledger?.steadiness.streak else return @last_healthy
+  if @alarm is none { max(streak.last, @last_healthy) } else { @last_healthy }
 }
 
 // The alarm that's due unless things change, and when.
@@ -557,7 +564,7 @@ fn Rig.coming_alarm(self) -> Raised? {
     :checking => (:maybe_loaded, @began + @program.alarm_after)
     :checking_to_stop(stop) => (:maybe_loaded, stop.at + @program.quiet_after)
     :heating => (:no_readings, @last_healthy + @program.alarm_after)
-    :loading | :holding => (:not_counting, @last_healthy + @program.alarm_after)
+    :loading | :holding => (:not_counting, @trouble_since() + @program.alarm_after)
     :unloading(stop) => (:not_unloaded, stop.at + @program.alarm_after)
     :cooling(_, unloaded_at) => (:not_cooled, unloaded_at + @program.alarm_after)
     :left_alone(stop) => (:maybe_loaded, stop.at)
