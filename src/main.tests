@@ -1,8 +1,8 @@
 // These tests run the real main on a simulated machine.
 import unix
 import server/scenarios {
-  DiskFault, HostProcess, becomes_true, kill, move_clock, power_loss, read_file, run_command,
-  set_disk_fault, start_command, wait, write_file,
+  DiskFault, HostProcess, becomes_true, kill, move_clock, power_loss, read_file, remove_file,
+  run_command, set_disk_fault, start_command, wait, write_file,
 }
 import ./lab { FakeLab, FakeRig, Fault, Lab }
 
@@ -376,6 +376,22 @@ test "a disk that stays bad doesn't hold up a shutdown" with scenarios {
     creep.signal(:term)
     expect becomes_true(6s, () => is_safely_off(0))
     expect creep.wait_for_exit(35s) == 3 and creep.stdout().contains("Creep test on rig a")
+  })
+}
+
+// Puts a folder in a record's place, so that only that record can't be written.
+fn block_record(name: Str) {
+  remove_file("out/{name}")
+  write_file("out/{name}/in_the_way", "")
+}
+
+test "a log that can't be written doesn't cost the report" with scenarios {
+  with_lab(() => {
+    creep = start_creep("a.json")
+    wait(30s)
+    block_record("a.csv")
+    expect creep.wait_for_exit(1m) == 3
+    expect saved("a.txt").contains("complete; unloaded, furnace off")
   })
 }
 
