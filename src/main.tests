@@ -385,13 +385,18 @@ fn block_record(name: Str) {
   write_file("out/{name}/in_the_way", "")
 }
 
-test "a log that can't be written doesn't cost the report" with scenarios {
+test "a record that can't be written doesn't cost the other two" with scenarios {
+  blocked = each("a.state", "a.csv", "a.txt")
   with_lab(() => {
     creep = start_creep("a.json")
     wait(30s)
-    block_record("a.csv")
-    expect creep.wait_for_exit(1m) == 3
-    expect saved("a.txt").contains("complete; unloaded, furnace off")
+    block_record(blocked)
+    expect creep.wait_for_exit(1m) == 3 and creep.stdout().contains("ALARM: the records")
+    expect blocked == "a.txt" or saved("a.txt").contains("complete; unloaded, furnace off")
+    expect blocked == "a.csv" or logged_phases().last_items(3) == ["unloading", "cooling", "ended"]
+    if blocked != "a.state" {
+      expect run_command("--out out a.json").stdout.contains("has already ended")
+    }
   })
 }
 
