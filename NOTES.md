@@ -56,7 +56,9 @@
   line, an exit code of 0 becomes 101.
 - The log has a row at each change and each `log_every`, but only for a fresh reading.
 - A disk that fails raises an alarm and is retried every 30 s, and the test goes on. But the load
-  isn't applied until the progress has been saved.
+  isn't applied until the progress has been saved. One file that can't be written, or a log that
+  another program has locked, doesn't stop the other files. A later run goes by NAME.state alone,
+  and rewrites the report from it.
 - A resumed test loses the qualified time since its last save, which becomes part of the gap. One
   that hadn't finished its soak starts again, and one that has ended is only reported again.
 - A test is only resumed with the same program and address. Otherwise, or if its saved progress is

@@ -72,8 +72,8 @@ fn run_all(assignments: [Assignment], folder: Path) -> u8 {
   // If it can't start, no rig is touched.
   claim if fails or result == 2 { supervisor.supervise never called }
 
-  // These block every task while nobody is reading, so they're only for refusing to start, and for
-  // std's own note about a lock.
+  // These block every task while nobody is reading, so they're only for refusing to start. A lock
+  // only logs if its wait has no end, and those here have one.
   claim never uses Console except [io.write_stdout]
   claim never uses Stderr
   claim never uses Log except [io.report, io.lock, io.append_lines]

@@ -15,6 +15,9 @@ const retry_after = 30s
 // A write that has taken this long raises an alarm, and doesn't hold up the exit any longer.
 const patience = 30s
 
+// Another program that has locked the log mustn't hold up the other records.
+const max_lock_wait = 500ms
+
 // Each rig has its own.
 pub shared port Records = Outbox {
   post,
@@ -78,7 +81,7 @@ fn write_until_closed(folder: Path, assignment: Assignment) -> Bool {
     is_last_try = Records.is_closed()
     if Records.take_batch() is some(batch) { unsaved = merge(unsaved.take(), batch) }
     if edit unsaved is some(batch) {
-      if try_to_write(folder, assignment, edit batch) {
+      if write_all(folder, assignment, edit batch) {
         unsaved = none
       } else if is_last_try {
         return false
@@ -95,9 +98,21 @@ fn write_until_closed(folder: Path, assignment: Assignment) -> Bool {
   false
 }
 
-fn try_to_write(folder: Path, assignment: Assignment, edit batch: Batch) -> Bool {
+type Record = progress | log | report
+
+// Returns whether every record was written. One that fails doesn't stop the others.
+fn write_all(folder: Path, assignment: Assignment, edit batch: Batch) -> Bool {
+  var is_saved = true
+  for record in Record.all {
+    if not try_to_write(record, folder, assignment, edit batch) { is_saved = false }
+  }
+
+  is_saved
+}
+
+fn try_to_write(record: Record, folder: Path, assignment: Assignment, edit batch: Batch) -> Bool {
   tasks.cancel_when(
-    () => write(folder, assignment, edit batch),
+    () => write(record, folder, assignment, edit batch),
     () => {
       while tasks.sleep(patience) is :woke {
         screen.tell(assignment.name, "ALARM: the disk isn't answering")
@@ -112,21 +127,28 @@ fn try_to_write(folder: Path, assignment: Assignment, edit batch: Batch) -> Bool
 }
 
 // The rows leave the batch once they're saved, so that a retry doesn't repeat them.
-fn write(folder: Path, assignment: Assignment, edit batch: Batch) {
+fn write(record: Record, folder: Path, assignment: Assignment, edit batch: Batch) {
   // The load is only let on once a hold has been saved.
   claim before Records.note_hold_saved() {
     any progress.save(_, _, saved) returned _ { saved.ledger is not none }
   }
 
-  cores.without_blocking(() => progress.save(folder, assignment, batch.rig))
-  if batch.rig.ledger is not none { Records.note_hold_saved() }
-
   name = assignment.name
-  cores.without_blocking(() => {
-    io.append_lines("{folder}/{name}.csv", batch.rows, header: stretch_log.header)
-  })
+  match record {
+    :progress => {
+      cores.without_blocking(() => progress.save(folder, assignment, batch.rig))
+      if batch.rig.ledger is not none { Records.note_hold_saved() }
+    }
+    :log => {
+      cores.without_blocking(() => {
+        io.append_lines("{folder}/{name}.csv", batch.rows, stretch_log.header, max_lock_wait)
+      })
 
-  batch.rows.clear()
-  text = report.write(name, batch.rig)
-  cores.without_blocking(() => io.save("{folder}/{name}.txt", text))
+      batch.rows.clear()
+    }
+    :report => {
+      text = report.write(name, batch.rig)
+      cores.without_blocking(() => io.save("{folder}/{name}.txt", text))
+    }
+  }
 }
