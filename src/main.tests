@@ -428,6 +428,22 @@ test "a test resumes after a power cut, with the outage as a gap" with scenarios
   })
 }
 
+test "a date that's put right after a power cut doesn't add years to the report" with scenarios {
+  with_lab(() => {
+    _ = start_creep("a.json")
+    wait(45s)
+    power_loss()
+    wait(2m)
+    ten_years = 24h * 3653
+    move_clock(-ten_years)
+    creep = start_creep("a.json")
+    wait(3s)
+    move_clock(ten_years)
+    expect creep.wait_for_exit(1m) == 0
+    expect saved("a.txt").contains("confirmed at 2027-")
+  })
+}
+
 test "a shutdown that was killed is finished by the next run" with scenarios {
   with_lab(() => {
     creep = start_creep("a.json")
