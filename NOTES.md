@@ -68,4 +68,5 @@
 - Host names are looked up at the start, for 2 s at most, to see whether two lead to one address.
   One that can't be looked up is only compared by its spelling.
 - Times are in UTC. Setting the date back changes nothing, even in a report's times. A leap ahead of
-  over `quiet_after` is a gap, since the computer may have been asleep.
+  over `quiet_after` is a gap, since the computer may have been asleep. As far as it only undoes a
+  step back, it's taken as a correction, and adds just over `quiet_after`.

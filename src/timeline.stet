@@ -23,7 +23,14 @@ pub fn Timeline.now(edit self) -> Moment {
   monotonic = Clock.monotonic()
   measured = monotonic - @monotonic
   by_date = wall - @wall
-  @time += if by_date - measured > @longest_leap { by_date } else { measured }
+  if by_date - measured > @longest_leap {
+    // The leap may only undo a step back, so it goes no further than the date. But it may be a
+    // sleep, so it's always long enough to be a gap.
+    @time += max(min(by_date, wall - @time), measured + @longest_leap + 1ms)
+  } else {
+    @time += measured
+  }
+
   (@wall, @monotonic) = (wall, monotonic)
   @time.round_down(1ms)
 }
