@@ -86,6 +86,9 @@ pub fn Ledger.note(edit self, now: Moment, verdict: Verdict, program: Program) {
     gap.from == was.from and every cause in was.causes { gap.causes.has(cause) }
   }
 
+  // A gap that has closed is never changed or dropped.
+  claim @closed_gaps.starts_with(old @closed_gaps)
+
   claim @began == old @began and now - max(program.quiet_after, 0s) <= @through <= now
   claim if @pause is not none { @through == now }
 

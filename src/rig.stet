@@ -78,6 +78,9 @@ pub type Rig {
   claim if @phase is :checking | :heating { @ledger is none }
   claim if @latest is some(reading) { @last_revision == reading.status.revision }
 
+  // The other claims go by the program, so it has to stay the technician's.
+  claim every method { @program == old @program }
+
   // However a hold is stopped, its time is accounted for up to that moment. Only a running clock
   // ends sooner, at a reading that's still recent. The two private helpers are covered by their
   // callers.
@@ -147,12 +150,18 @@ spec fn just_heard(rig: Rig, now: Moment) -> Status? {
 spec fn qualified_in(book: Ledger?) -> Duration { book?.qualified else 0s }
 
 pub fn Rig.new(program: Program, now: Moment) -> Rig {
+  claim result.program == program and result.phase is :checking
+
   Rig { program, began: now, updated: now, last_healthy: now }
 }
 
 // Takes up a saved test again. Nobody was watching since it was saved, so that time is a gap.
 pub fn Rig.resume(edit self, now: Moment) {
   claim qualified_in(@ledger) == qualified_in(old @ledger) and not @is_counting()
+  claim @phase == old @phase
+  claim if @phase is :loading | :holding and @ledger is some(book) {
+    book.pause is some(gap) and gap.to == now and gap.causes.has(:supervisor_down)
+  }
 
   if @phase is :loading | :holding and edit @ledger is some(book) {
     book.note(now, :bad(:supervisor_down), @program)
@@ -278,6 +287,7 @@ pub fn Rig.next_request(self, now: Moment, is_hold_saved: Bool) -> Request {
 pub fn Rig.time_limit(self, request: Request) -> Duration {
   claim result <= @program.reply_within
   claim request is :cool(_) or result <= @program.quiet_after
+  claim result >= min(@program.reply_within, @program.quiet_after)
 
   if request is :cool(_) {
     @program.reply_within
