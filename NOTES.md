@@ -7,6 +7,19 @@
   someone else's test, so it's left exactly as it is, with an alarm.
 - **Should a furnace that was switched off under load be switched on again?** The spec says to hold
   the temperature, so it is. A controller whose own safety trip has fired has to refuse that.
+- **Should switching the furnace off during the soak stop that rig?** It's switched on again, and
+  the load follows. So before its load is on, one rig can't be stopped without stopping the others.
+- **Should a soak that never finishes raise an alarm?** A program has no time limit for heating, so
+  a furnace that never reaches its band, or keeps leaving it, stays on and nobody is told.
+- **Should one rig's damaged progress keep the others from resuming?** No rig is started, so the
+  others stay hot and loaded until the command is run without that program. They could go on.
+- **Should a rerun that leaves out a program be refused?** It only looks at the rigs that it's
+  given, so it can exit with 0 while another test in its folder is still under load.
+- **Should a controller refuse a second supervisor?** Two commands with different folders can both
+  take a rig before its load is on, and both report on one specimen. Ruling that out needs an owner
+  in the controller's interface.
+- **Should a furnace that's turned up under load end the test?** Turning it down would be cooling,
+  so it's left up, with an alarm if it leaves the band. It could be unloaded and switched off.
 
 ## Rules that must always hold
 1. My specimen is never cooled until its unloading has been confirmed. Without that, the furnace
@@ -39,14 +52,12 @@
 - A rig that's stopped during that first check gets `quiet_after` to pass it, and then its furnace
   is switched off, since an earlier run may have left it on. Otherwise it's left alone, with an
   alarm.
-- A furnace that's slow to reach its band has no time limit, and raises no alarm.
 - During the hold, there's an alarm when the clock has been paused for `alarm_after` of this run,
   unless the readings are good and only waiting to be steady. It clears when the clock runs again.
 - A load that's changed at the rig ends the test, and is never put back.
 - While the load is being applied, a rig that shows no load but whose revision has moved unseen, as
   behind a lost reply or a restart, may have been released. So that ends the test too.
 - If the furnace goes off under such a load, it's only switched on again if this test had heated it.
-- A furnace that's turned up at the rig isn't turned down while the specimen is loaded.
 - The program exits once the furnaces are switched off, and doesn't wait for them to get cold.
 - A signal, or an alarm that falls due, cuts short the request that's in flight. That isn't counted
   as a silence.
@@ -54,6 +65,8 @@
   flight. If standard output is closed, lines go to standard error. If nobody reads it, the newest
   10,000 are kept, and they delay the exit by 5 s. If a paused terminal is then left with half a
   line, an exit code of 0 becomes 101.
+- A rig that's left alone has its alarm printed once. A stop clears an alarm from the soak or the
+  hold, and the unloading then gets its own `alarm_after`.
 - The log has a row at each change and each `log_every`, but only for a fresh reading.
 - A disk that fails raises an alarm and is retried every 30 s, and the test goes on. But the load
   isn't applied until the progress has been saved. One file that can't be written, or a log that

@@ -18,7 +18,7 @@ It prints what each rig is doing, any `ALARM`, and each rig's report. In FOLDER 
 
 - **To stop every rig,** press Ctrl-C, or send SIGTERM, SIGHUP or SIGQUIT. Closing the terminal does
   that too, so start a long test under `nohup` or `tmux`.
-- **To stop one rig,** release its load at the rig.
+- **To stop one rig** that's under load, release its load at the rig.
 - **If a rig won't shut down,** the program stays running. Another Ctrl-C after the alarm gives up
   on that rig, and leaves its furnace on.
 - **After a crash or a power cut,** run the same command again. The outage becomes a gap.
@@ -31,7 +31,7 @@ It prints what each rig is doing, any `ALARM`, and each rig's report. In FOLDER 
 | 3 | Some records couldn't be saved |
 | 4 | A rig may still be hot or under load, and someone has to look at it |
 
-With 0, 1 or 3, every rig was unloaded and its furnace off when its test ended.
+With 0, 1 or 3, every rig that you named was unloaded and its furnace off when its test ended.
 
 ## A program
 A JSON file for each rig, such as [demo/a.json](demo/a.json). Times look like `"90s"` or `"1000h"`.
@@ -85,7 +85,8 @@ saved.
 - The furnace is never told to go off or down, unless the last two replies show that no load is
   demanded, and the later one has a fresh sample that measures none. That's all that it takes to
   confirm an unloading, whatever the other sensors say.
-- Once a signal has been counted, the rig is shutting down, and that's never called off.
+- Once a signal has been counted, the rig is shutting down, and that's never called off. Resuming a
+  test doesn't call off a shutdown that was saved with it.
 - Until a reply shows no load, a shutdown asks for the unload in at least one request of every
   three. While the unloading is confirmed, at least every other request is a `cool`. One that's cut
   short by a signal or an alarm isn't counted, and is chosen again.
@@ -94,9 +95,9 @@ saved.
 - If a recent reply shows that the furnace has gone off or down under load, the next request sets it
   to the target again, unless the last one did. That leaves out a specimen that this test never
   heated, and a rig that hasn't passed its first check.
-- Unless you give up on it, a test only ends when the reply to a `cool` shows the furnace off and no
-  load, or else with an alarm because the rig didn't pass its first check. Such a rig is sent no
-  command.
+- Unless you give up on it, a test only ends when the reply to a `cool` shows the furnace off and
+  doesn't show a load, or else with an alarm because the rig didn't pass its first check. Such a rig
+  is sent no command.
 - The code that's worked out from the rigs is 0, 1 or 3 exactly when all of them ended the first
   way, and 0 exactly when they were also complete and saved. If the folder is refused, no rig is
   touched.
@@ -109,12 +110,14 @@ saved.
   `steady_for`.
 - The qualified time and the list of gaps add up to exactly the length of the hold, and each gap has
   a cause. The hold lasts until it's stopped, or until a good reading within `quiet_after` of that.
+- A resumed hold has its outage as a gap.
 - A test is marked complete when it has the qualified time that its program asks for, and never with
   less.
 - The load is only requested after a whole soak of fresh readings in the band, with the furnace
   still on, and never during a shutdown.
-- Once a reply has shown the load, it's never requested again, and a reply that shows another demand
-  ends the test. So does a `read` that shows a new revision and no load, while it's being applied.
+- Once the controller has been seen to take the load, this run never requests it again, and a change
+  to it ends the test. So does a `read` before then that shows a new revision and no demand, since
+  the load may have gone on and off unseen.
 
 **The loop that runs a rig**
 - It only sends the requests that those rules choose, and it gives the rules every reply.
@@ -128,9 +131,11 @@ That a rig's time never runs backward is checked as the program runs.
 ## What's only tested
 - That a test does finish, and that a shutdown does end unloaded and off, with retries and late
   commands. That depends on the controller too.
-- Reading program files and replies, including a wild value from one sensor, and writing requests.
-- That the rules are given the real time, that a wait does end at its limit or at a signal, and that
-  the program exits with the code that was worked out.
+- Reading program files and replies, including rounding and a wild value from one sensor.
+- Writing requests, reconnecting, and refusing two programs for one controller.
+- That a released load isn't put back after a restart.
+- That the rules are given the real time, even if the date is set, that a wait does end at its limit
+  or at a signal, and that the program exits with the code that was worked out.
 - That what's queued is printed and saved, and that logs and reports show what the rules worked out.
 - When the other alarms are raised, and giving up on a rig.
 - That a stuck rig, a bad disk or unread output holds up no other rig. test/real_rigs.py runs 200.
