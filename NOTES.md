@@ -54,7 +54,8 @@
   alarm.
 - During the hold, there's an alarm when the clock has been paused for `alarm_after` of this run,
   unless the readings are good and only waiting to be steady. It clears when the clock runs again.
-- A load that's changed at the rig ends the test, and is never put back.
+- A load that's changed at the rig ends the test, and is never put back. A killed run's `unload`
+  that arrives after the restart looks the same, and is reported as that.
 - While the load is being applied, a rig that shows no load but whose revision has moved unseen, as
   behind a lost reply or a restart, may have been released. So that ends the test too.
 - If the furnace goes off under such a load, it's only switched on again if this test had heated it.

@@ -591,17 +591,21 @@ test "whatever fails, the rigs end unloaded and off, and the reports are honest"
 
     // This is what the technician does next, whether or not the first run is still there.
     kill()
+    is_still_loaded = [Lab.rig(0).demand != 0, Lab.rig(1).demand != 0]
     code = start_creep("a.json b.json").wait_for_exit(2m)
     expect code is some(0 | 1) and is_safely_off(0) and is_safely_off(1)
     reports = [saved("a.txt"), saved("b.txt")]
     expect (code == 0) == reports.all(report => report.contains("complete; unloaded, furnace off"))
-    for report in reports {
+    for rig, report in reports {
       expect not report.contains("NOT FINISHED")
+
+      // The killed run's unload may still be on its way, and then looks like a release at the rig.
+      is_late_unload = is_stopped and is_still_loaded[rig] and report.contains("at the rig;")
       is_load_gone =
         report.contains("when the test was resumed;") or report.contains("released unseen;")
       expect report.contains("complete;")
         or report.contains("stopped by a signal;")
-        or (is_load_gone and report.contains("supervisor down"))
+        or ((is_load_gone or is_late_unload) and report.contains("supervisor down"))
     }
   })
 }

@@ -274,6 +274,15 @@ test "a command that arrives late does no harm, whenever it comes" {
   expect bench.fake.setpoint is none and bench.fake.demand == 0
 }
 
+test "a killed run's unload that arrives after the restart ends the test safely" {
+  var bench = counting()
+  bench.restart_from(bench.rig)
+  bench.run(1)
+  _ = bench.deliver(:unload)
+  expect bench.finish() == :load_changed
+  expect bench.fake.setpoint is none and bench.fake.demand == 0
+}
+
 type Happening = run(Seconds) | break_down(Fault) | mend | time_out | arrive | trip | interrupt
 type Seconds = Int where 1 <= it <= 20
 
