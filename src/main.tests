@@ -1,8 +1,8 @@
 // These tests run the real main on a simulated machine.
 import unix
 import server/scenarios {
-  DiskFault, HostProcess, becomes_true, kill, move_clock, power_loss, read_file, remove_file,
-  run_command, set_disk_fault, start_command, wait, write_file,
+  DiskFault, HostProcess, becomes_true, kill, move_clock, power_loss, read_file, read_file_bytes,
+  remove_file, run_command, set_disk_fault, start_command, wait, write_file,
 }
 import ./lab { FakeLab, FakeRig, Fault, Lab }
 
@@ -557,6 +557,45 @@ test "a loaded rig isn't touched without its own program and progress" with scen
     write_file("out/a.state", "junk")
     expect run_command("--out out a.json").stderr.contains("damaged")
     expect Lab.rig(0).commands == ["heat", "load"]
+  })
+}
+
+// Leaves rigs a and b hot and loaded, with nobody supervising them.
+fn kill_during_the_holds() {
+  _ = start_creep("a.json b.json")
+  wait(30s)
+  kill()
+  expect Lab.rig(0).load == 12000 and Lab.rig(1).load == 12000
+}
+
+fn alarms(creep: HostProcess) -> List<Text> {
+  creep.stdout()
+    .lines()
+    .filter(line => line.contains("ALARM"))
+    .map(line => copy line.cut(' ').1 else "")
+}
+
+// A fake takes a new sample at each request, so this shows even a `read`.
+fn rig_and_files(rig: Int) -> (FakeRig, List<List<u8>?>) {
+  files = ["state", "csv", "txt"].map(kind => read_file_bytes("out/{name_of(rig)}.{kind}"))
+  (Lab.rig(rig), files)
+}
+
+const left_as_it_is: Str = "the rig may be hot or under load, and has been left as it is"
+
+test "a rig with damaged progress is left as it is, and the other resumes" with scenarios {
+  with_lab(() => {
+    kill_during_the_holds()
+    write_file("out/b.state", "")
+    (was, alarm) = (rig_and_files(1), "b: ALARM: its progress is damaged; {left_as_it_is}")
+    creep = start_creep("a.json b.json")
+    expect creep.wait_for_exit(1s) is none and alarms(creep) == [alarm]
+    expect creep.wait_for_exit(1m) == 4 and alarms(creep) == [alarm]
+    expect is_safely_off(0) and saved("a.txt").contains("complete; unloaded, furnace off")
+
+    alone = start_creep("b.json")
+    expect alone.wait_for_exit(1s) == 4 and alarms(alone) == [alarm]
+    expect rig_and_files(1) == was
   })
 }
 
