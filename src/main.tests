@@ -1,8 +1,10 @@
 // These tests run the real main on a simulated machine.
+import file_details
+import io
 import unix
 import server/scenarios {
-  DiskFault, HostProcess, becomes_true, kill, move_clock, power_loss, read_file, read_file_bytes,
-  remove_file, run_command, set_disk_fault, start_command, wait, write_file,
+  DiskFault, HostProcess, becomes_true, kill, main_host, move_clock, power_loss, read_file,
+  read_file_bytes, remove_file, run_command, set_disk_fault, start_command, wait, write_file,
 }
 import ./lab { FakeLab, FakeRig, Fault, Lab }
 
@@ -596,6 +598,54 @@ test "a rig with damaged progress is left as it is, and the other resumes" with 
     alone = start_creep("b.json")
     expect alone.wait_for_exit(1s) == 4 and alarms(alone) == [alarm]
     expect rig_and_files(1) == was
+  })
+}
+
+type Damage = emptied | cut_short | added_to | junk | folder | forbidden | broken_link
+
+fn damage_progress(name: Str, damage: Damage) {
+  path = "out/{name}.state"
+  contents = read_file_bytes(path) else panic("it has been saved")
+  match damage {
+    :emptied => write_file(path, "")
+    :cut_short => write_file(path, contents[..contents.size - 1])
+    :added_to => write_file(path, concat([contents, "\n"]))
+    :junk => write_file(path, "junk")
+    :folder => block_record("{name}.state")
+    :forbidden => main_host().run_function(() => file_details.chmod("out/{name}.state", 0))
+    :broken_link => main_host().run_function(() => {
+      io.remove("out/{name}.state")
+      file_details.make_symlink("gone", "out/{name}.state")
+    })
+  }
+}
+
+test "whichever rig's progress can't be used, and why, only that rig is left" with scenarios {
+  (damage, bad) = (each(Damage.all), each(0, 1))
+  with_lab(() => {
+    kill_during_the_holds()
+    damage_progress(name_of(bad), damage)
+    was = rig_and_files(bad)
+    creep = start_creep("a.json b.json")
+    expect creep.wait_for_exit(1m) == 4 and rig_and_files(bad) == was
+    expect alarms(creep) is [alarm]
+      and alarm.starts_with("{name_of(bad)}: ALARM: its progress ")
+      and alarm.ends_with(left_as_it_is)
+    expect is_safely_off(1 - bad) and saved("{name_of(1 - bad)}.txt").contains("complete;")
+  })
+}
+
+test "a program that differs from its test is refused, whatever else is damaged" with scenarios {
+  programs = each("a.json b.json", "b.json a.json")
+  with_lab(() => {
+    kill_during_the_holds()
+    damage_progress("a", :junk)
+    write_file("b.json", program_text(1).replace("650", "649"))
+    was = [rig_and_files(0), rig_and_files(1)]
+    outcome = run_command("--out out {programs}")
+    expect outcome.exit_code == 2 and outcome.stdout == ""
+    expect outcome.stderr.contains("different program")
+    expect [rig_and_files(0), rig_and_files(1)] == was
   })
 }
 
