@@ -11,8 +11,6 @@
   the load follows. So before its load is on, one rig can't be stopped without stopping the others.
 - **Should a soak that never finishes raise an alarm?** A program has no time limit for heating, so
   a furnace that never reaches its band, or keeps leaving it, stays on and nobody is told.
-- **Should one rig's damaged progress keep the others from resuming?** No rig is started, so the
-  others stay hot and loaded until the command is run without that program. They could go on.
 - **Should a rerun that leaves out a program be refused?** It only looks at the rigs that it's
   given, so it can exit with 0 while another test in its folder is still under load.
 - **Should a controller refuse a second supervisor?** Two commands with different folders can both
@@ -32,6 +30,7 @@
 6. One stuck rig never holds up the others, while they run or while they shut down.
 7. If the command exits with 0, 1 or 3, every rig was unloaded and its furnace off when its test
    ended.
+8. One rig's damaged progress never keeps another from resuming.
 
 ## Other rules
 - Each reading has to have all three sensors to count, in the soak too. An unloading only needs the
@@ -75,8 +74,7 @@
   and rewrites the report from it.
 - A resumed test loses the qualified time since its last save, which becomes part of the gap. One
   that hadn't finished its soak starts again, and one that has ended is only reported again.
-- A test is only resumed with the same program and address. Otherwise, or if its saved progress is
-  damaged, no rig is started.
+- A test is only resumed with the same program and address. Otherwise no rig is started.
 - Two programs can't share a name or an address, and two supervisors can't share a folder. Program
   files have to be outside that folder.
 - Host names are looked up at the start, for 2 s at most, to see whether two lead to one address.

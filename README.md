@@ -22,6 +22,8 @@ It prints what each rig is doing, any `ALARM`, and each rig's report. In FOLDER 
 - **If a rig won't shut down,** the program stays running. Another Ctrl-C after the alarm gives up
   on that rig, and leaves its furnace on.
 - **After a crash or a power cut,** run the same command again. The outage becomes a gap.
+- **If a rig's NAME.state is damaged or can't be read,** there's one `ALARM` for it at the start.
+  That rig gets no request and its files stay as they are. The others run, and the exit code is 4.
 
 | Exit code | Meaning (the highest of any rig) |
 |-|-|

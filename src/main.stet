@@ -8,7 +8,8 @@ import settings
 import tasks
 import ./controller
 import ./program { Assignment }
-import ./progress
+import ./progress { Unwatched }
+import ./rig { Alarm, Rig }
 import ./screen { Backlog, Screen }
 import ./shutdown { Requests, Shutdown }
 import ./supervisor
@@ -42,17 +43,20 @@ fn exit_code(outcome: supervisor.Outcome) -> u8 {
   if outcome.is_saved { code } else { max(code, records_lost) }
 }
 
-fn highest_exit_code(outcomes: [supervisor.Outcome]) -> u8 {
+fn highest_exit_code(outcomes: [supervisor.Outcome], unwatched: [Unwatched]) -> u8 {
   // The code is below 4 exactly when every rig's furnace has been seen to be off.
-  claim (result < 4) == outcomes.all(outcome => outcome.phase is :ended(_, _))
+  claim (result < 4)
+    == (unwatched.is_empty() and outcomes.all(outcome => outcome.phase is :ended(_, _)))
 
   // It's 0 exactly when every test is also complete and saved.
-  claim (result == 0) == outcomes.all(outcome => {
-    outcome.is_saved and outcome.phase is :ended(stop, _) and stop.reason is :completed
-  })
+  claim (result == 0)
+    == (unwatched.is_empty() and outcomes.all(outcome => {
+      outcome.is_saved and outcome.phase is :ended(stop, _) and stop.reason is :completed
+    }))
 
   claim result != 2
 
+  if not unwatched.is_empty() { return needs_attention }
   outcomes.map(exit_code).max() else complete
 }
 
@@ -66,6 +70,23 @@ fn check_controllers_differ(assignments: [Assignment]) {
       fail error.other("two programs are for {endpoint}: {first} and {second}")
     }
   }
+}
+
+// A rig to supervise, and the test to resume on it.
+data Run { assignment: Assignment, saved: Rig? }
+
+fn sort_out_rigs(assignments: [Assignment], folder: Path) -> (List<Run>, List<Unwatched>) {
+  var runs = List<Run>(), unwatched = List<Unwatched>()
+  for assignment in assignments {
+    saved = progress.load(folder, assignment) catch Unwatched(left) {
+      unwatched.push(left)
+      continue
+    }
+
+    runs.push(Run { assignment, saved })
+  }
+
+  (runs, unwatched)
 }
 
 fn run_all(assignments: [Assignment], folder: Path) -> u8 {
@@ -84,14 +105,18 @@ fn run_all(assignments: [Assignment], folder: Path) -> u8 {
     return io.report(cannot_start, "creep: another supervisor is using {folder.display()}")
   }
 
-  saved = assignments.map(assignment => progress.load(folder, assignment))
+  (runs, unwatched) = sort_out_rigs(assignments, folder)
   outcomes = with Screen = Backlog.new(), Shutdown = Requests.new() {
+    for left in unwatched {
+      screen.tell(left.name, "ALARM: {left.why}; {Alarm.maybe_loaded.description}")
+    }
+
     shutdown.listen_during(() => screen.print_during(() => {
-      tasks.map_index(assignments.size, i => supervisor.supervise(assignments[i], folder, saved[i]))
+      tasks.map(runs, run => supervisor.supervise(run.assignment, folder, run.saved))
     }))
   }
 
-  highest_exit_code(outcomes)
+  highest_exit_code(outcomes, unwatched)
 }
 
 fn main() -> u8 {

@@ -557,7 +557,8 @@ test "a loaded rig isn't touched without its own program and progress" with scen
     write_file("b.json", program_text(0).replace("7000", "7001"))
     expect run_command("--out out b.json").stderr.contains("different program")
     write_file("out/a.state", "junk")
-    expect run_command("--out out a.json").stderr.contains("damaged")
+    outcome = run_command("--out out a.json")
+    expect outcome.exit_code == 4 and outcome.stdout.contains("damaged")
     expect Lab.rig(0).commands == ["heat", "load"]
   })
 }

@@ -8,6 +8,9 @@ import ./rig { Rig }
 data Progress { address: Text, rig: Rig }
 Progress is Bytes { is_saved = true }
 
+// A rig that this run has to leave as it is, though it may be hot or under load.
+pub data Unwatched { name: Text, why: Text }
+
 fn path_of(folder: Path, name: Str) -> Path { "{folder}/{name}.state" }
 
 pub fn save(folder: Path, assignment: Assignment, rig: Rig) {
@@ -17,15 +20,28 @@ pub fn save(folder: Path, assignment: Assignment, rig: Rig) {
   )
 }
 
+// Returns none if the rig has no progress in the folder.
+fn read(folder: Path, name: Str) -> Progress? fails Unwatched {
+  path = path_of(folder, name)
+  contents = {
+    // A link that leads nowhere exists, so it doesn't pass for a rig with no test.
+    if not io.exists(path) { return none }
+    io.read(path)
+  } catch e {
+    fail Unwatched { name, why: "its progress can't be read ({e})" }
+  }
+
+  bytes.try_decode<Progress>(contents) else fail Unwatched { name, why: "its progress is damaged" }
+}
+
 // Returns the test that an earlier run left in the folder, or none if a new one can begin.
 pub fn load(folder: Path, assignment: Assignment) -> Rig? {
-  path = path_of(folder, assignment.name)
-  contents = io.read(path) catch io.Error { reason: :missing, .. } { return none }
-  saved = bytes.try_decode<Progress>(contents) else fail error.other("{path.display()} is damaged")
+  saved = try read(folder, assignment.name)
 
   // Up to here no load has been asked for, and the soak would have to start again anyway.
   if saved.rig.phase is :checking | :checking_to_stop(_) | :heating | :left_alone(_) { return none }
   if saved.rig.program != assignment.program or saved.address != assignment.address {
+    path = path_of(folder, assignment.name)
     fail error.other("{path.display()} is for a different program, so use that one or a new folder")
   }
 
