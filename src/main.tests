@@ -636,6 +636,17 @@ test "whichever rig's progress can't be used, and why, only that rig is left" wi
   })
 }
 
+test "damage that still reads as progress doesn't pass for a different program" with scenarios {
+  with_lab(() => {
+    kill_during_the_holds()
+    contents = read_file_bytes("out/b.state") else panic("it has been saved")
+    write_file("out/b.state", contents.replace(":7001", ":7003"))
+    creep = start_creep("a.json b.json")
+    expect creep.wait_for_exit(1m) == 4 and is_safely_off(0)
+    expect alarms(creep) == ["b: ALARM: its progress is damaged; {left_as_it_is}"]
+  })
+}
+
 test "a program that differs from its test is refused, whatever else is damaged" with scenarios {
   programs = each("a.json b.json", "b.json a.json")
   with_lab(() => {
