@@ -1,0 +1,74 @@
+import codec
+import settings
+import system
+import ./bench { counting }
+
+// Runs `check` in a folder that's empty, apart from the program of the rig that it's given.
+fn with_rig_a(check: fn(Assignment)) {
+  io.save(
+    "a.json",
+    """
+      \{"name": "a", "controller": "127.0.0.1:7000",
+       "target_c": 650, "band_low_c": 647, "band_high_c": 653, "soak": "10s",
+       "load_n": 12000, "load_tolerance_n": 120, "unloaded_within_n": 50, "hold": "30s",
+       "steady_for": "5s", "alarm_after": "20s", "log_every": "10s"}
+      """,
+  )
+  check(settings.load(() => program.read_all(["a.json"]))[0])
+}
+
+with Fs, Disk, FileInfo, FileControl = system.FakeDisk.new()
+
+// Saves `contents` as rig a's progress with each bit changed in turn.
+fn for_each_changed_bit(contents: [u8], check: fn()) {
+  for index, byte in contents {
+    for bit in 0..8 {
+      var changed = copy contents
+      changed[index] = byte ^ (u8(1) << bit)
+      io.save("a.state", changed)
+      check()
+    }
+  }
+}
+
+test "progress reads back as it was saved, and is damaged if any bit has changed" {
+  with_rig_a(assignment => {
+    rig = counting().rig
+    save(".", assignment, rig)
+    expect load(".", assignment)?.ledger == rig.ledger
+    for_each_changed_bit(io.read("a.state"), () => {
+      expect load(".", assignment) fails Unwatched { .. }
+    })
+  })
+}
+
+// A hold, as it was saved before progress had a checksum.
+const first_format: Str = """
+  gjkFu95OMTI3LjAuMC4xOjcwMDCKtjVPW+dqXHkEtnjo8PIx9Xv1pfYe4IxqQKFoBo/0Bn4h7j4MQvZPqlnXi12cHp8o
+  uge+7r9+5M7zVfUbAC0xARqAhB4ZUMMaQEtMGoCWmBrI9gkaQEa1GoCWmBpY3wkaEOsJGkBCDxoAG7cbgMPJARpAS0wa
+  wO+4HvguCD6haAYe4IxqQKFoBgLAUWqGahLJLPU1xVnnagmjGgAk9IGcOoLAkPi7HqAdKj+haAYe4IxqQKFoBh7gjGpA
+  oWgGoQNhCrgVnCYe4Gh2P6FoBh7gVvw+oWgGYsABe8C6Kh7gVvw+oWgG4OABYA==
+  """
+
+fn old_progress() -> List<u8> {
+  codec.from_base64(first_format.replace("\n", "")) else panic("it's base64")
+}
+
+test "progress in the first format is resumed with its unchanged program" {
+  with_rig_a(assignment => {
+    io.save("a.state", old_progress())
+    expect load(".", assignment) is some(rig)
+      and rig.phase is :holding
+      and rig.ledger?.qualified == 16s
+  })
+}
+
+// A panic would end every rig's test.
+test "no changed bit in the first format makes a resumed test panic" {
+  with_rig_a(assignment => {
+    for_each_changed_bit(old_progress(), () => {
+      var rig = (load(".", assignment) catch _ { none }) else return
+      rig.resume(rig.updated)
+    })
+  })
+}
