@@ -75,6 +75,8 @@
 - A resumed test loses the qualified time since its last save, which becomes part of the gap. One
   that hadn't finished its soak starts again, and one that has ended is only reported again.
 - A test is only resumed with the same program and address. Otherwise no rig is started.
+- Progress has a checksum, so a changed bit is damage. A file from a build without one is still
+  resumed, but until it's saved again, damage to it can go unseen or look like a different program.
 - Two programs can't share a name or an address, and two supervisors can't share a folder. Program
   files have to be outside that folder.
 - Host names are looked up at the start, for 2 s at most, to see whether two lead to one address.

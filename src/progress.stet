@@ -1,5 +1,6 @@
 // Saves how far a rig's test has got, so that a crash or a power cut only costs it a gap.
 import bytes { Bytes }
+import crc
 import error
 import io
 import ./program { Assignment }
@@ -8,16 +9,31 @@ import ./rig { Rig }
 data Progress { address: Text, rig: Rig }
 Progress is Bytes { is_saved = true }
 
+// What's in the file. Without the checksum, damage could pass for a different program.
+data Checked { progress: List<u8>, checksum: u32 }
+Checked is Bytes { is_saved = true }
+
 // A rig that this run has to leave as it is, though it may be hot or under load.
 pub data Unwatched { name: Text, why: Text }
 
 fn path_of(folder: Path, name: Str) -> Path { "{folder}/{name}.state" }
 
 pub fn save(folder: Path, assignment: Assignment, rig: Rig) {
-  io.save(
-    path_of(folder, assignment.name),
-    bytes.encode(Progress { address: assignment.address, rig }),
-  )
+  progress = bytes.encode(Progress { address: assignment.address, rig })
+  checksum = crc.crc32(0, progress)
+  io.save(path_of(folder, assignment.name), bytes.encode(Checked { progress, checksum }))
+}
+
+// Returns none if it's damaged.
+fn decode(contents: [u8]) -> Progress? {
+  if bytes.try_decode<Checked>(contents) is some(file) {
+    if crc.crc32(0, file.progress) != file.checksum { return none }
+    return bytes.try_decode<Progress>(file.progress)
+  }
+
+  // Earlier builds saved no checksum. A hold that's ahead of its rig's time can't be resumed.
+  saved = try bytes.try_decode<Progress>(contents)
+  if saved.rig.ledger is some(book) and book.through > saved.rig.updated { none } else { saved }
 }
 
 // Returns none if the rig has no progress in the folder.
@@ -31,7 +47,7 @@ fn read(folder: Path, name: Str) -> Progress? fails Unwatched {
     fail Unwatched { name, why: "its progress can't be read ({e})" }
   }
 
-  bytes.try_decode<Progress>(contents) else fail Unwatched { name, why: "its progress is damaged" }
+  decode(contents) else fail Unwatched { name, why: "its progress is damaged" }
 }
 
 // Returns the test that an earlier run left in the folder, or none if a new one can begin.

@@ -69,6 +69,7 @@ test "no changed bit in the first format makes a resumed test panic" {
     for_each_changed_bit(old_progress(), () => {
       var rig = (load(".", assignment) catch _ { none }) else return
       rig.resume(rig.updated)
+      expect not rig.is_counting()
     })
   })
 }
