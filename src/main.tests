@@ -661,6 +661,25 @@ test "a program that differs from its test is refused, whatever else is damaged"
   })
 }
 
+test "a rig that's left out of a rerun has an alarm until its test has ended" with scenarios {
+  with_lab(() => {
+    kill_during_the_holds()
+    was = rig_and_files(1)
+    without_b = start_creep("a.json")
+    expect without_b.wait_for_exit(1m) == 4 and rig_and_files(1) == was
+    expect alarms(without_b) == ["b: ALARM: its program wasn't given; {left_as_it_is}"]
+    expect is_safely_off(0) and saved("a.txt").contains("complete; unloaded, furnace off")
+
+    both = start_creep("a.json b.json")
+    expect both.wait_for_exit(1m) == 0 and alarms(both) == [] and is_safely_off(1)
+    expect messages(both, "a").has("its test in this folder has already ended")
+    expect messages(both, "b").has("resuming its test")
+
+    again = start_creep("a.json")
+    expect again.wait_for_exit(1s) == 0 and alarms(again) == []
+  })
+}
+
 test "the load waits until a restart would know about it" with scenarios {
   with_lab(() => {
     creep = start_creep("a.json")
