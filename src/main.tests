@@ -680,6 +680,76 @@ test "a rig that's left out of a rerun has an alarm until its test has ended" wi
   })
 }
 
+// Rig b's test is killed at each stage that can be saved, and then left out.
+table Stage        | faults: List<Fault> | signal_after: Str | kill_after: Str {
+  checking         | [:hangs]            | ""                | "checking"
+  checking_to_stop | [:hangs]            | "checking"        | "signal; checking"
+  left_alone       | [:hangs]            | ""                | "no command was sent"
+  heating          | []                  | ""                | "soaking"
+  loading          | [:ignores_load]     | ""                | "applying the load"
+  holding          | []                  | ""                | "counting"
+  unloading        | [:jammed]           | "counting"        | "signal; unloading"
+  cooling          | [:ignores_cool]     | "counting"        | "switching the furnace off"
+  ended_early      | []                  | "counting"        | "unloaded, furnace off"
+  completed        | []                  | ""                | "unloaded, furnace off"
+}
+
+test "a left-out rig only passes for safe if its progress shows that it ended" with scenarios {
+  (stage, is_damaged) = (each(Stage.all), each(false, true))
+  with_lab(() => {
+    Lab.set_faults(1, stage.faults)
+    first = start_creep("b.json")
+    if stage.signal_after != "" {
+      wait_to_see(first, stage.signal_after)
+      first.signal(:term)
+    }
+
+    wait_to_see(first, stage.kill_after)
+    wait(100ms)
+    kill()
+    expect saved("b.txt").contains(stage.kill_after)
+    if is_damaged { damage_progress("b", :cut_short) }
+    was = rig_and_files(1)
+    creep = start_creep("a.json")
+    is_safe = stage is :ended_early | :completed and not is_damaged
+    expect creep.wait_for_exit(70s) == (if is_safe { 0 } else { 4 }) and rig_and_files(1) == was
+    expect alarms(creep).map(alarm => alarm.first_bytes(2)) == if is_safe { [] } else { ["b:"] }
+    expect saved("a.txt").contains("complete; unloaded, furnace off")
+  })
+}
+
+test "each left-out rig has its own alarm, until its progress is taken away" with scenarios {
+  damage = each(Damage.all)
+  with_lab(() => {
+    kill_during_the_holds()
+    damage_progress("b", damage)
+    for other in ["notes.txt", ".state", "._a.state", "a.state.old"] {
+      write_file("out/{other}", "")
+    }
+
+    creep = start_creep("c.json")
+    expect creep.wait_for_exit(70s) == 4 and is_safely_off(2)
+    expect alarms(creep).map(alarm => alarm.first_bytes(2)) == ["a:", "b:"]
+
+    main_host().run_function(() => {
+      for name in ["a", "b"] { io.rename("out/{name}.state", "./{name}.state") }
+    })
+
+    expect start_creep("c.json").wait_for_exit(1s) == 0
+  })
+}
+
+test "a name in another case is another rig, unless the disk ignores case" with scenarios {
+  ignores_case = each(false, true)
+  with_lab(() => {
+    main_host().edit_disk(disk => { disk.ignores_case = ignores_case })
+    wait_to_see(start_creep("a.json"), "soaking")
+    kill()
+    write_file("a.json", program_text(0).replace(`"a"`, `"A"`))
+    expect start_creep("a.json").wait_for_exit(70s) == if ignores_case { 0 } else { 4 }
+  })
+}
+
 test "the load waits until a restart would know about it" with scenarios {
   with_lab(() => {
     creep = start_creep("a.json")
