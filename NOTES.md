@@ -11,8 +11,6 @@
   the load follows. So before its load is on, one rig can't be stopped without stopping the others.
 - **Should a soak that never finishes raise an alarm?** A program has no time limit for heating, so
   a furnace that never reaches its band, or keeps leaving it, stays on and nobody is told.
-- **Should a rerun that leaves out a program be refused?** It only looks at the rigs that it's
-  given, so it can exit with 0 while another test in its folder is still under load.
 - **Should a controller refuse a second supervisor?** Two commands with different folders can both
   take a rig before its load is on, and both report on one specimen. Ruling that out needs an owner
   in the controller's interface.
@@ -28,9 +26,8 @@
 4. Every moment of the hold is either qualified or in a gap that the report lists.
 5. The load isn't applied until the temperature has been steady for the whole soak.
 6. One stuck rig never holds up the others, while they run or while they shut down.
-7. If the command exits with 0, 1 or 3, every rig was unloaded and its furnace off when its test
-   ended.
-8. One rig's damaged progress never keeps another from resuming.
+7. If the command exits with 0, 1 or 3, every test in the folder ended unloaded and off.
+8. One rig's damaged or forgotten progress never keeps another from resuming.
 
 ## Other rules
 - Each reading has to have all three sensors to count, in the soak too. An unloading only needs the
@@ -77,6 +74,7 @@
 - A test is only resumed with the same program and address. Otherwise no rig is started.
 - Progress has a checksum, so a changed bit is damage. A file from a build without one is still
   resumed, but until it's saved again, damage to it can go unseen or look like a different program.
+- Only a file whose NAME could be a rig's name is taken for progress, so `b.old.state` is ignored.
 - Two programs can't share a name or an address, and two supervisors can't share a folder. Program
   files have to be outside that folder.
 - Host names are looked up at the start, for 2 s at most, to see whether two lead to one address.

@@ -24,6 +24,11 @@ It prints what each rig is doing, any `ALARM`, and each rig's report. In FOLDER 
 - **After a crash or a power cut,** run the same command again. The outage becomes a gap.
 - **If a rig's NAME.state is damaged or can't be read,** there's one `ALARM` for it at the start.
   That rig gets no request and its files stay as they are. The others run, and the exit code is 4.
+- **If you leave out a program** whose rig has a NAME.state in the folder, the same happens, unless
+  that file shows that its test ended unloaded and off. Give its program again to resume it.
+- **To clear either alarm,** unload the rig and switch it off by hand, and then move its NAME.state
+  out of the folder. Keep NAME.csv and NAME.txt elsewhere too if you'll give its program again,
+  since that then starts a new test.
 
 | Exit code | Meaning (the highest of any rig) |
 |-|-|
@@ -33,7 +38,7 @@ It prints what each rig is doing, any `ALARM`, and each rig's report. In FOLDER 
 | 3 | Some records couldn't be saved |
 | 4 | A rig may still be hot or under load, and someone has to look at it |
 
-With 0, 1 or 3, every rig that you named was unloaded and its furnace off when its test ended.
+With 0, 1 or 3, every test in the folder ended unloaded and off.
 
 ## A program
 A JSON file for each rig, such as [demo/a.json](demo/a.json). Times look like `"90s"` or `"1000h"`.

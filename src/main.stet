@@ -86,7 +86,7 @@ fn sort_out_rigs(assignments: [Assignment], folder: Path) -> (List<Run>, List<Un
     runs.push(Run { assignment, saved })
   }
 
-  (runs, unwatched)
+  (runs, unwatched + progress.left_out(folder, assignments))
 }
 
 fn run_all(assignments: [Assignment], folder: Path) -> u8 {

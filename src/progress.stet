@@ -3,7 +3,7 @@ import bytes { Bytes }
 import crc
 import error
 import io
-import ./program { Assignment }
+import ./program { Assignment, Name }
 import ./rig { Rig }
 
 data Progress { address: Text, rig: Rig }
@@ -62,4 +62,31 @@ pub fn load(folder: Path, assignment: Assignment) -> Rig? {
   }
 
   saved.rig
+}
+
+// Returns the rigs that have progress in the folder but no program, unless their tests have ended.
+pub fn left_out(folder: Path, assignments: [Assignment]) -> List<Unwatched> {
+  var unwatched = List<Unwatched>()
+  for file in io.list_names(folder) {
+    stem = file.strip_suffix(".state") else continue
+    name = Name.of(stem) else continue
+    if assignments.any(assignment => is_same_rig(folder, assignment.name, name)) { continue }
+    saved = read(folder, name) catch unusable {
+      unwatched.push(unusable)
+      continue
+    }
+
+    if saved?.rig.phase is not some(:ended(_, _)) {
+      unwatched.push(Unwatched { name, why: "its program wasn't given" })
+    }
+  }
+
+  unwatched
+}
+
+// Some disks ignore case. If there's no telling, it's safer to take them for two rigs.
+fn is_same_rig(folder: Path, name: Str, other: Str) -> Bool {
+  if name == other { return true }
+  name.equals_no_case_ascii(other)
+    and (io.is_same_file(path_of(folder, name), path_of(folder, other)) catch _ { false })
 }
