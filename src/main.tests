@@ -750,6 +750,16 @@ test "a name in another case is another rig, unless the disk ignores case" with 
   })
 }
 
+test "a furnace that was left on isn't forgotten by giving its name to another" with scenarios {
+  with_lab(() => {
+    kill_during_the_soak()
+    write_file("a.json", program_text(0).replace("7000", "7001"))
+    creep = start_creep("a.json")
+    expect creep.wait_for_exit(70s) == 2 and creep.stderr().contains("different program")
+    expect Lab.rig(1).commands == []
+  })
+}
+
 test "the load waits until a restart would know about it" with scenarios {
   with_lab(() => {
     creep = start_creep("a.json")
