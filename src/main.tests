@@ -680,7 +680,7 @@ test "a rig that's left out of a rerun has an alarm until its test has ended" wi
   })
 }
 
-// Rig b's test is killed at each stage that can be saved, and then left out.
+// Each stage of a test that can be saved, and how to kill a run there.
 table Stage        | faults: List<Fault> | signal_after: Str | kill_after: Str {
   checking         | [:hangs]            | ""                | "checking"
   checking_to_stop | [:hangs]            | "checking"        | "signal; checking"
@@ -694,20 +694,24 @@ table Stage        | faults: List<Fault> | signal_after: Str | kill_after: Str {
   completed        | []                  | ""                | "unloaded, furnace off"
 }
 
+fn kill_b_at(stage: Stage) {
+  Lab.set_faults(1, stage.faults)
+  first = start_creep("b.json")
+  if stage.signal_after != "" {
+    wait_to_see(first, stage.signal_after)
+    first.signal(:term)
+  }
+
+  wait_to_see(first, stage.kill_after)
+  wait(100ms)
+  kill()
+  expect saved("b.txt").contains(stage.kill_after)
+}
+
 test "a left-out rig only passes for safe if its progress shows that it ended" with scenarios {
   (stage, is_damaged) = (each(Stage.all), each(false, true))
   with_lab(() => {
-    Lab.set_faults(1, stage.faults)
-    first = start_creep("b.json")
-    if stage.signal_after != "" {
-      wait_to_see(first, stage.signal_after)
-      first.signal(:term)
-    }
-
-    wait_to_see(first, stage.kill_after)
-    wait(100ms)
-    kill()
-    expect saved("b.txt").contains(stage.kill_after)
+    kill_b_at(stage)
     if is_damaged { damage_progress("b", :cut_short) }
     was = rig_and_files(1)
     creep = start_creep("a.json")
@@ -750,13 +754,22 @@ test "a name in another case is another rig, unless the disk ignores case" with 
   })
 }
 
-test "a furnace that was left on isn't forgotten by giving its name to another" with scenarios {
+test "however a program is changed after a kill, no rig is forgotten" with scenarios {
+  (stage, address) = (each(Stage.all), each("7001", "7002"))
   with_lab(() => {
-    kill_during_the_soak()
-    write_file("a.json", program_text(0).replace("7000", "7001"))
-    creep = start_creep("a.json")
-    expect creep.wait_for_exit(70s) == 2 and creep.stderr().contains("different program")
-    expect Lab.rig(1).commands == []
+    kill_b_at(stage)
+    Lab.set_faults(1, [])
+    write_file("b.json", program_text(1).replace("650", "649").replace("7001", address))
+    creep = start_creep("b.json")
+
+    // A test that has sent no command may have had the wrong address.
+    is_untouched = stage is :checking | :checking_to_stop | :left_alone
+    if is_untouched or (stage is :heating and address == "7001") {
+      expect creep.wait_for_exit(70s) == 0 and is_safely_off(1) and is_safely_off(2)
+    } else {
+      expect creep.wait_for_exit(70s) == 2 and creep.stderr().contains("different program")
+      expect Lab.rig(2).commands == []
+    }
   })
 }
 
