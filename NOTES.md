@@ -71,7 +71,8 @@
   and rewrites the report from it.
 - A resumed test loses the qualified time since its last save, which becomes part of the gap. One
   that hadn't finished its soak starts again, and one that has ended is only reported again.
-- A test is only resumed with the same program and address. Otherwise no rig is started.
+- A test is only resumed with the same program and address. Otherwise no rig is started. One that
+  starts again may have another program, but not another address if it was heating or soaking.
 - Progress has a checksum, so a changed bit is damage. A file from a build without one is still
   resumed, but until it's saved again, damage to it can go unseen or look like a different program.
 - Only a file whose NAME could be a rig's name is taken for progress, so `b.old.state` is ignored.

@@ -54,9 +54,12 @@ fn read(folder: Path, name: Str) -> Progress? fails Unwatched {
 pub fn load(folder: Path, assignment: Assignment) -> Rig? {
   saved = try read(folder, assignment.name)
 
-  // Up to here no load has been asked for, and the soak would have to start again anyway.
-  if saved.rig.phase is :checking | :checking_to_stop(_) | :heating | :left_alone(_) { return none }
-  if saved.rig.program != assignment.program or saved.address != assignment.address {
+  // Up to here no load has been asked for, and the soak would have to start again anyway. But a
+  // furnace that's on mustn't be forgotten for another.
+  is_same_address = saved.address == assignment.address
+  if saved.rig.phase is :checking | :checking_to_stop(_) | :left_alone(_) { return none }
+  if saved.rig.phase is :heating and is_same_address { return none }
+  if saved.rig.program != assignment.program or not is_same_address {
     path = path_of(folder, assignment.name)
     fail error.other("{path.display()} is for a different program, so use that one or a new folder")
   }
