@@ -86,6 +86,12 @@ pub fn FakeRig.load_by_hand(edit self, demand: Int) {
   @revision += 1
 }
 
+// Someone at the rig sets its furnace, or switches it off.
+pub fn FakeRig.heat_by_hand(edit self, setpoint: Int?) {
+  @setpoint = setpoint
+  @revision += 1
+}
+
 fn FakeRig.sensor(self, value: Int, quiet: Fault, open: Fault) -> Text {
   if @faults.has(quiet) { "null" } else if @faults.has(open) { "9.9e37" } else { "{value}" }
 }

@@ -118,6 +118,33 @@ fn set_times(times: Str) {
   write_file("a.json", program_text(0).replace(`"alarm_after": "20s"`, times))
 }
 
+// Gives rig a a soak of 10m, and other times, as in `"soak_within": "30m"`.
+fn set_long_soak(times: Str) {
+  set_times(times)
+  text = read_file("a.json") else panic("it was just written")
+  write_file("a.json", text.replace(`"soak": "10s"`, `"soak": "10m"`))
+}
+
+test "a furnace that's switched off in the soak stays off, and one that's changed is put back"
+    with scenarios {
+  (setpoint, code, result, commands) = each<(Int?, Int, Str, List<Text>)>(
+    (none, 1, "the furnace was switched off at the rig", ["heat", "cool"]),
+    (600, 0, "complete", ["heat", "heat", "load", "unload", "unload", "cool"]),
+  )
+  with_lab(() => {
+    set_long_soak(`"alarm_after": "1m"`)
+    creep = start_creep("a.json b.json")
+    wait_to_see(creep, "a: soaking")
+    wait(5m)
+    var fake = Lab.rig(0)
+    fake.heat_by_hand(setpoint)
+    Lab.put(0, fake)
+    expect creep.wait_for_exit(15m) == code and Lab.rig(0).commands == commands
+    expect saved("a.txt").contains("  {result}; unloaded, furnace off\n")
+    expect saved("b.txt").contains("  complete; unloaded, furnace off\n")
+  })
+}
+
 test "a signal doesn't wait for a lost request" with scenarios {
   with_lab(() => {
     set_times(`"reply_within": "60s", "quiet_after": "60s"`)
