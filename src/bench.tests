@@ -5,7 +5,12 @@ import ./rig { Reason, Rig }
 import ./samples { at, usual }
 
 // A Rig that's wired straight to a fake, with one request each second.
-pub data Bench { rig: Rig = Rig.new(usual, at(0)), fake: FakeRig = FakeRig {}, seconds: Int = 0 }
+pub data Bench {
+  rig: Rig = Rig.new(usual, at(0)),
+  fake: FakeRig = FakeRig {},
+  seconds: Int = 0,
+  is_hold_saved: Bool = true,
+}
 
 pub fn Bench.deliver(edit self, request: Request) -> Status? {
   reply = @fake.answer(protocol.request_line(1, request)) catch _ { panic("it's well formed") }
@@ -16,7 +21,7 @@ pub fn Bench.run(edit self, seconds: Int) {
   for _ in 0..seconds {
     if @rig.is_over() { return }
     @seconds += 1
-    request = @rig.next_request(at(@seconds), is_hold_saved: true)
+    request = @rig.next_request(at(@seconds), @is_hold_saved)
     status = @deliver(request)
     @rig.observe(request, at(@seconds), at(@seconds), status)
   }
@@ -52,7 +57,7 @@ pub fn counting() -> Bench {
 
 // Returns the request, which hasn't arrived.
 pub fn Bench.time_out(edit self) -> Request {
-  request = @rig.next_request(at(@seconds + 1), is_hold_saved: true)
+  request = @rig.next_request(at(@seconds + 1), @is_hold_saved)
   @seconds += 3
   @rig.observe(request, at(@seconds - 2), at(@seconds), none)
   request

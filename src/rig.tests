@@ -160,6 +160,74 @@ test "a furnace that goes off under load is switched on again, and one that's up
   expect bench.fake.setpoint == 700
 }
 
+fn result_of(edit bench: Bench) -> Str { bench.finish()?.description else "" }
+
+const switched_off: Str = "the furnace was switched off at the rig"
+
+// A controller that restarts may not move its revision. A hold that isn't saved delays the load.
+test "a furnace that goes off at any time before the load is on isn't heated or loaded" {
+  var bench = Bench {
+    fake: each(FakeRig {}, FakeRig { setpoint: 650, temperature: 650 }),
+    is_hold_saved: each(true, false),
+  }
+
+  bench.run(each(1..25))
+  if bench.fake.setpoint is none or bench.fake.demand != 0 { return }
+  if each(true, false) { bench.fake.heat_by_hand(none) } else { bench.fake.setpoint = none }
+
+  // Such a controller would take a load that's already on its way.
+  if bench.rig.next_request(at(bench.seconds + 1), bench.is_hold_saved) is :load(load)
+      and load.revision == bench.fake.revision {
+    return
+  }
+
+  bench.fake.commands = []
+  bench.fake.faults = each<List<Fault>>([], [:no_load_cell], [:no_thermocouple], [:frozen], [:mute])
+  bench.run(2)
+  bench.is_hold_saved = true
+  was_unseen = bench.fake.faults == [:mute] and bench.fake.commands.has("load")
+  bench.fake.faults = []
+  expect result_of(edit bench)
+    == if was_unseen { Reason.load_in_doubt.description } else { switched_off }
+  expect bench.rig.phase is :ended(_, _)
+  expect not bench.fake.commands.has("heat") and not bench.fake.has_been_loaded
+}
+
+test "a furnace that was switched off is only heated again if a load shows, even after a restart" {
+  var bench = Bench { is_hold_saved: false }
+  bench.run(each(10, 20))
+  bench.fake.heat_by_hand(none)
+  bench.fake.faults = [:no_load_cell]
+  bench.run(30)
+  if each(false, true) { bench.restart_from(bench.rig) }
+  bench.run(30)
+  expect bench.fake.setpoint is none
+
+  bench.fake.faults = [:jammed]
+  bench.fake.load = 500
+  bench.run(3)
+  expect bench.fake.setpoint == 650
+  bench.fake.faults = []
+  expect result_of(edit bench) == switched_off and bench.fake.setpoint is none
+}
+
+test "a furnace that only an earlier run saw at its target is heated again" {
+  var bench = Bench {}
+  bench.run_until(rig => rig.phase is :loading)
+  bench.fake.setpoint = none
+  bench.restart_from(bench.rig)
+  expect bench.finish() == :completed
+}
+
+test "a furnace that goes off just as the load goes on is switched on again" {
+  var bench = Bench {}
+  bench.run_until(rig => rig.phase is :loading)
+  bench.fake.setpoint = none
+  bench.run(2)
+  expect bench.fake.demand == 12000 and bench.fake.setpoint == 650
+  expect bench.finish() == :completed
+}
+
 test "a furnace that's above the target is turned down while the specimen is unloaded" {
   var bench = Bench { fake: FakeRig { setpoint: 800, temperature: 800 } }
   expect bench.finish() == :completed and bench.fake.commands[0] == "heat"
