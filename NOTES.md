@@ -7,8 +7,8 @@
   someone else's test, so it's left exactly as it is, with an alarm.
 - **Should a furnace that was switched off under load be switched on again?** The spec says to hold
   the temperature, so it is. A controller whose own safety trip has fired has to refuse that.
-- **Should switching the furnace off during the soak stop that rig?** It's switched on again, and
-  the load follows. So before its load is on, one rig can't be stopped without stopping the others.
+- **What if the furnace is off when the load has been requested, but not taken?** That's how it
+  looks if it's switched off in the soak's last poll. So that ends the test too, as switched off.
 - **Should a soak that never finishes raise an alarm?** A program has no time limit for heating, so
   a furnace that never reaches its band, or keeps leaving it, stays on and nobody is told.
 - **Should a controller refuse a second supervisor?** Two commands with different folders can both

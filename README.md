@@ -18,7 +18,10 @@ It prints what each rig is doing, any `ALARM`, and each rig's report. In FOLDER 
 
 - **To stop every rig,** press Ctrl-C, or send SIGTERM, SIGHUP or SIGQUIT. Closing the terminal does
   that too, so start a long test under `nohup` or `tmux`.
-- **To stop one rig** that's under load, release its load at the rig.
+- **To stop one rig** that's under load, release its load at the rig. Before the load, switch its
+  furnace off. It then isn't loaded, and is only heated again if a load shows. A controller that
+  restarts and forgets its setpoint looks the same, and ends that test too. A setpoint that's only
+  changed is put back.
 - **If a rig won't shut down,** the program stays running. Another Ctrl-C after the alarm gives up
   on that rig, and leaves its furnace on.
 - **After a crash or a power cut,** run the same command again. The outage becomes a gap.

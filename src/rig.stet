@@ -23,6 +23,7 @@ pub table Reason | description: Str {
   load_changed   | "the load was changed at the rig"
   load_lost      | "the load had changed when the test was resumed"
   load_in_doubt  | "the load may have gone on and been released unseen"
+  switched_off   | "the furnace was switched off at the rig"
 }
 
 pub data Stop { at: Moment, reason: Reason }
@@ -65,6 +66,7 @@ pub type Rig {
   pub readonly alarms_raised: List<Raised> = [],
   last_healthy: Moment,
   has_been_heated: Bool = false,
+  has_seen_target: Bool = false,  // as `has_been_heated`, but only in this run
   last_revision: Int? = none,
   last_request: Request = :read,
   was_answered: Bool = false,
@@ -96,6 +98,7 @@ pub Rig is Bytes {
   skip soak
   skip previous
   skip latest
+  skip has_seen_target
   skip last_request
   skip was_answered
   skip tries
@@ -250,12 +253,19 @@ pub fn Rig.next_request(self, now: Moment, is_hold_saved: Bool) -> Request {
 
   // A furnace that has gone off or down under load is set to the target again, at once unless that
   // was just tried. But a specimen that this test never heated isn't heated in order to unload it.
+  spec was_switched_off = @phase.stop()?.reason == :switched_off
   claim if @phase is :heating | :loading | :holding | :unloading(_)
       and (@ledger is not none or @has_been_heated)
       and just_heard(self, now) is some(heard)
       and (heard.setpoint_c is none or (heard.setpoint_c is some(was) and was < @program.target))
-      and (shows_load(heard, @program) or (@ledger is not none and heard.load_n is none)) {
+      and (shows_load(heard, @program)
+        or (@ledger is not none and heard.load_n is none and not was_switched_off)) {
     result is :heat(_) or @last_request is :heat(_)
+  }
+
+  // Someone may have their hands in a furnace that they've switched off.
+  claim if was_switched_off and result is :heat(_) {
+    just_heard(self, now) is some(heard) and shows_load(heard, @program)
   }
 
   // A rig isn't touched until it has been checked.
@@ -299,9 +309,10 @@ pub fn Rig.time_limit(self, request: Request) -> Duration {
 fn Rig.needs_heat(self, status: Status) -> Bool {
   wants_target = match @phase {
     :heating | :loading | :holding => true
-    :unloading(_) if @ledger is not none => not looks_unloaded(status, @program)
+    :unloading(stop) if @ledger is not none and stop.reason is not :switched_off =>
+      not looks_unloaded(status, @program)
 
-    // No load was asked for, so it takes more than a quiet sensor to suppose that there is one.
+    // No load was taken, so it takes more than a quiet sensor to suppose that there is one.
     :unloading(_) => @has_been_heated and looks_loaded(status, @program)
     :checking | :checking_to_stop(_) | :cooling(_, _) | :ended(_, _) | :left_alone(_) => false
   }
@@ -324,6 +335,7 @@ pub fn Rig.observe(edit self, request: Request, asked_at: Moment, now: Moment, s
     @last_request == request
       and @was_answered == (status is not none)
       and @has_been_heated == (old @has_been_heated or status?.setpoint_c == @program.target)
+      and @has_seen_target == (old @has_seen_target or status?.setpoint_c == @program.target)
   }
 
   // The soak only grows by a fresh reading that's in the band.
@@ -428,6 +440,29 @@ pub fn Rig.observe(edit self, request: Request, asked_at: Moment, now: Moment, s
     @phase is :holding or @phase.stop() is not none
   }
 
+  // A furnace that has gone off ends the test, unless the load was asked for and has gone on.
+  claim if old @phase is :checking | :heating | :loading
+      and old @has_seen_target
+      and status is some(heard)
+      and heard.setpoint_c is none {
+    spec has_asked_for_load = old @phase is :loading and (old @tries > 0 or request is :load(_))
+    if has_asked_for_load {
+      @phase.stop() is not none or heard.demand_n == @program.load
+    } else if old @phase is :checking and shows_load(heard, @program) {
+      @phase is :left_alone(_)
+    } else {
+      @phase.stop()?.reason is some(:switched_off | :completed)
+    }
+  }
+
+  // Nothing else is taken for that, so a setpoint that's only changed isn't.
+  claim if (old @phase).stop() is none and @phase.stop()?.reason == :switched_off {
+    old @phase is not :holding
+      and old @has_seen_target
+      and status is some(heard)
+      and heard.setpoint_c is none
+  }
+
   // A shutdown is dated from when it began, and is never called off.
   claim if (old @phase).stop() is none and @phase.stop() is some(stop) { stop.at == now }
   claim if (old @phase).stop() is some(stop) { @phase.stop() == stop }
@@ -483,7 +518,7 @@ pub fn Rig.observe(edit self, request: Request, asked_at: Moment, now: Moment, s
     @previous = @latest
     @latest = Reading { asked_at, at: now, status: heard }
     @last_revision = heard.revision
-    if heard.setpoint_c == @program.target { @has_been_heated = true }
+    if heard.setpoint_c == @program.target { (@has_been_heated, @has_seen_target) = (true, true) }
   }
 
   if @phase is :heating and request is :heat(_) or @phase is :loading and request is :load(_) {
@@ -531,7 +566,7 @@ pub fn Rig.note_time(edit self, now: Moment) {
   claim @ledger == old @ledger and @soak == old @soak
   claim @latest == old @latest and @previous == old @previous
   claim @last_request == old @last_request and @was_answered == old @was_answered
-  claim @has_been_heated == old @has_been_heated
+  claim @has_been_heated == old @has_been_heated and @has_seen_target == old @has_seen_target
 
   @updated = now
   is_due = @phase is :left_alone(_) or (@coming_alarm() is some(due) and now >= due.at)
@@ -594,12 +629,16 @@ fn Rig.verdict(self, needs_load: Bool) -> Verdict {
 
 fn Rig.advance(edit self, now: Moment, status: Status, has_changed_unseen: Bool) {
   is_out_of_tries = @tries >= max_tries and @last_request is :read
+  is_switched_off = @has_seen_target and status.setpoint_c is none
   match @phase {
     :checking if looks_loaded(status, @program) => @stop(now, :found_loaded)
+    :checking if is_switched_off =>
+      @phase = :checking_to_stop(Stop { at: now, reason: :switched_off })
     :checking if @is_unloaded() => @phase = :heating
     :checking_to_stop(stop) if looks_loaded(status, @program) => @phase = :left_alone(stop)
     :checking_to_stop(stop) if @is_unloaded() => @phase = :cooling(stop, now)
 
+    :heating if is_switched_off => @stop(now, :switched_off)
     :heating if status.demand_n != 0 => @stop(now, :load_changed)
     :heating if status.setpoint_c == @program.target => {
       @tries = 0
@@ -610,12 +649,16 @@ fn Rig.advance(edit self, now: Moment, status: Status, has_changed_unseen: Bool)
     }
     :heating if is_out_of_tries => @stop(now, :heat_refused)
 
+    :loading if is_switched_off and @tries == 0 => @stop(now, :switched_off)
     :loading if status.demand_n == @program.load => @phase = :holding
     :loading if status.demand_n != 0 => @stop(now, :load_changed)
 
     // If a reply was lost, or the last run was killed, only the revision shows that the load never
     // went on.
     :loading if has_changed_unseen => @stop(now, :load_in_doubt)
+
+    // A change at the rig makes the controller ignore a load that was about to be sent.
+    :loading if is_switched_off => @stop(now, :switched_off)
     :loading if is_out_of_tries => @stop(now, :load_refused)
 
     // This is the first reply since a restart. The last run may have unloaded the rig itself, since
