@@ -55,6 +55,7 @@ A JSON file for each rig, such as [demo/a.json](demo/a.json). Times look like `"
 | `load_n`, `load_tolerance_n` | | The load, and how far the measured one may be from it |
 | `unloaded_within_n` | | A measured load this close to zero is off |
 | `hold` | | The qualified time that's required |
+| `soak_within` | `soak` plus 8h | How long heating and soaking may take before an alarm. Longer than `soak` |
 | `steady_for` | 1m | How long readings have to be good before the clock starts or restarts |
 | `quiet_after` | 5s | The longest wait for a fresh reading that isn't a gap. At least twice `poll_every` |
 | `alarm_after` | 1m | How long trouble or an unloading may last before an alarm. At least `quiet_after` |

@@ -875,6 +875,28 @@ test "a mistake in any program is refused before a rig is touched" with scenario
   })
 }
 
+test "a soak_within that isn't longer than the soak is refused by name" with scenarios {
+  (limit, programs) = (each("600s", "9m", "soon"), each("a.json", "b.json a.json"))
+  with_lab(() => {
+    set_long_soak(`"soak_within": "` + limit + `"`)
+    write_file("b.json", program_text(1).replace(`"soak"`, `"soak_within": "1h", "soak"`))
+    outcome = run_command("--out out {programs}")
+    expect outcome.exit_code == 2 and outcome.stdout == ""
+    expect outcome.stderr.contains("soak_within")
+  })
+}
+
+test "neither the least soak_within nor damaged progress hides another mistake" with scenarios {
+  (right, wrong, complaint) = each(("7001", "7000", "127.0.0.1:7000"), ("650", "660", "target_c"))
+  with_lab(() => {
+    set_long_soak(`"soak_within": "600001ms"`)
+    write_file("out/a.state", "damaged\n")
+    write_file("b.json", program_text(1).replace(right, wrong))
+    outcome = run_command("--out out a.json b.json")
+    expect outcome.exit_code == 2 and outcome.stdout == "" and outcome.stderr.contains(complaint)
+  })
+}
+
 const names_of_this_host: List<Text> = [
   "127.0.0.1", "localhost", "LocalHost", "[::ffff:127.0.0.1]", "[0:0:0:0:0:ffff:7f00:1]",
 ]

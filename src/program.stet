@@ -16,7 +16,10 @@ fn is_name(text: Str) -> Bool {
 
 pub type Interval = Duration where it > 0s
 
-// README.md says what each field means.
+const usual_soak_leeway = 8h
+
+// README.md says what each field means. `soak_leeway` is how much longer `soak_within` is than
+// `soak`, so that a program that was saved without it has the default.
 pub data Program {
   target: Celsius,
   band_low: Celsius,
@@ -33,6 +36,7 @@ pub data Program {
   poll_every: Duration,
   reply_within: Duration,
   log_every: Interval,
+  soak_leeway: Duration = usual_soak_leeway,
 }
 
 // A program, and the rig to run it on.
@@ -52,6 +56,7 @@ data ProgramFile is Json {
   band_low_c: Temperature,
   band_high_c: Temperature,
   soak: Period,
+  soak_within: Period? = none,
   load_n: Force,
   load_tolerance_n: Force,
   unloaded_within_n: Force,
@@ -69,7 +74,9 @@ data ProgramFile is Json {
     "unloaded_within_n must be less than load_n minus load_tolerance_n",
     // Otherwise no reading would ever be fresh, and no unloading could be confirmed.
     quiet_after.ns / 2 >= poll_every.ns, "quiet_after must be at least twice poll_every",
-    alarm_after.ns >= quiet_after.ns, "alarm_after must be at least quiet_after"
+    alarm_after.ns >= quiet_after.ns, "alarm_after must be at least quiet_after",
+    soak_within is none or (soak_within is some(limit) and limit.ns > soak.ns),
+    "soak_within must be longer than soak"
 
 fn ProgramFile.program(self) -> Program {
   Program {
@@ -88,6 +95,8 @@ fn ProgramFile.program(self) -> Program {
     poll_every: @poll_every.duration(),
     reply_within: @reply_within.duration(),
     log_every: @log_every.duration(),
+    soak_leeway: @soak_within.map(limit => limit.duration() - @soak.duration())
+      else usual_soak_leeway,
   }
 }
 

@@ -21,6 +21,7 @@ const with_defaults = Program {
   poll_every: 1s,
   reply_within: 2s,
   log_every: 1m,
+  soak_leeway: 8h,
 }
 
 fn program_from(fields: Str) -> Program {
@@ -38,7 +39,7 @@ test "the rules get the technician's numbers, and the defaults in README.md" {
 test "each optional time sets its own limit" {
   times = """
     "steady_for": "7m", "quiet_after": "11s", "alarm_after": "13m", "poll_every": "3s",
-    "reply_within": "4s", "log_every": "17m"
+    "reply_within": "4s", "log_every": "17m", "soak_within": "109m"
     """
   expect program_from("{required_fields}, {times}") == Program {
     ..with_defaults,
@@ -48,5 +49,6 @@ test "each optional time sets its own limit" {
     poll_every: 3s,
     reply_within: 4s,
     log_every: 17m,
+    soak_leeway: 19m,
   }
 }
