@@ -53,8 +53,9 @@ pub data FakeRig {
   load: Int = 0,
   sample: Sample = Sample {},
   has_been_loaded: Bool = false,
-  to_lose: List<Text> = [],   // for each of these, the next request of that kind is lost
-  commands: List<Text> = [],  // all that have arrived, apart from reads
+  thermocouple_reads: Text? = none,  // in place of the real temperature
+  to_lose: List<Text> = [],          // for each of these, the next request of that kind is lost
+  commands: List<Text> = [],         // all that have arrived, apart from reads
 }
 
 // Returns the line to reply with, or none for silence.
@@ -71,7 +72,8 @@ pub fn FakeRig.answer(edit self, line: [u8]) -> Text? {
   @obey(request)
   if @faults.has(:mute) { return none }
 
-  temperature = @sensor(@sample.temperature, quiet: :no_thermocouple, open: :open_thermocouple)
+  temperature = @thermocouple_reads
+    else @sensor(@sample.temperature, quiet: :no_thermocouple, open: :open_thermocouple)
   load = @sensor(@sample.load, quiet: :no_load_cell, open: :open_load_cell)
   stretch = if @faults.has(:no_extensometer) { "null" } else { "0.{@sample.stretch.zero_pad(6)}" }
   setpoint = if @setpoint is some(degrees) { "{degrees}" } else { "null" }

@@ -145,6 +145,98 @@ test "a furnace that's switched off in the soak stays off, and one that's change
   })
 }
 
+fn let_a_read(temperature: Str) {
+  Lab.put(0, FakeRig { ..Lab.rig(0), thermocouple_reads: temperature })
+}
+
+// A long `wait` would jump the clock, which a rig takes for a silence.
+fn let_run(creep: HostProcess, time: Duration) { expect creep.wait_for_exit(time) is none }
+
+// Expects that `text` is first printed after `time`, to within a poll.
+fn expect_after(time: Duration, creep: HostProcess, text: Str) {
+  let_run(creep, time - 1100ms)
+  expect not creep.stdout().contains(text)
+  wait(2200ms)
+  expect creep.stdout().contains(text)
+}
+
+const above_band: Str = "the furnace is above its band"
+const soak_overdue: Str = "the soak has not finished in time"
+
+test "a furnace that stays above its band in the soak raises an alarm" with scenarios {
+  with_lab(() => {
+    set_long_soak(`"alarm_after": "1m"`)
+    creep = start_creep("a.json")
+    wait(5m)
+    let_a_read("653.001")
+    expect_after(1m, creep, "a: ALARM: {above_band}")
+    wait(2m - 1100ms)
+    expect not creep.stdout().contains("cleared")
+    let_a_read("650")
+    expect becomes_true(1100ms, () => creep.stdout().contains("a: the alarm has cleared"))
+    expect creep.wait_for_exit(12m) == 0 and saved("a.txt").count(above_band) == 1
+  })
+}
+
+test "a furnace at the top of its band raises no alarm" with scenarios {
+  with_lab(() => {
+    set_long_soak(`"alarm_after": "1m"`)
+    creep = start_creep("a.json")
+    wait(5m)
+    let_a_read("653")
+    expect creep.wait_for_exit(7m) == 0 and alarms(creep) == []
+  })
+}
+
+test "a soak that overruns soak_within has an alarm until it's over" with scenarios {
+  with_lab(() => {
+    set_long_soak(`"soak_within": "30m"`)
+    let_a_read("640")
+    creep = start_creep("a.json")
+    wait_to_see(creep, "heating")
+    expect_after(30m, creep, "a: ALARM: {soak_overdue}")
+    wait(10m - 1100ms)
+    let_a_read("650")
+    expect_after(10m, creep, "a: the alarm has cleared")
+    expect creep.wait_for_exit(1m) == 0 and saved("a.txt").count(soak_overdue) == 1
+    expect 20 <= alarms(creep).size <= 21
+  })
+}
+
+test "by default a soak has eight hours to spare" with scenarios {
+  recovers = each(true, false)
+  with_lab(() => {
+    set_long_soak(`"poll_every": "1m", "quiet_after": "2m", "alarm_after": "5m"`)
+    let_a_read("640")
+    creep = start_creep("a.json")
+    wait_to_see(creep, "heating")
+    if recovers {
+      let_run(creep, 40m)
+      let_a_read("650")
+      expect creep.wait_for_exit(20m) == 0 and alarms(creep) == []
+    } else {
+      expect_after(8h + 10m, creep, "a: ALARM: {soak_overdue}")
+    }
+  })
+}
+
+test "a stop clears an alarm from the soak, and two quick signals don't give up" with scenarios {
+  (temperature, alarm) = each(("950", above_band), ("640", soak_overdue))
+  with_lab(() => {
+    set_times(`"alarm_after": "20s", "soak_within": "30s"`)
+    let_a_read(temperature)
+    creep = start_creep("a.json")
+    wait_to_see(creep, "ALARM: {alarm}")
+    for _ in 0..2 {
+      creep.signal(:int)
+      wait(200ms)
+    }
+
+    expect creep.stdout().contains("a: the alarm has cleared")
+    expect creep.wait_for_exit(5s) == 1 and is_safely_off(0) and saved("a.txt").contains(alarm)
+  })
+}
+
 test "a signal doesn't wait for a lost request" with scenarios {
   with_lab(() => {
     set_times(`"reply_within": "60s", "quiet_after": "60s"`)
