@@ -148,6 +148,67 @@ test "while heating, a quiet sensor raises an alarm and a slow furnace doesn't" 
   expect bench.rig.alarm == if fault is :too_cold { none } else { Alarm.no_readings }
 }
 
+table Thermocouple | reads: Str {
+  cold             | "646.999"
+  top_of_band      | "653"
+  hot              | "653.001"
+  quiet            | "null"
+}
+
+data Stretch { thermocouple: Thermocouple, lasts: Seconds }
+
+test "until the soak is over, the alarm is the first of those that are due" (
+  stretches: List<Stretch>,
+  leeway: Seconds,
+) {
+  var bench = Bench { rig: Rig.new(Program { ..usual, soak_leeway: 3s * leeway }, at(0)) }
+  bench.run_until(rig => rig.phase is :heating)
+  began = bench.seconds
+  var last_heard = began, first_hot: Int? = none
+  for stretch in stretches {
+    bench.fake.thermocouple_reads = stretch.thermocouple.reads
+    for _ in 0..stretch.lasts {
+      bench.run(1)
+      now = bench.seconds
+      if stretch.thermocouple is not :quiet {
+        last_heard = now
+        first_hot = if stretch.thermocouple is :hot { first_hot else now } else { none }
+      }
+
+      expected = if bench.rig.phase is :loading {
+        ""
+      } else if now - last_heard >= 20 {
+        "a sensor or the controller has gone quiet"
+      } else if first_hot is some(since) and now - since >= 20 {
+        "the furnace is above its band"
+      } else if now - began >= 10 + 3 * leeway {
+        "the soak has not finished in time"
+      } else {
+        ""
+      }
+
+      expect (bench.rig.alarm?.description else "") == expected
+      if bench.rig.phase is :loading { return }
+    }
+  }
+}
+
+test "a soak that has to be done again before the load is never overdue in silence" {
+  var bench = Bench { rig: Rig.new(Program { ..usual, soak_leeway: 6s }, at(0)) }
+  bench.run_until(rig => rig.phase is :loading)
+  bench.restart_from(bench.rig)
+  bench.fake.faults = [:too_cold]
+  bench.run(15)
+  expect bench.rig.alarm is none
+  for _ in 0..60 {
+    bench.run(1)
+    expect bench.rig.alarm is not none
+  }
+
+  bench.fake.faults = []
+  expect bench.finish() == :completed
+}
+
 test "a furnace that goes off under load is switched on again, and one that's up is left up" {
   var bench = counting()
   bench.fake.faults = [:jammed]
