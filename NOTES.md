@@ -9,8 +9,6 @@
   the temperature, so it is. A controller whose own safety trip has fired has to refuse that.
 - **What if the furnace is off when the load has been requested, but not taken?** That's how it
   looks if it's switched off in the soak's last poll. So that ends the test too, as switched off.
-- **Should a soak that never finishes raise an alarm?** A program has no time limit for heating, so
-  a furnace that never reaches its band, or keeps leaving it, stays on and nobody is told.
 - **Should a controller refuse a second supervisor?** Two commands with different folders can both
   take a rig before its load is on, and both report on one specimen. Ruling that out needs an owner
   in the controller's interface.
@@ -28,6 +26,7 @@
 6. One stuck rig never holds up the others, while they run or while they shut down.
 7. If the command exits with 0, 1 or 3, every test in the folder ended unloaded and off.
 8. One rig's damaged or forgotten progress never keeps another from resuming.
+9. A soak that overruns `soak_within` always has an alarm.
 
 ## Other rules
 - Each reading has to have all three sensors to count, in the soak too. An unloading only needs the
@@ -48,6 +47,10 @@
 - A rig that's stopped during that first check gets `quiet_after` to pass it, and then its furnace
   is switched off, since an earlier run may have left it on. Otherwise it's left alone, with an
   alarm.
+- `soak_within` runs from when a rig passes its first check, or is resumed. A quiet thermocouple
+  gives no reading, so it neither clears nor restarts the wait for "above its band".
+- A soak that has to be done again, after a restart or a silence just before the load, is part of
+  the hold's first gap. So it gets the hold's alarm, which comes before one for `soak_within`.
 - During the hold, there's an alarm when the clock has been paused for `alarm_after` of this run,
   unless the readings are good and only waiting to be steady. It clears when the clock runs again.
 - A load that's changed at the rig ends the test, and is never put back. A killed run's `unload`

@@ -62,6 +62,14 @@ A JSON file for each rig, such as [demo/a.json](demo/a.json). Times look like `"
 | `poll_every`, `reply_within` | 1s, 2s | How often to ask the controller, and how long to wait for it. Only `cool` is waited for past `quiet_after` |
 | `log_every` | 1m | How often to log the stretch and save the progress |
 
+Until the soak is over, there are three alarms. None ends the test, and the first that's due is shown:
+
+| Alarm | Raised | Cleared |
+|-|-|-|
+| a sensor or the controller has gone quiet | After `alarm_after` with no fresh reading of every sensor | By such a reading |
+| the furnace is above its band | When its temperature readings have all been above it for `alarm_after` | By the first that isn't |
+| the soak has not finished in time | `soak_within` after this run began heating the rig | When the soak is over |
+
 ## A controller
 It listens on TCP, and answers each line of JSON with one line. [demo/rigs.py](demo/rigs.py) is one.
 There's no authentication, so keep controllers on a trusted network. These are the requests:

@@ -34,6 +34,8 @@ pub table Alarm | description: Str {
   no_readings   | "a sensor or the controller has gone quiet"
   not_counting  | "conditions are bad, and no time is being counted"
   maybe_loaded  | "the rig may be hot or under load, and has been left as it is"
+  above_band    | "the furnace is above its band"
+  soak_overdue  | "the soak has not finished in time"
 }
 
 pub data Raised { at: Moment, alarm: Alarm }
@@ -65,6 +67,8 @@ pub type Rig {
   pub readonly alarm: Alarm? = none,
   pub readonly alarms_raised: List<Raised> = [],
   last_healthy: Moment,
+  heating_began: Moment? = none,
+  above_band_since: Moment? = none,
   has_been_heated: Bool = false,
   has_seen_target: Bool = false,  // as `has_been_heated`, but only in this run
   last_revision: Int? = none,
@@ -98,6 +102,8 @@ pub Rig is Bytes {
   skip soak
   skip previous
   skip latest
+  skip heating_began
+  skip above_band_since
   skip has_seen_target
   skip last_request
   skip was_answered
@@ -150,6 +156,13 @@ spec fn just_heard(rig: Rig, now: Moment) -> Status? {
   }
 }
 
+// The soak has had all of `soak_within`, and the load is still waiting for it.
+spec fn is_soak_overdue(rig: Rig, now: Moment) -> Bool {
+  (rig.phase is :heating or (rig.phase is :loading and not rig.soak.has_lasted(rig.program.soak)))
+    and rig.heating_began is some(began)
+    and now >= began + (rig.program.soak + rig.program.soak_leeway)
+}
+
 spec fn qualified_in(book: Ledger?) -> Duration { book?.qualified else 0s }
 
 pub fn Rig.new(program: Program, now: Moment) -> Rig {
@@ -161,7 +174,7 @@ pub fn Rig.new(program: Program, now: Moment) -> Rig {
 // Takes up a saved test again. Nobody was watching since it was saved, so that time is a gap.
 pub fn Rig.resume(edit self, now: Moment) {
   claim qualified_in(@ledger) == qualified_in(old @ledger) and not @is_counting()
-  claim @phase == old @phase
+  claim @phase == old @phase and @heating_began == now
   claim if @phase is :loading | :holding and @ledger is some(book) {
     book.pause is some(gap) and gap.to == now and gap.causes.has(:supervisor_down)
   }
@@ -172,6 +185,7 @@ pub fn Rig.resume(edit self, now: Moment) {
 
   @updated = now
   @last_healthy = now
+  @heating_began = now
 }
 
 pub fn Phase.stop(self) -> Stop? {
@@ -484,6 +498,13 @@ pub fn Rig.observe(edit self, request: Request, asked_at: Moment, now: Moment, s
     @phase is :unloading(_)
   }
 
+  // The soak's time runs from when the heating began, and nothing starts it again.
+  claim if old @phase is not :heating and @phase is :heating {
+    @heating_began == now
+  } else {
+    @heating_began == old @heating_began
+  }
+
   // If an unloading takes too long, there's an alarm.
   claim if @phase is :unloading(stop) and now - stop.at >= @program.alarm_after {
     @alarm == :not_unloaded
@@ -519,6 +540,10 @@ pub fn Rig.observe(edit self, request: Request, asked_at: Moment, now: Moment, s
     @latest = Reading { asked_at, at: now, status: heard }
     @last_revision = heard.revision
     if heard.setpoint_c == @program.target { (@has_been_heated, @has_seen_target) = (true, true) }
+    if heard.temperature_c is some(temperature) {
+      is_above_band = temperature > @program.band_high
+      @above_band_since = if is_above_band { @above_band_since else now } else { none }
+    }
   }
 
   if @phase is :heating and request is :heat(_) or @phase is :loading and request is :load(_) {
@@ -547,6 +572,9 @@ pub fn Rig.note_time(edit self, now: Moment) {
     @alarm == :not_cooled
   }
 
+  // A soak that overruns always has an alarm, and no other is called overdue.
+  claim if is_soak_overdue(self, now) { @alarm is not none } else { @alarm != :soak_overdue }
+
   // Nothing is left overdue, so there's always time for the next request.
   claim @time_to_alarm(now) > 0s
 
@@ -567,13 +595,14 @@ pub fn Rig.note_time(edit self, now: Moment) {
   claim @latest == old @latest and @previous == old @previous
   claim @last_request == old @last_request and @was_answered == old @was_answered
   claim @has_been_heated == old @has_been_heated and @has_seen_target == old @has_seen_target
+  claim @heating_began == old @heating_began
 
   @updated = now
-  is_due = @phase is :left_alone(_) or (@coming_alarm() is some(due) and now >= due.at)
-  if is_due and @phase is :checking { @stop(now, :no_readings) }
-  if is_due and @phase is :checking_to_stop(stop) { @phase = :left_alone(stop) }
+  due = @coming_alarms().first_where(coming => now >= coming.at)?.alarm
+  if due is not none and @phase is :checking { @stop(now, :no_readings) }
+  if due is not none and @phase is :checking_to_stop(stop) { @phase = :left_alone(stop) }
 
-  alarm: Alarm? = if is_due { @coming_alarm()?.alarm } else { none }
+  alarm: Alarm? = if @phase is :left_alone(_) { :maybe_loaded } else { due }
   if alarm is some(raised) and alarm != @alarm {
     @alarms_raised.push(Raised { at: now, alarm: raised })
   }
@@ -587,7 +616,19 @@ pub fn Rig.time_to_alarm(self, now: Moment) -> Duration {
     result.micros() <= (stop.at - now).micros() + max(@program.alarm_after, 0s).micros()
   }
 
-  if @coming_alarm() is some(due) and @alarm != due.alarm { due.at - now } else { forever }
+  // Nor does a wait outlast the soak's time, unless there's an alarm already.
+  claim every later: Moment {
+    if @alarm is none and is_soak_overdue(self, later) { result <= later - now }
+  }
+
+  // Only a more urgent alarm can take the place of the one that's raised.
+  var left = forever
+  for coming in @coming_alarms() {
+    if coming.alarm == @alarm { break }
+    left = min(left, coming.at - now)
+  }
+
+  left
 }
 
 // Until the load is asked for, it's normal to be outside the band and unloaded.
@@ -600,11 +641,11 @@ fn Rig.is_healthy(self, verdict: Verdict) -> Bool {
 // steady put off an alarm that hasn't been raised yet.
 fn Rig.trouble_since(self) -> Moment {
   streak = @ledger?.steadiness.streak else return @last_healthy
-  if @alarm is none { max(streak.last, @last_healthy) } else { @last_healthy }
+  if @alarm == :not_counting { @last_healthy } else { max(streak.last, @last_healthy) }
 }
 
-// The alarm that's due unless things change, and when.
-fn Rig.coming_alarm(self) -> Raised? {
+// The alarms that are due unless things change, and when, with the most urgent first.
+fn Rig.coming_alarms(self) -> List<Raised> {
   (alarm, at): (Alarm, Moment) = match @phase {
     :checking => (:maybe_loaded, @began + @program.alarm_after)
     :checking_to_stop(stop) => (:maybe_loaded, stop.at + @program.quiet_after)
@@ -613,10 +654,21 @@ fn Rig.coming_alarm(self) -> Raised? {
     :unloading(stop) => (:not_unloaded, stop.at + @program.alarm_after)
     :cooling(_, unloaded_at) => (:not_cooled, unloaded_at + @program.alarm_after)
     :left_alone(stop) => (:maybe_loaded, stop.at)
-    :ended(_, _) => return none
+    :ended(_, _) => return []
   }
 
-  Raised { at, alarm }
+  var alarms: List<Raised> = [Raised { at, alarm }]
+  if @phase is :heating and @above_band_since is some(since) {
+    alarms.push(Raised { at: since + @program.alarm_after, alarm: :above_band })
+  }
+
+  // A restart or a silence just before the load means that the soak has to be done again.
+  is_soaking = @phase is :heating or (@phase is :loading and not @soak.has_lasted(@program.soak))
+  if is_soaking and @heating_began is some(began) {
+    alarms.push(Raised { at: began + (@program.soak + @program.soak_leeway), alarm: :soak_overdue })
+  }
+
+  alarms
 }
 
 fn Rig.verdict(self, needs_load: Bool) -> Verdict {
@@ -634,7 +686,10 @@ fn Rig.advance(edit self, now: Moment, status: Status, has_changed_unseen: Bool)
     :checking if looks_loaded(status, @program) => @stop(now, :found_loaded)
     :checking if is_switched_off =>
       @phase = :checking_to_stop(Stop { at: now, reason: :switched_off })
-    :checking if @is_unloaded() => @phase = :heating
+    :checking if @is_unloaded() => {
+      @phase = :heating
+      @heating_began = now
+    }
     :checking_to_stop(stop) if looks_loaded(status, @program) => @phase = :left_alone(stop)
     :checking_to_stop(stop) if @is_unloaded() => @phase = :cooling(stop, now)
 
