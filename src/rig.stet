@@ -323,10 +323,10 @@ pub fn Rig.time_limit(self, request: Request) -> Duration {
 fn Rig.needs_heat(self, status: Status) -> Bool {
   wants_target = match @phase {
     :heating | :loading | :holding => true
-    :unloading(stop) if @ledger is not none and stop.reason is not :switched_off =>
-      not looks_unloaded(status, @program)
+    :unloading(stop) if stop.reason is :switched_off => looks_loaded(status, @program)
+    :unloading(_) if @ledger is not none => not looks_unloaded(status, @program)
 
-    // No load was taken, so it takes more than a quiet sensor to suppose that there is one.
+    // No load was asked for, so it takes more than a quiet sensor to suppose that there is one.
     :unloading(_) => @has_been_heated and looks_loaded(status, @program)
     :checking | :checking_to_stop(_) | :cooling(_, _) | :ended(_, _) | :left_alone(_) => false
   }
@@ -622,13 +622,9 @@ pub fn Rig.time_to_alarm(self, now: Moment) -> Duration {
   }
 
   // Only a more urgent alarm can take the place of the one that's raised.
-  var left = forever
-  for coming in @coming_alarms() {
-    if coming.alarm == @alarm { break }
-    left = min(left, coming.at - now)
-  }
-
-  left
+  alarms = @coming_alarms()
+  raised = alarms.find_where(coming => coming.alarm == @alarm) else alarms.size
+  alarms[..raised].map(coming => coming.at - now).min() else forever
 }
 
 // Until the load is asked for, it's normal to be outside the band and unloaded.
