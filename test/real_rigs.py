@@ -1,5 +1,6 @@
 #!/usr/bin/env python3
 """Runs the built program against the demo's rigs, with real sockets, signals, pipes and time."""
+import os
 import signal
 import subprocess
 import sys
@@ -49,6 +50,24 @@ def a_kill_and_then_a_shutdown_with_a_jammed_rig():
     assert jammed.setpoint == 650 and not jammed.is_ruined
 
 
+def a_restart_with_damaged_and_forgotten_progress():
+    healthy, emptied, piped, forgotten = rigs = [start_rig() for _ in range(4)]
+    creep = start("mixed", rigs, "5s")
+    wait_until(lambda: all("counting" in report("mixed", n) for n in range(4)))
+    creep.kill()
+    creep.wait()
+    os.truncate("mixed/r1.state", 0)
+    os.remove("mixed/r2.state")
+    os.mkfifo("mixed/r2.state")
+
+    creep = start("mixed", [healthy, emptied, piped], "5s", stdout=subprocess.PIPE, text=True)
+    output, _ = creep.communicate(timeout=90)
+    named = [line.split()[1] for line in output.splitlines() if "may be hot or under load" in line]
+    assert creep.returncode == 4 and named == ["r1:", "r2:", "r3:"], output
+    assert is_safely_off(healthy) and "complete; unloaded, furnace off" in report("mixed", 0)
+    assert all(rig.setpoint == 650 and rig.demand > 0 for rig in (emptied, piped, forgotten))
+
+
 def a_shutdown_during_a_lost_request_with_an_open_thermocouple():
     rig = start_rig()
     times = {"reply_within": "1h", "quiet_after": "1h", "alarm_after": "1h"}
@@ -64,4 +83,5 @@ def a_shutdown_during_a_lost_request_with_an_open_thermocouple():
 
 a_full_lab_with_stuck_rigs_and_nobody_reading()
 a_kill_and_then_a_shutdown_with_a_jammed_rig()
+a_restart_with_damaged_and_forgotten_progress()
 a_shutdown_during_a_lost_request_with_an_open_thermocouple()
