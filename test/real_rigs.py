@@ -51,21 +51,23 @@ def a_kill_and_then_a_shutdown_with_a_jammed_rig():
 
 
 def a_restart_with_damaged_and_forgotten_progress():
-    healthy, emptied, piped, forgotten = rigs = [start_rig() for _ in range(4)]
+    healthy, emptied, piped, forgotten, huge = rigs = [start_rig() for _ in range(5)]
     creep = start("mixed", rigs, "5s")
-    wait_until(lambda: all("counting" in report("mixed", n) for n in range(4)))
+    wait_until(lambda: all("counting" in report("mixed", n) for n in range(5)))
     creep.kill()
     creep.wait()
     os.truncate("mixed/r1.state", 0)
     os.remove("mixed/r2.state")
     os.mkfifo("mixed/r2.state")
+    os.truncate("mixed/r4.state", 1 << 40)  # It's sparse, so it takes no room.
 
     creep = start("mixed", [healthy, emptied, piped], "5s", stdout=subprocess.PIPE, text=True)
     output, _ = creep.communicate(timeout=90)
+    os.remove("mixed/r4.state")
     named = [line.split()[1] for line in output.splitlines() if "may be hot or under load" in line]
-    assert creep.returncode == 4 and named == ["r1:", "r2:", "r3:"], output
+    assert creep.returncode == 4 and named == ["r1:", "r2:", "r3:", "r4:"], output
     assert is_safely_off(healthy) and "complete; unloaded, furnace off" in report("mixed", 0)
-    assert all(rig.setpoint == 650 and rig.demand > 0 for rig in (emptied, piped, forgotten))
+    assert all(rig.setpoint == 650 and rig.demand > 0 for rig in (emptied, piped, forgotten, huge))
 
 
 def a_shutdown_during_a_lost_request_with_an_open_thermocouple():
