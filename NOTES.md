@@ -79,6 +79,7 @@
 - Progress has a checksum, so a changed bit is damage. A file from a build without one is still
   resumed, but until it's saved again, damage to it can go unseen or look like a different program.
 - Only a file whose NAME could be a rig's name is taken for progress, so `b.old.state` is ignored.
+  One of over 1 GiB counts as unreadable, so that it can't use up the memory.
 - Two programs can't share a name or an address, and two supervisors can't share a folder. Program
   files have to be outside that folder.
 - Host names are looked up at the start, for 2 s at most, to see whether two lead to one address.

@@ -6,6 +6,9 @@ import io
 import ./program { Assignment, Name }
 import ./rig { Rig }
 
+// Enough for tens of millions of gaps. It keeps one damaged file from using up every rig's memory.
+const max_bytes = 1 << 30
+
 data Progress { address: Text, rig: Rig }
 Progress is Bytes { is_saved = true }
 
@@ -42,7 +45,7 @@ fn read(folder: Path, name: Str) -> Progress? fails Unwatched {
   contents = {
     // A link that leads nowhere exists, so it doesn't pass for a rig with no test.
     if not io.exists(path) { return none }
-    io.read(path)
+    io.read(path, max_bytes)
   } catch e {
     fail Unwatched { name, why: "its progress can't be read ({e})" }
   }
