@@ -1,19 +1,10 @@
 # Notes
 
 ## Open questions
-- **Should a gap that never ends stop the test?** The spec only says that the clock pauses. So a
-  broken specimen or a dead thermocouple raises an alarm, and the rig stays hot until a person acts.
-- **What should happen to a rig that's already under load when a new test starts?** It may be
-  someone else's test, so it's left exactly as it is, with an alarm.
-- **Should a furnace that was switched off under load be switched on again?** The spec says to hold
-  the temperature, so it is. A controller whose own safety trip has fired has to refuse that.
 - **What if the furnace is off when the load has been requested, but not taken?** That's how it
   looks if it's switched off in the soak's last poll. So that ends the test too, as switched off.
-- **Should a controller refuse a second supervisor?** Two commands with different folders can both
-  take a rig before its load is on, and both report on one specimen. Ruling that out needs an owner
-  in the controller's interface.
-- **Should a furnace that's turned up under load end the test?** Turning it down would be cooling,
-  so it's left up, with an alarm if it leaves the band. It could be unloaded and switched off.
+- **May a rig that was left alone be given another address?** It may, since the first may have been
+  a slip. But if an earlier run had heated that rig, its `ALARM` and code 4 are then the last word.
 
 ## Rules that must always hold
 1. My specimen is never cooled until its unloading has been confirmed. Without that, the furnace
@@ -29,6 +20,10 @@
 9. A soak that overruns `soak_within` always has an alarm.
 
 ## Other rules
+- A gap that never ends, or a furnace that's turned up under load, leaves the rig hot with an alarm.
+- A rig that's under load when a new test starts is left exactly as it is, with an alarm.
+- A furnace that goes off under load is switched on again. A controller whose own safety trip has
+  fired has to refuse that.
 - Each reading has to have all three sensors to count, in the soak too. An unloading only needs the
   load sensor.
 - A measured load outside its tolerance is a gap, as a temperature outside the band is.

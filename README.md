@@ -21,7 +21,7 @@ It prints what each rig is doing, any `ALARM`, and each rig's report. In FOLDER 
 - **To stop one rig** that's under load, release its load at the rig. Before the load, switch its
   furnace off. It then isn't loaded, and is only heated again if a load shows. A controller that
   restarts and forgets its setpoint looks the same, and ends that test too. A setpoint that's only
-  changed is put back.
+  changed during the soak is put back.
 - **If a rig won't shut down,** the program stays running. Another Ctrl-C after the alarm gives up
   on that rig, and leaves its furnace on.
 - **After a crash or a power cut,** run the same command again. The outage becomes a gap.
@@ -43,6 +43,9 @@ It prints what each rig is doing, any `ALARM`, and each rig's report. In FOLDER 
 
 With 0, 1 or 3, every test in the folder ended unloaded and off.
 
+Two supervisors with different folders aren't detected. Both can take a rig before its load is on,
+and both then report on one specimen, so give each rig to only one.
+
 ## A program
 A JSON file for each rig, such as [demo/a.json](demo/a.json). Times look like `"90s"` or `"1000h"`.
 
@@ -62,7 +65,7 @@ A JSON file for each rig, such as [demo/a.json](demo/a.json). Times look like `"
 | `poll_every`, `reply_within` | 1s, 2s | How often to ask the controller, and how long to wait for it. Only `cool` is waited for past `quiet_after` |
 | `log_every` | 1m | How often to log the stretch and save the progress |
 
-Until the soak is over, there are three alarms. None ends the test, and the first that's due is shown:
+The soak has three alarms. None ends the test, and if several are due, the first here is shown:
 
 | Alarm | Raised | Cleared |
 |-|-|-|
@@ -114,12 +117,15 @@ saved.
 - If a recent reply shows that the furnace has gone off or down under load, the next request sets it
   to the target again, unless the last one did. That leaves out a specimen that this test never
   heated, and a rig that hasn't passed its first check.
+- Once this run has seen the furnace at its target, a reply that shows it off ends the test, unless
+  the controller has taken the load. A test that's stopped for that reason is never loaded, and is
+  only heated if a recent reply shows a load.
 - Unless you give up on it, a test only ends when the reply to a `cool` shows the furnace off and
   doesn't show a load, or else with an alarm because the rig didn't pass its first check. Such a rig
   is sent no command.
 - The code that's worked out from the rigs is 0, 1 or 3 exactly when all of them ended the first
-  way, and 0 exactly when they were also complete and saved. If the folder is refused, no rig is
-  touched.
+  way and no damaged or forgotten progress was found, and 0 exactly when they were also complete and
+  saved. Finding that progress is only tested. If the folder is refused, no rig is touched.
 
 **Counting**
 - Qualified time only grows at a fresh reading that has every sensor, is inside the band and shows
@@ -134,6 +140,8 @@ saved.
   less.
 - The load is only requested after a whole soak of fresh readings in the band, with the furnace
   still on, and never during a shutdown.
+- A soak that's unfinished `soak_within` after the heating began has an alarm, whether or not any
+  request has ended. No wait is given a time limit that runs past that moment with no alarm raised.
 - Once the controller has been seen to take the load, this run never requests it again, and a change
   to it ends the test. So does a `read` before then that shows a new revision and no demand, since
   the load may have gone on and off unseen.
@@ -156,7 +164,9 @@ That a rig's time never runs backward is checked as the program runs.
 - That the rules are given the real time, even if the date is set, that a wait does end at its limit
   or at a signal, and that the program exits with the code that was worked out.
 - That what's queued is printed and saved, and that logs and reports show what the rules worked out.
-- When the other alarms are raised, and giving up on a rig.
+- When the other alarms are raised, which one is shown if several are due, and giving up on a rig.
+- That damaged or forgotten progress is found and left as it is, while the other rigs resume, and
+  that progress from before `soak_within` and the checksum still resumes.
 - That a stuck rig, a bad disk or unread output holds up no other rig. test/real_rigs.py runs 200.
 - Signals, and resuming after kills, power cuts and disk faults, which a simulation injects.
 
