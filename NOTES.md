@@ -1,14 +1,14 @@
 # Notes
 
 ## Open questions
-- **What if the furnace is off when the load has been requested, but not taken?** That's how it
-  looks if it's switched off in the soak's last poll. So that ends the test too, as switched off.
-- **May a rig that was left alone be given another address?** It may, since the first may have been
-  a slip. But if an earlier run had heated that rig, its `ALARM` and code 4 are then the last word.
+- **What if the supervisor is killed before the zero reaches the disk?** The next run takes a new
+  zero, so its strains leave out what was gained until then. The zero's time in the report shows it.
+- **Does a reading that isn't fresh count as having measured the load?** It doesn't, so a specimen
+  that breaks before any fresh reading has the load within tolerance is a gap, with its alarm.
 
 ## Rules that must always hold
 1. My specimen is never cooled until its unloading has been confirmed. Without that, the furnace
-   stays hot and I get an alarm.
+   stays hot and I get an alarm. That goes for a broken one too.
 2. Time only counts while my specimen is under its load, with fresh readings inside my band. After
    a gap, it doesn't count until the readings are steady again.
 3. A test isn't called complete until it has all the qualified time that I asked for.
@@ -18,6 +18,8 @@
 7. If the command exits with 0, 1 or 3, every test in the folder ended unloaded and off.
 8. One rig's damaged or forgotten progress never keeps another from resuming.
 9. A soak that overruns `soak_within` always has an alarm.
+10. A test only ends for rupture or strain after `confirm_for` of fresh readings that all show it.
+11. A restart never changes a saved zero, or a saved time to a strain.
 
 ## Other rules
 - A gap that never ends, or a furnace that's turned up under load, leaves the rig hot with an alarm.
@@ -26,7 +28,20 @@
   fired has to refuse that.
 - Each reading has to have all three sensors to count, in the soak too. An unloading only needs the
   load sensor.
-- A measured load outside its tolerance is a gap, as a temperature outside the band is.
+- A measured load outside its tolerance is a gap, as a temperature outside the band is. So is the
+  wait for a rupture to be confirmed.
+- A fresh reading whose load sensor is quiet shows no rupture and no strain, so it begins each wait
+  again. One with no stretch does that for the strains. A reading that isn't fresh changes nothing.
+- A load that measures further below zero than `unloaded_within_n` isn't a rupture, and counts as
+  having measured more.
+- If one reading confirms the strain limit and shows the load changed at the rig, the result is the
+  changed load. The time to that strain is still reported.
+- Progress from before ruptures were detected only knows its last good reading, so the report has
+  the specimen breaking after that one, until a later one measures the load.
+- The progress is saved at once when the load is first measured within tolerance, and when a strain
+  is confirmed, as it is for the zero. Those add no row to the log.
+- Strains and rates are worked out exactly, and only rounded for the report, with halves going to
+  the even digit. Either may be negative, and the minimum rate is then the most negative.
 - Every hold begins with a gap, while the load goes on and the readings become steady.
 - A gap runs from the last good reading to the end of `steady_for`, so that wait isn't counted. Its
   causes are the first thing that was wrong with each reading: temperature, load, then quiet
@@ -53,6 +68,8 @@
 - While the load is being applied, a rig that shows no load but whose revision has moved unseen, as
   behind a lost reply or a restart, may have been released. So that ends the test too.
 - If the furnace goes off under such a load, it's only switched on again if this test had heated it.
+- A furnace that's off when the load has been requested, but not taken, ends the test as switched
+  off. That's how it looks if it's switched off in the soak's last poll.
 - The program exits once the furnaces are switched off, and doesn't wait for them to get cold.
 - A signal, or an alarm that falls due, cuts short the request that's in flight. That isn't counted
   as a silence.
@@ -71,6 +88,8 @@
   that hadn't finished its soak starts again, and one that has ended is only reported again.
 - A test is only resumed with the same program and address. Otherwise no rig is started. One that
   starts again may have another program, but not another address if it was heating or soaking.
+- A rig that was left alone may be given another address. If an earlier run had heated it, its
+  `ALARM` and code 4 are then the last word on the first controller.
 - Progress has a checksum, so a changed bit is damage. A file from a build without one is still
   resumed, but until it's saved again, damage to it can go unseen or look like a different program.
 - Only a file whose NAME could be a rig's name is taken for progress, so `b.old.state` is ignored.
