@@ -62,6 +62,7 @@ A JSON file for each rig, such as [demo/a.json](demo/a.json). Times look like `"
 | `steady_for` | 1m | How long readings have to be good before the clock starts or restarts |
 | `quiet_after` | 5s | The longest wait for a fresh reading that isn't a gap. At least twice `poll_every` |
 | `alarm_after` | 1m | How long trouble or an unloading may last before an alarm. At least `quiet_after` |
+| `confirm_for` | 10s | How long fresh readings have to show a rupture or a strain |
 | `poll_every`, `reply_within` | 1s, 2s | How often to ask the controller, and how long to wait for it. Only `cool` is waited for past `quiet_after` |
 | `log_every` | 1m | How often to log the stretch and save the progress |
 

@@ -17,6 +17,7 @@ fn is_name(text: Str) -> Bool {
 pub type Interval = Duration where it > 0s
 
 const usual_soak_leeway = 8h
+const usual_confirm_for = 10s
 
 // README.md says what each field means. `soak_leeway` is how much longer `soak_within` is than
 // `soak`, so that a program that was saved without it has the default.
@@ -37,6 +38,7 @@ pub data Program {
   reply_within: Duration,
   log_every: Interval,
   soak_leeway: Duration = usual_soak_leeway,
+  confirm_for: Duration = usual_confirm_for,
 }
 
 // A program, and the rig to run it on.
@@ -67,6 +69,7 @@ data ProgramFile is Json {
   poll_every: Period = second,
   reply_within: Period = NanoDuration.of(2s),
   log_every: Period = minute,
+  confirm_for: Period = NanoDuration.of(usual_confirm_for),
 }
   where band_low_c <= target_c <= band_high_c, "target_c must be inside the band",
     // Otherwise one reading could show both that the load is on and that it's off.
@@ -97,6 +100,7 @@ fn ProgramFile.program(self) -> Program {
     log_every: @log_every.duration(),
     soak_leeway: @soak_within.map(limit => limit.duration() - @soak.duration())
       else usual_soak_leeway,
+    confirm_for: @confirm_for.duration(),
   }
 }
 

@@ -22,6 +22,7 @@ const with_defaults = Program {
   reply_within: 2s,
   log_every: 1m,
   soak_leeway: 8h,
+  confirm_for: 10s,
 }
 
 fn program_from(fields: Str) -> Program {
@@ -39,7 +40,7 @@ test "the rules get the technician's numbers, and the defaults in README.md" {
 test "each optional time sets its own limit" {
   times = """
     "steady_for": "7m", "quiet_after": "11s", "alarm_after": "13m", "poll_every": "3s",
-    "reply_within": "4s", "log_every": "17m", "soak_within": "109m"
+    "reply_within": "4s", "log_every": "17m", "soak_within": "109m", "confirm_for": "23s"
     """
   expect program_from("{required_fields}, {times}") == Program {
     ..with_defaults,
@@ -50,5 +51,6 @@ test "each optional time sets its own limit" {
     reply_within: 4s,
     log_every: 17m,
     soak_leeway: 19m,
+    confirm_for: 23s,
   }
 }
