@@ -1,5 +1,6 @@
 import bytes
 import ./lab { FakeRig }
+import ./program { Program }
 import ./protocol { Request, Status }
 import ./rig { Reason, Rig }
 import ./samples { at, usual }
@@ -62,3 +63,18 @@ pub fn Bench.time_out(edit self) -> Request {
   @rig.observe(request, at(@seconds - 2), at(@seconds), none)
   request
 }
+
+// A healthy fake first measures its whole load at this second. A hold's time t runs from there.
+const loaded_at = 20
+
+pub fn t(seconds: Int) -> Moment { at(loaded_at + seconds) }
+
+// Returns a bench whose next reading is the one at t = 0.
+pub fn hold_of(program: Program) -> Bench {
+  var bench = Bench { rig: Rig.new(program, at(0)) }
+  bench.run(loaded_at - 1)
+  bench
+}
+
+// Runs until it has had the reading at t = `seconds`.
+pub fn Bench.run_through(edit self, seconds: Int) { @run(loaded_at + seconds - @seconds) }

@@ -8,12 +8,12 @@ import tasks
 pub const rig_count = 3
 
 // What can go wrong with a rig. `hangs` takes requests and never answers, and `mute` also carries
-// them out. `jammed` accepts an unload, but the load stays on. `frozen` repeats its last sample.
-// `open_thermocouple` and `open_load_cell` send what instruments do for a broken wire. `slow`
-// takes 400 ms to reply, `slow_to_cool` takes 10 s over a `cool`, and `repeats` replies twice.
-// `closes_when_idle` hangs up on a connection that hasn't been used for 3 s, and
-// `forgets_when_idle` ignores one after 30 s, as a firewall does. The last two answer once on each
-// connection.
+// them out. `jammed` accepts an unload, but the load stays on. `sags` only bears half of its load.
+// `frozen` repeats its last sample. `open_thermocouple` and `open_load_cell` send what instruments
+// do for a broken wire. `slow` takes 400 ms to reply, `slow_to_cool` takes 10 s over a `cool`, and
+// `repeats` replies twice. `closes_when_idle` hangs up on a connection that hasn't been used for 3
+// s, and `forgets_when_idle` ignores one after 30 s, as a firewall does. The last two answer once
+// on each connection.
 pub table Fault {
   hangs
   hangs_up
@@ -28,6 +28,7 @@ pub table Fault {
   too_hot
   too_cold
   broken_specimen
+  sags
   jammed
   ignores_heat
   ignores_load
@@ -54,6 +55,7 @@ pub data FakeRig {
   sample: Sample = Sample {},
   has_been_loaded: Bool = false,
   thermocouple_reads: Text? = none,  // in place of the real temperature
+  load_cell_reads: Text? = none,     // in place of the real load
   to_lose: List<Text> = [],          // for each of these, the next request of that kind is lost
   commands: List<Text> = [],         // all that have arrived, apart from reads
 }
@@ -74,7 +76,7 @@ pub fn FakeRig.answer(edit self, line: [u8]) -> Text? {
 
   temperature = @thermocouple_reads
     else @sensor(@sample.temperature, quiet: :no_thermocouple, open: :open_thermocouple)
-  load = @sensor(@sample.load, quiet: :no_load_cell, open: :open_load_cell)
+  load = @load_cell_reads else @sensor(@sample.load, quiet: :no_load_cell, open: :open_load_cell)
   stretch = if @faults.has(:no_extensometer) { "null" } else { "0.{@sample.stretch.zero_pad(6)}" }
   setpoint = if @setpoint is some(degrees) { "{degrees}" } else { "null" }
   "\{\"id\":{request.at("id").int()},\"revision\":{@revision},\"setpoint_c\":{setpoint},"
@@ -133,6 +135,8 @@ fn FakeRig.move(edit self) {
   @temperature += ((@setpoint else 20) + drift - @temperature).clamp(-200, 200)
   if @faults.has(:broken_specimen) {
     @load = 0
+  } else if @faults.has(:sags) {
+    @load = @demand / 2
   } else if not @faults.has(:jammed) or @demand > @load {
     @load += (@demand - @load).clamp(-6000, 6000)
   }

@@ -39,8 +39,16 @@ pub fn looks_unloaded(status: Status, program: Program) -> Bool {
 }
 
 pub fn looks_loaded(status: Status, program: Program) -> Bool {
+  status.demand_n != 0 or measures_load(status, program)
+}
+
+pub fn measures_load(status: Status, program: Program) -> Bool {
   limit = program.unloaded_within
-  status.demand_n != 0 or (status.load_n is some(load) and not (-limit <= load <= limit))
+  status.load_n is some(load) and not (-limit <= load <= limit)
+}
+
+pub fn is_load_in_tolerance(status: Status, program: Program) -> Bool {
+  status.load_n is some(load) and program.load_low <= load <= program.load_high
 }
 
 // The controller's word isn't enough, since a frame can jam. The load has to be measured as off, in
@@ -72,9 +80,7 @@ fn fault_in(status: Status, program: Program, needs_load: Bool) -> Cause? {
     if temperature < program.band_low { return :too_cold }
   }
 
-  if needs_load
-      and status.load_n is some(load)
-      and not (program.load_low <= load <= program.load_high) {
+  if needs_load and status.load_n is not none and not is_load_in_tolerance(status, program) {
     return :wrong_load
   }
 

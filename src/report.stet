@@ -15,6 +15,12 @@ pub fn write(name: Str, rig: Rig) -> Text {
   ]
 
   if rig.ledger is some(book) { facts.append(hold_facts(book, rig.program)) }
+  if rig.rupture.last_loaded is some(loaded)
+      and rig.rupture.confirmation.confirmed is some(broken) {
+    qualified = format_duration(broken.qualified)
+    facts.push(["Specimen", "broke between {loaded} and {broken.at}, after {qualified} qualified"])
+  }
+
   if rig.phase is :cooling(_, unloaded_at) | :ended(_, unloaded_at) {
     facts.push(["Unloaded", "confirmed at {unloaded_at}"])
   }

@@ -4,10 +4,12 @@
 // Each request is chosen from what the controller last reported, and not from what was sent. So a
 // command that was lost, refused or forgotten in a restart is simply chosen again.
 import bytes { Bytes }
+import ./confirmation { Sighting }
 import ./ledger { Ledger }
 import ./program { Program }
 import ./protocol { Cool, Heat, Load, Request, Status }
 import ./readings { Reading, Verdict, confirms_unloading, judge, looks_loaded, looks_unloaded }
+import ./rupture { Rupture }
 import ./steadiness { Steadiness }
 
 // How often the first heating and the loading are tried. Unloading and cooling have no limit.
@@ -24,6 +26,7 @@ pub table Reason | description: Str {
   load_lost      | "the load had changed when the test was resumed"
   load_in_doubt  | "the load may have gone on and been released unseen"
   switched_off   | "the furnace was switched off at the rig"
+  ruptured       | "the specimen ruptured"
 }
 
 pub data Stop { at: Moment, reason: Reason }
@@ -62,6 +65,7 @@ pub type Rig {
   pub readonly phase: Phase = :checking,
   pub readonly soak: Steadiness = Steadiness.new(),
   pub readonly ledger: Ledger? = none,
+  pub readonly rupture: Rupture = Rupture.new(),
   pub readonly previous: Reading? = none,
   pub readonly latest: Reading? = none,
   pub readonly alarm: Alarm? = none,
@@ -552,13 +556,24 @@ pub fn Rig.observe(edit self, request: Request, asked_at: Moment, now: Moment, s
 
   _ = @soak.note(now, @verdict(needs_load: false), @program.quiet_after)
   verdict = @verdict(needs_load: true)
+  fresh = @fresh_reading()
   if @phase is :loading | :holding and edit @ledger is some(book) {
+    had = book.qualified
     book.note(now, verdict, @program)
+    if fresh is some(reading) {
+      sighting = Sighting { at: now, qualified: book.qualified, is_in_gap: book.qualified == had }
+      @rupture.note(sighting, reading.status, @program)
+    }
+
     if book.qualified >= @program.hold { @stop(now, :completed) }
   }
 
   if @is_healthy(verdict) { @last_healthy = now }
   if status is some(heard) { @advance(now, heard, has_changed_unseen) }
+  if @phase is :loading | :holding {
+    if @rupture.confirmation.confirmed is not none { @stop(now, :ruptured) }
+  }
+
   @note_time(now)
 }
 

@@ -42,7 +42,7 @@ test "the soak starts again after a silence" {
 table Trouble      | fault: Fault       | cause: readings.Cause {
   hot              | :too_hot           | :too_hot
   cold             | :too_cold          | :too_cold
-  broken           | :broken_specimen   | :wrong_load
+  sagging          | :sags              | :wrong_load
   temperature      | :no_thermocouple   | :no_temperature
   load             | :no_load_cell      | :no_load
   stretch          | :no_extensometer   | :no_stretch

@@ -21,6 +21,9 @@ pub const usual = Program {
   log_every: 10s,
 }
 
+// A hold of real length, with the default times.
+pub const long_test = Program { ..usual, hold: 100h, steady_for: 1m, alarm_after: 1m }
+
 pub const hot_and_loaded = Status {
   revision: 2,
   setpoint_c: 650,
