@@ -50,6 +50,11 @@ pub fn Ledger.gaps(self) -> List<Gap> {
   if @pause is some(gap) { @closed_gaps + [gap] } else { @closed_gaps }
 }
 
+// Returns none until some time has counted.
+pub fn Ledger.last_good_reading(self) -> Moment? {
+  if @qualified == 0s { none } else { @steadiness.streak?.last else @pause?.from }
+}
+
 pub fn Ledger.note(edit self, now: Moment, verdict: Verdict, program: Program) {
   // Time counts exactly when it lies between two good readings that are close together, and the
   // clock was running at the first.

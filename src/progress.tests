@@ -1,7 +1,9 @@
 import codec
 import settings
 import system
-import ./bench { counting }
+import ./bench { Bench, counting }
+import ./lab { FakeRig }
+import ./samples { at }
 
 // Runs `check` in a folder that's empty, apart from the program of the rig that it's given.
 fn with_rig_a(check: fn(Assignment)) {
@@ -50,8 +52,8 @@ const first_format: Str = """
   oWgGoQNhCrgVnCYe4Gh2P6FoBh7gVvw+oWgGYsABe8C6Kh7gVvw+oWgG4OABYA==
   """
 
-fn old_progress() -> List<u8> {
-  codec.from_base64(first_format.replace("\n", "")) else panic("it's base64")
+fn old_progress(base64: Str = first_format) -> List<u8> {
+  codec.from_base64(base64.replace("\n", "")) else panic("it's base64")
 }
 
 test "progress in the first format is resumed with its unchanged program" {
@@ -71,5 +73,58 @@ test "no changed bit in the first format makes a resumed test panic" {
       rig.resume(rig.updated)
       expect not rig.is_counting()
     })
+  })
+}
+
+// These two were saved before ruptures were detected. The first has 16 s of qualified time, and no
+// load since its 41st second. The second never had a load.
+const broken_in_a_gap: Str = """
+  gk6Fh6tY+4I5BbveTjEyNy4wLjAuMTo3MDAwirY1T1vnalx5BLZ46PDyMfV79aX2G8BfOwSQ9AZ+Ie4+DEL2T6pZD1rX
+  i12cHp8ouge+7r9+5M7zVfUbAC0xARqAhB4ZUMMaQEtMGoCWmBrI9gkcACCdtAYaQEa1GoCWmBpY3wkaEOsJGkBCDxoA
+  G7cbgMPJARpAS0wawO+4ABtAnHECAsBRaoZqEsks9TXFWedqCaMaACT0gZw64BvAXzsEoQNhCrgVnCYbQHh9ARtAZgMB
+  YsABe8C6KhtAZgMBg2EKuBWcJhvAXzsEG0CccQJhwLoqwMWgAaECrUIx9RtAyaIDwMWgG6Pvt+w=
+  """
+
+const never_loaded: Str = """
+  gk6Fh6tY1II5BbveTjEyNy4wLjAuMTo3MDAwirY1T1vnalx5BLZ46PDyMfV79aX2G0B4fQGQ9AZ+Ie4+DEL2T6pZD1rX
+  i12cHp8ouge+7r9+5M7zVfUbAC0xARqAhB4ZUMMaQEtMGoCWmBrI9gkcACCdtAYaQEa1GoCWmBpY3wkaEOsJGkBCDxoA
+  G7cbgMPJARpAS0wawO+4ABtAZgMBAsBRaoZqEsks9TXFWedqCaMAgZw64BtAeH0BYBtAZgMBg2EKuBWcJhtAeH0BG0Bm
+  AwFiwAF7wLoq4AFgG/w3JZc=
+  """
+
+// Resumes that progress at its 100th second, on a rig that measures no load.
+fn resumed_with_no_load(assignment: Assignment, base64: Str) -> Bench {
+  io.save("a.state", old_progress(base64))
+  fake = FakeRig { faults: [:broken_specimen], setpoint: 650, temperature: 650, demand: 12000 }
+  var bench = Bench { fake, seconds: 100 }
+  bench.restart_from(load(".", assignment) else panic("it was in its hold"))
+  bench
+}
+
+test "older progress with qualified time can end in rupture" {
+  with_rig_a(assignment => {
+    var bench = resumed_with_no_load(assignment, broken_in_a_gap)
+    expect bench.finish() == :ruptured and bench.rig.ledger?.qualified == 16s
+    expect bench.rig.rupture.last_loaded == at(41)
+    expect bench.rig.rupture.confirmation.confirmed?.at == at(102)
+  })
+}
+
+test "so can a running clock in the first format" {
+  with_rig_a(assignment => {
+    io.save("a.state", old_progress())
+    saved = load(".", assignment) else panic("it was in its hold")
+    fake = FakeRig { faults: [:broken_specimen], setpoint: 650, demand: 12000 }
+    var bench = Bench { fake, seconds: (saved.updated - at(0)).seconds() + 1 }
+    bench.restart_from(saved)
+    expect bench.finish() == :ruptured and bench.rig.rupture.last_loaded == saved.ledger?.through
+  })
+}
+
+test "older progress that never had its load can't" {
+  with_rig_a(assignment => {
+    var bench = resumed_with_no_load(assignment, never_loaded)
+    bench.run(100)
+    expect bench.rig.phase is :holding and bench.rig.alarm == :not_counting
   })
 }

@@ -184,6 +184,7 @@ pub fn Rig.resume(edit self, now: Moment) {
   }
 
   if @phase is :loading | :holding and edit @ledger is some(book) {
+    @rupture.resume(book.last_good_reading())
     book.note(now, :bad(:supervisor_down), @program)
   }
 

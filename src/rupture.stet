@@ -16,6 +16,11 @@ pub Rupture is Bytes
 
 pub fn Rupture.new() -> Rupture { Rupture {} }
 
+// Earlier builds didn't save `last_loaded`, but each of their good readings had the load.
+pub fn Rupture.resume(edit self, last_good_reading: Moment?) {
+  @last_loaded = @last_loaded else last_good_reading
+}
+
 // Takes in a fresh reading in the hold.
 pub fn Rupture.note(edit self, sighting: Sighting, status: Status, program: Program) {
   if @last_loaded is none and not is_load_in_tolerance(status, program) { return }
