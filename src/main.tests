@@ -989,6 +989,69 @@ test "neither the least soak_within nor damaged progress hides another mistake" 
   })
 }
 
+fn add_fields(rig: Int, fields: Str) {
+  write_file("{name_of(rig)}.json", program_text(rig).replace("}", ", {fields}}"))
+}
+
+test "a strain field that's wrong or missing is refused by name" with scenarios {
+  gauge = `"gauge_length_mm": 50, `
+  (fields, name) = each<(Text, Str)>(
+    (`"stop_at_strain_pct": 1`, "gauge_length_mm"),
+    (`"rate_over": "10h"`, "gauge_length_mm"),
+    (`"report_strains_pct": []`, "gauge_length_mm"),
+    (`"gauge_length_mm": 0`, "gauge_length_mm"),
+    (`"gauge_length_mm": 50.0001`, "gauge_length_mm"),
+    (gauge + `"report_strains_pct": [0.1, 0.5, 0.5]`, "report_strains_pct"),
+    (gauge + `"report_strains_pct": [0.5, 0.1]`, "report_strains_pct"),
+    (gauge + `"report_strains_pct": [0, 0.1]`, "report_strains_pct"),
+    (gauge + `"report_strains_pct": [0.1, 0.1005]`, "report_strains_pct"),
+    (gauge + `"stop_at_strain_pct": -1`, "stop_at_strain_pct"),
+    (gauge + `"stop_at_strain_pct": 1.0001`, "stop_at_strain_pct"),
+    (gauge + `"rate_over": "0s"`, "rate_over"),
+  )
+  with_lab(() => {
+    add_fields(0, fields)
+    outcome = run_command("--out out a.json")
+    expect outcome.exit_code == 2 and outcome.stdout == "" and outcome.stderr.contains(name)
+  })
+}
+
+const strain_fields: Str = """
+  "gauge_length_mm": 50, "report_strains_pct": [0.1, 0.5, 2], "stop_at_strain_pct": 1,
+  "rate_over": "1h", "confirm_for": "30s"
+  """
+
+test "good strain fields and the least confirm_for don't hide another mistake" with scenarios {
+  (port_number, time, complaint) =
+    each(("7001", "0s", "confirm_for"), ("7000", "1ms", "127.0.0.1:7000"))
+  with_lab(() => {
+    add_fields(0, strain_fields)
+    text = program_text(1).replace("7001", port_number)
+    write_file("b.json", text.replace(`"soak"`, `"confirm_for": "` + time + `", "soak"`))
+    outcome = run_command("--out out a.json b.json")
+    expect outcome.exit_code == 2 and outcome.stdout == "" and outcome.stderr.contains(complaint)
+  })
+}
+
+test "a test is only resumed with the same strain fields and confirm_for" with scenarios {
+  (was, now) = each(
+    (`mm": 50`, `mm": 25`),
+    ("0.5, 2]", "0.5, 1, 2]"),
+    (`pct": 1`, `pct": 2`),
+    ("1h", "2h"),
+    ("30s", "31s"),
+  )
+  with_lab(() => {
+    add_fields(0, strain_fields)
+    kill_during_the_holds()
+    add_fields(0, strain_fields.replace(was, now))
+    outcome = run_command("--out out a.json b.json")
+    expect outcome.exit_code == 2 and outcome.stderr.contains("different program")
+    add_fields(0, strain_fields)
+    expect start_creep("a.json b.json").wait_for_exit(1m) == 0
+  })
+}
+
 const names_of_this_host: List<Text> = [
   "127.0.0.1", "localhost", "LocalHost", "[::ffff:127.0.0.1]", "[0:0:0:0:0:ffff:7f00:1]",
 ]

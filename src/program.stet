@@ -6,6 +6,8 @@ import time { NanoDuration }
 
 pub type Celsius = Decimal(3)
 pub type Newtons = Decimal(3)
+pub type Percent = Decimal(3)
+pub type Length = Decimal(3)
 
 // A rig's name is used in file names, so it's kept to characters that are safe there.
 pub type Name = Text where is_name(it), "must be 1 to 64 letters, digits, dashes or underscores"
@@ -18,6 +20,18 @@ pub type Interval = Duration where it > 0s
 
 const usual_soak_leeway = 8h
 const usual_confirm_for = 10s
+const usual_rate_over = 10h
+
+pub type GaugeLength = Length where it > 0, "must be above 0"
+pub type Strain = Percent where it > 0, "must be above 0"
+
+// What a program asks to be told about strain.
+pub data Gauge {
+  length: GaugeLength,
+  report_strains: List<Strain>,
+  stop_at: Strain?,
+  rate_over: Duration,
+}
 
 // README.md says what each field means. `soak_leeway` is how much longer `soak_within` is than
 // `soak`, so that a program that was saved without it has the default.
@@ -39,6 +53,7 @@ pub data Program {
   log_every: Interval,
   soak_leeway: Duration = usual_soak_leeway,
   confirm_for: Duration = usual_confirm_for,
+  gauge: Gauge? = none,
 }
 
 // A program, and the rig to run it on.
@@ -47,6 +62,12 @@ pub data Assignment { name: Name, address: Text, controller: settings.Peer, prog
 type Temperature = Celsius where -273 <= it <= 10_000
 pub type Force = Newtons where 0 < it <= 1_000_000_000
 type Period = NanoDuration where it.ns >= 1_000_000, "must be at least 1ms"
+
+type Rising = List<Strain> where is_rising(it), "must be strictly rising"
+
+fn is_rising(strains: [Strain]) -> Bool {
+  every index in 1..strains.size { strains[index - 1] < strains[index] }
+}
 
 const second: Period = NanoDuration.of(1s)
 const minute: Period = NanoDuration.of(1m)
@@ -70,6 +91,10 @@ data ProgramFile is Json {
   reply_within: Period = NanoDuration.of(2s),
   log_every: Period = minute,
   confirm_for: Period = NanoDuration.of(usual_confirm_for),
+  gauge_length_mm: GaugeLength? = none,
+  report_strains_pct: Rising? = none,
+  stop_at_strain_pct: Strain? = none,
+  rate_over: Period? = none,
 }
   where band_low_c <= target_c <= band_high_c, "target_c must be inside the band",
     // Otherwise one reading could show both that the load is on and that it's off.
@@ -79,7 +104,12 @@ data ProgramFile is Json {
     quiet_after.ns / 2 >= poll_every.ns, "quiet_after must be at least twice poll_every",
     alarm_after.ns >= quiet_after.ns, "alarm_after must be at least quiet_after",
     soak_within is none or (soak_within is some(limit) and limit.ns > soak.ns),
-    "soak_within must be longer than soak"
+    "soak_within must be longer than soak",
+    gauge_length_mm is not none or report_strains_pct is none,
+    "report_strains_pct needs gauge_length_mm",
+    gauge_length_mm is not none or stop_at_strain_pct is none,
+    "stop_at_strain_pct needs gauge_length_mm",
+    gauge_length_mm is not none or rate_over is none, "rate_over needs gauge_length_mm"
 
 fn ProgramFile.program(self) -> Program {
   Program {
@@ -101,6 +131,16 @@ fn ProgramFile.program(self) -> Program {
     soak_leeway: @soak_within.map(limit => limit.duration() - @soak.duration())
       else usual_soak_leeway,
     confirm_for: @confirm_for.duration(),
+    gauge: @gauge(),
+  }
+}
+
+fn ProgramFile.gauge(self) -> Gauge? {
+  Gauge {
+    length: try @gauge_length_mm,
+    report_strains: @report_strains_pct else [],
+    stop_at: @stop_at_strain_pct,
+    rate_over: @rate_over?.duration() else usual_rate_over,
   }
 }
 

@@ -54,3 +54,17 @@ test "each optional time sets its own limit" {
     confirm_for: 23s,
   }
 }
+
+test "a gauge length is all that strain results need" {
+  expect program_from(required_fields + `, "gauge_length_mm": 25.4`).gauge
+    == Gauge { length: 25.4, report_strains: [], stop_at: none, rate_over: 10h }
+}
+
+test "each strain field sets its own part of the gauge" {
+  fields = """
+    "gauge_length_mm": 50, "report_strains_pct": [0.001, 0.5, 2], "stop_at_strain_pct": 1.25,
+    "rate_over": "3h"
+    """
+  expect program_from("{required_fields}, {fields}").gauge
+    == Gauge { length: 50, report_strains: [0.001, 0.5, 2], stop_at: 1.25, rate_over: 3h }
+}
