@@ -1,7 +1,8 @@
 import bytes
 import ./lab { FakeRig }
 import ./program { Program }
-import ./protocol { Request, Status }
+import ./protocol { Millimeters, Request, Status }
+import ./report
 import ./rig { Reason, Rig }
 import ./samples { at, usual }
 
@@ -78,3 +79,19 @@ pub fn hold_of(program: Program) -> Bench {
 
 // Runs until it has had the reading at t = `seconds`.
 pub fn Bench.run_through(edit self, seconds: Int) { @run(loaded_at + seconds - @seconds) }
+
+// The same, with the stretch at each t in millionths of a millimeter.
+pub fn Bench.stretch_through(edit self, seconds: Int, stretch_at: fn(Int) -> Int) {
+  for second in (@seconds + 1 - loaded_at)..=seconds {
+    @fake.extensometer_reads = Millimeters.units(stretch_at(second)).text()
+    @run(1)
+  }
+}
+
+// Returns what the report has after `label`.
+pub fn Bench.reported(self, label: Str) -> Text {
+  text = report.write("a", @rig)
+  [row] = text.lines().filter_map(line => line.strip_prefix("{label}  "))
+    else panic("the report has one such row")
+  row.trim()
+}

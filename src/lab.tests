@@ -56,6 +56,7 @@ pub data FakeRig {
   has_been_loaded: Bool = false,
   thermocouple_reads: Text? = none,  // in place of the real temperature
   load_cell_reads: Text? = none,     // in place of the real load
+  extensometer_reads: Text? = none,  // in place of the real stretch
   to_lose: List<Text> = [],          // for each of these, the next request of that kind is lost
   commands: List<Text> = [],         // all that have arrived, apart from reads
 }
@@ -77,7 +78,8 @@ pub fn FakeRig.answer(edit self, line: [u8]) -> Text? {
   temperature = @thermocouple_reads
     else @sensor(@sample.temperature, quiet: :no_thermocouple, open: :open_thermocouple)
   load = @load_cell_reads else @sensor(@sample.load, quiet: :no_load_cell, open: :open_load_cell)
-  stretch = if @faults.has(:no_extensometer) { "null" } else { "0.{@sample.stretch.zero_pad(6)}" }
+  stretch = @extensometer_reads
+    else if @faults.has(:no_extensometer) { "null" } else { "0.{@sample.stretch.zero_pad(6)}" }
   setpoint = if @setpoint is some(degrees) { "{degrees}" } else { "null" }
   "\{\"id\":{request.at("id").int()},\"revision\":{@revision},\"setpoint_c\":{setpoint},"
     + "\"demand_n\":{@demand},\"sample\":{@sample.number},\"temperature_c\":{temperature},"

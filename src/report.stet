@@ -2,8 +2,9 @@
 import time { format_duration }
 import unicode
 import ./ledger { Ledger }
-import ./program { Program }
+import ./program { Gauge, Program }
 import ./rig { Rig }
+import ./strains { Mark, Strains }
 import ./wording
 
 pub fn write(name: Str, rig: Rig) -> Text {
@@ -26,6 +27,7 @@ pub fn write(name: Str, rig: Rig) -> Text {
   }
 
   var text = "Creep test on rig {name}\n{unicode.format_table(facts, [])}"
+  if rig.program.gauge is some(gauge) { text.add("\nStrain\n{strain_table(rig.strains, gauge)}") }
   if rig.ledger is some(book) { text.add("\nGaps\n{gap_table(book)}") }
   if not rig.alarms_raised.is_empty() {
     text.add("\nAlarms\n")
@@ -57,6 +59,36 @@ fn hold_facts(book: Ledger, program: Program) -> List<List<Text>> {
     ["Qualified", "{format_duration(book.qualified)} of {format_duration(program.hold)} required"],
     ["Not counted", "{format_duration(lost)} in {gaps.size.with_noun("gap", "gaps")}"],
   ]
+}
+
+fn strain_table(strains: Strains, gauge: Gauge) -> Text {
+  latest = strains.latest_strain(gauge).map(strain => "{with_places(strain, 4)}%")
+  var rows: List<List<Text>> = [
+    ["Gauge length", "{short(gauge.length)} mm"],
+    ["Zero", strains.zero.map(zero => "{short(zero.stretch)} mm at {zero.at}") else "not taken"],
+    ["Latest strain", latest else "not measured"],
+  ]
+
+  for mark in strains.marks(gauge) {
+    rows.push(["Time to {short(mark.strain)}%", time_to(mark, strains, gauge)])
+  }
+
+  unicode.format_table(rows, [])
+}
+
+fn time_to(mark: Mark, strains: Strains, gauge: Gauge) -> Text {
+  first = mark.confirmation.confirmed else {
+    return if strains.latest_shows(mark.strain, gauge) { "not confirmed" } else { "not reached" }
+  }
+
+  format_duration(first.qualified) + if first.is_in_gap { ", in a gap" } else { "" }
+}
+
+// Writes `number` with its last `places` digits after the decimal point.
+fn with_places(number: i128, places: Size) -> Text {
+  digits = number.text().trim_prefix("-").pad_start(places + 1, '0')
+  whole = digits.first_bytes(digits.size - places)
+  "{if number < 0 { "-" } else { "" }}{whole}.{digits.last_bytes(places)}"
 }
 
 fn gap_table(book: Ledger) -> Text {

@@ -11,6 +11,7 @@ import ./protocol { Cool, Heat, Load, Request, Status }
 import ./readings { Reading, Verdict, confirms_unloading, judge, looks_loaded, looks_unloaded }
 import ./rupture { Rupture }
 import ./steadiness { Steadiness }
+import ./strains { Strains }
 
 // How often the first heating and the loading are tried. Unloading and cooling have no limit.
 const max_tries = 5
@@ -27,6 +28,7 @@ pub table Reason | description: Str {
   load_in_doubt  | "the load may have gone on and been released unseen"
   switched_off   | "the furnace was switched off at the rig"
   ruptured       | "the specimen ruptured"
+  strain_limit   | "the strain limit was reached"
 }
 
 pub data Stop { at: Moment, reason: Reason }
@@ -66,6 +68,7 @@ pub type Rig {
   pub readonly soak: Steadiness = Steadiness.new(),
   pub readonly ledger: Ledger? = none,
   pub readonly rupture: Rupture = Rupture.new(),
+  pub readonly strains: Strains = Strains.new(),
   pub readonly previous: Reading? = none,
   pub readonly latest: Reading? = none,
   pub readonly alarm: Alarm? = none,
@@ -172,7 +175,7 @@ spec fn qualified_in(book: Ledger?) -> Duration { book?.qualified else 0s }
 pub fn Rig.new(program: Program, now: Moment) -> Rig {
   claim result.program == program and result.phase is :checking
 
-  Rig { program, began: now, updated: now, last_healthy: now }
+  Rig { program, began: now, updated: now, strains: Strains.new(program.gauge), last_healthy: now }
 }
 
 // Takes up a saved test again. Nobody was watching since it was saved, so that time is a gap.
@@ -564,6 +567,7 @@ pub fn Rig.observe(edit self, request: Request, asked_at: Moment, now: Moment, s
     if fresh is some(reading) {
       sighting = Sighting { at: now, qualified: book.qualified, is_in_gap: book.qualified == had }
       @rupture.note(sighting, reading.status, @program)
+      @strains.note(sighting, reading.status, @program)
     }
 
     if book.qualified >= @program.hold { @stop(now, :completed) }
@@ -573,6 +577,7 @@ pub fn Rig.observe(edit self, request: Request, asked_at: Moment, now: Moment, s
   if status is some(heard) { @advance(now, heard, has_changed_unseen) }
   if @phase is :loading | :holding {
     if @rupture.confirmation.confirmed is not none { @stop(now, :ruptured) }
+    if @strains.limit.confirmed is not none { @stop(now, :strain_limit) }
   }
 
   @note_time(now)

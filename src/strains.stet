@@ -1,0 +1,67 @@
+// How far a specimen has stretched since its load went on, and when it reached each strain that its
+// program names.
+import bytes { Bytes }
+import ./confirmation { Confirmation, Sighting }
+import ./program { Gauge, Program, Strain }
+import ./protocol { Millimeters, Status }
+import ./readings { is_load_in_tolerance }
+
+pub data Zero { at: Moment, stretch: Millimeters }
+
+pub data Mark { strain: Strain, confirmation: Confirmation }
+
+// `latest` is the stretch at the last reading that had a strain.
+pub type Strains {
+  pub readonly zero: Zero? = none,
+  pub readonly latest: Millimeters? = none,
+  pub readonly listed: List<Mark> = [],
+  pub readonly limit: Confirmation = Confirmation.new(),
+}
+
+pub Strains is Bytes
+
+pub fn Strains.new(take gauge: Gauge? = none) -> Strains {
+  strains = gauge?.report_strains else []
+  Strains { listed: strains.map(strain => Mark { strain, confirmation: Confirmation.new() }) }
+}
+
+// The latest reading's gain over the zero, in millionths of a millimeter.
+fn Strains.gain(self) -> i128? { i128((try @latest).units) - (try @zero).stretch.units }
+
+// A gain is in millionths, and the other two are in thousandths.
+fn shows(gain: i128?, strain: Strain, gauge: Gauge) -> Bool {
+  gain is some(gained) and gained * 100 >= i128(strain.units) * gauge.length.units
+}
+
+pub fn Strains.latest_shows(self, strain: Strain, gauge: Gauge) -> Bool {
+  shows(@gain(), strain, gauge)
+}
+
+// In ten-thousandths of a percent.
+pub fn Strains.latest_strain(self, gauge: Gauge) -> i128? {
+  ((try @gain()) * 1000).div_round(gauge.length.units, :half_even)
+}
+
+// The listed strains and the limit, in rising order and once each.
+pub fn Strains.marks(self, gauge: Gauge) -> List<Mark> {
+  strain = gauge.stop_at else return @listed
+  others = @listed.filter(mark => mark.strain != strain)
+  (others + [Mark { strain, confirmation: @limit }]).sorted_by(mark => mark.strain.units)
+}
+
+// Takes in a fresh reading in the hold.
+pub fn Strains.note(edit self, sighting: Sighting, status: Status, program: Program) {
+  gauge = program.gauge else return
+  var gain: i128? = none
+  if status.stretch_mm is some(stretch) and is_load_in_tolerance(status, program) {
+    @zero = @zero else Zero { at: sighting.at, stretch }
+    @latest = stretch
+    gain = @gain()
+  }
+
+  for edit mark in @listed {
+    mark.confirmation.note(sighting, shows(gain, mark.strain, gauge), program)
+  }
+
+  if gauge.stop_at is some(strain) { @limit.note(sighting, shows(gain, strain, gauge), program) }
+}
