@@ -1,6 +1,8 @@
 // The report on one rig's test.
 import time { format_duration }
 import unicode
+import ./creep_rate { Slope }
+import ./figures
 import ./ledger { Ledger }
 import ./program { Gauge, Program }
 import ./rig { Rig }
@@ -62,7 +64,7 @@ fn hold_facts(book: Ledger, program: Program) -> List<List<Text>> {
 }
 
 fn strain_table(strains: Strains, gauge: Gauge) -> Text {
-  latest = strains.latest_strain(gauge).map(strain => "{with_places(strain, 4)}%")
+  latest = strains.latest_strain(gauge).map(strain => "{figures.with_places(strain, 4)}%")
   var rows: List<List<Text>> = [
     ["Gauge length", "{short(gauge.length)} mm"],
     ["Zero", strains.zero.map(zero => "{short(zero.stretch)} mm at {zero.at}") else "not taken"],
@@ -73,6 +75,8 @@ fn strain_table(strains: Strains, gauge: Gauge) -> Text {
     rows.push(["Time to {short(mark.strain)}%", time_to(mark, strains, gauge)])
   }
 
+  minimum = strains.rate.minimum.map(slope => rate(slope, gauge))
+  rows.push(["Minimum creep rate", minimum else "not measured"])
   unicode.format_table(rows, [])
 }
 
@@ -84,11 +88,10 @@ fn time_to(mark: Mark, strains: Strains, gauge: Gauge) -> Text {
   format_duration(first.qualified) + if first.is_in_gap { ", in a gap" } else { "" }
 }
 
-// Writes `number` with its last `places` digits after the decimal point.
-fn with_places(number: i128, places: Size) -> Text {
-  digits = number.text().trim_prefix("-").pad_start(places + 1, '0')
-  whole = digits.first_bytes(digits.size - places)
-  "{if number < 0 { "-" } else { "" }}{whole}.{digits.last_bytes(places)}"
+fn rate(slope: Slope, gauge: Gauge) -> Text {
+  (numerator, denominator) = slope.percent_per_hour(gauge.length)
+  "{figures.three_significant(numerator, denominator)}% per hour, "
+    + "from {format_duration(slope.from)} to {format_duration(slope.to)}"
 }
 
 fn gap_table(book: Ledger) -> Text {

@@ -567,7 +567,7 @@ pub fn Rig.observe(edit self, request: Request, asked_at: Moment, now: Moment, s
     if fresh is some(reading) {
       sighting = Sighting { at: now, qualified: book.qualified, is_in_gap: book.qualified == had }
       @rupture.note(sighting, reading.status, @program)
-      @strains.note(sighting, reading.status, @program)
+      @strains.note(sighting, reading.status, is_counting: book.pause is none, program: @program)
     }
 
     if book.qualified >= @program.hold { @stop(now, :completed) }

@@ -1,7 +1,8 @@
-// How far a specimen has stretched since its load went on, and when it reached each strain that its
-// program names.
+// How far a specimen has stretched since its load went on, how fast, and when it reached each
+// strain that its program names.
 import bytes { Bytes }
 import ./confirmation { Confirmation, Sighting }
+import ./creep_rate { CreepRate }
 import ./program { Gauge, Program, Strain }
 import ./protocol { Millimeters, Status }
 import ./readings { is_load_in_tolerance }
@@ -16,6 +17,7 @@ pub type Strains {
   pub readonly latest: Millimeters? = none,
   pub readonly listed: List<Mark> = [],
   pub readonly limit: Confirmation = Confirmation.new(),
+  pub readonly rate: CreepRate = CreepRate.new(),
 }
 
 pub Strains is Bytes
@@ -49,8 +51,14 @@ pub fn Strains.marks(self, gauge: Gauge) -> List<Mark> {
   (others + [Mark { strain, confirmation: @limit }]).sorted_by(mark => mark.strain.units)
 }
 
-// Takes in a fresh reading in the hold.
-pub fn Strains.note(edit self, sighting: Sighting, status: Status, program: Program) {
+// Takes in a fresh reading in the hold. `is_counting` says that it has left the clock running.
+pub fn Strains.note(
+  edit self,
+  sighting: Sighting,
+  status: Status,
+  is_counting: Bool,
+  program: Program,
+) {
   gauge = program.gauge else return
   var gain: i128? = none
   if status.stretch_mm is some(stretch) and is_load_in_tolerance(status, program) {
@@ -64,4 +72,11 @@ pub fn Strains.note(edit self, sighting: Sighting, status: Status, program: Prog
   }
 
   if gauge.stop_at is some(strain) { @limit.note(sighting, shows(gain, strain, gauge), program) }
+
+  // This sees every pause, since the clock only restarts after `steady_for` of fresh readings.
+  if is_counting and status.stretch_mm is some(stretch) {
+    @rate.note(sighting.qualified, stretch, gauge.rate_over)
+  } else {
+    @rate.pause()
+  }
 }

@@ -29,13 +29,14 @@ test "the strain limit ends the test, and the unloading changes no result" {
     Unloaded     confirmed at 1970-01-01T13:53:53.000Z
 
     Strain
-    Gauge length   50 mm
-    Zero           0.2 mm at 1970-01-01T00:00:20.000Z
-    Latest strain  1.0002%
-    Time to 0.1%   1h22m20s
-    Time to 0.5%   6h55m40s
-    Time to 1%     13h52m20s
-    Time to 2%     not reached
+    Gauge length        50 mm
+    Zero                0.2 mm at 1970-01-01T00:00:20.000Z
+    Latest strain       1.0002%
+    Time to 0.1%        1h22m20s
+    Time to 0.5%        6h55m40s
+    Time to 1%          13h52m20s
+    Time to 2%          not reached
+    Minimum creep rate  0.0720% per hour, from 0s to 10h0m0s
 
     Gaps
     1970-01-01T00:00:17.000Z to 1970-01-01T00:01:20.000Z  1m3s  applying the load, load out of tolerance
@@ -71,6 +72,7 @@ test "the stretch of a broken specimen isn't a strain" {
   bench.fake.extensometer_reads = "5"
   expect bench.finish() == :ruptured and bench.reported("Latest strain") == "0.5001%"
   expect bench.times() == ["1h22m20s", "not confirmed", "not reached", "not reached"]
+  expect bench.reported("Minimum creep rate") == "not measured"
 }
 
 test "a strain that's reached outside the band is in a gap" {
@@ -81,6 +83,7 @@ test "a strain that's reached outside the band is in a gap" {
   bench.fake.thermocouple_reads = none
   bench.creep_through(50010)
   expect bench.times() == ["1h5m39s, in a gap", "6h21m19s", "13h17m59s", "not reached"]
+  expect bench.reported("Minimum creep rate") == "0.0720% per hour, from 1h5m39s to 11h5m39s"
 }
 
 test "a restart keeps the zero and the times, and a strain from the outage is in a gap" {
@@ -111,10 +114,11 @@ test "a strain is compared unrounded, and shown to four places" {
 test "a limit that's also listed is reported once, even before there's a zero" {
   bench = hold_of(Program { ..long_test, gauge: Gauge { ..gauge, stop_at: 0.5 } })
   expect report.write("a", bench.rig).contains("""
-    Zero           not taken
-    Latest strain  not measured
-    Time to 0.1%   not reached
-    Time to 0.5%   not reached
-    Time to 2%     not reached
+    Zero                not taken
+    Latest strain       not measured
+    Time to 0.1%        not reached
+    Time to 0.5%        not reached
+    Time to 2%          not reached
+    Minimum creep rate  not measured
     """)
 }
