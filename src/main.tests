@@ -1033,6 +1033,89 @@ test "good strain fields and the least confirm_for don't hide another mistake" w
   })
 }
 
+// Starts rig a, and returns as soon as it has measured its load. Nothing after that changes what
+// it's doing, or is logged, so its progress is only saved for its results.
+fn start_unlogged_hold(fields: Str) -> HostProcess {
+  text = program_text(0).replace(`"10s"}`, `"24h", ` + fields + "}")
+  write_file("a.json", text.replace(`"steady_for": "5s"`, `"steady_for": "1h"`))
+  let_a_stretch("0.2")
+  creep = start_creep("a.json")
+  expect becomes_true(1m, () => Lab.rig(0).load == 12000)
+  wait(100ms)
+  creep
+}
+
+fn let_a_stretch(stretch: Str) {
+  Lab.put(0, FakeRig { ..Lab.rig(0), extensometer_reads: stretch })
+}
+
+test "the zero and each time to a strain are saved at once, and outlast restarts" with scenarios {
+  with_lab(() => {
+    _ = start_unlogged_hold(strain_fields)
+    power_loss()
+    zero = saved("a.txt")
+        .lines()
+        .first_where(line => line.starts_with("Zero"))
+        .map(line => copy line)
+      else panic("the report has a zero")
+    expect zero.contains("  0.2 mm at ")
+
+    let_a_stretch("0.25")
+    second = start_creep("a.json")
+    let_run(second, 5s)
+    rows = saved("a.csv")
+    let_run(second, 27s)
+    power_loss()
+    expect saved("a.csv") == rows
+
+    // The stretch is gone again, so only the progress can show that 0.1% was reached.
+    let_a_stretch("0.2")
+    third = start_creep("a.json")
+    let_run(third, 5s)
+    expect saved("a.txt").contains("Time to 0.1%        0s, in a gap\n")
+    let_a_stretch("0.7")
+    expect third.wait_for_exit(40s) == 1 and is_safely_off(0)
+    expect saved("a.txt").contains("the strain limit was reached; unloaded, furnace off")
+    expect saved("a.txt").contains(zero)
+
+    report = saved("a.txt")
+    again = start_creep("a.json")
+    expect again.wait_for_exit(1s) == 1 and again.stdout().contains(report)
+    expect saved("a.txt") == report and report.contains("Latest strain       1.0000%")
+  })
+}
+
+test "a specimen that breaks in an outage has ruptured, however soon the outage began"
+    with scenarios {
+  with_lab(() => {
+    _ = start_unlogged_hold(`"confirm_for": "10s"`)
+    power_loss()
+    Lab.set_faults(0, [:broken_specimen])
+    wait(5h)
+    creep = start_creep("a.json")
+    expect creep.wait_for_exit(20s) == 1 and is_safely_off(0) and alarms(creep) == []
+    report = saved("a.txt")
+    expect report.contains("the specimen ruptured; unloaded, furnace off")
+    expect report.contains("broke between ") and not report.contains("Strain")
+    again = start_creep("a.json")
+    expect again.wait_for_exit(1s) == 1 and again.stdout().contains(report)
+  })
+}
+
+test "one rig ruptures and one reaches its limit, while the third completes" with scenarios {
+  with_lab(() => {
+    add_fields(0, `"gauge_length_mm": 0.1, "stop_at_strain_pct": 0.01`)
+    creep = start_creep("a.json b.json c.json")
+    wait(30s)
+    Lab.set_faults(1, [:broken_specimen])
+    expect creep.wait_for_exit(40s) == 1 and alarms(creep) == []
+    for rig, result in ["the strain limit was reached", "the specimen ruptured", "complete"] {
+      expect is_safely_off(rig)
+      expect saved("{name_of(rig)}.txt").contains("  {result}; unloaded, furnace off\n")
+    }
+  })
+}
+
 test "a test is only resumed with the same strain fields and confirm_for" with scenarios {
   (was, now) = each(
     (`mm": 50`, `mm": 25`),

@@ -216,6 +216,17 @@ pub fn Rig.fresh_reading(self) -> Reading? {
   if @was_answered and readings.is_fresh(@previous, reading, @program) { reading } else { none }
 }
 
+// What a restart couldn't find out again, so that each has to be saved at once.
+pub data Findings { has_borne_load: Bool = false, has_zero: Bool = false, strains_reached: Int = 0 }
+
+pub fn Rig.findings(self) -> Findings {
+  Findings {
+    has_borne_load: @rupture.last_loaded is not none,
+    has_zero: @strains.zero is not none,
+    strains_reached: @strains.listed.count(mark => mark.confirmation.confirmed is not none),
+  }
+}
+
 fn Rig.is_unloaded(self) -> Bool {
   @latest is some(reading) and confirms_unloading(@previous, reading, @program)
 }

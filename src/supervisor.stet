@@ -5,7 +5,7 @@ import ./controller { Controller }
 import ./program { Assignment }
 import ./records { Records }
 import ./report
-import ./rig { Alarm, Rig }
+import ./rig { Alarm, Findings, Rig }
 import ./screen { Screen }
 import ./shutdown { Shutdown }
 import ./stretch_log
@@ -25,6 +25,7 @@ type Supervisor {
   signals_seen: Int = 0,
   activity_shown: Text = "",
   alarm_shown: (Alarm, Moment)? = none,
+  findings_recorded: Findings = Findings {},
   is_silent: Bool = false,
   period_recorded: Moment? = none,
   owes_row: Bool = false,
@@ -194,7 +195,8 @@ fn Supervisor.poll(edit self, asked_at: Moment) -> Bool {
   true
 }
 
-// Shows and saves any change. Its row in the log waits for the next fresh reading.
+// Shows and saves any change. Its row in the log waits for the next fresh reading. A new finding is
+// only saved.
 fn Supervisor.publish(edit self) {
   // A new alarm goes to the screen and to the records.
   claim @alarm_shown?.0 == @rig.alarm
@@ -206,10 +208,13 @@ fn Supervisor.publish(edit self) {
   is_new_alarm = @rig.alarm != @alarm_shown?.0
   is_new_activity = @show_activity()
   @show_alarm()
-  if is_new_activity or is_new_alarm {
+  findings = @rig.findings()
+  if is_new_activity or is_new_alarm or findings != @findings_recorded {
     Records.post(records.Batch { rig: @rig, rows: "" })
-    @owes_row = true
+    @findings_recorded = findings
   }
+
+  if is_new_activity or is_new_alarm { @owes_row = true }
 }
 
 // Returns whether it has changed.
