@@ -27,21 +27,21 @@ pub fn Strains.new(take gauge: Gauge? = none) -> Strains {
   Strains { listed: strains.map(strain => Mark { strain, confirmation: Confirmation.new() }) }
 }
 
-// The latest reading's gain over the zero, in millionths of a millimeter.
-fn Strains.gain(self) -> i128? { i128((try @latest).units) - (try @zero).stretch.units }
-
-// A gain is in millionths, and the other two are in thousandths.
-fn shows(gain: i128?, strain: Strain, gauge: Gauge) -> Bool {
-  gain is some(gained) and gained * 100 >= i128(strain.units) * gauge.length.units
+// A stretch is in millionths, and a strain and a gauge length are in thousandths.
+fn shows(stretch: Millimeters?, zero: Zero?, strain: Strain, gauge: Gauge) -> Bool {
+  stretch is some(now)
+    and zero is some(first)
+    and (i128(now.units) - first.stretch.units) * 100 >= i128(strain.units) * gauge.length.units
 }
 
 pub fn Strains.latest_shows(self, strain: Strain, gauge: Gauge) -> Bool {
-  shows(@gain(), strain, gauge)
+  shows(@latest, @zero, strain, gauge)
 }
 
 // In ten-thousandths of a percent.
 pub fn Strains.latest_strain(self, gauge: Gauge) -> i128? {
-  ((try @gain()) * 1000).div_round(gauge.length.units, :half_even)
+  gain = i128((try @latest).units) - (try @zero).stretch.units
+  (gain * 1000).div_round(gauge.length.units, :half_even)
 }
 
 // The listed strains and the limit, in rising order and once each.
@@ -60,21 +60,22 @@ pub fn Strains.note(
   program: Program,
 ) {
   gauge = program.gauge else return
-  var gain: i128? = none
-  if status.stretch_mm is some(stretch) and is_load_in_tolerance(status, program) {
+  loaded_stretch = if is_load_in_tolerance(status, program) { status.stretch_mm } else { none }
+  if loaded_stretch is some(stretch) {
     @zero = @zero else Zero { at: sighting.at, stretch }
     @latest = stretch
-    gain = @gain()
   }
 
   for edit mark in @listed {
-    mark.confirmation.note(sighting, shows(gain, mark.strain, gauge), program)
+    mark.confirmation.note(sighting, shows(loaded_stretch, @zero, mark.strain, gauge), program)
   }
 
-  if gauge.stop_at is some(strain) { @limit.note(sighting, shows(gain, strain, gauge), program) }
+  if gauge.stop_at is some(strain) {
+    @limit.note(sighting, shows(loaded_stretch, @zero, strain, gauge), program)
+  }
 
   // This sees every pause, since the clock only restarts after `steady_for` of fresh readings.
-  if is_counting and status.stretch_mm is some(stretch) {
+  if is_counting and loaded_stretch is some(stretch) {
     @rate.note(sighting.qualified, stretch, gauge.rate_over)
   } else {
     @rate.pause()
