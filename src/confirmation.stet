@@ -16,10 +16,37 @@ pub type Confirmation { pub readonly wait: Wait? = none, pub readonly confirmed:
 // A restart begins the wait again.
 pub Confirmation is Bytes { skip wait }
 
+// What a fresh reading does to a confirmation. It's confirmed exactly when an unbroken run of
+// readings that show it has lasted for `confirm_for`, and is then dated from the first of them.
+pub spec fn is_waited_for(
+  was: Confirmation,
+  next: Confirmation,
+  reading: Sighting,
+  is_shown: Bool,
+  program: Program,
+) -> Bool {
+  if was.confirmed is not none { return next == was }
+  if not is_shown { return next.wait is none and next.confirmed is none }
+  next.wait is some(wait)
+    and wait.last == reading.at
+    and (if was.wait is some(earlier) and reading.at - earlier.last <= program.quiet_after {
+      wait.first == earlier.first
+    } else {
+      wait.first == reading
+    })
+    and if wait.last - wait.first.at >= program.confirm_for {
+      next.confirmed == wait.first
+    } else {
+      next.confirmed is none
+    }
+}
+
 pub fn Confirmation.new() -> Confirmation { Confirmation {} }
 
 // Takes in a fresh reading, which shows it or doesn't.
 pub fn Confirmation.note(edit self, sighting: Sighting, is_shown: Bool, program: Program) {
+  claim is_waited_for(old self, self, sighting, is_shown, program)
+
   if @confirmed is not none { return }
   if not is_shown {
     @wait = none

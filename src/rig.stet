@@ -4,14 +4,14 @@
 // Each request is chosen from what the controller last reported, and not from what was sent. So a
 // command that was lost, refused or forgotten in a restart is simply chosen again.
 import bytes { Bytes }
-import ./confirmation { Sighting }
+import ./confirmation { Sighting, is_waited_for }
 import ./ledger { Ledger }
 import ./program { Program }
 import ./protocol { Cool, Heat, Load, Request, Status }
 import ./readings { Reading, Verdict, confirms_unloading, judge, looks_loaded, looks_unloaded }
 import ./rupture { Rupture }
 import ./steadiness { Steadiness }
-import ./strains { Strains }
+import ./strains { Strains, shows_strain }
 
 // How often the first heating and the loading are tried. Unloading and cooling have no limit.
 const max_tries = 5
@@ -104,6 +104,19 @@ pub type Rig {
     }
   }
 
+  // A test only ends for rupture or strain once that's confirmed.
+  claim every method except [advance, stop] {
+    if (old @phase).stop() is none and @phase.stop() is some(stop) {
+      (stop.reason is not :ruptured or @rupture.confirmation.confirmed is not none)
+        and (stop.reason is not :strain_limit or @strains.limit.confirmed is not none)
+    }
+  }
+
+  // Nothing but a reply changes the strains or confirms a rupture, so resuming a test doesn't.
+  claim every method except [observe] {
+    @strains == old @strains and @rupture.confirmation == old @rupture.confirmation
+  }
+
 // What was heard before a restart shows nothing about the rig afterward, so it isn't saved.
 pub Rig is Bytes {
   skip soak
@@ -170,10 +183,30 @@ spec fn is_soak_overdue(rig: Rig, now: Moment) -> Bool {
     and now >= began + (rig.program.soak + rig.program.soak_leeway)
 }
 
+spec fn bears_load(status: Status, program: Program) -> Bool {
+  status.load_n is some(load) and program.load_low <= load <= program.load_high
+}
+
+spec fn shows_rupture(status: Status, program: Program) -> Bool {
+  status.demand_n == program.load
+    and status.load_n is some(load)
+    and load.units.abs() <= program.unloaded_within.units
+}
+
 spec fn qualified_in(book: Ledger?) -> Duration { book?.qualified else 0s }
+
+// When the reading came that took a rig from `was` to `next`.
+spec fn seen(was: Rig, next: Rig, now: Moment) -> Sighting {
+  qualified = qualified_in(next.ledger)
+  Sighting { at: now, qualified, is_in_gap: qualified == qualified_in(was.ledger) }
+}
 
 pub fn Rig.new(program: Program, now: Moment) -> Rig {
   claim result.program == program and result.phase is :checking
+  claim result.rupture.last_loaded is none and result.strains.zero is none
+  claim [result.rupture.confirmation, result.strains.limit].all(end => {
+    end.wait is none and end.confirmed is none
+  })
 
   Rig { program, began: now, updated: now, strains: Strains.new(program.gauge), last_healthy: now }
 }
@@ -414,6 +447,94 @@ pub fn Rig.observe(edit self, request: Request, asked_at: Moment, now: Moment, s
       and @ledger is some(book)
       and book.qualified >= @program.hold {
     @phase.stop()?.reason == :completed
+  }
+
+  // Only a fresh reading in the hold bears on the results, and each one does.
+  spec is_fresh_in_hold = old @phase is :loading | :holding
+    and old @ledger is not none
+    and status is some(reply)
+    and is_new_and_recent(old @latest, Reading { asked_at, at: now, status: reply }, old @program)
+  claim if not is_fresh_in_hold { @rupture == old @rupture and @strains == old @strains }
+
+  // A rupture is only looked for once the load has been measured within tolerance.
+  claim if is_fresh_in_hold and status is some(heard) {
+    if old @rupture.last_loaded is none and not bears_load(heard, @program) {
+      @rupture == old @rupture
+    } else {
+      @rupture.last_loaded is not none
+        and is_waited_for(
+          old @rupture.confirmation,
+          @rupture.confirmation,
+          seen(old self, self, now),
+          shows_rupture(heard, @program),
+          @program,
+        )
+    }
+  }
+
+  // It broke after the last reading that measured more.
+  claim if is_fresh_in_hold and old @rupture.last_loaded is not none {
+    spec measures_more =
+      status?.load_n is some(load) and load.units.abs() > @program.unloaded_within.units
+    @rupture.last_loaded == if measures_more { now } else { old @rupture.last_loaded }
+  }
+
+  // The zero is the first reading that has a strain, and never moves.
+  claim if is_fresh_in_hold
+      and old @strains.zero is none
+      and @program.gauge is not none
+      and status is some(heard)
+      and bears_load(heard, @program)
+      and heard.stretch_mm is some(stretch) {
+    @strains.zero is some(zero) and zero.at == now and zero.stretch == stretch
+  } else {
+    @strains.zero == old @strains.zero
+  }
+
+  // The limit and each listed strain have their own waits.
+  claim if is_fresh_in_hold and status is some(heard) and @program.gauge?.stop_at is some(limit) {
+    is_waited_for(
+      old @strains.limit,
+      @strains.limit,
+      seen(old self, self, now),
+      shows_strain(heard, @strains.zero, @program, limit),
+      @program,
+    )
+  } else {
+    @strains.limit == old @strains.limit
+  }
+
+  claim @strains.listed.size == old @strains.listed.size
+  claim if is_fresh_in_hold and status is some(heard) and @program.gauge is not none {
+    every index, mark in @strains.listed {
+      spec was = (old @strains.listed)[index]
+      mark.strain == was.strain
+        and is_waited_for(
+          was.confirmation,
+          mark.confirmation,
+          seen(old self, self, now),
+          shows_strain(heard, @strains.zero, @program, mark.strain),
+          @program,
+        )
+    }
+  }
+
+  // The hold doesn't go on once either end is confirmed.
+  claim if @phase is :loading | :holding {
+    @rupture.confirmation.confirmed is none and @strains.limit.confirmed is none
+  }
+
+  // A specimen that still bears its load is never written off as broken.
+  claim if @rupture.confirmation.confirmed != old @rupture.confirmation.confirmed {
+    status?.load_n is some(load) and load.units.abs() <= @program.unloaded_within.units
+  }
+
+  // No glitch in a single reading ends a test that has to wait for confirmation.
+  claim if @program.confirm_for > 0s {
+    (@rupture.confirmation.confirmed == old @rupture.confirmation.confirmed
+        or old @rupture.confirmation.wait is not none)
+      and (@strains.limit.confirmed == old @strains.limit.confirmed
+        or old @strains.limit.wait is not none)
   }
 
   // A reading outside the band starts the soak again, and pauses the clock.

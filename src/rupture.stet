@@ -23,9 +23,13 @@ pub fn Rupture.resume(edit self, last_good_reading: Moment?) {
 
 // Takes in a fresh reading in the hold.
 pub fn Rupture.note(edit self, sighting: Sighting, status: Status, program: Program) {
-  if @last_loaded is none and not is_load_in_tolerance(status, program) { return }
   is_loaded = measures_load(status, program)
-  if is_loaded { @last_loaded = sighting.at }
+  if @last_loaded is none {
+    if not is_load_in_tolerance(status, program) { return }
+    @last_loaded = sighting.at
+  } else if is_loaded {
+    @last_loaded = sighting.at
+  }
 
   is_shown = status.demand_n == program.load and status.load_n is not none and not is_loaded
   @confirmation.note(sighting, is_shown, program)

@@ -1,7 +1,7 @@
 // How far a specimen has stretched since its load went on, how fast, and when it reached each
 // strain that its program names.
 import bytes { Bytes }
-import ./confirmation { Confirmation, Sighting }
+import ./confirmation { Confirmation, Sighting, is_waited_for }
 import ./creep_rate { CreepRate }
 import ./program { Gauge, Program, Strain }
 import ./protocol { Millimeters, Status }
@@ -21,6 +21,16 @@ pub type Strains {
 }
 
 pub Strains is Bytes
+
+// The claims spell this out from the reply, so that a slip in `shows` can't hide.
+pub spec fn shows_strain(status: Status, zero: Zero?, program: Program, strain: Strain) -> Bool {
+  status.load_n is some(load)
+    and program.load_low <= load <= program.load_high
+    and status.stretch_mm is some(stretch)
+    and zero is some(first)
+    and program.gauge is some(gauge)
+    and (stretch.units - first.stretch.units) * 100 >= strain.units * gauge.length.units
+}
 
 pub fn Strains.new(take gauge: Gauge? = none) -> Strains {
   strains = gauge?.report_strains else []
@@ -59,6 +69,16 @@ pub fn Strains.note(
   is_counting: Bool,
   program: Program,
 ) {
+  claim @listed.size == old @listed.size
+  claim if program.gauge is not none {
+    every index, mark in @listed {
+      spec was = (old @listed)[index]
+      spec is_shown = shows_strain(status, @zero, program, mark.strain)
+      mark.strain == was.strain
+        and is_waited_for(was.confirmation, mark.confirmation, sighting, is_shown, program)
+    }
+  }
+
   gauge = program.gauge else return
   loaded_stretch = if is_load_in_tolerance(status, program) { status.stretch_mm } else { none }
   if loaded_stretch is some(stretch) {

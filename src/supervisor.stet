@@ -205,6 +205,12 @@ fn Supervisor.publish(edit self) {
       and any Records.post(batch) returned _ { batch.rig.alarm == alarm }
   }
 
+  // So does a new zero, without waiting for `log_every`.
+  claim @findings_recorded.has_zero == (@rig.strains.zero is not none)
+  claim if @rig.strains.zero is not none and not old @findings_recorded.has_zero {
+    any Records.post(batch) returned _ { batch.rig.strains.zero == @rig.strains.zero }
+  }
+
   is_new_alarm = @rig.alarm != @alarm_shown?.0
   is_new_activity = @show_activity()
   @show_alarm()
