@@ -21,6 +21,7 @@ class Rig:
         self.requests_to_lose = 0
         self.has_open_thermocouple = False
         self.is_jammed = False  # the load won't come off
+        self.is_broken = False  # the specimen has ruptured
         self.is_ruined = False  # it was cooled under load
 
     def move(self):
@@ -28,7 +29,9 @@ class Rig:
         elapsed, self.moved_at = now - self.moved_at, now
         share = 1 - math.exp(-8 * elapsed)
         self.temperature += ((self.setpoint or 20) + self.drift - self.temperature) * share
-        if not self.is_jammed:
+        if self.is_broken:
+            self.load = 0.0
+        elif not self.is_jammed:
             self.load += (self.demand - self.load) * share
         if self.load > 50:
             self.seconds_loaded += elapsed

@@ -1,6 +1,7 @@
 #!/usr/bin/env python3
 """Runs the built program against the demo's rigs, with real sockets, signals, pipes and time."""
 import os
+import re
 import signal
 import subprocess
 import sys
@@ -83,7 +84,30 @@ def a_shutdown_during_a_lost_request_with_an_open_thermocouple():
     assert creep.wait(timeout=90) == 1 and is_safely_off(rig)
 
 
+def a_rupture_during_a_kill_and_a_strain_limit_with_a_very_long_list():
+    broken, strained = rigs = [start_rig(), start_rig()]
+    fields = {
+        "confirm_for": "500ms", "rate_over": "500ms", "gauge_length_mm": 0.1,
+        "report_strains_pct": [n / 1000 for n in range(1, 100_001)], "stop_at_strain_pct": 60,
+    }
+    creep = start("results", rigs, "1000h", fields)
+    wait_until(lambda: all("% per hour" in report("results", n) for n in range(2)))
+    creep.kill()
+    creep.wait()
+    zeros = [re.search("Zero .* mm at .*", report("results", n))[0] for n in range(2)]
+
+    broken.is_broken = True
+    strained.seconds_loaded += 2000  # That stretches it by over 100%.
+    creep = start("results", rigs, "1000h", fields)
+    assert creep.wait(timeout=90) == 1 and all(map(is_safely_off, rigs))
+    for number, result in enumerate(["the specimen ruptured", "the strain limit was reached"]):
+        text = report("results", number)
+        assert f"{result}; unloaded, furnace off" in text and zeros[number] in text
+        assert text.count("\nTime to ") == 100_000
+
+
 a_full_lab_with_stuck_rigs_and_nobody_reading()
 a_kill_and_then_a_shutdown_with_a_jammed_rig()
 a_restart_with_damaged_and_forgotten_progress()
 a_shutdown_during_a_lost_request_with_an_open_thermocouple()
+a_rupture_during_a_kill_and_a_strain_limit_with_a_very_long_list()
