@@ -3,7 +3,7 @@
 Supervises long creep tests on several rigs at once. For each rig it heats, soaks, applies the load,
 and holds until there's enough qualified time. Then it unloads, and switches the furnace off only
 once the load sensor confirms that. Without confirmation it keeps the furnace on, raises an alarm
-and keeps trying.
+and keeps trying. A test also ends if its specimen ruptures or reaches a strain limit.
 
     creep --out FOLDER PROGRAM...
 
@@ -36,7 +36,7 @@ It prints what each rig is doing, any `ALARM`, and each rig's report. In FOLDER 
 | Exit code | Meaning (the highest of any rig) |
 |-|-|
 | 0 | Every test is complete |
-| 1 | A test ended early |
+| 1 | A test ended early, which includes a rupture and the strain limit |
 | 2 | An option, a program or the folder is wrong. No rig was touched, so one that was hot still is |
 | 3 | Some records couldn't be saved |
 | 4 | A rig may still be hot or under load, and someone has to look at it |
@@ -65,6 +65,12 @@ A JSON file for each rig, such as [demo/a.json](demo/a.json). Times look like `"
 | `confirm_for` | 10s | How long fresh readings have to show a rupture or a strain |
 | `poll_every`, `reply_within` | 1s, 2s | How often to ask the controller, and how long to wait for it. Only `cool` is waited for past `quiet_after` |
 | `log_every` | 1m | How often to log the stretch and save the progress |
+| `gauge_length_mm` | | Optional. The next three need it, and without it there are no strain results |
+| `report_strains_pct` | | Optional. A strictly rising list of strains to report the time to |
+| `stop_at_strain_pct` | | Optional. The strain that ends the test |
+| `rate_over` | 10h | The length of the windows for the minimum creep rate |
+
+The gauge length and the strains are above 0, with three decimal places at most.
 
 The soak has three alarms. None ends the test, and if several are due, the first here is shown:
 
@@ -73,6 +79,40 @@ The soak has three alarms. None ends the test, and if several are due, the first
 | a sensor or the controller has gone quiet | After `alarm_after` with no fresh reading of every sensor | By such a reading |
 | the furnace is above its band | When its temperature readings have all been above it for `alarm_after` | By the first that isn't |
 | the soak has not finished in time | `soak_within` after this run began heating the rig | When the soak is over |
+
+## Results
+A rupture or a strain is *confirmed* once fresh readings have all shown it for `confirm_for`. A
+fresh reading that doesn't, over `quiet_after` without one, or a restart begins the wait again.
+
+**Rupture.** Once a test has measured its load within tolerance, a reading shows rupture if the load
+is still demanded but measures within `unloaded_within_n` of zero. When that's confirmed, the test
+ends with the usual shutdown. The report gives the qualified time, and says that it broke between
+the last fresh reading that measured more and the first confirming one.
+
+**A load cell that fails to zero looks the same as a rupture.** It ends the test, and its zero then
+confirms the unloading too.
+
+**Strain.** Only a fresh reading in the hold, with a stretch and with the load within tolerance, has
+a strain, whatever its temperature. The first is the zero. Strain is the stretch gained since then,
+as a percentage of the gauge length. With `gauge_length_mm`, every report has a table like this:
+
+    Gauge length        50 mm
+    Zero                0.2 mm at 2027-01-06T09:00:00.000Z
+    Latest strain       1.0002%
+    Time to 0.1%        1h5m39s, in a gap
+    Time to 0.5%        6h21m19s
+    Time to 1%          13h17m59s
+    Time to 2%          not reached
+    Minimum creep rate  0.0720% per hour, from 1h5m39s to 11h5m39s
+
+- Each listed strain, and the limit, has the qualified time at its first confirming reading. That's
+  `in a gap` if the reading added no qualified time. Until then it's `not reached`, or
+  `not confirmed` if the latest strain shows it.
+- The test ends when the limit is confirmed. If that reading also completes the hold, it's complete.
+- A window begins at the reading that starts or restarts the clock, and ends at the first one at
+  least `rate_over` later, which begins the next. A pause discards an unfinished one. Its rate is the
+  least-squares slope over all its fresh readings, and the earliest wins a tie. With no whole
+  window, the minimum is `not measured`.
 
 ## A controller
 It listens on TCP, and answers each line of JSON with one line. [demo/rigs.py](demo/rigs.py) is one.
@@ -147,6 +187,17 @@ saved.
   to it ends the test. So does a `read` before then that shows a new revision and no demand, since
   the load may have gone on and off unseen.
 
+**Rupture and strain**
+- A test only ends for rupture or strain once that's confirmed, and the hold never goes on after it.
+- Either of those, or a listed strain, is confirmed exactly when an unbroken run of fresh readings
+  in the hold has shown it for `confirm_for`, with none more than `quiet_after` from the last. It's
+  dated from the first of them, and is in a gap exactly when that one added no qualified time.
+- No reading shows rupture until a fresh one has measured the load within tolerance. Taking older
+  progress's qualified time as such a reading is only tested.
+- The zero is the first reading that has a strain. No later reading, signal or resuming changes it,
+  or a time to a strain. That they're read back from the disk as they were saved is only tested.
+- The shutdown after either end is the one above.
+
 **The loop that runs a rig**
 - It only sends the requests that those rules choose, and it gives the rules every reply.
 - It queues each new alarm for the screen and the report before it waits again.
@@ -160,6 +211,9 @@ That a rig's time never runs backward is checked as the program runs.
 - That a test does finish, and that a shutdown does end unloaded and off, with retries and late
   commands. That depends on the controller too.
 - Reading program files and replies, including rounding and a wild value from one sensor.
+- The minimum creep rate, the latest strain, and that the report lists each strain once and in
+  order. They're compared with a slow model, or with cases that were worked out by hand.
+- That a restart begins a wait for confirmation again, and that the zero is saved at once.
 - Writing requests, reconnecting, and refusing two programs for one controller.
 - That a released load isn't put back after a restart.
 - That the rules are given the real time, even if the date is set, that a wait does end at its limit
@@ -167,7 +221,7 @@ That a rig's time never runs backward is checked as the program runs.
 - That what's queued is printed and saved, and that logs and reports show what the rules worked out.
 - When the other alarms are raised, which one is shown if several are due, and giving up on a rig.
 - That damaged or forgotten progress is found and left as it is, while the other rigs resume, and
-  that progress from before `soak_within` and the checksum still resumes.
+  that progress from before `soak_within`, the checksum and the results still resumes.
 - That a stuck rig, a bad disk or unread output holds up no other rig. test/real_rigs.py runs 200.
 - Signals, and resuming after kills, power cuts and disk faults, which a simulation injects.
 
