@@ -110,8 +110,8 @@ as a percentage of the gauge length. With `gauge_length_mm`, every report has a 
   `not confirmed` if the latest strain shows it.
 - The test ends when the limit is confirmed. If that reading also completes the hold, it's complete.
 - A window begins at the reading that starts or restarts the clock, and ends at the first one at
-  least `rate_over` later, which begins the next. A pause discards an unfinished one. Its rate is the
-  least-squares slope over all its fresh readings, and the earliest wins a tie. With no whole
+  least `rate_over` later, which begins the next. A pause discards an unfinished one. Its rate is
+  the least-squares slope over all its fresh readings, and the earliest wins a tie. With no whole
   window, the minimum is `not measured`.
 
 ## A controller
