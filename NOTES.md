@@ -1,14 +1,15 @@
 # Notes
 
 ## Open questions
-- **What if the supervisor is killed before the zero reaches the disk?** The next run takes a new
-  zero, so its strains leave out what was gained until then. The zero's time in the report shows it.
-- **Does a reading that isn't fresh count as having measured the load?** It doesn't, so a specimen
-  that breaks before any fresh reading has the load within tolerance is a gap, with its alarm.
+- **Should an overheating furnace be switched off even if its unloading can't be confirmed?** The
+  ticket says that it's switched off, but rule 1 forbids that, so rule 1 wins. With a jammed frame
+  or a quiet load sensor, even in the soak, the test ends but the furnace stays on, with the
+  unloading's alarm. If it goes off under load, it's still switched on again. So only a trip in the
+  controller protects such a furnace.
 
 ## Rules that must always hold
 1. My specimen is never cooled until its unloading has been confirmed. Without that, the furnace
-   stays hot and I get an alarm. That goes for a broken one too.
+   stays hot and I get an alarm. That goes for a broken one too, and for a furnace that overheats.
 2. Time only counts while my specimen is under its load, with fresh readings inside my band. After
    a gap, it doesn't count until the readings are steady again.
 3. A test isn't called complete until it has all the qualified time that I asked for.
@@ -20,9 +21,19 @@
 9. A soak that overruns `soak_within` always has an alarm.
 10. A test only ends for rupture or strain after `confirm_for` of fresh readings that all show it.
 11. A restart never changes a saved zero, or a saved time to a strain.
+12. A test only ends for overheating after `confirm_for` of fresh readings that are all above
+    `trip_c`.
+13. Once overheating is confirmed, the test doesn't go on, and no more time is counted.
 
 ## Other rules
-- A gap that never ends, or a furnace that's turned up under load, leaves the rig hot with an alarm.
+- A gap that never ends, or a furnace that's turned up under load, leaves the rig hot with an alarm,
+  unless it goes above `trip_c`.
+- The reading that passes a rig's first check is the first that can show overheating. A rig that's
+  left alone isn't switched off, however hot it is.
+- Overheating is still looked for during a shutdown, until the furnace is off. It's then saved at
+  once and reported, but changes neither the result nor the exit code, even if that's 0.
+- Switching off doesn't wait for the disk. If overheating is never saved, the next run doesn't know
+  of it, so a test that was still soaking starts again.
 - A rig that's under load when a new test starts is left exactly as it is, with an alarm.
 - A furnace that goes off under load is switched on again. A controller whose own safety trip has
   fired has to refuse that.
@@ -32,6 +43,8 @@
   wait for a rupture to be confirmed.
 - A fresh reading whose load sensor is quiet shows no rupture and no strain, so it begins each wait
   again. One with no stretch does that for the strains. A reading that isn't fresh changes nothing.
+- Only a fresh reading counts as having measured the load. A specimen that breaks before one has the
+  load within tolerance is a gap, with its alarm.
 - A load that measures further below zero than `unloaded_within_n` isn't a rupture, and counts as
   having measured more.
 - If one reading confirms the strain limit and shows the load changed at the rig, the result is the
@@ -40,6 +53,8 @@
   the specimen breaking after that one, until a later one measures the load.
 - The progress is saved at once when the load is first measured within tolerance, and when a strain
   is confirmed, as it is for the zero. Those add no row to the log.
+- If the supervisor is killed before the zero reaches the disk, the next run takes a new zero, so
+  its strains leave out what was gained until then. The zero's time in the report shows it.
 - Strains and rates are worked out exactly, and only rounded for the report, with halves going to
   the even digit. Either may be negative, and the minimum rate is then the most negative.
 - Every hold begins with a gap, while the load goes on and the readings become steady.
