@@ -1135,6 +1135,40 @@ test "a test is only resumed with the same strain fields and confirm_for" with s
   })
 }
 
+test "a trip_c that's wrong is refused by name, with its file" with scenarios {
+  trip = each("653", "600", "10000.001", "700.0001", `"hot"`)
+  with_lab(() => {
+    add_fields(0, `"trip_c": 700`)
+    add_fields(1, `"trip_c": ` + trip)
+    outcome = run_command("--out out {each("b.json", "a.json b.json")}")
+    expect outcome.exit_code == 2 and outcome.stdout == ""
+    expect outcome.stderr.contains("trip_c") and outcome.stderr.contains("b.json")
+  })
+}
+
+test "the lowest and the highest trip_c don't hide another mistake" with scenarios {
+  with_lab(() => {
+    add_fields(0, `"trip_c": 653.001`)
+    text = program_text(1).replace("7001", "7000")
+    write_file("b.json", text.replace(`"soak"`, `"trip_c": 10000, "soak"`))
+    outcome = run_command("--out out a.json b.json")
+    expect outcome.exit_code == 2 and outcome.stdout == "" and outcome.stderr.contains("controller")
+  })
+}
+
+test "a test is only resumed with the same trip_c" with scenarios {
+  other = each(`"trip_c": 700.001`, `"trip_c": null`)
+  with_lab(() => {
+    add_fields(0, `"trip_c": 700`)
+    kill_during_the_holds()
+    add_fields(0, other)
+    outcome = run_command("--out out a.json b.json")
+    expect outcome.exit_code == 2 and outcome.stderr.contains("different program")
+    add_fields(0, `"trip_c": 700`)
+    expect start_creep("a.json b.json").wait_for_exit(1m) == 0
+  })
+}
+
 const names_of_this_host: List<Text> = [
   "127.0.0.1", "localhost", "LocalHost", "[::ffff:127.0.0.1]", "[0:0:0:0:0:ffff:7f00:1]",
 ]

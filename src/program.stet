@@ -54,6 +54,7 @@ pub data Program {
   soak_leeway: Duration = usual_soak_leeway,
   confirm_for: Duration = usual_confirm_for,
   gauge: Gauge? = none,
+  trip: Celsius? = none,
 }
 
 // A program, and the rig to run it on.
@@ -78,6 +79,7 @@ data ProgramFile is Json {
   target_c: Temperature,
   band_low_c: Temperature,
   band_high_c: Temperature,
+  trip_c: Temperature? = none,
   soak: Period,
   soak_within: Period? = none,
   load_n: Force,
@@ -97,6 +99,8 @@ data ProgramFile is Json {
   rate_over: Period? = none,
 }
   where band_low_c <= target_c <= band_high_c, "target_c must be inside the band",
+    trip_c is none or (trip_c is some(trip) and trip > band_high_c),
+    "trip_c must be above band_high_c",
     // Otherwise one reading could show both that the load is on and that it's off.
     unloaded_within_n < load_n - load_tolerance_n,
     "unloaded_within_n must be less than load_n minus load_tolerance_n",
@@ -132,6 +136,7 @@ fn ProgramFile.program(self) -> Program {
       else usual_soak_leeway,
     confirm_for: @confirm_for.duration(),
     gauge: @gauge(),
+    trip: @trip_c,
   }
 }
 

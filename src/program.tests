@@ -55,6 +55,11 @@ test "each optional time sets its own limit" {
   }
 }
 
+test "trip_c sets the trip, and nothing else" {
+  expect program_from(required_fields + `, "trip_c": 700.5`)
+    == Program { ..with_defaults, trip: 700.5 }
+}
+
 test "a gauge length is all that strain results need" {
   expect program_from(required_fields + `, "gauge_length_mm": 25.4`).gauge
     == Gauge { length: 25.4, report_strains: [], stop_at: none, rate_over: 10h }

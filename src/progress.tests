@@ -128,3 +128,30 @@ test "older progress that never had its load can't" {
     expect bench.rig.phase is :holding and bench.rig.alarm == :not_counting
   })
 }
+
+// A hold with 1 s of qualified time, as it was saved before programs had a `trip_c`.
+const before_trips: Str = """
+  gk6Fh6tZFwGCOQW73k4xMjcuMC4wLjE6NzAwMIy2NU9b52pcee55r4wEtnjo8PIx9Xv1pfYbgLqMAZL0Bn4h7j4MQvZP
+  qlkPWteLlIxdnB6fqaEouge+7r9+5M7zVfUbAC0xARqAhB4ZUMMaQEtMGoCWmBrI9gkcACCdtAYaQEa1GoCWmBqAlpga
+  WN8J4BoQ6wkaQEIPGgAbtxuAw8kBGkBLTBrA77gAG4C6jAGCHUrVahuAuowBga5X4IU2A+QyDGwjwe7r4IF2seDgYIGu
+  V+ACwFFqhmoSySz1NcVZ52oJoxpAQg+BnDqCwJD4uxsALTEBG4C6jAEbgLqMAaEDYQq4FZwmG0B4fQEbQGYDAWLAAXvA
+  uiobQGYDAeDgAWAblqYIKg==
+  """
+
+test "progress from before trip_c is resumed with its unchanged program, and no other" {
+  with_rig_a(assignment => {
+    io.save("a.state", old_progress(before_trips))
+    with_trip = Assignment {
+      ..assignment,
+      program: program.Program { ..assignment.program, trip: 700 },
+    }
+
+    expect load(".", with_trip) fails error.Error { .. }
+
+    saved = load(".", assignment) else panic("it was in its hold")
+    expect saved.ledger?.qualified == 1s
+    var bench = counting()
+    bench.restart_from(saved)
+    expect bench.finish() == :completed
+  })
+}

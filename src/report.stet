@@ -42,6 +42,7 @@ pub fn write(name: Str, rig: Rig) -> Text {
 fn temperature(program: Program) -> Text {
   "{short(program.target)} C ({short(program.band_low)} to {short(program.band_high)}), "
     + "with a soak of {format_duration(program.soak)}"
+    + (program.trip.map(trip => " and a trip above {short(trip)} C") else "")
 }
 
 fn load(program: Program) -> Text {

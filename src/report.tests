@@ -1,5 +1,6 @@
 import ./bench { Bench, counting }
 import ./lab { FakeRig }
+import ./samples { at, usual }
 
 test "the report accounts for every gap" {
   var bench = counting()
@@ -56,4 +57,9 @@ test "a rig that was never loaded has no hold" {
   var bench = Bench { fake: FakeRig { faults: [:ignores_heat] } }
   expect bench.finish() == :heat_refused
   expect not write("a", bench.rig).contains("Qualified")
+}
+
+test "a report shows its program's trip from the start" {
+  expect write("a", Rig.new(Program { ..usual, trip: 700.5 }, at(0)))
+    .contains("Temperature  650 C (647 to 653), with a soak of 10s and a trip above 700.5 C\n")
 }
