@@ -43,6 +43,12 @@ pub spec fn is_waited_for(
 
 pub fn Confirmation.new() -> Confirmation { Confirmation {} }
 
+// Returns the wait that a fresh reading at `now` could carry on.
+pub fn Confirmation.unbroken_wait(self, now: Moment, program: Program) -> Wait? {
+  wait = try @wait
+  if now - wait.last <= program.quiet_after { wait } else { none }
+}
+
 // Takes in a fresh reading, which shows it or doesn't.
 pub fn Confirmation.note(edit self, sighting: Sighting, is_shown: Bool, program: Program) {
   claim is_waited_for(old self, self, sighting, is_shown, program)
@@ -53,12 +59,7 @@ pub fn Confirmation.note(edit self, sighting: Sighting, is_shown: Bool, program:
     return
   }
 
-  first = if @wait is some(wait) and sighting.at - wait.last <= program.quiet_after {
-    wait.first
-  } else {
-    sighting
-  }
-
+  first = @unbroken_wait(sighting.at, program)?.first else sighting
   @wait = Wait { first, last: sighting.at }
   if sighting.at - first.at >= program.confirm_for { @confirmed = first }
 }

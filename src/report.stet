@@ -24,6 +24,11 @@ pub fn write(name: Str, rig: Rig) -> Text {
     facts.push(["Specimen", "broke between {loaded} and {broken.at}, after {qualified} qualified"])
   }
 
+  if rig.overheating.confirmation.confirmed is some(first)
+      and rig.overheating.highest is some(highest) {
+    facts.push(["Overheated", "from {first.at}, reaching {short(highest)} C"])
+  }
+
   if rig.phase is :cooling(_, unloaded_at) | :ended(_, unloaded_at) {
     facts.push(["Unloaded", "confirmed at {unloaded_at}"])
   }

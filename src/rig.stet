@@ -6,6 +6,7 @@
 import bytes { Bytes }
 import ./confirmation { Sighting, is_waited_for }
 import ./ledger { Ledger }
+import ./overheating { Overheating }
 import ./program { Program }
 import ./protocol { Cool, Heat, Load, Request, Status }
 import ./readings { Reading, Verdict, confirms_unloading, judge, looks_loaded, looks_unloaded }
@@ -29,6 +30,7 @@ pub table Reason | description: Str {
   switched_off   | "the furnace was switched off at the rig"
   ruptured       | "the specimen ruptured"
   strain_limit   | "the strain limit was reached"
+  overheated     | "the furnace overheated"
 }
 
 pub data Stop { at: Moment, reason: Reason }
@@ -69,6 +71,7 @@ pub type Rig {
   pub readonly ledger: Ledger? = none,
   pub readonly rupture: Rupture = Rupture.new(),
   pub readonly strains: Strains = Strains.new(),
+  pub readonly overheating: Overheating = Overheating.new(),
   pub readonly previous: Reading? = none,
   pub readonly latest: Reading? = none,
   pub readonly alarm: Alarm? = none,
@@ -241,6 +244,10 @@ pub fn Rig.is_over(self) -> Bool { @phase is :ended(_, _) | :left_alone(_) }
 
 pub fn Rig.is_counting(self) -> Bool {
   @phase is :loading | :holding and @ledger is some(book) and book.pause is none
+}
+
+fn Rig.has_passed_check(self) -> Bool {
+  @phase is not :checking | :checking_to_stop(_) | :left_alone(_)
 }
 
 // Returns the reply to the last request, if there was one and it had a fresh sample.
@@ -693,11 +700,12 @@ pub fn Rig.observe(edit self, request: Request, asked_at: Moment, now: Moment, s
   _ = @soak.note(now, @verdict(needs_load: false), @program.quiet_after)
   verdict = @verdict(needs_load: true)
   fresh = @fresh_reading()
+  var sighting = Sighting { at: now, qualified: @ledger?.qualified else 0s, is_in_gap: true }
   if @phase is :loading | :holding and edit @ledger is some(book) {
     had = book.qualified
     book.note(now, verdict, @program)
+    sighting = Sighting { at: now, qualified: book.qualified, is_in_gap: book.qualified == had }
     if fresh is some(reading) {
-      sighting = Sighting { at: now, qualified: book.qualified, is_in_gap: book.qualified == had }
       @rupture.note(sighting, reading.status, @program)
       @strains.note(sighting, reading.status, is_counting: book.pause is none, program: @program)
     }
@@ -712,6 +720,12 @@ pub fn Rig.observe(edit self, request: Request, asked_at: Moment, now: Moment, s
     if @strains.limit.confirmed is not none { @stop(now, :strain_limit) }
   }
 
+  // This comes last, so that any other reason to stop is the result.
+  if fresh is some(reading) and @has_passed_check() {
+    @overheating.note(sighting, reading.status, @program)
+  }
+
+  if @overheating.is_confirmed() { @stop(now, :overheated) }
   @note_time(now)
 }
 
