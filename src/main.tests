@@ -1169,6 +1169,57 @@ test "a test is only resumed with the same trip_c" with scenarios {
   })
 }
 
+test "a furnace that overheats is switched off for good, while another rig completes"
+    with scenarios {
+  with_lab(() => {
+    set_long_soak(`"trip_c": 700`)
+    creep = start_creep("a.json b.json")
+    wait_to_see(creep, "a: soaking")
+    wait(20s)
+    let_a_read("720")
+    expect_after(11s, creep, "a: the furnace overheated")
+    let_a_read("730")
+    expect creep.wait_for_exit(1m) == 1 and alarms(creep) == []
+    expect is_safely_off(0) and Lab.rig(0).commands == ["heat", "cool"]
+    expect saved("b.txt").contains("  complete; unloaded, furnace off\n")
+    report = saved("a.txt")
+    expect report.contains("  the furnace overheated; unloaded, furnace off\n")
+    expect report.contains(", reaching 720 C\n") and creep.stdout().contains(report)
+
+    let_a_read("20")
+    (fake, log) = (Lab.rig(0), saved("a.csv"))
+    again = start_creep("a.json b.json")
+    expect again.wait_for_exit(1s) == 1 and again.stdout().contains(report)
+    expect (Lab.rig(0), saved("a.csv"), saved("a.txt")) == (fake, log, report)
+  })
+}
+
+test "overheating is saved at once, even in a shutdown, and outlasts a power cut" with scenarios {
+  (is_stopped, result) = each((false, "the furnace overheated"), (true, "stopped by a signal"))
+  with_lab(() => {
+    creep = start_unlogged_hold(`"trip_c": 700`)
+    Lab.set_faults(0, [:jammed])
+    if is_stopped { creep.signal(:term) }
+    let_run(creep, 2s)
+    let_a_read("900")
+    let_run(creep, 12s)
+    power_loss()
+    row = saved("a.txt")
+        .lines()
+        .first_where(line => line.starts_with("Overheated"))
+        .map(line => copy line)
+      else panic("the report has the overheating")
+    expect row.ends_with(", reaching 900 C")
+
+    // Only the progress can show it now.
+    let_a_read("650")
+    Lab.set_faults(0, [])
+    expect start_creep("a.json").wait_for_exit(10s) == 1 and is_safely_off(0)
+    expect saved("a.txt").contains("  {result}; unloaded, furnace off\n")
+    expect saved("a.txt").contains(row)
+  })
+}
+
 const names_of_this_host: List<Text> = [
   "127.0.0.1", "localhost", "LocalHost", "[::ffff:127.0.0.1]", "[0:0:0:0:0:ffff:7f00:1]",
 ]

@@ -257,13 +257,19 @@ pub fn Rig.fresh_reading(self) -> Reading? {
 }
 
 // What a restart couldn't find out again, so that each has to be saved at once.
-pub data Findings { has_borne_load: Bool = false, has_zero: Bool = false, strains_reached: Int = 0 }
+pub data Findings {
+  has_borne_load: Bool = false,
+  has_zero: Bool = false,
+  strains_reached: Int = 0,
+  has_overheated: Bool = false,
+}
 
 pub fn Rig.findings(self) -> Findings {
   Findings {
     has_borne_load: @rupture.last_loaded is not none,
     has_zero: @strains.zero is not none,
     strains_reached: @strains.listed.count(mark => mark.confirmation.confirmed is not none),
+    has_overheated: @overheating.is_confirmed(),
   }
 }
 
