@@ -14,7 +14,7 @@ const gauge = Gauge {
   rate_over: 4s,
 }
 
-const quick = Program { ..usual, hold: 60s, steady_for: 2s, confirm_for: 3s, gauge }
+const quick = Program { ..usual, hold: 60s, steady_for: 2s, confirm_for: 3s, gauge, trip: 700 }
 
 // `run` counts restarts. `stint` counts the times that the clock has started, and is none in a gap.
 data Fresh { at: Moment, status: Status, qualified: Duration, added: Bool, run: Int, stint: Int? }
@@ -56,10 +56,15 @@ fn reached(readings: [Fresh], thousandths: Int) -> Fresh? {
   })
 }
 
+fn overheating(readings: [Fresh]) -> Fresh? {
+  confirming(readings, reading => reading.status.temperature_c is some(degrees) and degrees > 700)
+}
+
 fn end_of(readings: [Fresh]) -> Reason? {
   if readings.any(reading => reading.qualified >= 60s) { return :completed }
   if rupture(readings) is not none { return :ruptured }
-  if reached(readings, 100) is not none { :strain_limit } else { none }
+  if reached(readings, 100) is not none { return :strain_limit }
+  if overheating(readings) is not none { :overheated } else { none }
 }
 
 data Fit { from: Duration, to: Duration, rise: Int, run: Int }
@@ -136,16 +141,18 @@ fn Trial.play(edit self, condition: Condition, seconds: Int, gain: Int) {
   }
 }
 
+fn Trial.restart(edit self) {
+  @bench.restart_from(@bench.rig)
+  @run += 1
+}
+
 test "whatever the sensors say, the results are the model's" (steps: List<Step>) {
   var trial = Trial { bench: hold_of(quick) }
   for step in steps {
     match step {
       :creep(seconds, gain) => trial.play(:good, seconds, gain)
       :spell(condition, seconds, gain) => trial.play(condition, seconds, gain)
-      :restart => {
-        trial.bench.restart_from(trial.bench.rig)
-        trial.run += 1
-      }
+      :restart => trial.restart()
     }
   }
 
@@ -175,5 +182,41 @@ test "whatever the sensors say, the results are the model's" (steps: List<Step>)
     // A thousandth of a percent each second is 3.6% an hour.
     (numerator, denominator) = slope.percent_per_hour(gauge.length)
     expect numerator.mul_int(10 * model.run) == denominator.mul_int(36 * model.rise)
+  }
+}
+
+table Thermocouple | reads: Str {
+  in_band          | "650"
+  at_trip          | "700"
+  just_over        | "700.001"
+  over             | "800"
+  far_over         | "900"
+  wild             | "9.9e37"
+}
+
+// These are short, so that a wait often takes in several.
+type Brief = Int where 1 <= it <= 3
+type Heating = reads(Thermocouple, Condition, Brief) | silence(Seconds) | restart
+
+test "whatever the thermocouple says, the overheating is the model's" (steps: List<Heating>) {
+  var trial = Trial { bench: hold_of(quick) }
+  for step in steps {
+    match step {
+      :reads(thermocouple, condition, seconds) => {
+        trial.bench.fake.thermocouple_reads = thermocouple.reads
+        trial.play(condition, seconds, 0)
+      }
+      :silence(seconds) => trial.play(:silent, seconds, 0)
+      :restart => trial.restart()
+    }
+  }
+
+  (readings, found) = (trial.readings, trial.bench.rig.overheating)
+  expect found.confirmation.confirmed?.at == overheating(readings)?.at
+
+  // The trial ends at the reading that confirms it.
+  if overheating(readings) is some(first) {
+    since = readings.filter(reading => reading.at >= first.at)
+    expect found.highest == since.filter_map(reading => reading.status.temperature_c).max()
   }
 }
