@@ -107,18 +107,27 @@ pub type Rig {
     }
   }
 
-  // A test only ends for rupture or strain once that's confirmed.
+  // A test only ends for rupture, strain or overheating once that's confirmed.
   claim every method except [advance, stop] {
     if (old @phase).stop() is none and @phase.stop() is some(stop) {
       (stop.reason is not :ruptured or @rupture.confirmation.confirmed is not none)
         and (stop.reason is not :strain_limit or @strains.limit.confirmed is not none)
+        and (stop.reason is not :overheated or @overheating.confirmation.confirmed is not none)
     }
+  }
+
+  // A test that's ending never goes on again, keeps its result, and counts no more time.
+  claim every method {
+    if (old @phase).stop() is some(stop) { @phase.stop() == stop and @ledger == old @ledger }
   }
 
   // Nothing but a reply changes the strains or confirms a rupture, so resuming a test doesn't.
   claim every method except [observe] {
     @strains == old @strains and @rupture.confirmation == old @rupture.confirmation
   }
+
+  // The same goes for overheating.
+  claim every method except [observe] { @overheating == old @overheating }
 
 // What was heard before a restart shows nothing about the rig afterward, so it isn't saved.
 pub Rig is Bytes {
@@ -196,6 +205,18 @@ spec fn shows_rupture(status: Status, program: Program) -> Bool {
     and load.units.abs() <= program.unloaded_within.units
 }
 
+// The reply that took a rig from `was` to `next` is fresh, and the rig has passed its first check.
+spec fn is_watched(was: Rig, next: Rig) -> Bool {
+  not was.is_over()
+    and next.phase is :heating | :loading | :holding | :unloading(_) | :cooling(_, _) | :ended(_, _)
+    and next.latest is some(reading)
+    and is_new_and_recent(was.latest, reading, was.program)
+}
+
+spec fn shows_overheating(status: Status, program: Program) -> Bool {
+  status.temperature_c is some(temperature) and program.trip is some(trip) and temperature > trip
+}
+
 spec fn qualified_in(book: Ledger?) -> Duration { book?.qualified else 0s }
 
 // When the reading came that took a rig from `was` to `next`.
@@ -207,9 +228,9 @@ spec fn seen(was: Rig, next: Rig, now: Moment) -> Sighting {
 pub fn Rig.new(program: Program, now: Moment) -> Rig {
   claim result.program == program and result.phase is :checking
   claim result.rupture.last_loaded is none and result.strains.zero is none
-  claim [result.rupture.confirmation, result.strains.limit].all(end => {
-    end.wait is none and end.confirmed is none
-  })
+  claim [result.rupture.confirmation, result.strains.limit, result.overheating.confirmation].all(
+    end => { end.wait is none and end.confirmed is none }
+  )
 
   Rig { program, began: now, updated: now, strains: Strains.new(program.gauge), last_healthy: now }
 }
@@ -550,6 +571,47 @@ pub fn Rig.observe(edit self, request: Request, asked_at: Moment, now: Moment, s
         or old @strains.limit.wait is not none)
   }
 
+  // Each fresh reading bears on overheating, from the one that passes the first check, and no
+  // other.
+  claim if status is some(heard) and is_watched(old self, self) {
+    is_waited_for(
+      old @overheating.confirmation,
+      @overheating.confirmation,
+      seen(old self, self, now),
+      shows_overheating(heard, @program),
+      @program,
+    )
+  } else {
+    @overheating == old @overheating
+  }
+
+  // The highest temperature is the highest in that wait, and never moves once it's confirmed.
+  claim if old @overheating.confirmation.confirmed is not none {
+    @overheating == old @overheating
+  } else if status is some(heard)
+      and is_watched(old self, self)
+      and shows_overheating(heard, @program) {
+    if old @overheating.confirmation.wait is some(wait)
+        and now - wait.last <= @program.quiet_after
+        and old @overheating.highest is some(highest)
+        and heard.temperature_c is some(temperature) {
+      @overheating.highest == max(highest, temperature)
+    } else {
+      @overheating.highest == heard.temperature_c
+    }
+  }
+
+  // The test doesn't go on once it's confirmed.
+  claim if @overheating.confirmation.confirmed is not none { @phase.stop() is not none }
+
+  // A test is never lost to a furnace that's within its trip or has none, or to a single glitch.
+  claim if @overheating.confirmation.confirmed != old @overheating.confirmation.confirmed {
+    status?.temperature_c is some(temperature)
+      and @program.trip is some(trip)
+      and temperature > trip
+      and (@program.confirm_for <= 0s or old @overheating.confirmation.wait is not none)
+  }
+
   // A reading outside the band starts the soak again, and pauses the clock.
   claim if old @phase is :heating | :loading | :holding
       and status?.temperature_c is some(temperature)
@@ -651,8 +713,11 @@ pub fn Rig.observe(edit self, request: Request, asked_at: Moment, now: Moment, s
     @phase is :unloading(_)
   }
 
-  // The soak's time runs from when the heating began, and nothing starts it again.
-  claim if old @phase is not :heating and @phase is :heating {
+  // The soak's time runs from when the heating began, and nothing starts it again. With no
+  // `confirm_for`, which a program file can't ask for, overheating could end it at that same
+  // reading.
+  claim if (old @phase is not :heating and @phase is :heating)
+      or (old @phase is :checking and @phase is :unloading(_)) {
     @heating_began == now
   } else {
     @heating_began == old @heating_began

@@ -211,6 +211,12 @@ fn Supervisor.publish(edit self) {
     any Records.post(batch) returned _ { batch.rig.strains.zero == @rig.strains.zero }
   }
 
+  // So does overheating, even if the test was already ending.
+  claim @findings_recorded.has_overheated == @rig.overheating.is_confirmed()
+  claim if @rig.overheating.is_confirmed() and not old @findings_recorded.has_overheated {
+    any Records.post(batch) returned _ { batch.rig.overheating == @rig.overheating }
+  }
+
   is_new_alarm = @rig.alarm != @alarm_shown?.0
   is_new_activity = @show_activity()
   @show_alarm()
