@@ -106,8 +106,32 @@ def a_rupture_during_a_kill_and_a_strain_limit_with_a_very_long_list():
         assert text.count("\nTime to ") == 100_000
 
 
+def a_full_lab_where_half_of_the_furnaces_run_away():
+    rigs = [start_rig() for _ in range(200)]
+    fields = {"trip_c": 700, "confirm_for": "500ms"}
+    creep = start("trip", rigs, "1000h", fields)
+    wait_until(lambda: all("counting" in report("trip", n) for n in range(200)))
+    jammed, free, steady = rigs[0], rigs[1:100], rigs[100:]
+    jammed.is_jammed = True
+    for rig in [jammed, *free]:
+        rig.drift = 250
+    wait_until(lambda: all(map(is_safely_off, free)))
+    wait_until(lambda: "unloading is not confirmed" in report("trip", 0))
+    assert all(rig.setpoint == 650 and rig.load > 50 for rig in [jammed, *steady])
+
+    jammed.is_jammed = False
+    creep.send_signal(signal.SIGTERM)
+    assert creep.wait(timeout=90) == 1 and all(map(is_safely_off, rigs))
+    for number in range(200):
+        text = report("trip", number)
+        result = "the furnace overheated" if number < 100 else "stopped by a signal"
+        assert f"{result}; unloaded, furnace off" in text, text
+        assert ("\nOverheated " in text) == (number < 100), text
+
+
 a_full_lab_with_stuck_rigs_and_nobody_reading()
 a_kill_and_then_a_shutdown_with_a_jammed_rig()
 a_restart_with_damaged_and_forgotten_progress()
 a_shutdown_during_a_lost_request_with_an_open_thermocouple()
 a_rupture_during_a_kill_and_a_strain_limit_with_a_very_long_list()
+a_full_lab_where_half_of_the_furnaces_run_away()
