@@ -3,7 +3,8 @@
 Supervises long creep tests on several rigs at once. For each rig it heats, soaks, applies the load,
 and holds until there's enough qualified time. Then it unloads, and switches the furnace off only
 once the load sensor confirms that. Without confirmation it keeps the furnace on, raises an alarm
-and keeps trying. A test also ends if its specimen ruptures or reaches a strain limit.
+and keeps trying. A test also ends if its specimen ruptures or reaches a strain limit, or if its
+furnace overheats.
 
     creep --out FOLDER PROGRAM...
 
@@ -36,7 +37,7 @@ It prints what each rig is doing, any `ALARM`, and each rig's report. In FOLDER 
 | Exit code | Meaning (the highest of any rig) |
 |-|-|
 | 0 | Every test is complete |
-| 1 | A test ended early, which includes a rupture and the strain limit |
+| 1 | A test ended early, which includes a rupture, the strain limit and overheating |
 | 2 | An option, a program or the folder is wrong. No rig was touched, so one that was hot still is |
 | 3 | Some records couldn't be saved |
 | 4 | A rig may still be hot or under load, and someone has to look at it |
@@ -54,6 +55,7 @@ A JSON file for each rig, such as [demo/a.json](demo/a.json). Times look like `"
 | `name` | | The rig's name: letters, digits, `-` and `_` |
 | `controller` | | Its controller's HOST:PORT |
 | `target_c`, `band_low_c`, `band_high_c` | | The temperature, and the band that includes it |
+| `trip_c` | | Optional. A temperature above the band. A furnace that stays above it ends the test |
 | `soak` | | How long it has to stay in the band before the load goes on |
 | `load_n`, `load_tolerance_n` | | The load, and how far the measured one may be from it |
 | `unloaded_within_n` | | A measured load this close to zero is off |
@@ -62,7 +64,7 @@ A JSON file for each rig, such as [demo/a.json](demo/a.json). Times look like `"
 | `steady_for` | 1m | How long readings have to be good before the clock starts or restarts |
 | `quiet_after` | 5s | The longest wait for a fresh reading that isn't a gap. At least twice `poll_every` |
 | `alarm_after` | 1m | How long trouble or an unloading may last before an alarm. At least `quiet_after` |
-| `confirm_for` | 10s | How long fresh readings have to show a rupture or a strain |
+| `confirm_for` | 10s | How long fresh readings have to show a rupture, a strain or overheating |
 | `poll_every`, `reply_within` | 1s, 2s | How often to ask the controller, and how long to wait for it. Only `cool` is waited for past `quiet_after` |
 | `log_every` | 1m | How often to log the stretch and save the progress |
 | `gauge_length_mm` | | Optional. The next three need it, and without it there are no strain results |
@@ -81,8 +83,20 @@ The soak has three alarms. None ends the test, and if several are due, the first
 | the soak has not finished in time | `soak_within` after this run began heating the rig | When the soak is over |
 
 ## Results
-A rupture or a strain is *confirmed* once fresh readings have all shown it for `confirm_for`. A
-fresh reading that doesn't, over `quiet_after` without one, or a restart begins the wait again.
+A rupture, a strain or overheating is *confirmed* once fresh readings have all shown it for
+`confirm_for`. A fresh reading that doesn't, over `quiet_after` without one, or a restart begins the
+wait again.
+
+**Overheating.** From when a rig has passed its first check, a reading shows it if its temperature
+is above `trip_c`, whatever the other sensors say. When that's confirmed, the test ends with the
+usual shutdown. If it was already ending, or that reading ends it for another reason, it keeps that
+result. Either way, the report has the first confirming reading and the highest of them:
+
+    Temperature  650 C (647 to 653), with a soak of 30m0s and a trip above 700 C
+    Overheated   from 2027-01-06T09:01:41.000Z, reaching 720 C
+
+**Even an overheating furnace stays on until the unloading is confirmed.** With a jammed frame or a
+quiet load sensor you only get the alarm, so `trip_c` doesn't replace a trip in the controller.
 
 **Rupture.** Once a test has measured its load within tolerance, a reading shows rupture if the load
 is still demanded but measures within `unloaded_within_n` of zero. When that's confirmed, the test
@@ -198,6 +212,17 @@ saved.
   or a time to a strain. That they're read back from the disk as they were saved is only tested.
 - The shutdown after either end is the one above.
 
+**Overheating**
+- A test only ends for overheating once that's confirmed. From then on it's shutting down, as above,
+  and no more time is counted.
+- It's confirmed exactly when an unbroken run of fresh readings, from the one that passes the first
+  check, has been above `trip_c` for `confirm_for`, with none more than `quiet_after` from the last.
+  So it never is without a `trip_c`.
+- It's dated from the first of them, and has the highest of their temperatures. No later reading,
+  signal or resuming changes either. Reading them back from the disk is only tested.
+- A test that was already ending keeps its result. That another reason at the confirming reading
+  comes first is only tested.
+
 **The loop that runs a rig**
 - It only sends the requests that those rules choose, and it gives the rules every reply.
 - It queues each new alarm for the screen and the report before it waits again.
@@ -213,7 +238,8 @@ That a rig's time never runs backward is checked as the program runs.
 - Reading program files and replies, including rounding and a wild value from one sensor.
 - The minimum creep rate, the latest strain, and that the report lists each strain once and in
   order. They're compared with a slow model, or with cases that were worked out by hand.
-- That a restart begins a wait for confirmation again, and that the zero is saved at once.
+- That a restart begins a wait for confirmation again, and that the zero and overheating are saved
+  at once.
 - Writing requests, reconnecting, and refusing two programs for one controller.
 - That a released load isn't put back after a restart.
 - That the rules are given the real time, even if the date is set, that a wait does end at its limit
@@ -221,7 +247,7 @@ That a rig's time never runs backward is checked as the program runs.
 - That what's queued is printed and saved, and that logs and reports show what the rules worked out.
 - When the other alarms are raised, which one is shown if several are due, and giving up on a rig.
 - That damaged or forgotten progress is found and left as it is, while the other rigs resume, and
-  that progress from before `soak_within`, the checksum and the results still resumes.
+  that progress from before `soak_within`, the checksum, the results and `trip_c` still resumes.
 - That a stuck rig, a bad disk or unread output holds up no other rig. test/real_rigs.py runs 200.
 - Signals, and resuming after kills, power cuts and disk faults, which a simulation injects.
 
