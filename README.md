@@ -156,31 +156,38 @@ Each gets the rig's status, as it is after the request, with the request's `id`:
 ## What's proved
 The proofs start from a program's numbers, replies that have been parsed, and times that have been
 read. They end at the request that's handed to the connection, and at what's queued to be printed or
-saved.
+saved. So two limits apply to every rule below:
+- **A restart only knows what had reached the disk.** A kill can lose a shutdown, an overheating, a
+  zero or a time to a strain, and the next run then goes on without it. Saving them, reading them
+  back, and whether a saved test is resumed or starts again are only tested.
+- **The controller is believed.** A furnace is off when its reply has no setpoint, however hot it
+  reads, and a load is what the load sensor says.
 
 **Shutting down**
 - The furnace is never told to go off or down, unless the last two replies show that no load is
   demanded, and the later one has a fresh sample that measures none. That's all that it takes to
   confirm an unloading, whatever the other sensors say.
-- Once a signal has been counted, the rig is shutting down, and that's never called off. Resuming a
-  test doesn't call off a shutdown that was saved with it.
+- Once a rig has noticed a signal, it's shutting down. A shutdown is never called off, even by
+  resuming its test.
 - Until a reply shows no load, a shutdown asks for the unload in at least one request of every
   three. While the unloading is confirmed, at least every other request is a `cool`. One that's cut
   short by a signal or an alarm isn't counted, and is chosen again.
-- An unloading that's unconfirmed after `alarm_after` raises the alarm, whether or not any request
-  has ended. No request or sleep is given a time limit that runs past that moment.
+- An unloading that's unconfirmed after `alarm_after` raises the alarm, even if the controller is
+  silent. No wait is given a time limit that runs past that moment.
 - If a recent reply shows that the furnace has gone off or down under load, the next request sets it
   to the target again, unless the last one did. That leaves out a specimen that this test never
   heated, and a rig that hasn't passed its first check.
 - Once this run has seen the furnace at its target, a reply that shows it off ends the test, unless
   the controller has taken the load. A test that's stopped for that reason is never loaded, and is
   only heated if a recent reply shows a load.
-- Unless you give up on it, a test only ends when the reply to a `cool` shows the furnace off and
-  doesn't show a load, or else with an alarm because the rig didn't pass its first check. Such a rig
-  is sent no command.
-- The code that's worked out from the rigs is 0, 1 or 3 exactly when all of them ended the first
-  way and no damaged or forgotten progress was found, and 0 exactly when they were also complete and
-  saved. Finding that progress is only tested. If the folder is refused, no rig is touched.
+- A rig is sent no command until it passes its *first check*, which needs its load confirmed off.
+- Unless you give up on it, a test ends in one of two ways. It's *unloaded and off* when the reply
+  to a `cool` shows the furnace off and doesn't show a load. Or it's left alone, with an alarm,
+  because it didn't pass its first check.
+- The exit code is 0, 1 or 3 exactly when each of this command's rigs ended unloaded and off, and no
+  damaged or forgotten progress was found. It's 0 exactly when they were also complete and saved.
+  Finding that progress, or a furnace that an earlier run left on, is only tested.
+- If the folder is refused, no rig is touched.
 
 **Counting**
 - Qualified time only grows at a fresh reading that has every sensor, is inside the band and shows
@@ -195,8 +202,8 @@ saved.
   less.
 - The load is only requested after a whole soak of fresh readings in the band, with the furnace
   still on, and never during a shutdown.
-- A soak that's unfinished `soak_within` after the heating began has an alarm, whether or not any
-  request has ended. No wait is given a time limit that runs past that moment with no alarm raised.
+- A soak that's unfinished `soak_within` after this run began heating has an alarm, even if the
+  controller is silent. Until there's an alarm, no wait is given a time limit past that moment.
 - Once the controller has been seen to take the load, this run never requests it again, and a change
   to it ends the test. So does a `read` before then that shows a new revision and no demand, since
   the load may have gone on and off unseen.
@@ -206,20 +213,21 @@ saved.
 - Either of those, or a listed strain, is confirmed exactly when an unbroken run of fresh readings
   in the hold has shown it for `confirm_for`, with none more than `quiet_after` from the last. It's
   dated from the first of them, and is in a gap exactly when that one added no qualified time.
-- No reading shows rupture until a fresh one has measured the load within tolerance. Taking older
-  progress's qualified time as such a reading is only tested.
+- No reading shows rupture until a fresh one has measured the load within tolerance. Qualified time
+  that an earlier build saved also counts as such a reading, which is only tested.
 - The zero is the first reading that has a strain. No later reading, signal or resuming changes it,
-  or a time to a strain. That they're read back from the disk as they were saved is only tested.
+  or a time to a strain.
 - The shutdown after either end is the one above.
 
 **Overheating**
-- A test only ends for overheating once that's confirmed. From then on it's shutting down, as above,
-  and no more time is counted.
+- A test only ends for overheating once that's confirmed. From then on it's shutting down, and no
+  more time is counted. That's the shutdown above, so the furnace stays on until the unloading is
+  confirmed, and is switched on again if it goes off under load.
 - It's confirmed exactly when an unbroken run of fresh readings, from the one that passes the first
   check, has been above `trip_c` for `confirm_for`, with none more than `quiet_after` from the last.
   So it never is without a `trip_c`.
 - It's dated from the first of them, and has the highest of their temperatures. No later reading,
-  signal or resuming changes either. Reading them back from the disk is only tested.
+  signal or resuming changes either.
 - A test that was already ending keeps its result. That another reason at the confirming reading
   comes first is only tested.
 
@@ -251,4 +259,4 @@ That a rig's time never runs backward is checked as the program runs.
 - That a stuck rig, a bad disk or unread output holds up no other rig. test/real_rigs.py runs 200.
 - Signals, and resuming after kills, power cuts and disk faults, which a simulation injects.
 
-It has only met simulated controllers.
+It has only met simulated controllers. [REVIEWS.md](REVIEWS.md) has what reviews have found.
