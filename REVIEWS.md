@@ -78,3 +78,70 @@ These follow from what README.md or NOTES.md says, but could hurt. I saw each on
   many open files and were retried.
 
 I didn't try a full disk, a change of the date or a hold of real length.
+
+## 2027-01-06, a second review, at f94823f
+One new bug. The code is the same as in the review above, so its two bugs are still open, and I
+looked elsewhere. Everything was seen in the built program, against scripted controllers, with the
+same band, `trip_c` and load.
+
+### Bug 3: a hold whose samples slow down stays paused with no alarm
+**Input.** With the default times, a `soak` of 2s and a `hold` of 100h, wait until the clock runs.
+From then on, have the controller change its `sample` only every 5 s, or at every fifth request. It
+still answers each request at once, with 650 C, 12000 N and a stretch.
+
+**Right answer.** `ALARM: conditions are bad, and no time is being counted` after a minute, repeated
+each minute and listed in the report. NOTES.md promises an alarm once the clock has been paused for
+`alarm_after`, and says that "a gap that never ends" has one. Its exception is for readings that are
+"good and only waiting to be steady". But the program itself finds these too far apart, so they
+never become steady. A `sample` that changes every 6 s does get the alarm, on time.
+
+**What it did.** It printed "clock paused: readings too far apart" once, and then nothing until I
+stopped it. The report had an unbroken gap of 5m29s, and no alarms. The specimen was hot and under
+load throughout, with no time counted.
+
+It's the same with a `poll_every` of 2s and a sample every 6 s, though not every 8 s. To see it
+quickly, use a `poll_every` of 200ms, a `quiet_after` of 500ms, a `steady_for` of 2s and an
+`alarm_after` of 3s. Once the clock runs, change `sample` at every third request. That gave a gap of
+59 s with no alarm.
+
+### For the owner to decide
+These go on from the list above. Each is allowed by the rules, or could fairly be, but could hurt.
+
+11. **A resumed hold takes over another test's specimen.** I killed a hold, made the rig safe by
+    hand, and started a 100h test on it with the same load, in a new folder. The old command then
+    counted the new specimen's time and stretch as its own, unloaded it, and exited with 0. That
+    ended the new test. Unlike in 10, the load was already on, and `revision` had moved.
+12. **A load that's released and put back between two replies is counted.** It was off for 2.4 s,
+    behind one lost reply, and `revision` rose by two. That made no gap, and the test completed.
+13. **A restart heats a rig that was made safe by hand, if its load sensor is quiet,** as when it's
+    unplugged. After a killed hold, the furnace was off and no load was demanded. The rerun's first
+    command set it to 650 C, and no line said so until the unloading's alarm.
+14. **One bad stretch reading can end a test, if it's the zero.** With a gauge length of 50 mm and a
+    limit of 1%, one reading of 0 mm and then a steady 2 mm gave "the strain limit was reached", at
+    4%. A single 0 mm later in a hold made the minimum creep rate negative, with no warning.
+15. **A load that's measured in the soak, but not demanded, goes unmentioned.** With 20000 N
+    throughout the soak, the test was complete, with no alarm and nothing in the report.
+16. **A controller that samples less often than `quiet_after` is heated, but can't trip.** With a
+    sample every 6 s, it passed its first check, and was still on after 150 s at 900 C, with the
+    band's alarm. At 650 C its soak kept starting again, and no alarm is due before `soak_within`.
+17. **A specimen that went cold under load in a power cut can be complete.** It read 20 C under its
+    full load at the restart. It was heated again and counted after `steady_for`, with no new soak,
+    no alarm and code 0. The gap only adds "below the band", as it would for 646 C.
+
+### Also tried, with no bug found
+- 85 kills at random moments, with eight rigs. Each was loaded once and completed, its report added
+  up, and its log stayed in order.
+- Two changed bits in turn at each byte of a NAME.state. One that was a pipe, a folder, a link to a
+  device, all zeros, doubled, missing, or a copy of another rig's.
+- Holds that were saved by the builds before the results and before `soak_within`. Each resumed to
+  completion, or to a rupture.
+- 21,000 gaps on one rig, which delayed another's polls by under 20 ms. 300,000 polls beside silent,
+  hanging-up and babbling controllers, in under 6 MB and with 15 open files at most.
+- Replies with CRLF, extra fields, 30,000 nested lists, 60,000 digits or 10 MB without a newline. A
+  controller that breaks the protocol by adding a line to each reply is unloaded and switched off,
+  but that's never confirmed, so the program stays running.
+- Output that was full or closed, a log that reached a limit on file size, and 500 signals at once.
+- Odd names for rigs, folders and other files in the folder, a byte-order mark, IPv6, and other
+  spellings of one address.
+
+I didn't try a full disk, a change of the date or a hold of real length either.
