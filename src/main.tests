@@ -892,6 +892,56 @@ test "however a program is changed after a kill, no rig is forgotten" with scena
   })
 }
 
+// Gives rig a a trip and the default times, with any more fields, as in `, "poll_every": "2s"`.
+fn use_default_times(hold: Str, more: Str = "") {
+  (start, _) = program_text(0).cut_text(`"hold"`)
+  write_file("a.json", "{start}\"hold\": \"{hold}\", \"trip_c\": 700{more}}")
+}
+
+// Starts rig a's program with the controller of another fake.
+fn start_a_at(rig: Int) -> HostProcess {
+  text = read_file("a.json") else panic("every scene has it")
+  write_file("moved.json", text.replace(":7000", ":{7000 + rig}"))
+  start_creep("moved.json")
+}
+
+fn kill_three_silent_runs() {
+  Lab.set_faults(0, [:hangs])
+  for _ in 0..3 {
+    let_run(start_creep("a.json"), 20s)
+    kill()
+  }
+}
+
+test "a furnace that was left on keeps its address through killed reruns" with scenarios {
+  with_lab(() => {
+    use_default_times(hold: "30s")
+    kill_during_the_soak()
+    kill_three_silent_runs()
+    Lab.set_faults(0, [])
+    was = [rig_and_files(0), rig_and_files(1)]
+    expect start_a_at(1).wait_for_exit(3m) == 2
+    expect [rig_and_files(0), rig_and_files(1)] == was
+    expect start_creep("a.json").wait_for_exit(3m) == 0 and is_safely_off(0)
+  })
+}
+
+test "a rig that was never heated, or has since had its alarm, may change its address"
+    with scenarios {
+  was_heated = each(false, true)
+  with_lab(() => {
+    use_default_times(hold: "30s")
+    if was_heated { kill_during_the_soak() }
+    kill_three_silent_runs()
+    if was_heated {
+      silent = start_creep("a.json")
+      expect silent.wait_for_exit(2m) == 4 and alarms(silent) == ["a: ALARM: {left_as_it_is}"]
+    }
+
+    expect start_a_at(1).wait_for_exit(3m) == 0 and is_safely_off(1)
+  })
+}
+
 test "the load waits until a restart would know about it" with scenarios {
   with_lab(() => {
     creep = start_creep("a.json")
