@@ -942,6 +942,48 @@ test "a rig that was never heated, or has since had its alarm, may change its ad
   })
 }
 
+// How a run goes, up to when it's killed.
+table Fate       | faults: List<Fault> | is_stopped: Bool | lasts: Duration {
+  soaking        | []                  | false            | 8s
+  silent         | [:hangs]            | false            | 3s
+  stopped_silent | [:hangs]            | true             | 2s
+  unchecked      | [:no_load_cell]     | false            | 3s
+  left_alone     | [:hangs]            | false            | 21s
+  stopped_alone  | [:frozen]           | true             | 6s
+}
+
+data Attempt { fate: Fate, is_moved: Bool, has_other_hold: Bool }
+type Attempts = List<Attempt> where it.size <= 6
+
+test "however many runs are killed, a furnace is only let go with an alarm" (attempts: Attempts)
+    with scenarios {
+  with_lab(() => {
+    kill_during_the_soak()
+
+    // The controller that has been sent a command, and hasn't been left alone since.
+    var in_use: Int? = 0
+    for attempt in attempts {
+      rig = if attempt.is_moved { 1 } else { 0 }
+      hold = if attempt.has_other_hold { "31s" } else { "30s" }
+      write_file("a.json", program_text(0).replace("30s", hold))
+      Lab.set_faults(rig, attempt.fate.faults)
+      was = Lab.rig(rig)
+      creep = start_a_at(rig)
+      if in_use is some(other) and other != rig {
+        expect creep.wait_for_exit(1s) == 2 and Lab.rig(rig) == was
+        continue
+      }
+
+      let_run(creep, 500ms)
+      if attempt.fate.is_stopped { creep.signal(:term) }
+      wait(attempt.fate.lasts)
+      kill()
+      if Lab.rig(rig).commands != was.commands { in_use = rig }
+      if alarms(creep).has("a: ALARM: {left_as_it_is}") { in_use = none }
+    }
+  })
+}
+
 test "the load waits until a restart would know about it" with scenarios {
   with_lab(() => {
     creep = start_creep("a.json")
