@@ -24,6 +24,8 @@
 12. A test only ends for overheating after `confirm_for` of fresh readings that are all above
     `trip_c`.
 13. Once overheating is confirmed, the test doesn't go on, and no more time is counted.
+14. However many runs are killed, a furnace that was saved as heating is never forgotten without an
+    alarm.
 
 ## Other rules
 - A gap that never ends, or a furnace that's turned up under load, leaves the rig hot with an alarm,
@@ -102,7 +104,8 @@
 - A resumed test loses the qualified time since its last save, which becomes part of the gap. One
   that hadn't finished its soak starts again, and one that has ended is only reported again.
 - A test is only resumed with the same program and address. Otherwise no rig is started. One that
-  starts again may have another program, but not another address if it was heating or soaking.
+  starts again may have another program, but not another address if any run saved it as heating or
+  soaking, and it hasn't been left alone since.
 - A rig that was left alone may be given another address. If an earlier run had heated it, its
   `ALARM` and code 4 are then the last word on the first controller.
 - Progress has a checksum, so a changed bit is damage. A file from a build without one is still

@@ -9,7 +9,7 @@ import tasks
 import ./controller
 import ./program { Assignment }
 import ./progress { Unwatched }
-import ./rig { Alarm, Rig }
+import ./rig { Alarm }
 import ./screen { Backlog, Screen }
 import ./shutdown { Requests, Shutdown }
 import ./supervisor
@@ -72,18 +72,18 @@ fn check_controllers_differ(assignments: [Assignment]) {
   }
 }
 
-// A rig to supervise, and the test to resume on it.
-data Run { assignment: Assignment, saved: Rig? }
+// A rig to supervise, and how to start it.
+data Run { assignment: Assignment, start: progress.Start }
 
 fn sort_out_rigs(assignments: [Assignment], folder: Path) -> (List<Run>, List<Unwatched>) {
   var runs = List<Run>(), unwatched = List<Unwatched>()
   for assignment in assignments {
-    saved = progress.load(folder, assignment) catch Unwatched(left) {
+    start = progress.load(folder, assignment) catch Unwatched(left) {
       unwatched.push(left)
       continue
     }
 
-    runs.push(Run { assignment, saved })
+    runs.push(Run { assignment, start })
   }
 
   (runs, unwatched + progress.left_out(folder, assignments))
@@ -112,7 +112,7 @@ fn run_all(assignments: [Assignment], folder: Path) -> u8 {
     }
 
     shutdown.listen_during(() => screen.print_during(() => {
-      tasks.map(runs, run => supervisor.supervise(run.assignment, folder, run.saved))
+      tasks.map(runs, run => supervisor.supervise(run.assignment, folder, run.start))
     }))
   }
 

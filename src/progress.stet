@@ -19,6 +19,8 @@ Checked is Bytes { is_saved = true }
 // A rig that this run has to leave as it is, though it may be hot or under load.
 pub data Unwatched { name: Text, why: Text }
 
+pub type Start = new_test(was_left_heating: Bool) | resumed(Rig)
+
 fn path_of(folder: Path, name: Str) -> Path { "{folder}/{name}.state" }
 
 pub fn save(folder: Path, assignment: Assignment, rig: Rig) {
@@ -53,21 +55,24 @@ fn read(folder: Path, name: Str) -> Progress? fails Unwatched {
   decode(contents) else fail Unwatched { name, why: "its progress is damaged" }
 }
 
-// Returns the test that an earlier run left in the folder, or none if a new one can begin.
-pub fn load(folder: Path, assignment: Assignment) -> Rig? {
-  saved = try read(folder, assignment.name)
+// Returns how a rig has to start, going by what earlier runs left in the folder.
+pub fn load(folder: Path, assignment: Assignment) -> Start {
+  saved = read(folder, assignment.name) else return :new_test(was_left_heating: false)
 
   // Up to here no load has been asked for, and the soak would have to start again anyway. But a
   // furnace that's on mustn't be forgotten for another.
   is_same_address = saved.address == assignment.address
-  if saved.rig.phase is :checking | :checking_to_stop(_) | :left_alone(_) { return none }
-  if saved.rig.phase is :heating and is_same_address { return none }
+  if saved.rig.phase is :checking | :checking_to_stop(_) | :left_alone(_) | :heating {
+    was_left_heating = saved.rig.may_be_heating()
+    if is_same_address or not was_left_heating { return :new_test(was_left_heating) }
+  }
+
   if saved.rig.program != assignment.program or not is_same_address {
     path = path_of(folder, assignment.name)
     fail error.other("{path.display()} is for a different program, so use that one or a new folder")
   }
 
-  saved.rig
+  :resumed(saved.rig)
 }
 
 // Returns the rigs that have progress in the folder but no program, unless their tests have ended.

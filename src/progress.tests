@@ -21,6 +21,10 @@ fn with_rig_a(check: fn(Assignment)) {
 
 with Fs, Disk, FileInfo, FileControl = system.FakeDisk.new()
 
+fn resumed_test(assignment: Assignment) -> Rig? {
+  if load(".", assignment) is :resumed(rig) { rig } else { none }
+}
+
 // Saves `contents` as rig a's progress with each bit changed in turn.
 fn for_each_changed_bit(contents: [u8], check: fn()) {
   for index, byte in contents {
@@ -37,7 +41,7 @@ test "progress reads back as it was saved, and is damaged if any bit has changed
   with_rig_a(assignment => {
     rig = counting().rig
     save(".", assignment, rig)
-    expect load(".", assignment)?.ledger == rig.ledger
+    expect resumed_test(assignment)?.ledger == rig.ledger
     for_each_changed_bit(io.read("a.state"), () => {
       expect load(".", assignment) fails Unwatched { .. }
     })
@@ -59,7 +63,7 @@ fn old_progress(base64: Str = first_format) -> List<u8> {
 test "progress in the first format is resumed with its unchanged program" {
   with_rig_a(assignment => {
     io.save("a.state", old_progress())
-    expect load(".", assignment) is some(rig)
+    expect resumed_test(assignment) is some(rig)
       and rig.phase is :holding
       and rig.ledger?.qualified == 16s
   })
@@ -69,7 +73,7 @@ test "progress in the first format is resumed with its unchanged program" {
 test "no changed bit in the first format makes a resumed test panic" {
   with_rig_a(assignment => {
     for_each_changed_bit(old_progress(), () => {
-      var rig = (load(".", assignment) catch _ { none }) else return
+      var rig = (resumed_test(assignment) catch _ { none }) else return
       rig.resume(rig.updated)
       expect not rig.is_counting()
     })
@@ -97,7 +101,7 @@ fn resumed_with_no_load(assignment: Assignment, base64: Str) -> Bench {
   io.save("a.state", old_progress(base64))
   fake = FakeRig { faults: [:broken_specimen], setpoint: 650, temperature: 650, demand: 12000 }
   var bench = Bench { fake, seconds: 100 }
-  bench.restart_from(load(".", assignment) else panic("it was in its hold"))
+  bench.restart_from(resumed_test(assignment) else panic("it was in its hold"))
   bench
 }
 
@@ -113,7 +117,7 @@ test "older progress with qualified time can end in rupture" {
 test "so can a running clock in the first format" {
   with_rig_a(assignment => {
     io.save("a.state", old_progress())
-    saved = load(".", assignment) else panic("it was in its hold")
+    saved = resumed_test(assignment) else panic("it was in its hold")
     fake = FakeRig { faults: [:broken_specimen], setpoint: 650, demand: 12000 }
     var bench = Bench { fake, seconds: (saved.updated - at(0)).seconds() + 1 }
     bench.restart_from(saved)
@@ -148,7 +152,7 @@ test "progress from before trip_c is resumed with its unchanged program, and no 
 
     expect load(".", with_trip) fails error.Error { .. }
 
-    saved = load(".", assignment) else panic("it was in its hold")
+    saved = resumed_test(assignment) else panic("it was in its hold")
     expect saved.ledger?.qualified == 1s
     var bench = counting()
     bench.restart_from(saved)

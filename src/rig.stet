@@ -62,6 +62,7 @@ pub type Phase =
   | checking_to_stop(Stop)
 
 // `previous` and `latest` are the last two replies, and `ledger` is none until the soak is over.
+// `was_left_heating` says that this test took the place of one whose furnace may still be on.
 pub type Rig {
   pub readonly program: Program,
   pub readonly began: Moment,
@@ -76,6 +77,7 @@ pub type Rig {
   pub readonly latest: Reading? = none,
   pub readonly alarm: Alarm? = none,
   pub readonly alarms_raised: List<Raised> = [],
+  was_left_heating: Bool = false,
   last_healthy: Moment,
   heating_began: Moment? = none,
   above_band_since: Moment? = none,
@@ -128,6 +130,13 @@ pub type Rig {
 
   // The same goes for overheating.
   claim every method except [observe] { @overheating == old @overheating }
+
+  // A furnace that may be heating is remembered until its test goes further, or is left alone.
+  claim every method {
+    if (old self).may_be_heating() {
+      @may_be_heating() or @has_passed_check() or @phase is :left_alone(_)
+    }
+  }
 
 // What was heard before a restart shows nothing about the rig afterward, so it isn't saved.
 pub Rig is Bytes {
@@ -225,14 +234,16 @@ spec fn seen(was: Rig, next: Rig, now: Moment) -> Sighting {
   Sighting { at: now, qualified, is_in_gap: qualified == qualified_in(was.ledger) }
 }
 
-pub fn Rig.new(program: Program, now: Moment) -> Rig {
+pub fn Rig.new(program: Program, now: Moment, was_left_heating: Bool = false) -> Rig {
   claim result.program == program and result.phase is :checking
+  claim result.may_be_heating() == was_left_heating
   claim result.rupture.last_loaded is none and result.strains.zero is none
   claim [result.rupture.confirmation, result.strains.limit, result.overheating.confirmation].all(
     end => { end.wait is none and end.confirmed is none }
   )
 
-  Rig { program, began: now, updated: now, strains: Strains.new(program.gauge), last_healthy: now }
+  strains = Strains.new(program.gauge)
+  Rig { program, began: now, updated: now, strains, was_left_heating, last_healthy: now }
 }
 
 // Takes up a saved test again. Nobody was watching since it was saved, so that time is a gap.
@@ -265,6 +276,12 @@ pub fn Rig.is_over(self) -> Bool { @phase is :ended(_, _) | :left_alone(_) }
 
 pub fn Rig.is_counting(self) -> Bool {
   @phase is :loading | :holding and @ledger is some(book) and book.pause is none
+}
+
+// Whether this run or an earlier one began a soak that nothing has ended yet. Leaving a rig alone
+// does end it, since that has an alarm.
+pub fn Rig.may_be_heating(self) -> Bool {
+  @phase is :heating or (@was_left_heating and @phase is :checking | :checking_to_stop(_))
 }
 
 fn Rig.has_passed_check(self) -> Bool {

@@ -3,6 +3,7 @@
 import tasks
 import ./controller { Controller }
 import ./program { Assignment }
+import ./progress { Start }
 import ./records { Records }
 import ./report
 import ./rig { Alarm, Findings, Rig }
@@ -34,9 +35,10 @@ type Supervisor {
 pub data Outcome { phase: rig.Phase, is_saved: Bool }
 
 // Returns once the rig's test is over, or the technician has given up on its shutdown.
-pub fn supervise(assignment: Assignment, folder: Path, take saved: Rig?) -> Outcome {
-  var timeline = Timeline.new(assignment.program.quiet_after, not_before: saved?.updated)
-  if edit saved is some(earlier) {
+pub fn supervise(assignment: Assignment, folder: Path, take start: Start) -> Outcome {
+  not_before = if start is :resumed(earlier) { earlier.updated } else { none }
+  var timeline = Timeline.new(assignment.program.quiet_after, not_before)
+  if edit start is :resumed(earlier) {
     earlier.resume(timeline.now())
     screen.tell(
       assignment.name,
@@ -50,7 +52,10 @@ pub fn supervise(assignment: Assignment, folder: Path, take saved: Rig?) -> Outc
 
   var supervisor = Supervisor {
     name: assignment.name,
-    rig: saved else Rig.new(assignment.program, timeline.now()),
+    rig: match take start {
+      :new_test(was_left_heating) => Rig.new(assignment.program, timeline.now(), was_left_heating)
+      :resumed(earlier) => earlier
+    },
     controller: Controller.new(assignment.controller),
     timeline,
   }
