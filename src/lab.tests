@@ -32,6 +32,7 @@ pub table Fault {
   jammed
   ignores_heat
   ignores_load
+  ignores_unload
   ignores_cool
   slow
   slow_to_cool

@@ -1312,6 +1312,66 @@ test "overheating is saved at once, even in a shutdown, and outlasts a power cut
   })
 }
 
+// Another program has the log locked for as long as `scene` lasts.
+fn with_log_locked(scene: fn()) {
+  var lock: io.Lock? = main_host().run_function(() => io.lock("out/a.csv", 1s))
+  scene()
+  main_host().run_function(() => { _ = lock.take() })
+}
+
+test "a locked log doesn't let an overheated test complete after a kill" with scenarios {
+  with_lab(() => {
+    use_default_times(hold: "20s")
+    creep = start_creep("a.json")
+    wait_to_see(creep, "counting")
+    with_log_locked(() => {
+      Lab.set_faults(0, [:ignores_unload])
+      let_a_read("900")
+      wait_to_see(creep, "the furnace overheated; unloading")
+      wait(3s)
+      kill()
+    })
+
+    expect creep.stdout().contains("ALARM: the records can't be saved")
+    expect saved("a.txt").contains("\nOverheated ")
+    qualified = saved_row("Qualified")
+    Lab.set_faults(0, [])
+    let_a_read("650")
+    expect start_creep("a.json").wait_for_exit(3m) == 1 and is_safely_off(0)
+    expect saved_row("Result") == "the furnace overheated; unloaded, furnace off"
+    expect saved_row("Qualified") == qualified
+  })
+}
+
+// Returns what rig a's saved report has after `label`.
+fn saved_row(label: Str) -> Text {
+  report = saved("a.txt")
+  [row] = report.lines().filter_map(line => line.strip_prefix("{label}  "))
+    else panic("the report has one such row")
+  row.trim()
+}
+
+test "a locked log neither holds up the load nor loses the zero" with scenarios {
+  with_lab(() => {
+    use_default_times(
+      hold: "20s",
+      more: `, "gauge_length_mm": 50, "log_every": "` + each("5s", "1m") + `"`,
+    )
+    let_a_stretch("0.2")
+    wait_to_see(start_creep("a.json"), "soaking")
+    with_log_locked(() => {
+      expect becomes_true(10s + 3s, () => Lab.rig(0).commands.has("load"))
+      expect becomes_true(5s, () => Lab.rig(0).load == 12000)
+      wait(3s)
+      kill()
+    })
+
+    let_a_stretch("0.4")
+    expect start_creep("a.json").wait_for_exit(3m) == 0
+    expect saved_row("Zero").starts_with("0.2 mm at ")
+  })
+}
+
 const names_of_this_host: List<Text> = [
   "127.0.0.1", "localhost", "LocalHost", "[::ffff:127.0.0.1]", "[0:0:0:0:0:ffff:7f00:1]",
 ]
