@@ -1372,6 +1372,68 @@ test "a locked log neither holds up the load nor loses the zero" with scenarios 
   })
 }
 
+// Rig b does just what rig a does, so its files show when each of a's is due.
+test "whichever records can't be written, the others are on time, and no row is lost"
+    with scenarios {
+  blocked = each("a.state", "") + each("a.csv", "") + each("a.txt", "")
+
+  // These begin once the load has gone on, since that does wait for the progress.
+  (from, seconds) = each((18, 15), (33, 70))
+  with_lab(() => {
+    // The rigs are a few milliseconds apart, so no time may end just at a poll.
+    for rig in 0..2 {
+      text = program_text(rig).replace(`"10s",`, `"9500ms",`).replace(`"5s"`, `"4500ms"`)
+      write_file("{name_of(rig)}.json", text.replace("30s", "129500ms"))
+    }
+
+    creep = start_creep("a.json b.json")
+    wait(1s * from + 800ms)
+    is_blocked = ["a.state", "a.csv", "a.txt"].map(file => blocked.contains(file))
+    if blocked.contains("a.state") { block_record("a.state") }
+    if blocked.contains("a.txt") { block_record("a.txt") }
+    if blocked.contains("a.csv") {
+      with_log_locked(() => expect_saves_in_step(is_blocked, seconds))
+    } else {
+      expect_saves_in_step(is_blocked, seconds)
+    }
+
+    main_host().run_function(() => {
+      if blocked.contains("a.state") { io.remove_tree("out/a.state") }
+      if blocked.contains("a.txt") { io.remove_tree("out/a.txt") }
+    })
+
+    // Each failure is tried again after 30 s, and has an alarm. A save is due within any 10 s.
+    wait(31s)
+    expect_saves_in_step([false; 3], 10)
+    for index, file in ["a.state", "a.csv", "a.txt"] {
+      tries = alarms(creep).count(alarm => alarm.contains(file))
+      expect if is_blocked[index] {
+        (seconds + 19) / 30 <= tries <= (seconds + 29) / 30
+      } else {
+        tries == 0
+      }
+    }
+
+    expect creep.wait_for_exit(2m) == 0 and logged_stretches("a") == logged_stretches("b")
+  })
+}
+
+fn expect_saves_in_step(is_blocked: [Bool], seconds: Int) {
+  for _ in 0..seconds {
+    ((_, a_was), (_, b_was)) = (rig_and_files(0), rig_and_files(1))
+    wait(1s)
+    ((_, a), (_, b)) = (rig_and_files(0), rig_and_files(1))
+    for file in 0..3 {
+      expect (a[file] != a_was[file]) == (b[file] != b_was[file] and not is_blocked[file])
+    }
+  }
+}
+
+// Returns each row's time, to the second, and its stretch.
+fn logged_stretches(name: Str) -> List<Text> {
+  saved("{name}.csv").lines().map(row => "{row.cut('.').0} {row.cut_last(',').1 else ""}")
+}
+
 const names_of_this_host: List<Text> = [
   "127.0.0.1", "localhost", "LocalHost", "[::ffff:127.0.0.1]", "[0:0:0:0:0:ffff:7f00:1]",
 ]
