@@ -26,6 +26,7 @@
 13. Once overheating is confirmed, the test doesn't go on, and no more time is counted.
 14. However many runs are killed, a furnace that was saved as heating is never forgotten without an
     alarm.
+15. One record that can't be written never keeps the others waiting for its retry.
 
 ## Other rules
 - A gap that never ends, or a furnace that's turned up under load, leaves the rig hot with an alarm,
@@ -97,10 +98,11 @@
 - A rig that's left alone has its alarm printed once. A stop clears an alarm from the soak or the
   hold, and the unloading then gets its own `alarm_after`.
 - The log has a row at each change and each `log_every`, but only for a fresh reading.
-- A disk that fails raises an alarm and is retried every 30 s, and the test goes on. But the load
-  isn't applied until the progress has been saved. One file that can't be written, or a log that
-  another program has locked, doesn't stop the other files. A later run goes by NAME.state alone,
-  and rewrites the report from it.
+- A file that can't be written, or a log that another program has locked, is retried every 30 s with
+  an alarm each time, and the test goes on. But the load isn't applied until the progress has been
+  saved. A later run goes by NAME.state alone, and rewrites the report from it.
+- A rig's files are written one at a time. So a try at a locked log holds up the other two for half
+  a second, and a write that the disk never answers holds them up, with its own alarm.
 - A resumed test loses the qualified time since its last save, which becomes part of the gap. One
   that hadn't finished its soak starts again, and one that has ended is only reported again.
 - A test is only resumed with the same program and address. Otherwise no rig is started. One that

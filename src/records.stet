@@ -24,6 +24,7 @@ pub shared port Records = Outbox {
   take_batch,
   close,
   is_closed,
+  has_news,
   changed,
   note_hold_saved,
   is_hold_saved,
@@ -42,6 +43,7 @@ pub type Outbox {
 pub fn Outbox.new() -> Outbox { Outbox { notify: tasks.Notify.new() } }
 pub fn Outbox.take_batch(edit self) -> Batch? { @waiting.take() }
 pub fn Outbox.is_closed(self) -> Bool { @is_finished }
+pub fn Outbox.has_news(self) -> Bool { @waiting is not none or @is_finished }
 pub fn Outbox.note_hold_saved(edit self) { @has_saved_hold = true }
 pub fn Outbox.is_hold_saved(self) -> Bool { @has_saved_hold }
 pub fn Outbox.changed(self) -> tasks.Notify { @notify }
@@ -75,39 +77,51 @@ fn wait_for_close(limit: Duration) -> Bool {
   Records.changed().wait_until(limit, () => Records.is_closed())
 }
 
+type Record = progress | log | report
+
+// When to write each record that's out of date. Each has its own time, so that one which has
+// failed waits for its retry alone.
+type Schedule = Map<Record, MonotonicTime>
+
 fn write_until_closed(folder: Path, assignment: Assignment) -> Bool {
-  var unsaved: Batch? = none
+  var unsaved: Batch? = none, schedule: Schedule = Map()
   while not tasks.is_canceled() {
     is_last_try = Records.is_closed()
-    if Records.take_batch() is some(batch) { unsaved = merge(unsaved.take(), batch) }
-    if edit unsaved is some(batch) {
-      if write_all(folder, assignment, edit batch) {
-        unsaved = none
-      } else if is_last_try {
-        return false
-      } else {
-        _ = wait_for_close(retry_after)
-      }
-    } else if is_last_try {
-      return true
-    } else {
-      _ = Records.changed().wait()
+    if Records.take_batch() is some(batch) {
+      unsaved = merge(unsaved.take(), batch)
+      for record in Record.all { _ = schedule.get_or_insert(record, Clock.monotonic()) }
     }
+
+    if edit unsaved is some(batch) {
+      write_due(folder, assignment, edit batch, edit schedule, is_last_try)
+    }
+
+    if is_last_try { return schedule.is_empty() }
+    if schedule.is_empty() { unsaved = none }
+    time_to_retry = schedule.map((_, due) => due - Clock.monotonic()).min() else forever
+    _ = Records.changed().wait_until(time_to_retry, () => Records.has_news())
   }
 
   false
 }
 
-type Record = progress | log | report
-
-// Returns whether every record was written. One that fails doesn't stop the others.
-fn write_all(folder: Path, assignment: Assignment, edit batch: Batch) -> Bool {
-  var is_saved = true
+// The last try doesn't wait until a retry is due.
+fn write_due(
+  folder: Path,
+  assignment: Assignment,
+  edit batch: Batch,
+  edit schedule: Schedule,
+  is_last_try: Bool,
+) {
   for record in Record.all {
-    if not try_to_write(record, folder, assignment, edit batch) { is_saved = false }
+    due = schedule.get(record) else continue
+    if Clock.monotonic() < due and not is_last_try { continue }
+    if try_to_write(record, folder, assignment, edit batch) {
+      _ = schedule.swap_remove(record)
+    } else {
+      schedule[record] = Clock.monotonic() + retry_after
+    }
   }
-
-  is_saved
 }
 
 fn try_to_write(record: Record, folder: Path, assignment: Assignment, edit batch: Batch) -> Bool {
