@@ -1,7 +1,7 @@
-import ./bench { Bench, counting }
+import ./bench { Bench, counting, hold_of, t }
 import ./lab { FakeRig, Fault }
 import ./program { Newtons }
-import ./samples { at, hot_and_loaded, usual }
+import ./samples { at, hot_and_loaded, long_test, usual }
 
 test "a test heats, soaks, loads, holds, unloads and then cools" {
   var bench = Bench {}
@@ -82,6 +82,32 @@ test "a furnace that swings out of its band too often for the clock to restart r
 
   expect bench.rig.ledger?.qualified == 1s
   expect bench.rig.alarms_raised.size == 1
+}
+
+test "a hold whose samples slow down has its alarm until the clock runs again" {
+  var bench = hold_of(long_test)
+  bench.run_through(100)
+  for poll in 1..=100 {
+    bench.fake.faults = if poll % 3 == 0 { [] } else { [:frozen] }
+    bench.seconds += 1
+    bench.run(1)
+  }
+
+  expect bench.rig.alarm == :not_counting
+  bench.fake.faults = []
+  bench.run_until(rig => rig.is_counting())
+  expect bench.rig.alarm is none
+  expect bench.rig.alarms_raised is [raised] and t(160) <= raised.at <= t(166)
+}
+
+test "good readings that began in time put off the hold's alarm" {
+  var bench = hold_of(long_test)
+  bench.run_through(100)
+  bench.fake.faults = [:too_cold]
+  bench.run_through(130)
+  bench.fake.faults = []
+  bench.run_until(rig => rig.is_counting())
+  expect at(bench.seconds) == t(191) and bench.rig.alarms_raised == []
 }
 
 data Spell { trouble: Trouble, bad_for: Seconds, good_for: Seconds }
