@@ -493,6 +493,11 @@ pub fn Rig.observe(edit self, request: Request, asked_at: Moment, now: Moment, s
       }
   }
 
+  // Only a clock that runs begins the wait for the hold's alarm again.
+  claim if old @ledger is not none and @last_healthy != old @last_healthy {
+    @last_healthy == now and @ledger is some(book) and book.pause is none
+  }
+
   // The hold doesn't go on once it has its time.
   claim if old @phase is :loading | :holding
       and @ledger is some(book)
@@ -829,6 +834,16 @@ pub fn Rig.note_time(edit self, now: Moment) {
 
   // A soak that overruns always has an alarm, and no other is called overdue.
   claim if is_soak_overdue(self, now) { @alarm is not none } else { @alarm != :soak_overdue }
+
+  // Once the clock has been paused for `alarm_after`, there's an alarm, unless a run of good
+  // readings had begun by then and is still unbroken.
+  spec due_at = @last_healthy + @program.alarm_after
+  claim if @phase is :loading | :holding and not @is_counting() and now >= due_at {
+    @alarm == :not_counting
+      or (@ledger?.steadiness.streak is some(streak)
+        and streak.first <= due_at
+        and now < streak.last + @program.quiet_after + 1ms)
+  }
 
   // Nothing is left overdue, so there's always time for the next request.
   claim @time_to_alarm(now) > 0s
