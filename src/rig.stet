@@ -837,7 +837,7 @@ pub fn Rig.note_time(edit self, now: Moment) {
 
   // Once the clock has been paused for `alarm_after`, there's an alarm, unless a run of good
   // readings had begun by then and is still unbroken.
-  spec due_at = @last_healthy + @program.alarm_after
+  spec due_at = old (@last_healthy + @program.alarm_after)
   claim if @phase is :loading | :holding and not @is_counting() and now >= due_at {
     @alarm == :not_counting
       or (@ledger?.steadiness.streak is some(streak)
