@@ -1,11 +1,7 @@
 # Notes
 
 ## Open questions
-- **Should an overheating furnace be switched off even if its unloading can't be confirmed?** The
-  ticket says that it's switched off, but rule 1 forbids that, so rule 1 wins. With a jammed frame
-  or a quiet load sensor, even in the soak, the test ends but the furnace stays on, with the
-  unloading's alarm. If it goes off under load, it's still switched on again. So only a trip in the
-  controller protects such a furnace.
+None.
 
 ## Rules that must always hold
 1. My specimen is never cooled until its unloading has been confirmed. Without that, the furnace
@@ -27,6 +23,8 @@
 14. However many runs are killed, a furnace that was saved as heating is never forgotten without an
     alarm.
 15. One record that can't be written never keeps the others waiting for its retry.
+16. A clock that stays paused, a furnace that's heated again in the hold or a shutdown, and
+    confirmed overheating each always have an alarm.
 
 ## Other rules
 - A gap that never ends, or a furnace that's turned up under load, leaves the rig hot with an alarm,
@@ -79,8 +77,9 @@
   gives no reading, so it neither clears nor restarts the wait for "above its band".
 - A soak that has to be done again, after a restart or a silence just before the load, is part of
   the hold's first gap. So it gets the hold's alarm, which comes before one for `soak_within`.
-- During the hold, there's an alarm when the clock has been paused for `alarm_after` of this run,
-  unless the readings are good and only waiting to be steady. It clears when the clock runs again.
+- During the hold, there's an alarm when the clock has been paused for `alarm_after` of this run.
+  Only the run of good readings that's then under way puts it off, until that breaks. It clears when
+  the clock runs again.
 - A load that's changed at the rig ends the test, and is never put back. A killed run's `unload`
   that arrives after the restart looks the same, and is reported as that.
 - While the load is being applied, a rig that shows no load but whose revision has moved unseen, as
@@ -97,6 +96,9 @@
   line, an exit code of 0 becomes 101.
 - A rig that's left alone has its alarm printed once. A stop clears an alarm from the soak or the
   hold, and the unloading then gets its own `alarm_after`.
+- The alarms for overheating and heating again add no row to the log, and no line says that they've
+  cleared. A soak that's done again is in the hold, so heating again in it has the alarm.
+- Overheating that an earlier build saved gets its alarm on resuming, unless that test has ended.
 - The log has a row at each change and each `log_every`, but only for a fresh reading.
 - A file that can't be written, or a log that another program has locked, is retried every 30 s with
   an alarm each time, and the test goes on. But the load isn't applied until the progress has been

@@ -82,6 +82,14 @@ The soak has three alarms. None ends the test, and if several are due, the first
 | the furnace is above its band | When its temperature readings have all been above it for `alarm_after` | By the first that isn't |
 | the soak has not finished in time | `soak_within` after this run began heating the rig | When the soak is over |
 
+Two alarms about the furnace are given beside any other. Each is saved at once and listed in the
+report. Neither changes a result or an exit code, or lets another Ctrl-C give up on a rig.
+
+| Alarm | Raised | Printed again |
+|-|-|-|
+| the furnace was off or turned down, and is being heated again from 20 C | When that's found in the hold or a shutdown. A quiet thermocouple gives no temperature | Not in that run, until a reply has shown the target |
+| the furnace has overheated | When overheating is confirmed | Each minute and on resuming, until the rig is unloaded and off |
+
 ## Results
 A rupture, a strain or overheating is *confirmed* once fresh readings have all shown it for
 `confirm_for`. A fresh reading that doesn't, over `quiet_after` without one, or a restart begins the
@@ -96,7 +104,7 @@ result. Either way, the report has the first confirming reading and the highest 
     Overheated   from 2027-01-06T09:01:41.000Z, reaching 720 C
 
 **Even an overheating furnace stays on until the unloading is confirmed.** With a jammed frame or a
-quiet load sensor you only get the alarm, so `trip_c` doesn't replace a trip in the controller.
+quiet load sensor you only get alarms, so `trip_c` doesn't replace a trip in the controller.
 
 **Rupture.** Once a test has measured its load within tolerance, a reading shows rupture if the load
 is still demanded but measures within `unloaded_within_n` of zero. When that's confirmed, the test
@@ -198,6 +206,9 @@ saved. So two limits apply to every rule below:
 - The qualified time and the list of gaps add up to exactly the length of the hold, and each gap has
   a cause. The hold lasts until it's stopped, or until a good reading within `quiet_after` of that.
 - A resumed hold has its outage as a gap.
+- Whenever the rules are given the time, a clock that has been paused for `alarm_after` has its
+  alarm, unless a run of good readings had begun by then and is still unbroken. That the loop wakes
+  for it, and that resuming begins that wait again, are only tested.
 - A test is marked complete when it has the qualified time that its program asks for, and never with
   less.
 - The load is only requested after a whole soak of fresh readings in the band, with the furnace
@@ -233,7 +244,8 @@ saved. So two limits apply to every rule below:
 
 **The loop that runs a rig**
 - It only sends the requests that those rules choose, and it gives the rules every reply.
-- It queues each new alarm for the screen and the report before it waits again.
+- It queues each new alarm for the screen and the report before it waits again. That leaves out the
+  alarms for overheating and heating again, which are only tested.
 - It never uses the disk or prints by itself, and it gives a request `reply_within` at most.
 - No number or index in this program's own code can overflow or go out of range, apart from counters
   that would take centuries.
@@ -257,6 +269,8 @@ That a rig's time never runs backward is checked as the program runs.
 - That damaged or forgotten progress is found and left as it is, while the other rigs resume, and
   that progress from before `soak_within`, the checksum, the results and `trip_c` still resumes.
 - That a stuck rig, a bad disk or unread output holds up no other rig. test/real_rigs.py runs 200.
+- That a furnace that was left heating keeps its address, however many runs are killed.
+- That a record that can't be written doesn't keep the others waiting for its retry.
 - Signals, and resuming after kills, power cuts and disk faults, which a simulation injects.
 
 It has only met simulated controllers. [REVIEWS.md](REVIEWS.md) has what reviews have found.

@@ -140,6 +140,7 @@ test "a furnace that's switched off in the soak stays off, and one that's change
     fake.heat_by_hand(setpoint)
     Lab.put(0, fake)
     expect creep.wait_for_exit(15m) == code and Lab.rig(0).commands == commands
+    expect alarms(creep) == []
     expect saved("a.txt").contains("  {result}; unloaded, furnace off\n")
     expect saved("b.txt").contains("  complete; unloaded, furnace off\n")
   })
@@ -1271,7 +1272,8 @@ test "a furnace that overheats is switched off for good, while another rig compl
     let_a_read("720")
     expect_after(11s, creep, "a: the furnace overheated")
     let_a_read("730")
-    expect creep.wait_for_exit(1m) == 1 and alarms(creep) == []
+    expect creep.wait_for_exit(1m) == 1 and alarms(creep) == ["a: ALARM: {has_overheated}"]
+    expect saved("a.txt").count(has_overheated) == 1
     expect is_safely_off(0) and Lab.rig(0).commands == ["heat", "cool"]
     expect saved("b.txt").contains("  complete; unloaded, furnace off\n")
     report = saved("a.txt")
@@ -1283,6 +1285,7 @@ test "a furnace that overheats is switched off for good, while another rig compl
     again = start_creep("a.json b.json")
     expect again.wait_for_exit(1s) == 1 and again.stdout().contains(report)
     expect (Lab.rig(0), saved("a.csv"), saved("a.txt")) == (fake, log, report)
+    expect alarms(again) == []
   })
 }
 
@@ -1432,6 +1435,88 @@ fn expect_saves_in_step(is_blocked: [Bool], seconds: Int) {
 // Returns each row's time, to the second, and its stretch.
 fn logged_stretches(name: Str) -> List<Text> {
   saved("{name}.csv").lines().map(row => "{row.cut('.').0} {row.cut_last(',').1 else ""}")
+}
+
+const has_overheated: Str = "the furnace has overheated"
+const heated_again: Str = "the furnace was off or turned down, and is being heated again"
+
+test "overheating has its own alarm, each minute and on resuming" with scenarios {
+  with_lab(() => {
+    use_default_times(hold: "100h")
+    creep = start_creep("a.json")
+    wait_to_see(creep, "counting")
+    Lab.set_faults(0, [:jammed])
+    let_a_read("900")
+    expect_after(11s, creep, "ALARM: {has_overheated}")
+    for _ in 0..2 {
+      creep.signal(:int)
+      wait(1s)
+    }
+
+    for minute in 1..=2 {
+      let_run(creep, if minute == 1 { 55s } else { 57s })
+      expect alarms(creep).size == 2 * minute - 1
+      let_run(creep, 3s)
+      expect creep.stdout().count(has_overheated) == minute + 1
+      expect creep.stdout().count("ALARM: unloading") == minute
+    }
+
+    kill()
+    again = start_creep("a.json")
+    wait(500ms)
+    expect again.stdout().count(has_overheated) == 1 and saved("a.txt").count(has_overheated) == 1
+    expect saved("a.txt").count("unloading is not confirmed") == 1
+  })
+}
+
+test "a completed test that overheats as it unloads has the alarm, and code 0" with scenarios {
+  with_lab(() => {
+    use_default_times(hold: "5s")
+    Lab.set_faults(0, [:jammed])
+    creep = start_creep("a.json")
+    wait_to_see(creep, "complete; unloading")
+    let_a_read("900")
+    wait(15s)
+    Lab.set_faults(0, [])
+    expect creep.wait_for_exit(10s) == 0 and alarms(creep) == ["a: ALARM: {has_overheated}"]
+  })
+}
+
+test "each time that a furnace is heated again in the hold, there's one alarm" with scenarios {
+  with_lab(() => {
+    use_default_times(hold: "30s")
+    wait_to_see(start_creep("a.json"), "counting")
+    kill()
+    Lab.put(0, FakeRig { ..Lab.rig(0), setpoint: none, temperature: 20, faults: [:ignores_heat] })
+    creep = start_creep("a.json")
+    wait(500ms)
+    (cold, warm) = ("{heated_again} from 20 C", "{heated_again} from 649.5 C")
+    expect alarms(creep) == ["a: ALARM: {cold}"] and saved("a.txt").contains(cold)
+    wait(5s)
+    Lab.set_faults(0, [])
+    wait_to_see(creep, "counting")
+    Lab.put(0, FakeRig { ..Lab.rig(0), setpoint: 600, thermocouple_reads: "649.5" })
+    wait(1500ms)
+    expect saved("a.txt").contains(warm)
+    expect creep.wait_for_exit(3m) == 0
+      and alarms(creep) == ["a: ALARM: {cold}", "a: ALARM: {warm}"]
+    again = start_creep("a.json")
+    expect again.wait_for_exit(1s) == 0 and alarms(again) == []
+    expect again.stdout().count(cold) == 1 and again.stdout().count(warm) == 1
+  })
+}
+
+test "a furnace that's heated again in a shutdown has the alarm, with quiet sensors"
+    with scenarios {
+  with_lab(() => {
+    wait_to_see(start_creep("a.json"), "counting")
+    kill()
+    Lab.put(0, FakeRig { ..Lab.rig(0), setpoint: none, demand: 0 })
+    Lab.set_faults(0, [:no_load_cell, :no_thermocouple])
+    creep = start_creep("a.json")
+    wait(5s)
+    expect Lab.rig(0).setpoint == 650 and alarms(creep) == ["a: ALARM: {heated_again}"]
+  })
 }
 
 const names_of_this_host: List<Text> = [

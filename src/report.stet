@@ -36,12 +36,30 @@ pub fn write(name: Str, rig: Rig) -> Text {
   var text = "Creep test on rig {name}\n{unicode.format_table(facts, [])}"
   if rig.program.gauge is some(gauge) { text.add("\nStrain\n{strain_table(rig.strains, gauge)}") }
   if rig.ledger is some(book) { text.add("\nGaps\n{gap_table(book)}") }
-  if not rig.alarms_raised.is_empty() {
+  alarms = all_alarms(rig)
+  if not alarms.is_empty() {
     text.add("\nAlarms\n")
-    for raised in rig.alarms_raised { text.add("{raised.at}  {raised.alarm.description}\n") }
+    for alarm in alarms { text.add("{alarm.at}  {alarm.text}\n") }
   }
 
   text
+}
+
+data Listed { at: Moment, text: Text }
+
+fn all_alarms(rig: Rig) -> List<Listed> {
+  var alarms =
+    rig.alarms_raised.map(raised => Listed { at: raised.at, text: raised.alarm.description })
+  if rig.overheating_raised is some(at) {
+    alarms.push(Listed { at, text: wording.overheating_alarm })
+  }
+
+  for reheating in rig.reheatings {
+    alarms.push(Listed { at: reheating.at, text: wording.reheating_alarm(reheating) })
+  }
+
+  alarms.sort_by(alarm => alarm.at)
+  alarms
 }
 
 fn temperature(program: Program) -> Text {

@@ -7,7 +7,7 @@ import bytes { Bytes }
 import ./confirmation { Sighting, is_waited_for }
 import ./ledger { Ledger }
 import ./overheating { Overheating }
-import ./program { Program }
+import ./program { Celsius, Program }
 import ./protocol { Cool, Heat, Load, Request, Status }
 import ./readings { Reading, Verdict, confirms_unloading, judge, looks_loaded, looks_unloaded }
 import ./rupture { Rupture }
@@ -47,6 +47,10 @@ pub table Alarm | description: Str {
 
 pub data Raised { at: Moment, alarm: Alarm }
 
+// A furnace that was found off or turned down. Like overheating, it isn't an `Alarm`, so that it
+// can't take another's place. `from` is none if the thermocouple was quiet.
+pub data Reheating { at: Moment, from: Celsius? }
+
 // `heating` includes the soak. A rig that's `left_alone` was never sent a command. One that's
 // stopped while it's being checked is `checking_to_stop`, since an earlier run may have left it
 // hot.
@@ -77,6 +81,9 @@ pub type Rig {
   pub readonly latest: Reading? = none,
   pub readonly alarm: Alarm? = none,
   pub readonly alarms_raised: List<Raised> = [],
+  pub readonly reheatings: List<Reheating> = [],
+  pub readonly overheating_raised: Moment? = none,
+  is_reheating: Bool = false,  // its alarm has been given, and no reply has shown the target since
   was_left_heating: Bool = false,
   last_healthy: Moment,
   heating_began: Moment? = none,
@@ -146,6 +153,7 @@ pub Rig is Bytes {
   skip heating_began
   skip above_band_since
   skip has_seen_target
+  skip is_reheating
   skip last_request
   skip was_answered
   skip tries
@@ -259,6 +267,11 @@ pub fn Rig.resume(edit self, now: Moment) {
     book.note(now, :bad(:supervisor_down), @program)
   }
 
+  // Earlier builds saved overheating with no alarm.
+  if @overheating.is_confirmed() and not @is_over() {
+    @overheating_raised = @overheating_raised else now
+  }
+
   @updated = now
   @last_healthy = now
   @heating_began = now
@@ -300,6 +313,7 @@ pub data Findings {
   has_zero: Bool = false,
   strains_reached: Int = 0,
   has_overheated: Bool = false,
+  reheatings: Int = 0,
 }
 
 pub fn Rig.findings(self) -> Findings {
@@ -308,6 +322,7 @@ pub fn Rig.findings(self) -> Findings {
     has_zero: @strains.zero is not none,
     strains_reached: @strains.listed.count(mark => mark.confirmation.confirmed is not none),
     has_overheated: @overheating.is_confirmed(),
+    reheatings: @reheatings.size,
   }
 }
 
@@ -779,7 +794,10 @@ pub fn Rig.observe(edit self, request: Request, asked_at: Moment, now: Moment, s
     @previous = @latest
     @latest = Reading { asked_at, at: now, status: heard }
     @last_revision = heard.revision
-    if heard.setpoint_c == @program.target { (@has_been_heated, @has_seen_target) = (true, true) }
+    if heard.setpoint_c == @program.target {
+      (@has_been_heated, @has_seen_target, @is_reheating) = (true, true, false)
+    }
+
     if heard.temperature_c is some(temperature) {
       is_above_band = temperature > @program.band_high
       @above_band_since = if is_above_band { @above_band_since else now } else { none }
@@ -818,7 +836,11 @@ pub fn Rig.observe(edit self, request: Request, asked_at: Moment, now: Moment, s
     @overheating.note(sighting, reading.status, @program)
   }
 
-  if @overheating.is_confirmed() { @stop(now, :overheated) }
+  if @overheating.is_confirmed() {
+    @stop(now, :overheated)
+    @overheating_raised = @overheating_raised else now
+  }
+
   @note_time(now)
 }
 
@@ -878,6 +900,17 @@ pub fn Rig.note_time(edit self, now: Moment) {
   }
 
   @alarm = alarm
+
+  // This isn't left to `observe`, since a signal can turn a soak into a shutdown between replies.
+  if not @is_reheating and @current_status(now) is some(status) and @needs_reheating(status) {
+    @reheatings.push(Reheating { at: now, from: status.temperature_c })
+    @is_reheating = true
+  }
+}
+
+fn Rig.needs_reheating(self, status: Status) -> Bool {
+  is_turned_up = status.setpoint_c is some(setpoint) and setpoint > @program.target
+  @phase is not :heating and @needs_heat(status) and not is_turned_up
 }
 
 // How long the caller may wait before it has to call `note_time`.
@@ -903,11 +936,13 @@ fn Rig.is_healthy(self, verdict: Verdict) -> Bool {
   @fresh_reading() is some(reading) and readings.quiet_sensor(reading.status) is none
 }
 
-// A hold's trouble lasts until the clock runs again. But readings that are on their way to being
-// steady put off an alarm that hasn't been raised yet.
-fn Rig.trouble_since(self) -> Moment {
-  streak = @ledger?.steadiness.streak else return @last_healthy
-  if @alarm == :not_counting { @last_healthy } else { max(streak.last, @last_healthy) }
+// A hold's trouble lasts until the clock runs again. But a run of good readings that's under way
+// when the alarm falls due puts it off, until the first millisecond when that run has lapsed.
+fn Rig.hold_alarm_at(self) -> Moment {
+  due = @last_healthy + @program.alarm_after
+  streak = @ledger?.steadiness.streak else return due
+  if @is_counting() or @alarm == :not_counting or streak.first > due { return due }
+  max(due, streak.last + @program.quiet_after + 1ms)
 }
 
 // The alarms that are due unless things change, and when, with the most urgent first.
@@ -916,7 +951,7 @@ fn Rig.coming_alarms(self) -> List<Raised> {
     :checking => (:maybe_loaded, @began + @program.alarm_after)
     :checking_to_stop(stop) => (:maybe_loaded, stop.at + @program.quiet_after)
     :heating => (:no_readings, @last_healthy + @program.alarm_after)
-    :loading | :holding => (:not_counting, @trouble_since() + @program.alarm_after)
+    :loading | :holding => (:not_counting, @hold_alarm_at())
     :unloading(stop) => (:not_unloaded, stop.at + @program.alarm_after)
     :cooling(_, unloaded_at) => (:not_cooled, unloaded_at + @program.alarm_after)
     :left_alone(stop) => (:maybe_loaded, stop.at)

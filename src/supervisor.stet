@@ -26,6 +26,8 @@ type Supervisor {
   signals_seen: Int = 0,
   activity_shown: Text = "",
   alarm_shown: (Alarm, Moment)? = none,
+  overheating_shown: Moment? = none,
+  reheatings_shown: Size = 0,
   findings_recorded: Findings = Findings {},
   is_silent: Bool = false,
   period_recorded: Moment? = none,
@@ -60,6 +62,8 @@ pub fn supervise(assignment: Assignment, folder: Path, take start: Start) -> Out
     timeline,
   }
 
+  supervisor.skip_earlier_alarms()
+
   (_, is_saved) = with Records = records.Outbox.new() {
     tasks.all(
       () => {
@@ -72,6 +76,12 @@ pub fn supervise(assignment: Assignment, folder: Path, take start: Start) -> Out
   }
 
   Outcome { phase: supervisor.rig.phase, is_saved }
+}
+
+// What an earlier run printed isn't printed again, apart from overheating that's still a danger.
+fn Supervisor.skip_earlier_alarms(edit self) {
+  @reheatings_shown = @rig.reheatings.size
+  if @rig.is_over() { @overheating_shown = @rig.overheating_raised }
 }
 
 fn Supervisor.run(edit self) {
@@ -129,11 +139,21 @@ fn Supervisor.run(edit self) {
 
 // Wakes early for a signal, or to raise or repeat an alarm.
 fn Supervisor.sleep_until(edit self, next_poll: Moment) {
-  now = @timeline.now()
+  var now = @timeline.now()
   wake_at = if @alarm_shown is some((_, at)) {
     min(next_poll, at + alarm_repeat)
   } else {
     next_poll
+  }
+
+  // The overheating's alarm is repeated without bringing the next request forward.
+  if @overheating_shown is some(at) {
+    time_to_repeat = at + alarm_repeat - now
+    if time_to_repeat < min(wake_at - now, @rig.time_to_alarm(now)) {
+      shutdown.sleep(time_to_repeat, @signals_seen)
+      @show_overheating()
+      now = @timeline.now()
+    }
   }
 
   shutdown.sleep(min(wake_at - now, @rig.time_to_alarm(now)), @signals_seen)
@@ -225,6 +245,8 @@ fn Supervisor.publish(edit self) {
   is_new_alarm = @rig.alarm != @alarm_shown?.0
   is_new_activity = @show_activity()
   @show_alarm()
+  @show_overheating()
+  @show_reheatings()
   findings = @rig.findings()
   if is_new_activity or is_new_alarm or findings != @findings_recorded {
     Records.post(records.Batch { rig: @rig, rows: "" })
@@ -253,6 +275,23 @@ fn Supervisor.show_alarm(edit self) {
   if @alarm_shown is some((shown, at)) and shown == alarm and now - at < alarm_repeat { return }
   @show("ALARM: {alarm.description}")
   @alarm_shown = (alarm, now)
+}
+
+// It's shown once even if the reading that confirms it also ends the shutdown.
+fn Supervisor.show_overheating(edit self) {
+  if @rig.overheating_raised is none { return }
+  now = @timeline.now()
+  if @overheating_shown is some(at) and (@rig.is_over() or now - at < alarm_repeat) { return }
+  @show("ALARM: {wording.overheating_alarm}")
+  @overheating_shown = now
+}
+
+fn Supervisor.show_reheatings(edit self) {
+  for index in @reheatings_shown..@rig.reheatings.size {
+    @show("ALARM: {wording.reheating_alarm(@rig.reheatings[index])}")
+  }
+
+  @reheatings_shown = @rig.reheatings.size
 }
 
 fn Supervisor.show(self, message: Str) { screen.tell(@name, message) }

@@ -127,6 +127,7 @@ def a_full_lab_where_half_of_the_furnaces_run_away():
         result = "the furnace overheated" if number < 100 else "stopped by a signal"
         assert f"{result}; unloaded, furnace off" in text, text
         assert ("\nOverheated " in text) == (number < 100), text
+        assert text.count("the furnace has overheated") == (number < 100), text
 
 
 a_full_lab_with_stuck_rigs_and_nobody_reading()
