@@ -91,9 +91,10 @@ None.
 - A signal, or an alarm that falls due, cuts short the request that's in flight. That isn't counted
   as a silence.
 - A rig's alarm is printed again each minute until it clears, or after that if a request is in
-  flight. If standard output is closed, lines go to standard error. If nobody reads it, the newest
-  10,000 are kept, and they delay the exit by 5 s. If a paused terminal is then left with half a
-  line, an exit code of 0 becomes 101.
+  flight. The one for overheating doesn't wait for a request.
+- If standard output is closed, lines go to standard error. If nobody reads it, the newest 10,000
+  are kept, and they delay the exit by 5 s. If a paused terminal is then left with half a line, an
+  exit code of 0 becomes 101.
 - A rig that's left alone has its alarm printed once. A stop clears an alarm from the soak or the
   hold, and the unloading then gets its own `alarm_after`.
 - The alarms for overheating and heating again add no row to the log, and no line says that they've

@@ -1469,6 +1469,44 @@ test "overheating has its own alarm, each minute and on resuming" with scenarios
   })
 }
 
+test "the overheating's alarm neither waits for a request nor cuts one short" with scenarios {
+  with_lab(() => {
+    set_times(`"trip_c": 700, "reply_within": "10m", "quiet_after": "10m", "alarm_after": "1h"`)
+    creep = start_creep("a.json")
+    wait_to_see(creep, "counting")
+    Lab.set_faults(0, [:jammed])
+    let_a_read("900")
+    wait_to_see(creep, has_overheated)
+    Lab.set_faults(0, [:jammed, :mute])
+    let_run(creep, 1500ms)
+    fake = Lab.rig(0)
+    for minute in 1..=3 {
+      let_run(creep, 57s)
+      expect alarms(creep).size == minute
+      let_run(creep, 3s)
+      expect alarms(creep).size == minute + 1 and Lab.rig(0) == fake
+    }
+  })
+}
+
+test "the overheating's alarm goes on until the furnace is off, and no longer" with scenarios {
+  with_lab(() => {
+    set_times(`"trip_c": 700, "alarm_after": "1h"`)
+    write_file("b.json", program_text(1).replace("30s", "100h"))
+    creep = start_creep("a.json b.json")
+    wait_to_see(creep, "a: counting")
+    Lab.set_faults(0, [:ignores_cool])
+    let_a_read("900")
+    wait_to_see(creep, has_overheated)
+    let_a_read("650")
+    let_run(creep, 90s)
+    expect Lab.rig(0).load == 0 and alarms(creep).size == 2
+    Lab.set_faults(0, [])
+    let_run(creep, 3m)
+    expect is_safely_off(0) and alarms(creep).size == 2
+  })
+}
+
 test "a completed test that overheats as it unloads has the alarm, and code 0" with scenarios {
   with_lab(() => {
     use_default_times(hold: "5s")

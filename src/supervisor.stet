@@ -5,6 +5,7 @@ import ./controller { Controller }
 import ./program { Assignment }
 import ./progress { Start }
 import ./records { Records }
+import ./reminder { Reminder }
 import ./report
 import ./rig { Alarm, Findings, Rig }
 import ./screen { Screen }
@@ -26,8 +27,8 @@ type Supervisor {
   signals_seen: Int = 0,
   activity_shown: Text = "",
   alarm_shown: (Alarm, Moment)? = none,
-  overheating_shown: Moment? = none,
-  reheatings_shown: Size = 0,
+  reheatings_shown: Size,
+  is_overheating_shown: Bool,
   findings_recorded: Findings = Findings {},
   is_silent: Bool = false,
   period_recorded: Moment? = none,
@@ -52,22 +53,28 @@ pub fn supervise(assignment: Assignment, folder: Path, take start: Start) -> Out
     )
   }
 
+  test_so_far = match take start {
+    :new_test(was_left_heating) => Rig.new(assignment.program, timeline.now(), was_left_heating)
+    :resumed(earlier) => earlier
+  }
+
+  // What an earlier run printed isn't printed again, apart from overheating that's still a danger.
   var supervisor = Supervisor {
     name: assignment.name,
-    rig: match take start {
-      :new_test(was_left_heating) => Rig.new(assignment.program, timeline.now(), was_left_heating)
-      :resumed(earlier) => earlier
-    },
+    reheatings_shown: test_so_far.reheatings.size,
+    is_overheating_shown: test_so_far.overheating.is_confirmed() and test_so_far.is_over(),
+    rig: test_so_far,
     controller: Controller.new(assignment.controller),
     timeline,
   }
 
-  supervisor.skip_earlier_alarms()
-
-  (_, is_saved) = with Records = records.Outbox.new() {
+  (_, is_saved) = with Records = records.Outbox.new(), Reminder = reminder.Switch.new() {
     tasks.all(
       () => {
-        supervisor.run()
+        tasks.cancel_when(
+          () => supervisor.run(),
+          () => reminder.repeat(assignment.name, alarm_repeat),
+        )
         Screen.show("\n{report.write(assignment.name, supervisor.rig)}")
         Records.close()
       },
@@ -76,12 +83,6 @@ pub fn supervise(assignment: Assignment, folder: Path, take start: Start) -> Out
   }
 
   Outcome { phase: supervisor.rig.phase, is_saved }
-}
-
-// What an earlier run printed isn't printed again, apart from overheating that's still a danger.
-fn Supervisor.skip_earlier_alarms(edit self) {
-  @reheatings_shown = @rig.reheatings.size
-  if @rig.is_over() { @overheating_shown = @rig.overheating_raised }
 }
 
 fn Supervisor.run(edit self) {
@@ -139,21 +140,11 @@ fn Supervisor.run(edit self) {
 
 // Wakes early for a signal, or to raise or repeat an alarm.
 fn Supervisor.sleep_until(edit self, next_poll: Moment) {
-  var now = @timeline.now()
+  now = @timeline.now()
   wake_at = if @alarm_shown is some((_, at)) {
     min(next_poll, at + alarm_repeat)
   } else {
     next_poll
-  }
-
-  // The overheating's alarm is repeated without bringing the next request forward.
-  if @overheating_shown is some(at) {
-    time_to_repeat = at + alarm_repeat - now
-    if time_to_repeat < min(wake_at - now, @rig.time_to_alarm(now)) {
-      shutdown.sleep(time_to_repeat, @signals_seen)
-      @show_overheating()
-      now = @timeline.now()
-    }
   }
 
   shutdown.sleep(min(wake_at - now, @rig.time_to_alarm(now)), @signals_seen)
@@ -277,13 +268,11 @@ fn Supervisor.show_alarm(edit self) {
   @alarm_shown = (alarm, now)
 }
 
-// It's shown once even if the reading that confirms it also ends the shutdown.
 fn Supervisor.show_overheating(edit self) {
-  if @rig.overheating_raised is none { return }
-  now = @timeline.now()
-  if @overheating_shown is some(at) and (@rig.is_over() or now - at < alarm_repeat) { return }
+  if @is_overheating_shown or not @rig.overheating.is_confirmed() { return }
   @show("ALARM: {wording.overheating_alarm}")
-  @overheating_shown = now
+  @is_overheating_shown = true
+  Reminder.switch_on()
 }
 
 fn Supervisor.show_reheatings(edit self) {
