@@ -1060,6 +1060,30 @@ test "a mistake in any program is refused before a rig is touched" with scenario
   })
 }
 
+test "times that clash, a name that's used twice and a file for a folder are refused"
+    with scenarios {
+  (times, programs, out, complaint) = each(
+    (`, "poll_every": "2501ms"`, "a.json", "out", "quiet_after"),
+    (
+      `, "poll_every": "6s", "quiet_after": "12s", "alarm_after": "11s"`,
+      "a.json",
+      "out",
+      "alarm_after",
+    ),
+    ("", "a.json b.json", "out", "rig7"),
+    ("", "a.json", "taken", "taken"),
+  )
+  with_lab(() => {
+    use_default_times(hold: "100h", more: times)
+    text = (read_file("a.json") else panic("it was just written")).replace(`"a"`, `"rig7"`)
+    write_file("a.json", text)
+    write_file("b.json", text.replace("7000", "7001"))
+    write_file("taken", "not a folder\n")
+    outcome = run_command("--out {out} {programs}")
+    expect outcome.exit_code == 2 and outcome.stdout == "" and outcome.stderr.contains(complaint)
+  })
+}
+
 test "a soak_within that isn't longer than the soak is refused by name" with scenarios {
   (limit, programs) = (each("600s", "9m", "soon"), each("a.json", "b.json a.json"))
   with_lab(() => {
@@ -1435,6 +1459,66 @@ fn expect_saves_in_step(is_blocked: [Bool], seconds: Int) {
 // Returns each row's time, to the second, and its stretch.
 fn logged_stretches(name: Str) -> List<Text> {
   saved("{name}.csv").lines().map(row => "{row.cut('.').0} {row.cut_last(',').1 else ""}")
+}
+
+const not_counting: Str = "conditions are bad, and no time is being counted"
+
+// Rig a is polled every 2 s, and only has a new sample at the last poll of these 6 s.
+fn let_one_sample_through(creep: HostProcess) {
+  Lab.set_faults(0, [:frozen])
+  let_run(creep, 4500ms)
+  Lab.set_faults(0, [])
+  let_run(creep, 1500ms)
+}
+
+test "a hold whose samples slow down has its alarm each minute, until the clock runs"
+    with scenarios {
+  with_lab(() => {
+    use_default_times(hold: "100h", more: `, "poll_every": "2s"`)
+    creep = start_creep("a.json")
+    wait_to_see(creep, "counting")
+    for _ in 0..9 { let_one_sample_through(creep) }
+    Lab.set_faults(0, [:frozen])
+    let_run(creep, 4500ms)
+    Lab.set_faults(0, [])
+    expect creep.stdout().contains("readings too far apart") and alarms(creep) == []
+    let_run(creep, 1500ms)
+
+    for minute in 1..=3 {
+      let_one_sample_through(creep)
+      expect alarms(creep) == List.filled(minute, "a: ALARM: {not_counting}")
+      for _ in 0..9 { let_one_sample_through(creep) }
+    }
+
+    let_run(creep, 55s)
+    expect not creep.stdout().contains("cleared")
+    let_run(creep, 8s)
+    expect messages(creep, "a").last_items(2)
+      == ["counting qualified time", "the alarm has cleared"]
+    expect saved("a.txt").count(not_counting) == 1
+  })
+}
+
+test "an alarm that good readings put off comes as they lapse, even during a request"
+    with scenarios {
+  with_lab(() => {
+    use_default_times(hold: "100h", more: `, "reply_within": "1m"`)
+    creep = start_creep("a.json")
+    wait_to_see(creep, "counting")
+    let_a_read("640")
+    let_run(creep, 30s)
+    let_a_read("650")
+    let_run(creep, 40s)
+    sample = Lab.rig(0).sample
+    while Lab.rig(0).sample == sample { wait(50ms) }
+
+    // The next request is sent in a second, and would be waited for until 6 s from now.
+    Lab.set_faults(0, [:hangs])
+    let_run(creep, 4800ms)
+    expect alarms(creep) == []
+    let_run(creep, 400ms)
+    expect alarms(creep) == ["a: ALARM: {not_counting}"]
+  })
 }
 
 const has_overheated: Str = "the furnace has overheated"

@@ -3,6 +3,7 @@ import settings
 import system
 import ./bench { Bench, counting }
 import ./lab { FakeRig }
+import ./report
 import ./samples { at }
 
 // Runs `check` in a folder that's empty, apart from the program of the rig that it's given.
@@ -157,5 +158,37 @@ test "progress from before trip_c is resumed with its unchanged program, and no 
     var bench = counting()
     bench.restart_from(saved)
     expect bench.finish() == :completed
+  })
+}
+
+// An overheated test that was still unloading, as it was saved before overheating had an alarm.
+const overheated_with_no_alarm: Str = """
+  gk6Fh6tZTwGCOQW73k4xMjcuMC4wLjE6NzAwMI19DLY1T1vnalx57nmvjAS2eOjw8jH1e/Wl9oLVaqaFga5Xg2oSrUJp
+  qhpAS0wbwAXZAQEaoLsNG0ClrgKT9AZ+Ie4+DEJ+Q/ZPqlkPWteLlIxdnB6fqaEouge+7r9+5M7zVfUbAC0xARqAhB4Z
+  UMMaQEtMGmCuChqAlpgayPYJHAAgnbQGGkBGtRqAlpgagJaYGljfCeAaEOsJGkBCDxoAG7cbgMPJARpAS0wawO+4ABuA
+  w8kBgh1K1WobQJxxAoGuV+CFNgPkMgxsI8Hu6+CBdrHg4GCBrlfgBMHkWoKtQrqmG0CccQLALVCGahLJLPU1xVnnagmj
+  GkBLTIGcOuAbQJxxAqEDYQq4FZwmG0B4fQEbQGYDAWLAAXvAuiobQGYDAYNhCrgVnCYbQJxxAhuAw8kBYcAZb+ABYBvK
+  Km6l
+  """
+
+test "overheating that an earlier build saved gets its alarm on resuming, and only one" {
+  with_rig_a(assignment => {
+    io.save("a.state", old_progress(overheated_with_no_alarm))
+    with_trip = Assignment {
+      ..assignment,
+      program: program.Program { ..assignment.program, trip: 700 },
+    }
+
+    var bench = Bench { seconds: 100 }
+    bench.restart_from(resumed_test(with_trip) else panic("it was unloading"))
+    alarm = "{at(100)}  the furnace has overheated\n"
+    expect report.write("a", bench.rig).ends_with("\nAlarms\n{alarm}")
+
+    bench.run(1)
+    bench.restart_from(bench.rig)
+    expect bench.finish() == :overheated
+    overdue = "{at(101)}  unloading is not confirmed, so the furnace is being kept on\n"
+    expect report.write("a", bench.rig).ends_with("\nAlarms\n{alarm}{overdue}")
+    expect bench.reported("Overheated") == "from {at(31)}, reaching 900 C"
   })
 }
