@@ -239,13 +239,16 @@ saved. So two limits apply to every rule below:
   So it never is without a `trip_c`.
 - It's dated from the first of them, and has the highest of their temperatures. No later reading,
   signal or resuming changes either.
+- It has its alarm, even in a test that was already ending, and that's raised only once. The loop
+  queues it for the screen and the report before it waits again or ends. Printing it again each
+  minute and on resuming is only tested.
 - A test that was already ending keeps its result. That another reason at the confirming reading
   comes first is only tested.
 
 **The loop that runs a rig**
 - It only sends the requests that those rules choose, and it gives the rules every reply.
 - It queues each new alarm for the screen and the report before it waits again. That leaves out the
-  alarms for overheating and heating again, which are only tested.
+  alarm for heating again, which is only tested.
 - It never uses the disk or prints by itself, and it gives a request `reply_within` at most.
 - No number or index in this program's own code can overflow or go out of range, apart from counters
   that would take centuries.

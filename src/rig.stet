@@ -138,6 +138,12 @@ pub type Rig {
   // The same goes for overheating.
   claim every method except [observe] { @overheating == old @overheating }
 
+  // Its alarm is listed once, and only once it's confirmed.
+  claim every method {
+    @overheating_raised == old @overheating_raised
+      or (old @overheating_raised is none and @overheating.confirmation.confirmed is not none)
+  }
+
   // A furnace that may be heating is remembered until its test goes further, or is left alone.
   claim every method {
     if (old self).may_be_heating() {
@@ -258,6 +264,7 @@ pub fn Rig.new(program: Program, now: Moment, was_left_heating: Bool = false) ->
 pub fn Rig.resume(edit self, now: Moment) {
   claim qualified_in(@ledger) == qualified_in(old @ledger) and not @is_counting()
   claim @phase == old @phase and @heating_began == now
+  claim if @overheating.is_confirmed() and not @is_over() { @overheating_raised is not none }
   claim if @phase is :loading | :holding and @ledger is some(book) {
     book.pause is some(gap) and gap.to == now and gap.causes.has(:supervisor_down)
   }
@@ -640,6 +647,11 @@ pub fn Rig.observe(edit self, request: Request, asked_at: Moment, now: Moment, s
 
   // The test doesn't go on once it's confirmed.
   claim if @overheating.confirmation.confirmed is not none { @phase.stop() is not none }
+
+  // It has its alarm, whatever else the test is ending for.
+  claim if @overheating.confirmation.confirmed is not none and not (old self).is_over() {
+    @overheating_raised == ((old @overheating_raised) else now)
+  }
 
   // A test is never lost to a furnace that's within its trip or has none, or to a single glitch.
   claim if @overheating.confirmation.confirmed != old @overheating.confirmation.confirmed {

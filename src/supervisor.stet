@@ -85,6 +85,10 @@ pub fn supervise(assignment: Assignment, folder: Path, take start: Start) -> Out
   Outcome { phase: supervisor.rig.phase, is_saved }
 }
 
+spec fn Supervisor.has_shown_furnace_alarms(self) -> Bool {
+  @is_overheating_shown or not @rig.overheating.is_confirmed()
+}
+
 fn Supervisor.run(edit self) {
   // The only thing that's sent is what the rig's rules have just chosen.
   claim before Controller.ask(_, sent, _) {
@@ -119,6 +123,11 @@ fn Supervisor.run(edit self) {
 
   claim before Supervisor.poll(polling, _) { polling.alarm_shown?.0 == polling.rig.alarm }
   claim before Supervisor.sleep_until(idle, _) { idle.alarm_shown?.0 == idle.rig.alarm }
+
+  // So has the alarm for overheating, even if the reading that confirms it also ends the shutdown.
+  claim before Supervisor.poll(polling, _) { polling.has_shown_furnace_alarms() }
+  claim before Supervisor.sleep_until(idle, _) { idle.has_shown_furnace_alarms() }
+  claim if @rig.is_over() and not (old @rig).is_over() { @has_shown_furnace_alarms() }
 
   loop {
     began = @timeline.now()
@@ -230,7 +239,17 @@ fn Supervisor.publish(edit self) {
   // So does overheating, even if the test was already ending.
   claim @findings_recorded.has_overheated == @rig.overheating.is_confirmed()
   claim if @rig.overheating.is_confirmed() and not old @findings_recorded.has_overheated {
-    any Records.post(batch) returned _ { batch.rig.overheating == @rig.overheating }
+    any Records.post(batch) returned _ {
+      batch.rig.overheating == @rig.overheating
+        and batch.rig.overheating_raised == @rig.overheating_raised
+    }
+  }
+
+  // Its alarm goes to the screen, and the reminder is switched on.
+  claim @has_shown_furnace_alarms()
+  claim if @rig.overheating.is_confirmed() and not old @is_overheating_shown {
+    (any screen.tell(_, message) returned _ { message == "ALARM: {wording.overheating_alarm}" })
+      and Reminder.switch_on called
   }
 
   is_new_alarm = @rig.alarm != @alarm_shown?.0
