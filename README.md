@@ -185,6 +185,10 @@ saved. So two limits apply to every rule below:
 - If a recent reply shows that the furnace has gone off or down under load, the next request sets it
   to the target again, unless the last one did. That leaves out a specimen that this test never
   heated, and a rig that hasn't passed its first check.
+- In the hold or a shutdown, a furnace that's off or turned down is never sent its target until the
+  alarm for heating again has been raised, with the temperature in the reply that showed it. There's
+  no second one until a reply has shown the target, and none in the first soak. That a restart gives
+  it afresh, and that a furnace which is left off doesn't get it, are only tested.
 - Once this run has seen the furnace at its target, a reply that shows it off ends the test, unless
   the controller has taken the load. A test that's stopped for that reason is never loaded, and is
   only heated if a recent reply shows a load.
@@ -247,8 +251,7 @@ saved. So two limits apply to every rule below:
 
 **The loop that runs a rig**
 - It only sends the requests that those rules choose, and it gives the rules every reply.
-- It queues each new alarm for the screen and the report before it waits again. That leaves out the
-  alarm for heating again, which is only tested.
+- It queues each new alarm for the screen and the report before it waits again.
 - It never uses the disk or prints by itself, and it gives a request `reply_within` at most.
 - No number or index in this program's own code can overflow or go out of range, apart from counters
   that would take centuries.

@@ -66,6 +66,7 @@ pub type Phase =
   | checking_to_stop(Stop)
 
 // `previous` and `latest` are the last two replies, and `ledger` is none until the soak is over.
+// `is_reheating` says that this run has raised that alarm, and no reply has shown the target since.
 // `was_left_heating` says that this test took the place of one whose furnace may still be on.
 pub type Rig {
   pub readonly program: Program,
@@ -83,7 +84,7 @@ pub type Rig {
   pub readonly alarms_raised: List<Raised> = [],
   pub readonly reheatings: List<Reheating> = [],
   pub readonly overheating_raised: Moment? = none,
-  is_reheating: Bool = false,  // its alarm has been given, and no reply has shown the target since
+  pub readonly is_reheating: Bool = false,
   was_left_heating: Bool = false,
   last_healthy: Moment,
   heating_began: Moment? = none,
@@ -143,6 +144,10 @@ pub type Rig {
     @overheating_raised == old @overheating_raised
       or (old @overheating_raised is none and @overheating.confirmation.confirmed is not none)
   }
+
+  // An alarm for heating again stays on the list, and only counts as raised once it's there.
+  claim every method { @reheatings.starts_with(old @reheatings) }
+  claim every method except [observe, note_time] { @is_reheating == old @is_reheating }
 
   // A furnace that may be heating is remembered until its test goes further, or is left alone.
   claim every method {
@@ -216,6 +221,17 @@ spec fn is_soak_overdue(rig: Rig, now: Moment) -> Bool {
   (rig.phase is :heating or (rig.phase is :loading and not rig.soak.has_lasted(rig.program.soak)))
     and rig.heating_began is some(began)
     and now >= began + (rig.program.soak + rig.program.soak_leeway)
+}
+
+spec fn is_off_or_down(status: Status, program: Program) -> Bool {
+  status.setpoint_c is none or (status.setpoint_c is some(setpoint) and setpoint < program.target)
+}
+
+// The rig has just been heard to be off or turned down, and it's past its first soak.
+pub spec fn has_lost_heat(rig: Rig, now: Moment) -> Bool {
+  rig.phase is not :heating
+    and just_heard(rig, now) is some(heard)
+    and is_off_or_down(heard, rig.program)
 }
 
 spec fn bears_load(status: Status, program: Program) -> Bool {
@@ -741,6 +757,20 @@ pub fn Rig.observe(edit self, request: Request, asked_at: Moment, now: Moment, s
       and heard.setpoint_c is none
   }
 
+  // Once the alarm for heating again has been raised, only a reply with the target allows another.
+  claim if not (old self).is_over() {
+    if status?.setpoint_c == @program.target {
+      not @is_reheating and @reheatings == old @reheatings
+    } else if old @is_reheating {
+      @is_reheating and @reheatings == old @reheatings
+    } else if @is_reheating {
+      has_lost_heat(self, now)
+        and @reheatings == old @reheatings + [Reheating { at: now, from: status?.temperature_c }]
+    } else {
+      @reheatings == old @reheatings
+    }
+  }
+
   // A shutdown is dated from when it began, and is never called off.
   claim if (old @phase).stop() is none and @phase.stop() is some(stop) { stop.at == now }
   claim if (old @phase).stop() is some(stop) { @phase.stop() == stop }
@@ -877,6 +907,20 @@ pub fn Rig.note_time(edit self, now: Moment) {
       or (@ledger?.steadiness.streak is some(streak)
         and streak.first <= due_at
         and now < streak.last + @program.quiet_after + 1ms)
+  }
+
+  // After its first soak, a furnace that's off or turned down is never heated without an alarm.
+  claim every is_hold_saved: Bool {
+    if has_lost_heat(self, now) and @next_request(now, is_hold_saved) is :heat(_) { @is_reheating }
+  }
+
+  // That alarm is only raised for such a furnace, and is listed with that reply's temperature.
+  claim if @is_reheating and not old @is_reheating {
+    has_lost_heat(self, now)
+      and @reheatings
+        == old @reheatings + [Reheating { at: now, from: just_heard(self, now)?.temperature_c }]
+  } else {
+    @is_reheating == old @is_reheating and @reheatings == old @reheatings
   }
 
   // Nothing is left overdue, so there's always time for the next request.

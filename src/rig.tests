@@ -247,6 +247,77 @@ test "a furnace that goes off under load is switched on again, and one that's up
   expect bench.fake.setpoint == 700
 }
 
+type Setpoint = off | down | up
+type Meddling = run(Seconds) | set(Setpoint) | break_down(Fault) | mend | interrupt | restart
+
+test "after the first soak, each new loss of heat under load has one alarm" (
+  story: List<Meddling>,
+) {
+  var bench = hold_of(long_test), expected = List<Reheating>(), has_warned = false
+  bench.run_through(1)
+  for meddling in story {
+    match meddling {
+      :run(seconds) => for _ in 0..seconds {
+        bench.run(1)
+        if bench.rig.is_over() { return }
+        if bench.rig.latest is some(reply) and reply.at == at(bench.seconds) {
+          (setpoint, load) = (reply.status.setpoint_c, reply.status.load_n)
+          is_unloaded =
+            bench.rig.phase is :cooling(_, _) or (reply.status.demand_n == 0 and load == 0)
+          if setpoint == 650 { has_warned = false }
+          if (setpoint else 0) < 650 and not is_unloaded and not has_warned {
+            expected.push(Reheating { at: reply.at, from: reply.status.temperature_c })
+            has_warned = true
+          }
+        }
+
+        expect bench.rig.reheatings == expected
+      }
+      :set(:off) => bench.fake.heat_by_hand(none)
+      :set(:down) => bench.fake.heat_by_hand(649)
+      :set(:up) => bench.fake.heat_by_hand(651)
+      :break_down(fault) => bench.fake.faults.push(fault)
+      :mend => bench.fake.faults = []
+      :interrupt => bench.interrupt()
+      :restart => {
+        bench.restart_from(bench.rig)
+        has_warned = false
+      }
+    }
+  }
+}
+
+test "heating again neither replaces nor delays the hold's alarm" {
+  var bench = counting()
+  began = bench.seconds
+  bench.fake.faults = [:too_cold, :ignores_heat]
+  bench.run(each(10, 30))
+  bench.fake.heat_by_hand(none)
+  bench.run(30)
+  expect bench.rig.reheatings.size == 1 and bench.rig.alarm == :not_counting
+  expect bench.rig.alarms_raised == [Raised { at: at(began + 20), alarm: :not_counting }]
+}
+
+test "a soak that's done again, or that a signal has just ended, has the alarm for heating again" {
+  var bench = Bench {}
+  if each(false, true) {
+    bench.run_until(rig => rig.phase is :loading)
+    bench.restart_from(bench.rig)
+    bench.fake.setpoint = none
+    bench.run(1)
+  } else {
+    bench.run(10)
+    bench.fake = FakeRig { ..bench.fake, setpoint: 600, load: 500, faults: [:jammed] }
+    bench.run(1)
+    expect bench.rig.reheatings == []
+    bench.interrupt()
+    bench.rig.note_time(at(bench.seconds))
+  }
+
+  expect bench.rig.reheatings.size == 1
+  expect bench.rig.next_request(at(bench.seconds + 1), true) is :heat(_)
+}
+
 fn result_of(edit bench: Bench) -> Str { bench.finish()?.description else "" }
 
 const switched_off: Str = "the furnace was switched off at the rig"

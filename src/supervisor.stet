@@ -86,7 +86,8 @@ pub fn supervise(assignment: Assignment, folder: Path, take start: Start) -> Out
 }
 
 spec fn Supervisor.has_shown_furnace_alarms(self) -> Bool {
-  @is_overheating_shown or not @rig.overheating.is_confirmed()
+  (@is_overheating_shown or not @rig.overheating.is_confirmed())
+    and @reheatings_shown == @rig.reheatings.size
 }
 
 fn Supervisor.run(edit self) {
@@ -124,10 +125,17 @@ fn Supervisor.run(edit self) {
   claim before Supervisor.poll(polling, _) { polling.alarm_shown?.0 == polling.rig.alarm }
   claim before Supervisor.sleep_until(idle, _) { idle.alarm_shown?.0 == idle.rig.alarm }
 
-  // So has the alarm for overheating, even if the reading that confirms it also ends the shutdown.
+  // So have the furnace's two alarms, even if the reply that raises one also ends the shutdown.
   claim before Supervisor.poll(polling, _) { polling.has_shown_furnace_alarms() }
   claim before Supervisor.sleep_until(idle, _) { idle.has_shown_furnace_alarms() }
   claim if @rig.is_over() and not (old @rig).is_over() { @has_shown_furnace_alarms() }
+
+  // No request heats a furnace again in the hold or a shutdown, unless that alarm has been raised.
+  claim before Rig.next_request(asking, now, is_saved) {
+    if rig.has_lost_heat(asking, now) and asking.next_request(now, is_saved) is :heat(_) {
+      asking.is_reheating
+    }
+  }
 
   loop {
     began = @timeline.now()
@@ -250,6 +258,18 @@ fn Supervisor.publish(edit self) {
   claim if @rig.overheating.is_confirmed() and not old @is_overheating_shown {
     (any screen.tell(_, message) returned _ { message == "ALARM: {wording.overheating_alarm}" })
       and Reminder.switch_on called
+  }
+
+  // Each new alarm for heating again goes to the screen and to the records.
+  claim every index in (old @reheatings_shown)..@rig.reheatings.size {
+    any screen.tell(_, message) returned _ {
+      message == "ALARM: {wording.reheating_alarm(@rig.reheatings[index])}"
+    }
+  }
+
+  claim @findings_recorded.reheatings == @rig.reheatings.size
+  claim if @rig.reheatings.size != old @findings_recorded.reheatings {
+    any Records.post(batch) returned _ { batch.rig.reheatings == @rig.reheatings }
   }
 
   is_new_alarm = @rig.alarm != @alarm_shown?.0
