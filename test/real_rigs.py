@@ -1,5 +1,6 @@
 #!/usr/bin/env python3
 """Runs the built program against the demo's rigs, with real sockets, signals, pipes and time."""
+import fcntl
 import os
 import re
 import signal
@@ -130,9 +131,37 @@ def a_full_lab_where_half_of_the_furnaces_run_away():
         assert text.count("the furnace has overheated") == (number < 100), text
 
 
+def a_full_lab_after_a_power_cut_with_some_logs_locked():
+    rigs = [start_rig() for _ in range(200)]
+    creep = start("cut", rigs, "1000h")
+    wait_until(lambda: all("counting" in report("cut", n) for n in range(200)))
+    creep.kill()
+    creep.wait()
+    for rig in rigs:
+        rig.setpoint = None
+    logs = [open(f"cut/r{number}.csv") for number in range(0, 200, 10)]
+    for log in logs:
+        fcntl.flock(log, fcntl.LOCK_EX)
+
+    alarm = "the furnace was off or turned down, and is being heated again from "
+    with open("cut.out", "w") as output:
+        creep = start("cut", rigs, "1000h", stdout=output)
+    wait_until(lambda: all(alarm in report("cut", n) for n in range(200)))
+    wait_until(lambda: all(rig.setpoint == 650 for rig in rigs))
+    for log in logs:
+        log.close()
+    creep.send_signal(signal.SIGTERM)
+    assert creep.wait(timeout=90) == 1 and all(map(is_safely_off, rigs))
+    with open("cut.out") as output:
+        named = [line.split()[1] for line in output if f"ALARM: {alarm}" in line]
+    assert sorted(named) == sorted(f"r{number}:" for number in range(200))
+    assert all(report("cut", n).count(alarm) == 1 for n in range(200))
+
+
 a_full_lab_with_stuck_rigs_and_nobody_reading()
 a_kill_and_then_a_shutdown_with_a_jammed_rig()
 a_restart_with_damaged_and_forgotten_progress()
 a_shutdown_during_a_lost_request_with_an_open_thermocouple()
 a_rupture_during_a_kill_and_a_strain_limit_with_a_very_long_list()
 a_full_lab_where_half_of_the_furnaces_run_away()
+a_full_lab_after_a_power_cut_with_some_logs_locked()
