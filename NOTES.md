@@ -77,9 +77,8 @@ None.
   gives no reading, so it neither clears nor restarts the wait for "above its band".
 - A soak that has to be done again, after a restart or a silence just before the load, is part of
   the hold's first gap. So it gets the hold's alarm, which comes before one for `soak_within`.
-- During the hold, there's an alarm when the clock has been paused for `alarm_after` of this run.
-  Only the run of good readings that's then under way puts it off, until that breaks. It clears when
-  the clock runs again.
+- The wait for the hold's alarm only counts this run's time. The alarm clears when the clock runs
+  again.
 - A load that's changed at the rig ends the test, and is never put back. A killed run's `unload`
   that arrives after the restart looks the same, and is reported as that.
 - While the load is being applied, a rig that shows no load but whose revision has moved unseen, as

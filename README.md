@@ -25,7 +25,8 @@ It prints what each rig is doing, any `ALARM`, and each rig's report. In FOLDER 
   changed during the soak is put back.
 - **If a rig won't shut down,** the program stays running. Another Ctrl-C after the alarm gives up
   on that rig, and leaves its furnace on.
-- **After a crash or a power cut,** run the same command again. The outage becomes a gap.
+- **After a crash or a power cut,** run the same command again. The outage becomes a gap. If the
+  furnace went off in the hold, it's heated again, with an `ALARM` that says how far it had cooled.
 - **If a rig's NAME.state is damaged or can't be read,** there's one `ALARM` for it at the start.
   That rig gets no request and its files stay as they are. The others run, and the exit code is 4.
 - **If you leave out a program** whose rig has a NAME.state in the folder, the same happens, unless
@@ -81,6 +82,9 @@ The soak has three alarms. None ends the test, and if several are due, the first
 | a sensor or the controller has gone quiet | After `alarm_after` with no fresh reading of every sensor | By such a reading |
 | the furnace is above its band | When its temperature readings have all been above it for `alarm_after` | By the first that isn't |
 | the soak has not finished in time | `soak_within` after this run began heating the rig | When the soak is over |
+
+The hold has one, "conditions are bad, and no time is being counted", once its clock has been paused
+for `alarm_after`. A run of good readings that's then under way puts it off, until that run breaks.
 
 Two alarms about the furnace are given beside any other. Each is saved at once and listed in the
 report. Neither changes a result or an exit code, or lets another Ctrl-C give up on a rig.
@@ -273,7 +277,8 @@ That a rig's time never runs backward is checked as the program runs.
 - That what's queued is printed and saved, and that logs and reports show what the rules worked out.
 - When the other alarms are raised, which one is shown if several are due, and giving up on a rig.
 - That damaged or forgotten progress is found and left as it is, while the other rigs resume, and
-  that progress from before `soak_within`, the checksum, the results and `trip_c` still resumes.
+  that progress from before `soak_within`, the checksum, the results, `trip_c` and the furnace's two
+  alarms still resumes.
 - That a stuck rig, a bad disk or unread output holds up no other rig. test/real_rigs.py runs 200.
 - That a furnace that was left heating keeps its address, however many runs are killed.
 - That a record that can't be written doesn't keep the others waiting for its retry.
