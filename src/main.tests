@@ -943,6 +943,18 @@ test "a rig that was never heated, or has since had its alarm, may change its ad
   })
 }
 
+test "a soak on a furnace that was already on keeps its address, even after an alarm"
+    with scenarios {
+  with_lab(() => {
+    kill_during_the_soak()
+    Lab.set_faults(0, [:frozen])
+    expect start_creep("a.json").wait_for_exit(1m) == 4
+    Lab.set_faults(0, [])
+    kill_during_the_soak()
+    expect Lab.rig(0).commands == ["heat"] and start_a_at(1).wait_for_exit(1s) == 2
+  })
+}
+
 // How a run goes, up to when it's killed.
 table Fate       | faults: List<Fault> | is_stopped: Bool | lasts: Duration {
   soaking        | []                  | false            | 8s
@@ -961,7 +973,7 @@ test "however many runs are killed, a furnace is only let go with an alarm" (att
   with_lab(() => {
     kill_during_the_soak()
 
-    // The controller that has been sent a command, and hasn't been left alone since.
+    // The controller that has had a soak or a command, and hasn't been left alone since.
     var in_use: Int? = 0
     for attempt in attempts {
       rig = if attempt.is_moved { 1 } else { 0 }
@@ -979,7 +991,7 @@ test "however many runs are killed, a furnace is only let go with an alarm" (att
       if attempt.fate.is_stopped { creep.signal(:term) }
       wait(attempt.fate.lasts)
       kill()
-      if Lab.rig(rig).commands != was.commands { in_use = rig }
+      if attempt.fate is :soaking or Lab.rig(rig).commands != was.commands { in_use = rig }
       if alarms(creep).has("a: ALARM: {left_as_it_is}") { in_use = none }
     }
   })
