@@ -1,6 +1,7 @@
 // These tests run the real main on a simulated machine.
 import file_details
 import io
+import time
 import unix
 import server/scenarios {
   DiskFault, HostProcess, becomes_true, kill, main_host, move_clock, power_loss, read_file,
@@ -1653,6 +1654,80 @@ test "a furnace that's heated again in a shutdown has the alarm, with quiet sens
   })
 }
 
+// Overheats jammed rig a in its hold. The reply that confirms it also shows the furnace off.
+fn overheat_and_switch_off() -> HostProcess {
+  use_default_times(hold: "100h")
+  creep = start_creep("a.json")
+  wait_to_see(creep, "counting")
+  Lab.set_faults(0, [:jammed])
+  let_a_read("900")
+  wait_to_see(creep, "clock paused: above the band")
+  let_run(creep, 9500ms)
+  Lab.put(0, FakeRig { ..Lab.rig(0), setpoint: none, commands: [] })
+  wait_to_see(creep, heated_again)
+  creep
+}
+
+// Returns the time and the words of each alarm in rig a's saved report.
+fn listed_alarms() -> List<(Moment, Text)> {
+  list = copy (saved("a.txt").cut_text("\nAlarms\n").1 else "")
+  list.lines().map(line => {
+    (at, words) = line.cut_text("  ")
+    (time.parse(at) else panic("it begins with a time"), copy (words else ""))
+  })
+}
+
+const not_unloaded: Str = "unloading is not confirmed, so the furnace is being kept on"
+
+test "alarms from one reply are printed and listed in order, and resuming adds none"
+    with scenarios {
+  with_lab(() => {
+    creep = overheat_and_switch_off()
+    reheated = "{heated_again} from 900 C"
+    expect messages(creep, "a").last_items(3)
+      == ["the furnace overheated; unloading", "ALARM: {has_overheated}", "ALARM: {reheated}"]
+    let_run(creep, 69s)
+    kill()
+    expect Lab.rig(0).commands[0] == "heat"
+    listed = listed_alarms()
+    at = listed[0].0
+    expect listed == [(at, has_overheated), (at, reheated), (at + 1m, not_unloaded)]
+
+    Lab.set_faults(0, [])
+    let_a_read("650")
+    again = start_creep("a.json")
+    expect again.wait_for_exit(10s) == 1 and listed_alarms() == listed
+    expect messages(again, "a") == [
+      "resuming its test",
+      "the furnace overheated; unloading",
+      "ALARM: {not_unloaded}",
+      "ALARM: {has_overheated}",
+      "the furnace overheated; unloaded, switching the furnace off",
+      "the alarm has cleared",
+      "the furnace overheated; unloaded, furnace off",
+    ]
+  })
+}
+
+test "a value that isn't JSON hides the whole reply, even from the trip" with scenarios {
+  with_lab(() => {
+    use_default_times(hold: "30s")
+    creep = start_creep("a.json")
+    wait_to_see(creep, "counting")
+    let_a_read("900")
+    let_a_stretch("nan")
+    let_run(creep, 2m)
+    let_a_read("650")
+    let_a_stretch("0.2")
+    expect creep.wait_for_exit(2m) == 0
+    expect messages(creep, "a").filter(line => line.starts_with("no reply"))
+      == ["no reply from the controller: its reply isn't a status for this request"]
+    expect saved("a.txt").contains("s  controller silent\n")
+    expect listed_alarms().map(listed => listed.1) == [not_counting]
+    expect not creep.stdout().contains("verheated")
+  })
+}
+
 const names_of_this_host: List<Text> = [
   "127.0.0.1", "localhost", "LocalHost", "[::ffff:127.0.0.1]", "[0:0:0:0:0:ffff:7f00:1]",
 ]
@@ -1671,6 +1746,27 @@ test "two programs are refused exactly when they lead to one controller" with sc
     } else {
       expect creep.wait_for_exit(5s) is none and Lab.rig(1).commands == ["heat"]
     }
+  })
+}
+
+test "a value at its limit is taken, and the one past it is refused" with scenarios {
+  (right, at_limit, past_limit) = each<(Str, Text, Text)>(
+    (": 50,", ": 11879.999,", ": 11880,"),
+    (`"name": "`, `"name": "` + "x".repeat(63), `"name": "` + "y".repeat(64)),
+  )
+  with_lab(() => {
+    write_file("a.json", program_text(0).replace(right, at_limit))
+    write_file("b.json", program_text(1).replace(right, past_limit))
+    outcome = run_command("--out out a.json b.json")
+    expect outcome.exit_code == 2 and outcome.stdout == "" and outcome.stderr.contains("b.json")
+  })
+}
+
+test "a program that's inside the folder is refused" with scenarios {
+  with_lab(() => {
+    write_file("out/a.json", program_text(0))
+    outcome = run_command("--out out out/a.json")
+    expect outcome.exit_code == 2 and outcome.stdout == "" and outcome.stderr.contains("a.json")
   })
 }
 

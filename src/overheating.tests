@@ -153,3 +153,21 @@ test "a test that was already ending keeps its result, and the overheating is re
   expect bench.finish() == :completed
   bench.expect_overheating(t(101), "900")
 }
+
+test "alarms with one time are listed as the standing one, overheating and heating again" {
+  var bench = holding()
+  bench.fake.faults = [:jammed]
+  bench.interrupt()
+  bench.run_through(149)
+  bench.read_for(10, "900")
+  bench.fake.setpoint = none
+  bench.run(1)
+  expect report.write("a", bench.rig).ends_with("""
+
+    Alarms
+    {t(160)}  unloading is not confirmed, so the furnace is being kept on
+    {t(160)}  the furnace has overheated
+    {t(160)}  the furnace was off or turned down, and is being heated again from 900 C
+
+    """)
+}

@@ -1,10 +1,10 @@
 import codec
 import settings
 import system
-import ./bench { Bench, counting }
+import ./bench { Bench, counting, t }
 import ./lab { FakeRig }
 import ./report
-import ./samples { at }
+import ./samples { at, long_test }
 
 // Runs `check` in a folder that's empty, apart from the program of the rig that it's given.
 fn with_rig_a(check: fn(Assignment)) {
@@ -190,5 +190,33 @@ test "overheating that an earlier build saved gets its alarm on resuming, and on
     overdue = "{at(101)}  unloading is not confirmed, so the furnace is being kept on\n"
     expect report.write("a", bench.rig).ends_with("\nAlarms\n{alarm}{overdue}")
     expect bench.reported("Overheated") == "from {at(31)}, reaching 900 C"
+  })
+}
+
+// A jammed test with an alarm of each kind, as it was saved while each kind had its own field.
+const with_three_alarms: Str = """
+  gk6Fh6tZfgGCOQW73k4xMjcuMC4wLjE6NzAwMJBsAH0MRSm2NU9b52pcee55r4wEtv+9eOjw8jH1e/Wl9gCC1WqmhYGu
+  V4NqEq1CaaobAFpiAhtAUDYHARqguw2hArgVrUIaoLsNG8DmzgcbAMLrC5P0Bn4h7j4MQn5D9k+qWQ9a14uUjF2cHp+p
+  oSi6B77uv37kzvNV9RsAh5MDGoCEHhlQwxpAS0waYK4KGoCWmBrI9gkcACCdtAYaQEa1GoCWmBqAlpgaWN8J4BoQ6wka
+  QEIPGgAbtxwAEKzRUxsAh5MDGsDvuAAbAA4nB4IdStVqG8DmzgeBrlfghTYD5DIMbCPB7uvggXax4OBgga5X4BglG8Dm
+  zgfB5FqCrUK6phvA5s4HwC1QhmoSySz1NcVZ52oJoxsAWmICgZw64BvA5s4HoQNhCrgVnCYbALTEBBtAZgMBYsABe8C6
+  KhtAZgMBg2EKuBWcJhvA5s4HGwAOJwdhwBlvwPMGAaECrUIx9RvAbWILwPMGG3m3xHw=
+  """
+
+test "alarms that an earlier build saved are listed once each, with their times and order" {
+  with_rig_a(assignment => {
+    io.save("a.state", old_progress(with_three_alarms))
+    same = Assignment { ..assignment, program: program.Program { ..long_test, trip: 700 } }
+    var bench = Bench { seconds: 300 }
+    bench.restart_from(resumed_test(same) else panic("it was unloading"))
+    expect bench.rig.alarm == :not_unloaded and bench.finish() == :overheated
+    expect report.write("a", bench.rig).ends_with("""
+
+      Alarms
+      {t(111)}  the furnace has overheated
+      {t(111)}  the furnace was off or turned down, and is being heated again from 900 C
+      {t(171)}  unloading is not confirmed, so the furnace is being kept on
+
+      """)
   })
 }
