@@ -9,7 +9,6 @@ import tasks
 import ./controller
 import ./program { Assignment }
 import ./progress { Unwatched }
-import ./rig { Alarm }
 import ./screen { Backlog, Screen }
 import ./shutdown { Requests, Shutdown }
 import ./supervisor
@@ -107,9 +106,7 @@ fn run_all(assignments: [Assignment], folder: Path) -> u8 {
 
   (runs, unwatched) = sort_out_rigs(assignments, folder)
   outcomes = with Screen = Backlog.new(), Shutdown = Requests.new() {
-    for left in unwatched {
-      screen.tell(left.name, "ALARM: {left.why}; {Alarm.maybe_loaded.description}")
-    }
+    for left in unwatched { screen.sound(left.name, :unwatched(left.why)) }
 
     shutdown.listen_during(() => screen.print_during(() => {
       tasks.map(runs, run => supervisor.supervise(run.assignment, folder, run.start))

@@ -128,12 +128,10 @@ fn try_to_write(record: Record, folder: Path, assignment: Assignment, edit batch
   tasks.cancel_when(
     () => write(record, folder, assignment, edit batch),
     () => {
-      while tasks.sleep(patience) is :woke {
-        screen.tell(assignment.name, "ALARM: the disk isn't answering")
-      }
+      while tasks.sleep(patience) is :woke { screen.sound(assignment.name, :disk_silent) }
     },
   ) catch e {
-    screen.tell(assignment.name, "ALARM: the records can't be saved: {e}")
+    screen.sound(assignment.name, :not_saved("{e}"))
     return false
   }
 

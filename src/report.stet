@@ -1,6 +1,7 @@
 // The report on one rig's test.
 import time { format_duration }
 import unicode
+import ./alarms { Alarm }
 import ./creep_rate { Slope }
 import ./figures
 import ./ledger { Ledger }
@@ -51,11 +52,11 @@ fn all_alarms(rig: Rig) -> List<Listed> {
   var alarms =
     rig.alarms_raised.map(raised => Listed { at: raised.at, text: raised.alarm.description })
   if rig.overheating_raised is some(at) {
-    alarms.push(Listed { at, text: wording.overheating_alarm })
+    alarms.push(Listed { at, text: Alarm.overheated.words() })
   }
 
   for reheating in rig.reheatings {
-    alarms.push(Listed { at: reheating.at, text: wording.reheating_alarm(reheating) })
+    alarms.push(Listed { at: reheating.at, text: Alarm.reheated(reheating.from).words() })
   }
 
   alarms.sort_by(alarm => alarm.at)

@@ -4,6 +4,7 @@
 // Each request is chosen from what the controller last reported, and not from what was sent. So a
 // command that was lost, refused or forgotten in a restart is simply chosen again.
 import bytes { Bytes }
+import ./alarms { Standing }
 import ./confirmation { Sighting, is_waited_for }
 import ./ledger { Ledger }
 import ./overheating { Overheating }
@@ -35,20 +36,9 @@ pub table Reason | description: Str {
 
 pub data Stop { at: Moment, reason: Reason }
 
-pub table Alarm | description: Str {
-  not_unloaded  | "unloading is not confirmed, so the furnace is being kept on"
-  not_cooled    | "the furnace is not confirmed off"
-  no_readings   | "a sensor or the controller has gone quiet"
-  not_counting  | "conditions are bad, and no time is being counted"
-  maybe_loaded  | "the rig may be hot or under load, and has been left as it is"
-  above_band    | "the furnace is above its band"
-  soak_overdue  | "the soak has not finished in time"
-}
+pub data Raised { at: Moment, alarm: Standing }
 
-pub data Raised { at: Moment, alarm: Alarm }
-
-// A furnace that was found off or turned down. Like overheating, it isn't an `Alarm`, so that it
-// can't take another's place. `from` is none if the thermocouple was quiet.
+// A furnace that was found off or turned down. `from` is none if the thermocouple was quiet.
 pub data Reheating { at: Moment, from: Celsius? }
 
 // `heating` includes the soak. A rig that's `left_alone` was never sent a command. One that's
@@ -80,7 +70,7 @@ pub type Rig {
   pub readonly overheating: Overheating = Overheating.new(),
   pub readonly previous: Reading? = none,
   pub readonly latest: Reading? = none,
-  pub readonly alarm: Alarm? = none,
+  pub readonly alarm: Standing? = none,
   pub readonly alarms_raised: List<Raised> = [],
   pub readonly reheatings: List<Reheating> = [],
   pub readonly overheating_raised: Moment? = none,
@@ -946,11 +936,11 @@ pub fn Rig.note_time(edit self, now: Moment) {
   claim @heating_began == old @heating_began
 
   @updated = now
-  due = @coming_alarms().first_where(coming => now >= coming.at)?.alarm
+  due = @deadlines().first_where(deadline => now >= deadline.at)?.alarm
   if due is not none and @phase is :checking { @stop(now, :no_readings) }
   if due is not none and @phase is :checking_to_stop(stop) { @phase = :left_alone(stop) }
 
-  alarm: Alarm? = if @phase is :left_alone(_) { :maybe_loaded } else { due }
+  alarm: Standing? = if @phase is :left_alone(_) { :maybe_loaded } else { due }
   if alarm is some(raised) and alarm != @alarm {
     @alarms_raised.push(Raised { at: now, alarm: raised })
   }
@@ -981,9 +971,9 @@ pub fn Rig.time_to_alarm(self, now: Moment) -> Duration {
   }
 
   // Only a more urgent alarm can take the place of the one that's raised.
-  alarms = @coming_alarms()
-  raised = alarms.find_where(coming => coming.alarm == @alarm) else alarms.size
-  alarms[..raised].map(coming => coming.at - now).min() else forever
+  deadlines = @deadlines()
+  raised = deadlines.find_where(deadline => deadline.alarm == @alarm) else deadlines.size
+  deadlines[..raised].map(deadline => deadline.at - now).min() else forever
 }
 
 // Until the load is asked for, it's normal to be outside the band and unloaded.
@@ -1001,9 +991,12 @@ fn Rig.hold_alarm_at(self) -> Moment {
   max(due, streak.last + @program.quiet_after + 1ms)
 }
 
-// The alarms that are due unless things change, and when, with the most urgent first.
-fn Rig.coming_alarms(self) -> List<Raised> {
-  (alarm, at): (Alarm, Moment) = match @phase {
+// A standing alarm that will be due at that time, unless things change.
+data Deadline { at: Moment, alarm: Standing }
+
+// The most urgent comes first.
+fn Rig.deadlines(self) -> List<Deadline> {
+  (alarm, at): (Standing, Moment) = match @phase {
     :checking => (:maybe_loaded, @began + @program.alarm_after)
     :checking_to_stop(stop) => (:maybe_loaded, stop.at + @program.quiet_after)
     :heating => (:no_readings, @last_healthy + @program.alarm_after)
@@ -1014,18 +1007,21 @@ fn Rig.coming_alarms(self) -> List<Raised> {
     :ended(_, _) => return []
   }
 
-  var alarms: List<Raised> = [Raised { at, alarm }]
+  var deadlines: List<Deadline> = [Deadline { at, alarm }]
   if @phase is :heating and @above_band_since is some(since) {
-    alarms.push(Raised { at: since + @program.alarm_after, alarm: :above_band })
+    deadlines.push(Deadline { at: since + @program.alarm_after, alarm: :above_band })
   }
 
   // A restart or a silence just before the load means that the soak has to be done again.
   is_soaking = @phase is :heating or (@phase is :loading and not @soak.has_lasted(@program.soak))
   if is_soaking and @heating_began is some(began) {
-    alarms.push(Raised { at: began + (@program.soak + @program.soak_leeway), alarm: :soak_overdue })
+    deadlines.push(Deadline {
+      at: began + (@program.soak + @program.soak_leeway),
+      alarm: :soak_overdue,
+    })
   }
 
-  alarms
+  deadlines
 }
 
 fn Rig.verdict(self, needs_load: Bool) -> Verdict {

@@ -171,7 +171,7 @@ test "while heating, a quiet sensor raises an alarm and a slow furnace doesn't" 
   bench.run(5)
   bench.fake.faults.push(fault)
   bench.run(30)
-  expect bench.rig.alarm == if fault is :too_cold { none } else { Alarm.no_readings }
+  expect bench.rig.alarm == if fault is :too_cold { none } else { Standing.no_readings }
 }
 
 table Thermocouple | reads: Str {

@@ -5,6 +5,7 @@ import io
 import net
 import tasks
 import time
+import ./alarms { Alarm }
 
 const max_waiting = 10_000
 const changed = tasks.Notify.new()
@@ -46,6 +47,8 @@ pub fn Backlog.new() -> Backlog { Backlog {} }
 pub fn tell(rig_name: Str, message: Str) {
   Screen.show("{time.format(Clock.now().round_down(1s))} {rig_name}: {message}")
 }
+
+pub fn sound(rig_name: Str, alarm: Alarm) { tell(rig_name, "ALARM: {alarm.words()}") }
 
 // Runs `work`, and prints the lines that it shows.
 pub fn print_during<R: Owned>(work: fn() -> R) -> R {

@@ -1,13 +1,14 @@
 // Runs one rig's test against its controller. Each rig has its own task, and a time limit on every
 // wait, so that one can't hold up another.
 import tasks
+import ./alarms { Alarm, Standing }
 import ./controller { Controller }
+import ./overheating_reminder { OverheatingReminder }
 import ./program { Assignment }
 import ./progress { Start }
 import ./records { Records }
-import ./reminder { Reminder }
 import ./report
-import ./rig { Alarm, Findings, Rig }
+import ./rig { Findings, Rig }
 import ./screen { Screen }
 import ./shutdown { Shutdown }
 import ./stretch_log
@@ -26,7 +27,7 @@ type Supervisor {
   timeline: Timeline,
   signals_seen: Int = 0,
   activity_shown: Text = "",
-  alarm_shown: (Alarm, Moment)? = none,
+  alarm_shown: (Standing, Moment)? = none,
   reheatings_shown: Size,
   is_overheating_shown: Bool,
   findings_recorded: Findings = Findings {},
@@ -68,12 +69,13 @@ pub fn supervise(assignment: Assignment, folder: Path, take start: Start) -> Out
     timeline,
   }
 
-  (_, is_saved) = with Records = records.Outbox.new(), Reminder = reminder.Switch.new() {
+  (_, is_saved) = with Records = records.Outbox.new(),
+      OverheatingReminder = overheating_reminder.Switch.new() {
     tasks.all(
       () => {
         tasks.cancel_when(
           () => supervisor.run(),
-          () => reminder.repeat(assignment.name, alarm_repeat),
+          () => overheating_reminder.repeat(assignment.name, alarm_repeat),
         )
         Screen.show("\n{report.write(assignment.name, supervisor.rig)}")
         Records.close()
@@ -256,14 +258,14 @@ fn Supervisor.publish(edit self) {
   // Its alarm goes to the screen, and the reminder is switched on.
   claim @has_shown_furnace_alarms()
   claim if @rig.overheating.is_confirmed() and not old @is_overheating_shown {
-    (any screen.tell(_, message) returned _ { message == "ALARM: {wording.overheating_alarm}" })
-      and Reminder.switch_on called
+    (any screen.tell(_, message) returned _ { message == "ALARM: {Alarm.overheated.words()}" })
+      and OverheatingReminder.switch_on called
   }
 
   // Each new alarm for heating again goes to the screen and to the records.
   claim every index in (old @reheatings_shown)..@rig.reheatings.size {
     any screen.tell(_, message) returned _ {
-      message == "ALARM: {wording.reheating_alarm(@rig.reheatings[index])}"
+      message == "ALARM: {Alarm.reheated(@rig.reheatings[index].from).words()}"
     }
   }
 
@@ -303,20 +305,20 @@ fn Supervisor.show_alarm(edit self) {
   }
 
   if @alarm_shown is some((shown, at)) and shown == alarm and now - at < alarm_repeat { return }
-  @show("ALARM: {alarm.description}")
+  screen.sound(@name, :standing(alarm))
   @alarm_shown = (alarm, now)
 }
 
 fn Supervisor.show_overheating(edit self) {
   if @is_overheating_shown or not @rig.overheating.is_confirmed() { return }
-  @show("ALARM: {wording.overheating_alarm}")
+  screen.sound(@name, :overheated)
   @is_overheating_shown = true
-  Reminder.switch_on()
+  OverheatingReminder.switch_on()
 }
 
 fn Supervisor.show_reheatings(edit self) {
   for index in @reheatings_shown..@rig.reheatings.size {
-    @show("ALARM: {wording.reheating_alarm(@rig.reheatings[index])}")
+    screen.sound(@name, :reheated(@rig.reheatings[index].from))
   }
 
   @reheatings_shown = @rig.reheatings.size

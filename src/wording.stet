@@ -1,6 +1,6 @@
 // Puts a rig's state into words for the technician.
 import ./ledger { Gap }
-import ./rig { Reheating, Rig }
+import ./rig { Rig }
 
 pub fn activity(rig: Rig) -> Text {
   match rig.phase {
@@ -21,10 +21,3 @@ pub fn activity(rig: Rig) -> Text {
 }
 
 pub fn causes(gap: Gap) -> Text { gap.causes.map(cause => cause.description).join(", ") }
-
-pub const overheating_alarm: Str = "the furnace has overheated"
-
-pub fn reheating_alarm(reheating: Reheating) -> Text {
-  "the furnace was off or turned down, and is being heated again"
-    + (reheating.from.map(degrees => " from {degrees.text().without_trailing_zeros()} C") else "")
-}

@@ -2,10 +2,9 @@
 // it neither waits for a request nor cuts one short.
 import tasks
 import ./screen
-import ./wording
 
 // Each rig has its own.
-pub shared port Reminder = Switch { switch_on, is_on, changed }
+pub shared port OverheatingReminder = Switch { switch_on, is_on, changed }
 
 pub type Switch { is_set: Bool = false, notify: tasks.Notify }
 
@@ -20,8 +19,9 @@ pub fn Switch.switch_on(edit self) {
 
 // Prints it at each `interval` after the reminder is switched on, until it's canceled.
 pub fn repeat(rig_name: Str, interval: Duration) {
-  if not Reminder.changed().wait_until(forever, () => Reminder.is_on()) { return }
-  while tasks.sleep(interval) is :woke {
-    screen.tell(rig_name, "ALARM: {wording.overheating_alarm}")
+  if not OverheatingReminder.changed().wait_until(forever, () => OverheatingReminder.is_on()) {
+    return
   }
+
+  while tasks.sleep(interval) is :woke { screen.sound(rig_name, :overheated) }
 }
