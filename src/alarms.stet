@@ -1,4 +1,5 @@
 // Every alarm that there is: its words, and how it differs from the others.
+import bytes { Bytes }
 import ./program { Celsius }
 
 // The first three are about a rig's test. They're saved with its progress, and listed in its
@@ -44,4 +45,86 @@ pub fn Alarm.words(self) -> Text {
     :disk_silent => "the disk isn't answering"
     :unwatched(why) => "{why}; {Standing.maybe_loaded.description}"
   }
+}
+
+pub data Raised { at: Moment, alarm: Alarm }
+
+// One test's alarms. src/rig.stet decides when each is due.
+pub type Alarms {
+  pub readonly standing: Standing? = none,
+  pub readonly raised: List<Raised> = [],
+
+  // Those that are waiting to be printed, apart from the standing one.
+  pub readonly unprinted: List<Alarm> = [],
+
+  // This run has raised `reheated`, and no reply has shown the target since.
+  pub readonly has_warned_of_reheating: Bool = false,
+}
+
+// A restart doesn't print old events again, and warns afresh if the furnace is still off.
+pub Alarms is Bytes {
+  skip unprinted
+  skip has_warned_of_reheating
+}
+
+pub spec fn standings(alarms: Alarms) -> [Raised] {
+  alarms.raised.filter(raised => raised.alarm is :standing(_))
+}
+
+pub spec fn overheatings(alarms: Alarms) -> [Raised] {
+  alarms.raised.filter(raised => raised.alarm is :overheated)
+}
+
+pub spec fn reheatings(alarms: Alarms) -> [Raised] {
+  alarms.raised.filter(raised => raised.alarm is :reheated(_))
+}
+
+pub fn Alarms.new(standing: Standing? = none, take raised: List<Raised> = []) -> Alarms {
+  Alarms { standing, raised }
+}
+
+// Raises, replaces or clears the standing alarm.
+pub fn Alarms.set_standing(edit self, now: Moment, due: Standing?) {
+  if due is some(standing) and due != @standing {
+    @raised.push(Raised { at: now, alarm: :standing(standing) })
+  }
+
+  @standing = due
+}
+
+pub fn Alarms.raise_overheating(edit self, now: Moment) {
+  if not @has_overheating() { @raise(now, :overheated) }
+}
+
+// Earlier builds saved overheating with no alarm, so it may still have to be listed.
+pub fn Alarms.resume_overheating(edit self, now: Moment) {
+  if @has_overheating() { @unprinted.push(:overheated) } else { @raise(now, :overheated) }
+}
+
+fn Alarms.has_overheating(self) -> Bool { @raised.any(raised => raised.alarm is :overheated) }
+
+pub fn Alarms.raise_reheating(edit self, now: Moment, from: Celsius?) {
+  if not @has_warned_of_reheating { @raise(now, :reheated(from)) }
+  @has_warned_of_reheating = true
+}
+
+// The furnace is set to its target, so the next loss of heat is a new event.
+pub fn Alarms.end_reheating(edit self) { @has_warned_of_reheating = false }
+
+fn Alarms.raise(edit self, now: Moment, alarm: Alarm) {
+  @raised.push(Raised { at: now, alarm })
+  @unprinted.push(alarm)
+}
+
+pub fn Alarms.take_unprinted(edit self) -> List<Alarm> { replace(edit @unprinted, []) }
+
+// For the report. Those with one time are in the order that they're printed.
+pub fn Alarms.in_order(self) -> List<Raised> {
+  @raised.sorted_by(raised => (raised.at, print_order(raised.alarm)))
+}
+
+table print_order(alarm: Alarm) -> Int {
+  :standing(_) => 0
+  :overheated  => 1
+  else         => 2
 }

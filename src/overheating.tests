@@ -1,7 +1,8 @@
+import ./alarms { Raised }
 import ./bench { Bench, hold_of, t }
 import ./lab { FakeRig, Fault }
 import ./report
-import ./rig { Raised, Reason, Rig, Stop }
+import ./rig { Reason, Rig, Stop }
 import ./samples { at, long_test }
 
 const with_trip = Program { ..long_test, soak: 30m, trip: 700 }
@@ -41,7 +42,8 @@ test "a furnace that overheats in the soak is switched off, and is never loaded"
 
   bench.read_for(10, each("710", "730"))
   expect bench.rig.phase.stop() == Stop { at: into_soak(111), reason: :overheated }
-  expect bench.rig.alarms_raised == [] and bench.fake.commands == ["heat", "cool"]
+  expect bench.rig.alarms.raised == [Raised { at: into_soak(111), alarm: :overheated }]
+  expect bench.fake.commands == ["heat", "cool"]
   expect bench.reported("Result") == "the furnace overheated; unloaded, furnace off"
   bench.expect_overheating(into_soak(101), "720")
 }
@@ -51,7 +53,7 @@ test "a furnace at its trip, or one that has no trip, only raises the alarm" {
   var bench = soaking(program)
   bench.read_for(300, temperature)
   expect bench.rig.phase is :heating and not report.write("a", bench.rig).contains("Overheated")
-  expect bench.rig.alarms_raised == [Raised { at: into_soak(161), alarm: :above_band }]
+  expect bench.rig.alarms.raised == [Raised { at: into_soak(161), alarm: :standing(:above_band) }]
 }
 
 test "a short spell, an old sample and a wild value don't end the test" {
@@ -125,7 +127,7 @@ test "even an overheating furnace stays on until the unloading is confirmed" {
   bench.fake.faults = [fault]
   bench.read_for(300, "900")
   expect bench.rig.phase is :unloading(_) and bench.fake.setpoint == 650
-  expect bench.rig.alarm == :not_unloaded
+  expect bench.rig.alarms.standing == :not_unloaded
 
   bench.fake.faults = []
   expect bench.finish() == :overheated and bench.fake.setpoint is none

@@ -130,7 +130,7 @@ test "older progress that never had its load can't" {
   with_rig_a(assignment => {
     var bench = resumed_with_no_load(assignment, never_loaded)
     bench.run(100)
-    expect bench.rig.phase is :holding and bench.rig.alarm == :not_counting
+    expect bench.rig.phase is :holding and bench.rig.alarms.standing == :not_counting
   })
 }
 
@@ -209,7 +209,7 @@ test "alarms that an earlier build saved are listed once each, with their times 
     same = Assignment { ..assignment, program: program.Program { ..long_test, trip: 700 } }
     var bench = Bench { seconds: 300 }
     bench.restart_from(resumed_test(same) else panic("it was unloading"))
-    expect bench.rig.alarm == :not_unloaded and bench.finish() == :overheated
+    expect bench.rig.alarms.standing == :not_unloaded and bench.finish() == :overheated
     expect report.write("a", bench.rig).ends_with("""
 
       Alarms

@@ -1,7 +1,6 @@
 // The report on one rig's test.
 import time { format_duration }
 import unicode
-import ./alarms { Alarm }
 import ./creep_rate { Slope }
 import ./figures
 import ./ledger { Ledger }
@@ -37,30 +36,13 @@ pub fn write(name: Str, rig: Rig) -> Text {
   var text = "Creep test on rig {name}\n{unicode.format_table(facts, [])}"
   if rig.program.gauge is some(gauge) { text.add("\nStrain\n{strain_table(rig.strains, gauge)}") }
   if rig.ledger is some(book) { text.add("\nGaps\n{gap_table(book)}") }
-  alarms = all_alarms(rig)
+  alarms = rig.alarms.in_order()
   if not alarms.is_empty() {
     text.add("\nAlarms\n")
-    for alarm in alarms { text.add("{alarm.at}  {alarm.text}\n") }
+    for raised in alarms { text.add("{raised.at}  {raised.alarm.words()}\n") }
   }
 
   text
-}
-
-data Listed { at: Moment, text: Text }
-
-fn all_alarms(rig: Rig) -> List<Listed> {
-  var alarms =
-    rig.alarms_raised.map(raised => Listed { at: raised.at, text: raised.alarm.description })
-  if rig.overheating_raised is some(at) {
-    alarms.push(Listed { at, text: Alarm.overheated.words() })
-  }
-
-  for reheating in rig.reheatings {
-    alarms.push(Listed { at: reheating.at, text: Alarm.reheated(reheating.from).words() })
-  }
-
-  alarms.sort_by(alarm => alarm.at)
-  alarms
 }
 
 fn temperature(program: Program) -> Text {

@@ -3,8 +3,10 @@
 //
 // Each request is chosen from what the controller last reported, and not from what was sent. So a
 // command that was lost, refused or forgotten in a restart is simply chosen again.
+part rig/upgrade
+
 import bytes { Bytes }
-import ./alarms { Standing }
+import ./alarms { Alarm, Alarms, Raised, Standing, overheatings, reheatings, standings }
 import ./confirmation { Sighting, is_waited_for }
 import ./ledger { Ledger }
 import ./overheating { Overheating }
@@ -36,11 +38,6 @@ pub table Reason | description: Str {
 
 pub data Stop { at: Moment, reason: Reason }
 
-pub data Raised { at: Moment, alarm: Standing }
-
-// A furnace that was found off or turned down. `from` is none if the thermocouple was quiet.
-pub data Reheating { at: Moment, from: Celsius? }
-
 // `heating` includes the soak. A rig that's `left_alone` was never sent a command. One that's
 // stopped while it's being checked is `checking_to_stop`, since an earlier run may have left it
 // hot.
@@ -56,7 +53,6 @@ pub type Phase =
   | checking_to_stop(Stop)
 
 // `previous` and `latest` are the last two replies, and `ledger` is none until the soak is over.
-// `is_reheating` says that this run has raised that alarm, and no reply has shown the target since.
 // `was_left_heating` says that this test took the place of one whose furnace may still be on.
 pub type Rig {
   pub readonly program: Program,
@@ -70,11 +66,7 @@ pub type Rig {
   pub readonly overheating: Overheating = Overheating.new(),
   pub readonly previous: Reading? = none,
   pub readonly latest: Reading? = none,
-  pub readonly alarm: Standing? = none,
-  pub readonly alarms_raised: List<Raised> = [],
-  pub readonly reheatings: List<Reheating> = [],
-  pub readonly overheating_raised: Moment? = none,
-  pub readonly is_reheating: Bool = false,
+  pub readonly alarms: Alarms = Alarms.new(),
   was_left_heating: Bool = false,
   last_healthy: Moment,
   heating_began: Moment? = none,
@@ -131,13 +123,28 @@ pub type Rig {
 
   // Its alarm is listed once, and only once it's confirmed.
   claim every method {
-    @overheating_raised == old @overheating_raised
-      or (old @overheating_raised is none and @overheating.confirmation.confirmed is not none)
+    overheatings(@alarms) == overheatings(old @alarms)
+      or (overheatings(old @alarms).is_empty()
+        and overheatings(@alarms).size == 1
+        and @overheating.confirmation.confirmed is not none)
   }
 
-  // An alarm for heating again stays on the list, and only counts as raised once it's there.
-  claim every method { @reheatings.starts_with(old @reheatings) }
-  claim every method except [observe, note_time] { @is_reheating == old @is_reheating }
+  // An alarm stays on the list. Unless it's a standing one, it also waits to be printed.
+  claim every method { @alarms.raised.starts_with(old @alarms.raised) }
+  claim every method {
+    every raised in @alarms.raised[(old @alarms.raised.size)..] {
+      raised.alarm is :standing(_) or @alarms.unprinted.has(raised.alarm)
+    }
+  }
+
+  claim every method except [take_unprinted_alarms] {
+    @alarms.unprinted.starts_with(old @alarms.unprinted)
+  }
+
+  // Heating again only counts as warned of once it's on the list.
+  claim every method except [observe, note_time] {
+    @alarms.has_warned_of_reheating == old @alarms.has_warned_of_reheating
+  }
 
   // A furnace that may be heating is remembered until its test goes further, or is left alone.
   claim every method {
@@ -148,13 +155,15 @@ pub type Rig {
 
 // What was heard before a restart shows nothing about the rig afterward, so it isn't saved.
 pub Rig is Bytes {
+  is_saved = true
+  version = 2
+  fn upgrade(take old: RigV1) -> Rig { old.upgraded() }
   skip soak
   skip previous
   skip latest
   skip heating_began
   skip above_band_since
   skip has_seen_target
-  skip is_reheating
   skip last_request
   skip was_answered
   skip tries
@@ -270,7 +279,10 @@ pub fn Rig.new(program: Program, now: Moment, was_left_heating: Bool = false) ->
 pub fn Rig.resume(edit self, now: Moment) {
   claim qualified_in(@ledger) == qualified_in(old @ledger) and not @is_counting()
   claim @phase == old @phase and @heating_began == now
-  claim if @overheating.is_confirmed() and not @is_over() { @overheating_raised is not none }
+  claim if @overheating.is_confirmed() and not @is_over() {
+    not overheatings(@alarms).is_empty() and @alarms.unprinted.has(:overheated)
+  }
+
   claim if @phase is :loading | :holding and @ledger is some(book) {
     book.pause is some(gap) and gap.to == now and gap.causes.has(:supervisor_down)
   }
@@ -280,11 +292,7 @@ pub fn Rig.resume(edit self, now: Moment) {
     book.note(now, :bad(:supervisor_down), @program)
   }
 
-  // Earlier builds saved overheating with no alarm.
-  if @overheating.is_confirmed() and not @is_over() {
-    @overheating_raised = @overheating_raised else now
-  }
-
+  if @overheating.is_confirmed() and not @is_over() { @alarms.resume_overheating(now) }
   @updated = now
   @last_healthy = now
   @heating_began = now
@@ -326,7 +334,7 @@ pub data Findings {
   has_zero: Bool = false,
   strains_reached: Int = 0,
   has_overheated: Bool = false,
-  reheatings: Int = 0,
+  alarms_raised: Int = 0,
 }
 
 pub fn Rig.findings(self) -> Findings {
@@ -335,9 +343,11 @@ pub fn Rig.findings(self) -> Findings {
     has_zero: @strains.zero is not none,
     strains_reached: @strains.listed.count(mark => mark.confirmation.confirmed is not none),
     has_overheated: @overheating.is_confirmed(),
-    reheatings: @reheatings.size,
+    alarms_raised: @alarms.raised.size,
   }
 }
+
+pub fn Rig.take_unprinted_alarms(edit self) -> List<Alarm> { @alarms.take_unprinted() }
 
 fn Rig.is_unloaded(self) -> Bool {
   @latest is some(reading) and confirms_unloading(@previous, reading, @program)
@@ -656,7 +666,11 @@ pub fn Rig.observe(edit self, request: Request, asked_at: Moment, now: Moment, s
 
   // It has its alarm, whatever else the test is ending for.
   claim if @overheating.confirmation.confirmed is not none and not (old self).is_over() {
-    @overheating_raised == ((old @overheating_raised) else now)
+    if overheatings(old @alarms).is_empty() {
+      overheatings(@alarms) == [Raised { at: now, alarm: :overheated }]
+    } else {
+      overheatings(@alarms) == overheatings(old @alarms)
+    }
   }
 
   // A test is never lost to a furnace that's within its trip or has none, or to a single glitch.
@@ -750,14 +764,15 @@ pub fn Rig.observe(edit self, request: Request, asked_at: Moment, now: Moment, s
   // Once the alarm for heating again has been raised, only a reply with the target allows another.
   claim if not (old self).is_over() {
     if status?.setpoint_c == @program.target {
-      not @is_reheating and @reheatings == old @reheatings
-    } else if old @is_reheating {
-      @is_reheating and @reheatings == old @reheatings
-    } else if @is_reheating {
+      not @alarms.has_warned_of_reheating and reheatings(@alarms) == reheatings(old @alarms)
+    } else if old @alarms.has_warned_of_reheating {
+      @alarms.has_warned_of_reheating and reheatings(@alarms) == reheatings(old @alarms)
+    } else if @alarms.has_warned_of_reheating {
       has_lost_heat(self, now)
-        and @reheatings == old @reheatings + [Reheating { at: now, from: status?.temperature_c }]
+        and reheatings(@alarms)
+          == reheatings(old @alarms) + [Raised { at: now, alarm: :reheated(status?.temperature_c) }]
     } else {
-      @reheatings == old @reheatings
+      reheatings(@alarms) == reheatings(old @alarms)
     }
   }
 
@@ -794,7 +809,7 @@ pub fn Rig.observe(edit self, request: Request, asked_at: Moment, now: Moment, s
 
   // If an unloading takes too long, there's an alarm.
   claim if @phase is :unloading(stop) and now - stop.at >= @program.alarm_after {
-    @alarm == :not_unloaded
+    @alarms.standing == :not_unloaded
   }
 
   // A test only ends when the reply to a `cool` shows the furnace off, and no load. The only other
@@ -808,7 +823,7 @@ pub fn Rig.observe(edit self, request: Request, asked_at: Moment, now: Moment, s
         and heard.demand_n == 0
         and if heard.load_n is some(load) { load.units.abs() <= @program.unloaded_within.units }
     } else {
-      old @phase is :checking | :checking_to_stop(_) and @alarm == :maybe_loaded
+      old @phase is :checking | :checking_to_stop(_) and @alarms.standing == :maybe_loaded
     }
   }
 
@@ -827,7 +842,8 @@ pub fn Rig.observe(edit self, request: Request, asked_at: Moment, now: Moment, s
     @latest = Reading { asked_at, at: now, status: heard }
     @last_revision = heard.revision
     if heard.setpoint_c == @program.target {
-      (@has_been_heated, @has_seen_target, @is_reheating) = (true, true, false)
+      (@has_been_heated, @has_seen_target) = (true, true)
+      @alarms.end_reheating()
     }
 
     if heard.temperature_c is some(temperature) {
@@ -870,7 +886,7 @@ pub fn Rig.observe(edit self, request: Request, asked_at: Moment, now: Moment, s
 
   if @overheating.is_confirmed() {
     @stop(now, :overheated)
-    @overheating_raised = @overheating_raised else now
+    @alarms.raise_overheating(now)
   }
 
   @note_time(now)
@@ -879,21 +895,25 @@ pub fn Rig.observe(edit self, request: Request, asked_at: Moment, now: Moment, s
 // Raises or clears the alarm, whether or not a request has ended.
 pub fn Rig.note_time(edit self, now: Moment) {
   claim if @phase is :unloading(stop) and now - stop.at >= @program.alarm_after {
-    @alarm == :not_unloaded
+    @alarms.standing == :not_unloaded
   }
 
   claim if @phase is :cooling(_, unloaded_at) and now - unloaded_at >= @program.alarm_after {
-    @alarm == :not_cooled
+    @alarms.standing == :not_cooled
   }
 
   // A soak that overruns always has an alarm, and no other is called overdue.
-  claim if is_soak_overdue(self, now) { @alarm is not none } else { @alarm != :soak_overdue }
+  claim if is_soak_overdue(self, now) {
+    @alarms.standing is not none
+  } else {
+    @alarms.standing != :soak_overdue
+  }
 
   // Once the clock has been paused for `alarm_after`, there's an alarm, unless a run of good
   // readings had begun by then and is still unbroken.
   spec due_at = old (@last_healthy + @program.alarm_after)
   claim if @phase is :loading | :holding and not @is_counting() and now >= due_at {
-    @alarm == :not_counting
+    @alarms.standing == :not_counting
       or (@ledger?.steadiness.streak is some(streak)
         and streak.first <= due_at
         and now < streak.last + @program.quiet_after + 1ms)
@@ -901,34 +921,38 @@ pub fn Rig.note_time(edit self, now: Moment) {
 
   // After its first soak, a furnace that's off or turned down is never heated without an alarm.
   claim every is_hold_saved: Bool {
-    if has_lost_heat(self, now) and @next_request(now, is_hold_saved) is :heat(_) { @is_reheating }
+    if has_lost_heat(self, now) and @next_request(now, is_hold_saved) is :heat(_) {
+      @alarms.has_warned_of_reheating
+    }
   }
 
   // That alarm is only raised for such a furnace, and is listed with that reply's temperature.
-  claim if @is_reheating and not old @is_reheating {
+  claim if @alarms.has_warned_of_reheating and not old @alarms.has_warned_of_reheating {
     has_lost_heat(self, now)
-      and @reheatings
-        == old @reheatings + [Reheating { at: now, from: just_heard(self, now)?.temperature_c }]
+      and reheatings(@alarms)
+        == reheatings(old @alarms)
+          + [Raised { at: now, alarm: :reheated(just_heard(self, now)?.temperature_c) }]
   } else {
-    @is_reheating == old @is_reheating and @reheatings == old @reheatings
+    @alarms.has_warned_of_reheating == old @alarms.has_warned_of_reheating
+      and reheatings(@alarms) == reheatings(old @alarms)
   }
 
   // Nothing is left overdue, so there's always time for the next request.
   claim @time_to_alarm(now) > 0s
 
   // A new alarm is listed for the report.
-  claim @alarms_raised
-    == if @alarm is some(alarm) and @alarm != old @alarm {
-      old @alarms_raised + [Raised { at: now, alarm }]
+  claim standings(@alarms)
+    == if @alarms.standing is some(alarm) and @alarms.standing != old @alarms.standing {
+      standings(old @alarms) + [Raised { at: now, alarm: :standing(alarm) }]
     } else {
-      old @alarms_raised
+      standings(old @alarms)
     }
 
   // Time alone can only end the first check, and then there's an alarm.
   claim @phase == old @phase
     or (old @phase is :checking | :checking_to_stop(_)
       and @phase is :left_alone(_)
-      and @alarm == :maybe_loaded)
+      and @alarms.standing == :maybe_loaded)
   claim @ledger == old @ledger and @soak == old @soak
   claim @latest == old @latest and @previous == old @previous
   claim @last_request == old @last_request and @was_answered == old @was_answered
@@ -940,17 +964,11 @@ pub fn Rig.note_time(edit self, now: Moment) {
   if due is not none and @phase is :checking { @stop(now, :no_readings) }
   if due is not none and @phase is :checking_to_stop(stop) { @phase = :left_alone(stop) }
 
-  alarm: Standing? = if @phase is :left_alone(_) { :maybe_loaded } else { due }
-  if alarm is some(raised) and alarm != @alarm {
-    @alarms_raised.push(Raised { at: now, alarm: raised })
-  }
-
-  @alarm = alarm
+  @alarms.set_standing(now, if @phase is :left_alone(_) { :maybe_loaded } else { due })
 
   // This isn't left to `observe`, since a signal can turn a soak into a shutdown between replies.
-  if not @is_reheating and @current_status(now) is some(status) and @needs_reheating(status) {
-    @reheatings.push(Reheating { at: now, from: status.temperature_c })
-    @is_reheating = true
+  if @current_status(now) is some(status) and @needs_reheating(status) {
+    @alarms.raise_reheating(now, status.temperature_c)
   }
 }
 
@@ -961,18 +979,18 @@ fn Rig.needs_reheating(self, status: Status) -> Bool {
 
 // How long the caller may wait before it has to call `note_time`.
 pub fn Rig.time_to_alarm(self, now: Moment) -> Duration {
-  claim if @phase is :unloading(stop) and @alarm != :not_unloaded {
+  claim if @phase is :unloading(stop) and @alarms.standing != :not_unloaded {
     result.micros() <= (stop.at - now).micros() + max(@program.alarm_after, 0s).micros()
   }
 
   // Nor does a wait outlast the soak's time, unless there's an alarm already.
   claim every later: Moment {
-    if @alarm is none and is_soak_overdue(self, later) { result <= later - now }
+    if @alarms.standing is none and is_soak_overdue(self, later) { result <= later - now }
   }
 
   // Only a more urgent alarm can take the place of the one that's raised.
   deadlines = @deadlines()
-  raised = deadlines.find_where(deadline => deadline.alarm == @alarm) else deadlines.size
+  raised = deadlines.find_where(deadline => deadline.alarm == @alarms.standing) else deadlines.size
   deadlines[..raised].map(deadline => deadline.at - now).min() else forever
 }
 
@@ -987,7 +1005,7 @@ fn Rig.is_healthy(self, verdict: Verdict) -> Bool {
 fn Rig.hold_alarm_at(self) -> Moment {
   due = @last_healthy + @program.alarm_after
   streak = @ledger?.steadiness.streak else return due
-  if @is_counting() or @alarm == :not_counting or streak.first > due { return due }
+  if @is_counting() or @alarms.standing == :not_counting or streak.first > due { return due }
   max(due, streak.last + @program.quiet_after + 1ms)
 }
 

@@ -12,7 +12,7 @@ test "a test heats, soaks, loads, holds, unloads and then cools" {
 
   // The fake is in band from its seventh second.
   expect bench.rig.ledger is some(book) and book.began == at(17) and book.qualified == 30s
-  expect bench.rig.alarms_raised == []
+  expect bench.rig.alarms.raised == []
 }
 
 test "the soak starts again when the temperature leaves the band" {
@@ -59,7 +59,7 @@ test "trouble pauses the clock, and the test makes the time up" {
   bench.fake.faults = [trouble.fault]
   bench.run(60)
   expect bench.rig.ledger?.qualified == 1s
-  expect bench.rig.alarms_raised == [Raised { at: at(began + 20), alarm: :not_counting }]
+  expect bench.rig.alarms.raised == [Raised { at: at(began + 20), alarm: :standing(:not_counting) }]
 
   bench.fake.faults = []
   expect bench.finish() == :completed
@@ -81,7 +81,7 @@ test "a furnace that swings out of its band too often for the clock to restart r
   }
 
   expect bench.rig.ledger?.qualified == 1s
-  expect bench.rig.alarms_raised.size == 1
+  expect bench.rig.alarms.raised.size == 1
 }
 
 test "a hold whose samples slow down has its alarm until the clock runs again" {
@@ -93,11 +93,11 @@ test "a hold whose samples slow down has its alarm until the clock runs again" {
     bench.run(1)
   }
 
-  expect bench.rig.alarm == :not_counting
+  expect bench.rig.alarms.standing == :not_counting
   bench.fake.faults = []
   bench.run_until(rig => rig.is_counting())
-  expect bench.rig.alarm is none
-  expect bench.rig.alarms_raised is [raised] and t(160) <= raised.at <= t(166)
+  expect bench.rig.alarms.standing is none
+  expect bench.rig.alarms.raised is [raised] and t(160) <= raised.at <= t(166)
 }
 
 test "good readings that began in time put off the hold's alarm" {
@@ -107,7 +107,7 @@ test "good readings that began in time put off the hold's alarm" {
   bench.run_through(130)
   bench.fake.faults = []
   bench.run_until(rig => rig.is_counting())
-  expect at(bench.seconds) == t(191) and bench.rig.alarms_raised == []
+  expect at(bench.seconds) == t(191) and bench.rig.alarms.raised == []
 }
 
 data Spell { trouble: Trouble, bad_for: Seconds, good_for: Seconds }
@@ -123,16 +123,16 @@ test "trouble that comes and goes raises one alarm for each gap that it makes to
     if bench.rig.ledger is some(book)
         and book.pause is some(gap)
         and book.steadiness.streak is none {
-      expect (bench.rig.alarm == :not_counting) == (gap.length() >= usual.alarm_after)
+      expect (bench.rig.alarms.standing == :not_counting) == (gap.length() >= usual.alarm_after)
     }
 
     // Good readings never raise it, and they clear it once they count.
     bench.fake.faults = []
     bench.run(1)
-    alarm = bench.rig.alarm
+    alarm = bench.rig.alarms.standing
     bench.run(spell.good_for - 1)
     if bench.rig.phase is not :holding { return }
-    expect bench.rig.alarm == if bench.rig.is_counting() { none } else { alarm }
+    expect bench.rig.alarms.standing == if bench.rig.is_counting() { none } else { alarm }
   }
 }
 
@@ -152,17 +152,17 @@ test "the furnace stays on until the unloading is confirmed" {
   bench.interrupt()
   bench.run(300)
   expect bench.rig.phase is :unloading(_) and bench.fake.setpoint == 650
-  expect bench.rig.alarm == :not_unloaded
+  expect bench.rig.alarms.standing == :not_unloaded
 
   bench.fake.faults = []
   expect bench.finish() == :interrupted and bench.fake.setpoint is none
-  expect bench.rig.alarm is none and bench.rig.alarms_raised.size == 1
+  expect bench.rig.alarms.standing is none and bench.rig.alarms.raised.size == 1
 }
 
 test "a furnace that won't go off raises an alarm" {
   var bench = Bench { fake: FakeRig { faults: [:ignores_cool] } }
   bench.run(100)
-  expect bench.rig.phase is :cooling(_, _) and bench.rig.alarm == :not_cooled
+  expect bench.rig.phase is :cooling(_, _) and bench.rig.alarms.standing == :not_cooled
 }
 
 test "while heating, a quiet sensor raises an alarm and a slow furnace doesn't" {
@@ -171,7 +171,7 @@ test "while heating, a quiet sensor raises an alarm and a slow furnace doesn't" 
   bench.run(5)
   bench.fake.faults.push(fault)
   bench.run(30)
-  expect bench.rig.alarm == if fault is :too_cold { none } else { Standing.no_readings }
+  expect bench.rig.alarms.standing == if fault is :too_cold { none } else { Standing.no_readings }
 }
 
 table Thermocouple | reads: Str {
@@ -213,7 +213,7 @@ test "until the soak is over, the alarm is the first of those that are due" (
         ""
       }
 
-      expect (bench.rig.alarm?.description else "") == expected
+      expect (bench.rig.alarms.standing?.description else "") == expected
       if bench.rig.phase is :loading { return }
     }
   }
@@ -225,10 +225,10 @@ test "a soak that has to be done again before the load is never overdue in silen
   bench.restart_from(bench.rig)
   bench.fake.faults = [:too_cold]
   bench.run(15)
-  expect bench.rig.alarm is none
+  expect bench.rig.alarms.standing is none
   for _ in 0..60 {
     bench.run(1)
-    expect bench.rig.alarm is not none
+    expect bench.rig.alarms.standing is not none
   }
 
   bench.fake.faults = []
@@ -247,13 +247,17 @@ test "a furnace that goes off under load is switched on again, and one that's up
   expect bench.fake.setpoint == 700
 }
 
+fn Bench.reheatings(self) -> List<Raised> {
+  @rig.alarms.raised.filter(raised => raised.alarm is :reheated(_))
+}
+
 type Setpoint = off | down | up
 type Meddling = run(Seconds) | set(Setpoint) | break_down(Fault) | mend | interrupt | restart
 
 test "after the first soak, each new loss of heat under load has one alarm" (
   story: List<Meddling>,
 ) {
-  var bench = hold_of(long_test), expected = List<Reheating>(), has_warned = false
+  var bench = hold_of(long_test), expected = List<Raised>(), has_warned = false
   bench.run_through(1)
   for meddling in story {
     match meddling {
@@ -266,12 +270,12 @@ test "after the first soak, each new loss of heat under load has one alarm" (
             bench.rig.phase is :cooling(_, _) or (reply.status.demand_n == 0 and load == 0)
           if setpoint == 650 { has_warned = false }
           if (setpoint else 0) < 650 and not is_unloaded and not has_warned {
-            expected.push(Reheating { at: reply.at, from: reply.status.temperature_c })
+            expected.push(Raised { at: reply.at, alarm: :reheated(reply.status.temperature_c) })
             has_warned = true
           }
         }
 
-        expect bench.rig.reheatings == expected
+        expect bench.reheatings() == expected
       }
       :set(:off) => bench.fake.heat_by_hand(none)
       :set(:down) => bench.fake.heat_by_hand(649)
@@ -294,8 +298,9 @@ test "heating again neither replaces nor delays the hold's alarm" {
   bench.run(each(10, 30))
   bench.fake.heat_by_hand(none)
   bench.run(30)
-  expect bench.rig.reheatings.size == 1 and bench.rig.alarm == :not_counting
-  expect bench.rig.alarms_raised == [Raised { at: at(began + 20), alarm: :not_counting }]
+  expect bench.reheatings().size == 1 and bench.rig.alarms.standing == :not_counting
+  expect bench.rig.alarms.raised.filter(raised => raised.alarm is not :reheated(_))
+    == [Raised { at: at(began + 20), alarm: :standing(:not_counting) }]
 }
 
 test "a soak that's done again, or that a signal has just ended, has the alarm for heating again" {
@@ -309,12 +314,12 @@ test "a soak that's done again, or that a signal has just ended, has the alarm f
     bench.run(10)
     bench.fake = FakeRig { ..bench.fake, setpoint: 600, load: 500, faults: [:jammed] }
     bench.run(1)
-    expect bench.rig.reheatings == []
+    expect bench.reheatings() == []
     bench.interrupt()
     bench.rig.note_time(at(bench.seconds))
   }
 
-  expect bench.rig.reheatings.size == 1
+  expect bench.reheatings().size == 1
   expect bench.rig.next_request(at(bench.seconds + 1), true) is :heat(_)
 }
 
@@ -399,7 +404,7 @@ test "a load that's put on by hand is kept hot too, if the specimen had been hea
   bench.run(3)
   bench.fake.setpoint = none
   bench.run(30)
-  expect bench.fake.setpoint == setpoint and bench.rig.alarm == :not_unloaded
+  expect bench.fake.setpoint == setpoint and bench.rig.alarms.standing == :not_unloaded
 
   bench.fake.faults = []
   expect bench.finish() == :load_changed and bench.fake.setpoint is none
@@ -485,7 +490,7 @@ test "a rig that may be under load at the start is left alone" {
   is_stopped = each(false, true)
   if is_stopped { bench.interrupt() }
   expect bench.finish() == if is_stopped { Reason.interrupted } else { reason }
-  expect bench.fake.commands == [] and bench.rig.alarm == :maybe_loaded
+  expect bench.fake.commands == [] and bench.rig.alarms.standing == :maybe_loaded
 }
 
 test "a command that arrives late does no harm, whenever it comes" {

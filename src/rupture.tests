@@ -1,7 +1,8 @@
+import ./alarms { Raised }
 import ./bench { Bench, hold_of, t }
 import ./lab { FakeRig, Fault }
 import ./report
-import ./rig { Raised, Stop }
+import ./rig { Stop }
 import ./samples { long_test }
 
 // Two hours of good readings, through t = 7200s.
@@ -20,7 +21,7 @@ test "a rupture ends the test whatever the other sensors say, with the usual shu
   var bench = two_hours_in()
   bench.snap()
   expect bench.finish() == :ruptured and bench.rig.phase.stop()?.at == t(7211)
-  expect bench.rig.alarms_raised == [] and bench.fake.commands == ["heat", "load", "unload", "cool"]
+  expect bench.rig.alarms.raised == [] and bench.fake.commands == ["heat", "load", "unload", "cool"]
 
   text = report.write("a", bench.rig)
   expect text.contains("Result       the specimen ruptured; unloaded, furnace off\n")
@@ -35,7 +36,7 @@ test "a broken specimen stays hot until its unloading is confirmed" {
   bench.run(300)
   expect bench.rig.phase == :unloading(Stop { at: t(7211), reason: :ruptured })
   expect bench.fake.setpoint == 650
-  expect bench.rig.alarms_raised == [Raised { at: t(7271), alarm: :not_unloaded }]
+  expect bench.rig.alarms.raised == [Raised { at: t(7271), alarm: :standing(:not_unloaded) }]
 }
 
 test "a load that's gone for less than confirm_for is only a gap" {
@@ -56,7 +57,7 @@ test "a load that's only low, a quiet sensor and an old sample are only gaps" {
   bench.run(1)
   bench.fake.faults = faults
   bench.run(300)
-  expect bench.rig.phase is :holding and bench.rig.alarm == :not_counting
+  expect bench.rig.phase is :holding and bench.rig.alarms.standing == :not_counting
 }
 
 test "a frame that never takes up its load hasn't ruptured" {
@@ -64,7 +65,7 @@ test "a frame that never takes up its load hasn't ruptured" {
   bench.run(100)
   bench.fake.faults = [:broken_specimen]
   bench.run(100)
-  expect bench.rig.phase is :holding and bench.rig.alarm == :not_counting
+  expect bench.rig.phase is :holding and bench.rig.alarms.standing == :not_counting
 }
 
 test "a load that's released at the rig isn't a rupture, even at the last moment" {

@@ -1,7 +1,7 @@
 // Runs one rig's test against its controller. Each rig has its own task, and a time limit on every
 // wait, so that one can't hold up another.
 import tasks
-import ./alarms { Alarm, Standing }
+import ./alarms { Standing }
 import ./controller { Controller }
 import ./overheating_reminder { OverheatingReminder }
 import ./program { Assignment }
@@ -27,9 +27,7 @@ type Supervisor {
   timeline: Timeline,
   signals_seen: Int = 0,
   activity_shown: Text = "",
-  alarm_shown: (Standing, Moment)? = none,
-  reheatings_shown: Size,
-  is_overheating_shown: Bool,
+  standing_shown: (Standing, Moment)? = none,
   findings_recorded: Findings = Findings {},
   is_silent: Bool = false,
   period_recorded: Moment? = none,
@@ -59,11 +57,8 @@ pub fn supervise(assignment: Assignment, folder: Path, take start: Start) -> Out
     :resumed(earlier) => earlier
   }
 
-  // What an earlier run printed isn't printed again, apart from overheating that's still a danger.
   var supervisor = Supervisor {
     name: assignment.name,
-    reheatings_shown: test_so_far.reheatings.size,
-    is_overheating_shown: test_so_far.overheating.is_confirmed() and test_so_far.is_over(),
     rig: test_so_far,
     controller: Controller.new(assignment.controller),
     timeline,
@@ -87,9 +82,8 @@ pub fn supervise(assignment: Assignment, folder: Path, take start: Start) -> Out
   Outcome { phase: supervisor.rig.phase, is_saved }
 }
 
-spec fn Supervisor.has_shown_furnace_alarms(self) -> Bool {
-  (@is_overheating_shown or not @rig.overheating.is_confirmed())
-    and @reheatings_shown == @rig.reheatings.size
+spec fn Supervisor.has_shown_alarms(self) -> Bool {
+  @standing_shown?.0 == @rig.alarms.standing and @rig.alarms.unprinted.is_empty()
 }
 
 fn Supervisor.run(edit self) {
@@ -120,22 +114,20 @@ fn Supervisor.run(edit self) {
   // The alarm has been published before each wait, even if no request has ever ended.
   claim before Supervisor.poll(polling, now) {
     if polling.rig.phase is :unloading(stop) and now - stop.at >= polling.rig.program.alarm_after {
-      polling.alarm_shown is some((:not_unloaded, _))
+      polling.standing_shown is some((:not_unloaded, _))
     }
   }
 
-  claim before Supervisor.poll(polling, _) { polling.alarm_shown?.0 == polling.rig.alarm }
-  claim before Supervisor.sleep_until(idle, _) { idle.alarm_shown?.0 == idle.rig.alarm }
-
-  // So have the furnace's two alarms, even if the reply that raises one also ends the shutdown.
-  claim before Supervisor.poll(polling, _) { polling.has_shown_furnace_alarms() }
-  claim before Supervisor.sleep_until(idle, _) { idle.has_shown_furnace_alarms() }
-  claim if @rig.is_over() and not (old @rig).is_over() { @has_shown_furnace_alarms() }
+  // So has every other, even if the reply that raises it also ends the shutdown.
+  claim before Supervisor.poll(polling, _) { polling.has_shown_alarms() }
+  claim before Supervisor.sleep_until(idle, _) { idle.has_shown_alarms() }
+  claim if @rig.is_over() and not (old @rig).is_over() { @has_shown_alarms() }
+  claim never uses Rig.take_unprinted_alarms except [Supervisor.publish]
 
   // No request heats a furnace again in the hold or a shutdown, unless that alarm has been raised.
   claim before Rig.next_request(asking, now, is_saved) {
     if rig.has_lost_heat(asking, now) and asking.next_request(now, is_saved) is :heat(_) {
-      asking.is_reheating
+      asking.alarms.has_warned_of_reheating
     }
   }
 
@@ -160,7 +152,7 @@ fn Supervisor.run(edit self) {
 // Wakes early for a signal, or to raise or repeat an alarm.
 fn Supervisor.sleep_until(edit self, next_poll: Moment) {
   now = @timeline.now()
-  wake_at = if @alarm_shown is some((_, at)) {
+  wake_at = if @standing_shown is some((_, at)) {
     min(next_poll, at + alarm_repeat)
   } else {
     next_poll
@@ -171,7 +163,7 @@ fn Supervisor.sleep_until(edit self, next_poll: Moment) {
 
 // It takes a further signal after the alarm has been raised, so an impatient one doesn't count.
 fn Supervisor.is_abandoned(self) -> Bool {
-  0 < @signals_seen < Shutdown.count() and @alarm_shown is some((:not_unloaded | :not_cooled, _))
+  0 < @signals_seen < Shutdown.count() and @standing_shown is some((:not_unloaded | :not_cooled, _))
 }
 
 fn Supervisor.heed_signals(edit self, now: Moment) {
@@ -233,11 +225,23 @@ fn Supervisor.poll(edit self, asked_at: Moment) -> Bool {
 // Shows and saves any change. Its row in the log waits for the next fresh reading. A new finding is
 // only saved.
 fn Supervisor.publish(edit self) {
-  // A new alarm goes to the screen and to the records.
-  claim @alarm_shown?.0 == @rig.alarm
-  claim if @rig.alarm is some(alarm) and @rig.alarm != (old @alarm_shown)?.0 {
+  // Each new alarm goes to the screen, and overheating switches its reminder on.
+  claim @has_shown_alarms()
+  claim if @rig.alarms.standing is some(alarm) and alarm != (old @standing_shown)?.0 {
     (any screen.tell(_, message) returned _ { message == "ALARM: {alarm.description}" })
-      and any Records.post(batch) returned _ { batch.rig.alarm == alarm }
+      and any Records.post(batch) returned _ { batch.rig.alarms.standing == alarm }
+  }
+
+  claim every alarm in old @rig.alarms.unprinted {
+    any screen.tell(_, message) returned _ { message == "ALARM: {alarm.words()}" }
+  }
+
+  claim if (old @rig.alarms.unprinted).has(:overheated) { OverheatingReminder.switch_on called }
+
+  // Each goes to the records too.
+  claim @findings_recorded.alarms_raised == @rig.alarms.raised.size
+  claim if @rig.alarms.raised.size != old @findings_recorded.alarms_raised {
+    any Records.post(batch) returned _ { batch.rig.alarms.raised == @rig.alarms.raised }
   }
 
   // So does a new zero, without waiting for `log_every`.
@@ -250,35 +254,13 @@ fn Supervisor.publish(edit self) {
   claim @findings_recorded.has_overheated == @rig.overheating.is_confirmed()
   claim if @rig.overheating.is_confirmed() and not old @findings_recorded.has_overheated {
     any Records.post(batch) returned _ {
-      batch.rig.overheating == @rig.overheating
-        and batch.rig.overheating_raised == @rig.overheating_raised
+      batch.rig.overheating == @rig.overheating and batch.rig.alarms.raised == @rig.alarms.raised
     }
   }
 
-  // Its alarm goes to the screen, and the reminder is switched on.
-  claim @has_shown_furnace_alarms()
-  claim if @rig.overheating.is_confirmed() and not old @is_overheating_shown {
-    (any screen.tell(_, message) returned _ { message == "ALARM: {Alarm.overheated.words()}" })
-      and OverheatingReminder.switch_on called
-  }
-
-  // Each new alarm for heating again goes to the screen and to the records.
-  claim every index in (old @reheatings_shown)..@rig.reheatings.size {
-    any screen.tell(_, message) returned _ {
-      message == "ALARM: {Alarm.reheated(@rig.reheatings[index].from).words()}"
-    }
-  }
-
-  claim @findings_recorded.reheatings == @rig.reheatings.size
-  claim if @rig.reheatings.size != old @findings_recorded.reheatings {
-    any Records.post(batch) returned _ { batch.rig.reheatings == @rig.reheatings }
-  }
-
-  is_new_alarm = @rig.alarm != @alarm_shown?.0
+  is_new_alarm = @rig.alarms.standing != @standing_shown?.0
   is_new_activity = @show_activity()
-  @show_alarm()
-  @show_overheating()
-  @show_reheatings()
+  @show_alarms()
   findings = @rig.findings()
   if is_new_activity or is_new_alarm or findings != @findings_recorded {
     Records.post(records.Batch { rig: @rig, rows: "" })
@@ -297,31 +279,23 @@ fn Supervisor.show_activity(edit self) -> Bool {
   true
 }
 
-fn Supervisor.show_alarm(edit self) {
+fn Supervisor.show_alarms(edit self) {
   now = @timeline.now()
-  alarm = @rig.alarm else {
-    if @alarm_shown.take() is not none { @show("the alarm has cleared") }
-    return
+  if @rig.alarms.standing is some(standing) {
+    is_recent =
+      @standing_shown is some((shown, at)) and shown == standing and now - at < alarm_repeat
+    if not is_recent {
+      screen.sound(@name, :standing(standing))
+      @standing_shown = (standing, now)
+    }
+  } else if @standing_shown.take() is not none {
+    @show("the alarm has cleared")
   }
 
-  if @alarm_shown is some((shown, at)) and shown == alarm and now - at < alarm_repeat { return }
-  screen.sound(@name, :standing(alarm))
-  @alarm_shown = (alarm, now)
-}
-
-fn Supervisor.show_overheating(edit self) {
-  if @is_overheating_shown or not @rig.overheating.is_confirmed() { return }
-  screen.sound(@name, :overheated)
-  @is_overheating_shown = true
-  OverheatingReminder.switch_on()
-}
-
-fn Supervisor.show_reheatings(edit self) {
-  for index in @reheatings_shown..@rig.reheatings.size {
-    screen.sound(@name, :reheated(@rig.reheatings[index].from))
+  for alarm in @rig.take_unprinted_alarms() {
+    screen.sound(@name, alarm)
+    if alarm is :overheated { OverheatingReminder.switch_on() }
   }
-
-  @reheatings_shown = @rig.reheatings.size
 }
 
 fn Supervisor.show(self, message: Str) { screen.tell(@name, message) }

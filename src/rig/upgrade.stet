@@ -1,0 +1,57 @@
+// Reads a Rig that an earlier build saved, when each kind of alarm had a field of its own.
+part of rig
+
+data RigV1 {
+  program: Program,
+  began: Moment,
+  updated: Moment,
+  phase: Phase = :checking,
+  ledger: Ledger? = none,
+  rupture: Rupture = Rupture.new(),
+  strains: Strains = Strains.new(),
+  overheating: Overheating = Overheating.new(),
+  alarm: Standing? = none,
+  alarms_raised: List<RaisedV1> = [],
+  reheatings: List<ReheatingV1> = [],
+  overheating_raised: Moment? = none,
+  was_left_heating: Bool = false,
+  last_healthy: Moment,
+  has_been_heated: Bool = false,
+  last_revision: Int? = none,
+}
+  where (phase.stop()?.reason != :completed
+      or (ledger is some(book) and book.qualified >= program.hold)),
+    (phase is not :checking | :heating or ledger is none)
+
+data RaisedV1 { at: Moment, alarm: Standing }
+data ReheatingV1 { at: Moment, from: Celsius? }
+
+pub RigV1 is Bytes
+
+fn RigV1.alarms(self) -> Alarms {
+  var raised = @alarms_raised.map(was => Raised { at: was.at, alarm: :standing(was.alarm) })
+  if @overheating_raised is some(at) { raised.push(Raised { at, alarm: :overheated }) }
+  for was in @reheatings {
+    raised.push(Raised { at: was.at, alarm: :reheated(was.from) })
+  }
+
+  Alarms.new(@alarm, raised)
+}
+
+fn RigV1.upgraded(self) -> Rig {
+  Rig {
+    program: @program,
+    began: @began,
+    updated: @updated,
+    phase: @phase,
+    ledger: @ledger,
+    rupture: @rupture,
+    strains: @strains,
+    overheating: @overheating,
+    alarms: @alarms(),
+    was_left_heating: @was_left_heating,
+    last_healthy: @last_healthy,
+    has_been_heated: @has_been_heated,
+    last_revision: @last_revision,
+  }
+}
