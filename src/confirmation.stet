@@ -43,6 +43,8 @@ pub spec fn is_waited_for(
 
 pub fn Confirmation.new() -> Confirmation { Confirmation {} }
 
+pub fn Confirmation.is_confirmed(self) -> Bool { @confirmed is not none }
+
 // Returns the wait that a fresh reading at `now` could carry on.
 pub fn Confirmation.unbroken_wait(self, now: Moment, program: Program) -> Wait? {
   wait = try @wait
@@ -53,7 +55,7 @@ pub fn Confirmation.unbroken_wait(self, now: Moment, program: Program) -> Wait? 
 pub fn Confirmation.note(edit self, sighting: Sighting, is_shown: Bool, program: Program) {
   claim is_waited_for(old self, self, sighting, is_shown, program)
 
-  if @confirmed is not none { return }
+  if @is_confirmed() { return }
   if not is_shown {
     @wait = none
     return

@@ -14,7 +14,7 @@ pub Overheating is Bytes
 
 pub fn Overheating.new() -> Overheating { Overheating {} }
 
-pub fn Overheating.is_confirmed(self) -> Bool { @confirmation.confirmed is not none }
+pub fn Overheating.is_confirmed(self) -> Bool { @confirmation.is_confirmed() }
 
 // Takes in a fresh reading from a rig that has passed its first check.
 pub fn Overheating.note(edit self, sighting: Sighting, status: Status, program: Program) {

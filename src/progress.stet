@@ -59,10 +59,9 @@ fn read(folder: Path, name: Str) -> Progress? fails Unwatched {
 pub fn load(folder: Path, assignment: Assignment) -> Start {
   saved = read(folder, assignment.name) else return :new_test(was_left_heating: false)
 
-  // Up to here no load has been asked for, and the soak would have to start again anyway. But a
-  // furnace that's on mustn't be forgotten for another.
+  // A furnace that's on mustn't be forgotten for another.
   is_same_address = saved.address == assignment.address
-  if saved.rig.phase is :checking | :checking_to_stop(_) | :left_alone(_) | :heating {
+  if saved.rig.phase.starts_again() {
     was_left_heating = saved.rig.may_be_heating()
     if is_same_address or not was_left_heating { return :new_test(was_left_heating) }
   }

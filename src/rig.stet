@@ -93,7 +93,7 @@ pub type Rig {
   // ends sooner, at a reading that's still recent. The two private helpers are covered by their
   // callers.
   claim every method except [advance, stop] {
-    if old @phase is :loading | :holding and @phase.stop() is some(stop) and @ledger is some(book) {
+    if in_hold(old @phase) and @phase.stop() is some(stop) and @ledger is some(book) {
       book.through == stop.at
         or (book.pause is none and stop.at - book.through <= @program.quiet_after)
     }
@@ -149,7 +149,7 @@ pub type Rig {
   // A furnace that may be heating is remembered until its test goes further, or is left alone.
   claim every method {
     if (old self).may_be_heating() {
-      @may_be_heating() or @has_passed_check() or @phase is :left_alone(_)
+      @may_be_heating() or @phase.has_passed_check() or @phase is :left_alone(_)
     }
   }
 
@@ -170,6 +170,8 @@ pub Rig is Bytes {
 }
 
 // The claims spell these out from the replies, so that a slip in src/readings.stet can't hide.
+spec fn in_hold(phase: Phase) -> Bool { phase is :loading | :holding }
+
 spec fn is_new_and_recent(earlier: Reading?, later: Reading, program: Program) -> Bool {
   earlier is some(first)
     and later.status.sample != first.status.sample
@@ -283,11 +285,11 @@ pub fn Rig.resume(edit self, now: Moment) {
     not overheatings(@alarms).is_empty() and @alarms.unprinted.has(:overheated)
   }
 
-  claim if @phase is :loading | :holding and @ledger is some(book) {
+  claim if in_hold(@phase) and @ledger is some(book) {
     book.pause is some(gap) and gap.to == now and gap.causes.has(:supervisor_down)
   }
 
-  if @phase is :loading | :holding and edit @ledger is some(book) {
+  if @phase.is_in_hold() and edit @ledger is some(book) {
     @rupture.resume(book.last_good_reading())
     book.note(now, :bad(:supervisor_down), @program)
   }
@@ -306,20 +308,30 @@ pub fn Phase.stop(self) -> Stop? {
   }
 }
 
+// The hold begins when the load is asked for, so applying it is part of the first gap.
+pub fn Phase.is_in_hold(self) -> Bool { self is :loading | :holding }
+
+// The test has passed its first check, and nothing has stopped it.
+pub fn Phase.is_under_way(self) -> Bool { self is :heating or @is_in_hold() }
+
+fn Phase.has_passed_check(self) -> Bool {
+  self is not :checking | :checking_to_stop(_) | :left_alone(_)
+}
+
+// Whether a test that was saved in this phase starts again, and isn't resumed. No load has been
+// asked for, and the soak would have to start again anyway.
+pub fn Phase.starts_again(self) -> Bool { self is :heating or not @has_passed_check() }
+
 pub fn Rig.is_over(self) -> Bool { @phase is :ended(_, _) | :left_alone(_) }
 
 pub fn Rig.is_counting(self) -> Bool {
-  @phase is :loading | :holding and @ledger is some(book) and book.pause is none
+  @phase.is_in_hold() and @ledger is some(book) and book.pause is none
 }
 
 // Whether this run or an earlier one began a soak that nothing has ended yet. Leaving a rig alone
 // does end it, since that has an alarm.
 pub fn Rig.may_be_heating(self) -> Bool {
   @phase is :heating or (@was_left_heating and @phase is :checking | :checking_to_stop(_))
-}
-
-fn Rig.has_passed_check(self) -> Bool {
-  @phase is not :checking | :checking_to_stop(_) | :left_alone(_)
 }
 
 // Returns the reply to the last request, if there was one and it had a fresh sample.
@@ -341,7 +353,7 @@ pub fn Rig.findings(self) -> Findings {
   Findings {
     has_borne_load: @rupture.last_loaded is not none,
     has_zero: @strains.zero is not none,
-    strains_reached: @strains.listed.count(mark => mark.confirmation.confirmed is not none),
+    strains_reached: @strains.listed.count(mark => mark.confirmation.is_confirmed()),
     has_overheated: @overheating.is_confirmed(),
     alarms_raised: @alarms.raised.size,
   }
@@ -537,14 +549,12 @@ pub fn Rig.observe(edit self, request: Request, asked_at: Moment, now: Moment, s
   }
 
   // The hold doesn't go on once it has its time.
-  claim if old @phase is :loading | :holding
-      and @ledger is some(book)
-      and book.qualified >= @program.hold {
+  claim if in_hold(old @phase) and @ledger is some(book) and book.qualified >= @program.hold {
     @phase.stop()?.reason == :completed
   }
 
   // Only a fresh reading in the hold bears on the results, and each one does.
-  spec is_fresh_in_hold = old @phase is :loading | :holding
+  spec is_fresh_in_hold = in_hold(old @phase)
     and old @ledger is not none
     and status is some(reply)
     and is_new_and_recent(old @latest, Reading { asked_at, at: now, status: reply }, old @program)
@@ -614,7 +624,7 @@ pub fn Rig.observe(edit self, request: Request, asked_at: Moment, now: Moment, s
   }
 
   // The hold doesn't go on once either end is confirmed.
-  claim if @phase is :loading | :holding {
+  claim if in_hold(@phase) {
     @rupture.confirmation.confirmed is none and @strains.limit.confirmed is none
   }
 
@@ -696,7 +706,7 @@ pub fn Rig.observe(edit self, request: Request, asked_at: Moment, now: Moment, s
   }
 
   // A quiet sensor or a wrong load pauses the clock too.
-  claim if old @phase is :loading | :holding
+  claim if in_hold(old @phase)
       and status is some(heard)
       and not (heard.temperature_c is not none
         and heard.stretch_mm is not none
@@ -719,7 +729,7 @@ pub fn Rig.observe(edit self, request: Request, asked_at: Moment, now: Moment, s
   }
 
   // A load that has been seen to go on is never asked for again, and a change to it ends the test.
-  claim if old @phase is :loading | :holding and status is some(heard) {
+  claim if in_hold(old @phase) and status is some(heard) {
     if heard.demand_n == @program.load {
       @phase is :holding | :unloading(_) | :cooling(_, _)
     } else if old @phase is :holding {
@@ -860,7 +870,7 @@ pub fn Rig.observe(edit self, request: Request, asked_at: Moment, now: Moment, s
   verdict = @verdict(needs_load: true)
   fresh = @fresh_reading()
   var sighting = Sighting { at: now, qualified: @ledger?.qualified else 0s, is_in_gap: true }
-  if @phase is :loading | :holding and edit @ledger is some(book) {
+  if @phase.is_in_hold() and edit @ledger is some(book) {
     had = book.qualified
     book.note(now, verdict, @program)
     sighting = Sighting { at: now, qualified: book.qualified, is_in_gap: book.qualified == had }
@@ -874,13 +884,13 @@ pub fn Rig.observe(edit self, request: Request, asked_at: Moment, now: Moment, s
 
   if @is_healthy(verdict) { @last_healthy = now }
   if status is some(heard) { @advance(now, heard, has_changed_unseen) }
-  if @phase is :loading | :holding {
-    if @rupture.confirmation.confirmed is not none { @stop(now, :ruptured) }
-    if @strains.limit.confirmed is not none { @stop(now, :strain_limit) }
+  if @phase.is_in_hold() {
+    if @rupture.is_confirmed() { @stop(now, :ruptured) }
+    if @strains.limit.is_confirmed() { @stop(now, :strain_limit) }
   }
 
   // This comes last, so that any other reason to stop is the result.
-  if fresh is some(reading) and @has_passed_check() {
+  if fresh is some(reading) and @phase.has_passed_check() {
     @overheating.note(sighting, reading.status, @program)
   }
 
@@ -912,7 +922,7 @@ pub fn Rig.note_time(edit self, now: Moment) {
   // Once the clock has been paused for `alarm_after`, there's an alarm, unless a run of good
   // readings had begun by then and is still unbroken.
   spec due_at = old (@last_healthy + @program.alarm_after)
-  claim if @phase is :loading | :holding and not @is_counting() and now >= due_at {
+  claim if in_hold(@phase) and not @is_counting() and now >= due_at {
     @alarms.standing == :not_counting
       or (@ledger?.steadiness.streak is some(streak)
         and streak.first <= due_at
@@ -1114,9 +1124,9 @@ pub fn Rig.interrupt(edit self, now: Moment) {
   claim if (old @phase).stop() is not none { @phase == old @phase }
   claim qualified_in(@ledger) == qualified_in(old @ledger) and @last_request == old @last_request
   claim @ledger?.closed_gaps == (old @ledger)?.closed_gaps
-  claim old @phase is :loading | :holding or @ledger == old @ledger
+  claim in_hold(old @phase) or @ledger == old @ledger
 
-  if @phase is :loading | :holding and edit @ledger is some(book) {
+  if @phase.is_in_hold() and edit @ledger is some(book) {
     book.note(now, :nothing_new(none), @program)
   }
 

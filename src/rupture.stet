@@ -16,6 +16,8 @@ pub Rupture is Bytes
 
 pub fn Rupture.new() -> Rupture { Rupture {} }
 
+pub fn Rupture.is_confirmed(self) -> Bool { @confirmation.is_confirmed() }
+
 // Earlier builds didn't save `last_loaded`, but each of their good readings had the load.
 pub fn Rupture.resume(edit self, last_good_reading: Moment?) {
   @last_loaded = @last_loaded else last_good_reading

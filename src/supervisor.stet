@@ -173,7 +173,7 @@ fn Supervisor.heed_signals(edit self, now: Moment) {
 
 fn Supervisor.poll_interval(self) -> Duration {
   usual = @rig.program.poll_every
-  if @rig.phase is :heating | :loading | :holding { usual } else { min(usual, brisk_poll) }
+  if @rig.phase.is_under_way() { usual } else { min(usual, brisk_poll) }
 }
 
 // Returns false if it stopped waiting for the reply, to heed a signal or raise an alarm. That isn't
