@@ -19,7 +19,7 @@ Checked is Bytes { is_saved = true }
 // A rig that this run has to leave as it is, though it may be hot or under load.
 pub data Unwatched { name: Text, why: Text }
 
-pub type Start = new_test(was_left_heating: Bool) | resumed(Rig)
+pub type Start = new_test(replaces_unfinished_soak: Bool) | resumed(Rig)
 
 fn path_of(folder: Path, name: Str) -> Path { "{folder}/{name}.state" }
 
@@ -57,13 +57,15 @@ fn read(folder: Path, name: Str) -> Progress? fails Unwatched {
 
 // Returns how a rig has to start, going by what earlier runs left in the folder.
 pub fn load(folder: Path, assignment: Assignment) -> Start {
-  saved = read(folder, assignment.name) else return :new_test(was_left_heating: false)
+  saved = read(folder, assignment.name) else return :new_test(replaces_unfinished_soak: false)
 
   // A furnace that's on mustn't be forgotten for another.
   is_same_address = saved.address == assignment.address
   if saved.rig.phase.starts_again() {
-    was_left_heating = saved.rig.may_be_heating()
-    if is_same_address or not was_left_heating { return :new_test(was_left_heating) }
+    replaces_unfinished_soak = saved.rig.may_be_heating()
+    if is_same_address or not replaces_unfinished_soak {
+      return :new_test(replaces_unfinished_soak)
+    }
   }
 
   if saved.rig.program != assignment.program or not is_same_address {

@@ -52,31 +52,52 @@ pub type Phase =
   | left_alone(Stop)
   | checking_to_stop(Stop)
 
-// `previous` and `latest` are the last two replies, and `ledger` is none until the soak is over.
-// `was_left_heating` says that this test took the place of one whose furnace may still be on.
+// Whether a reply has shown the furnace set to its target. If one has, a specimen that's under load
+// has to be kept hot. If that was in this run, a furnace that's now off was switched off at the
+// rig, and not by whatever ended the last run.
+type TargetSeen = not_yet | in_earlier_run | in_this_run
+
 pub type Rig {
   pub readonly program: Program,
   pub readonly began: Moment,
   pub readonly updated: Moment,
   pub readonly phase: Phase = :checking,
+  pub readonly alarms: Alarms = Alarms.new(),
+
+  // The last request, and the last two replies.
+  last_request: Request = :read,
+  was_answered: Bool = false,
+  pub readonly previous: Reading? = none,
+  pub readonly latest: Reading? = none,
+
+  // The revision in `latest`, which is kept apart because it's saved and `latest` isn't. After a
+  // restart, only this shows whether the load went on and was released in between.
+  last_revision: Int? = none,
+
+  // How often the first `heat`, or the `load`, has been sent and not taken.
+  tries: Size = 0,
+
+  // The furnace. This test may have taken the place of one that left it on.
+  target_seen: TargetSeen = :not_yet,
+  replaces_unfinished_soak: Bool = false,
+
+  // The soak, and when the waits for its three alarms began. `sensors_heard_at` is the last fresh
+  // reading of every sensor, in the band or not, or else the start of this run.
   pub readonly soak: Steadiness = Steadiness.new(),
+  sensors_heard_at: Moment,
+  above_band_since: Moment? = none,
+  heating_began: Moment? = none,
+
+  // The hold, which has no ledger until the soak is over. The wait for its alarm begins at
+  // `clock_ran_at`, which is the last good reading that left the clock running. Until this run has
+  // had one, it's the last reading of the soak, or the time of resuming.
   pub readonly ledger: Ledger? = none,
+  clock_ran_at: Moment,
+
+  // The results.
   pub readonly rupture: Rupture = Rupture.new(),
   pub readonly strains: Strains = Strains.new(),
   pub readonly overheating: Overheating = Overheating.new(),
-  pub readonly previous: Reading? = none,
-  pub readonly latest: Reading? = none,
-  pub readonly alarms: Alarms = Alarms.new(),
-  was_left_heating: Bool = false,
-  last_healthy: Moment,
-  heating_began: Moment? = none,
-  above_band_since: Moment? = none,
-  has_been_heated: Bool = false,
-  has_seen_target: Bool = false,  // as `has_been_heated`, but only in this run
-  last_revision: Int? = none,
-  last_request: Request = :read,
-  was_answered: Bool = false,
-  tries: Size = 0,
 }
   // A test is only called complete once it has all of its qualified time.
   claim if @phase.stop() is some(stop) and stop.reason is :completed {
@@ -163,7 +184,6 @@ pub Rig is Bytes {
   skip latest
   skip heating_began
   skip above_band_since
-  skip has_seen_target
   skip last_request
   skip was_answered
   skip tries
@@ -265,22 +285,31 @@ spec fn seen(was: Rig, next: Rig, now: Moment) -> Sighting {
   Sighting { at: now, qualified, is_in_gap: qualified == qualified_in(was.ledger) }
 }
 
-pub fn Rig.new(program: Program, now: Moment, was_left_heating: Bool = false) -> Rig {
+pub fn Rig.new(program: Program, now: Moment, replaces_unfinished_soak: Bool = false) -> Rig {
   claim result.program == program and result.phase is :checking
-  claim result.may_be_heating() == was_left_heating
+  claim result.may_be_heating() == replaces_unfinished_soak
   claim result.rupture.last_loaded is none and result.strains.zero is none
   claim [result.rupture.confirmation, result.strains.limit, result.overheating.confirmation].all(
     end => { end.wait is none and end.confirmed is none }
   )
 
   strains = Strains.new(program.gauge)
-  Rig { program, began: now, updated: now, strains, was_left_heating, last_healthy: now }
+  Rig {
+    program,
+    began: now,
+    updated: now,
+    replaces_unfinished_soak,
+    sensors_heard_at: now,
+    clock_ran_at: now,
+    strains,
+  }
 }
 
 // Takes up a saved test again. Nobody was watching since it was saved, so that time is a gap.
 pub fn Rig.resume(edit self, now: Moment) {
   claim qualified_in(@ledger) == qualified_in(old @ledger) and not @is_counting()
   claim @phase == old @phase and @heating_began == now
+  claim @target_seen == if old @target_seen is :not_yet { :not_yet } else { :in_earlier_run }
   claim if @overheating.is_confirmed() and not @is_over() {
     not overheatings(@alarms).is_empty() and @alarms.unprinted.has(:overheated)
   }
@@ -295,9 +324,9 @@ pub fn Rig.resume(edit self, now: Moment) {
   }
 
   if @overheating.is_confirmed() and not @is_over() { @alarms.resume_overheating(now) }
+  if @target_seen is :in_this_run { @target_seen = :in_earlier_run }
   @updated = now
-  @last_healthy = now
-  @heating_began = now
+  (@sensors_heard_at, @heating_began, @clock_ran_at) = (now, now, now)
 }
 
 pub fn Phase.stop(self) -> Stop? {
@@ -331,7 +360,7 @@ pub fn Rig.is_counting(self) -> Bool {
 // Whether this run or an earlier one began a soak that nothing has ended yet. Leaving a rig alone
 // does end it, since that has an alarm.
 pub fn Rig.may_be_heating(self) -> Bool {
-  @phase is :heating or (@was_left_heating and @phase is :checking | :checking_to_stop(_))
+  @phase is :heating or (@replaces_unfinished_soak and @phase is :checking | :checking_to_stop(_))
 }
 
 // Returns the reply to the last request, if there was one and it had a fresh sample.
@@ -422,7 +451,7 @@ pub fn Rig.next_request(self, now: Moment, is_hold_saved: Bool) -> Request {
   // was just tried. But a specimen that this test never heated isn't heated in order to unload it.
   spec was_switched_off = @phase.stop()?.reason == :switched_off
   claim if @phase is :heating | :loading | :holding | :unloading(_)
-      and (@ledger is not none or @has_been_heated)
+      and (@ledger is not none or @target_seen is not :not_yet)
       and just_heard(self, now) is some(heard)
       and (heard.setpoint_c is none or (heard.setpoint_c is some(was) and was < @program.target))
       and (shows_load(heard, @program)
@@ -480,7 +509,7 @@ fn Rig.needs_heat(self, status: Status) -> Bool {
     :unloading(_) if @ledger is not none => not looks_unloaded(status, @program)
 
     // No load was asked for, so it takes more than a quiet sensor to suppose that there is one.
-    :unloading(_) => @has_been_heated and looks_loaded(status, @program)
+    :unloading(_) => @target_seen is not :not_yet and looks_loaded(status, @program)
     :checking | :checking_to_stop(_) | :cooling(_, _) | :ended(_, _) | :left_alone(_) => false
   }
 
@@ -501,8 +530,8 @@ pub fn Rig.observe(edit self, request: Request, asked_at: Moment, now: Moment, s
   claim if not (old self).is_over() {
     @last_request == request
       and @was_answered == (status is not none)
-      and @has_been_heated == (old @has_been_heated or status?.setpoint_c == @program.target)
-      and @has_seen_target == (old @has_seen_target or status?.setpoint_c == @program.target)
+      and @target_seen
+        == if status?.setpoint_c == @program.target { :in_this_run } else { old @target_seen }
   }
 
   // The soak only grows by a fresh reading that's in the band.
@@ -544,8 +573,8 @@ pub fn Rig.observe(edit self, request: Request, asked_at: Moment, now: Moment, s
   }
 
   // Only a clock that runs begins the wait for the hold's alarm again.
-  claim if old @ledger is not none and @last_healthy != old @last_healthy {
-    @last_healthy == now and @ledger is some(book) and book.pause is none
+  claim if old @ledger is not none and @clock_ran_at != old @clock_ran_at {
+    @clock_ran_at == now and @ledger is some(book) and book.pause is none
   }
 
   // The hold doesn't go on once it has its time.
@@ -750,7 +779,7 @@ pub fn Rig.observe(edit self, request: Request, asked_at: Moment, now: Moment, s
 
   // A furnace that has gone off ends the test, unless the load was asked for and has gone on.
   claim if old @phase is :checking | :heating | :loading
-      and old @has_seen_target
+      and old @target_seen is :in_this_run
       and status is some(heard)
       and heard.setpoint_c is none {
     spec has_asked_for_load = old @phase is :loading and (old @tries > 0 or request is :load(_))
@@ -766,7 +795,7 @@ pub fn Rig.observe(edit self, request: Request, asked_at: Moment, now: Moment, s
   // Nothing else is taken for that, so a setpoint that's only changed isn't.
   claim if (old @phase).stop() is none and @phase.stop()?.reason == :switched_off {
     old @phase is not :holding
-      and old @has_seen_target
+      and old @target_seen is :in_this_run
       and status is some(heard)
       and heard.setpoint_c is none
   }
@@ -852,7 +881,7 @@ pub fn Rig.observe(edit self, request: Request, asked_at: Moment, now: Moment, s
     @latest = Reading { asked_at, at: now, status: heard }
     @last_revision = heard.revision
     if heard.setpoint_c == @program.target {
-      (@has_been_heated, @has_seen_target) = (true, true)
+      @target_seen = :in_this_run
       @alarms.end_reheating()
     }
 
@@ -882,7 +911,11 @@ pub fn Rig.observe(edit self, request: Request, asked_at: Moment, now: Moment, s
     if book.qualified >= @program.hold { @stop(now, :completed) }
   }
 
-  if @is_healthy(verdict) { @last_healthy = now }
+  if verdict is :good and @is_counting() { @clock_ran_at = now }
+  if fresh is some(reading) and readings.quiet_sensor(reading.status) is none {
+    @sensors_heard_at = now
+  }
+
   if status is some(heard) { @advance(now, heard, has_changed_unseen) }
   if @phase.is_in_hold() {
     if @rupture.is_confirmed() { @stop(now, :ruptured) }
@@ -921,7 +954,7 @@ pub fn Rig.note_time(edit self, now: Moment) {
 
   // Once the clock has been paused for `alarm_after`, there's an alarm, unless a run of good
   // readings had begun by then and is still unbroken.
-  spec due_at = old (@last_healthy + @program.alarm_after)
+  spec due_at = old (@clock_ran_at + @program.alarm_after)
   claim if in_hold(@phase) and not @is_counting() and now >= due_at {
     @alarms.standing == :not_counting
       or (@ledger?.steadiness.streak is some(streak)
@@ -966,7 +999,7 @@ pub fn Rig.note_time(edit self, now: Moment) {
   claim @ledger == old @ledger and @soak == old @soak
   claim @latest == old @latest and @previous == old @previous
   claim @last_request == old @last_request and @was_answered == old @was_answered
-  claim @has_been_heated == old @has_been_heated and @has_seen_target == old @has_seen_target
+  claim @target_seen == old @target_seen
   claim @heating_began == old @heating_began
 
   @updated = now
@@ -1004,16 +1037,10 @@ pub fn Rig.time_to_alarm(self, now: Moment) -> Duration {
   deadlines[..raised].map(deadline => deadline.at - now).min() else forever
 }
 
-// Until the load is asked for, it's normal to be outside the band and unloaded.
-fn Rig.is_healthy(self, verdict: Verdict) -> Bool {
-  if @ledger is not none { return verdict is :good and @is_counting() }
-  @fresh_reading() is some(reading) and readings.quiet_sensor(reading.status) is none
-}
-
 // A hold's trouble lasts until the clock runs again. But a run of good readings that's under way
 // when the alarm falls due puts it off, until the first millisecond when that run has lapsed.
 fn Rig.hold_alarm_at(self) -> Moment {
-  due = @last_healthy + @program.alarm_after
+  due = @clock_ran_at + @program.alarm_after
   streak = @ledger?.steadiness.streak else return due
   if @is_counting() or @alarms.standing == :not_counting or streak.first > due { return due }
   max(due, streak.last + @program.quiet_after + 1ms)
@@ -1027,7 +1054,7 @@ fn Rig.deadlines(self) -> List<Deadline> {
   (alarm, at): (Standing, Moment) = match @phase {
     :checking => (:maybe_loaded, @began + @program.alarm_after)
     :checking_to_stop(stop) => (:maybe_loaded, stop.at + @program.quiet_after)
-    :heating => (:no_readings, @last_healthy + @program.alarm_after)
+    :heating => (:no_readings, @sensors_heard_at + @program.alarm_after)
     :loading | :holding => (:not_counting, @hold_alarm_at())
     :unloading(stop) => (:not_unloaded, stop.at + @program.alarm_after)
     :cooling(_, unloaded_at) => (:not_cooled, unloaded_at + @program.alarm_after)
@@ -1062,7 +1089,7 @@ fn Rig.verdict(self, needs_load: Bool) -> Verdict {
 
 fn Rig.advance(edit self, now: Moment, status: Status, has_changed_unseen: Bool) {
   is_out_of_tries = @tries >= max_tries and @last_request is :read
-  is_switched_off = @has_seen_target and status.setpoint_c is none
+  is_switched_off = @target_seen is :in_this_run and status.setpoint_c is none
   match @phase {
     :checking if looks_loaded(status, @program) => @stop(now, :found_loaded)
     :checking if is_switched_off =>
@@ -1081,6 +1108,7 @@ fn Rig.advance(edit self, now: Moment, status: Status, has_changed_unseen: Bool)
       if @soak.has_lasted(@program.soak) {
         @phase = :loading
         @ledger = Ledger.new(now)
+        @clock_ran_at = @sensors_heard_at
       }
     }
     :heating if is_out_of_tries => @stop(now, :heat_refused)

@@ -53,7 +53,8 @@ pub fn supervise(assignment: Assignment, folder: Path, take start: Start) -> Out
   }
 
   test_so_far = match take start {
-    :new_test(was_left_heating) => Rig.new(assignment.program, timeline.now(), was_left_heating)
+    :new_test(replaces_unfinished_soak) =>
+      Rig.new(assignment.program, timeline.now(), replaces_unfinished_soak)
     :resumed(earlier) => earlier
   }
 

@@ -1,6 +1,7 @@
 // Reads a Rig that an earlier build saved, when each kind of alarm had a field of its own.
 part of rig
 
+// Its `where` is what that Rig claimed, so the same files are damaged.
 data RigV1 {
   program: Program,
   began: Moment,
@@ -49,9 +50,10 @@ fn RigV1.upgraded(self) -> Rig {
     strains: @strains,
     overheating: @overheating,
     alarms: @alarms(),
-    was_left_heating: @was_left_heating,
-    last_healthy: @last_healthy,
-    has_been_heated: @has_been_heated,
+    target_seen: if @has_been_heated { :in_earlier_run } else { :not_yet },
+    replaces_unfinished_soak: @was_left_heating,
+    sensors_heard_at: @last_healthy,
+    clock_ran_at: @last_healthy,
     last_revision: @last_revision,
   }
 }
