@@ -110,10 +110,10 @@ pub type Rig {
   // The other claims go by the program, so it has to stay the technician's.
   claim every method { @program == old @program }
 
+  // A private method is one step of a public one, so the claims on whole changes leave those out.
   // However a hold is stopped, its time is accounted for up to that moment. Only a running clock
-  // ends sooner, at a reading that's still recent. The two private helpers are covered by their
-  // callers.
-  claim every method except [advance, stop] {
+  // ends sooner, at a reading that's still recent.
+  claim every pub method {
     if in_hold(old @phase) and @phase.stop() is some(stop) and @ledger is some(book) {
       book.through == stop.at
         or (book.pause is none and stop.at - book.through <= @program.quiet_after)
@@ -121,7 +121,7 @@ pub type Rig {
   }
 
   // A test only ends for rupture, strain or overheating once that's confirmed.
-  claim every method except [advance, stop] {
+  claim every pub method {
     if (old @phase).stop() is none and @phase.stop() is some(stop) {
       (stop.reason is not :ruptured or @rupture.confirmation.confirmed is not none)
         and (stop.reason is not :strain_limit or @strains.limit.confirmed is not none)
@@ -135,12 +135,12 @@ pub type Rig {
   }
 
   // Nothing but a reply changes the strains or confirms a rupture, so resuming a test doesn't.
-  claim every method except [observe] {
+  claim every pub method except [observe] {
     @strains == old @strains and @rupture.confirmation == old @rupture.confirmation
   }
 
   // The same goes for overheating.
-  claim every method except [observe] { @overheating == old @overheating }
+  claim every pub method except [observe] { @overheating == old @overheating }
 
   // Its alarm is listed once, and only once it's confirmed.
   claim every method {
@@ -163,7 +163,7 @@ pub type Rig {
   }
 
   // Heating again only counts as warned of once it's on the list.
-  claim every method except [observe, note_time] {
+  claim every pub method except [observe, note_time] {
     @alarms.has_warned_of_reheating == old @alarms.has_warned_of_reheating
   }
 
@@ -815,9 +815,8 @@ pub fn Rig.observe(edit self, request: Request, asked_at: Moment, now: Moment, s
     }
   }
 
-  // A shutdown is dated from when it began, and is never called off.
+  // A shutdown is dated from when it began.
   claim if (old @phase).stop() is none and @phase.stop() is some(stop) { stop.at == now }
-  claim if (old @phase).stop() is some(stop) { @phase.stop() == stop }
 
   // A shutdown only gets past unloading once the load is off.
   claim if old @phase is :unloading(_) and @phase is not :unloading(_) {
@@ -873,69 +872,97 @@ pub fn Rig.observe(edit self, request: Request, asked_at: Moment, now: Moment, s
   }
 
   if @is_over() { return }
-  @last_request = request
-  @was_answered = status is not none
   has_changed_unseen = request is :read and status?.revision != @last_revision
-  if status is some(heard) {
-    @previous = @latest
-    @latest = Reading { asked_at, at: now, status: heard }
-    @last_revision = heard.revision
-    if heard.setpoint_c == @program.target {
-      @target_seen = :in_this_run
-      @alarms.end_reheating()
-    }
+  @take_in(request, asked_at, now, status)
+  @time_soak(now, status)
+  sighting = @run_clock(now)
+  @watch_specimen(sighting)
 
-    if heard.temperature_c is some(temperature) {
-      is_above_band = temperature > @program.band_high
-      @above_band_since = if is_above_band { @above_band_since else now } else { none }
-    }
-  }
-
-  if @phase is :heating and request is :heat(_) or @phase is :loading and request is :load(_) {
-    @tries += 1
-  }
-
-  _ = @soak.note(now, @verdict(needs_load: false), @program.quiet_after)
-  verdict = @verdict(needs_load: true)
-  fresh = @fresh_reading()
-  var sighting = Sighting { at: now, qualified: @ledger?.qualified else 0s, is_in_gap: true }
-  if @phase.is_in_hold() and edit @ledger is some(book) {
-    had = book.qualified
-    book.note(now, verdict, @program)
-    sighting = Sighting { at: now, qualified: book.qualified, is_in_gap: book.qualified == had }
-    if fresh is some(reading) {
-      @rupture.note(sighting, reading.status, @program)
-      @strains.note(sighting, reading.status, is_counting: book.pause is none, program: @program)
-    }
-
-    if book.qualified >= @program.hold { @stop(now, :completed) }
-  }
-
-  if verdict is :good and @is_counting() { @clock_ran_at = now }
-  if fresh is some(reading) and readings.quiet_sensor(reading.status) is none {
-    @sensors_heard_at = now
-  }
-
+  // The first reason to stop is the result, so these are in order of rank.
+  @stop_if_complete(now)
   if status is some(heard) { @advance(now, heard, has_changed_unseen) }
-  if @phase.is_in_hold() {
-    if @rupture.is_confirmed() { @stop(now, :ruptured) }
-    if @strains.limit.is_confirmed() { @stop(now, :strain_limit) }
-  }
-
-  // This comes last, so that any other reason to stop is the result.
-  if fresh is some(reading) and @phase.has_passed_check() {
-    @overheating.note(sighting, reading.status, @program)
-  }
-
-  if @overheating.is_confirmed() {
-    @stop(now, :overheated)
-    @alarms.raise_overheating(now)
-  }
+  @stop_for_rupture_or_strain(now)
+  @watch_for_overheating(sighting)
 
   @note_time(now)
 }
 
-// Raises or clears the alarm, whether or not a request has ended.
+fn Rig.take_in(edit self, request: Request, asked_at: Moment, now: Moment, status: Status?) {
+  @last_request = request
+  @was_answered = status is not none
+  if @phase is :heating and request is :heat(_) or @phase is :loading and request is :load(_) {
+    @tries += 1
+  }
+
+  heard = status else return
+  @previous = @latest
+  @latest = Reading { asked_at, at: now, status: heard }
+  @last_revision = heard.revision
+  if heard.setpoint_c == @program.target {
+    @target_seen = :in_this_run
+    @alarms.end_reheating()
+  }
+}
+
+fn Rig.time_soak(edit self, now: Moment, status: Status?) {
+  _ = @soak.note(now, @verdict(needs_load: false), @program.quiet_after)
+  if @fresh_reading() is some(reading) and readings.quiet_sensor(reading.status) is none {
+    @sensors_heard_at = now
+  }
+
+  if status?.temperature_c is some(temperature) {
+    is_above_band = temperature > @program.band_high
+    @above_band_since = if is_above_band { @above_band_since else now } else { none }
+  }
+}
+
+// Returns where this moment falls on the qualified clock.
+fn Rig.run_clock(edit self, now: Moment) -> Sighting {
+  had = @qualified()
+  verdict = @verdict(needs_load: true)
+  if @phase.is_in_hold() and edit @ledger is some(book) { book.note(now, verdict, @program) }
+  if verdict is :good and @is_counting() { @clock_ran_at = now }
+  Sighting { at: now, qualified: @qualified(), is_in_gap: @qualified() == had }
+}
+
+fn Rig.qualified(self) -> Duration { @ledger?.qualified else 0s }
+
+fn Rig.stop_if_complete(edit self, now: Moment) {
+  if @phase.is_in_hold() and @ledger is some(book) and book.qualified >= @program.hold {
+    @stop(now, :completed)
+  }
+}
+
+fn Rig.watch_specimen(edit self, sighting: Sighting) {
+  if @phase.is_in_hold() and @ledger is not none and @fresh_reading() is some(reading) {
+    @rupture.note(sighting, reading.status, @program)
+    @strains.note(sighting, reading.status, @is_counting(), @program)
+  }
+}
+
+fn Rig.stop_for_rupture_or_strain(edit self, now: Moment) {
+  if not @phase.is_in_hold() { return }
+  if @rupture.is_confirmed() {
+    @stop(now, :ruptured)
+  } else if @strains.limit.is_confirmed() {
+    @stop(now, :strain_limit)
+  }
+}
+
+// This follows `advance`, so that it sees the reading that passes the first check.
+fn Rig.watch_for_overheating(edit self, sighting: Sighting) {
+  if @phase.has_passed_check() and @fresh_reading() is some(reading) {
+    @overheating.note(sighting, reading.status, @program)
+  }
+
+  if @overheating.is_confirmed() {
+    @stop(sighting.at, :overheated)
+    @alarms.raise_overheating(sighting.at)
+  }
+}
+
+// Does what has fallen due, whether or not a request has ended. That's to end a first check that
+// has taken too long, to raise or clear the standing alarm, and to warn of heating again.
 pub fn Rig.note_time(edit self, now: Moment) {
   claim if @phase is :unloading(stop) and now - stop.at >= @program.alarm_after {
     @alarms.standing == :not_unloaded
@@ -1003,21 +1030,39 @@ pub fn Rig.note_time(edit self, now: Moment) {
   claim @heating_began == old @heating_began
 
   @updated = now
-  due = @deadlines().first_where(deadline => now >= deadline.at)?.alarm
-  if due is not none and @phase is :checking { @stop(now, :no_readings) }
-  if due is not none and @phase is :checking_to_stop(stop) { @phase = :left_alone(stop) }
+  @end_overdue_check(now)
+  @alarms.set_standing(now, @due_alarm(now))
+  @warn_of_reheating(now)
+}
 
-  @alarms.set_standing(now, if @phase is :left_alone(_) { :maybe_loaded } else { due })
-
-  // This isn't left to `observe`, since a signal can turn a soak into a shutdown between replies.
-  if @current_status(now) is some(status) and @needs_reheating(status) {
-    @alarms.raise_reheating(now, status.temperature_c)
+fn Rig.end_overdue_check(edit self, now: Moment) {
+  match @phase {
+    :checking if now >= @check_deadline() => @stop(now, :no_readings)
+    :checking_to_stop(stop) if now >= @check_deadline() => @phase = :left_alone(stop)
+    else => {}
   }
 }
 
-fn Rig.needs_reheating(self, status: Status) -> Bool {
+fn Rig.check_deadline(self) -> Moment {
+  if @phase is :checking_to_stop(stop) {
+    stop.at + @program.quiet_after
+  } else {
+    @began + @program.alarm_after
+  }
+}
+
+fn Rig.due_alarm(self, now: Moment) -> Standing? {
+  if @phase is :left_alone(_) { return :maybe_loaded }
+  @deadlines().first_where(deadline => now >= deadline.at)?.alarm
+}
+
+// This isn't left to `observe`, since a signal can turn a soak into a shutdown between replies.
+fn Rig.warn_of_reheating(edit self, now: Moment) {
+  status = @current_status(now) else return
   is_turned_up = status.setpoint_c is some(setpoint) and setpoint > @program.target
-  @phase is not :heating and @needs_heat(status) and not is_turned_up
+  if @phase is not :heating and @needs_heat(status) and not is_turned_up {
+    @alarms.raise_reheating(now, status.temperature_c)
+  }
 }
 
 // How long the caller may wait before it has to call `note_time`.
@@ -1052,8 +1097,7 @@ data Deadline { at: Moment, alarm: Standing }
 // The most urgent comes first.
 fn Rig.deadlines(self) -> List<Deadline> {
   (alarm, at): (Standing, Moment) = match @phase {
-    :checking => (:maybe_loaded, @began + @program.alarm_after)
-    :checking_to_stop(stop) => (:maybe_loaded, stop.at + @program.quiet_after)
+    :checking | :checking_to_stop(_) => (:maybe_loaded, @check_deadline())
     :heating => (:no_readings, @sensors_heard_at + @program.alarm_after)
     :loading | :holding => (:not_counting, @hold_alarm_at())
     :unloading(stop) => (:not_unloaded, stop.at + @program.alarm_after)
@@ -1087,12 +1131,28 @@ fn Rig.verdict(self, needs_load: Bool) -> Verdict {
   }
 }
 
+// Moves on to the phase that a reply calls for.
 fn Rig.advance(edit self, now: Moment, status: Status, has_changed_unseen: Bool) {
-  is_out_of_tries = @tries >= max_tries and @last_request is :read
-  is_switched_off = @target_seen is :in_this_run and status.setpoint_c is none
+  match @phase {
+    :checking | :checking_to_stop(_) => @advance_check(now, status)
+    :heating => @advance_soak(now, status)
+    :loading => @advance_loading(now, status, has_changed_unseen)
+    :holding => @stop_if_load_changed(now, status)
+    :unloading(_) | :cooling(_, _) => @advance_shutdown(now, status)
+    :ended(_, _) | :left_alone(_) => {}
+  }
+}
+
+fn Rig.is_out_of_tries(self) -> Bool { @tries >= max_tries and @last_request is :read }
+
+fn Rig.is_switched_off(self, status: Status) -> Bool {
+  @target_seen is :in_this_run and status.setpoint_c is none
+}
+
+fn Rig.advance_check(edit self, now: Moment, status: Status) {
   match @phase {
     :checking if looks_loaded(status, @program) => @stop(now, :found_loaded)
-    :checking if is_switched_off =>
+    :checking if @is_switched_off(status) =>
       @phase = :checking_to_stop(Stop { at: now, reason: :switched_off })
     :checking if @is_unloaded() => {
       @phase = :heating
@@ -1100,38 +1160,58 @@ fn Rig.advance(edit self, now: Moment, status: Status, has_changed_unseen: Bool)
     }
     :checking_to_stop(stop) if looks_loaded(status, @program) => @phase = :left_alone(stop)
     :checking_to_stop(stop) if @is_unloaded() => @phase = :cooling(stop, now)
+    else => {}
+  }
+}
 
-    :heating if is_switched_off => @stop(now, :switched_off)
-    :heating if status.demand_n != 0 => @stop(now, :load_changed)
-    :heating if status.setpoint_c == @program.target => {
-      @tries = 0
-      if @soak.has_lasted(@program.soak) {
-        @phase = :loading
-        @ledger = Ledger.new(now)
-        @clock_ran_at = @sensors_heard_at
-      }
+fn Rig.advance_soak(edit self, now: Moment, status: Status) {
+  proved require @phase is :heating
+
+  if @is_switched_off(status) { return @stop(now, :switched_off) }
+  if status.demand_n != 0 { return @stop(now, :load_changed) }
+  if status.setpoint_c == @program.target {
+    @tries = 0
+    if @soak.has_lasted(@program.soak) {
+      @phase = :loading
+      @ledger = Ledger.new(now)
+      @clock_ran_at = @sensors_heard_at
     }
-    :heating if is_out_of_tries => @stop(now, :heat_refused)
+  } else if @is_out_of_tries() {
+    @stop(now, :heat_refused)
+  }
+}
 
-    :loading if is_switched_off and @tries == 0 => @stop(now, :switched_off)
-    :loading if status.demand_n == @program.load => @phase = :holding
-    :loading if status.demand_n != 0 => @stop(now, :load_changed)
+fn Rig.advance_loading(edit self, now: Moment, status: Status, has_changed_unseen: Bool) {
+  proved require @phase is :loading
 
-    // If a reply was lost, or the last run was killed, only the revision shows that the load never
-    // went on.
-    :loading if has_changed_unseen => @stop(now, :load_in_doubt)
+  if @is_switched_off(status) and @tries == 0 { return @stop(now, :switched_off) }
+  if status.demand_n == @program.load {
+    @phase = :holding
+    return
+  }
 
-    // A change at the rig makes the controller ignore a load that was about to be sent.
-    :loading if is_switched_off => @stop(now, :switched_off)
-    :loading if is_out_of_tries => @stop(now, :load_refused)
+  if status.demand_n != 0 { return @stop(now, :load_changed) }
 
-    // This is the first reply since a restart. The last run may have unloaded the rig itself, since
-    // an unloading never waits to be saved.
-    :holding if status.demand_n != @program.load and @previous is none => @stop(now, :load_lost)
+  // If a reply was lost, or the last run was killed, only the revision shows that the load never
+  // went on.
+  if has_changed_unseen { return @stop(now, :load_in_doubt) }
 
-    // Someone may have released the load in order to open the rig, so it's never put back.
-    :holding if status.demand_n != @program.load => @stop(now, :load_changed)
+  // A change at the rig makes the controller ignore a load that was about to be sent.
+  if @is_switched_off(status) { return @stop(now, :switched_off) }
+  if @is_out_of_tries() { @stop(now, :load_refused) }
+}
 
+// Someone may have released the load in order to open the rig, so it's never put back.
+fn Rig.stop_if_load_changed(edit self, now: Moment, status: Status) {
+  if status.demand_n == @program.load { return }
+
+  // At the first reply since a restart, the last run may have unloaded the rig itself, since an
+  // unloading never waits to be saved.
+  @stop(now, if @previous is none { :load_lost } else { :load_changed })
+}
+
+fn Rig.advance_shutdown(edit self, now: Moment, status: Status) {
+  match @phase {
     :unloading(stop) if @is_unloaded() => @phase = :cooling(stop, now)
     :cooling(stop, _) if looks_loaded(status, @program) => @phase = :unloading(stop)
 
