@@ -1,8 +1,8 @@
 // One rig's test, from the first look at the rig until its furnace is off. It uses no ports: the
 // caller asks `next_request` what to send, and passes the reply to `observe`.
-//
-// Each request is chosen from what the controller last reported, and not from what was sent. So a
-// command that was lost, refused or forgotten in a restart is simply chosen again.
+part rig/phase
+part rig/terms
+part rig/requests
 part rig/upgrade
 
 import bytes { Bytes }
@@ -19,38 +19,6 @@ import ./strains { Strains, shows_strain }
 
 // How often the first heating and the loading are tried. Unloading and cooling have no limit.
 const max_tries = 5
-
-pub table Reason | description: Str {
-  completed      | "complete"
-  interrupted    | "stopped by a signal"
-  found_loaded   | "the rig was already under load"
-  no_readings    | "the rig gave no fresh reading of its load"
-  heat_refused   | "the controller didn't take the temperature"
-  load_refused   | "the controller didn't take the load"
-  load_changed   | "the load was changed at the rig"
-  load_lost      | "the load had changed when the test was resumed"
-  load_in_doubt  | "the load may have gone on and been released unseen"
-  switched_off   | "the furnace was switched off at the rig"
-  ruptured       | "the specimen ruptured"
-  strain_limit   | "the strain limit was reached"
-  overheated     | "the furnace overheated"
-}
-
-pub data Stop { at: Moment, reason: Reason }
-
-// `heating` includes the soak. A rig that's `left_alone` was never sent a command. One that's
-// stopped while it's being checked is `checking_to_stop`, since an earlier run may have left it
-// hot.
-pub type Phase =
-  | checking
-  | heating
-  | loading
-  | holding
-  | unloading(Stop)
-  | cooling(Stop, unloaded_at: Moment)
-  | ended(Stop, unloaded_at: Moment)
-  | left_alone(Stop)
-  | checking_to_stop(Stop)
 
 // Whether a reply has shown the furnace set to its target. If one has, a specimen that's under load
 // has to be kept hot. If that was in this run, a furnace that's now off was switched off at the
@@ -189,54 +157,6 @@ pub Rig is Bytes {
   skip tries
 }
 
-// The claims spell these out from the replies, so that a slip in src/readings.stet can't hide.
-spec fn in_hold(phase: Phase) -> Bool { phase is :loading | :holding }
-
-spec fn is_new_and_recent(earlier: Reading?, later: Reading, program: Program) -> Bool {
-  earlier is some(first)
-    and later.status.sample != first.status.sample
-    and later.at - first.asked_at <= program.quiet_after
-}
-
-spec fn load_is_off(earlier: Reading?, later: Reading?, program: Program) -> Bool {
-  earlier is some(first)
-    and later is some(second)
-    and is_new_and_recent(earlier, second, program)
-    and first.status.demand_n == 0
-    and second.status.demand_n == 0
-    and second.status.load_n is some(load)
-    and load.units.abs() <= program.unloaded_within.units
-}
-
-spec fn is_in_band(earlier: Reading?, later: Reading?, program: Program) -> Bool {
-  later is some(reading)
-    and is_new_and_recent(earlier, reading, program)
-    and reading.status.temperature_c is some(temperature)
-    and program.band_low <= temperature <= program.band_high
-    and reading.status.load_n is not none
-    and reading.status.stretch_mm is not none
-}
-
-spec fn shows_load(status: Status, program: Program) -> Bool {
-  status.demand_n != 0
-    or (status.load_n is some(load) and load.units.abs() > program.unloaded_within.units)
-}
-
-spec fn shows_no_load(status: Status, program: Program) -> Bool {
-  status.load_n is not none and not shows_load(status, program)
-}
-
-// The reply to the last request, if there was one and it's recent.
-spec fn just_heard(rig: Rig, now: Moment) -> Status? {
-  if rig.was_answered
-      and rig.latest is some(reading)
-      and now - reading.at <= rig.program.quiet_after {
-    reading.status
-  } else {
-    none
-  }
-}
-
 // The soak has had all of `soak_within`, and the load is still waiting for it.
 spec fn is_soak_overdue(rig: Rig, now: Moment) -> Bool {
   (rig.phase is :heating or (rig.phase is :loading and not rig.soak.has_lasted(rig.program.soak)))
@@ -253,10 +173,6 @@ pub spec fn has_lost_heat(rig: Rig, now: Moment) -> Bool {
   rig.phase is not :heating
     and just_heard(rig, now) is some(heard)
     and is_off_or_down(heard, rig.program)
-}
-
-spec fn bears_load(status: Status, program: Program) -> Bool {
-  status.load_n is some(load) and program.load_low <= load <= program.load_high
 }
 
 spec fn shows_rupture(status: Status, program: Program) -> Bool {
@@ -276,8 +192,6 @@ spec fn is_watched(was: Rig, next: Rig) -> Bool {
 spec fn shows_overheating(status: Status, program: Program) -> Bool {
   status.temperature_c is some(temperature) and program.trip is some(trip) and temperature > trip
 }
-
-spec fn qualified_in(book: Ledger?) -> Duration { book?.qualified else 0s }
 
 // When the reading came that took a rig from `was` to `next`.
 spec fn seen(was: Rig, next: Rig, now: Moment) -> Sighting {
@@ -329,28 +243,6 @@ pub fn Rig.resume(edit self, now: Moment) {
   (@sensors_heard_at, @heating_began, @clock_ran_at) = (now, now, now)
 }
 
-pub fn Phase.stop(self) -> Stop? {
-  match self {
-    :checking | :heating | :loading | :holding => none
-    :checking_to_stop(stop) | :left_alone(stop) => stop
-    :unloading(stop) | :cooling(stop, _) | :ended(stop, _) => stop
-  }
-}
-
-// The hold begins when the load is asked for, so applying it is part of the first gap.
-pub fn Phase.is_in_hold(self) -> Bool { self is :loading | :holding }
-
-// The test has passed its first check, and nothing has stopped it.
-pub fn Phase.is_under_way(self) -> Bool { self is :heating or @is_in_hold() }
-
-fn Phase.has_passed_check(self) -> Bool {
-  self is not :checking | :checking_to_stop(_) | :left_alone(_)
-}
-
-// Whether a test that was saved in this phase starts again, and isn't resumed. No load has been
-// asked for, and the soak would have to start again anyway.
-pub fn Phase.starts_again(self) -> Bool { self is :heating or not @has_passed_check() }
-
 pub fn Rig.is_over(self) -> Bool { @phase is :ended(_, _) | :left_alone(_) }
 
 pub fn Rig.is_counting(self) -> Bool {
@@ -398,124 +290,6 @@ fn Rig.is_unloaded(self) -> Bool {
 fn Rig.current_status(self, now: Moment) -> Status? {
   reading = try @latest
   if @was_answered and now - reading.at <= @program.quiet_after { reading.status } else { none }
-}
-
-// No command is sent twice in a row, so one that the controller hangs on can't starve the rest.
-// `is_hold_saved` says that a restart would know that a load on this rig is its own.
-pub fn Rig.next_request(self, now: Moment, is_hold_saved: Bool) -> Request {
-  // The furnace is never switched off or turned down unless the last two replies, just now, showed
-  // that the load is off. The command quotes the revision that they ended at.
-  claim if @latest is some(reading) {
-    spec is_safe_to_cool =
-      load_is_off(@previous, reading, @program) and now - reading.at <= @program.quiet_after
-    match result {
-      :cool(cool) => is_safe_to_cool and cool.revision == reading.status.revision
-      :heat(heat) => heat.setpoint_c == @program.target
-        and heat.revision == reading.status.revision
-        and if reading.status.setpoint_c is some(was) and was > heat.setpoint_c { is_safe_to_cool }
-      else => true
-    }
-  } else {
-    result is :read | :unload
-  }
-
-  // The load only goes on after a whole soak, with the furnace still on, and never once the rig is
-  // shutting down.
-  claim if result is :load(load) {
-    @phase is :loading
-      and is_hold_saved
-      and load.demand_n == @program.load
-      and just_heard(self, now) is some(heard)
-      and heard.setpoint_c == @program.target
-      and load.revision == heard.revision
-      and @soak.streak is some(streak)
-      and streak.last - streak.first >= @program.soak
-  }
-
-  // A shutdown asks for the unload until a reply shows no load. Only a `heat` comes before it, and
-  // that not twice running, so at least one request in three is an unload.
-  claim if @phase is :unloading(_)
-      and not (just_heard(self, now) is some(heard) and shows_no_load(heard, @program))
-      and @last_request is not :unload {
-    result is :unload or (result is :heat(_) and @last_request is not :heat(_))
-  }
-
-  // Once the load is off, at least every other request switches the furnace off.
-  claim if @phase is :cooling(_, _)
-      and just_heard(self, now) is not none
-      and load_is_off(@previous, @latest, @program) {
-    result is :cool(_) or @last_request is :cool(_)
-  }
-
-  // A furnace that has gone off or down under load is set to the target again, at once unless that
-  // was just tried. But a specimen that this test never heated isn't heated in order to unload it.
-  spec was_switched_off = @phase.stop()?.reason == :switched_off
-  claim if @phase is :heating | :loading | :holding | :unloading(_)
-      and (@ledger is not none or @target_seen is not :not_yet)
-      and just_heard(self, now) is some(heard)
-      and (heard.setpoint_c is none or (heard.setpoint_c is some(was) and was < @program.target))
-      and (shows_load(heard, @program)
-        or (@ledger is not none and heard.load_n is none and not was_switched_off)) {
-    result is :heat(_) or @last_request is :heat(_)
-  }
-
-  // Someone may have their hands in a furnace that they've switched off.
-  claim if was_switched_off and result is :heat(_) {
-    just_heard(self, now) is some(heard) and shows_load(heard, @program)
-  }
-
-  // A rig isn't touched until it has been checked.
-  claim if @phase is :checking | :checking_to_stop(_) | :left_alone(_) { result is :read }
-
-  unload_or_read: Request = if @last_request is :unload { :read } else { :unload }
-  status = @current_status(now) else {
-    return if @phase is :unloading(_) { unload_or_read } else { :read }
-  }
-
-  revision = status.revision
-  if @needs_heat(status) and @last_request is not :heat(_) {
-    return :heat(Heat { setpoint_c: @program.target, revision })
-  }
-
-  is_ready_to_load =
-    is_hold_saved and status.setpoint_c == @program.target and @soak.has_lasted(@program.soak)
-  match @phase {
-    :loading if is_ready_to_load and @last_request is not :load(_) =>
-      :load(Load { demand_n: @program.load, revision })
-    :unloading(_) if not looks_unloaded(status, @program) => unload_or_read
-    :cooling(_, _) if @is_unloaded() and @last_request is not :cool(_) => :cool(Cool { revision })
-    else => :read
-  }
-}
-
-// A reply that takes longer than `quiet_after` can't be fresh, so it's better to ask again. But
-// only its own reply can confirm a `cool`.
-pub fn Rig.time_limit(self, request: Request) -> Duration {
-  claim result <= @program.reply_within
-  claim request is :cool(_) or result <= @program.quiet_after
-  claim result >= min(@program.reply_within, @program.quiet_after)
-
-  if request is :cool(_) {
-    @program.reply_within
-  } else {
-    min(@program.reply_within, @program.quiet_after)
-  }
-}
-
-fn Rig.needs_heat(self, status: Status) -> Bool {
-  wants_target = match @phase {
-    :heating | :loading | :holding => true
-    :unloading(stop) if stop.reason is :switched_off => looks_loaded(status, @program)
-    :unloading(_) if @ledger is not none => not looks_unloaded(status, @program)
-
-    // No load was asked for, so it takes more than a quiet sensor to suppose that there is one.
-    :unloading(_) => @target_seen is not :not_yet and looks_loaded(status, @program)
-    :checking | :checking_to_stop(_) | :cooling(_, _) | :ended(_, _) | :left_alone(_) => false
-  }
-
-  // Turning a furnace down to the target is cooling too.
-  setpoint = status.setpoint_c else return wants_target
-  wants_target and (setpoint < @program.target or (setpoint > @program.target and @is_unloaded()))
 }
 
 // Takes in how a request ended. `status` is none if there was no reply.
