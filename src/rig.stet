@@ -3,6 +3,9 @@
 part rig/phase
 part rig/terms
 part rig/requests
+part rig/replies
+part rig/first_check
+part rig/soak
 part rig/upgrade
 
 import bytes { Bytes }
@@ -16,9 +19,6 @@ import ./readings { Reading, Verdict, confirms_unloading, judge, looks_loaded, l
 import ./rupture { Rupture }
 import ./steadiness { Steadiness }
 import ./strains { Strains, shows_strain }
-
-// How often the first heating and the loading are tried. Unloading and cooling have no limit.
-const max_tries = 5
 
 // Whether a reply has shown the furnace set to its target. If one has, a specimen that's under load
 // has to be kept hot. If that was in this run, a furnace that's now off was switched off at the
@@ -249,18 +249,6 @@ pub fn Rig.is_counting(self) -> Bool {
   @phase.is_in_hold() and @ledger is some(book) and book.pause is none
 }
 
-// Whether this run or an earlier one began a soak that nothing has ended yet. Leaving a rig alone
-// does end it, since that has an alarm.
-pub fn Rig.may_be_heating(self) -> Bool {
-  @phase is :heating or (@replaces_unfinished_soak and @phase is :checking | :checking_to_stop(_))
-}
-
-// Returns the reply to the last request, if there was one and it had a fresh sample.
-pub fn Rig.fresh_reading(self) -> Reading? {
-  reading = try @latest
-  if @was_answered and readings.is_fresh(@previous, reading, @program) { reading } else { none }
-}
-
 // What a restart couldn't find out again, so that each has to be saved at once.
 pub data Findings {
   has_borne_load: Bool = false,
@@ -282,40 +270,9 @@ pub fn Rig.findings(self) -> Findings {
 
 pub fn Rig.take_unprinted_alarms(edit self) -> List<Alarm> { @alarms.take_unprinted() }
 
-fn Rig.is_unloaded(self) -> Bool {
-  @latest is some(reading) and confirms_unloading(@previous, reading, @program)
-}
-
-// Returns the latest status, unless the rig may have changed too much since.
-fn Rig.current_status(self, now: Moment) -> Status? {
-  reading = try @latest
-  if @was_answered and now - reading.at <= @program.quiet_after { reading.status } else { none }
-}
-
 // Takes in how a request ended. `status` is none if there was no reply.
 pub fn Rig.observe(edit self, request: Request, asked_at: Moment, now: Moment, status: Status?) {
-  // The replies that the other claims go by are the ones that were heard.
-  claim if status is some(heard) and not (old self).is_over() {
-    @latest == Reading { asked_at, at: now, status: heard } and @previous == old @latest
-  } else {
-    @latest == old @latest and @previous == old @previous
-  }
-
-  claim if not (old self).is_over() {
-    @last_request == request
-      and @was_answered == (status is not none)
-      and @target_seen
-        == if status?.setpoint_c == @program.target { :in_this_run } else { old @target_seen }
-  }
-
-  // The soak only grows by a fresh reading that's in the band.
-  claim if @soak.streak is not none and @soak.streak != old @soak.streak {
-    status is not none
-      and is_in_band(@previous, @latest, @program)
-      and @soak.streak is some(streak)
-      and streak.last == now
-      and (streak.first == now or streak.first == (old @soak.streak)?.first)
-  }
+  spec step = Step { was: old self, program: old @program, request, asked_at, now, status }
 
   // So does the qualified time, which also needs the load, and never spans a silence.
   claim if qualified_in(@ledger) != qualified_in(old @ledger) {
@@ -494,20 +451,6 @@ pub fn Rig.observe(edit self, request: Request, asked_at: Moment, now: Moment, s
       and (@program.confirm_for <= 0s or old @overheating.confirmation.wait is not none)
   }
 
-  // A reading outside the band starts the soak again, and pauses the clock.
-  claim if old @phase is :heating | :loading | :holding
-      and status?.temperature_c is some(temperature)
-      and (temperature < @program.band_low or temperature > @program.band_high) {
-    @soak.streak is none and if @ledger is some(book) { book.pause is not none }
-  }
-
-  // A quiet sensor starts the soak again too.
-  claim if old @phase is :heating | :loading
-      and status is some(heard)
-      and (heard.temperature_c is none or heard.load_n is none or heard.stretch_mm is none) {
-    @soak.streak is none
-  }
-
   // A quiet sensor or a wrong load pauses the clock too.
   claim if in_hold(old @phase)
       and status is some(heard)
@@ -516,13 +459,6 @@ pub fn Rig.observe(edit self, request: Request, asked_at: Moment, now: Moment, s
         and heard.load_n is some(load)
         and @program.load_low <= load <= @program.load_high) {
     if @ledger is some(book) { book.pause is not none }
-  }
-
-  // Neither the soak nor the clock outlasts a silence.
-  claim if not (old self).is_over()
-      and old @soak.streak is some(was)
-      and now - was.last > @program.quiet_after {
-    if @soak.streak is some(streak) { streak.first == now }
   }
 
   claim if (old self).is_counting()
@@ -549,29 +485,6 @@ pub fn Rig.observe(edit self, request: Request, asked_at: Moment, now: Moment, s
       and old @latest is some(was)
       and heard.revision != was.status.revision {
     @phase is :holding or @phase.stop() is not none
-  }
-
-  // A furnace that has gone off ends the test, unless the load was asked for and has gone on.
-  claim if old @phase is :checking | :heating | :loading
-      and old @target_seen is :in_this_run
-      and status is some(heard)
-      and heard.setpoint_c is none {
-    spec has_asked_for_load = old @phase is :loading and (old @tries > 0 or request is :load(_))
-    if has_asked_for_load {
-      @phase.stop() is not none or heard.demand_n == @program.load
-    } else if old @phase is :checking and shows_load(heard, @program) {
-      @phase is :left_alone(_)
-    } else {
-      @phase.stop()?.reason is some(:switched_off | :completed)
-    }
-  }
-
-  // Nothing else is taken for that, so a setpoint that's only changed isn't.
-  claim if (old @phase).stop() is none and @phase.stop()?.reason == :switched_off {
-    old @phase is not :holding
-      and old @target_seen is :in_this_run
-      and status is some(heard)
-      and heard.setpoint_c is none
   }
 
   // Once the alarm for heating again has been raised, only a reply with the target allows another.
@@ -609,16 +522,6 @@ pub fn Rig.observe(edit self, request: Request, asked_at: Moment, now: Moment, s
     @phase is :unloading(_)
   }
 
-  // The soak's time runs from when the heating began, and nothing starts it again. With no
-  // `confirm_for`, which a program file can't ask for, overheating could end it at that same
-  // reading.
-  claim if (old @phase is not :heating and @phase is :heating)
-      or (old @phase is :checking and @phase is :unloading(_)) {
-    @heating_began == now
-  } else {
-    @heating_began == old @heating_began
-  }
-
   // If an unloading takes too long, there's an alarm.
   claim if @phase is :unloading(stop) and now - stop.at >= @program.alarm_after {
     @alarms.standing == :not_unloaded
@@ -639,11 +542,21 @@ pub fn Rig.observe(edit self, request: Request, asked_at: Moment, now: Moment, s
     }
   }
 
-  // The check is only passed by a rig whose load is off.
-  claim if old @phase is :checking | :checking_to_stop(_)
-      and @phase is not :checking | :checking_to_stop(_) | :left_alone(_) {
-    load_is_off(@previous, @latest, @program)
-  }
+  // rig/replies.stet
+  claim step.keeps_the_replies(self)
+  claim step.keeps_the_request_and_target(self)
+
+  // rig/first_check.stet
+  claim step.check_needs_the_load_off(self)
+
+  // rig/soak.stet
+  claim step.soak_only_grows_in_band(self)
+  claim step.leaving_the_band_restarts_soak(self)
+  claim step.quiet_sensor_restarts_soak(self)
+  claim step.silence_restarts_soak(self)
+  claim step.soak_is_timed_from_heating(self)
+  claim step.switching_off_ends_test(self)
+  claim step.nothing_else_is_switching_off(self)
 
   if @is_over() { return }
   has_changed_unseen = request is :read and status?.revision != @last_revision
@@ -659,35 +572,6 @@ pub fn Rig.observe(edit self, request: Request, asked_at: Moment, now: Moment, s
   @watch_for_overheating(sighting)
 
   @note_time(now)
-}
-
-fn Rig.take_in(edit self, request: Request, asked_at: Moment, now: Moment, status: Status?) {
-  @last_request = request
-  @was_answered = status is not none
-  if @phase is :heating and request is :heat(_) or @phase is :loading and request is :load(_) {
-    @tries += 1
-  }
-
-  heard = status else return
-  @previous = @latest
-  @latest = Reading { asked_at, at: now, status: heard }
-  @last_revision = heard.revision
-  if heard.setpoint_c == @program.target {
-    @target_seen = :in_this_run
-    @alarms.end_reheating()
-  }
-}
-
-fn Rig.time_soak(edit self, now: Moment, status: Status?) {
-  _ = @soak.note(now, @verdict(needs_load: false), @program.quiet_after)
-  if @fresh_reading() is some(reading) and readings.quiet_sensor(reading.status) is none {
-    @sensors_heard_at = now
-  }
-
-  if status?.temperature_c is some(temperature) {
-    is_above_band = temperature > @program.band_high
-    @above_band_since = if is_above_band { @above_band_since else now } else { none }
-  }
 }
 
 // Returns where this moment falls on the qualified clock.
@@ -809,22 +693,6 @@ pub fn Rig.note_time(edit self, now: Moment) {
   @warn_of_reheating(now)
 }
 
-fn Rig.end_overdue_check(edit self, now: Moment) {
-  match @phase {
-    :checking if now >= @check_deadline() => @stop(now, :no_readings)
-    :checking_to_stop(stop) if now >= @check_deadline() => @phase = :left_alone(stop)
-    else => {}
-  }
-}
-
-fn Rig.check_deadline(self) -> Moment {
-  if @phase is :checking_to_stop(stop) {
-    stop.at + @program.quiet_after
-  } else {
-    @began + @program.alarm_after
-  }
-}
-
 fn Rig.due_alarm(self, now: Moment) -> Standing? {
   if @phase is :left_alone(_) { return :maybe_loaded }
   @deadlines().first_where(deadline => now >= deadline.at)?.alarm
@@ -897,14 +765,6 @@ fn Rig.deadlines(self) -> List<Deadline> {
   deadlines
 }
 
-fn Rig.verdict(self, needs_load: Bool) -> Verdict {
-  if @was_answered and @latest is some(reading) {
-    judge(@previous, reading, @program, needs_load)
-  } else {
-    :nothing_new(:controller_silent)
-  }
-}
-
 // Moves on to the phase that a reply calls for.
 fn Rig.advance(edit self, now: Moment, status: Status, has_changed_unseen: Bool) {
   match @phase {
@@ -914,44 +774,6 @@ fn Rig.advance(edit self, now: Moment, status: Status, has_changed_unseen: Bool)
     :holding => @stop_if_load_changed(now, status)
     :unloading(_) | :cooling(_, _) => @advance_shutdown(now, status)
     :ended(_, _) | :left_alone(_) => {}
-  }
-}
-
-fn Rig.is_out_of_tries(self) -> Bool { @tries >= max_tries and @last_request is :read }
-
-fn Rig.is_switched_off(self, status: Status) -> Bool {
-  @target_seen is :in_this_run and status.setpoint_c is none
-}
-
-fn Rig.advance_check(edit self, now: Moment, status: Status) {
-  match @phase {
-    :checking if looks_loaded(status, @program) => @stop(now, :found_loaded)
-    :checking if @is_switched_off(status) =>
-      @phase = :checking_to_stop(Stop { at: now, reason: :switched_off })
-    :checking if @is_unloaded() => {
-      @phase = :heating
-      @heating_began = now
-    }
-    :checking_to_stop(stop) if looks_loaded(status, @program) => @phase = :left_alone(stop)
-    :checking_to_stop(stop) if @is_unloaded() => @phase = :cooling(stop, now)
-    else => {}
-  }
-}
-
-fn Rig.advance_soak(edit self, now: Moment, status: Status) {
-  proved require @phase is :heating
-
-  if @is_switched_off(status) { return @stop(now, :switched_off) }
-  if status.demand_n != 0 { return @stop(now, :load_changed) }
-  if status.setpoint_c == @program.target {
-    @tries = 0
-    if @soak.has_lasted(@program.soak) {
-      @phase = :loading
-      @ledger = Ledger.new(now)
-      @clock_ran_at = @sensors_heard_at
-    }
-  } else if @is_out_of_tries() {
-    @stop(now, :heat_refused)
   }
 }
 

@@ -2,6 +2,17 @@
 // each is spelled out afresh, so that a slip in the code or in src/readings.stet can't hide.
 part of rig
 
+// One call of `Rig.observe`, with the rig as it was before. Its methods in the other parts each
+// state a rule about the `next` rig, which is only proved because `observe` claims it.
+spec data Step {
+  was: Rig,
+  program: Program,
+  request: Request,
+  asked_at: Moment,
+  now: Moment,
+  status: Status?,
+}
+
 spec fn in_hold(phase: Phase) -> Bool { phase is :loading | :holding }
 
 spec fn qualified_in(book: Ledger?) -> Duration { book?.qualified else 0s }
