@@ -6,6 +6,8 @@ part rig/requests
 part rig/replies
 part rig/first_check
 part rig/soak
+part rig/load
+part rig/clock
 part rig/upgrade
 
 import bytes { Bytes }
@@ -245,10 +247,6 @@ pub fn Rig.resume(edit self, now: Moment) {
 
 pub fn Rig.is_over(self) -> Bool { @phase is :ended(_, _) | :left_alone(_) }
 
-pub fn Rig.is_counting(self) -> Bool {
-  @phase.is_in_hold() and @ledger is some(book) and book.pause is none
-}
-
 // What a restart couldn't find out again, so that each has to be saved at once.
 pub data Findings {
   has_borne_load: Bool = false,
@@ -273,45 +271,6 @@ pub fn Rig.take_unprinted_alarms(edit self) -> List<Alarm> { @alarms.take_unprin
 // Takes in how a request ended. `status` is none if there was no reply.
 pub fn Rig.observe(edit self, request: Request, asked_at: Moment, now: Moment, status: Status?) {
   spec step = Step { was: old self, program: old @program, request, asked_at, now, status }
-
-  // So does the qualified time, which also needs the load, and never spans a silence.
-  claim if qualified_in(@ledger) != qualified_in(old @ledger) {
-    is_in_band(@previous, @latest, @program)
-      and status?.load_n is some(load)
-      and @program.load_low <= load <= @program.load_high
-      and qualified_in(@ledger) - qualified_in(old @ledger) <= @program.quiet_after
-  }
-
-  // While the clock runs, such a reading does count, for exactly the time since the one before.
-  claim if (old self).is_counting()
-      and old @ledger is some(was)
-      and now - was.through <= @program.quiet_after
-      and status?.load_n is some(load)
-      and @program.load_low <= load <= @program.load_high
-      and is_in_band(@previous, @latest, @program) {
-    @ledger is some(book) and book.qualified == was.qualified + (now - was.through)
-  }
-
-  // A paused clock counts nothing, and only such readings bring it closer to starting again.
-  claim if old @ledger is some(was) and was.pause is not none {
-    @ledger is some(book)
-      and book.qualified == was.qualified
-      and if book.steadiness.streak is not none and book.steadiness != was.steadiness {
-        is_in_band(@previous, @latest, @program)
-          and status?.load_n is some(load)
-          and @program.load_low <= load <= @program.load_high
-      }
-  }
-
-  // Only a clock that runs begins the wait for the hold's alarm again.
-  claim if old @ledger is not none and @clock_ran_at != old @clock_ran_at {
-    @clock_ran_at == now and @ledger is some(book) and book.pause is none
-  }
-
-  // The hold doesn't go on once it has its time.
-  claim if in_hold(old @phase) and @ledger is some(book) and book.qualified >= @program.hold {
-    @phase.stop()?.reason == :completed
-  }
 
   // Only a fresh reading in the hold bears on the results, and each one does.
   spec is_fresh_in_hold = in_hold(old @phase)
@@ -451,42 +410,6 @@ pub fn Rig.observe(edit self, request: Request, asked_at: Moment, now: Moment, s
       and (@program.confirm_for <= 0s or old @overheating.confirmation.wait is not none)
   }
 
-  // A quiet sensor or a wrong load pauses the clock too.
-  claim if in_hold(old @phase)
-      and status is some(heard)
-      and not (heard.temperature_c is not none
-        and heard.stretch_mm is not none
-        and heard.load_n is some(load)
-        and @program.load_low <= load <= @program.load_high) {
-    if @ledger is some(book) { book.pause is not none }
-  }
-
-  claim if (old self).is_counting()
-      and old @ledger is some(was)
-      and now - was.through > @program.quiet_after {
-    @ledger is some(book) and book.pause is not none
-  }
-
-  // A load that has been seen to go on is never asked for again, and a change to it ends the test.
-  claim if in_hold(old @phase) and status is some(heard) {
-    if heard.demand_n == @program.load {
-      @phase is :holding | :unloading(_) | :cooling(_, _)
-    } else if old @phase is :holding {
-      @phase.stop() is not none
-    }
-  }
-
-  claim if old @phase is :holding { @phase is :holding or @phase.stop() is not none }
-
-  // Nor is one that could have gone on and off again between two replies.
-  claim if old @phase is :loading
-      and request is :read
-      and status is some(heard)
-      and old @latest is some(was)
-      and heard.revision != was.status.revision {
-    @phase is :holding or @phase.stop() is not none
-  }
-
   // Once the alarm for heating again has been raised, only a reply with the target allows another.
   claim if not (old self).is_over() {
     if status?.setpoint_c == @program.target {
@@ -558,6 +481,21 @@ pub fn Rig.observe(edit self, request: Request, asked_at: Moment, now: Moment, s
   claim step.switching_off_ends_test(self)
   claim step.nothing_else_is_switching_off(self)
 
+  // rig/load.stet
+  claim step.changed_load_ends_test(self)
+  claim step.load_is_never_applied_again(self)
+  claim step.load_in_doubt_ends_test(self)
+
+  // rig/clock.stet
+  claim step.only_good_readings_count(self)
+  claim step.each_good_reading_counts(self)
+  claim step.paused_clock_counts_nothing(self)
+  claim step.leaving_the_band_pauses_clock(self)
+  claim step.bad_reading_pauses_clock(self)
+  claim step.silence_pauses_clock(self)
+  claim step.only_running_clock_delays_alarm(self)
+  claim step.hold_ends_with_its_time(self)
+
   if @is_over() { return }
   has_changed_unseen = request is :read and status?.revision != @last_revision
   @take_in(request, asked_at, now, status)
@@ -572,23 +510,6 @@ pub fn Rig.observe(edit self, request: Request, asked_at: Moment, now: Moment, s
   @watch_for_overheating(sighting)
 
   @note_time(now)
-}
-
-// Returns where this moment falls on the qualified clock.
-fn Rig.run_clock(edit self, now: Moment) -> Sighting {
-  had = @qualified()
-  verdict = @verdict(needs_load: true)
-  if @phase.is_in_hold() and edit @ledger is some(book) { book.note(now, verdict, @program) }
-  if verdict is :good and @is_counting() { @clock_ran_at = now }
-  Sighting { at: now, qualified: @qualified(), is_in_gap: @qualified() == had }
-}
-
-fn Rig.qualified(self) -> Duration { @ledger?.qualified else 0s }
-
-fn Rig.stop_if_complete(edit self, now: Moment) {
-  if @phase.is_in_hold() and @ledger is some(book) and book.qualified >= @program.hold {
-    @stop(now, :completed)
-  }
 }
 
 fn Rig.watch_specimen(edit self, sighting: Sighting) {
@@ -775,35 +696,6 @@ fn Rig.advance(edit self, now: Moment, status: Status, has_changed_unseen: Bool)
     :unloading(_) | :cooling(_, _) => @advance_shutdown(now, status)
     :ended(_, _) | :left_alone(_) => {}
   }
-}
-
-fn Rig.advance_loading(edit self, now: Moment, status: Status, has_changed_unseen: Bool) {
-  proved require @phase is :loading
-
-  if @is_switched_off(status) and @tries == 0 { return @stop(now, :switched_off) }
-  if status.demand_n == @program.load {
-    @phase = :holding
-    return
-  }
-
-  if status.demand_n != 0 { return @stop(now, :load_changed) }
-
-  // If a reply was lost, or the last run was killed, only the revision shows that the load never
-  // went on.
-  if has_changed_unseen { return @stop(now, :load_in_doubt) }
-
-  // A change at the rig makes the controller ignore a load that was about to be sent.
-  if @is_switched_off(status) { return @stop(now, :switched_off) }
-  if @is_out_of_tries() { @stop(now, :load_refused) }
-}
-
-// Someone may have released the load in order to open the rig, so it's never put back.
-fn Rig.stop_if_load_changed(edit self, now: Moment, status: Status) {
-  if status.demand_n == @program.load { return }
-
-  // At the first reply since a restart, the last run may have unloaded the rig itself, since an
-  // unloading never waits to be saved.
-  @stop(now, if @previous is none { :load_lost } else { :load_changed })
 }
 
 fn Rig.advance_shutdown(edit self, now: Moment, status: Status) {

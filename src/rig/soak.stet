@@ -52,7 +52,7 @@ spec fn Step.leaving_the_band_restarts_soak(self, next: Rig) -> Bool {
   if @was.phase is :heating | :loading | :holding
       and @status?.temperature_c is some(temperature)
       and (temperature < @program.band_low or temperature > @program.band_high) {
-    next.soak.streak is none and if next.ledger is some(book) { book.pause is not none }
+    next.soak.streak is none
   }
 }
 
