@@ -8,6 +8,8 @@ part rig/first_check
 part rig/soak
 part rig/load
 part rig/clock
+part rig/specimen
+part rig/trip
 part rig/upgrade
 
 import bytes { Bytes }
@@ -177,30 +179,6 @@ pub spec fn has_lost_heat(rig: Rig, now: Moment) -> Bool {
     and is_off_or_down(heard, rig.program)
 }
 
-spec fn shows_rupture(status: Status, program: Program) -> Bool {
-  status.demand_n == program.load
-    and status.load_n is some(load)
-    and load.units.abs() <= program.unloaded_within.units
-}
-
-// The reply that took a rig from `was` to `next` is fresh, and the rig has passed its first check.
-spec fn is_watched(was: Rig, next: Rig) -> Bool {
-  not was.is_over()
-    and next.phase is :heating | :loading | :holding | :unloading(_) | :cooling(_, _) | :ended(_, _)
-    and next.latest is some(reading)
-    and is_new_and_recent(was.latest, reading, was.program)
-}
-
-spec fn shows_overheating(status: Status, program: Program) -> Bool {
-  status.temperature_c is some(temperature) and program.trip is some(trip) and temperature > trip
-}
-
-// When the reading came that took a rig from `was` to `next`.
-spec fn seen(was: Rig, next: Rig, now: Moment) -> Sighting {
-  qualified = qualified_in(next.ledger)
-  Sighting { at: now, qualified, is_in_gap: qualified == qualified_in(was.ledger) }
-}
-
 pub fn Rig.new(program: Program, now: Moment, replaces_unfinished_soak: Bool = false) -> Rig {
   claim result.program == program and result.phase is :checking
   claim result.may_be_heating() == replaces_unfinished_soak
@@ -271,144 +249,6 @@ pub fn Rig.take_unprinted_alarms(edit self) -> List<Alarm> { @alarms.take_unprin
 // Takes in how a request ended. `status` is none if there was no reply.
 pub fn Rig.observe(edit self, request: Request, asked_at: Moment, now: Moment, status: Status?) {
   spec step = Step { was: old self, program: old @program, request, asked_at, now, status }
-
-  // Only a fresh reading in the hold bears on the results, and each one does.
-  spec is_fresh_in_hold = in_hold(old @phase)
-    and old @ledger is not none
-    and status is some(reply)
-    and is_new_and_recent(old @latest, Reading { asked_at, at: now, status: reply }, old @program)
-  claim if not is_fresh_in_hold { @rupture == old @rupture and @strains == old @strains }
-
-  // A rupture is only looked for once the load has been measured within tolerance.
-  claim if is_fresh_in_hold and status is some(heard) {
-    if old @rupture.last_loaded is none and not bears_load(heard, @program) {
-      @rupture == old @rupture
-    } else {
-      @rupture.last_loaded is not none
-        and is_waited_for(
-          old @rupture.confirmation,
-          @rupture.confirmation,
-          seen(old self, self, now),
-          shows_rupture(heard, @program),
-          @program,
-        )
-    }
-  }
-
-  // It broke after the last reading that measured more.
-  claim if is_fresh_in_hold and old @rupture.last_loaded is not none {
-    spec measures_more =
-      status?.load_n is some(load) and load.units.abs() > @program.unloaded_within.units
-    @rupture.last_loaded == if measures_more { now } else { old @rupture.last_loaded }
-  }
-
-  // The zero is the first reading that has a strain, and never moves.
-  claim if is_fresh_in_hold
-      and old @strains.zero is none
-      and @program.gauge is not none
-      and status is some(heard)
-      and bears_load(heard, @program)
-      and heard.stretch_mm is some(stretch) {
-    @strains.zero is some(zero) and zero.at == now and zero.stretch == stretch
-  } else {
-    @strains.zero == old @strains.zero
-  }
-
-  // The limit and each listed strain have their own waits.
-  claim if is_fresh_in_hold and status is some(heard) and @program.gauge?.stop_at is some(limit) {
-    is_waited_for(
-      old @strains.limit,
-      @strains.limit,
-      seen(old self, self, now),
-      shows_strain(heard, @strains.zero, @program, limit),
-      @program,
-    )
-  } else {
-    @strains.limit == old @strains.limit
-  }
-
-  claim @strains.listed.size == old @strains.listed.size
-  claim if is_fresh_in_hold and status is some(heard) and @program.gauge is not none {
-    every index, mark in @strains.listed {
-      spec was = (old @strains.listed)[index]
-      mark.strain == was.strain
-        and is_waited_for(
-          was.confirmation,
-          mark.confirmation,
-          seen(old self, self, now),
-          shows_strain(heard, @strains.zero, @program, mark.strain),
-          @program,
-        )
-    }
-  }
-
-  // The hold doesn't go on once either end is confirmed.
-  claim if in_hold(@phase) {
-    @rupture.confirmation.confirmed is none and @strains.limit.confirmed is none
-  }
-
-  // A specimen that still bears its load is never written off as broken.
-  claim if @rupture.confirmation.confirmed != old @rupture.confirmation.confirmed {
-    status?.load_n is some(load) and load.units.abs() <= @program.unloaded_within.units
-  }
-
-  // No glitch in a single reading ends a test that has to wait for confirmation.
-  claim if @program.confirm_for > 0s {
-    (@rupture.confirmation.confirmed == old @rupture.confirmation.confirmed
-        or old @rupture.confirmation.wait is not none)
-      and (@strains.limit.confirmed == old @strains.limit.confirmed
-        or old @strains.limit.wait is not none)
-  }
-
-  // Each fresh reading bears on overheating, from the one that passes the first check, and no
-  // other.
-  claim if status is some(heard) and is_watched(old self, self) {
-    is_waited_for(
-      old @overheating.confirmation,
-      @overheating.confirmation,
-      seen(old self, self, now),
-      shows_overheating(heard, @program),
-      @program,
-    )
-  } else {
-    @overheating == old @overheating
-  }
-
-  // The highest temperature is the highest in that wait, and never moves once it's confirmed.
-  claim if old @overheating.confirmation.confirmed is not none {
-    @overheating == old @overheating
-  } else if status is some(heard)
-      and is_watched(old self, self)
-      and shows_overheating(heard, @program) {
-    if old @overheating.confirmation.wait is some(wait)
-        and now - wait.last <= @program.quiet_after
-        and old @overheating.highest is some(highest)
-        and heard.temperature_c is some(temperature) {
-      @overheating.highest == max(highest, temperature)
-    } else {
-      @overheating.highest == heard.temperature_c
-    }
-  }
-
-  // The test doesn't go on once it's confirmed.
-  claim if @overheating.confirmation.confirmed is not none { @phase.stop() is not none }
-
-  // It has its alarm, whatever else the test is ending for.
-  claim if @overheating.confirmation.confirmed is not none and not (old self).is_over() {
-    if overheatings(old @alarms).is_empty() {
-      overheatings(@alarms) == [Raised { at: now, alarm: :overheated }]
-    } else {
-      overheatings(@alarms) == overheatings(old @alarms)
-    }
-  }
-
-  // A test is never lost to a furnace that's within its trip or has none, or to a single glitch.
-  claim if @overheating.confirmation.confirmed != old @overheating.confirmation.confirmed {
-    status?.temperature_c is some(temperature)
-      and @program.trip is some(trip)
-      and temperature > trip
-      and (@program.confirm_for <= 0s or old @overheating.confirmation.wait is not none)
-  }
 
   // Once the alarm for heating again has been raised, only a reply with the target allows another.
   claim if not (old self).is_over() {
@@ -496,6 +336,25 @@ pub fn Rig.observe(edit self, request: Request, asked_at: Moment, now: Moment, s
   claim step.only_running_clock_delays_alarm(self)
   claim step.hold_ends_with_its_time(self)
 
+  // rig/specimen.stet
+  claim step.only_fresh_readings_give_results(self)
+  claim step.rupture_is_waited_for(self)
+  claim step.rupture_follows_last_load(self)
+  claim step.loaded_specimen_is_not_broken(self)
+  claim step.zero_is_first_strain(self)
+  claim step.strain_limit_is_waited_for(self)
+  claim step.listed_strains_are_kept(self)
+  claim step.listed_strains_are_waited_for(self)
+  claim step.rupture_or_limit_ends_hold(self)
+  claim step.no_glitch_ends_hold(self)
+
+  // rig/trip.stet
+  claim step.overheating_is_waited_for(self)
+  claim step.highest_temperature_is_kept(self)
+  claim step.overheating_ends_test(self)
+  claim step.overheating_has_its_alarm(self)
+  claim step.no_false_trip(self)
+
   if @is_over() { return }
   has_changed_unseen = request is :read and status?.revision != @last_revision
   @take_in(request, asked_at, now, status)
@@ -510,34 +369,6 @@ pub fn Rig.observe(edit self, request: Request, asked_at: Moment, now: Moment, s
   @watch_for_overheating(sighting)
 
   @note_time(now)
-}
-
-fn Rig.watch_specimen(edit self, sighting: Sighting) {
-  if @phase.is_in_hold() and @ledger is not none and @fresh_reading() is some(reading) {
-    @rupture.note(sighting, reading.status, @program)
-    @strains.note(sighting, reading.status, @is_counting(), @program)
-  }
-}
-
-fn Rig.stop_for_rupture_or_strain(edit self, now: Moment) {
-  if not @phase.is_in_hold() { return }
-  if @rupture.is_confirmed() {
-    @stop(now, :ruptured)
-  } else if @strains.limit.is_confirmed() {
-    @stop(now, :strain_limit)
-  }
-}
-
-// This follows `advance`, so that it sees the reading that passes the first check.
-fn Rig.watch_for_overheating(edit self, sighting: Sighting) {
-  if @phase.has_passed_check() and @fresh_reading() is some(reading) {
-    @overheating.note(sighting, reading.status, @program)
-  }
-
-  if @overheating.is_confirmed() {
-    @stop(sighting.at, :overheated)
-    @alarms.raise_overheating(sighting.at)
-  }
 }
 
 // Does what has fallen due, whether or not a request has ended. That's to end a first check that

@@ -13,6 +13,12 @@ spec data Step {
   status: Status?,
 }
 
+// When the reading came, by the date and by the qualified clock.
+spec fn Step.sighting(self, next: Rig) -> Sighting {
+  qualified = qualified_in(next.ledger)
+  Sighting { at: @now, qualified, is_in_gap: qualified == qualified_in(@was.ledger) }
+}
+
 spec fn in_hold(phase: Phase) -> Bool { phase is :loading | :holding }
 
 spec fn qualified_in(book: Ledger?) -> Duration { book?.qualified else 0s }
