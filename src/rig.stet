@@ -10,6 +10,9 @@ part rig/load
 part rig/clock
 part rig/specimen
 part rig/trip
+part rig/stopping
+part rig/deadlines
+part rig/reheating
 part rig/upgrade
 
 import bytes { Bytes }
@@ -161,24 +164,6 @@ pub Rig is Bytes {
   skip tries
 }
 
-// The soak has had all of `soak_within`, and the load is still waiting for it.
-spec fn is_soak_overdue(rig: Rig, now: Moment) -> Bool {
-  (rig.phase is :heating or (rig.phase is :loading and not rig.soak.has_lasted(rig.program.soak)))
-    and rig.heating_began is some(began)
-    and now >= began + (rig.program.soak + rig.program.soak_leeway)
-}
-
-spec fn is_off_or_down(status: Status, program: Program) -> Bool {
-  status.setpoint_c is none or (status.setpoint_c is some(setpoint) and setpoint < program.target)
-}
-
-// The rig has just been heard to be off or turned down, and it's past its first soak.
-pub spec fn has_lost_heat(rig: Rig, now: Moment) -> Bool {
-  rig.phase is not :heating
-    and just_heard(rig, now) is some(heard)
-    and is_off_or_down(heard, rig.program)
-}
-
 pub fn Rig.new(program: Program, now: Moment, replaces_unfinished_soak: Bool = false) -> Rig {
   claim result.program == program and result.phase is :checking
   claim result.may_be_heating() == replaces_unfinished_soak
@@ -223,8 +208,6 @@ pub fn Rig.resume(edit self, now: Moment) {
   (@sensors_heard_at, @heating_began, @clock_ran_at) = (now, now, now)
 }
 
-pub fn Rig.is_over(self) -> Bool { @phase is :ended(_, _) | :left_alone(_) }
-
 // What a restart couldn't find out again, so that each has to be saved at once.
 pub data Findings {
   has_borne_load: Bool = false,
@@ -249,61 +232,6 @@ pub fn Rig.take_unprinted_alarms(edit self) -> List<Alarm> { @alarms.take_unprin
 // Takes in how a request ended. `status` is none if there was no reply.
 pub fn Rig.observe(edit self, request: Request, asked_at: Moment, now: Moment, status: Status?) {
   spec step = Step { was: old self, program: old @program, request, asked_at, now, status }
-
-  // Once the alarm for heating again has been raised, only a reply with the target allows another.
-  claim if not (old self).is_over() {
-    if status?.setpoint_c == @program.target {
-      not @alarms.has_warned_of_reheating and reheatings(@alarms) == reheatings(old @alarms)
-    } else if old @alarms.has_warned_of_reheating {
-      @alarms.has_warned_of_reheating and reheatings(@alarms) == reheatings(old @alarms)
-    } else if @alarms.has_warned_of_reheating {
-      has_lost_heat(self, now)
-        and reheatings(@alarms)
-          == reheatings(old @alarms) + [Raised { at: now, alarm: :reheated(status?.temperature_c) }]
-    } else {
-      reheatings(@alarms) == reheatings(old @alarms)
-    }
-  }
-
-  // A shutdown is dated from when it began.
-  claim if (old @phase).stop() is none and @phase.stop() is some(stop) { stop.at == now }
-
-  // A shutdown only gets past unloading once the load is off.
-  claim if old @phase is :unloading(_) and @phase is not :unloading(_) {
-    @phase is :cooling(_, _) and load_is_off(@previous, @latest, @program)
-  }
-
-  // It needs nothing more than that, so it doesn't matter what the other sensors say.
-  claim if old @phase is :unloading(_)
-      and status is not none
-      and load_is_off(@previous, @latest, @program) {
-    @phase is :cooling(_, _)
-  }
-
-  // A load that comes back before the end has to be unloaded again.
-  claim if old @phase is :cooling(_, _) and status is some(heard) and shows_load(heard, @program) {
-    @phase is :unloading(_)
-  }
-
-  // If an unloading takes too long, there's an alarm.
-  claim if @phase is :unloading(stop) and now - stop.at >= @program.alarm_after {
-    @alarms.standing == :not_unloaded
-  }
-
-  // A test only ends when the reply to a `cool` shows the furnace off, and no load. The only other
-  // way out raises an alarm.
-  claim if not (old self).is_over() and @is_over() {
-    if @phase is :ended(_, _) {
-      old @phase is :cooling(_, _)
-        and request is :cool(_)
-        and status is some(heard)
-        and heard.setpoint_c is none
-        and heard.demand_n == 0
-        and if heard.load_n is some(load) { load.units.abs() <= @program.unloaded_within.units }
-    } else {
-      old @phase is :checking | :checking_to_stop(_) and @alarms.standing == :maybe_loaded
-    }
-  }
 
   // rig/replies.stet
   claim step.keeps_the_replies(self)
@@ -354,6 +282,17 @@ pub fn Rig.observe(edit self, request: Request, asked_at: Moment, now: Moment, s
   claim step.overheating_ends_test(self)
   claim step.overheating_has_its_alarm(self)
   claim step.no_false_trip(self)
+
+  // rig/stopping.stet
+  claim step.stop_is_dated(self)
+  claim step.cooling_needs_the_load_off(self)
+  claim step.cooling_needs_nothing_else(self)
+  claim step.returning_load_is_unloaded(self)
+  claim step.slow_unloading_has_its_alarm(self)
+  claim step.test_ends_off_or_with_an_alarm(self)
+
+  // rig/reheating.stet
+  claim step.reheating_has_one_alarm(self)
 
   if @is_over() { return }
   has_changed_unseen = request is :read and status?.revision != @last_revision
@@ -445,78 +384,6 @@ pub fn Rig.note_time(edit self, now: Moment) {
   @warn_of_reheating(now)
 }
 
-fn Rig.due_alarm(self, now: Moment) -> Standing? {
-  if @phase is :left_alone(_) { return :maybe_loaded }
-  @deadlines().first_where(deadline => now >= deadline.at)?.alarm
-}
-
-// This isn't left to `observe`, since a signal can turn a soak into a shutdown between replies.
-fn Rig.warn_of_reheating(edit self, now: Moment) {
-  status = @current_status(now) else return
-  is_turned_up = status.setpoint_c is some(setpoint) and setpoint > @program.target
-  if @phase is not :heating and @needs_heat(status) and not is_turned_up {
-    @alarms.raise_reheating(now, status.temperature_c)
-  }
-}
-
-// How long the caller may wait before it has to call `note_time`.
-pub fn Rig.time_to_alarm(self, now: Moment) -> Duration {
-  claim if @phase is :unloading(stop) and @alarms.standing != :not_unloaded {
-    result.micros() <= (stop.at - now).micros() + max(@program.alarm_after, 0s).micros()
-  }
-
-  // Nor does a wait outlast the soak's time, unless there's an alarm already.
-  claim every later: Moment {
-    if @alarms.standing is none and is_soak_overdue(self, later) { result <= later - now }
-  }
-
-  // Only a more urgent alarm can take the place of the one that's raised.
-  deadlines = @deadlines()
-  raised = deadlines.find_where(deadline => deadline.alarm == @alarms.standing) else deadlines.size
-  deadlines[..raised].map(deadline => deadline.at - now).min() else forever
-}
-
-// A hold's trouble lasts until the clock runs again. But a run of good readings that's under way
-// when the alarm falls due puts it off, until the first millisecond when that run has lapsed.
-fn Rig.hold_alarm_at(self) -> Moment {
-  due = @clock_ran_at + @program.alarm_after
-  streak = @ledger?.steadiness.streak else return due
-  if @is_counting() or @alarms.standing == :not_counting or streak.first > due { return due }
-  max(due, streak.last + @program.quiet_after + 1ms)
-}
-
-// A standing alarm that will be due at that time, unless things change.
-data Deadline { at: Moment, alarm: Standing }
-
-// The most urgent comes first.
-fn Rig.deadlines(self) -> List<Deadline> {
-  (alarm, at): (Standing, Moment) = match @phase {
-    :checking | :checking_to_stop(_) => (:maybe_loaded, @check_deadline())
-    :heating => (:no_readings, @sensors_heard_at + @program.alarm_after)
-    :loading | :holding => (:not_counting, @hold_alarm_at())
-    :unloading(stop) => (:not_unloaded, stop.at + @program.alarm_after)
-    :cooling(_, unloaded_at) => (:not_cooled, unloaded_at + @program.alarm_after)
-    :left_alone(stop) => (:maybe_loaded, stop.at)
-    :ended(_, _) => return []
-  }
-
-  var deadlines: List<Deadline> = [Deadline { at, alarm }]
-  if @phase is :heating and @above_band_since is some(since) {
-    deadlines.push(Deadline { at: since + @program.alarm_after, alarm: :above_band })
-  }
-
-  // A restart or a silence just before the load means that the soak has to be done again.
-  is_soaking = @phase is :heating or (@phase is :loading and not @soak.has_lasted(@program.soak))
-  if is_soaking and @heating_began is some(began) {
-    deadlines.push(Deadline {
-      at: began + (@program.soak + @program.soak_leeway),
-      alarm: :soak_overdue,
-    })
-  }
-
-  deadlines
-}
-
 // Moves on to the phase that a reply calls for.
 fn Rig.advance(edit self, now: Moment, status: Status, has_changed_unseen: Bool) {
   match @phase {
@@ -527,49 +394,4 @@ fn Rig.advance(edit self, now: Moment, status: Status, has_changed_unseen: Bool)
     :unloading(_) | :cooling(_, _) => @advance_shutdown(now, status)
     :ended(_, _) | :left_alone(_) => {}
   }
-}
-
-fn Rig.advance_shutdown(edit self, now: Moment, status: Status) {
-  match @phase {
-    :unloading(stop) if @is_unloaded() => @phase = :cooling(stop, now)
-    :cooling(stop, _) if looks_loaded(status, @program) => @phase = :unloading(stop)
-
-    // Only the reply to a `cool` shows that no late `heat` can switch the furnace on again.
-    :cooling(stop, unloaded_at) if @last_request is :cool(_) and status.setpoint_c is none =>
-      @phase = :ended(stop, unloaded_at)
-    else => {}
-  }
-}
-
-// Begins to shut the rig down, unless that has begun already.
-pub fn Rig.interrupt(edit self, now: Moment) {
-  claim if old @phase is :heating | :loading | :holding {
-    @phase == :unloading(Stop { at: now, reason: :interrupted })
-  }
-
-  claim if old @phase is :checking { @phase is :checking_to_stop(_) }
-  claim if (old @phase).stop() is not none { @phase == old @phase }
-  claim qualified_in(@ledger) == qualified_in(old @ledger) and @last_request == old @last_request
-  claim @ledger?.closed_gaps == (old @ledger)?.closed_gaps
-  claim in_hold(old @phase) or @ledger == old @ledger
-
-  if @phase.is_in_hold() and edit @ledger is some(book) {
-    book.note(now, :nothing_new(none), @program)
-  }
-
-  if @phase is :checking {
-    @phase = :checking_to_stop(Stop { at: now, reason: :interrupted })
-  } else {
-    @stop(now, :interrupted)
-  }
-}
-
-fn Rig.stop(edit self, now: Moment, reason: Reason) {
-  proved require if reason is :completed {
-    @ledger is some(book) and book.qualified >= @program.hold
-  }
-
-  if @phase.stop() is not none { return }
-  stop = Stop { at: now, reason }
-  @phase = if @phase is :checking { :left_alone(stop) } else { :unloading(stop) }
 }
