@@ -1,5 +1,8 @@
 // One rig's test, from the first look at the rig until its furnace is off. It uses no ports: the
 // caller asks `next_request` what to send, and passes the reply to `observe`.
+//
+// This file has the state, and the order of the steps that change it. Each part has one subject's
+// code, followed by the rules that `observe` and `note_time` claim about it.
 part rig/phase
 part rig/terms
 part rig/requests
@@ -82,10 +85,10 @@ pub type Rig {
   claim if @phase is :checking | :heating { @ledger is none }
   claim if @latest is some(reading) { @last_revision == reading.status.revision }
 
-  // The other claims go by the program, so it has to stay the technician's.
-  claim every method { @program == old @program }
+  // The rest are about changes. A private method is only one step of a public one, so it's covered
+  // by its callers. They all go by the program, so that has to stay the technician's.
+  claim every pub method { @program == old @program }
 
-  // A private method is one step of a public one, so the claims on whole changes leave those out.
   // However a hold is stopped, its time is accounted for up to that moment. Only a running clock
   // ends sooner, at a reading that's still recent.
   claim every pub method {
@@ -105,7 +108,7 @@ pub type Rig {
   }
 
   // A test that's ending never goes on again, keeps its result, and counts no more time.
-  claim every method {
+  claim every pub method {
     if (old @phase).stop() is some(stop) { @phase.stop() == stop and @ledger == old @ledger }
   }
 
@@ -118,7 +121,7 @@ pub type Rig {
   claim every pub method except [observe] { @overheating == old @overheating }
 
   // Its alarm is listed once, and only once it's confirmed.
-  claim every method {
+  claim every pub method {
     overheatings(@alarms) == overheatings(old @alarms)
       or (overheatings(old @alarms).is_empty()
         and overheatings(@alarms).size == 1
@@ -126,14 +129,14 @@ pub type Rig {
   }
 
   // An alarm stays on the list. Unless it's a standing one, it also waits to be printed.
-  claim every method { @alarms.raised.starts_with(old @alarms.raised) }
-  claim every method {
+  claim every pub method { @alarms.raised.starts_with(old @alarms.raised) }
+  claim every pub method {
     every raised in @alarms.raised[(old @alarms.raised.size)..] {
       raised.alarm is :standing(_) or @alarms.unprinted.has(raised.alarm)
     }
   }
 
-  claim every method except [take_unprinted_alarms] {
+  claim every pub method except [take_unprinted_alarms] {
     @alarms.unprinted.starts_with(old @alarms.unprinted)
   }
 
@@ -143,7 +146,7 @@ pub type Rig {
   }
 
   // A furnace that may be heating is remembered until its test goes further, or is left alone.
-  claim every method {
+  claim every pub method {
     if (old self).may_be_heating() {
       @may_be_heating() or @phase.has_passed_check() or @phase is :left_alone(_)
     }
@@ -310,80 +313,6 @@ pub fn Rig.observe(edit self, request: Request, asked_at: Moment, now: Moment, s
   @note_time(now)
 }
 
-// Does what has fallen due, whether or not a request has ended. That's to end a first check that
-// has taken too long, to raise or clear the standing alarm, and to warn of heating again.
-pub fn Rig.note_time(edit self, now: Moment) {
-  claim if @phase is :unloading(stop) and now - stop.at >= @program.alarm_after {
-    @alarms.standing == :not_unloaded
-  }
-
-  claim if @phase is :cooling(_, unloaded_at) and now - unloaded_at >= @program.alarm_after {
-    @alarms.standing == :not_cooled
-  }
-
-  // A soak that overruns always has an alarm, and no other is called overdue.
-  claim if is_soak_overdue(self, now) {
-    @alarms.standing is not none
-  } else {
-    @alarms.standing != :soak_overdue
-  }
-
-  // Once the clock has been paused for `alarm_after`, there's an alarm, unless a run of good
-  // readings had begun by then and is still unbroken.
-  spec due_at = old (@clock_ran_at + @program.alarm_after)
-  claim if in_hold(@phase) and not @is_counting() and now >= due_at {
-    @alarms.standing == :not_counting
-      or (@ledger?.steadiness.streak is some(streak)
-        and streak.first <= due_at
-        and now < streak.last + @program.quiet_after + 1ms)
-  }
-
-  // After its first soak, a furnace that's off or turned down is never heated without an alarm.
-  claim every is_hold_saved: Bool {
-    if has_lost_heat(self, now) and @next_request(now, is_hold_saved) is :heat(_) {
-      @alarms.has_warned_of_reheating
-    }
-  }
-
-  // That alarm is only raised for such a furnace, and is listed with that reply's temperature.
-  claim if @alarms.has_warned_of_reheating and not old @alarms.has_warned_of_reheating {
-    has_lost_heat(self, now)
-      and reheatings(@alarms)
-        == reheatings(old @alarms)
-          + [Raised { at: now, alarm: :reheated(just_heard(self, now)?.temperature_c) }]
-  } else {
-    @alarms.has_warned_of_reheating == old @alarms.has_warned_of_reheating
-      and reheatings(@alarms) == reheatings(old @alarms)
-  }
-
-  // Nothing is left overdue, so there's always time for the next request.
-  claim @time_to_alarm(now) > 0s
-
-  // A new alarm is listed for the report.
-  claim standings(@alarms)
-    == if @alarms.standing is some(alarm) and @alarms.standing != old @alarms.standing {
-      standings(old @alarms) + [Raised { at: now, alarm: :standing(alarm) }]
-    } else {
-      standings(old @alarms)
-    }
-
-  // Time alone can only end the first check, and then there's an alarm.
-  claim @phase == old @phase
-    or (old @phase is :checking | :checking_to_stop(_)
-      and @phase is :left_alone(_)
-      and @alarms.standing == :maybe_loaded)
-  claim @ledger == old @ledger and @soak == old @soak
-  claim @latest == old @latest and @previous == old @previous
-  claim @last_request == old @last_request and @was_answered == old @was_answered
-  claim @target_seen == old @target_seen
-  claim @heating_began == old @heating_began
-
-  @updated = now
-  @end_overdue_check(now)
-  @alarms.set_standing(now, @due_alarm(now))
-  @warn_of_reheating(now)
-}
-
 // Moves on to the phase that a reply calls for.
 fn Rig.advance(edit self, now: Moment, status: Status, has_changed_unseen: Bool) {
   match @phase {
@@ -394,4 +323,35 @@ fn Rig.advance(edit self, now: Moment, status: Status, has_changed_unseen: Bool)
     :unloading(_) | :cooling(_, _) => @advance_shutdown(now, status)
     :ended(_, _) | :left_alone(_) => {}
   }
+}
+
+// Does what has fallen due, whether or not a request has ended. That's to end a first check that
+// has taken too long, to raise or clear the standing alarm, and to warn of heating again.
+pub fn Rig.note_time(edit self, now: Moment) {
+  // rig/first_check.stet
+  claim time_only_ends_check(old self, self)
+
+  // rig/deadlines.stet
+  claim slow_shutdown_has_its_alarm(self, now)
+  claim overdue_soak_has_an_alarm(self, now)
+  claim paused_clock_has_its_alarm(old self, self, now)
+  claim new_standing_alarm_is_listed(old self, self, now)
+
+  // rig/reheating.stet
+  claim no_reheating_without_alarm(self, now)
+  claim only_lost_heat_has_that_alarm(old self, self, now)
+
+  // Nothing is left overdue, so there's always time for the next request.
+  claim @time_to_alarm(now) > 0s
+
+  // The rest of the test stays as it was.
+  claim @ledger == old @ledger and @soak == old @soak
+  claim @latest == old @latest and @previous == old @previous
+  claim @last_request == old @last_request and @was_answered == old @was_answered
+  claim @target_seen == old @target_seen and @heating_began == old @heating_began
+
+  @updated = now
+  @end_overdue_check(now)
+  @alarms.set_standing(now, @due_alarm(now))
+  @warn_of_reheating(now)
 }

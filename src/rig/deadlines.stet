@@ -47,13 +47,6 @@ fn Rig.due_alarm(self, now: Moment) -> Standing? {
   @deadlines().first_where(deadline => now >= deadline.at)?.alarm
 }
 
-// The soak has had all of `soak_within`, and the load is still waiting for it.
-spec fn is_soak_overdue(rig: Rig, now: Moment) -> Bool {
-  (rig.phase is :heating or (rig.phase is :loading and not rig.soak.has_lasted(rig.program.soak)))
-    and rig.heating_began is some(began)
-    and now >= began + (rig.program.soak + rig.program.soak_leeway)
-}
-
 // How long the caller may wait before it has to call `note_time`.
 pub fn Rig.time_to_alarm(self, now: Moment) -> Duration {
   claim if @phase is :unloading(stop) and @alarms.standing != :not_unloaded {
@@ -69,4 +62,51 @@ pub fn Rig.time_to_alarm(self, now: Moment) -> Duration {
   deadlines = @deadlines()
   raised = deadlines.find_where(deadline => deadline.alarm == @alarms.standing) else deadlines.size
   deadlines[..raised].map(deadline => deadline.at - now).min() else forever
+}
+
+// An unloading or a cooling that's unconfirmed after `alarm_after` has its alarm.
+spec fn slow_shutdown_has_its_alarm(rig: Rig, now: Moment) -> Bool {
+  if rig.phase is :unloading(stop) and now - stop.at >= rig.program.alarm_after {
+    rig.alarms.standing == :not_unloaded
+  } else if rig.phase is :cooling(_, unloaded_at) and now - unloaded_at >= rig.program.alarm_after {
+    rig.alarms.standing == :not_cooled
+  }
+}
+
+// The soak has had all of `soak_within`, and the load is still waiting for it.
+spec fn is_soak_overdue(rig: Rig, now: Moment) -> Bool {
+  (rig.phase is :heating or (rig.phase is :loading and not rig.soak.has_lasted(rig.program.soak)))
+    and rig.heating_began is some(began)
+    and now >= began + (rig.program.soak + rig.program.soak_leeway)
+}
+
+// A soak that overruns always has an alarm, and no other is called overdue.
+spec fn overdue_soak_has_an_alarm(rig: Rig, now: Moment) -> Bool {
+  if is_soak_overdue(rig, now) {
+    rig.alarms.standing is not none
+  } else {
+    rig.alarms.standing != :soak_overdue
+  }
+}
+
+// Once the clock has been paused for `alarm_after`, there's an alarm, unless a run of good readings
+// had begun by then and is still unbroken.
+spec fn paused_clock_has_its_alarm(was: Rig, next: Rig, now: Moment) -> Bool {
+  due_at = was.clock_ran_at + was.program.alarm_after
+  if in_hold(next.phase) and not next.is_counting() and now >= due_at {
+    next.alarms.standing == :not_counting
+      or (next.ledger?.steadiness.streak is some(streak)
+        and streak.first <= due_at
+        and now < streak.last + was.program.quiet_after + 1ms)
+  }
+}
+
+// A new alarm is listed for the report.
+spec fn new_standing_alarm_is_listed(was: Rig, next: Rig, now: Moment) -> Bool {
+  standings(next.alarms)
+    == if next.alarms.standing is some(alarm) and alarm != was.alarms.standing {
+      standings(was.alarms) + [Raised { at: now, alarm: :standing(alarm) }]
+    } else {
+      standings(was.alarms)
+    }
 }

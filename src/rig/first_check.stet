@@ -39,3 +39,11 @@ spec fn Step.check_needs_the_load_off(self, next: Rig) -> Bool {
     load_is_off(next.previous, next.latest, @program)
   }
 }
+
+// Time alone can only end the first check, and then there's an alarm.
+spec fn time_only_ends_check(was: Rig, next: Rig) -> Bool {
+  next.phase == was.phase
+    or (was.phase is :checking | :checking_to_stop(_)
+      and next.phase is :left_alone(_)
+      and next.alarms.standing == :maybe_loaded)
+}

@@ -21,6 +21,27 @@ pub spec fn has_lost_heat(rig: Rig, now: Moment) -> Bool {
     and is_off_or_down(heard, rig.program)
 }
 
+// After its first soak, a furnace that's off or turned down is never heated without an alarm.
+spec fn no_reheating_without_alarm(rig: Rig, now: Moment) -> Bool {
+  every is_hold_saved: Bool {
+    if has_lost_heat(rig, now) and rig.next_request(now, is_hold_saved) is :heat(_) {
+      rig.alarms.has_warned_of_reheating
+    }
+  }
+}
+
+// That alarm is only raised for such a furnace, and is listed with that reply's temperature.
+spec fn only_lost_heat_has_that_alarm(was: Rig, next: Rig, now: Moment) -> Bool {
+  if next.alarms.has_warned_of_reheating and not was.alarms.has_warned_of_reheating {
+    alarm = Alarm.reheated(just_heard(next, now)?.temperature_c)
+    has_lost_heat(next, now)
+      and reheatings(next.alarms) == reheatings(was.alarms) + [Raised { at: now, alarm }]
+  } else {
+    next.alarms.has_warned_of_reheating == was.alarms.has_warned_of_reheating
+      and reheatings(next.alarms) == reheatings(was.alarms)
+  }
+}
+
 // Once the alarm for heating again has been raised, only a reply with the target allows another.
 spec fn Step.reheating_has_one_alarm(self, next: Rig) -> Bool {
   if not @was.is_over() {

@@ -61,7 +61,7 @@ spec fn Step.keeps_the_replies(self, next: Rig) -> Bool {
   }
 }
 
-// So are the request, whether it was answered, and whether the target has been seen.
+// It also remembers the request, whether that was answered, and whether the target has been seen.
 spec fn Step.keeps_the_request_and_target(self, next: Rig) -> Bool {
   if not @was.is_over() {
     next.last_request == @request

@@ -87,7 +87,7 @@ spec fn Step.zero_is_first_strain(self, next: Rig) -> Bool {
   }
 }
 
-// The limit and each listed strain have their own waits.
+// The limit has a wait of its own.
 spec fn Step.strain_limit_is_waited_for(self, next: Rig) -> Bool {
   if @is_fresh_in_hold() and @status is some(heard) and @program.gauge?.stop_at is some(limit) {
     is_waited_for(
