@@ -67,16 +67,35 @@ pub Alarms is Bytes {
   skip has_warned_of_reheating
 }
 
+// The claims look at each kind of alarm by itself.
 pub spec fn standings(alarms: Alarms) -> [Raised] {
+  opaque
   alarms.raised.filter(raised => raised.alarm is :standing(_))
 }
 
 pub spec fn overheatings(alarms: Alarms) -> [Raised] {
+  opaque
   alarms.raised.filter(raised => raised.alarm is :overheated)
 }
 
 pub spec fn reheatings(alarms: Alarms) -> [Raised] {
+  opaque
   alarms.raised.filter(raised => raised.alarm is :reheated(_))
+}
+
+// No alarm is lost. Each new one that isn't a standing one is also waiting to be printed.
+pub spec fn only_adds(was: Alarms, next: Alarms) -> Bool {
+  opaque
+  next.raised.starts_with(was.raised)
+    and next.unprinted.starts_with(was.unprinted)
+    and every index in was.raised.size..next.raised.size {
+      next.raised[index].alarm is :standing(_) or next.unprinted.has(next.raised[index].alarm)
+    }
+}
+
+pub proof fn additions_add_up(first: Alarms, second: Alarms, third: Alarms) {
+  require only_adds(first, second), only_adds(second, third)
+  claim only_adds(first, third)
 }
 
 pub fn Alarms.new(standing: Standing? = none, take raised: List<Raised> = []) -> Alarms {
@@ -85,6 +104,8 @@ pub fn Alarms.new(standing: Standing? = none, take raised: List<Raised> = []) ->
 
 // Raises, replaces or clears the standing alarm.
 pub fn Alarms.set_standing(edit self, now: Moment, due: Standing?) {
+  claim overheatings(self) == overheatings(old self) and reheatings(self) == reheatings(old self)
+
   if due is some(standing) and due != @standing {
     @raised.push(Raised { at: now, alarm: :standing(standing) })
   }
@@ -93,6 +114,14 @@ pub fn Alarms.set_standing(edit self, now: Moment, due: Standing?) {
 }
 
 pub fn Alarms.raise_overheating(edit self, now: Moment) {
+  claim if overheatings(old self).is_empty() {
+    overheatings(self) == [Raised { at: now, alarm: :overheated }]
+  } else {
+    overheatings(self) == overheatings(old self)
+  }
+
+  claim reheatings(self) == reheatings(old self)
+
   if not @has_overheating() { @raise(now, :overheated) }
 }
 

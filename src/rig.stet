@@ -19,7 +19,7 @@ part rig/reheating
 part rig/upgrade
 
 import bytes { Bytes }
-import ./alarms { Alarm, Alarms, Raised, Standing, overheatings, reheatings, standings }
+import ./alarms { Alarm, Alarms, Raised, Standing, only_adds, overheatings, reheatings, standings }
 import ./confirmation { Sighting, is_waited_for }
 import ./ledger { Ledger }
 import ./overheating { Overheating }
@@ -128,17 +128,8 @@ pub type Rig {
         and @overheating.confirmation.confirmed is not none)
   }
 
-  // An alarm stays on the list. Unless it's a standing one, it also waits to be printed.
-  claim every pub method { @alarms.raised.starts_with(old @alarms.raised) }
-  claim every pub method {
-    every raised in @alarms.raised[(old @alarms.raised.size)..] {
-      raised.alarm is :standing(_) or @alarms.unprinted.has(raised.alarm)
-    }
-  }
-
-  claim every pub method except [take_unprinted_alarms] {
-    @alarms.unprinted.starts_with(old @alarms.unprinted)
-  }
+  // An alarm stays on the list, and waits to be printed until the caller takes it.
+  claim every pub method except [take_unprinted_alarms] { only_adds(old @alarms, @alarms) }
 
   // Heating again only counts as warned of once it's on the list.
   claim every pub method except [observe, note_time] {
@@ -230,7 +221,11 @@ pub fn Rig.findings(self) -> Findings {
   }
 }
 
-pub fn Rig.take_unprinted_alarms(edit self) -> List<Alarm> { @alarms.take_unprinted() }
+pub fn Rig.take_unprinted_alarms(edit self) -> List<Alarm> {
+  claim result == old @alarms.unprinted and @alarms.raised == old @alarms.raised
+
+  @alarms.take_unprinted()
+}
 
 // Takes in how a request ended. `status` is none if there was no reply.
 pub fn Rig.observe(edit self, request: Request, asked_at: Moment, now: Moment, status: Status?) {
@@ -297,6 +292,8 @@ pub fn Rig.observe(edit self, request: Request, asked_at: Moment, now: Moment, s
   // rig/reheating.stet
   claim step.reheating_has_one_alarm(self)
 
+  // Each step's own claims say just enough that the prover needn't look inside it, which would make
+  // these take minutes.
   if @is_over() { return }
   has_changed_unseen = request is :read and status?.revision != @last_revision
   @take_in(request, asked_at, now, status)
@@ -310,11 +307,28 @@ pub fn Rig.observe(edit self, request: Request, asked_at: Moment, now: Moment, s
   @stop_for_rupture_or_strain(now)
   @watch_for_overheating(sighting)
 
+  spec so_far = @alarms
   @note_time(now)
+  proof alarms.additions_add_up(old @alarms, so_far, @alarms)
 }
 
 // Moves on to the phase that a reply calls for.
 fn Rig.advance(edit self, now: Moment, status: Status, has_changed_unseen: Bool) {
+  claim qualified_in(@ledger) == qualified_in(old @ledger)
+  claim (@ledger == old @ledger and @clock_ran_at == old @clock_ran_at)
+    or (old @phase is :heating and @phase is :loading and @ledger == Ledger.new(now))
+  claim if old @phase is :checking | :checking_to_stop(_) and @phase.has_passed_check() {
+    load_is_off(@previous, @latest, @program)
+  }
+
+  claim @heating_began
+    == if old @phase is :checking and @phase is :heating { now } else { old @heating_began }
+  claim if (old @phase).stop() is some(stop) {
+    @phase.stop() == stop
+  } else if @phase.stop() is some(stop) {
+    stop.at == now and stop.reason is not :completed | :ruptured | :strain_limit | :overheated
+  }
+
   match @phase {
     :checking | :checking_to_stop(_) => @advance_check(now, status)
     :heating => @advance_soak(now, status)
@@ -346,6 +360,7 @@ pub fn Rig.note_time(edit self, now: Moment) {
 
   // The rest of the test stays as it was.
   claim @ledger == old @ledger and @soak == old @soak
+  claim overheatings(@alarms) == overheatings(old @alarms)
   claim @latest == old @latest and @previous == old @previous
   claim @last_request == old @last_request and @was_answered == old @was_answered
   claim @target_seen == old @target_seen and @heating_began == old @heating_began

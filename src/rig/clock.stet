@@ -3,6 +3,10 @@ part of rig
 
 // Returns where this moment falls on the qualified clock.
 fn Rig.run_clock(edit self, now: Moment) -> Sighting {
+  claim (@ledger is none) == (old @ledger is none)
+  claim result.at == now and result.qualified == qualified_in(@ledger)
+  claim result.is_in_gap == (qualified_in(@ledger) == qualified_in(old @ledger))
+
   had = @qualified()
   verdict = @verdict(needs_load: true)
   if @phase.is_in_hold() and edit @ledger is some(book) { book.note(now, verdict, @program) }
@@ -17,6 +21,12 @@ pub fn Rig.is_counting(self) -> Bool {
 }
 
 fn Rig.stop_if_complete(edit self, now: Moment) {
+  claim if in_hold(old @phase) and @ledger is some(book) and book.qualified >= @program.hold {
+    @phase == :unloading(Stop { at: now, reason: :completed })
+  } else {
+    @phase == old @phase
+  }
+
   if @phase.is_in_hold() and @ledger is some(book) and book.qualified >= @program.hold {
     @stop(now, :completed)
   }

@@ -2,6 +2,23 @@
 part of rig
 
 fn Rig.take_in(edit self, request: Request, asked_at: Moment, now: Moment, status: Status?) {
+  claim @last_request == request and @was_answered == (status is not none)
+  claim if status is some(heard) {
+    @latest == Reading { asked_at, at: now, status: heard } and @previous == old @latest
+  } else {
+    @latest == old @latest and @previous == old @previous
+  }
+
+  claim @target_seen
+    == if status?.setpoint_c == @program.target { :in_this_run } else { old @target_seen }
+  claim if @phase is :loading {
+    @tries == old @tries + if request is :load(_) { 1 } else { 0 }
+  }
+
+  claim @alarms.raised == old @alarms.raised and @alarms.unprinted == old @alarms.unprinted
+  claim @alarms.has_warned_of_reheating
+    == (old @alarms.has_warned_of_reheating and status?.setpoint_c != @program.target)
+
   @last_request = request
   @was_answered = status is not none
   if @phase is :heating and request is :heat(_) or @phase is :loading and request is :load(_) {

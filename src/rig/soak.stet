@@ -2,6 +2,8 @@
 part of rig
 
 fn Rig.time_soak(edit self, now: Moment, status: Status?) {
+  claim @sensors_heard_at == now or @sensors_heard_at == old @sensors_heard_at
+
   _ = @soak.note(now, @verdict(needs_load: false), @program.quiet_after)
   if @fresh_reading() is some(reading) and readings.quiet_sensor(reading.status) is none {
     @sensors_heard_at = now

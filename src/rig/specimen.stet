@@ -3,6 +3,28 @@
 part of rig
 
 fn Rig.watch_specimen(edit self, sighting: Sighting) {
+  claim if in_hold(@phase)
+      and @ledger is not none
+      and old @strains.zero is none
+      and @program.gauge is not none
+      and @fresh_reading() is some(reading)
+      and bears_load(reading.status, @program)
+      and reading.status.stretch_mm is some(stretch) {
+    @strains.zero is some(zero) and zero.at == sighting.at and zero.stretch == stretch
+  } else {
+    @strains.zero == old @strains.zero
+  }
+
+  claim if in_hold(@phase)
+      and @ledger is not none
+      and @fresh_reading() is some(reading)
+      and @program.gauge?.stop_at is some(limit) {
+    spec is_shown = shows_strain(reading.status, @strains.zero, @program, limit)
+    is_waited_for(old @strains.limit, @strains.limit, sighting, is_shown, @program)
+  } else {
+    @strains.limit == old @strains.limit
+  }
+
   if @phase.is_in_hold() and @ledger is not none and @fresh_reading() is some(reading) {
     @rupture.note(sighting, reading.status, @program)
     @strains.note(sighting, reading.status, @is_counting(), @program)
@@ -10,6 +32,14 @@ fn Rig.watch_specimen(edit self, sighting: Sighting) {
 }
 
 fn Rig.stop_for_rupture_or_strain(edit self, now: Moment) {
+  claim if in_hold(old @phase) and @rupture.confirmation.confirmed is not none {
+    @phase == :unloading(Stop { at: now, reason: :ruptured })
+  } else if in_hold(old @phase) and @strains.limit.confirmed is not none {
+    @phase == :unloading(Stop { at: now, reason: :strain_limit })
+  } else {
+    @phase == old @phase
+  }
+
   if not @phase.is_in_hold() { return }
   if @rupture.is_confirmed() {
     @stop(now, :ruptured)

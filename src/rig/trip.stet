@@ -4,6 +4,19 @@ part of rig
 
 // This follows `advance`, so that it sees the reading that passes the first check.
 fn Rig.watch_for_overheating(edit self, sighting: Sighting) {
+  claim if @overheating.confirmation.confirmed is none {
+    @phase == old @phase and @alarms == old @alarms
+  } else if (old @phase).stop() is not none {
+    @phase == old @phase
+  } else {
+    spec stop = Stop { at: sighting.at, reason: :overheated }
+    @phase == if old @phase is :checking { :left_alone(stop) } else { :unloading(stop) }
+  }
+
+  claim only_adds(old @alarms, @alarms)
+  claim reheatings(@alarms) == reheatings(old @alarms)
+  claim @alarms.has_warned_of_reheating == old @alarms.has_warned_of_reheating
+
   if @phase.has_passed_check() and @fresh_reading() is some(reading) {
     @overheating.note(sighting, reading.status, @program)
   }
