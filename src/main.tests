@@ -8,24 +8,17 @@ import server/scenarios {
   read_file_bytes, remove_file, run_command, set_disk_fault, start_command, wait, write_file,
 }
 import ./lab { FakeLab, FakeRig, Fault, Lab }
+import ./program_file { Fields, address_of, default_times, name_of, program_text, with_strains }
 
 with Lab = FakeLab {}
 
-// Rig a's controller is at port 7000, rig b's at 7001, and so on.
-fn program_text(rig: Int) -> Text {
-  """
-    \{"name": "{name_of(rig)}", "controller": "127.0.0.1:{7000 + rig}",
-     "target_c": 650, "band_low_c": 647, "band_high_c": 653, "soak": "10s",
-     "load_n": 12000, "load_tolerance_n": 120, "unloaded_within_n": 50, "hold": "30s",
-     "steady_for": "5s", "alarm_after": "20s", "log_every": "10s"}
-    """
+fn write_program(rig: Int, fields: Fields = Fields {}) {
+  write_file("{name_of(rig)}.json", program_text(rig, fields))
 }
-
-fn name_of(rig: Int) -> Str { ["a", "b", "c"][rig] }
 
 fn with_lab(scene: fn()) {
   scenarios.run(main, autostart: false, beside: lab.serve, () => {
-    for rig in 0..3 { write_file("{name_of(rig)}.json", program_text(rig)) }
+    for rig in 0..3 { write_program(rig) }
     scene()
   })
 }
@@ -114,18 +107,6 @@ test "a rig that won't unload stays hot, and the others shut down" with scenario
   })
 }
 
-// Gives rig a other times, as in `"reply_within": "60s"`.
-fn set_times(times: Str) {
-  write_file("a.json", program_text(0).replace(`"alarm_after": "20s"`, times))
-}
-
-// Gives rig a a soak of 10m, and other times, as in `"soak_within": "30m"`.
-fn set_long_soak(times: Str) {
-  set_times(times)
-  text = read_file("a.json") else panic("it was just written")
-  write_file("a.json", text.replace(`"soak": "10s"`, `"soak": "10m"`))
-}
-
 test "a furnace that's switched off in the soak stays off, and one that's changed is put back"
     with scenarios {
   (setpoint, code, result, commands) = each<(Int?, Int, Str, List<Text>)>(
@@ -133,7 +114,7 @@ test "a furnace that's switched off in the soak stays off, and one that's change
     (600, 0, "complete", ["heat", "heat", "load", "unload", "unload", "cool"]),
   )
   with_lab(() => {
-    set_long_soak(`"alarm_after": "1m"`)
+    write_program(0, Fields { soak: "10m", alarm_after: "1m" })
     creep = start_creep("a.json b.json")
     wait_to_see(creep, "a: soaking")
     wait(5m)
@@ -167,7 +148,7 @@ const soak_overdue: Str = "the soak has not finished in time"
 
 test "a furnace that stays above its band in the soak raises an alarm" with scenarios {
   with_lab(() => {
-    set_long_soak(`"alarm_after": "1m"`)
+    write_program(0, Fields { soak: "10m", alarm_after: "1m" })
     creep = start_creep("a.json")
     wait(5m)
     let_a_read("653.001")
@@ -182,7 +163,7 @@ test "a furnace that stays above its band in the soak raises an alarm" with scen
 
 test "a furnace at the top of its band raises no alarm" with scenarios {
   with_lab(() => {
-    set_long_soak(`"alarm_after": "1m"`)
+    write_program(0, Fields { soak: "10m", alarm_after: "1m" })
     creep = start_creep("a.json")
     wait(5m)
     let_a_read("653")
@@ -192,7 +173,7 @@ test "a furnace at the top of its band raises no alarm" with scenarios {
 
 test "a soak that overruns soak_within has an alarm until it's over" with scenarios {
   with_lab(() => {
-    set_long_soak(`"soak_within": "30m"`)
+    write_program(0, Fields { soak: "10m", soak_within: "30m", alarm_after: none })
     let_a_read("640")
     creep = start_creep("a.json")
     wait_to_see(creep, "heating")
@@ -208,7 +189,7 @@ test "a soak that overruns soak_within has an alarm until it's over" with scenar
 test "by default a soak has eight hours to spare" with scenarios {
   recovers = each(true, false)
   with_lab(() => {
-    set_long_soak(`"poll_every": "1m", "quiet_after": "2m", "alarm_after": "5m"`)
+    write_program(0, Fields { soak: "10m", poll_every: "1m", quiet_after: "2m", alarm_after: "5m" })
     let_a_read("640")
     creep = start_creep("a.json")
     wait_to_see(creep, "heating")
@@ -225,7 +206,7 @@ test "by default a soak has eight hours to spare" with scenarios {
 test "a stop clears an alarm from the soak, and two quick signals don't give up" with scenarios {
   (temperature, alarm) = each(("950", above_band), ("640", soak_overdue))
   with_lab(() => {
-    set_times(`"alarm_after": "20s", "soak_within": "30s"`)
+    write_program(0, Fields { soak_within: "30s" })
     let_a_read(temperature)
     creep = start_creep("a.json")
     wait_to_see(creep, "ALARM: {alarm}")
@@ -241,7 +222,7 @@ test "a stop clears an alarm from the soak, and two quick signals don't give up"
 
 test "a signal doesn't wait for a lost request" with scenarios {
   with_lab(() => {
-    set_times(`"reply_within": "60s", "quiet_after": "60s"`)
+    write_program(0, Fields { reply_within: "60s", quiet_after: "60s", alarm_after: none })
     creep = start_creep("a.json")
     wait(30s)
     Lab.lose_next(0, "read")
@@ -262,7 +243,7 @@ test "the alarm doesn't wait for a request to end" with scenarios {
     (Fault.slow_to_cool, 2s + 3500ms, "the furnace is not confirmed off"),
   )
   with_lab(() => {
-    set_times(`"reply_within": "60s", "quiet_after": "2500ms", "alarm_after": "3500ms"`)
+    write_program(0, Fields { reply_within: "60s", quiet_after: "2500ms", alarm_after: "3500ms" })
     creep = start_creep("a.json")
     wait(30s)
     Lab.set_faults(0, [fault])
@@ -277,7 +258,7 @@ test "the alarm doesn't wait for a request to end" with scenarios {
 
 test "an alarm is on time and is repeated each minute, however slow the polls" with scenarios {
   with_lab(() => {
-    set_times(`"poll_every": "10m", "quiet_after": "20m", "alarm_after": "25m"`)
+    write_program(0, Fields { poll_every: "10m", quiet_after: "20m", alarm_after: "25m" })
     creep = start_creep("a.json")
     wait_to_see(creep, "heating")
     Lab.set_faults(0, [:no_thermocouple])
@@ -290,7 +271,7 @@ test "an alarm is on time and is repeated each minute, however slow the polls" w
 
 test "a signal from before the alarm doesn't give up, even during a long request" with scenarios {
   with_lab(() => {
-    set_times(`"reply_within": "60s", "quiet_after": "20s", "alarm_after": "20s"`)
+    write_program(0, Fields { reply_within: "60s", quiet_after: "20s" })
     creep = start_creep("a.json")
     wait(30s)
     Lab.set_faults(0, [:hangs])
@@ -305,7 +286,7 @@ test "a lost request costs no more than quiet_after, whatever reply_within is" w
   // The silence after a lost load is long enough for the 10 s soak to start again.
   (kind, limit) = each(("read", 70s), ("heat", 70s), ("load", 80s), ("unload", 70s))
   with_lab(() => {
-    set_times(`"reply_within": "10m"`)
+    write_program(0, Fields { reply_within: "10m", alarm_after: none })
     Lab.lose_next(0, kind)
     creep = start_creep("a.json")
     expect creep.wait_for_exit(limit) == 0 and is_safely_off(0) and Lab.rig(0).to_lose == []
@@ -314,7 +295,7 @@ test "a lost request costs no more than quiet_after, whatever reply_within is" w
 
 test "a controller that's slow to switch its furnace off gets all of reply_within" with scenarios {
   with_lab(() => {
-    set_times(`"reply_within": "15s"`)
+    write_program(0, Fields { reply_within: "15s", alarm_after: none })
     Lab.set_faults(0, [:slow_to_cool])
     creep = start_creep("a.json")
     expect creep.wait_for_exit(80s) == 0 and Lab.rig(0).commands.count(sent => sent == "cool") == 1
@@ -323,7 +304,7 @@ test "a controller that's slow to switch its furnace off gets all of reply_withi
 
 test "a controller that closes idle connections still gets its commands" with scenarios {
   with_lab(() => {
-    set_times(`"poll_every": "4s", "quiet_after": "10s"`)
+    write_program(0, Fields { poll_every: "4s", quiet_after: "10s", alarm_after: none })
     Lab.set_faults(0, [:closes_when_idle])
     expect start_creep("a.json").wait_for_exit(3m) == 0 and is_safely_off(0)
   })
@@ -333,7 +314,7 @@ test "however a connection ends between polls, no request is lost or repeated" w
   fault = each(Fault.closes_when_idle, :forgets_when_idle, :closes_after_reply, :resets_after_reply)
   seconds = each(1, 4, 20, 60)
   with_lab(() => {
-    set_times(`"poll_every": "` + "{seconds}s" + `", "quiet_after": "2m", "alarm_after": "10m"`)
+    write_program(0, Fields { poll_every: "{seconds}s", quiet_after: "2m", alarm_after: "10m" })
     Lab.set_faults(0, [fault])
     creep = start_creep("a.json")
     expect creep.wait_for_exit(20m) == 0 and not creep.stdout().contains("no reply")
@@ -360,7 +341,7 @@ test "a broken sensor is named in the report, and the load cell alone unloads" w
 
 test "an alarm that falls due during a request isn't blamed on the controller" with scenarios {
   with_lab(() => {
-    set_times(`"alarm_after": "9800ms"`)
+    write_program(0, Fields { alarm_after: "9800ms" })
     Lab.set_faults(0, [:slow])
     creep = start_creep("a.json")
     wait(30s)
@@ -463,7 +444,7 @@ test "the stretch log and the report are saved as the test goes" with scenarios 
 
 test "a change during a silence is logged at the next fresh reading" with scenarios {
   with_lab(() => {
-    write_file("a.json", program_text(0).replace(`"log_every": "10s"`, `"log_every": "24h"`))
+    write_program(0, Fields { log_every: "24h" })
     _ = start_creep("a.json")
     wait(30s)
     rows = logged_phases().size
@@ -673,9 +654,9 @@ test "a loaded rig isn't touched without its own program and progress" with scen
     wait(30s)
     kill()
     expect run_command("--out elsewhere a.json").exit_code == 4
-    write_file("b.json", program_text(0).replace("650", "649"))
+    write_file("b.json", program_text(0, Fields { target_c: 649 }))
     expect run_command("--out out b.json").stderr.contains("different program")
-    write_file("b.json", program_text(0).replace("7000", "7001"))
+    write_file("b.json", program_text(0, Fields { controller: address_of(1) }))
     expect run_command("--out out b.json").stderr.contains("different program")
     write_file("out/a.state", "junk")
     outcome = run_command("--out out a.json")
@@ -773,7 +754,7 @@ test "a program that differs from its test is refused, whatever else is damaged"
   with_lab(() => {
     kill_during_the_holds()
     damage_progress("a", :junk)
-    write_file("b.json", program_text(1).replace("650", "649"))
+    write_program(1, Fields { target_c: 649 })
     was = [rig_and_files(0), rig_and_files(1)]
     outcome = run_command("--out out {programs}")
     expect outcome.exit_code == 2 and outcome.stdout == ""
@@ -870,22 +851,22 @@ test "a name in another case is another rig, unless the disk ignores case" with 
     main_host().edit_disk(disk => { disk.ignores_case = ignores_case })
     wait_to_see(start_creep("a.json"), "soaking")
     kill()
-    write_file("a.json", program_text(0).replace(`"a"`, `"A"`))
+    write_program(0, Fields { name: "A" })
     expect start_creep("a.json").wait_for_exit(70s) == if ignores_case { 0 } else { 4 }
   })
 }
 
 test "however a program is changed after a kill, no rig is forgotten" with scenarios {
-  (stage, address) = (each(Stage.all), each("7001", "7002"))
+  (stage, rig) = (each(Stage.all), each(1, 2))
   with_lab(() => {
     kill_b_at(stage)
     Lab.set_faults(1, [])
-    write_file("b.json", program_text(1).replace("650", "649").replace("7001", address))
+    write_program(1, Fields { target_c: 649, controller: address_of(rig) })
     creep = start_creep("b.json")
 
     // A test that has sent no command may have had the wrong address.
     is_untouched = stage is :checking | :checking_to_stop | :left_alone
-    if is_untouched or (stage is :heating and address == "7001") {
+    if is_untouched or (stage is :heating and rig == 1) {
       expect creep.wait_for_exit(70s) == 0 and is_safely_off(1) and is_safely_off(2)
     } else {
       expect creep.wait_for_exit(70s) == 2 and creep.stderr().contains("different program")
@@ -894,16 +875,9 @@ test "however a program is changed after a kill, no rig is forgotten" with scena
   })
 }
 
-// Gives rig a a trip and the default times, with any more fields, as in `, "poll_every": "2s"`.
-fn use_default_times(hold: Str, more: Str = "") {
-  (start, _) = program_text(0).cut_text(`"hold"`)
-  write_file("a.json", "{start}\"hold\": \"{hold}\", \"trip_c\": 700{more}}")
-}
-
 // Starts rig a's program with the controller of another fake.
-fn start_a_at(rig: Int) -> HostProcess {
-  text = read_file("a.json") else panic("every scene has it")
-  write_file("moved.json", text.replace(":7000", ":{7000 + rig}"))
+fn start_a_at(rig: Int, fields: Fields = Fields {}) -> HostProcess {
+  write_file("moved.json", program_text(0, Fields { ..fields, controller: address_of(rig) }))
   start_creep("moved.json")
 }
 
@@ -917,12 +891,12 @@ fn kill_three_silent_runs() {
 
 test "a furnace that was left on keeps its address through killed reruns" with scenarios {
   with_lab(() => {
-    use_default_times(hold: "30s")
+    write_program(0, default_times)
     kill_during_the_soak()
     kill_three_silent_runs()
     Lab.set_faults(0, [])
     was = [rig_and_files(0), rig_and_files(1)]
-    expect start_a_at(1).wait_for_exit(3m) == 2
+    expect start_a_at(1, default_times).wait_for_exit(3m) == 2
     expect [rig_and_files(0), rig_and_files(1)] == was
     expect start_creep("a.json").wait_for_exit(3m) == 0 and is_safely_off(0)
   })
@@ -932,7 +906,7 @@ test "a rig that was never heated, or has since had its alarm, may change its ad
     with scenarios {
   was_heated = each(false, true)
   with_lab(() => {
-    use_default_times(hold: "30s")
+    write_program(0, default_times)
     if was_heated { kill_during_the_soak() }
     kill_three_silent_runs()
     if was_heated {
@@ -940,7 +914,7 @@ test "a rig that was never heated, or has since had its alarm, may change its ad
       expect silent.wait_for_exit(2m) == 4 and alarms(silent) == ["a: ALARM: {left_as_it_is}"]
     }
 
-    expect start_a_at(1).wait_for_exit(3m) == 0 and is_safely_off(1)
+    expect start_a_at(1, default_times).wait_for_exit(3m) == 0 and is_safely_off(1)
   })
 }
 
@@ -979,10 +953,9 @@ test "however many runs are killed, a furnace is only let go with an alarm" (att
     for attempt in attempts {
       rig = if attempt.is_moved { 1 } else { 0 }
       hold = if attempt.has_other_hold { "31s" } else { "30s" }
-      write_file("a.json", program_text(0).replace("30s", hold))
       Lab.set_faults(rig, attempt.fate.faults)
       was = Lab.rig(rig)
-      creep = start_a_at(rig)
+      creep = start_a_at(rig, Fields { hold })
       if in_use is some(other) and other != rig {
         expect creep.wait_for_exit(1s) == 2 and Lab.rig(rig) == was
         continue
@@ -1014,11 +987,7 @@ test "the load waits until a restart would know about it" with scenarios {
 test "whatever fails, the rigs end unloaded and off, and the reports are honest" with scenarios {
   is_stopped = each(false, true)
   with_lab(() => {
-    for rig in 0..2 {
-      brief = program_text(rig).replace(`"soak": "10s"`, `"soak": "1s"`).replace(`"30s"`, `"3s"`)
-      write_file("{name_of(rig)}.json", brief)
-    }
-
+    for rig in 0..2 { write_program(rig, Fields { soak: "1s", hold: "3s" }) }
     simulate(() => {
       creep = start_creep("a.json b.json")
       if creep.wait_for_exit(if is_stopped { 13s } else { 30s }) is none { creep.signal(:term) }
@@ -1048,25 +1017,25 @@ test "whatever fails, the rigs end unloaded and off, and the reports are honest"
   })
 }
 
-table Mistake     | right: Str   | wrong: Str                   | complaint: Str {
-  target_off_band | "650"        | "660"                        | "inside the band"
-  negative_load   | "12000"      | "-12000"                     | "load_n"
-  loose_unloading | ": 50,"      | ": 11880,"                   | "less than load_n"
-  no_hold         | `"30s"`      | `"0s"`                       | "at least 1ms"
-  no_unit         | `"30s"`      | `"30"`                       | "hold"
-  slow_polls      | `"soak"`     | `"poll_every": "3s", "soak"` | "twice poll_every"
-  hasty_alarm     | `"20s"`      | `"4s"`                       | "at least quiet_after"
-  misspelled      | "steady_for" | "steady_fro"                 | "steady_fro"
-  name_is_a_path  | `"b"`        | `"../b"`                     | "letters, digits"
-  no_port         | ":7001"      | ""                           | "HOST:PORT"
-  same_name       | `"b"`        | `"A"`                        | "two programs are for A"
-  same_controller | "7001"       | "7000"                       | "two programs"
+table Mistake     | fields: Fields                            | complaint: Str {
+  target_off_band | Fields { target_c: 660 }                  | "inside the band"
+  negative_load   | Fields { load_n: -12000 }                 | "load_n"
+  loose_unloading | Fields { unloaded_within_n: 11880 }       | "less than load_n"
+  no_hold         | Fields { hold: "0s" }                     | "at least 1ms"
+  no_unit         | Fields { hold: "30" }                     | "hold"
+  slow_polls      | Fields { poll_every: "3s" }               | "twice poll_every"
+  hasty_alarm     | Fields { alarm_after: "4s" }              | "at least quiet_after"
+  misspelled      | Fields { verbatim: `"steady_fro": "5s"` } | "steady_fro"
+  name_is_a_path  | Fields { name: "../b" }                   | "letters, digits"
+  no_port         | Fields { controller: "127.0.0.1" }        | "HOST:PORT"
+  same_name       | Fields { name: "A" }                      | "two programs are for A"
+  same_controller | Fields { controller: address_of(0) }      | "two programs"
 }
 
 test "a mistake in any program is refused before a rig is touched" with scenarios {
   mistake = each(Mistake.all)
   with_lab(() => {
-    write_file("b.json", program_text(1).replace(mistake.right, mistake.wrong))
+    write_program(1, mistake.fields)
     outcome = run_command("--out out a.json b.json")
     expect outcome.exit_code == 2 and outcome.stdout == ""
     expect outcome.stderr.contains(mistake.complaint)
@@ -1075,22 +1044,20 @@ test "a mistake in any program is refused before a rig is touched" with scenario
 
 test "times that clash, a name that's used twice and a file for a folder are refused"
     with scenarios {
-  (times, programs, out, complaint) = each(
-    (`, "poll_every": "2501ms"`, "a.json", "out", "quiet_after"),
+  rig7 = Fields { ..default_times, name: "rig7", hold: "100h", trip_c: 700 }
+  (fields, programs, out, complaint) = each(
+    (Fields { ..rig7, poll_every: "2501ms" }, "a.json", "out", "quiet_after"),
     (
-      `, "poll_every": "6s", "quiet_after": "12s", "alarm_after": "11s"`,
+      Fields { ..rig7, poll_every: "6s", quiet_after: "12s", alarm_after: "11s" },
       "a.json",
       "out",
       "alarm_after",
     ),
-    ("", "a.json b.json", "out", "rig7"),
-    ("", "a.json", "taken", "taken"),
+    (rig7, "a.json b.json", "out", "rig7"),
+    (rig7, "a.json", "taken", "taken"),
   )
   with_lab(() => {
-    use_default_times(hold: "100h", more: times)
-    text = (read_file("a.json") else panic("it was just written")).replace(`"a"`, `"rig7"`)
-    write_file("a.json", text)
-    write_file("b.json", text.replace("7000", "7001"))
+    for rig in 0..2 { write_program(rig, fields) }
     write_file("taken", "not a folder\n")
     outcome = run_command("--out {out} {programs}")
     expect outcome.exit_code == 2 and outcome.stdout == "" and outcome.stderr.contains(complaint)
@@ -1100,8 +1067,8 @@ test "times that clash, a name that's used twice and a file for a folder are ref
 test "a soak_within that isn't longer than the soak is refused by name" with scenarios {
   (limit, programs) = (each("600s", "9m", "soon"), each("a.json", "b.json a.json"))
   with_lab(() => {
-    set_long_soak(`"soak_within": "` + limit + `"`)
-    write_file("b.json", program_text(1).replace(`"soak"`, `"soak_within": "1h", "soak"`))
+    write_program(0, Fields { soak: "10m", soak_within: limit, alarm_after: none })
+    write_program(1, Fields { soak_within: "1h" })
     outcome = run_command("--out out {programs}")
     expect outcome.exit_code == 2 and outcome.stdout == ""
     expect outcome.stderr.contains("soak_within")
@@ -1109,65 +1076,58 @@ test "a soak_within that isn't longer than the soak is refused by name" with sce
 }
 
 test "neither the least soak_within nor damaged progress hides another mistake" with scenarios {
-  (right, wrong, complaint) = each(("7001", "7000", "127.0.0.1:7000"), ("650", "660", "target_c"))
+  (mistaken, complaint) = each(
+    (Fields { controller: address_of(0) }, "127.0.0.1:7000"),
+    (Fields { target_c: 660 }, "target_c"),
+  )
   with_lab(() => {
-    set_long_soak(`"soak_within": "600001ms"`)
+    write_program(0, Fields { soak: "10m", soak_within: "600001ms", alarm_after: none })
     write_file("out/a.state", "damaged\n")
-    write_file("b.json", program_text(1).replace(right, wrong))
+    write_program(1, mistaken)
     outcome = run_command("--out out a.json b.json")
     expect outcome.exit_code == 2 and outcome.stdout == "" and outcome.stderr.contains(complaint)
   })
 }
 
-fn add_fields(rig: Int, fields: Str) {
-  write_file("{name_of(rig)}.json", program_text(rig).replace("}", ", {fields}}"))
-}
-
 test "a strain field that's wrong or missing is refused by name" with scenarios {
-  gauge = `"gauge_length_mm": 50, `
-  (fields, name) = each<(Text, Str)>(
-    (`"stop_at_strain_pct": 1`, "gauge_length_mm"),
-    (`"rate_over": "10h"`, "gauge_length_mm"),
-    (`"report_strains_pct": []`, "gauge_length_mm"),
-    (`"gauge_length_mm": 0`, "gauge_length_mm"),
-    (`"gauge_length_mm": 50.0001`, "gauge_length_mm"),
-    (gauge + `"report_strains_pct": [0.1, 0.5, 0.5]`, "report_strains_pct"),
-    (gauge + `"report_strains_pct": [0.5, 0.1]`, "report_strains_pct"),
-    (gauge + `"report_strains_pct": [0, 0.1]`, "report_strains_pct"),
-    (gauge + `"report_strains_pct": [0.1, 0.1005]`, "report_strains_pct"),
-    (gauge + `"stop_at_strain_pct": -1`, "stop_at_strain_pct"),
-    (gauge + `"stop_at_strain_pct": 1.0001`, "stop_at_strain_pct"),
-    (gauge + `"rate_over": "0s"`, "rate_over"),
+  gauge = Fields { gauge_length_mm: 50 }
+  (fields, name) = each(
+    (Fields { stop_at_strain_pct: 1 }, "gauge_length_mm"),
+    (Fields { rate_over: "10h" }, "gauge_length_mm"),
+    (Fields { report_strains_pct: [] }, "gauge_length_mm"),
+    (Fields { gauge_length_mm: 0 }, "gauge_length_mm"),
+    (Fields { gauge_length_mm: 50.0001 }, "gauge_length_mm"),
+    (Fields { ..gauge, report_strains_pct: [0.1, 0.5, 0.5] }, "report_strains_pct"),
+    (Fields { ..gauge, report_strains_pct: [0.5, 0.1] }, "report_strains_pct"),
+    (Fields { ..gauge, report_strains_pct: [0, 0.1] }, "report_strains_pct"),
+    (Fields { ..gauge, report_strains_pct: [0.1, 0.1005] }, "report_strains_pct"),
+    (Fields { ..gauge, stop_at_strain_pct: -1 }, "stop_at_strain_pct"),
+    (Fields { ..gauge, stop_at_strain_pct: 1.0001 }, "stop_at_strain_pct"),
+    (Fields { ..gauge, rate_over: "0s" }, "rate_over"),
   )
   with_lab(() => {
-    add_fields(0, fields)
+    write_program(0, fields)
     outcome = run_command("--out out a.json")
     expect outcome.exit_code == 2 and outcome.stdout == "" and outcome.stderr.contains(name)
   })
 }
 
-const strain_fields: Str = """
-  "gauge_length_mm": 50, "report_strains_pct": [0.1, 0.5, 2], "stop_at_strain_pct": 1,
-  "rate_over": "1h", "confirm_for": "30s"
-  """
-
 test "good strain fields and the least confirm_for don't hide another mistake" with scenarios {
-  (port_number, time, complaint) =
-    each(("7001", "0s", "confirm_for"), ("7000", "1ms", "127.0.0.1:7000"))
+  (mistaken, complaint) = each(
+    (Fields { confirm_for: "0s" }, "confirm_for"),
+    (Fields { confirm_for: "1ms", controller: address_of(0) }, "127.0.0.1:7000"),
+  )
   with_lab(() => {
-    add_fields(0, strain_fields)
-    text = program_text(1).replace("7001", port_number)
-    write_file("b.json", text.replace(`"soak"`, `"confirm_for": "` + time + `", "soak"`))
+    write_program(0, with_strains)
+    write_program(1, mistaken)
     outcome = run_command("--out out a.json b.json")
     expect outcome.exit_code == 2 and outcome.stdout == "" and outcome.stderr.contains(complaint)
   })
 }
 
-// Starts rig a, and returns as soon as it has measured its load. Nothing after that changes what
-// it's doing, or is logged, so its progress is only saved for its results.
-fn start_unlogged_hold(fields: Str) -> HostProcess {
-  text = program_text(0).replace(`"10s"}`, `"24h", ` + fields + "}")
-  write_file("a.json", text.replace(`"steady_for": "5s"`, `"steady_for": "1h"`))
+// Starts rig a, and returns as soon as it has measured its load. With a long `steady_for` and
+// `log_every`, its progress is then only saved for its results.
+fn start_until_loaded() -> HostProcess {
   let_a_stretch("0.2")
   creep = start_creep("a.json")
   expect becomes_true(1m, () => Lab.rig(0).load == 12000)
@@ -1181,7 +1141,8 @@ fn let_a_stretch(stretch: Str) {
 
 test "the zero and each time to a strain are saved at once, and outlast restarts" with scenarios {
   with_lab(() => {
-    _ = start_unlogged_hold(strain_fields)
+    write_program(0, Fields { ..with_strains, steady_for: "1h", log_every: "24h" })
+    _ = start_until_loaded()
     power_loss()
     zero = saved("a.txt")
         .lines()
@@ -1218,7 +1179,8 @@ test "the zero and each time to a strain are saved at once, and outlast restarts
 test "a specimen that breaks in an outage has ruptured, however soon the outage began"
     with scenarios {
   with_lab(() => {
-    _ = start_unlogged_hold(`"confirm_for": "10s"`)
+    write_program(0, Fields { confirm_for: "10s", steady_for: "1h", log_every: "24h" })
+    _ = start_until_loaded()
     power_loss()
     Lab.set_faults(0, [:broken_specimen])
     wait(5h)
@@ -1234,7 +1196,7 @@ test "a specimen that breaks in an outage has ruptured, however soon the outage 
 
 test "one rig ruptures and one reaches its limit, while the third completes" with scenarios {
   with_lab(() => {
-    add_fields(0, `"gauge_length_mm": 0.1, "stop_at_strain_pct": 0.01`)
+    write_program(0, Fields { gauge_length_mm: 0.1, stop_at_strain_pct: 0.01 })
     creep = start_creep("a.json b.json c.json")
     wait(30s)
     Lab.set_faults(1, [:broken_specimen])
@@ -1247,29 +1209,35 @@ test "one rig ruptures and one reaches its limit, while the third completes" wit
 }
 
 test "a test is only resumed with the same strain fields and confirm_for" with scenarios {
-  (was, now) = each(
-    (`mm": 50`, `mm": 25`),
-    ("0.5, 2]", "0.5, 1, 2]"),
-    (`pct": 1`, `pct": 2`),
-    ("1h", "2h"),
-    ("30s", "31s"),
+  other = each(
+    Fields { ..with_strains, gauge_length_mm: 25 },
+    Fields { ..with_strains, report_strains_pct: [0.1, 0.5, 1, 2] },
+    Fields { ..with_strains, stop_at_strain_pct: 2 },
+    Fields { ..with_strains, rate_over: "2h" },
+    Fields { ..with_strains, confirm_for: "31s" },
   )
   with_lab(() => {
-    add_fields(0, strain_fields)
+    write_program(0, with_strains)
     kill_during_the_holds()
-    add_fields(0, strain_fields.replace(was, now))
+    write_program(0, other)
     outcome = run_command("--out out a.json b.json")
     expect outcome.exit_code == 2 and outcome.stderr.contains("different program")
-    add_fields(0, strain_fields)
+    write_program(0, with_strains)
     expect start_creep("a.json b.json").wait_for_exit(1m) == 0
   })
 }
 
 test "a trip_c that's wrong is refused by name, with its file" with scenarios {
-  trip = each("653", "600", "10000.001", "700.0001", `"hot"`)
+  mistaken = each(
+    Fields { trip_c: 653 },
+    Fields { trip_c: 600 },
+    Fields { trip_c: 10000.001 },
+    Fields { trip_c: 700.0001 },
+    Fields { verbatim: `"trip_c": "hot"` },
+  )
   with_lab(() => {
-    add_fields(0, `"trip_c": 700`)
-    add_fields(1, `"trip_c": ` + trip)
+    write_program(0, Fields { trip_c: 700 })
+    write_program(1, mistaken)
     outcome = run_command("--out out {each("b.json", "a.json b.json")}")
     expect outcome.exit_code == 2 and outcome.stdout == ""
     expect outcome.stderr.contains("trip_c") and outcome.stderr.contains("b.json")
@@ -1278,23 +1246,22 @@ test "a trip_c that's wrong is refused by name, with its file" with scenarios {
 
 test "the lowest and the highest trip_c don't hide another mistake" with scenarios {
   with_lab(() => {
-    add_fields(0, `"trip_c": 653.001`)
-    text = program_text(1).replace("7001", "7000")
-    write_file("b.json", text.replace(`"soak"`, `"trip_c": 10000, "soak"`))
+    write_program(0, Fields { trip_c: 653.001 })
+    write_program(1, Fields { trip_c: 10000, controller: address_of(0) })
     outcome = run_command("--out out a.json b.json")
     expect outcome.exit_code == 2 and outcome.stdout == "" and outcome.stderr.contains("controller")
   })
 }
 
 test "a test is only resumed with the same trip_c" with scenarios {
-  other = each(`"trip_c": 700.001`, `"trip_c": null`)
+  other = each(Fields { trip_c: 700.001 }, Fields { verbatim: `"trip_c": null` })
   with_lab(() => {
-    add_fields(0, `"trip_c": 700`)
+    write_program(0, Fields { trip_c: 700 })
     kill_during_the_holds()
-    add_fields(0, other)
+    write_program(0, other)
     outcome = run_command("--out out a.json b.json")
     expect outcome.exit_code == 2 and outcome.stderr.contains("different program")
-    add_fields(0, `"trip_c": 700`)
+    write_program(0, Fields { trip_c: 700 })
     expect start_creep("a.json b.json").wait_for_exit(1m) == 0
   })
 }
@@ -1302,7 +1269,7 @@ test "a test is only resumed with the same trip_c" with scenarios {
 test "a furnace that overheats is switched off for good, while another rig completes"
     with scenarios {
   with_lab(() => {
-    set_long_soak(`"trip_c": 700`)
+    write_program(0, Fields { soak: "10m", trip_c: 700, alarm_after: none })
     creep = start_creep("a.json b.json")
     wait_to_see(creep, "a: soaking")
     wait(20s)
@@ -1329,7 +1296,8 @@ test "a furnace that overheats is switched off for good, while another rig compl
 test "overheating is saved at once, even in a shutdown, and outlasts a power cut" with scenarios {
   (is_stopped, result) = each((false, "the furnace overheated"), (true, "stopped by a signal"))
   with_lab(() => {
-    creep = start_unlogged_hold(`"trip_c": 700`)
+    write_program(0, Fields { trip_c: 700, steady_for: "1h", log_every: "24h" })
+    creep = start_until_loaded()
     Lab.set_faults(0, [:jammed])
     if is_stopped { creep.signal(:term) }
     let_run(creep, 2s)
@@ -1361,7 +1329,7 @@ fn with_log_locked(scene: fn()) {
 
 test "a locked log doesn't let an overheated test complete after a kill" with scenarios {
   with_lab(() => {
-    use_default_times(hold: "20s")
+    write_program(0, Fields { ..default_times, hold: "20s", trip_c: 700 })
     creep = start_creep("a.json")
     wait_to_see(creep, "counting")
     with_log_locked(() => {
@@ -1393,10 +1361,8 @@ fn saved_row(label: Str) -> Text {
 
 test "a locked log neither holds up the load nor loses the zero" with scenarios {
   with_lab(() => {
-    use_default_times(
-      hold: "20s",
-      more: `, "gauge_length_mm": 50, "log_every": "` + each("5s", "1m") + `"`,
-    )
+    log_every = each("5s", "1m")
+    write_program(0, Fields { ..default_times, hold: "20s", gauge_length_mm: 50, log_every })
     let_a_stretch("0.2")
     wait_to_see(start_creep("a.json"), "soaking")
     with_log_locked(() => {
@@ -1422,8 +1388,7 @@ test "whichever records can't be written, the others are on time, and no row is 
   with_lab(() => {
     // The rigs are a few milliseconds apart, so no time may end just at a poll.
     for rig in 0..2 {
-      text = program_text(rig).replace(`"10s",`, `"9500ms",`).replace(`"5s"`, `"4500ms"`)
-      write_file("{name_of(rig)}.json", text.replace("30s", "129500ms"))
+      write_program(rig, Fields { soak: "9500ms", steady_for: "4500ms", hold: "129500ms" })
     }
 
     creep = start_creep("a.json b.json")
@@ -1487,7 +1452,7 @@ fn let_one_sample_through(creep: HostProcess) {
 test "a hold whose samples slow down has its alarm each minute, until the clock runs"
     with scenarios {
   with_lab(() => {
-    use_default_times(hold: "100h", more: `, "poll_every": "2s"`)
+    write_program(0, Fields { ..default_times, hold: "100h", poll_every: "2s" })
     creep = start_creep("a.json")
     wait_to_see(creep, "counting")
     for _ in 0..9 { let_one_sample_through(creep) }
@@ -1515,7 +1480,7 @@ test "a hold whose samples slow down has its alarm each minute, until the clock 
 test "an alarm that good readings put off comes as they lapse, even during a request"
     with scenarios {
   with_lab(() => {
-    use_default_times(hold: "100h", more: `, "reply_within": "1m"`)
+    write_program(0, Fields { ..default_times, hold: "100h", reply_within: "1m" })
     creep = start_creep("a.json")
     wait_to_see(creep, "counting")
     let_a_read("640")
@@ -1539,7 +1504,7 @@ const heated_again: Str = "the furnace was off or turned down, and is being heat
 
 test "overheating has its own alarm, each minute and on resuming" with scenarios {
   with_lab(() => {
-    use_default_times(hold: "100h")
+    write_program(0, Fields { ..default_times, hold: "100h", trip_c: 700 })
     creep = start_creep("a.json")
     wait_to_see(creep, "counting")
     Lab.set_faults(0, [:jammed])
@@ -1568,7 +1533,13 @@ test "overheating has its own alarm, each minute and on resuming" with scenarios
 
 test "the overheating's alarm neither waits for a request nor cuts one short" with scenarios {
   with_lab(() => {
-    set_times(`"trip_c": 700, "reply_within": "10m", "quiet_after": "10m", "alarm_after": "1h"`)
+    write_program(0, Fields {
+      trip_c: 700,
+      reply_within: "10m",
+      quiet_after: "10m",
+      alarm_after: "1h",
+    })
+
     creep = start_creep("a.json")
     wait_to_see(creep, "counting")
     Lab.set_faults(0, [:jammed])
@@ -1588,8 +1559,8 @@ test "the overheating's alarm neither waits for a request nor cuts one short" wi
 
 test "the overheating's alarm goes on until the furnace is off, and no longer" with scenarios {
   with_lab(() => {
-    set_times(`"trip_c": 700, "alarm_after": "1h"`)
-    write_file("b.json", program_text(1).replace("30s", "100h"))
+    write_program(0, Fields { trip_c: 700, alarm_after: "1h" })
+    write_program(1, Fields { hold: "100h" })
     creep = start_creep("a.json b.json")
     wait_to_see(creep, "a: counting")
     Lab.set_faults(0, [:ignores_cool])
@@ -1606,7 +1577,7 @@ test "the overheating's alarm goes on until the furnace is off, and no longer" w
 
 test "a completed test that overheats as it unloads has the alarm, and code 0" with scenarios {
   with_lab(() => {
-    use_default_times(hold: "5s")
+    write_program(0, Fields { ..default_times, hold: "5s", trip_c: 700 })
     Lab.set_faults(0, [:jammed])
     creep = start_creep("a.json")
     wait_to_see(creep, "complete; unloading")
@@ -1619,7 +1590,7 @@ test "a completed test that overheats as it unloads has the alarm, and code 0" w
 
 test "each time that a furnace is heated again in the hold, there's one alarm" with scenarios {
   with_lab(() => {
-    use_default_times(hold: "30s")
+    write_program(0, default_times)
     wait_to_see(start_creep("a.json"), "counting")
     kill()
     Lab.put(0, FakeRig { ..Lab.rig(0), setpoint: none, temperature: 20, faults: [:ignores_heat] })
@@ -1656,7 +1627,7 @@ test "a furnace that's heated again in a shutdown has the alarm, with quiet sens
 
 // Overheats jammed rig a in its hold. The reply that confirms it also shows the furnace off.
 fn overheat_and_switch_off() -> HostProcess {
-  use_default_times(hold: "100h")
+  write_program(0, Fields { ..default_times, hold: "100h", trip_c: 700 })
   creep = start_creep("a.json")
   wait_to_see(creep, "counting")
   Lab.set_faults(0, [:jammed])
@@ -1711,7 +1682,7 @@ test "alarms from one reply are printed and listed in order, and resuming adds n
 
 test "a value that isn't JSON hides the whole reply, even from the trip" with scenarios {
   with_lab(() => {
-    use_default_times(hold: "30s")
+    write_program(0, Fields { ..default_times, trip_c: 700 })
     creep = start_creep("a.json")
     wait_to_see(creep, "counting")
     let_a_read("900")
@@ -1737,8 +1708,8 @@ test "two programs are refused exactly when they lead to one controller" with sc
   is_same_port = each(true, false)
   with_lab(() => {
     address = "{second}:{if is_same_port { 7000 } else { 7002 }}"
-    write_file("a.json", program_text(0).replace("127.0.0.1", first))
-    write_file("c.json", program_text(2).replace("127.0.0.1:7002", address))
+    write_program(0, Fields { controller: "{first}:7000" })
+    write_program(2, Fields { controller: address })
     creep = start_creep("a.json b.json c.json")
     if is_same_port {
       expect creep.wait_for_exit(5s) == 2 and creep.stderr().contains("two programs are for")
@@ -1750,13 +1721,13 @@ test "two programs are refused exactly when they lead to one controller" with sc
 }
 
 test "a value at its limit is taken, and the one past it is refused" with scenarios {
-  (right, at_limit, past_limit) = each<(Str, Text, Text)>(
-    (": 50,", ": 11879.999,", ": 11880,"),
-    (`"name": "`, `"name": "` + "x".repeat(63), `"name": "` + "y".repeat(64)),
+  (at_limit, past_limit) = each(
+    (Fields { unloaded_within_n: 11879.999 }, Fields { unloaded_within_n: 11880 }),
+    (Fields { name: "x".repeat(64) }, Fields { name: "y".repeat(65) }),
   )
   with_lab(() => {
-    write_file("a.json", program_text(0).replace(right, at_limit))
-    write_file("b.json", program_text(1).replace(right, past_limit))
+    write_program(0, at_limit)
+    write_program(1, past_limit)
     outcome = run_command("--out out a.json b.json")
     expect outcome.exit_code == 2 and outcome.stdout == "" and outcome.stderr.contains("b.json")
   })

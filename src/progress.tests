@@ -3,21 +3,14 @@ import settings
 import system
 import ./bench { Bench, counting, t }
 import ./lab { FakeRig }
+import ./program_file { Fields, default_times, program_text }
 import ./report
-import ./samples { at, long_test }
+import ./samples { at }
 
-// Runs `check` in a folder that's empty, apart from the program of the rig that it's given.
-fn with_rig_a(check: fn(Assignment)) {
-  io.save(
-    "a.json",
-    """
-      \{"name": "a", "controller": "127.0.0.1:7000",
-       "target_c": 650, "band_low_c": 647, "band_high_c": 653, "soak": "10s",
-       "load_n": 12000, "load_tolerance_n": 120, "unloaded_within_n": 50, "hold": "30s",
-       "steady_for": "5s", "alarm_after": "20s", "log_every": "10s"}
-      """,
-  )
-  check(settings.load(() => program.read_all(["a.json"]))[0])
+// Writes rig a's program in the test's folder, and reads it as main does.
+fn rig_a(fields: Fields = Fields {}) -> Assignment {
+  io.save("a.json", program_text(0, fields))
+  settings.load(() => program.read_all(["a.json"]))[0]
 }
 
 with Fs, Disk, FileInfo, FileControl = system.FakeDisk.new()
@@ -39,13 +32,12 @@ fn for_each_changed_bit(contents: [u8], check: fn()) {
 }
 
 test "progress reads back as it was saved, and is damaged if any bit has changed" {
-  with_rig_a(assignment => {
-    rig = counting().rig
-    save(".", assignment, rig)
-    expect resumed_test(assignment)?.ledger == rig.ledger
-    for_each_changed_bit(io.read("a.state"), () => {
-      expect load(".", assignment) fails Unwatched { .. }
-    })
+  assignment = rig_a()
+  rig = counting().rig
+  save(".", assignment, rig)
+  expect resumed_test(assignment)?.ledger == rig.ledger
+  for_each_changed_bit(io.read("a.state"), () => {
+    expect load(".", assignment) fails Unwatched { .. }
   })
 }
 
@@ -62,22 +54,20 @@ fn old_progress(base64: Str = first_format) -> List<u8> {
 }
 
 test "progress in the first format is resumed with its unchanged program" {
-  with_rig_a(assignment => {
-    io.save("a.state", old_progress())
-    expect resumed_test(assignment) is some(rig)
-      and rig.phase is :holding
-      and rig.ledger?.qualified == 16s
-  })
+  assignment = rig_a()
+  io.save("a.state", old_progress())
+  expect resumed_test(assignment) is some(rig)
+    and rig.phase is :holding
+    and rig.ledger?.qualified == 16s
 }
 
 // A panic would end every rig's test.
 test "no changed bit in the first format makes a resumed test panic" {
-  with_rig_a(assignment => {
-    for_each_changed_bit(old_progress(), () => {
-      var rig = (resumed_test(assignment) catch _ { none }) else return
-      rig.resume(rig.updated)
-      expect not rig.is_counting()
-    })
+  assignment = rig_a()
+  for_each_changed_bit(old_progress(), () => {
+    var rig = (resumed_test(assignment) catch _ { none }) else return
+    rig.resume(rig.updated)
+    expect not rig.is_counting()
   })
 }
 
@@ -107,31 +97,28 @@ fn resumed_with_no_load(assignment: Assignment, base64: Str) -> Bench {
 }
 
 test "older progress with qualified time can end in rupture" {
-  with_rig_a(assignment => {
-    var bench = resumed_with_no_load(assignment, broken_in_a_gap)
-    expect bench.finish() == :ruptured and bench.rig.ledger?.qualified == 16s
-    expect bench.rig.rupture.last_loaded == at(41)
-    expect bench.rig.rupture.confirmation.confirmed?.at == at(102)
-  })
+  assignment = rig_a()
+  var bench = resumed_with_no_load(assignment, broken_in_a_gap)
+  expect bench.finish() == :ruptured and bench.rig.ledger?.qualified == 16s
+  expect bench.rig.rupture.last_loaded == at(41)
+  expect bench.rig.rupture.confirmation.confirmed?.at == at(102)
 }
 
 test "so can a running clock in the first format" {
-  with_rig_a(assignment => {
-    io.save("a.state", old_progress())
-    saved = resumed_test(assignment) else panic("it was in its hold")
-    fake = FakeRig { faults: [:broken_specimen], setpoint: 650, demand: 12000 }
-    var bench = Bench { fake, seconds: (saved.updated - at(0)).seconds() + 1 }
-    bench.restart_from(saved)
-    expect bench.finish() == :ruptured and bench.rig.rupture.last_loaded == saved.ledger?.through
-  })
+  assignment = rig_a()
+  io.save("a.state", old_progress())
+  saved = resumed_test(assignment) else panic("it was in its hold")
+  fake = FakeRig { faults: [:broken_specimen], setpoint: 650, demand: 12000 }
+  var bench = Bench { fake, seconds: (saved.updated - at(0)).seconds() + 1 }
+  bench.restart_from(saved)
+  expect bench.finish() == :ruptured and bench.rig.rupture.last_loaded == saved.ledger?.through
 }
 
 test "older progress that never had its load can't" {
-  with_rig_a(assignment => {
-    var bench = resumed_with_no_load(assignment, never_loaded)
-    bench.run(100)
-    expect bench.rig.phase is :holding and bench.rig.alarms.standing == :not_counting
-  })
+  assignment = rig_a()
+  var bench = resumed_with_no_load(assignment, never_loaded)
+  bench.run(100)
+  expect bench.rig.phase is :holding and bench.rig.alarms.standing == :not_counting
 }
 
 // A hold with 1 s of qualified time, as it was saved before programs had a `trip_c`.
@@ -144,21 +131,15 @@ const before_trips: Str = """
   """
 
 test "progress from before trip_c is resumed with its unchanged program, and no other" {
-  with_rig_a(assignment => {
-    io.save("a.state", old_progress(before_trips))
-    with_trip = Assignment {
-      ..assignment,
-      program: program.Program { ..assignment.program, trip: 700 },
-    }
+  assignment = rig_a()
+  io.save("a.state", old_progress(before_trips))
+  expect load(".", rig_a(Fields { trip_c: 700 })) fails error.Error { .. }
 
-    expect load(".", with_trip) fails error.Error { .. }
-
-    saved = resumed_test(assignment) else panic("it was in its hold")
-    expect saved.ledger?.qualified == 1s
-    var bench = counting()
-    bench.restart_from(saved)
-    expect bench.finish() == :completed
-  })
+  saved = resumed_test(assignment) else panic("it was in its hold")
+  expect saved.ledger?.qualified == 1s
+  var bench = counting()
+  bench.restart_from(saved)
+  expect bench.finish() == :completed
 }
 
 // An overheated test that was still unloading, as it was saved before overheating had an alarm.
@@ -172,25 +153,19 @@ const overheated_with_no_alarm: Str = """
   """
 
 test "overheating that an earlier build saved gets its alarm on resuming, and only one" {
-  with_rig_a(assignment => {
-    io.save("a.state", old_progress(overheated_with_no_alarm))
-    with_trip = Assignment {
-      ..assignment,
-      program: program.Program { ..assignment.program, trip: 700 },
-    }
+  assignment = rig_a(Fields { trip_c: 700 })
+  io.save("a.state", old_progress(overheated_with_no_alarm))
+  var bench = Bench { seconds: 100 }
+  bench.restart_from(resumed_test(assignment) else panic("it was unloading"))
+  alarm = "{at(100)}  the furnace has overheated\n"
+  expect report.write("a", bench.rig).ends_with("\nAlarms\n{alarm}")
 
-    var bench = Bench { seconds: 100 }
-    bench.restart_from(resumed_test(with_trip) else panic("it was unloading"))
-    alarm = "{at(100)}  the furnace has overheated\n"
-    expect report.write("a", bench.rig).ends_with("\nAlarms\n{alarm}")
-
-    bench.run(1)
-    bench.restart_from(bench.rig)
-    expect bench.finish() == :overheated
-    overdue = "{at(101)}  unloading is not confirmed, so the furnace is being kept on\n"
-    expect report.write("a", bench.rig).ends_with("\nAlarms\n{alarm}{overdue}")
-    expect bench.reported("Overheated") == "from {at(31)}, reaching 900 C"
-  })
+  bench.run(1)
+  bench.restart_from(bench.rig)
+  expect bench.finish() == :overheated
+  overdue = "{at(101)}  unloading is not confirmed, so the furnace is being kept on\n"
+  expect report.write("a", bench.rig).ends_with("\nAlarms\n{alarm}{overdue}")
+  expect bench.reported("Overheated") == "from {at(31)}, reaching 900 C"
 }
 
 // A jammed test with an alarm of each kind, as it was saved while each kind had its own field.
@@ -204,19 +179,17 @@ const with_three_alarms: Str = """
   """
 
 test "alarms that an earlier build saved are listed once each, with their times and order" {
-  with_rig_a(assignment => {
-    io.save("a.state", old_progress(with_three_alarms))
-    same = Assignment { ..assignment, program: program.Program { ..long_test, trip: 700 } }
-    var bench = Bench { seconds: 300 }
-    bench.restart_from(resumed_test(same) else panic("it was unloading"))
-    expect bench.rig.alarms.standing == :not_unloaded and bench.finish() == :overheated
-    expect report.write("a", bench.rig).ends_with("""
+  assignment = rig_a(Fields { ..default_times, hold: "100h", trip_c: 700, log_every: "10s" })
+  io.save("a.state", old_progress(with_three_alarms))
+  var bench = Bench { seconds: 300 }
+  bench.restart_from(resumed_test(assignment) else panic("it was unloading"))
+  expect bench.rig.alarms.standing == :not_unloaded and bench.finish() == :overheated
+  expect report.write("a", bench.rig).ends_with("""
 
-      Alarms
-      {t(111)}  the furnace has overheated
-      {t(111)}  the furnace was off or turned down, and is being heated again from 900 C
-      {t(171)}  unloading is not confirmed, so the furnace is being kept on
+    Alarms
+    {t(111)}  the furnace has overheated
+    {t(111)}  the furnace was off or turned down, and is being heated again from 900 C
+    {t(171)}  unloading is not confirmed, so the furnace is being kept on
 
-      """)
-  })
+    """)
 }

@@ -11,19 +11,20 @@ sys.path.insert(0, str(pathlib.Path(__file__).resolve().parent.parent / "demo"))
 from rigs import start_rig
 
 
-def start(folder, rigs, hold, times={}, **streams):
+def start(folder, rigs, stdout=subprocess.DEVNULL, stderr=None, **fields):
+    """Runs a very quick program on each rig. `fields` replace or add to the program file's."""
     files = []
     for number, rig in enumerate(rigs):
         files.append(f"{folder}-{number}.json")
         pathlib.Path(files[-1]).write_text(json.dumps({
             "name": f"r{number}", "controller": f"127.0.0.1:{rig.port}",
             "target_c": 650, "band_low_c": 647, "band_high_c": 653, "soak": "300ms",
-            "load_n": 12000, "load_tolerance_n": 120, "unloaded_within_n": 50, "hold": hold,
+            "load_n": 12000, "load_tolerance_n": 120, "unloaded_within_n": 50, "hold": "1s",
             "steady_for": "300ms", "poll_every": "100ms", "quiet_after": "3s", "alarm_after": "5s",
-            **times,
+            **fields,
         }))
-    streams.setdefault("stdout", subprocess.DEVNULL)
-    creep = subprocess.Popen([os.environ["PROGRAM"], "--out", folder, *files], **streams)
+    command = [os.environ["PROGRAM"], "--out", folder, *files]
+    creep = subprocess.Popen(command, stdout=stdout, stderr=stderr)
     atexit.register(creep.kill)
     return creep
 

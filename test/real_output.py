@@ -26,7 +26,7 @@ def closed_pipe():
 
 def a_closed_pipe_and_a_paused_terminal():
     rig = start_rig()
-    creep = start("paused", [rig], "1s", stdout=closed_pipe(), stderr=paused_terminal())
+    creep = start("paused", [rig], stdout=closed_pipe(), stderr=paused_terminal())
     assert creep.wait(timeout=60) == 0 and is_safely_off(rig)
 
 
@@ -36,7 +36,7 @@ def a_closed_pipe_and_each_kind_of_standard_error():
     streams = [os.pipe(), pty.openpty(), sockets, (os.open("errors.txt", os.O_RDONLY), file)]
     for number, (reader, writer) in enumerate(streams):
         os.write(writer, b"earlier ")
-        creep = start(f"closed{number}", [start_rig()], "1s", stdout=closed_pipe(), stderr=writer)
+        creep = start(f"closed{number}", [start_rig()], stdout=closed_pipe(), stderr=writer)
         assert creep.wait(timeout=60) == 0
         printed = os.read(reader, 65536)
         assert printed.startswith(b"earlier "), printed
@@ -45,7 +45,7 @@ def a_closed_pipe_and_each_kind_of_standard_error():
 
 def a_pager_that_reads_one_page():
     rigs = [start_rig() for _ in range(100)]
-    creep = start("pager", rigs, "1s", stdout=subprocess.PIPE)
+    creep = start("pager", rigs, stdout=subprocess.PIPE)
     wait_until(lambda: all(rig.seconds_loaded > 1 and is_safely_off(rig) for rig in rigs))
     os.read(creep.stdout.fileno(), 8192)
     assert creep.wait(timeout=60) == 0, f"it exited with {creep.returncode}"

@@ -13,7 +13,7 @@ from harness import is_safely_off, report, start, start_rig, wait_until
 
 def a_full_lab_with_stuck_rigs_and_nobody_reading():
     rigs = [start_rig() for _ in range(200)]
-    creep = start("lab", rigs, "3s", stdout=subprocess.PIPE)
+    creep = start("lab", rigs, hold="3s", stdout=subprocess.PIPE)
     stuck, working = rigs[:50], rigs[50:]
 
     def stick_once_loaded():
@@ -34,13 +34,13 @@ def a_full_lab_with_stuck_rigs_and_nobody_reading():
 
 def a_kill_and_then_a_shutdown_with_a_jammed_rig():
     jammed, free = rigs = [start_rig(), start_rig()]
-    creep = start("jam", rigs, "1000h")
+    creep = start("jam", rigs, hold="1000h")
     wait_until(lambda: all("counting" in report("jam", n) for n in range(2)))
     creep.kill()
     creep.wait()
 
     # Neither of this run's outputs leads anywhere, as when its terminal has closed.
-    creep = start("jam", rigs, "1000h", stdout=subprocess.PIPE, stderr=subprocess.STDOUT)
+    creep = start("jam", rigs, hold="1000h", stdout=subprocess.PIPE, stderr=subprocess.STDOUT)
     creep.stdout.close()
     wait_until(lambda: all("supervisor down" in report("jam", n) for n in range(2)))
     jammed.is_jammed = True
@@ -54,7 +54,7 @@ def a_kill_and_then_a_shutdown_with_a_jammed_rig():
 
 def a_restart_with_damaged_and_forgotten_progress():
     healthy, emptied, piped, forgotten, huge = rigs = [start_rig() for _ in range(5)]
-    creep = start("mixed", rigs, "5s")
+    creep = start("mixed", rigs, hold="5s")
     wait_until(lambda: all("counting" in report("mixed", n) for n in range(5)))
     creep.kill()
     creep.wait()
@@ -63,8 +63,8 @@ def a_restart_with_damaged_and_forgotten_progress():
     os.mkfifo("mixed/r2.state")
     os.truncate("mixed/r4.state", 1 << 40)  # It's sparse, so it takes no room.
 
-    creep = start("mixed", [healthy, emptied, piped], "5s", stdout=subprocess.PIPE, text=True)
-    output, _ = creep.communicate(timeout=90)
+    creep = start("mixed", [healthy, emptied, piped], hold="5s", stdout=subprocess.PIPE)
+    output = creep.communicate(timeout=90)[0].decode()
     os.remove("mixed/r4.state")
     named = [line.split()[1] for line in output.splitlines() if "may be hot or under load" in line]
     assert creep.returncode == 4 and named == ["r1:", "r2:", "r3:", "r4:"], output
@@ -74,8 +74,8 @@ def a_restart_with_damaged_and_forgotten_progress():
 
 def a_shutdown_during_a_lost_request_with_an_open_thermocouple():
     rig = start_rig()
-    times = {"reply_within": "1h", "quiet_after": "1h", "alarm_after": "1h"}
-    creep = start("lost", [rig], "1000h", times)
+    creep = start("lost", [rig], hold="1000h", reply_within="1h", quiet_after="1h",
+                  alarm_after="1h")
     wait_until(lambda: "counting" in report("lost", 0))
     rig.has_open_thermocouple = True
     wait_until(lambda: "temperature sensor quiet" in report("lost", 0))
@@ -88,10 +88,10 @@ def a_shutdown_during_a_lost_request_with_an_open_thermocouple():
 def a_rupture_during_a_kill_and_a_strain_limit_with_a_very_long_list():
     broken, strained = rigs = [start_rig(), start_rig()]
     fields = {
-        "confirm_for": "500ms", "rate_over": "500ms", "gauge_length_mm": 0.1,
+        "hold": "1000h", "confirm_for": "500ms", "rate_over": "500ms", "gauge_length_mm": 0.1,
         "report_strains_pct": [n / 1000 for n in range(1, 100_001)], "stop_at_strain_pct": 60,
     }
-    creep = start("results", rigs, "1000h", fields)
+    creep = start("results", rigs, **fields)
     wait_until(lambda: all("% per hour" in report("results", n) for n in range(2)))
     creep.kill()
     creep.wait()
@@ -99,7 +99,7 @@ def a_rupture_during_a_kill_and_a_strain_limit_with_a_very_long_list():
 
     broken.is_broken = True
     strained.seconds_loaded += 2000  # That stretches it by over 100%.
-    creep = start("results", rigs, "1000h", fields)
+    creep = start("results", rigs, **fields)
     assert creep.wait(timeout=90) == 1 and all(map(is_safely_off, rigs))
     for number, result in enumerate(["the specimen ruptured", "the strain limit was reached"]):
         text = report("results", number)
@@ -109,8 +109,7 @@ def a_rupture_during_a_kill_and_a_strain_limit_with_a_very_long_list():
 
 def a_full_lab_where_half_of_the_furnaces_run_away():
     rigs = [start_rig() for _ in range(200)]
-    fields = {"trip_c": 700, "confirm_for": "500ms"}
-    creep = start("trip", rigs, "1000h", fields)
+    creep = start("trip", rigs, hold="1000h", trip_c=700, confirm_for="500ms")
     wait_until(lambda: all("counting" in report("trip", n) for n in range(200)))
     jammed, free, steady = rigs[0], rigs[1:100], rigs[100:]
     jammed.is_jammed = True
@@ -133,7 +132,7 @@ def a_full_lab_where_half_of_the_furnaces_run_away():
 
 def a_full_lab_after_a_power_cut_with_some_logs_locked():
     rigs = [start_rig() for _ in range(200)]
-    creep = start("cut", rigs, "1000h")
+    creep = start("cut", rigs, hold="1000h")
     wait_until(lambda: all("counting" in report("cut", n) for n in range(200)))
     creep.kill()
     creep.wait()
@@ -145,7 +144,7 @@ def a_full_lab_after_a_power_cut_with_some_logs_locked():
 
     alarm = "the furnace was off or turned down, and is being heated again from "
     with open("cut.out", "w") as output:
-        creep = start("cut", rigs, "1000h", stdout=output)
+        creep = start("cut", rigs, hold="1000h", stdout=output)
     wait_until(lambda: all(alarm in report("cut", n) for n in range(200)))
     wait_until(lambda: all(rig.setpoint == 650 for rig in rigs))
     for log in logs:
