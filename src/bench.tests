@@ -88,9 +88,10 @@ pub fn Bench.stretch_through(edit self, seconds: Int, stretch_at: fn(Int) -> Int
   }
 }
 
-// Returns what the report has after `label`.
-pub fn Bench.reported(self, label: Str) -> Text {
-  text = report.write("a", @rig)
+pub fn Bench.reported(self, label: Str) -> Text { row_of(report.write("a", @rig), label) }
+
+// Returns what a report has after `label`.
+pub fn row_of(text: Str, label: Str) -> Text {
   [row] = text.lines().filter_map(line => line.strip_prefix("{label}  "))
     else panic("the report has one such row")
   row.trim()

@@ -7,6 +7,7 @@ import server/scenarios {
   DiskFault, HostProcess, becomes_true, kill, main_host, move_clock, power_loss, read_file,
   read_file_bytes, remove_file, run_command, set_disk_fault, start_command, wait, write_file,
 }
+import ./bench { row_of }
 import ./lab { FakeLab, FakeRig, Fault, Lab }
 import ./program_file { Fields, address_of, default_times, name_of, program_text, with_strains }
 
@@ -1144,12 +1145,8 @@ test "the zero and each time to a strain are saved at once, and outlast restarts
     write_program(0, Fields { ..with_strains, steady_for: "1h", log_every: "24h" })
     _ = start_until_loaded()
     power_loss()
-    zero = saved("a.txt")
-        .lines()
-        .first_where(line => line.starts_with("Zero"))
-        .map(line => copy line)
-      else panic("the report has a zero")
-    expect zero.contains("  0.2 mm at ")
+    zero = saved_row("Zero")
+    expect zero.starts_with("0.2 mm at ")
 
     let_a_stretch("0.25")
     second = start_creep("a.json")
@@ -1167,7 +1164,7 @@ test "the zero and each time to a strain are saved at once, and outlast restarts
     let_a_stretch("0.7")
     expect third.wait_for_exit(40s) == 1 and is_safely_off(0)
     expect saved("a.txt").contains("the strain limit was reached; unloaded, furnace off")
-    expect saved("a.txt").contains(zero)
+    expect saved_row("Zero") == zero
 
     report = saved("a.txt")
     again = start_creep("a.json")
@@ -1304,11 +1301,7 @@ test "overheating is saved at once, even in a shutdown, and outlasts a power cut
     let_a_read("900")
     let_run(creep, 12s)
     power_loss()
-    row = saved("a.txt")
-        .lines()
-        .first_where(line => line.starts_with("Overheated"))
-        .map(line => copy line)
-      else panic("the report has the overheating")
+    row = saved_row("Overheated")
     expect row.ends_with(", reaching 900 C")
 
     // Only the progress can show it now.
@@ -1316,7 +1309,7 @@ test "overheating is saved at once, even in a shutdown, and outlasts a power cut
     Lab.set_faults(0, [])
     expect start_creep("a.json").wait_for_exit(10s) == 1 and is_safely_off(0)
     expect saved("a.txt").contains("  {result}; unloaded, furnace off\n")
-    expect saved("a.txt").contains(row)
+    expect saved_row("Overheated") == row
   })
 }
 
@@ -1352,12 +1345,7 @@ test "a locked log doesn't let an overheated test complete after a kill" with sc
 }
 
 // Returns what rig a's saved report has after `label`.
-fn saved_row(label: Str) -> Text {
-  report = saved("a.txt")
-  [row] = report.lines().filter_map(line => line.strip_prefix("{label}  "))
-    else panic("the report has one such row")
-  row.trim()
-}
+fn saved_row(label: Str) -> Text { row_of(saved("a.txt"), label) }
 
 test "a locked log neither holds up the load nor loses the zero" with scenarios {
   with_lab(() => {
