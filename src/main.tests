@@ -1,4 +1,5 @@
-// These tests run the real main on a simulated machine.
+// Runs the real main on a simulated machine. The tests in scenes/ have a file for each subject, and
+// share the helpers here.
 import file_details
 import io
 import time
@@ -7,38 +8,150 @@ import server/scenarios {
   DiskFault, HostProcess, becomes_true, kill, main_host, move_clock, power_loss, read_file,
   read_file_bytes, remove_file, run_command, set_disk_fault, start_command, wait, write_file,
 }
+import ./alarm_words {
+  above_band, has_overheated, heated_again, left_as_it_is, not_counting, not_unloaded, soak_overdue,
+}
 import ./bench { row_of }
 import ./lab { FakeLab, FakeRig, Fault, Lab }
 import ./program_file { Fields, address_of, default_times, name_of, program_text, with_strains }
 
 with Lab = FakeLab {}
 
-fn write_program(rig: Int, fields: Fields = Fields {}) {
-  write_file("{name_of(rig)}.json", program_text(rig, fields))
-}
+// ## Starting a scene, and the program in it
 
-fn with_lab(scene: fn()) {
+pub fn with_lab(scene: fn()) {
   scenarios.run(main, autostart: false, beside: lab.serve, () => {
     for rig in 0..3 { write_program(rig) }
     scene()
   })
 }
 
-fn start_creep(programs: Str) -> HostProcess { start_command("--out out {programs}") }
+pub fn write_program(rig: Int, fields: Fields = Fields {}) {
+  write_file("{name_of(rig)}.json", program_text(rig, fields))
+}
 
-fn wait_to_see(creep: HostProcess, text: Str) {
+pub fn start_creep(programs: Str) -> HostProcess { start_command("--out out {programs}") }
+
+// ## Waiting
+
+pub fn wait_to_see(creep: HostProcess, text: Str) {
   expect becomes_true(2m, () => creep.stdout().contains(text))
 }
 
+// A long `wait` would jump the clock, which a rig takes for a silence.
+pub fn let_run(creep: HostProcess, time: Duration) { expect creep.wait_for_exit(time) is none }
+
+// Expects that `text` is first printed after `time`, to within a poll.
+pub fn expect_after(time: Duration, creep: HostProcess, text: Str) {
+  let_run(creep, time - 1100ms)
+  expect not creep.stdout().contains(text)
+  wait(2200ms)
+  expect creep.stdout().contains(text)
+}
+
+// ## Meddling with a rig or its files
+
+pub fn let_a_read(temperature: Str) {
+  Lab.put(0, FakeRig { ..Lab.rig(0), thermocouple_reads: temperature })
+}
+
+pub fn let_a_stretch(stretch: Str) {
+  Lab.put(0, FakeRig { ..Lab.rig(0), extensometer_reads: stretch })
+}
+
+// Puts a folder in a record's place, so that only that record can't be written.
+pub fn block_record(name: Str) {
+  remove_file("out/{name}")
+  write_file("out/{name}/in_the_way", "")
+}
+
+// ## Killing a run
+
+// Leaves rig a hot and unloaded, with nobody supervising it.
+pub fn kill_during_the_soak() {
+  wait_to_see(start_creep("a.json"), "soaking")
+  kill()
+  expect Lab.rig(0).setpoint == 650
+}
+
+// Leaves rigs a and b hot and loaded, with nobody supervising them.
+pub fn kill_during_the_holds() {
+  _ = start_creep("a.json b.json")
+  wait(30s)
+  kill()
+  expect Lab.rig(0).load == 12000 and Lab.rig(1).load == 12000
+}
+
+// Each stage of a test that can be saved, and how to kill a run there.
+pub table Stage    | faults: List<Fault> | signal_after: Str | kill_after: Str {
+  checking         | [:hangs]            | ""                | "checking"
+  checking_to_stop | [:hangs]            | "checking"        | "signal; checking"
+  left_alone       | [:hangs]            | ""                | "no command was sent"
+  heating          | []                  | ""                | "soaking"
+  loading          | [:ignores_load]     | ""                | "applying the load"
+  holding          | []                  | ""                | "counting"
+  unloading        | [:jammed]           | "counting"        | "signal; unloading"
+  cooling          | [:ignores_cool]     | "counting"        | "switching the furnace off"
+  ended_early      | []                  | "counting"        | "unloaded, furnace off"
+  completed        | []                  | ""                | "unloaded, furnace off"
+}
+
+pub fn kill_b_at(stage: Stage) {
+  Lab.set_faults(1, stage.faults)
+  first = start_creep("b.json")
+  if stage.signal_after != "" {
+    wait_to_see(first, stage.signal_after)
+    first.signal(:term)
+  }
+
+  wait_to_see(first, stage.kill_after)
+  wait(100ms)
+  kill()
+  expect saved("b.txt").contains(stage.kill_after)
+}
+
+// ## What was printed
+
 // Returns what was printed about a rig as it ran, without the times.
-fn messages(creep: HostProcess, name: Str) -> List<Text> {
+pub fn messages(creep: HostProcess, name: Str) -> List<Text> {
   creep.stdout().lines().filter_map(line => copy (try line.cut_text("Z {name}: ").1))
 }
 
-fn is_safely_off(rig: Int) -> Bool {
+pub fn alarms(creep: HostProcess) -> List<Text> {
+  creep.stdout()
+    .lines()
+    .filter(line => line.contains("ALARM"))
+    .map(line => copy line.cut(' ').1 else "")
+}
+
+// ## What was saved, and how the rigs were left
+
+pub fn saved(name: Str) -> Text { read_file("out/{name}") else panic("it hasn't been saved") }
+
+// Returns what rig a's saved report has after `label`.
+pub fn saved_row(label: Str) -> Text { row_of(saved("a.txt"), label) }
+
+// Returns the time and the words of each alarm in rig a's saved report.
+pub fn listed_alarms() -> List<(Moment, Text)> {
+  list = copy (saved("a.txt").cut_text("\nAlarms\n").1 else "")
+  list.lines().map(line => {
+    (at, words) = line.cut_text("  ")
+    (time.parse(at) else panic("it begins with a time"), copy (words else ""))
+  })
+}
+
+// A fake takes a new sample at each request, so this shows even a `read`.
+pub fn rig_and_files(rig: Int) -> (FakeRig, List<List<u8>?>) {
+  files = ["state", "csv", "txt"].map(kind => read_file_bytes("out/{name_of(rig)}.{kind}"))
+  (Lab.rig(rig), files)
+}
+
+pub fn is_safely_off(rig: Int) -> Bool {
   fake = Lab.rig(rig)
   fake.setpoint is none and fake.demand == 0 and fake.load == 0
 }
+
+// ## Whole tests
 
 test "three rigs run their tests at the same time" with scenarios {
   with_lab(() => {
@@ -58,22 +171,6 @@ test "three rigs run their tests at the same time" with scenarios {
         "complete; unloaded, furnace off",
       ]
     }
-  })
-}
-
-test "a stuck rig doesn't delay the others, and carries on once it's mended" with scenarios {
-  fault = each(Fault.hangs, :hangs_up, :babbles, :frozen)
-  with_lab(() => {
-    creep = start_creep("a.json b.json")
-    wait(30s)
-    Lab.set_faults(0, [fault])
-    wait(40s)
-    expect is_safely_off(1) and creep.stdout().contains("b: complete; unloaded, furnace off")
-    expect Lab.rig(0).load == 12000
-
-    Lab.set_faults(0, [])
-    expect creep.wait_for_exit(45s) == 0 and is_safely_off(0)
-    expect creep.stdout().count(" in 2 gaps\n") == 1 and creep.stdout().count(" in 1 gap\n") == 1
   })
 }
 
@@ -128,24 +225,6 @@ test "a furnace that's switched off in the soak stays off, and one that's change
     expect saved("b.txt").contains("  complete; unloaded, furnace off\n")
   })
 }
-
-fn let_a_read(temperature: Str) {
-  Lab.put(0, FakeRig { ..Lab.rig(0), thermocouple_reads: temperature })
-}
-
-// A long `wait` would jump the clock, which a rig takes for a silence.
-fn let_run(creep: HostProcess, time: Duration) { expect creep.wait_for_exit(time) is none }
-
-// Expects that `text` is first printed after `time`, to within a poll.
-fn expect_after(time: Duration, creep: HostProcess, text: Str) {
-  let_run(creep, time - 1100ms)
-  expect not creep.stdout().contains(text)
-  wait(2200ms)
-  expect creep.stdout().contains(text)
-}
-
-const above_band: Str = "the furnace is above its band"
-const soak_overdue: Str = "the soak has not finished in time"
 
 test "a furnace that stays above its band in the soak raises an alarm" with scenarios {
   with_lab(() => {
@@ -283,63 +362,6 @@ test "a signal from before the alarm doesn't give up, even during a long request
   })
 }
 
-test "a lost request costs no more than quiet_after, whatever reply_within is" with scenarios {
-  // The silence after a lost load is long enough for the 10 s soak to start again.
-  (kind, limit) = each(("read", 70s), ("heat", 70s), ("load", 80s), ("unload", 70s))
-  with_lab(() => {
-    write_program(0, Fields { reply_within: "10m", alarm_after: none })
-    Lab.lose_next(0, kind)
-    creep = start_creep("a.json")
-    expect creep.wait_for_exit(limit) == 0 and is_safely_off(0) and Lab.rig(0).to_lose == []
-  })
-}
-
-test "a controller that's slow to switch its furnace off gets all of reply_within" with scenarios {
-  with_lab(() => {
-    write_program(0, Fields { reply_within: "15s", alarm_after: none })
-    Lab.set_faults(0, [:slow_to_cool])
-    creep = start_creep("a.json")
-    expect creep.wait_for_exit(80s) == 0 and Lab.rig(0).commands.count(sent => sent == "cool") == 1
-  })
-}
-
-test "a controller that closes idle connections still gets its commands" with scenarios {
-  with_lab(() => {
-    write_program(0, Fields { poll_every: "4s", quiet_after: "10s", alarm_after: none })
-    Lab.set_faults(0, [:closes_when_idle])
-    expect start_creep("a.json").wait_for_exit(3m) == 0 and is_safely_off(0)
-  })
-}
-
-test "however a connection ends between polls, no request is lost or repeated" with scenarios {
-  fault = each(Fault.closes_when_idle, :forgets_when_idle, :closes_after_reply, :resets_after_reply)
-  seconds = each(1, 4, 20, 60)
-  with_lab(() => {
-    write_program(0, Fields { poll_every: "{seconds}s", quiet_after: "2m", alarm_after: "10m" })
-    Lab.set_faults(0, [fault])
-    creep = start_creep("a.json")
-    expect creep.wait_for_exit(20m) == 0 and not creep.stdout().contains("no reply")
-    expect Lab.rig(0).commands == ["heat", "load", "unload", "unload", "cool"]
-  })
-}
-
-test "a broken sensor is named in the report, and the load cell alone unloads" with scenarios {
-  (fault, cause) = each(
-    (Fault.open_thermocouple, "temperature sensor quiet"),
-    (:no_thermocouple, "temperature sensor quiet"),
-    (:no_extensometer, "stretch sensor quiet"),
-  )
-  with_lab(() => {
-    creep = start_creep("a.json")
-    wait(30s)
-    Lab.set_faults(0, [fault])
-    wait(10s)
-    creep.signal(:term)
-    expect creep.wait_for_exit(10s) == 1 and is_safely_off(0)
-    expect saved("a.txt").ends_with("s  {cause}\n")
-  })
-}
-
 test "an alarm that falls due during a request isn't blamed on the controller" with scenarios {
   with_lab(() => {
     write_program(0, Fields { alarm_after: "9800ms" })
@@ -416,8 +438,6 @@ test "the test goes on if its output is closed" with scenarios {
   })
 }
 
-fn saved(name: Str) -> Text { read_file("out/{name}") else panic("it hasn't been saved") }
-
 fn logged_phases() -> List<Text> {
   saved("a.csv").lines().map(row => copy (row.split(',').get(1) else ""))
 }
@@ -484,12 +504,6 @@ test "a disk that stays bad doesn't hold up a shutdown" with scenarios {
   })
 }
 
-// Puts a folder in a record's place, so that only that record can't be written.
-fn block_record(name: Str) {
-  remove_file("out/{name}")
-  write_file("out/{name}/in_the_way", "")
-}
-
 test "a record that can't be written doesn't cost the other two" with scenarios {
   blocked = each("a.state", "a.csv", "a.txt")
   with_lab(() => {
@@ -502,15 +516,6 @@ test "a record that can't be written doesn't cost the other two" with scenarios 
     if blocked != "a.state" {
       expect run_command("--out out a.json").stdout.contains("has already ended")
     }
-  })
-}
-
-test "two supervisors can't share a folder" with scenarios {
-  with_lab(() => {
-    first = start_creep("a.json")
-    wait(5s)
-    expect start_creep("a.json").wait_for_exit(1s) == 2
-    expect first.wait_for_exit(70s) == 0
   })
 }
 
@@ -560,13 +565,6 @@ test "a shutdown that was killed is finished by the next run" with scenarios {
     Lab.set_faults(0, [])
     expect start_creep("a.json").wait_for_exit(10s) == 1 and is_safely_off(0)
   })
-}
-
-// Leaves rig a hot and unloaded, with nobody supervising it.
-fn kill_during_the_soak() {
-  wait_to_see(start_creep("a.json"), "soaking")
-  kill()
-  expect Lab.rig(0).setpoint == 650
 }
 
 test "a stop soon after a restart switches off the furnace that was left on" with scenarios {
@@ -666,29 +664,6 @@ test "a loaded rig isn't touched without its own program and progress" with scen
   })
 }
 
-// Leaves rigs a and b hot and loaded, with nobody supervising them.
-fn kill_during_the_holds() {
-  _ = start_creep("a.json b.json")
-  wait(30s)
-  kill()
-  expect Lab.rig(0).load == 12000 and Lab.rig(1).load == 12000
-}
-
-fn alarms(creep: HostProcess) -> List<Text> {
-  creep.stdout()
-    .lines()
-    .filter(line => line.contains("ALARM"))
-    .map(line => copy line.cut(' ').1 else "")
-}
-
-// A fake takes a new sample at each request, so this shows even a `read`.
-fn rig_and_files(rig: Int) -> (FakeRig, List<List<u8>?>) {
-  files = ["state", "csv", "txt"].map(kind => read_file_bytes("out/{name_of(rig)}.{kind}"))
-  (Lab.rig(rig), files)
-}
-
-const left_as_it_is: Str = "the rig may be hot or under load, and has been left as it is"
-
 test "a rig with damaged progress is left as it is, and the other resumes" with scenarios {
   with_lab(() => {
     kill_during_the_holds()
@@ -781,34 +756,6 @@ test "a rig that's left out of a rerun has an alarm until its test has ended" wi
     again = start_creep("a.json")
     expect again.wait_for_exit(1s) == 0 and alarms(again) == []
   })
-}
-
-// Each stage of a test that can be saved, and how to kill a run there.
-table Stage        | faults: List<Fault> | signal_after: Str | kill_after: Str {
-  checking         | [:hangs]            | ""                | "checking"
-  checking_to_stop | [:hangs]            | "checking"        | "signal; checking"
-  left_alone       | [:hangs]            | ""                | "no command was sent"
-  heating          | []                  | ""                | "soaking"
-  loading          | [:ignores_load]     | ""                | "applying the load"
-  holding          | []                  | ""                | "counting"
-  unloading        | [:jammed]           | "counting"        | "signal; unloading"
-  cooling          | [:ignores_cool]     | "counting"        | "switching the furnace off"
-  ended_early      | []                  | "counting"        | "unloaded, furnace off"
-  completed        | []                  | ""                | "unloaded, furnace off"
-}
-
-fn kill_b_at(stage: Stage) {
-  Lab.set_faults(1, stage.faults)
-  first = start_creep("b.json")
-  if stage.signal_after != "" {
-    wait_to_see(first, stage.signal_after)
-    first.signal(:term)
-  }
-
-  wait_to_see(first, stage.kill_after)
-  wait(100ms)
-  kill()
-  expect saved("b.txt").contains(stage.kill_after)
 }
 
 test "a left-out rig only passes for safe if its progress shows that it ended" with scenarios {
@@ -942,6 +889,7 @@ table Fate       | faults: List<Fault> | is_stopped: Bool | lasts: Duration {
 }
 
 data Attempt { fate: Fate, is_moved: Bool, has_other_hold: Bool }
+
 type Attempts = List<Attempt> where it.size <= 6
 
 test "however many runs are killed, a furnace is only let go with an alarm" (attempts: Attempts)
@@ -1018,114 +966,6 @@ test "whatever fails, the rigs end unloaded and off, and the reports are honest"
   })
 }
 
-table Mistake     | fields: Fields                            | complaint: Str {
-  target_off_band | Fields { target_c: 660 }                  | "inside the band"
-  negative_load   | Fields { load_n: -12000 }                 | "load_n"
-  loose_unloading | Fields { unloaded_within_n: 11880 }       | "less than load_n"
-  no_hold         | Fields { hold: "0s" }                     | "at least 1ms"
-  no_unit         | Fields { hold: "30" }                     | "hold"
-  slow_polls      | Fields { poll_every: "3s" }               | "twice poll_every"
-  hasty_alarm     | Fields { alarm_after: "4s" }              | "at least quiet_after"
-  misspelled      | Fields { verbatim: `"steady_fro": "5s"` } | "steady_fro"
-  name_is_a_path  | Fields { name: "../b" }                   | "letters, digits"
-  no_port         | Fields { controller: "127.0.0.1" }        | "HOST:PORT"
-  same_name       | Fields { name: "A" }                      | "two programs are for A"
-  same_controller | Fields { controller: address_of(0) }      | "two programs"
-}
-
-test "a mistake in any program is refused before a rig is touched" with scenarios {
-  mistake = each(Mistake.all)
-  with_lab(() => {
-    write_program(1, mistake.fields)
-    outcome = run_command("--out out a.json b.json")
-    expect outcome.exit_code == 2 and outcome.stdout == ""
-    expect outcome.stderr.contains(mistake.complaint)
-  })
-}
-
-test "times that clash, a name that's used twice and a file for a folder are refused"
-    with scenarios {
-  rig7 = Fields { ..default_times, name: "rig7", hold: "100h", trip_c: 700 }
-  (fields, programs, out, complaint) = each(
-    (Fields { ..rig7, poll_every: "2501ms" }, "a.json", "out", "quiet_after"),
-    (
-      Fields { ..rig7, poll_every: "6s", quiet_after: "12s", alarm_after: "11s" },
-      "a.json",
-      "out",
-      "alarm_after",
-    ),
-    (rig7, "a.json b.json", "out", "rig7"),
-    (rig7, "a.json", "taken", "taken"),
-  )
-  with_lab(() => {
-    for rig in 0..2 { write_program(rig, fields) }
-    write_file("taken", "not a folder\n")
-    outcome = run_command("--out {out} {programs}")
-    expect outcome.exit_code == 2 and outcome.stdout == "" and outcome.stderr.contains(complaint)
-  })
-}
-
-test "a soak_within that isn't longer than the soak is refused by name" with scenarios {
-  (limit, programs) = (each("600s", "9m", "soon"), each("a.json", "b.json a.json"))
-  with_lab(() => {
-    write_program(0, Fields { soak: "10m", soak_within: limit, alarm_after: none })
-    write_program(1, Fields { soak_within: "1h" })
-    outcome = run_command("--out out {programs}")
-    expect outcome.exit_code == 2 and outcome.stdout == ""
-    expect outcome.stderr.contains("soak_within")
-  })
-}
-
-test "neither the least soak_within nor damaged progress hides another mistake" with scenarios {
-  (mistaken, complaint) = each(
-    (Fields { controller: address_of(0) }, "127.0.0.1:7000"),
-    (Fields { target_c: 660 }, "target_c"),
-  )
-  with_lab(() => {
-    write_program(0, Fields { soak: "10m", soak_within: "600001ms", alarm_after: none })
-    write_file("out/a.state", "damaged\n")
-    write_program(1, mistaken)
-    outcome = run_command("--out out a.json b.json")
-    expect outcome.exit_code == 2 and outcome.stdout == "" and outcome.stderr.contains(complaint)
-  })
-}
-
-test "a strain field that's wrong or missing is refused by name" with scenarios {
-  gauge = Fields { gauge_length_mm: 50 }
-  (fields, name) = each(
-    (Fields { stop_at_strain_pct: 1 }, "gauge_length_mm"),
-    (Fields { rate_over: "10h" }, "gauge_length_mm"),
-    (Fields { report_strains_pct: [] }, "gauge_length_mm"),
-    (Fields { gauge_length_mm: 0 }, "gauge_length_mm"),
-    (Fields { gauge_length_mm: 50.0001 }, "gauge_length_mm"),
-    (Fields { ..gauge, report_strains_pct: [0.1, 0.5, 0.5] }, "report_strains_pct"),
-    (Fields { ..gauge, report_strains_pct: [0.5, 0.1] }, "report_strains_pct"),
-    (Fields { ..gauge, report_strains_pct: [0, 0.1] }, "report_strains_pct"),
-    (Fields { ..gauge, report_strains_pct: [0.1, 0.1005] }, "report_strains_pct"),
-    (Fields { ..gauge, stop_at_strain_pct: -1 }, "stop_at_strain_pct"),
-    (Fields { ..gauge, stop_at_strain_pct: 1.0001 }, "stop_at_strain_pct"),
-    (Fields { ..gauge, rate_over: "0s" }, "rate_over"),
-  )
-  with_lab(() => {
-    write_program(0, fields)
-    outcome = run_command("--out out a.json")
-    expect outcome.exit_code == 2 and outcome.stdout == "" and outcome.stderr.contains(name)
-  })
-}
-
-test "good strain fields and the least confirm_for don't hide another mistake" with scenarios {
-  (mistaken, complaint) = each(
-    (Fields { confirm_for: "0s" }, "confirm_for"),
-    (Fields { confirm_for: "1ms", controller: address_of(0) }, "127.0.0.1:7000"),
-  )
-  with_lab(() => {
-    write_program(0, with_strains)
-    write_program(1, mistaken)
-    outcome = run_command("--out out a.json b.json")
-    expect outcome.exit_code == 2 and outcome.stdout == "" and outcome.stderr.contains(complaint)
-  })
-}
-
 // Starts rig a, and returns as soon as it has measured its load. With a long `steady_for` and
 // `log_every`, its progress is then only saved for its results.
 fn start_until_loaded() -> HostProcess {
@@ -1134,10 +974,6 @@ fn start_until_loaded() -> HostProcess {
   expect becomes_true(1m, () => Lab.rig(0).load == 12000)
   wait(100ms)
   creep
-}
-
-fn let_a_stretch(stretch: Str) {
-  Lab.put(0, FakeRig { ..Lab.rig(0), extensometer_reads: stretch })
 }
 
 test "the zero and each time to a strain are saved at once, and outlast restarts" with scenarios {
@@ -1221,32 +1057,6 @@ test "a test is only resumed with the same strain fields and confirm_for" with s
     expect outcome.exit_code == 2 and outcome.stderr.contains("different program")
     write_program(0, with_strains)
     expect start_creep("a.json b.json").wait_for_exit(1m) == 0
-  })
-}
-
-test "a trip_c that's wrong is refused by name, with its file" with scenarios {
-  mistaken = each(
-    Fields { trip_c: 653 },
-    Fields { trip_c: 600 },
-    Fields { trip_c: 10000.001 },
-    Fields { trip_c: 700.0001 },
-    Fields { verbatim: `"trip_c": "hot"` },
-  )
-  with_lab(() => {
-    write_program(0, Fields { trip_c: 700 })
-    write_program(1, mistaken)
-    outcome = run_command("--out out {each("b.json", "a.json b.json")}")
-    expect outcome.exit_code == 2 and outcome.stdout == ""
-    expect outcome.stderr.contains("trip_c") and outcome.stderr.contains("b.json")
-  })
-}
-
-test "the lowest and the highest trip_c don't hide another mistake" with scenarios {
-  with_lab(() => {
-    write_program(0, Fields { trip_c: 653.001 })
-    write_program(1, Fields { trip_c: 10000, controller: address_of(0) })
-    outcome = run_command("--out out a.json b.json")
-    expect outcome.exit_code == 2 and outcome.stdout == "" and outcome.stderr.contains("controller")
   })
 }
 
@@ -1344,9 +1154,6 @@ test "a locked log doesn't let an overheated test complete after a kill" with sc
   })
 }
 
-// Returns what rig a's saved report has after `label`.
-fn saved_row(label: Str) -> Text { row_of(saved("a.txt"), label) }
-
 test "a locked log neither holds up the load nor loses the zero" with scenarios {
   with_lab(() => {
     log_every = each("5s", "1m")
@@ -1427,8 +1234,6 @@ fn logged_stretches(name: Str) -> List<Text> {
   saved("{name}.csv").lines().map(row => "{row.cut('.').0} {row.cut_last(',').1 else ""}")
 }
 
-const not_counting: Str = "conditions are bad, and no time is being counted"
-
 // Rig a is polled every 2 s, and only has a new sample at the last poll of these 6 s.
 fn let_one_sample_through(creep: HostProcess) {
   Lab.set_faults(0, [:frozen])
@@ -1486,9 +1291,6 @@ test "an alarm that good readings put off comes as they lapse, even during a req
     expect alarms(creep) == ["a: ALARM: {not_counting}"]
   })
 }
-
-const has_overheated: Str = "the furnace has overheated"
-const heated_again: Str = "the furnace was off or turned down, and is being heated again"
 
 test "overheating has its own alarm, each minute and on resuming" with scenarios {
   with_lab(() => {
@@ -1627,17 +1429,6 @@ fn overheat_and_switch_off() -> HostProcess {
   creep
 }
 
-// Returns the time and the words of each alarm in rig a's saved report.
-fn listed_alarms() -> List<(Moment, Text)> {
-  list = copy (saved("a.txt").cut_text("\nAlarms\n").1 else "")
-  list.lines().map(line => {
-    (at, words) = line.cut_text("  ")
-    (time.parse(at) else panic("it begins with a time"), copy (words else ""))
-  })
-}
-
-const not_unloaded: Str = "unloading is not confirmed, so the furnace is being kept on"
-
 test "alarms from one reply are printed and listed in order, and resuming adds none"
     with scenarios {
   with_lab(() => {
@@ -1665,73 +1456,5 @@ test "alarms from one reply are printed and listed in order, and resuming adds n
       "the alarm has cleared",
       "the furnace overheated; unloaded, furnace off",
     ]
-  })
-}
-
-test "a value that isn't JSON hides the whole reply, even from the trip" with scenarios {
-  with_lab(() => {
-    write_program(0, Fields { ..default_times, trip_c: 700 })
-    creep = start_creep("a.json")
-    wait_to_see(creep, "counting")
-    let_a_read("900")
-    let_a_stretch("nan")
-    let_run(creep, 2m)
-    let_a_read("650")
-    let_a_stretch("0.2")
-    expect creep.wait_for_exit(2m) == 0
-    expect messages(creep, "a").filter(line => line.starts_with("no reply"))
-      == ["no reply from the controller: its reply isn't a status for this request"]
-    expect saved("a.txt").contains("s  controller silent\n")
-    expect listed_alarms().map(listed => listed.1) == [not_counting]
-    expect not creep.stdout().contains("verheated")
-  })
-}
-
-const names_of_this_host: List<Text> = [
-  "127.0.0.1", "localhost", "LocalHost", "[::ffff:127.0.0.1]", "[0:0:0:0:0:ffff:7f00:1]",
-]
-
-test "two programs are refused exactly when they lead to one controller" with scenarios {
-  (first, second) = (each(names_of_this_host), each(names_of_this_host))
-  is_same_port = each(true, false)
-  with_lab(() => {
-    address = "{second}:{if is_same_port { 7000 } else { 7002 }}"
-    write_program(0, Fields { controller: "{first}:7000" })
-    write_program(2, Fields { controller: address })
-    creep = start_creep("a.json b.json c.json")
-    if is_same_port {
-      expect creep.wait_for_exit(5s) == 2 and creep.stderr().contains("two programs are for")
-      expect Lab.rig(0).commands == []
-    } else {
-      expect creep.wait_for_exit(5s) is none and Lab.rig(1).commands == ["heat"]
-    }
-  })
-}
-
-test "a value at its limit is taken, and the one past it is refused" with scenarios {
-  (at_limit, past_limit) = each(
-    (Fields { unloaded_within_n: 11879.999 }, Fields { unloaded_within_n: 11880 }),
-    (Fields { name: "x".repeat(64) }, Fields { name: "y".repeat(65) }),
-  )
-  with_lab(() => {
-    write_program(0, at_limit)
-    write_program(1, past_limit)
-    outcome = run_command("--out out a.json b.json")
-    expect outcome.exit_code == 2 and outcome.stdout == "" and outcome.stderr.contains("b.json")
-  })
-}
-
-test "a program that's inside the folder is refused" with scenarios {
-  with_lab(() => {
-    write_file("out/a.json", program_text(0))
-    outcome = run_command("--out out out/a.json")
-    expect outcome.exit_code == 2 and outcome.stdout == "" and outcome.stderr.contains("a.json")
-  })
-}
-
-test "a missing program is refused" with scenarios {
-  with_lab(() => {
-    expect run_command("--out out").exit_code == 2
-    expect run_command("--out out x.json").exit_code == 2
   })
 }
