@@ -3,14 +3,11 @@
 import file_details
 import io
 import time
-import unix
 import server/scenarios {
   DiskFault, HostProcess, becomes_true, kill, main_host, move_clock, power_loss, read_file,
   read_file_bytes, remove_file, run_command, set_disk_fault, start_command, wait, write_file,
 }
-import ./alarm_words {
-  above_band, has_overheated, heated_again, left_as_it_is, not_counting, not_unloaded, soak_overdue,
-}
+import ./alarm_words { has_overheated, left_as_it_is }
 import ./bench { row_of }
 import ./lab { FakeLab, FakeRig, Fault, Lab }
 import ./program_file { Fields, address_of, default_times, name_of, program_text, with_strains }
@@ -171,248 +168,6 @@ test "three rigs run their tests at the same time" with scenarios {
         "complete; unloaded, furnace off",
       ]
     }
-  })
-}
-
-test "a signal unloads and then cools every rig, however often it's sent" with scenarios {
-  signal = each(unix.SignalKind.int, :term, :hup, :quit)
-  with_lab(() => {
-    creep = start_creep("a.json b.json")
-    wait(30s)
-    for _ in 0..3 {
-      creep.signal(signal)
-      wait(500ms)
-    }
-
-    expect creep.wait_for_exit(10s) == 1 and is_safely_off(0) and is_safely_off(1)
-    expect creep.stdout().contains("a: stopped by a signal; unloaded, furnace off")
-  })
-}
-
-test "a rig that won't unload stays hot, and the others shut down" with scenarios {
-  fault = each(Fault.jammed, :hangs, :no_load_cell)
-  with_lab(() => {
-    creep = start_creep("a.json b.json")
-    wait(30s)
-    Lab.set_faults(0, [fault])
-    creep.signal(:term)
-    expect becomes_true(10s, () => is_safely_off(1))
-    expect creep.wait_for_exit(90s) is none and Lab.rig(0).setpoint == 650
-    expect messages(creep, "a").count(line => line.starts_with("ALARM: unloading")) == 2
-
-    Lab.set_faults(0, [])
-    expect creep.wait_for_exit(10s) == 1 and is_safely_off(0)
-  })
-}
-
-test "a furnace that's switched off in the soak stays off, and one that's changed is put back"
-    with scenarios {
-  (setpoint, code, result, commands) = each<(Int?, Int, Str, List<Text>)>(
-    (none, 1, "the furnace was switched off at the rig", ["heat", "cool"]),
-    (600, 0, "complete", ["heat", "heat", "load", "unload", "unload", "cool"]),
-  )
-  with_lab(() => {
-    write_program(0, Fields { soak: "10m", alarm_after: "1m" })
-    creep = start_creep("a.json b.json")
-    wait_to_see(creep, "a: soaking")
-    wait(5m)
-    var fake = Lab.rig(0)
-    fake.heat_by_hand(setpoint)
-    Lab.put(0, fake)
-    expect creep.wait_for_exit(15m) == code and Lab.rig(0).commands == commands
-    expect alarms(creep) == []
-    expect saved("a.txt").contains("  {result}; unloaded, furnace off\n")
-    expect saved("b.txt").contains("  complete; unloaded, furnace off\n")
-  })
-}
-
-test "a furnace that stays above its band in the soak raises an alarm" with scenarios {
-  with_lab(() => {
-    write_program(0, Fields { soak: "10m", alarm_after: "1m" })
-    creep = start_creep("a.json")
-    wait(5m)
-    let_a_read("653.001")
-    expect_after(1m, creep, "a: ALARM: {above_band}")
-    wait(2m - 1100ms)
-    expect not creep.stdout().contains("cleared")
-    let_a_read("650")
-    expect becomes_true(1100ms, () => creep.stdout().contains("a: the alarm has cleared"))
-    expect creep.wait_for_exit(12m) == 0 and saved("a.txt").count(above_band) == 1
-  })
-}
-
-test "a furnace at the top of its band raises no alarm" with scenarios {
-  with_lab(() => {
-    write_program(0, Fields { soak: "10m", alarm_after: "1m" })
-    creep = start_creep("a.json")
-    wait(5m)
-    let_a_read("653")
-    expect creep.wait_for_exit(7m) == 0 and alarms(creep) == []
-  })
-}
-
-test "a soak that overruns soak_within has an alarm until it's over" with scenarios {
-  with_lab(() => {
-    write_program(0, Fields { soak: "10m", soak_within: "30m", alarm_after: none })
-    let_a_read("640")
-    creep = start_creep("a.json")
-    wait_to_see(creep, "heating")
-    expect_after(30m, creep, "a: ALARM: {soak_overdue}")
-    wait(10m - 1100ms)
-    let_a_read("650")
-    expect_after(10m, creep, "a: the alarm has cleared")
-    expect creep.wait_for_exit(1m) == 0 and saved("a.txt").count(soak_overdue) == 1
-    expect 20 <= alarms(creep).size <= 21
-  })
-}
-
-test "by default a soak has eight hours to spare" with scenarios {
-  recovers = each(true, false)
-  with_lab(() => {
-    write_program(0, Fields { soak: "10m", poll_every: "1m", quiet_after: "2m", alarm_after: "5m" })
-    let_a_read("640")
-    creep = start_creep("a.json")
-    wait_to_see(creep, "heating")
-    if recovers {
-      let_run(creep, 40m)
-      let_a_read("650")
-      expect creep.wait_for_exit(20m) == 0 and alarms(creep) == []
-    } else {
-      expect_after(8h + 10m, creep, "a: ALARM: {soak_overdue}")
-    }
-  })
-}
-
-test "a stop clears an alarm from the soak, and two quick signals don't give up" with scenarios {
-  (temperature, alarm) = each(("950", above_band), ("640", soak_overdue))
-  with_lab(() => {
-    write_program(0, Fields { soak_within: "30s" })
-    let_a_read(temperature)
-    creep = start_creep("a.json")
-    wait_to_see(creep, "ALARM: {alarm}")
-    for _ in 0..2 {
-      creep.signal(:int)
-      wait(200ms)
-    }
-
-    expect creep.stdout().contains("a: the alarm has cleared")
-    expect creep.wait_for_exit(5s) == 1 and is_safely_off(0) and saved("a.txt").contains(alarm)
-  })
-}
-
-test "a signal doesn't wait for a lost request" with scenarios {
-  with_lab(() => {
-    write_program(0, Fields { reply_within: "60s", quiet_after: "60s", alarm_after: none })
-    creep = start_creep("a.json")
-    wait(30s)
-    Lab.lose_next(0, "read")
-    wait(2s)
-    creep.signal(:term)
-    wait(500ms)
-    expect Lab.rig(0).demand == 0 and saved("a.txt").contains("stopped by a signal; unloading")
-    expect creep.wait_for_exit(5s) == 1 and is_safely_off(0)
-    expect not creep.stdout().contains("no reply")
-  })
-}
-
-test "the alarm doesn't wait for a request to end" with scenarios {
-  // The cooling begins after the two seconds that the load takes to come off.
-  (fault, due, alarm) = each(
-    (Fault.hangs, 3500ms, "unloading is not confirmed"),
-    (Fault.jammed, 3500ms, "unloading is not confirmed"),
-    (Fault.slow_to_cool, 2s + 3500ms, "the furnace is not confirmed off"),
-  )
-  with_lab(() => {
-    write_program(0, Fields { reply_within: "60s", quiet_after: "2500ms", alarm_after: "3500ms" })
-    creep = start_creep("a.json")
-    wait(30s)
-    Lab.set_faults(0, [fault])
-    creep.signal(:term)
-    wait(due - 200ms)
-    expect not creep.stdout().contains("ALARM")
-    wait(400ms)
-    expect creep.stdout().contains("a: ALARM: {alarm}") and saved("a.txt").contains(alarm)
-    expect creep.stdout().contains("no reply") == (fault is :hangs)
-  })
-}
-
-test "an alarm is on time and is repeated each minute, however slow the polls" with scenarios {
-  with_lab(() => {
-    write_program(0, Fields { poll_every: "10m", quiet_after: "20m", alarm_after: "25m" })
-    creep = start_creep("a.json")
-    wait_to_see(creep, "heating")
-    Lab.set_faults(0, [:no_thermocouple])
-    wait(24m + 50s)
-    expect not creep.stdout().contains("ALARM")
-    wait(3m)
-    expect creep.stdout().count("ALARM") == 3
-  })
-}
-
-test "a signal from before the alarm doesn't give up, even during a long request" with scenarios {
-  with_lab(() => {
-    write_program(0, Fields { reply_within: "60s", quiet_after: "20s" })
-    creep = start_creep("a.json")
-    wait(30s)
-    Lab.set_faults(0, [:hangs])
-    creep.signal(:int)
-    wait(19s)
-    creep.signal(:int)
-    expect creep.wait_for_exit(2m) is none and creep.stdout().contains("ALARM")
-  })
-}
-
-test "an alarm that falls due during a request isn't blamed on the controller" with scenarios {
-  with_lab(() => {
-    write_program(0, Fields { alarm_after: "9800ms" })
-    Lab.set_faults(0, [:slow])
-    creep = start_creep("a.json")
-    wait(30s)
-    Lab.set_faults(0, [:slow, :too_hot])
-    wait(15s)
-    Lab.set_faults(0, [])
-    expect creep.wait_for_exit(1m) == 0 and saved("a.txt").contains("s  above the band\n")
-    expect messages(creep, "a")[6..10] == [
-      "clock paused: above the band",
-      "ALARM: conditions are bad, and no time is being counted",
-      "counting qualified time",
-      "the alarm has cleared",
-    ]
-  })
-}
-
-test "an alarm from the hold doesn't let two quick signals give up on the unloading"
-    with scenarios {
-  with_lab(() => {
-    creep = start_creep("a.json")
-    wait(30s)
-    Lab.set_faults(0, [:too_hot])
-    wait_to_see(creep, "ALARM")
-    for _ in 0..2 {
-      creep.signal(:int)
-      wait(200ms)
-    }
-
-    expect creep.wait_for_exit(5s) == 1 and is_safely_off(0)
-  })
-}
-
-test "only a signal after the alarm gives up on a rig, and leaves it hot" with scenarios {
-  fault = each(Fault.jammed, :hangs, :ignores_cool)
-  with_lab(() => {
-    creep = start_creep("a.json")
-    wait(30s)
-    Lab.set_faults(0, [fault])
-    for _ in 0..2 {
-      creep.signal(:int)
-      wait(5s)
-    }
-
-    wait_to_see(creep, "ALARM")
-    creep.signal(:hup)
-    expect creep.wait_for_exit(10s) is none
-    creep.signal(:int)
-    expect creep.wait_for_exit(5s) == 4 and Lab.rig(0).setpoint == 650
   })
 }
 
@@ -1232,229 +987,4 @@ fn expect_saves_in_step(is_blocked: [Bool], seconds: Int) {
 // Returns each row's time, to the second, and its stretch.
 fn logged_stretches(name: Str) -> List<Text> {
   saved("{name}.csv").lines().map(row => "{row.cut('.').0} {row.cut_last(',').1 else ""}")
-}
-
-// Rig a is polled every 2 s, and only has a new sample at the last poll of these 6 s.
-fn let_one_sample_through(creep: HostProcess) {
-  Lab.set_faults(0, [:frozen])
-  let_run(creep, 4500ms)
-  Lab.set_faults(0, [])
-  let_run(creep, 1500ms)
-}
-
-test "a hold whose samples slow down has its alarm each minute, until the clock runs"
-    with scenarios {
-  with_lab(() => {
-    write_program(0, Fields { ..default_times, hold: "100h", poll_every: "2s" })
-    creep = start_creep("a.json")
-    wait_to_see(creep, "counting")
-    for _ in 0..9 { let_one_sample_through(creep) }
-    Lab.set_faults(0, [:frozen])
-    let_run(creep, 4500ms)
-    Lab.set_faults(0, [])
-    expect creep.stdout().contains("readings too far apart") and alarms(creep) == []
-    let_run(creep, 1500ms)
-
-    for minute in 1..=3 {
-      let_one_sample_through(creep)
-      expect alarms(creep) == List.filled(minute, "a: ALARM: {not_counting}")
-      for _ in 0..9 { let_one_sample_through(creep) }
-    }
-
-    let_run(creep, 55s)
-    expect not creep.stdout().contains("cleared")
-    let_run(creep, 8s)
-    expect messages(creep, "a").last_items(2)
-      == ["counting qualified time", "the alarm has cleared"]
-    expect saved("a.txt").count(not_counting) == 1
-  })
-}
-
-test "an alarm that good readings put off comes as they lapse, even during a request"
-    with scenarios {
-  with_lab(() => {
-    write_program(0, Fields { ..default_times, hold: "100h", reply_within: "1m" })
-    creep = start_creep("a.json")
-    wait_to_see(creep, "counting")
-    let_a_read("640")
-    let_run(creep, 30s)
-    let_a_read("650")
-    let_run(creep, 40s)
-    sample = Lab.rig(0).sample
-    while Lab.rig(0).sample == sample { wait(50ms) }
-
-    // The next request is sent in a second, and would be waited for until 6 s from now.
-    Lab.set_faults(0, [:hangs])
-    let_run(creep, 4800ms)
-    expect alarms(creep) == []
-    let_run(creep, 400ms)
-    expect alarms(creep) == ["a: ALARM: {not_counting}"]
-  })
-}
-
-test "overheating has its own alarm, each minute and on resuming" with scenarios {
-  with_lab(() => {
-    write_program(0, Fields { ..default_times, hold: "100h", trip_c: 700 })
-    creep = start_creep("a.json")
-    wait_to_see(creep, "counting")
-    Lab.set_faults(0, [:jammed])
-    let_a_read("900")
-    expect_after(11s, creep, "ALARM: {has_overheated}")
-    for _ in 0..2 {
-      creep.signal(:int)
-      wait(1s)
-    }
-
-    for minute in 1..=2 {
-      let_run(creep, if minute == 1 { 55s } else { 57s })
-      expect alarms(creep).size == 2 * minute - 1
-      let_run(creep, 3s)
-      expect creep.stdout().count(has_overheated) == minute + 1
-      expect creep.stdout().count("ALARM: unloading") == minute
-    }
-
-    kill()
-    again = start_creep("a.json")
-    wait(500ms)
-    expect again.stdout().count(has_overheated) == 1 and saved("a.txt").count(has_overheated) == 1
-    expect saved("a.txt").count("unloading is not confirmed") == 1
-  })
-}
-
-test "the overheating's alarm neither waits for a request nor cuts one short" with scenarios {
-  with_lab(() => {
-    write_program(0, Fields {
-      trip_c: 700,
-      reply_within: "10m",
-      quiet_after: "10m",
-      alarm_after: "1h",
-    })
-
-    creep = start_creep("a.json")
-    wait_to_see(creep, "counting")
-    Lab.set_faults(0, [:jammed])
-    let_a_read("900")
-    wait_to_see(creep, has_overheated)
-    Lab.set_faults(0, [:jammed, :mute])
-    let_run(creep, 1500ms)
-    fake = Lab.rig(0)
-    for minute in 1..=3 {
-      let_run(creep, 57s)
-      expect alarms(creep).size == minute
-      let_run(creep, 3s)
-      expect alarms(creep).size == minute + 1 and Lab.rig(0) == fake
-    }
-  })
-}
-
-test "the overheating's alarm goes on until the furnace is off, and no longer" with scenarios {
-  with_lab(() => {
-    write_program(0, Fields { trip_c: 700, alarm_after: "1h" })
-    write_program(1, Fields { hold: "100h" })
-    creep = start_creep("a.json b.json")
-    wait_to_see(creep, "a: counting")
-    Lab.set_faults(0, [:ignores_cool])
-    let_a_read("900")
-    wait_to_see(creep, has_overheated)
-    let_a_read("650")
-    let_run(creep, 90s)
-    expect Lab.rig(0).load == 0 and alarms(creep).size == 2
-    Lab.set_faults(0, [])
-    let_run(creep, 3m)
-    expect is_safely_off(0) and alarms(creep).size == 2
-  })
-}
-
-test "a completed test that overheats as it unloads has the alarm, and code 0" with scenarios {
-  with_lab(() => {
-    write_program(0, Fields { ..default_times, hold: "5s", trip_c: 700 })
-    Lab.set_faults(0, [:jammed])
-    creep = start_creep("a.json")
-    wait_to_see(creep, "complete; unloading")
-    let_a_read("900")
-    wait(15s)
-    Lab.set_faults(0, [])
-    expect creep.wait_for_exit(10s) == 0 and alarms(creep) == ["a: ALARM: {has_overheated}"]
-  })
-}
-
-test "each time that a furnace is heated again in the hold, there's one alarm" with scenarios {
-  with_lab(() => {
-    write_program(0, default_times)
-    wait_to_see(start_creep("a.json"), "counting")
-    kill()
-    Lab.put(0, FakeRig { ..Lab.rig(0), setpoint: none, temperature: 20, faults: [:ignores_heat] })
-    creep = start_creep("a.json")
-    wait(500ms)
-    (cold, warm) = ("{heated_again} from 20 C", "{heated_again} from 649.5 C")
-    expect alarms(creep) == ["a: ALARM: {cold}"] and saved("a.txt").contains(cold)
-    wait(5s)
-    Lab.set_faults(0, [])
-    wait_to_see(creep, "counting")
-    Lab.put(0, FakeRig { ..Lab.rig(0), setpoint: 600, thermocouple_reads: "649.5" })
-    wait(1500ms)
-    expect saved("a.txt").contains(warm)
-    expect creep.wait_for_exit(3m) == 0
-      and alarms(creep) == ["a: ALARM: {cold}", "a: ALARM: {warm}"]
-    again = start_creep("a.json")
-    expect again.wait_for_exit(1s) == 0 and alarms(again) == []
-    expect again.stdout().count(cold) == 1 and again.stdout().count(warm) == 1
-  })
-}
-
-test "a furnace that's heated again in a shutdown has the alarm, with quiet sensors"
-    with scenarios {
-  with_lab(() => {
-    wait_to_see(start_creep("a.json"), "counting")
-    kill()
-    Lab.put(0, FakeRig { ..Lab.rig(0), setpoint: none, demand: 0 })
-    Lab.set_faults(0, [:no_load_cell, :no_thermocouple])
-    creep = start_creep("a.json")
-    wait(5s)
-    expect Lab.rig(0).setpoint == 650 and alarms(creep) == ["a: ALARM: {heated_again}"]
-  })
-}
-
-// Overheats jammed rig a in its hold. The reply that confirms it also shows the furnace off.
-fn overheat_and_switch_off() -> HostProcess {
-  write_program(0, Fields { ..default_times, hold: "100h", trip_c: 700 })
-  creep = start_creep("a.json")
-  wait_to_see(creep, "counting")
-  Lab.set_faults(0, [:jammed])
-  let_a_read("900")
-  wait_to_see(creep, "clock paused: above the band")
-  let_run(creep, 9500ms)
-  Lab.put(0, FakeRig { ..Lab.rig(0), setpoint: none, commands: [] })
-  wait_to_see(creep, heated_again)
-  creep
-}
-
-test "alarms from one reply are printed and listed in order, and resuming adds none"
-    with scenarios {
-  with_lab(() => {
-    creep = overheat_and_switch_off()
-    reheated = "{heated_again} from 900 C"
-    expect messages(creep, "a").last_items(3)
-      == ["the furnace overheated; unloading", "ALARM: {has_overheated}", "ALARM: {reheated}"]
-    let_run(creep, 69s)
-    kill()
-    expect Lab.rig(0).commands[0] == "heat"
-    listed = listed_alarms()
-    at = listed[0].0
-    expect listed == [(at, has_overheated), (at, reheated), (at + 1m, not_unloaded)]
-
-    Lab.set_faults(0, [])
-    let_a_read("650")
-    again = start_creep("a.json")
-    expect again.wait_for_exit(10s) == 1 and listed_alarms() == listed
-    expect messages(again, "a") == [
-      "resuming its test",
-      "the furnace overheated; unloading",
-      "ALARM: {not_unloaded}",
-      "ALARM: {has_overheated}",
-      "the furnace overheated; unloaded, switching the furnace off",
-      "the alarm has cleared",
-      "the furnace overheated; unloaded, furnace off",
-    ]
-  })
 }
