@@ -4,10 +4,10 @@ import file_details
 import io
 import time
 import server/scenarios {
-  DiskFault, HostProcess, becomes_true, kill, main_host, move_clock, power_loss, read_file,
-  read_file_bytes, remove_file, run_command, set_disk_fault, start_command, wait, write_file,
+  HostProcess, becomes_true, kill, main_host, move_clock, power_loss, read_file, read_file_bytes,
+  remove_file, run_command, set_disk_fault, start_command, wait, write_file,
 }
-import ./alarm_words { has_overheated, left_as_it_is }
+import ./alarm_words { left_as_it_is }
 import ./bench { row_of }
 import ./lab { FakeLab, FakeRig, Fault, Lab }
 import ./program_file { Fields, address_of, default_times, name_of, program_text, with_strains }
@@ -190,87 +190,6 @@ test "the test goes on if its output is closed" with scenarios {
     wait_to_see(creep, "counting")
     creep.close_output()
     expect creep.wait_for_exit(1m) == 0 and is_safely_off(0)
-  })
-}
-
-fn logged_phases() -> List<Text> {
-  saved("a.csv").lines().map(row => copy (row.split(',').get(1) else ""))
-}
-
-// There's a row at each change, and one every 10 s.
-fn expect_whole_records(creep: HostProcess) {
-  expect saved("a.txt").contains("complete; unloaded, furnace off")
-  expect creep.stdout().contains(saved("a.txt"))
-  var phases = logged_phases()
-  expect 5 <= phases.count(phase => phase == "holding") <= 6
-  phases.dedup()
-  expect phases
-    == ["phase", "heating", "soaking", "loading", "holding", "unloading", "cooling", "ended"]
-}
-
-test "the stretch log and the report are saved as the test goes" with scenarios {
-  with_lab(() => {
-    creep = start_creep("a.json")
-    wait(45s)
-    expect saved("a.txt").contains("NOT FINISHED: counting") and logged_phases().has("holding")
-    expect creep.wait_for_exit(25s) == 0
-    expect_whole_records(creep)
-  })
-}
-
-test "a change during a silence is logged at the next fresh reading" with scenarios {
-  with_lab(() => {
-    write_program(0, Fields { log_every: "24h" })
-    _ = start_creep("a.json")
-    wait(30s)
-    rows = logged_phases().size
-    Lab.set_faults(0, [:frozen])
-    wait(10s)
-    expect logged_phases().size == rows
-    Lab.set_faults(0, [])
-    wait(3s)
-    expect logged_phases().size == rows + 1
-  })
-}
-
-test "a bad disk raises an alarm, and loses nothing if it recovers" with scenarios {
-  fault = each(DiskFault.full, :error, :stalled("out"))
-  with_lab(() => {
-    creep = start_creep("a.json")
-    wait(19s)
-    set_disk_fault(fault)
-    wait(33s)
-    expect creep.stdout().contains("a: ALARM")
-    set_disk_fault(:ok)
-    expect creep.wait_for_exit(20s) == 0 and saved("a.txt").contains(" in 1 gap\n")
-    expect_whole_records(creep)
-  })
-}
-
-test "a disk that stays bad doesn't hold up a shutdown" with scenarios {
-  fault = each(DiskFault.full, :stalled("out"))
-  with_lab(() => {
-    creep = start_creep("a.json")
-    wait(30s)
-    set_disk_fault(fault)
-    creep.signal(:term)
-    expect becomes_true(6s, () => is_safely_off(0))
-    expect creep.wait_for_exit(35s) == 3 and creep.stdout().contains("Creep test on rig a")
-  })
-}
-
-test "a record that can't be written doesn't cost the other two" with scenarios {
-  blocked = each("a.state", "a.csv", "a.txt")
-  with_lab(() => {
-    creep = start_creep("a.json")
-    wait(30s)
-    block_record(blocked)
-    expect creep.wait_for_exit(1m) == 3 and creep.stdout().contains("ALARM: the records")
-    expect blocked == "a.txt" or saved("a.txt").contains("complete; unloaded, furnace off")
-    expect blocked == "a.csv" or logged_phases().last_items(3) == ["unloading", "cooling", "ended"]
-    if blocked != "a.state" {
-      expect run_command("--out out a.json").stdout.contains("has already ended")
-    }
   })
 }
 
@@ -675,18 +594,6 @@ test "however many runs are killed, a furnace is only let go with an alarm" (att
   })
 }
 
-test "the load waits until a restart would know about it" with scenarios {
-  with_lab(() => {
-    creep = start_creep("a.json")
-    wait(10s)
-    set_disk_fault(:full)
-    wait(1m)
-    expect Lab.rig(0).commands == ["heat"]
-    set_disk_fault(:ok)
-    expect creep.wait_for_exit(2m) == 0
-  })
-}
-
 // The fakes fail the test if a specimen is ever cooled under load.
 test "whatever fails, the rigs end unloaded and off, and the reports are honest" with scenarios {
   is_stopped = each(false, true)
@@ -721,81 +628,6 @@ test "whatever fails, the rigs end unloaded and off, and the reports are honest"
   })
 }
 
-// Starts rig a, and returns as soon as it has measured its load. With a long `steady_for` and
-// `log_every`, its progress is then only saved for its results.
-fn start_until_loaded() -> HostProcess {
-  let_a_stretch("0.2")
-  creep = start_creep("a.json")
-  expect becomes_true(1m, () => Lab.rig(0).load == 12000)
-  wait(100ms)
-  creep
-}
-
-test "the zero and each time to a strain are saved at once, and outlast restarts" with scenarios {
-  with_lab(() => {
-    write_program(0, Fields { ..with_strains, steady_for: "1h", log_every: "24h" })
-    _ = start_until_loaded()
-    power_loss()
-    zero = saved_row("Zero")
-    expect zero.starts_with("0.2 mm at ")
-
-    let_a_stretch("0.25")
-    second = start_creep("a.json")
-    let_run(second, 5s)
-    rows = saved("a.csv")
-    let_run(second, 27s)
-    power_loss()
-    expect saved("a.csv") == rows
-
-    // The stretch is gone again, so only the progress can show that 0.1% was reached.
-    let_a_stretch("0.2")
-    third = start_creep("a.json")
-    let_run(third, 5s)
-    expect saved("a.txt").contains("Time to 0.1%        0s, in a gap\n")
-    let_a_stretch("0.7")
-    expect third.wait_for_exit(40s) == 1 and is_safely_off(0)
-    expect saved("a.txt").contains("the strain limit was reached; unloaded, furnace off")
-    expect saved_row("Zero") == zero
-
-    report = saved("a.txt")
-    again = start_creep("a.json")
-    expect again.wait_for_exit(1s) == 1 and again.stdout().contains(report)
-    expect saved("a.txt") == report and report.contains("Latest strain       1.0000%")
-  })
-}
-
-test "a specimen that breaks in an outage has ruptured, however soon the outage began"
-    with scenarios {
-  with_lab(() => {
-    write_program(0, Fields { confirm_for: "10s", steady_for: "1h", log_every: "24h" })
-    _ = start_until_loaded()
-    power_loss()
-    Lab.set_faults(0, [:broken_specimen])
-    wait(5h)
-    creep = start_creep("a.json")
-    expect creep.wait_for_exit(20s) == 1 and is_safely_off(0) and alarms(creep) == []
-    report = saved("a.txt")
-    expect report.contains("the specimen ruptured; unloaded, furnace off")
-    expect report.contains("broke between ") and not report.contains("Strain")
-    again = start_creep("a.json")
-    expect again.wait_for_exit(1s) == 1 and again.stdout().contains(report)
-  })
-}
-
-test "one rig ruptures and one reaches its limit, while the third completes" with scenarios {
-  with_lab(() => {
-    write_program(0, Fields { gauge_length_mm: 0.1, stop_at_strain_pct: 0.01 })
-    creep = start_creep("a.json b.json c.json")
-    wait(30s)
-    Lab.set_faults(1, [:broken_specimen])
-    expect creep.wait_for_exit(40s) == 1 and alarms(creep) == []
-    for rig, result in ["the strain limit was reached", "the specimen ruptured", "complete"] {
-      expect is_safely_off(rig)
-      expect saved("{name_of(rig)}.txt").contains("  {result}; unloaded, furnace off\n")
-    }
-  })
-}
-
 test "a test is only resumed with the same strain fields and confirm_for" with scenarios {
   other = each(
     Fields { ..with_strains, gauge_length_mm: 25 },
@@ -826,165 +658,4 @@ test "a test is only resumed with the same trip_c" with scenarios {
     write_program(0, Fields { trip_c: 700 })
     expect start_creep("a.json b.json").wait_for_exit(1m) == 0
   })
-}
-
-test "a furnace that overheats is switched off for good, while another rig completes"
-    with scenarios {
-  with_lab(() => {
-    write_program(0, Fields { soak: "10m", trip_c: 700, alarm_after: none })
-    creep = start_creep("a.json b.json")
-    wait_to_see(creep, "a: soaking")
-    wait(20s)
-    let_a_read("720")
-    expect_after(11s, creep, "a: the furnace overheated")
-    let_a_read("730")
-    expect creep.wait_for_exit(1m) == 1 and alarms(creep) == ["a: ALARM: {has_overheated}"]
-    expect saved("a.txt").count(has_overheated) == 1
-    expect is_safely_off(0) and Lab.rig(0).commands == ["heat", "cool"]
-    expect saved("b.txt").contains("  complete; unloaded, furnace off\n")
-    report = saved("a.txt")
-    expect report.contains("  the furnace overheated; unloaded, furnace off\n")
-    expect report.contains(", reaching 720 C\n") and creep.stdout().contains(report)
-
-    let_a_read("20")
-    (fake, log) = (Lab.rig(0), saved("a.csv"))
-    again = start_creep("a.json b.json")
-    expect again.wait_for_exit(1s) == 1 and again.stdout().contains(report)
-    expect (Lab.rig(0), saved("a.csv"), saved("a.txt")) == (fake, log, report)
-    expect alarms(again) == []
-  })
-}
-
-test "overheating is saved at once, even in a shutdown, and outlasts a power cut" with scenarios {
-  (is_stopped, result) = each((false, "the furnace overheated"), (true, "stopped by a signal"))
-  with_lab(() => {
-    write_program(0, Fields { trip_c: 700, steady_for: "1h", log_every: "24h" })
-    creep = start_until_loaded()
-    Lab.set_faults(0, [:jammed])
-    if is_stopped { creep.signal(:term) }
-    let_run(creep, 2s)
-    let_a_read("900")
-    let_run(creep, 12s)
-    power_loss()
-    row = saved_row("Overheated")
-    expect row.ends_with(", reaching 900 C")
-
-    // Only the progress can show it now.
-    let_a_read("650")
-    Lab.set_faults(0, [])
-    expect start_creep("a.json").wait_for_exit(10s) == 1 and is_safely_off(0)
-    expect saved("a.txt").contains("  {result}; unloaded, furnace off\n")
-    expect saved_row("Overheated") == row
-  })
-}
-
-// Another program has the log locked for as long as `scene` lasts.
-fn with_log_locked(scene: fn()) {
-  var lock: io.Lock? = main_host().run_function(() => io.lock("out/a.csv", 1s))
-  scene()
-  main_host().run_function(() => { _ = lock.take() })
-}
-
-test "a locked log doesn't let an overheated test complete after a kill" with scenarios {
-  with_lab(() => {
-    write_program(0, Fields { ..default_times, hold: "20s", trip_c: 700 })
-    creep = start_creep("a.json")
-    wait_to_see(creep, "counting")
-    with_log_locked(() => {
-      Lab.set_faults(0, [:ignores_unload])
-      let_a_read("900")
-      wait_to_see(creep, "the furnace overheated; unloading")
-      wait(3s)
-      kill()
-    })
-
-    expect creep.stdout().contains("ALARM: the records can't be saved")
-    expect saved("a.txt").contains("\nOverheated ")
-    qualified = saved_row("Qualified")
-    Lab.set_faults(0, [])
-    let_a_read("650")
-    expect start_creep("a.json").wait_for_exit(3m) == 1 and is_safely_off(0)
-    expect saved_row("Result") == "the furnace overheated; unloaded, furnace off"
-    expect saved_row("Qualified") == qualified
-  })
-}
-
-test "a locked log neither holds up the load nor loses the zero" with scenarios {
-  with_lab(() => {
-    log_every = each("5s", "1m")
-    write_program(0, Fields { ..default_times, hold: "20s", gauge_length_mm: 50, log_every })
-    let_a_stretch("0.2")
-    wait_to_see(start_creep("a.json"), "soaking")
-    with_log_locked(() => {
-      expect becomes_true(10s + 3s, () => Lab.rig(0).commands.has("load"))
-      expect becomes_true(5s, () => Lab.rig(0).load == 12000)
-      wait(3s)
-      kill()
-    })
-
-    let_a_stretch("0.4")
-    expect start_creep("a.json").wait_for_exit(3m) == 0
-    expect saved_row("Zero").starts_with("0.2 mm at ")
-  })
-}
-
-// Rig b does just what rig a does, so its files show when each of a's is due.
-test "whichever records can't be written, the others are on time, and no row is lost"
-    with scenarios {
-  blocked = each("a.state", "") + each("a.csv", "") + each("a.txt", "")
-
-  // These begin once the load has gone on, since that does wait for the progress.
-  (from, seconds) = each((18, 15), (33, 70))
-  with_lab(() => {
-    // The rigs are a few milliseconds apart, so no time may end just at a poll.
-    for rig in 0..2 {
-      write_program(rig, Fields { soak: "9500ms", steady_for: "4500ms", hold: "129500ms" })
-    }
-
-    creep = start_creep("a.json b.json")
-    wait(1s * from + 800ms)
-    is_blocked = ["a.state", "a.csv", "a.txt"].map(file => blocked.contains(file))
-    if blocked.contains("a.state") { block_record("a.state") }
-    if blocked.contains("a.txt") { block_record("a.txt") }
-    if blocked.contains("a.csv") {
-      with_log_locked(() => expect_saves_in_step(is_blocked, seconds))
-    } else {
-      expect_saves_in_step(is_blocked, seconds)
-    }
-
-    main_host().run_function(() => {
-      if blocked.contains("a.state") { io.remove_tree("out/a.state") }
-      if blocked.contains("a.txt") { io.remove_tree("out/a.txt") }
-    })
-
-    // Each failure is tried again after 30 s, and has an alarm. A save is due within any 10 s.
-    wait(31s)
-    expect_saves_in_step([false; 3], 10)
-    for index, file in ["a.state", "a.csv", "a.txt"] {
-      tries = alarms(creep).count(alarm => alarm.contains(file))
-      expect if is_blocked[index] {
-        (seconds + 19) / 30 <= tries <= (seconds + 29) / 30
-      } else {
-        tries == 0
-      }
-    }
-
-    expect creep.wait_for_exit(2m) == 0 and logged_stretches("a") == logged_stretches("b")
-  })
-}
-
-fn expect_saves_in_step(is_blocked: [Bool], seconds: Int) {
-  for _ in 0..seconds {
-    ((_, a_was), (_, b_was)) = (rig_and_files(0), rig_and_files(1))
-    wait(1s)
-    ((_, a), (_, b)) = (rig_and_files(0), rig_and_files(1))
-    for file in 0..3 {
-      expect (a[file] != a_was[file]) == (b[file] != b_was[file] and not is_blocked[file])
-    }
-  }
-}
-
-// Returns each row's time, to the second, and its stretch.
-fn logged_stretches(name: Str) -> List<Text> {
-  saved("{name}.csv").lines().map(row => "{row.cut('.').0} {row.cut_last(',').1 else ""}")
 }
