@@ -31,8 +31,7 @@ None.
 - Host names are looked up at the start, for 2 s at most, to see whether two lead to one address.
   One that can't be looked up is only compared by its spelling.
 - A rig is left alone, with an alarm that's printed once, if it's under load when a new test starts
-  or gives no fresh reading of its load within `alarm_after`. It isn't switched off, however hot it
-  is. Running the command again retries it.
+  or gives no fresh reading of its load within `alarm_after`. Running the command again retries it.
 - A rig that's stopped during its first check gets `quiet_after` to pass it, and then its furnace is
   switched off, since an earlier run may have left it on. Otherwise it's left alone.
 
@@ -43,8 +42,8 @@ None.
   one, as part of the same try. A connection that has been idle for over 10 s isn't used again.
 - A signal, or an alarm that falls due, cuts short the request that's in flight. That isn't counted
   as a silence.
-- A furnace that goes off or down under load is set to its target again, unless this test never
-  heated it. One that's turned up under load is left up.
+- A furnace that's turned down under load is set to its target again, and one that's turned up is
+  left up. A specimen that this test never heated isn't heated in order to unload it.
 - A furnace that's off when the load has been requested, but not taken, ends the test as switched
   off. That's how it looks if it's switched off in the soak's last poll.
 - A load that's changed at the rig is never put back. A killed run's `unload` that arrives after the
@@ -53,7 +52,8 @@ None.
   behind a lost reply or a restart, may have been released. So that ends the test too.
 
 **The clock**
-- Each reading has to have all three sensors to count, in the soak too.
+- Each reading has to have all three sensors to count, in the soak too. An unloading only needs the
+  load sensor.
 - Every hold begins with a gap, while the load goes on and the readings become steady. A soak that
   has to be done again, after a restart or a silence just before the load, is part of that gap.
 - A gap runs from the last good reading to the end of `steady_for`. Its causes are the first thing
@@ -65,12 +65,13 @@ None.
   step back, it's taken as a correction, and adds just over `quiet_after`.
 
 **Results**
-- Overheating is looked for from the reading that passes the first check until the furnace is off.
+- Overheating is looked for from the very reading that passes the first check, and all through a
+  shutdown.
 - A specimen that breaks before a fresh reading has its load within tolerance is a gap, with its
   alarm. A load further below zero than `unloaded_within_n` isn't a rupture, and counts as having
   measured more.
 - If one reading gives several reasons to stop, the result is the first of these: the hold is
-  complete, something was changed at the rig, rupture, the strain limit, overheating. What else it
+  complete, something was changed or refused at the rig, rupture, the strain limit. What else it
   confirms is still reported.
 - Strains and rates are worked out exactly, and only rounded for the report, with halves going to
   the even digit. Either may be negative, and the minimum rate is then the most negative.
@@ -91,7 +92,8 @@ None.
 **Records**
 - The log has a row at each `log_every`, and at each change in what a rig is doing or in its
   standing alarm, but only for a fresh reading. The progress is saved at those times, and at once
-  when the load is first measured within tolerance, the zero is taken or a result is confirmed.
+  when the load is first measured within tolerance, the zero is taken, a result is confirmed or an
+  alarm is listed.
 - A file that can't be written, or a log that another program has locked, is retried every 30 s with
   an alarm each time, and the test goes on. The load waits until the progress has been saved, but a
   shutdown never waits for the disk.

@@ -1,21 +1,78 @@
 # creep
 
-Supervises long creep tests on several rigs at once. For each rig it heats, soaks, applies the load,
-and holds until there's enough qualified time. Then it unloads, and switches the furnace off only
-once the load sensor confirms that. Without confirmation it keeps the furnace on, raises an alarm
-and keeps trying. A test also ends if its specimen ruptures or reaches a strain limit, or if its
-furnace overheats.
+A creep test measures how a metal specimen slowly stretches while it's held hot and under load,
+often for weeks. The test needs a certain amount of *qualified time*, which is time when the
+specimen bears its load and fresh readings show its temperature inside a band that you choose. Any
+other time is a *gap*, and has to be made up.
+
+`creep` runs such tests on several rigs at once. It counts the qualified time, logs the stretch, and
+reports every gap. It also unloads each specimen before it lets the furnace cool, since a specimen
+that contracts under load can be ruined.
+
+## Try it
+You give the command a folder for its results, and a program file for each rig:
 
     creep --out FOLDER PROGRAM...
 
-To build it and try it on two simulated rigs, which takes half a minute:
+This is [demo/b.json](demo/b.json), a very short program. It soaks a specimen at 650 C for 3
+seconds, and then holds it under 12,000 N for 10 seconds of qualified time.
+
+    {
+      "name": "b",
+      "controller": "127.0.0.1:7602",
+      "target_c": 650,
+      "band_low_c": 647,
+      "band_high_c": 653,
+      "soak": "3s",
+      "load_n": 12000,
+      "load_tolerance_n": 120,
+      "unloaded_within_n": 50,
+      "hold": "10s",
+      "steady_for": "2s",
+      "log_every": "2s"
+    }
+
+From the top of this project, build the command as tmp/main, start the simulated rigs, and run it.
+The test takes half a minute. Add demo/a.json to the last line to run two rigs at once.
 
     stet build
     python3 demo/rigs.py &
-    sleep 1; tmp/main --out tmp/demo demo/a.json demo/b.json
+    sleep 1; tmp/main --out tmp/demo demo/b.json
 
-It prints what each rig is doing, any `ALARM`, and each rig's report. In FOLDER it keeps NAME.csv
-(the stretch log), NAME.txt (the report so far) and NAME.state. Use a new folder for each new test.
+It prints what the rig is doing, and then a report like this one. The first gap is the wait for the
+load to go on and settle. The second is there because the simulated furnace overshoots.
+
+    Creep test on rig b
+    Result       complete; unloaded, furnace off
+    Temperature  650 C (647 to 653), with a soak of 3s
+    Load         12000 N (11880 to 12120)
+    Started      2027-01-07T08:07:42.006Z
+    Hold         20.027s, from 2027-01-07T08:07:48.014Z to 2027-01-07T08:08:08.041Z
+    Qualified    10.016s of 10s required
+    Not counted  10.011s in 2 gaps
+    Unloaded     confirmed at 2027-01-07T08:08:10.045Z
+
+    Gaps
+    2027-01-07T08:07:48.014Z to 2027-01-07T08:07:52.019Z  4.005s  applying the load, load out of tolerance
+    2027-01-07T08:07:57.027Z to 2027-01-07T08:08:03.033Z  6.006s  above the band
+
+For each rig, the folder has NAME.csv (the stretch log), NAME.txt (the report so far) and NAME.state
+(the progress, for resuming). Use a new folder for each new test.
+
+## Running a test
+A test goes through four stages:
+1. **The first check** makes sure that the rig has no load on it.
+2. **The soak** heats the specimen, and waits until its temperature has stayed in the band for long
+   enough.
+3. **The hold** applies the load and counts qualified time. The clock pauses if the temperature
+   leaves the band, the load is out of tolerance or a sensor goes quiet, and it starts again once
+   the readings are steady. A reading is *fresh* if it's a new sample, and the reply before it was
+   asked for within `quiet_after`.
+4. **The shutdown** takes the load off, and switches the furnace off once the load sensor confirms
+   that. Without confirmation it keeps the furnace on, raises an alarm and keeps trying.
+
+A test ends early if you stop it, if its specimen ruptures or reaches a strain limit, or if its
+furnace overheats. The shutdown is the same each time.
 
 - **To stop every rig,** press Ctrl-C, or send SIGTERM, SIGHUP or SIGQUIT. Closing the terminal does
   that too, so start a long test under `nohup` or `tmux`.
@@ -45,11 +102,8 @@ It prints what each rig is doing, any `ALARM`, and each rig's report. In FOLDER 
 
 With 0, 1 or 3, every test in the folder ended unloaded and off.
 
-Two supervisors with different folders aren't detected. Both can take a rig before its load is on,
-and both then report on one specimen, so give each rig to only one.
-
 ## A program
-A JSON file for each rig, such as [demo/a.json](demo/a.json). Times look like `"90s"` or `"1000h"`.
+A program is a JSON file with these fields. Times look like `"90s"` or `"1000h"`.
 
 | Field | Default | Meaning |
 |-|-|-|
@@ -75,19 +129,22 @@ A JSON file for each rig, such as [demo/a.json](demo/a.json). Times look like `"
 
 The gauge length and the strains are above 0, with three decimal places at most.
 
-The soak has three alarms. None ends the test, and if several are due, the first here is shown:
+## Alarms
+An alarm is a line with `ALARM` in it. Those below are also listed in the report, and none of them
+ends a test. A rig has one *standing* alarm at most, which is printed each minute until it clears.
+If several of the soak's are due, the first here is shown:
 
-| Alarm | Raised | Cleared |
-|-|-|-|
-| a sensor or the controller has gone quiet | After `alarm_after` with no fresh reading of every sensor | By such a reading |
-| the furnace is above its band | When its temperature readings have all been above it for `alarm_after` | By the first that isn't |
-| the soak has not finished in time | `soak_within` after this run began heating the rig | When the soak is over |
+| Stage | Standing alarm | Raised | Cleared |
+|-|-|-|-|
+| Soak | a sensor or the controller has gone quiet | After `alarm_after` with no fresh reading of every sensor | By such a reading |
+| Soak | the furnace is above its band | When its temperature readings have all been above it for `alarm_after` | By the first that isn't |
+| Soak | the soak has not finished in time | `soak_within` after this run began heating the rig | When the soak is over |
+| Hold | conditions are bad, and no time is being counted | When the clock has been paused for `alarm_after`. A run of good readings that's then under way puts it off, until that run breaks | When the clock runs |
+| Shutdown | unloading is not confirmed, so the furnace is being kept on | `alarm_after` into the shutdown | When it's confirmed |
+| Shutdown | the furnace is not confirmed off | `alarm_after` after the unloading | When it's off |
 
-The hold has one, "conditions are bad, and no time is being counted", once its clock has been paused
-for `alarm_after`. A run of good readings that's then under way puts it off, until that run breaks.
-
-Two alarms about the furnace are given beside any other. Each is saved at once and listed in the
-report. Neither changes a result or an exit code, or lets another Ctrl-C give up on a rig.
+Two more are given beside the standing one, and never clear. Neither changes a result or an exit
+code, or lets another Ctrl-C give up on a rig.
 
 | Alarm | Raised | Printed again |
 |-|-|-|
@@ -107,16 +164,10 @@ result. Either way, the report has the first confirming reading and the highest 
     Temperature  650 C (647 to 653), with a soak of 30m0s and a trip above 700 C
     Overheated   from 2027-01-06T09:01:41.000Z, reaching 720 C
 
-**Even an overheating furnace stays on until the unloading is confirmed.** With a jammed frame or a
-quiet load sensor you only get alarms, so `trip_c` doesn't replace a trip in the controller.
-
 **Rupture.** Once a test has measured its load within tolerance, a reading shows rupture if the load
 is still demanded but measures within `unloaded_within_n` of zero. When that's confirmed, the test
 ends with the usual shutdown. The report gives the qualified time, and says that it broke between
 the last fresh reading that measured more and the first confirming one.
-
-**A load cell that fails to zero looks the same as a rupture.** It ends the test, and its zero then
-confirms the unloading too.
 
 **Strain.** Only a fresh reading in the hold, with a stretch and with the load within tolerance, has
 a strain, whatever its temperature. The first is the zero. Strain is the stretch gained since then,
@@ -141,8 +192,8 @@ as a percentage of the gauge length. With `gauge_length_mm`, every report has a 
   window, the minimum is `not measured`.
 
 ## A controller
-It listens on TCP, and answers each line of JSON with one line. [demo/rigs.py](demo/rigs.py) is one.
-There's no authentication, so keep controllers on a trusted network. These are the requests:
+A controller listens on TCP, and answers each line of JSON with one line.
+[demo/rigs.py](demo/rigs.py) is an example. These are the requests:
 
     {"do":"read","id":1}
     {"do":"heat","id":2,"setpoint_c":650.000,"revision":0}
@@ -157,131 +208,87 @@ Each gets the rig's status, as it is after the request, with the request's `id`:
 - `setpoint_c` is null or left out while the furnace is off, and `demand_n` is 0 after `unload`. To
   refuse a command, leave them as they were.
 - `sample` changes each time that the sensors are read, and a sensor that's quiet is null. Numbers
-  are rounded to three decimal places, or six for `stretch_mm`. A sensor that sends anything else,
-  or a number as wild as `9.9e37`, counts as quiet, and the rest of the reply is still used.
+  are rounded to three decimal places, or six for `stretch_mm`. A sensor also counts as quiet if it
+  sends another JSON value, Python's `NaN` or a number as wild as `9.9e37`, and the rest of the
+  reply is still used. But a value such as C's `nan`, which isn't JSON, hides the whole reply.
 - `revision` goes up with every request but `read`, obeyed or not, and with any change that's made
   at the rig. **A command that quotes another revision must be ignored.** That's what stops a
   delayed `load` from arriving after `cool`.
 - A controller must keep its temperature and load when its connection drops. It may hang up
   between requests.
 
+## Limits that a lab has to know
+**`trip_c` doesn't replace a safety trip in the controller.**
+- Even an overheating furnace stays on until the unloading is confirmed. With a jammed frame or a
+  quiet load sensor, you only get alarms. A gap that never ends also leaves the rig hot, with an
+  alarm.
+- A failed thermocouple never trips, and nor does a controller that samples less often than
+  `quiet_after`.
+- A value that isn't JSON, such as `nan`, hides the whole reply. The controller then counts as
+  silent, so nothing trips and no unloading can be confirmed.
+- A furnace that goes off under load is switched on again, even if you switched it off by hand. That
+  includes one whose load sensor is quiet after the load was asked for. A controller whose own trip
+  has fired has to refuse that.
+- A rig that fails its first check is left as it is, however hot.
+
+**The controller and its sensors are believed.**
+- A furnace is off when its reply has no setpoint, however hot it reads. The command doesn't wait
+  for it to get cold.
+- A load cell that fails to zero looks the same as a rupture. It ends the test, and its zero then
+  confirms the unloading too.
+- The zero for the strains is one reading, even a bad one, so a glitch there can end a test at its
+  strain limit.
+- A load that's released and put back between two replies is counted as if it had stayed on.
+- A load that's measured in the soak, but not demanded, goes unremarked.
+- There's no authentication, so keep controllers on a trusted network.
+
+**Read the report, and not just the exit code.** A test can be complete, with code 0, though its
+specimen went cold under load in a power cut, or overheated while it was being unloaded.
+
+**A run only knows what's in its folder.**
+- A resumed hold takes over any specimen that has the same load, even another test's.
+- A kill loses what hadn't reached the disk. The qualified time since the last save becomes part of
+  the gap. If a shutdown, an overheating or a time to a strain is lost, the next run goes on without
+  it. If the zero is lost, it takes a new one, and its strains leave out what came before.
+- A test is only resumed with the same program and address. If one differs, no rig is started.
+- Two supervisors with different folders aren't detected. Both can take a rig before its load is on,
+  and both then report on one specimen, so give each rig to only one.
+
 ## What's proved
-The proofs start from a program's numbers, replies that have been parsed, and times that have been
-read. They end at the request that's handed to the connection, and at what's queued to be printed or
-saved. So two limits apply to every rule below:
-- **A restart only knows what had reached the disk.** A kill can lose a shutdown, an overheating, a
-  zero or a time to a strain, and the next run then goes on without it. Saving them, reading them
-  back, and whether a saved test is resumed or starts again are only tested.
-- **The controller is believed.** A furnace is off when its reply has no setpoint, however hot it
-  reads, and a load is what the load sensor says.
+The compiler proves these rules for every reply that a controller could give. The proofs start from
+programs and replies that have been read, and end at what's handed over to be sent, printed or
+saved.
 
-**Shutting down**
-- The furnace is never told to go off or down, unless the last two replies show that no load is
-  demanded, and the later one has a fresh sample that measures none. That's all that it takes to
-  confirm an unloading, whatever the other sensors say.
-- Once a rig has noticed a signal, it's shutting down. A shutdown is never called off, even by
-  resuming its test.
-- Until a reply shows no load, a shutdown asks for the unload in at least one request of every
-  three. While the unloading is confirmed, at least every other request is a `cool`. One that's cut
-  short by a signal or an alarm isn't counted, and is chosen again.
-- An unloading that's unconfirmed after `alarm_after` raises the alarm, even if the controller is
-  silent. No wait is given a time limit that runs past that moment.
-- If a recent reply shows that the furnace has gone off or down under load, the next request sets it
-  to the target again, unless the last one did. That leaves out a specimen that this test never
-  heated, and a rig that hasn't passed its first check.
-- In the hold or a shutdown, a furnace that's off or turned down is never sent its target until the
-  alarm for heating again has been raised, with the temperature in the reply that showed it. There's
-  no second one until a reply has shown the target, and none in the first soak. That a restart gives
-  it afresh, and that a furnace which is left off doesn't get it, are only tested.
-- Once this run has seen the furnace at its target, a reply that shows it off ends the test, unless
-  the controller has taken the load. A test that's stopped for that reason is never loaded, and is
-  only heated if a recent reply shows a load.
-- A rig is sent no command until it passes its *first check*, which needs its load confirmed off.
-- Unless you give up on it, a test ends in one of two ways. It's *unloaded and off* when the reply
-  to a `cool` shows the furnace off and doesn't show a load. Or it's left alone, with an alarm,
-  because it didn't pass its first check.
-- The exit code is 0, 1 or 3 exactly when each of this command's rigs ended unloaded and off, and no
-  damaged or forgotten progress was found. It's 0 exactly when they were also complete and saved.
-  Finding that progress, or a furnace that an earlier run left on, is only tested.
-- If the folder is refused, no rig is touched.
-
-**Counting**
-- Qualified time only grows at a fresh reading that has every sensor, is inside the band and shows
-  the load, and never by more than `quiet_after`. While the clock runs, each such reading does
-  count.
-- A bad reading or a longer silence pauses the clock, until readings have been good for
-  `steady_for`.
-- The qualified time and the list of gaps add up to exactly the length of the hold, and each gap has
-  a cause. The hold lasts until it's stopped, or until a good reading within `quiet_after` of that.
-- A resumed hold has its outage as a gap.
-- Whenever the rules are given the time, a clock that has been paused for `alarm_after` has its
-  alarm, unless a run of good readings had begun by then and is still unbroken. That the loop wakes
-  for it, and that resuming begins that wait again, are only tested.
-- A test is marked complete when it has the qualified time that its program asks for, and never with
-  less.
-- The load is only requested after a whole soak of fresh readings in the band, with the furnace
-  still on, and never during a shutdown.
-- A soak that's unfinished `soak_within` after this run began heating has an alarm, even if the
-  controller is silent. Until there's an alarm, no wait is given a time limit past that moment.
-- Once the controller has been seen to take the load, this run never requests it again, and a change
-  to it ends the test. So does a `read` before then that shows a new revision and no demand, since
-  the load may have gone on and off unseen.
-
-**Rupture and strain**
-- A test only ends for rupture or strain once that's confirmed, and the hold never goes on after it.
-- Either of those, or a listed strain, is confirmed exactly when an unbroken run of fresh readings
-  in the hold has shown it for `confirm_for`, with none more than `quiet_after` from the last. It's
-  dated from the first of them, and is in a gap exactly when that one added no qualified time.
-- No reading shows rupture until a fresh one has measured the load within tolerance. Qualified time
-  that an earlier build saved also counts as such a reading, which is only tested.
-- The zero is the first reading that has a strain. No later reading, signal or resuming changes it,
-  or a time to a strain.
-- The shutdown after either end is the one above.
-
-**Overheating**
-- A test only ends for overheating once that's confirmed. From then on it's shutting down, and no
-  more time is counted. That's the shutdown above, so the furnace stays on until the unloading is
-  confirmed, and is switched on again if it goes off under load.
-- It's confirmed exactly when an unbroken run of fresh readings, from the one that passes the first
-  check, has been above `trip_c` for `confirm_for`, with none more than `quiet_after` from the last.
-  So it never is without a `trip_c`.
-- It's dated from the first of them, and has the highest of their temperatures. No later reading,
-  signal or resuming changes either.
-- It has its alarm, even in a test that was already ending, and that's raised only once. The loop
-  queues it for the screen and the report before it waits again or ends. Printing it again each
-  minute and on resuming is only tested.
-- A test that was already ending keeps its result. That another reason at the confirming reading
-  comes first is only tested.
-
-**The loop that runs a rig**
-- It only sends the requests that those rules choose, and it gives the rules every reply.
-- It queues each new alarm for the screen and the report before it waits again.
-- It never uses the disk or prints by itself, and it gives a request `reply_within` at most.
-- No number or index in this program's own code can overflow or go out of range, apart from counters
-  that would take centuries.
+- The furnace is never told to go off or down unless two replies in a row show no load demanded, and
+  the second has a fresh reading that measures none.
+- A signal that a rig has noticed stops its test, and a shutdown is never called off. It keeps
+  asking for the unload until a reply shows no load.
+- A new test sends no command until it has passed its first check. It only asks for the load after a
+  whole soak in the band, and never during a shutdown.
+- Only fresh readings in the band and under the load add qualified time, and each one does while the
+  clock runs. A bad reading or a silence pauses the clock until readings are steady.
+- The qualified time and the gaps add up to the whole hold, and every gap has a cause.
+- A test is complete when it has its qualified time, and never with less.
+- Rupture, the strain limit and overheating end a test once they're confirmed, and never before.
+  No later reading or signal changes the zero or a time to a strain, and nor does resuming.
+- There's an alarm for an unloading or a soak that takes too long, for confirmed overheating, and
+  for a furnace that's heated again in the hold or a shutdown. A clock that stays paused has one
+  too, unless good readings are under way. Each is queued for the screen and the report before the
+  rig waits again.
+- The exit code is only worked out as 0, 1 or 3 if every rig that was run ended unloaded and off,
+  and no damaged or forgotten progress was found. It's only 0 if every test is also complete.
 
 That a rig's time never runs backward is checked as the program runs.
 
 ## What's only tested
-- That a test does finish, and that a shutdown does end unloaded and off, with retries and late
-  commands. That depends on the controller too.
-- Reading program files and replies, including rounding and a wild value from one sensor.
-- The minimum creep rate, the latest strain, and that the report lists each strain once and in
-  order. They're compared with a slow model, or with cases that were worked out by hand.
-- That a restart begins a wait for confirmation again, and that the zero and overheating are saved
-  at once.
-- Writing requests, reconnecting, and refusing two programs for one controller.
-- That a released load isn't put back after a restart.
-- That the rules are given the real time, even if the date is set, that a wait does end at its limit
-  or at a signal, and that the program exits with the code that was worked out.
-- That what's queued is printed and saved, and that logs and reports show what the rules worked out.
-- When the other alarms are raised, which one is shown if several are due, and giving up on a rig.
-- That damaged or forgotten progress is found and left as it is, while the other rigs resume, and
-  that progress from before `soak_within`, the checksum, the results, `trip_c` and the furnace's two
-  alarms still resumes.
-- That a stuck rig, a bad disk or unread output holds up no other rig. test/real_rigs.py runs 200.
-- That a furnace that was left heating keeps its address, however many runs are killed.
-- That a record that can't be written doesn't keep the others waiting for its retry.
-- Signals, and resuming after kills, power cuts and disk faults, which a simulation injects.
+Everything else is tested against simulated rigs, with injected kills, power cuts and disk faults.
+The command has never met a real controller.
 
-It has only met simulated controllers. [REVIEWS.md](REVIEWS.md) has what reviews have found.
+- That a test does finish, and that a shutdown does end unloaded and off.
+- That a stuck rig, a bad disk or unread output holds up no other rig. One script runs 200.
+- Reading programs and replies, and writing requests, logs and reports.
+- Saving and resuming, including progress from earlier builds, and finding progress that's damaged
+  or forgotten.
+- Keeping time, and waking for signals and alarms.
+- That alarms are printed and repeated, when the other alarms are raised, and giving up on a rig.
+- The minimum creep rate and the latest strain, and which result is given if there are several.
