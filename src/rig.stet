@@ -161,6 +161,7 @@ pub Rig is Bytes {
 pub fn Rig.new(program: Program, now: Moment, replaces_unfinished_soak: Bool = false) -> Rig {
   claim result.program == program and result.phase is :checking
   claim result.may_be_heating() == replaces_unfinished_soak
+  claim result.alarms.raised.is_empty() and not result.alarms.has_warned_of_reheating
   claim result.rupture.last_loaded is none and result.strains.zero is none
   claim [result.rupture.confirmation, result.strains.limit, result.overheating.confirmation].all(
     end => { end.wait is none and end.confirmed is none }

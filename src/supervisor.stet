@@ -27,7 +27,7 @@ type Supervisor {
   timeline: Timeline,
   signals_seen: Int = 0,
   activity_shown: Text = "",
-  standing_shown: (Standing, Moment)? = none,
+  standing_shown: (Standing, Moment)? = none,  // and when it was last printed
   findings_recorded: Findings = Findings {},
   is_silent: Bool = false,
   period_recorded: Moment? = none,
